@@ -1,0 +1,62 @@
+// Every way to lay some fields out, as a graph with no cycles. A node is a point in the text, and
+// each route from the first node to the last is one layout. The graph doesn't depend on the room,
+// which only decides which of its routes fit.
+
+import ../fieldfit { Count, Room }
+
+// A node lists the moves that end at it, each of which comes from an earlier node.
+pub data Node { arrivals: List<Move> }
+
+pub data Move { from: Size, placement: Placement, damage: Damage }
+
+// What a move does on the label. After `close_line`, nothing more may go on the current line.
+pub type Placement = start_line(Piece) | extend_line(Piece) | close_line | nothing
+
+// Text that stays together on one line.
+pub data Piece { text: Text, width: Int } where width >= 1
+
+// What layouts are ranked by, most important first. The counts break ties, so that nothing is given
+// up without need, even if it's free.
+pub data Damage { cost: Int = 0, drops: Int = 0, abbreviations: Int = 0, wraps: Int = 0 }
+
+pub fn Damage.plus(self, other: Damage) -> Damage {
+  Damage {
+    cost: @cost + other.cost,
+    drops: @drops + other.drops,
+    abbreviations: @abbreviations + other.abbreviations,
+    wraps: @wraps + other.wraps,
+  }
+}
+
+pub fn Damage.is_at_most(self, other: Damage) -> Bool {
+  if @cost != other.cost { return @cost < other.cost }
+  if @drops != other.drops { return @drops < other.drops }
+  if @abbreviations != other.abbreviations { return @abbreviations < other.abbreviations }
+  @wraps <= other.wraps
+}
+
+// The room that's left: the lines not yet started, and the characters free on the current one.
+pub data Space { lines: Count, characters: Count }
+
+pub fn Space.at_start(room: Room) -> Space { Space { lines: room.lines, characters: 0 } }
+
+// Returns none if the placement doesn't fit.
+pub fn Space.after(self, placement: Placement, room: Room) -> Space? {
+  match placement {
+    :start_line(piece) => {
+      if @lines == 0 or piece.width > room.width { return none }
+      Space { lines: @lines - 1, characters: room.width - piece.width }
+    }
+    :extend_line(piece) => {
+      if piece.width > @characters { return none }
+      Space { lines: @lines, characters: @characters - piece.width }
+    }
+    :close_line => Space { lines: @lines, characters: 0 }
+    :nothing => self
+  }
+}
+
+// A spare line doesn't make up for fewer characters, since moving to it may cost a wrap.
+pub fn Space.is_at_least(self, other: Space) -> Bool {
+  @lines >= other.lines and @characters >= other.characters
+}
