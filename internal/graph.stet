@@ -2,12 +2,12 @@
 // each route from the first node to the last is one layout. The graph doesn't depend on the room,
 // which only decides which of its routes fit.
 
-import ../fieldfit { Count, Room }
+import ../fieldfit { Count, Layout, Room, Sacrifice }
 
 // A node lists the moves that end at it, each of which comes from an earlier node.
 pub data Node { arrivals: List<Move> }
 
-pub data Move { from: Size, placement: Placement, damage: Damage }
+pub data Move { from: Size, placement: Placement, sacrifices: List<Sacrifice> = [] }
 
 // What a move does on the label. After `close_line`, nothing more may go on the current line.
 pub type Placement = start_line(Piece) | extend_line(Piece) | close_line | nothing
@@ -18,6 +18,15 @@ pub data Piece { text: Text, width: Int } where width >= 1
 // What layouts are ranked by, most important first. The counts break ties, so that nothing is given
 // up without need, even if it's free.
 pub data Damage { cost: Int = 0, drops: Int = 0, abbreviations: Int = 0, wraps: Int = 0 }
+
+pub fn Move.damage(self) -> Damage {
+  Damage {
+    cost: total_cost(@sacrifices),
+    wraps: @sacrifices.count(sacrifice => sacrifice.change is :wrapped),
+  }
+}
+
+fn total_cost(sacrifices: [Sacrifice]) -> Int { sacrifices.sum(sacrifice => Int(sacrifice.cost)) }
 
 pub fn Damage.plus(self, other: Damage) -> Damage {
   Damage {
@@ -59,4 +68,21 @@ pub fn Space.after(self, placement: Placement, room: Room) -> Space? {
 // A spare line doesn't make up for fewer characters, since moving to it may cost a wrap.
 pub fn Space.is_at_least(self, other: Space) -> Bool {
   @lines >= other.lines and @characters >= other.characters
+}
+
+// The route has to fit some room, or it might extend a line before it has started one.
+pub fn layout_of(route: [Move]) -> Layout {
+  var lines = List<Text>(), sacrifices = List<Sacrifice>()
+  for move in route {
+    match move.placement {
+      :start_line(piece) => lines.push(piece.text)
+      :extend_line(piece) => lines[lines.size - 1].add(piece.text)
+      :close_line | :nothing => {}
+    }
+
+    sacrifices.extend(move.sacrifices)
+  }
+
+  cost = total_cost(sacrifices)
+  Layout { lines, sacrifices, cost }
 }

@@ -37,14 +37,10 @@ fn empty_draft(room: Room) -> Draft {
 fn next_frontier(frontiers: [Frontier], arrivals: [Move], room: Room) -> Frontier {
   var frontier = List<Draft>()
   for arrival, move in arrivals {
+    damage = move.damage()
     for previous, draft in frontiers[move.from] {
       space = draft.space.after(move.placement, room) else continue
-      offer(edit frontier, Draft {
-        space,
-        damage: draft.damage.plus(move.damage),
-        arrival,
-        previous,
-      })
+      offer(edit frontier, Draft { space, damage: draft.damage.plus(damage), arrival, previous })
     }
   }
 

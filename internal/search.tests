@@ -1,13 +1,19 @@
+import ../fieldfit { Cost, Sacrifice }
 import ./graph { Piece, Placement }
 
 fn start(width: Int) -> Placement { :start_line(Piece { text: "x".repeat(width), width }) }
 fn extend(width: Int) -> Placement { :extend_line(Piece { text: "x".repeat(width), width }) }
 
 // Each stage is a choice among placements, with their costs.
-fn chosen(stages: [List<(Placement, Int)>], room: Room) -> List<Placement>? {
+fn chosen(stages: [List<(Placement, Cost)>], room: Room) -> List<Placement>? {
   var nodes: List<Node> = [Node { arrivals: [] }]
   for from, stage in stages {
-    arrivals = stage.map(((placement, cost)) => Move { from, placement, damage: Damage { cost } })
+    arrivals = stage.map(((placement, cost)) => Move {
+      from,
+      placement,
+      sacrifices: [Sacrifice { field: "x", change: :wrapped, cost }],
+    })
+
     nodes.push(Node { arrivals })
   }
 
@@ -18,7 +24,7 @@ fn chosen(stages: [List<(Placement, Int)>], room: Room) -> List<Placement>? {
 test "an empty route needs no room" { expect chosen([], Room { lines: 0, width: 0 }) is some([]) }
 
 test "it pays a little early to save more later" {
-  stages: List<List<(Placement, Int)>> = [
+  stages: List<List<(Placement, Cost)>> = [
     [(start(6), 0), (start(3), 1)],
     [(extend(5), 0), (extend(2), 9)],
   ]
@@ -29,7 +35,7 @@ test "it pays a little early to save more later" {
 }
 
 test "it starts a line while that's free, though there's still space on the last" {
-  stages: List<List<(Placement, Int)>> = [
+  stages: List<List<(Placement, Cost)>> = [
     [(start(3), 0)],
     [(extend(2), 0), (start(2), 0)],
     [(extend(2), 0), (start(2), 7)],

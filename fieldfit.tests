@@ -1,0 +1,58 @@
+fn room(lines: Count, width: Count) -> Room { Room { lines, width } }
+
+const person = Field { name: "person", text: "Ada Lovelace" }
+const street = Field { name: "street", text: "12 North Harbor Street" }
+const postcode = Field { name: "postcode", text: "SW1Y 4JH", importance: :protected }
+
+test "with room to spare, each field has a line and nothing is lost" {
+  expect fit([person, street, postcode], room(9, 40)) == Layout {
+    lines: ["Ada Lovelace", "12 North Harbor Street", "SW1Y 4JH"],
+    sacrifices: [],
+    cost: 0,
+  }
+}
+
+test "a long field wraps at a space, and each break is paid for" {
+  layout = fit([Field { ..street, wrap_cost: 4 }], room(3, 8))
+  expect layout.lines == ["12 North", "Harbor", "Street"]
+  wrap = Sacrifice { field: "street", change: :wrapped, cost: 4 }
+  expect layout.sacrifices == [wrap, wrap] and layout.cost == 8
+}
+
+test "a wrapped field fills its earlier lines first" {
+  expect fit([street], room(2, 21)).lines == ["12 North Harbor", "Street"]
+  expect fit([street, postcode], room(3, 21)).lines == ["12 North Harbor", "Street", "SW1Y 4JH"]
+}
+
+test "a word is never cut, and a field with no wrap cost is never wrapped" {
+  expect fit([street], room(9, 5)) fails DoesNotFit { .. }
+  expect fit([Field { ..street, wrap_cost: none }], room(9, 21)) fails DoesNotFit { .. }
+}
+
+test "a protected field is never split" {
+  expect fit([postcode], room(1, 8)).lines == ["SW1Y 4JH"]
+  expect fit([postcode], room(9, 7)) fails DoesNotFit { .. }
+}
+
+test "white space is tidied, except in a protected field" {
+  expect fit([Field { ..person, text: " Ada\r\n\tKing " }], room(1, 8)).lines == ["Ada King"]
+  expect fit([Field { ..postcode, text: "N1  9GU" }], room(1, 8)).lines == ["N1  9GU"]
+}
+
+test "a no-break space holds its words together" {
+  expect fit([Field { ..street, text: "PO Box\u{a0}7" }], room(2, 6)).lines == ["PO", "Box\u{a0}7"]
+}
+
+test "a letter with a combining accent is one character" {
+  expect fit([Field { ..person, text: "Zoe\u{308} Müller" }], room(1, 10)).cost == 0
+}
+
+test "blank fields need no room" {
+  expect fit([], room(0, 0)).lines.is_empty()
+  blanks = [Field { ..person, text: "" }, Field { ..postcode, text: " " }]
+  expect fit(blanks, room(0, 0)) == Layout { lines: [], sacrifices: [], cost: 0 }
+}
+
+test "a room can be as large as an Int" {
+  expect fit([person, street], room(Int.max_value(), Int.max_value())).cost == 0
+}

@@ -1,0 +1,52 @@
+// Turns fields into the graph of all that their caller allows.
+
+import unicode
+import ../fieldfit { Change, Cost, Field, Sacrifice }
+import ./graph { Move, Node, Piece }
+
+pub fn graph_of(fields: [Field]) -> List<Node> {
+  var nodes: List<Node> = [Node { arrivals: [] }]
+  for field in fields { add_field(edit nodes, field) }
+
+  nodes
+}
+
+// The field starts at what was the last node, and ends at the new last one.
+fn add_field(edit nodes: List<Node>, field: Field) {
+  for at, word in words_of(field) {
+    from = nodes.size - 1
+    arrivals = if at == 0 {
+      first_word_moves(field, word, from)
+    } else {
+      later_word_moves(field, word, from)
+    }
+
+    nodes.push(Node { arrivals })
+  }
+}
+
+// A protected field counts as a single word, so that nothing can come between its parts.
+fn words_of(field: Field) -> List<Text> {
+  if field.text.is_blank() { return [] }
+  if field.importance is :protected { return [field.text] }
+  field.text.words().map(word => Text(word))
+}
+
+fn first_word_moves(_field: Field, word: Str, from: Size) -> List<Move> {
+  [Move { from, placement: :start_line(measured(word)) }]
+}
+
+// The search keeps the first of two equal routes, so listing the new line first puts each break as
+// late as it can be.
+fn later_word_moves(field: Field, word: Str, from: Size) -> List<Move> {
+  same_line = Move { from, placement: :extend_line(measured(" {word}")) }
+  cost = field.wrap_cost else return [same_line]
+  wrap = sacrifice(field, :wrapped, cost)
+  [Move { from, placement: :start_line(measured(word)), sacrifices: [wrap] }, same_line]
+}
+
+fn measured(text: Str) -> Piece { Piece { text, width: unicode.grapheme_count(text) } }
+
+fn sacrifice(field: Field, take change: Change, cost: Cost) -> Sacrifice {
+  Sacrifice { field: field.name, change, cost }
+}
