@@ -21,6 +21,8 @@ pub data Field {
   // A blank text takes no room and costs nothing.
   text: Text,
   importance: Importance = :required,
+  // Lets it share a line with the field before it. With none, it always starts a line.
+  join: Join? = none,
   // The cost of each line break between its words, or none to keep it on one line.
   wrap_cost: Cost? = 1,
 }
@@ -28,12 +30,16 @@ pub data Field {
 // A protected field is printed exactly as given, on one line, whatever its other settings say.
 pub type Importance = protected | required
 
-// The sacrifices are in the order of the text, and `cost` is their total.
+// The separator goes before the field, and only if it does share a line. When a field is left out,
+// the next may take its place only if both have a Join.
+pub data Join { separator: Text = " ", cost: Cost = 0 }
+
+// The sacrifices are in the order of the text, and `cost` is their total. A free join isn't listed.
 pub data Layout { lines: List<Text>, sacrifices: List<Sacrifice>, cost: Int }
 
 pub data Sacrifice { field: Text, change: Change, cost: Cost }
 
-pub type Change = wrapped
+pub type Change = joined | wrapped
 
 pub data DoesNotFit {}
 

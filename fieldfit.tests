@@ -2,6 +2,8 @@ fn room(lines: Count, width: Count) -> Room { Room { lines, width } }
 
 const person = Field { name: "person", text: "Ada Lovelace" }
 const street = Field { name: "street", text: "12 North Harbor Street" }
+const city = Field { name: "city", text: "Portland" }
+const region = Field { name: "region", text: "Maine", join: Join { separator: ", " } }
 const postcode = Field { name: "postcode", text: "SW1Y 4JH", importance: :protected }
 
 test "with room to spare, each field has a line and nothing is lost" {
@@ -55,4 +57,32 @@ test "blank fields need no room" {
 
 test "a room can be as large as an Int" {
   expect fit([person, street], room(Int.max_value(), Int.max_value())).cost == 0
+}
+
+test "a free join is made when it fits, and its separator is left out when it doesn't" {
+  expect fit([city, region], room(2, 15))
+    == Layout { lines: ["Portland, Maine"], sacrifices: [], cost: 0 }
+  expect fit([city, region], room(2, 14)).lines == ["Portland", "Maine"]
+  expect fit([region], room(1, 15)).lines == ["Maine"]
+}
+
+test "a join that costs something is only made when it's needed" {
+  fields = [city, Field { ..region, join: Join { cost: 3 } }]
+  expect fit(fields, room(2, 40)).lines == ["Portland", "Maine"]
+  expect fit(fields, room(1, 40)) == Layout {
+    lines: ["Portland Maine"],
+    sacrifices: [Sacrifice { field: "region", change: :joined, cost: 3 }],
+    cost: 3,
+  }
+}
+
+test "fields don't share a line without a join" {
+  expect fit([person, city], room(1, 99)) fails DoesNotFit { .. }
+}
+
+test "a field only joins across a blank one that could have joined too" {
+  blank = Field { ..city, text: "" }
+  expect fit([person, blank, region], room(2, 40)).lines == ["Ada Lovelace", "Maine"]
+  joining = Field { ..blank, join: Join {} }
+  expect fit([person, joining, region], room(2, 40)).lines == ["Ada Lovelace, Maine"]
 }

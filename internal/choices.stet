@@ -1,8 +1,11 @@
 // Turns fields into the graph of all that their caller allows.
+//
+// A move that starts a line is listed before one that extends it. The search keeps the first of two
+// equal routes, so that puts each break as late as it can be.
 
 import unicode
 import ../fieldfit { Change, Cost, Field, Sacrifice }
-import ./graph { Move, Node, Piece }
+import ./graph { Move, Node, Piece, Placement }
 
 pub fn graph_of(fields: [Field]) -> List<Node> {
   var nodes: List<Node> = [Node { arrivals: [] }]
@@ -13,7 +16,12 @@ pub fn graph_of(fields: [Field]) -> List<Node> {
 
 // The field starts at what was the last node, and ends at the new last one.
 fn add_field(edit nodes: List<Node>, field: Field) {
-  for at, word in words_of(field) {
+  words = words_of(field)
+  if words.is_empty() {
+    nodes.push(Node { arrivals: [Move { from: nodes.size - 1, placement: absence(field) }] })
+  }
+
+  for at, word in words {
     from = nodes.size - 1
     arrivals = if at == 0 {
       first_word_moves(field, word, from)
@@ -32,12 +40,24 @@ fn words_of(field: Field) -> List<Text> {
   field.text.words().map(word => Text(word))
 }
 
-fn first_word_moves(_field: Field, word: Str, from: Size) -> List<Move> {
-  [Move { from, placement: :start_line(measured(word)) }]
+// A field that can't join the line before it closes that line even when it isn't printed. Otherwise
+// a region, which may follow its city, could end up on the street's line.
+fn absence(field: Field) -> Placement {
+  if field.join is none { :close_line } else { :nothing }
 }
 
-// The search keeps the first of two equal routes, so listing the new line first puts each break as
-// late as it can be.
+fn first_word_moves(field: Field, word: Str, from: Size) -> List<Move> {
+  new_line = Move { from, placement: :start_line(measured(word)) }
+  join = field.join else return [new_line]
+  sacrifices: List<Sacrifice> = if join.cost > 0 {
+    [sacrifice(field, :joined, join.cost)]
+  } else {
+    []
+  }
+
+  [new_line, Move { from, placement: :extend_line(measured(join.separator + word)), sacrifices }]
+}
+
 fn later_word_moves(field: Field, word: Str, from: Size) -> List<Move> {
   same_line = Move { from, placement: :extend_line(measured(" {word}")) }
   cost = field.wrap_cost else return [same_line]
