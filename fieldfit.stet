@@ -27,8 +27,9 @@ pub data Field {
   wrap_cost: Cost? = 1,
 }
 
-// A protected field is printed exactly as given, on one line, whatever its other settings say.
-pub type Importance = protected | required
+// A protected field is printed exactly as given, on one line, whatever its other settings say. A
+// required one may be changed, and an optional one may also be dropped whole, at its cost.
+pub type Importance = protected | required | optional(Cost)
 
 // The separator goes before the field, and only if it does share a line. When a field is left out,
 // the next may take its place only if both have a Join.
@@ -39,7 +40,7 @@ pub data Layout { lines: List<Text>, sacrifices: List<Sacrifice>, cost: Int }
 
 pub data Sacrifice { field: Text, change: Change, cost: Cost }
 
-pub type Change = joined | wrapped
+pub type Change = joined | wrapped | dropped
 
 pub data DoesNotFit {}
 

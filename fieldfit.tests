@@ -86,3 +86,38 @@ test "a field only joins across a blank one that could have joined too" {
   joining = Field { ..blank, join: Join {} }
   expect fit([person, joining, region], room(2, 40)).lines == ["Ada Lovelace, Maine"]
 }
+
+fn optional(field: Field, cost: Cost) -> Field { Field { ..field, importance: :optional(cost) } }
+
+test "the cheapest optional field is the one that's dropped" {
+  expect fit([optional(person, 9), optional(city, 5), postcode], room(2, 20)) == Layout {
+    lines: ["Ada Lovelace", "SW1Y 4JH"],
+    sacrifices: [Sacrifice { field: "city", change: :dropped, cost: 5 }],
+    cost: 5,
+  }
+}
+
+test "two cheap fields are dropped to save a dear one, but not if they add up to more" {
+  lines_kept = fit([optional(street, 8), optional(person, 3), optional(city, 3)], room(2, 15)).lines
+  expect lines_kept == ["12 North Harbor", "Street"]
+  expect fit([optional(street, 6), optional(person, 3), optional(city, 3)], room(2, 15)).lines
+    == ["Ada Lovelace", "Portland"]
+}
+
+test "a field that's free to drop is kept if it fits" {
+  expect fit([optional(person, 0), city], room(2, 20)).lines == ["Ada Lovelace", "Portland"]
+}
+
+test "a dropped field takes its separator with it" {
+  fields = [city, optional(region, 1), Field { ..postcode, join: Join {} }]
+  expect fit(fields, room(1, 17)).lines == ["Portland SW1Y 4JH"]
+}
+
+test "dropping a field doesn't let its neighbors share a line that it couldn't" {
+  expect fit([person, optional(city, 1), region], room(1, 99)) fails DoesNotFit { .. }
+}
+
+test "the largest costs add up" {
+  most = u32.max_value()
+  expect fit([optional(person, most), optional(city, most)], room(0, 0)).cost == 8_589_934_590
+}

@@ -16,9 +16,11 @@ pub fn graph_of(fields: [Field]) -> List<Node> {
 
 // The field starts at what was the last node, and ends at the new last one.
 fn add_field(edit nodes: List<Node>, field: Field) {
+  start = nodes.size - 1
   words = words_of(field)
   if words.is_empty() {
-    nodes.push(Node { arrivals: [Move { from: nodes.size - 1, placement: absence(field) }] })
+    nodes.push(Node { arrivals: [Move { from: start, placement: absence(field) }] })
+    return
   }
 
   for at, word in words {
@@ -30,6 +32,12 @@ fn add_field(edit nodes: List<Node>, field: Field) {
     }
 
     nodes.push(Node { arrivals })
+  }
+
+  if field.importance is :optional(cost) {
+    drop = sacrifice(field, :dropped, cost)
+    edit end = nodes[nodes.size - 1]
+    end.arrivals.push(Move { from: start, placement: absence(field), sacrifices: [drop] })
   }
 }
 

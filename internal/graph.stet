@@ -22,6 +22,7 @@ pub data Damage { cost: Int = 0, drops: Int = 0, abbreviations: Int = 0, wraps: 
 pub fn Move.damage(self) -> Damage {
   Damage {
     cost: total_cost(@sacrifices),
+    drops: @sacrifices.count(sacrifice => sacrifice.change is :dropped),
     wraps: @sacrifices.count(sacrifice => sacrifice.change is :wrapped),
   }
 }
