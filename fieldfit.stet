@@ -25,6 +25,8 @@ pub data Field {
   join: Join? = none,
   // The cost of each line break between its words, or none to keep it on one line.
   wrap_cost: Cost? = 1,
+  // The only ways in which it may be shortened.
+  abbreviations: List<Abbreviation> = [],
 }
 
 // A protected field is printed exactly as given, on one line, whatever its other settings say. A
@@ -35,17 +37,38 @@ pub type Importance = protected | required | optional(Cost)
 // the next may take its place only if both have a Join.
 pub data Join { separator: Text = " ", cost: Cost = 0 }
 
+// `long` is one or more whole words, in the same case as in the field. Each use costs `cost`.
+pub data Abbreviation { long: Text, short: Text, cost: Cost = 1 }
+
 // The sacrifices are in the order of the text, and `cost` is their total. A free join isn't listed.
 pub data Layout { lines: List<Text>, sacrifices: List<Sacrifice>, cost: Int }
 
 pub data Sacrifice { field: Text, change: Change, cost: Cost }
 
-pub type Change = joined | wrapped | dropped
+pub type Change = joined | wrapped | abbreviated(Abbreviation) | dropped
 
 pub data DoesNotFit {}
 
+// A field that no room would make acceptable.
+pub data InvalidField { name: Text, problem: Problem }
+
+pub type Problem = blank_abbreviation
+
 // Returns the least costly layout of the fields that fits the room.
-pub fn fit(fields: [Field], room: Room) -> Layout fails DoesNotFit {
+pub fn fit(fields: [Field], room: Room) -> Layout fails DoesNotFit | InvalidField {
+  for field in fields {
+    if field.problem() is some(problem) { fail InvalidField { name: field.name, problem } }
+  }
+
   route = search.cheapest_route(choices.graph_of(fields), room) else fail DoesNotFit {}
   graph.layout_of(route)
+}
+
+fn Field.problem(self) -> Problem? {
+  // A blank short form would let a required field vanish.
+  if @abbreviations.any(each => each.long.is_blank() or each.short.is_blank()) {
+    return :blank_abbreviation
+  }
+
+  none
 }

@@ -121,3 +121,97 @@ test "the largest costs add up" {
   most = u32.max_value()
   expect fit([optional(person, most), optional(city, most)], room(0, 0)).cost == 8_589_934_590
 }
+
+const north = Abbreviation { long: "North", short: "N", cost: 3 }
+const st = Abbreviation { long: "Street", short: "St.", cost: 2 }
+
+test "only the cheapest abbreviations that are needed are used" {
+  fields = [Field { ..street, abbreviations: [north, st] }]
+  expect fit(fields, room(1, 22)).cost == 0
+  expect fit(fields, room(1, 19)) == Layout {
+    lines: ["12 North Harbor St."],
+    sacrifices: [Sacrifice { field: "street", change: :abbreviated(st), cost: 2 }],
+    cost: 2,
+  }
+
+  expect fit(fields, room(1, 18)).lines == ["12 N Harbor Street"]
+  expect fit(fields, room(1, 15)).lines == ["12 N Harbor St."]
+  expect fit(fields, room(2, 15)).lines == ["12 North Harbor", "Street"]
+  expect fit(fields, room(1, 14)) fails DoesNotFit { .. }
+}
+
+test "a free abbreviation isn't used without need, even to save a line" {
+  fields = [
+    city,
+    Field { ..region, abbreviations: [Abbreviation { long: "Maine", short: "ME", cost: 0 }] },
+  ]
+  expect fit(fields, room(2, 12)).lines == ["Portland", "Maine"]
+  expect fit(fields, room(1, 12)).lines == ["Portland, ME"]
+}
+
+test "an abbreviation doesn't apply to a protected field, or to any other field" {
+  expect fit(
+    [Field { ..postcode, text: "North 1", abbreviations: [north] }],
+    room(9, 6),
+  ) fails DoesNotFit { .. }
+  fields = [
+    Field { ..person, text: "North" },
+    Field { ..city, text: "North", abbreviations: [north] },
+  ]
+  expect fit(fields, room(9, 4)) fails DoesNotFit { .. }
+}
+
+// Fits the text on a line that's one character too short for it.
+fn squeezed(text: Str, abbreviations: [Abbreviation]) -> Text? {
+  layout = fit(
+    [Field { name: "x", text, abbreviations }],
+    room(1, text.char_count() - 1),
+  ) catch DoesNotFit(_) {
+    return none
+  }
+
+  layout.lines[0]
+}
+
+test "a long form has to be whole words in the same case" {
+  expect squeezed(each("Northam", "TrueNorth", "North-West", "North's", "NORTH"), [north]) is none
+}
+
+test "punctuation around a long form is kept" {
+  expect squeezed("Pier (North), 4", [north]) == "Pier (N), 4"
+  expect squeezed("«North»", [north]) == "«N»"
+  expect squeezed("Main Street.", [st]) == "Main St."
+}
+
+test "a short form isn't shortened again" {
+  chain = [Abbreviation { long: "Street", short: "Str" }, Abbreviation { long: "Str", short: "S" }]
+  expect fit(
+    [Field { ..street, text: "Street", abbreviations: chain }],
+    room(1, 2),
+  ) fails DoesNotFit { .. }
+}
+
+test "phrases that overlap are alternatives" {
+  abbreviations: List<Abbreviation> = [
+    Abbreviation { long: "United States", short: "US" },
+    Abbreviation { long: "United  States of America", short: "USA", cost: 2 },
+  ]
+  fields = [Field { name: "country", text: "United States of America", abbreviations }]
+  expect fit(fields, room(1, 13)).lines == ["US of America"]
+  expect fit(fields, room(1, 12)).lines == ["USA"]
+}
+
+test "a short form of several words can wrap, and is paid for once" {
+  text = "Massachusetts Institute of Technology"
+  short = Abbreviation { long: text, short: "Mass. Inst. of Tech.", cost: 5 }
+  layout = fit([Field { name: "school", text, abbreviations: [short] }], room(2, 11))
+  expect layout.lines == ["Mass. Inst.", "of Tech."] and layout.cost == 6
+}
+
+test "a blank abbreviation is refused" {
+  blank = each(Abbreviation { long: "Portland", short: " " }, Abbreviation { long: "", short: "P" })
+  expect fit([Field { ..city, abbreviations: [blank] }], room(9, 99)) fails InvalidField {
+    name: "city",
+    problem: :blank_abbreviation,
+  }
+}

@@ -6,6 +6,7 @@
 import unicode
 import ../fieldfit { Change, Cost, Field, Sacrifice }
 import ./graph { Move, Node, Piece, Placement }
+import ./wording { Word }
 
 pub fn graph_of(fields: [Field]) -> List<Node> {
   var nodes: List<Node> = [Node { arrivals: [] }]
@@ -17,20 +18,14 @@ pub fn graph_of(fields: [Field]) -> List<Node> {
 // The field starts at what was the last node, and ends at the new last one.
 fn add_field(edit nodes: List<Node>, field: Field) {
   start = nodes.size - 1
-  words = words_of(field)
-  if words.is_empty() {
+  if field.text.is_blank() {
     nodes.push(Node { arrivals: [Move { from: start, placement: absence(field) }] })
     return
   }
 
-  for at, word in words {
-    from = nodes.size - 1
-    arrivals = if at == 0 {
-      first_word_moves(field, word, from)
-    } else {
-      later_word_moves(field, word, from)
-    }
-
+  for words in wording.wordings(field) {
+    var arrivals = List<Move>()
+    for word in words { arrivals.append(word_moves(field, word, start + word.from)) }
     nodes.push(Node { arrivals })
   }
 
@@ -41,17 +36,26 @@ fn add_field(edit nodes: List<Node>, field: Field) {
   }
 }
 
-// A protected field counts as a single word, so that nothing can come between its parts.
-fn words_of(field: Field) -> List<Text> {
-  if field.text.is_blank() { return [] }
-  if field.importance is :protected { return [field.text] }
-  field.text.words().map(word => Text(word))
-}
-
 // A field that can't join the line before it closes that line even when it isn't printed. Otherwise
 // a region, which may follow its city, could end up on the street's line.
 fn absence(field: Field) -> Placement {
   if field.join is none { :close_line } else { :nothing }
+}
+
+fn word_moves(field: Field, word: Word, from: Size) -> List<Move> {
+  var moves = if word.from == 0 {
+    first_word_moves(field, word.text, from)
+  } else {
+    later_word_moves(field, word.text, from)
+  }
+
+  if word.abbreviation is some(used) {
+    for edit move in moves {
+      move.sacrifices.push(sacrifice(field, :abbreviated(used), used.cost))
+    }
+  }
+
+  moves
 }
 
 fn first_word_moves(field: Field, word: Str, from: Size) -> List<Move> {

@@ -23,6 +23,7 @@ pub fn Move.damage(self) -> Damage {
   Damage {
     cost: total_cost(@sacrifices),
     drops: @sacrifices.count(sacrifice => sacrifice.change is :dropped),
+    abbreviations: @sacrifices.count(sacrifice => sacrifice.change is :abbreviated(_)),
     wraps: @sacrifices.count(sacrifice => sacrifice.change is :wrapped),
   }
 }

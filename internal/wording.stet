@@ -1,0 +1,67 @@
+// Every way to word one field with its abbreviations, before any thought of lines.
+//
+// The wordings share their common parts. They pass through numbered points, from 0 at the field's
+// start, and item n of the list has the words that end at point n + 1.
+
+import ../fieldfit { Abbreviation, Field }
+
+// Only the first word of a short form carries its abbreviation, so that it's paid for once.
+pub data Word { from: Size, text: Text, abbreviation: Abbreviation? = none }
+
+// A short form, with the index of the first word that it replaces.
+data Replacement { first: Size, words: List<Text> }
+
+// What may touch a phrase. Hyphens and slashes aren't here, since they make it part of a longer
+// name, as in "North-West".
+const punctuation = ",;:.!?¡¿()[]\"'“”„‘’«»"
+
+// The field can't be blank, and nor can either side of an abbreviation.
+pub fn wordings(field: Field) -> List<List<Word>> {
+  // A protected field counts as a single word, so that nothing can come between its parts.
+  if field.importance is :protected { return [[Word { from: 0, text: field.text }]] }
+
+  words = words_of(field.text)
+
+  // Callers often pass a whole postal table, of which little applies to one field.
+  relevant = field.abbreviations.filter(each => might_occur(each.long, field.text))
+  var points = List<List<Word>>(), starts = List<Size>()
+  for at, word in words {
+    starts.push(points.size)
+    var endings: List<Word> = [Word { from: points.size, text: word }]
+    for abbreviation in relevant {
+      short = replace_ending(words[..=at], abbreviation) else continue
+      var next = Word { from: starts[short.first], text: short.words[0], abbreviation }
+      for text in short.words[1..] {
+        points.push([next])
+        next = Word { from: points.size, text }
+      }
+
+      endings.push(next)
+    }
+
+    points.push(endings)
+  }
+
+  points
+}
+
+fn might_occur(phrase: Str, text: Str) -> Bool { phrase.words().all(word => text.contains(word)) }
+
+// Returns none unless the words end with the long form. Punctuation around that is kept.
+fn replace_ending(words: [Text], abbreviation: Abbreviation) -> Replacement? {
+  long = words_of(abbreviation.long)
+  first = try Size.of(words.size - long.size)
+  ending = words[first..].join(" ")
+  (before, rest) = ending.cut_text(long.join(" "))
+  after = try rest
+  if not is_punctuation(before) or not is_punctuation(after) { return none }
+
+  // "Street." becomes "St." and not "St..".
+  tail = if abbreviation.short.trim().ends_with(".") { after.trim_prefix(".") } else { after }
+  Replacement { first, words: words_of("{before}{abbreviation.short.trim()}{tail}") }
+}
+
+fn is_punctuation(text: Str) -> Bool { text.chars.all(char => punctuation.contains("{char}")) }
+
+// A no-break space doesn't end a word.
+fn words_of(text: Str) -> List<Text> { text.words().map(word => Text(word)) }
