@@ -4,6 +4,7 @@ pub module
 
 import ./internal/choices
 import ./internal/graph
+import ./internal/refusal
 import ./internal/search
 
 // The space on a label. The width counts characters as a reader sees them, so a letter with its
@@ -47,7 +48,13 @@ pub data Sacrifice { field: Text, change: Change, cost: Cost }
 
 pub type Change = joined | wrapped | abbreviated(Abbreviation) | dropped
 
-pub data DoesNotFit {}
+// Names the required and protected fields that won't fit, in their order. The rest fit without
+// them, but not with any one of them. Protected fields get the room first, and then earlier ones.
+pub data DoesNotFit { fields: List<Text> }
+
+DoesNotFit is Shown {
+  fn text(self) -> Text { "there's no room for {@fields.join(", ")}" }
+}
 
 // A field that no room would make acceptable.
 pub data InvalidField { name: Text, problem: Problem }
@@ -60,7 +67,9 @@ pub fn fit(fields: [Field], room: Room) -> Layout fails DoesNotFit | InvalidFiel
     if field.problem() is some(problem) { fail InvalidField { name: field.name, problem } }
   }
 
-  route = search.cheapest_route(choices.graph_of(fields), room) else fail DoesNotFit {}
+  route = search.cheapest_route(choices.graph_of(fields), room)
+    else fail DoesNotFit { fields: refusal.left_over(fields, room) }
+
   graph.layout_of(route)
 }
 
