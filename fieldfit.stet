@@ -59,7 +59,14 @@ DoesNotFit is Shown {
 // A field that no room would make acceptable.
 pub data InvalidField { name: Text, problem: Problem }
 
-pub type Problem = blank_abbreviation
+pub table Problem    | description: Str {
+  blank_abbreviation | "an abbreviation with a blank side"
+  control_character  | "a control character that would be printed"
+}
+
+InvalidField is Shown {
+  fn text(self) -> Text { "the field {@name} has {@problem.description}" }
+}
 
 // Returns the least costly layout of the fields that fits the room.
 pub fn fit(fields: [Field], room: Room) -> Layout fails DoesNotFit | InvalidField {
@@ -74,10 +81,21 @@ pub fn fit(fields: [Field], room: Room) -> Layout fails DoesNotFit | InvalidFiel
 }
 
 fn Field.problem(self) -> Problem? {
-  // A blank short form would let a required field vanish.
-  if @abbreviations.any(each => each.long.is_blank() or each.short.is_blank()) {
-    return :blank_abbreviation
+  for abbreviation in @abbreviations {
+    // A blank short form would let a required field vanish.
+    if abbreviation.long.is_blank() or abbreviation.short.is_blank() { return :blank_abbreviation }
+    if abbreviation.short.words().any(has_control) { return :control_character }
   }
 
-  none
+  if @join is some(join) and has_control(join.separator) { return :control_character }
+
+  // Tabs and line endings between words become spaces, unless the text has to stay as it is.
+  is_verbatim = @importance is :protected and not @text.is_blank()
+  if is_verbatim and has_control(@text) { return :control_character }
+  if @text.words().any(has_control) { :control_character } else { none }
+}
+
+// A printer may take any of these as a new line or a command, and so overrun the label.
+fn has_control(text: Str) -> Bool {
+  text.chars.any(char => char is '\u{0}'..='\u{1f}' | '\u{7f}'..='\u{9f}' | '\u{2028}' | '\u{2029}')
 }

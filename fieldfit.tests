@@ -238,3 +238,20 @@ test "a field isn't named just because one before it is" {
 }
 
 expect "{DoesNotFit { fields: ["street", "city"] }}" == "there's no room for street, city"
+
+test "a control character never reaches a line" {
+  field = each(
+    Field { ..city, text: "Port\u{1b}land" },
+    Field { ..city, text: "Port\u{2028}land" },
+    Field { ..city, text: "Port\nland", importance: :protected },
+    Field { ..city, join: Join { separator: "\t" } },
+    Field { ..city, abbreviations: [Abbreviation { long: "Portland", short: "P\u{85}" }] },
+  )
+  expect fit([person, field], room(9, 99)) fails InvalidField {
+    name: "city",
+    problem: :control_character,
+  }
+}
+
+expect "{InvalidField { name: "city", problem: :blank_abbreviation }}"
+  == "the field city has an abbreviation with a blank side"
