@@ -1,0 +1,199 @@
+// Compares the package with a model that writes out every layout. The model shares no code with
+// the package, and measures whole lines.
+
+import fieldfit {
+  Abbreviation, Change, Cost, DoesNotFit, Field, Importance, Join, Layout, Room, Sacrifice, fit,
+}
+
+// The world is small, so that phrases overlap, costs tie and rooms are tight.
+table Phrase | text: Str {
+  one        | "North"
+  two        | "North Road"
+  three      | "Old North Road"
+  repeated   | "Road Road"
+  accented   | "Né 7"
+  blank      | ""
+}
+
+table Pair    | long: Str    | short: Str {
+  north       | "North"      | "N"
+  road        | "Road"       | "Rd"
+  phrase      | "North Road" | "NR"
+  overlapping | "Old North"  | "O N"
+  longer      | "North"      | "Nor th"
+}
+
+table Separator | text: Str {
+  space         | " "
+  comma         | ", "
+  empty         | ""
+}
+
+type Price = u8 where it <= 4
+type Kind = protected | required | optional(Price)
+
+data Sample {
+  phrase: Phrase,
+  kind: Kind,
+  join: (Separator, Price)?,
+  wrap_cost: Price?,
+  pairs: [(Pair, Price); 2],
+}
+
+type Samples = List<Sample> where it.size <= 4
+type Lines = Int where 0 <= it <= 5
+type Width = Int where 0 <= it <= 20
+
+fn fields_of(samples: [Sample]) -> List<Field> {
+  List.filled_by(samples.size, at => {
+    sample = samples[at]
+    importance: Importance = match sample.kind {
+      :protected => :protected
+      :required => :required
+      :optional(cost) => :optional(cost)
+    }
+
+    Field {
+      name: "{at}",
+      text: sample.phrase.text,
+      importance,
+      join: sample.join.map(((separator, cost)) => Join { separator: separator.text, cost }),
+      wrap_cost: sample.wrap_cost.map(cost => u32(cost)),
+      abbreviations: sample.pairs.map(((pair, cost)) => Abbreviation {
+        long: pair.long,
+        short: pair.short,
+        cost,
+      }),
+    }
+  })
+}
+
+// A layout so far. `is_open` says whether the next field could join its last line.
+data Page { lines: List<Text> = [], sacrifices: List<Sacrifice> = [], is_open: Bool = false }
+
+fn Page.paying(self, field: Field, change: Change, cost: Cost) -> Page {
+  if change is :joined and cost == 0 { return self }
+  Page { ..self, sacrifices: @sacrifices + [Sacrifice { field: field.name, change, cost }] }
+}
+
+fn Page.with_line(self, text: Str) -> Page {
+  Page { ..self, lines: @lines + [Text(text)], is_open: true }
+}
+
+fn Page.with_more(take self, text: Str) -> Page {
+  @lines[@lines.size - 1].add(text)
+  self
+}
+
+fn Page.fits(self, room: Room) -> Bool {
+  @lines.size <= room.lines and @lines.all(line => line.char_count() <= room.width)
+}
+
+fn with_word(page: Page, field: Field, word: Str, is_first: Bool) -> List<Page> {
+  var pages = List<Page>()
+  if is_first {
+    pages.push(page.with_line(word))
+    if page.is_open and field.join is some(join) {
+      pages.push(page.with_more(join.separator + word).paying(field, :joined, join.cost))
+    }
+  } else {
+    pages.push(page.with_more(" {word}"))
+    if field.wrap_cost is some(cost) {
+      pages.push(page.with_line(word).paying(field, :wrapped, cost))
+    }
+  }
+
+  pages
+}
+
+fn with_words(pages: [Page], field: Field, words: [Str], is_first: Bool) -> List<Page> {
+  if words.is_empty() { return copy pages }
+  plain = pages.flat_map(page => with_word(page, field, words[0], is_first))
+  var all = with_words(plain, field, words[1..], false)
+  for used in field.abbreviations {
+    long = used.long.split(' ').list()
+    if words.first_items(long.size) != long { continue }
+    short = used.short.split(' ').list()
+    var shortened = pages
+      .flat_map(page => with_word(page, field, short[0], is_first))
+      .map(page => page.paying(field, :abbreviated(used), used.cost))
+    for word in short[1..] {
+      shortened = shortened.flat_map(page => with_word(page, field, word, false))
+    }
+
+    all.append(with_words(shortened, field, words[long.size..], false))
+  }
+
+  all
+}
+
+fn with_field(page: Page, field: Field) -> List<Page> {
+  without = Page { ..page, is_open: page.is_open and field.join is not none }
+  if field.text.is_empty() { return [without] }
+  if field.importance is :protected { return with_word(page, field, field.text, true) }
+  var pages = with_words([page], field, field.text.split(' ').list(), true)
+  if field.importance is :optional(cost) { pages.push(without.paying(field, :dropped, cost)) }
+  pages
+}
+
+fn every_layout(fields: [Field], room: Room) -> List<Layout> {
+  var pages: List<Page> = [Page {}]
+  for field in fields {
+    pages = pages.flat_map(page => with_field(page, field).filter(next => next.fits(room)))
+  }
+
+  pages.map(page => Layout {
+    lines: page.lines,
+    sacrifices: page.sacrifices,
+    cost: page.sacrifices.sum(each => Int(each.cost)),
+  })
+}
+
+fn rank(layout: Layout) -> (Int, Int, Int, Int, Int) {
+  changes = layout.sacrifices.map(sacrifice => sacrifice.change)
+  drops = changes.count(change => change is :dropped)
+  abbreviations = changes.count(change => change is :abbreviated(_))
+  wraps = changes.count(change => change is :wrapped)
+  (layout.cost, drops, abbreviations, wraps, layout.lines.size)
+}
+
+fn fits_without(fields: [Field], names: [Text], room: Room) -> Bool {
+  rest =
+    fields.map(field => if names.has(field.name) { Field { ..field, text: "" } } else { field })
+  not every_layout(rest, room).is_empty()
+}
+
+test "it returns the model's best layout, or names fields that have to go" (
+  samples: Samples,
+  lines: Lines,
+  width: Width,
+) {
+  fields = fields_of(samples)
+  room = Room { lines, width }
+  layouts = every_layout(fields, room)
+  layout = fit(fields, room) catch DoesNotFit(refusal) {
+    expect layouts.is_empty()
+    expect fits_without(fields, refusal.fields, room)
+    for name in refusal.fields {
+      expect fields.any(field => field.name == name and field.importance is not :optional(_))
+      expect not fits_without(fields, refusal.fields.filter(other => other != name), room)
+    }
+
+    return
+  }
+
+  expect layouts.has(layout)
+  expect layouts.all(other => rank(layout) <= rank(other))
+}
+
+fn cost_in(fields: [Field], room: Room) -> Int? {
+  layout = fit(fields, room) catch DoesNotFit(_) { return none }
+  layout.cost
+}
+
+test "more room never costs more" (samples: List<Sample>, lines: Lines, width: Width) {
+  fields = fields_of(samples)
+  cost = cost_in(fields, Room { lines, width }) else return
+  expect cost_in(fields, Room { lines: lines + 1, width }) is some(taller) and taller <= cost
+  expect cost_in(fields, Room { lines, width: width + 1 }) is some(wider) and wider <= cost
+}
