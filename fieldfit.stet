@@ -48,6 +48,19 @@ pub data Sacrifice { field: Text, change: Change, cost: Cost }
 
 pub type Change = joined | wrapped | abbreviated(Abbreviation) | dropped
 
+Sacrifice is Shown {
+  fn text(self) -> Text {
+    what = match @change {
+      :joined => "shares a line"
+      :wrapped => "wrapped"
+      :abbreviated(used) => "{used.long} became {used.short}"
+      :dropped => "dropped"
+    }
+
+    "{@field}: {what} (cost {@cost})"
+  }
+}
+
 // Names the required and protected fields that won't fit, in their order. The rest fit without
 // them, but not with any one of them. Protected fields get the room first, and then earlier ones.
 pub data DoesNotFit { fields: List<Text> }
