@@ -255,3 +255,12 @@ test "a control character never reaches a line" {
 
 expect "{InvalidField { name: "city", problem: :blank_abbreviation }}"
   == "the field city has an abbreviation with a blank side"
+
+test "a thousand words are laid out, or refused" {
+  fields =
+    List.filled(250, Field { ..street, join: Join {}, wrap_cost: none, abbreviations: [north, st] })
+
+  // A line of 79 holds five of these, and only with both abbreviations.
+  expect fit(fields, room(50, 79)).cost == 250 * 5
+  expect refused(fields, room(10, 79))?.size == 200
+}

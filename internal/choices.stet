@@ -1,7 +1,4 @@
 // Turns fields into the graph of all that their caller allows.
-//
-// A move that starts a line is listed before one that extends it. The search keeps the first of two
-// equal routes, so that puts each break as late as it can be.
 
 import unicode
 import ../fieldfit { Change, Cost, Field, Sacrifice }

@@ -15,8 +15,7 @@ pub type Placement = start_line(Piece) | extend_line(Piece) | close_line | nothi
 // Text that stays together on one line.
 pub data Piece { text: Text, width: Int } where width >= 1
 
-// What layouts are ranked by, most important first. The counts break ties, so that nothing is given
-// up without need, even if it's free.
+// What some sacrifices cost, and how many there are of each kind that breaks a tie.
 pub data Damage { cost: Int = 0, drops: Int = 0, abbreviations: Int = 0, wraps: Int = 0 }
 
 pub fn Move.damage(self) -> Damage {
@@ -37,13 +36,6 @@ pub fn Damage.plus(self, other: Damage) -> Damage {
     abbreviations: @abbreviations + other.abbreviations,
     wraps: @wraps + other.wraps,
   }
-}
-
-pub fn Damage.is_at_most(self, other: Damage) -> Bool {
-  if @cost != other.cost { return @cost < other.cost }
-  if @drops != other.drops { return @drops < other.drops }
-  if @abbreviations != other.abbreviations { return @abbreviations < other.abbreviations }
-  @wraps <= other.wraps
 }
 
 // The room that's left: the lines not yet started, and the characters free on the current one.

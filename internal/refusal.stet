@@ -13,7 +13,7 @@ pub fn left_over(fields: [Field], room: Room) -> List<Text> {
     for at, field in fields {
       if field.importance != importance { continue }
       trial[at].text = field.text
-      if search.cheapest_route(choices.graph_of(trial), room) is none { trial[at].text = "" }
+      if not can_fit(trial, room) { trial[at].text = "" }
     }
   }
 
@@ -25,4 +25,14 @@ pub fn left_over(fields: [Field], room: Room) -> List<Text> {
   }
 
   names
+}
+
+fn can_fit(fields: [Field], room: Room) -> Bool {
+  // Any route will do, and the search keeps far fewer drafts when all moves are free.
+  var nodes = choices.graph_of(fields)
+  for edit node in nodes {
+    for edit move in node.arrivals { move.sacrifices.clear() }
+  }
+
+  search.cheapest_route(nodes, room) is not none
 }

@@ -11,19 +11,20 @@ import ./graph { Damage, Move, Node, Space }
 // and `previous` is the index of the draft that it extends, in the frontier where that move starts.
 data Draft { space: Space, damage: Damage, arrival: Size, previous: Size }
 
+// The best draft is first.
 type Frontier = List<Draft>
 
 // Returns none if no route fits.
 pub fn cheapest_route(nodes: [Node], room: Room) -> List<Move>? {
   frontiers = explore(nodes, room)
-  best = try find_best(frontiers[nodes.size - 1])
-  trace_back(nodes, frontiers, best)
+  if frontiers[nodes.size - 1].is_empty() { return none }
+  trace_back(nodes, frontiers)
 }
 
 fn explore(nodes: [Node], room: Room) -> List<Frontier> {
   var frontiers: List<Frontier> = [[empty_draft(room)]]
   for at in 1..nodes.size {
-    frontier = next_frontier(frontiers, nodes[at].arrivals, room)
+    frontier = pruned(extended(frontiers, nodes[at].arrivals, room))
     frontiers.push(frontier)
   }
 
@@ -34,50 +35,44 @@ fn empty_draft(room: Room) -> Draft {
   Draft { space: Space.at_start(room), damage: Damage {}, arrival: 0, previous: 0 }
 }
 
-fn next_frontier(frontiers: [Frontier], arrivals: [Move], room: Room) -> Frontier {
-  var frontier = List<Draft>()
+fn extended(frontiers: [Frontier], arrivals: [Move], room: Room) -> List<Draft> {
+  var drafts = List<Draft>()
   for arrival, move in arrivals {
     damage = move.damage()
     for previous, draft in frontiers[move.from] {
       space = draft.space.after(move.placement, room) else continue
-      offer(edit frontier, Draft { space, damage: draft.damage.plus(damage), arrival, previous })
+      drafts.push(Draft { space, damage: draft.damage.plus(damage), arrival, previous })
     }
+  }
+
+  drafts
+}
+
+// Taken in order of damage, a draft is only worth keeping for its space. So it's enough to compare
+// it with the few roomiest so far, and not with the whole frontier.
+fn pruned(drafts: [Draft]) -> Frontier {
+  ranked = drafts.sorted_by(draft => draft.rank())
+  var frontier = List<Draft>(), roomiest = List<Draft>()
+  for draft in ranked {
+    if roomiest.any(kept => kept.space.is_at_least(draft.space)) { continue }
+    roomiest.retain(kept => not draft.space.is_at_least(kept.space))
+    roomiest.push(draft)
+    frontier.push(draft)
   }
 
   frontier
 }
 
-fn offer(edit frontier: Frontier, draft: Draft) {
-  if frontier.any(kept => kept.dominates(draft)) { return }
-  frontier.retain(kept => not draft.dominates(kept))
-  frontier.push(draft)
+// Lower is better. The counts come before the space so that nothing is given up without need, even
+// if it's free.
+fn Draft.rank(self) -> (Int, Int, Int, Int, Int, Int) {
+  Damage { cost, drops, abbreviations, wraps } = @damage
+  (cost, drops, abbreviations, wraps, -@space.lines, -@space.characters)
 }
 
-fn Draft.dominates(self, other: Draft) -> Bool {
-  @space.is_at_least(other.space) and @damage.is_at_most(other.damage)
-}
-
-// Returns the index of the least damaged draft, and of those, the one that uses the fewest lines.
-fn find_best(frontier: [Draft]) -> Size? {
-  if frontier.is_empty() { return none }
-  var best: Size = 0
-  for at, draft in frontier {
-    if draft.ends_better_than(frontier[best]) { best = at }
-  }
-
-  best
-}
-
-fn Draft.ends_better_than(self, other: Draft) -> Bool {
-  if @damage == other.damage {
-    @space.lines > other.space.lines
-  } else {
-    @damage.is_at_most(other.damage)
-  }
-}
-
-fn trace_back(nodes: [Node], frontiers: [Frontier], last: Size) -> List<Move> {
-  var backwards = List<Move>(), at = nodes.size - 1, index = last
+// Returns the route of the best draft at the last node.
+fn trace_back(nodes: [Node], frontiers: [Frontier]) -> List<Move> {
+  var backwards = List<Move>(), at = nodes.size - 1, index = 0
   while at > 0 {
     draft = frontiers[at][index]
     move = nodes[at].arrivals[draft.arrival]
