@@ -19,6 +19,8 @@ pub data Piece { text: Text, width: Int } where width >= 1
 pub data Damage { cost: Int = 0, drops: Int = 0, abbreviations: Int = 0, wraps: Int = 0 }
 
 pub fn Move.damage(self) -> Damage {
+  claim result.cost == cost_of(@sacrifices)
+
   Damage {
     cost: total_cost(@sacrifices),
     drops: @sacrifices.count(sacrifice => sacrifice.change is :dropped),
@@ -79,4 +81,30 @@ pub fn layout_of(route: [Move]) -> Layout {
 
   cost = total_cost(sacrifices)
   Layout { lines, sacrifices, cost }
+}
+
+// Claims are written in these terms.
+
+// Whether the route goes from the first node to the last, within the room.
+pub spec fn is_solution(nodes: [Node], route: [Move], room: Room) -> Bool {
+  leads_to(nodes, route, nodes.size - 1) and space_after(route, room) is not none
+}
+
+pub spec fn leads_to(nodes: [Node], route: [Move], at: Int) -> Bool {
+  last = route.last() else return at == 0
+  0 < at < nodes.size
+    and nodes[at].arrivals.has(last)
+    and leads_to(nodes, route[..route.size - 1], last.from)
+}
+
+pub spec fn space_after(route: [Move], room: Room) -> Space? {
+  last = route.last() else return Space.at_start(room)
+  space = try space_after(route[..route.size - 1], room)
+  space.after(last.placement, room)
+}
+
+pub spec fn route_cost(route: [Move]) -> Int { route.sum(move => cost_of(move.sacrifices)) }
+
+pub spec fn cost_of(sacrifices: [Sacrifice]) -> Int {
+  sacrifices.sum(sacrifice => Int(sacrifice.cost))
 }

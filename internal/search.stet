@@ -5,7 +5,11 @@
 // for each amount of space, however many routes there are.
 
 import ../fieldfit { Room }
-import ./graph { Damage, Move, Node, Space }
+import ./graph {
+  Damage, Move, Node, Space, cost_of, is_solution, leads_to, route_cost, space_after,
+}
+
+part search_proofs
 
 // A route as far as some node. `arrival` is the index of its last move among that node's arrivals,
 // and `previous` is the index of the draft that it extends, in the frontier where that move starts.
@@ -16,15 +20,40 @@ type Frontier = List<Draft>
 
 // Returns none if no route fits.
 pub fn cheapest_route(nodes: [Node], room: Room) -> List<Move>? {
+  claim if result is some(route) { is_solution(nodes, route, room) }
+  claim every other: List<Move> {
+    if is_solution(nodes, other, room) {
+      result is some(route) and route_cost(route) <= route_cost(other)
+    }
+  }
+
   frontiers = explore(nodes, room)
+  spec last = frontiers[nodes.size - 1]
+  prove every other: List<Move> {
+    if is_solution(nodes, other, room) {
+      last.size > 0 and last[0].damage.cost <= route_cost(other)
+    }
+  } by {
+    no_route_is_missed(nodes, room, frontiers, other, nodes.size - 1)
+  }
+
   if frontiers[nodes.size - 1].is_empty() { return none }
+  proof draft_has_route(nodes, room, frontiers, nodes.size - 1, 0)
   trace_back(nodes, frontiers)
 }
 
 fn explore(nodes: [Node], room: Room) -> List<Frontier> {
+  require nodes.size > 0
+  claim is_explored(nodes, room, result)
+
   var frontiers: List<Frontier> = [[empty_draft(room)]]
   for at in 1..nodes.size {
-    frontier = pruned(extended(frontiers, nodes[at].arrivals, room))
+    invariant frontiers.size == at and frontiers[0] == [empty_draft(room)]
+    invariant every done in 1..at {
+      is_frontier(frontiers[..done], nodes[done].arrivals, room, frontiers[done])
+    }
+
+    frontier = next_frontier(frontiers, nodes[at].arrivals, room)
     frontiers.push(frontier)
   }
 
@@ -35,11 +64,34 @@ fn empty_draft(room: Room) -> Draft {
   Draft { space: Space.at_start(room), damage: Damage {}, arrival: 0, previous: 0 }
 }
 
+fn next_frontier(frontiers: [Frontier], arrivals: [Move], room: Room) -> Frontier {
+  claim is_frontier(frontiers, arrivals, room, result)
+
+  pruned(extended(frontiers, arrivals, room))
+}
+
 fn extended(frontiers: [Frontier], arrivals: [Move], room: Room) -> List<Draft> {
+  claim every draft in result { is_extension(frontiers, arrivals, room, draft) }
+  claim every move in arrivals {
+    move.from < frontiers.size and covers_move(result, frontiers[move.from], move, room)
+  }
+
   var drafts = List<Draft>()
   for arrival, move in arrivals {
+    invariant every made in drafts { is_extension(frontiers, arrivals, room, made) }
+    invariant every done in arrivals[..arrival] {
+      done.from < frontiers.size and covers_move(drafts, frontiers[done.from], done, room)
+    }
+
     damage = move.damage()
     for previous, draft in frontiers[move.from] {
+      invariant every made in drafts { is_extension(frontiers, arrivals, room, made) }
+      invariant every done in arrivals[..arrival] {
+        done.from < frontiers.size and covers_move(drafts, frontiers[done.from], done, room)
+      }
+
+      invariant covers_move(drafts, frontiers[move.from][..previous], move, room)
+
       space = draft.space.after(move.placement, room) else continue
       drafts.push(Draft { space, damage: draft.damage.plus(damage), arrival, previous })
     }
@@ -51,9 +103,22 @@ fn extended(frontiers: [Frontier], arrivals: [Move], room: Room) -> List<Draft> 
 // Taken in order of damage, a draft is only worth keeping for its space. So it's enough to compare
 // it with the few roomiest so far, and not with the whole frontier.
 fn pruned(drafts: [Draft]) -> Frontier {
+  claim every kept in result { drafts.has(kept) }
+  claim every draft in drafts { covers(result, draft.space, draft.damage.cost) }
+  claim starts_with_cheapest(result)
+
   ranked = drafts.sorted_by(draft => draft.rank())
+  prove every j in 0..ranked.size {
+    every i in 0..=j { ranked[i].damage.cost <= ranked[j].damage.cost }
+  }
+
   var frontier = List<Draft>(), roomiest = List<Draft>()
-  for draft in ranked {
+  for at, draft in ranked {
+    invariant every kept in frontier { ranked[..at].has(kept) }
+    invariant every kept in roomiest { frontier.has(kept) }
+    invariant every done in ranked[..at] { covers(frontier, done.space, done.damage.cost) }
+    invariant starts_with_cheapest(frontier)
+
     if roomiest.any(kept => kept.space.is_at_least(draft.space)) { continue }
     roomiest.retain(kept => not draft.space.is_at_least(kept.space))
     roomiest.push(draft)
@@ -72,8 +137,18 @@ fn Draft.rank(self) -> (Int, Int, Int, Int, Int, Int) {
 
 // Returns the route of the best draft at the last node.
 fn trace_back(nodes: [Node], frontiers: [Frontier]) -> List<Move> {
+  proved require every at in 1..nodes.size {
+    every move in nodes[at].arrivals { move.from < at }
+  }
+
+  claim result == route_of(nodes, frontiers, nodes.size - 1, 0)
+
   var backwards = List<Move>(), at = nodes.size - 1, index = 0
   while at > 0 {
+    invariant route_of(nodes, frontiers, nodes.size - 1, 0)
+      == route_of(nodes, frontiers, at, index) + backwards.reversed()
+    decreases at
+
     draft = frontiers[at][index]
     move = nodes[at].arrivals[draft.arrival]
     backwards.push(move)
