@@ -83,6 +83,30 @@ InvalidField is Shown {
 
 // Returns the least costly layout of the fields that fits the room.
 pub fn fit(fields: [Field], room: Room) -> Layout fails DoesNotFit | InvalidField {
+  claim (fails InvalidField) == fields.any(field => field.problem() is not none)
+  claim if succeeds { result.lines.size <= room.lines }
+  claim if succeeds {
+    result.cost == result.sacrifices.sum(sacrifice => Int(sacrifice.cost))
+  }
+
+  // If any combination of the choices fits, it isn't refused, and its answer costs no more.
+  claim if not fails InvalidField(_) {
+    every other: List<graph.Move> {
+      if graph.is_solution(choices.graph_of(fields), other, room) {
+        succeeds and result.cost <= graph.route_cost(other)
+      }
+    }
+  }
+
+  // Its answer is one of those combinations.
+  claim if succeeds {
+    any chosen: List<graph.Move> {
+      graph.is_solution(choices.graph_of(fields), chosen, room)
+        and result.lines == graph.lines_of(chosen)
+        and result.cost == graph.route_cost(chosen)
+    }
+  }
+
   for field in fields {
     if field.problem() is some(problem) { fail InvalidField { name: field.name, problem } }
   }
@@ -90,6 +114,7 @@ pub fn fit(fields: [Field], room: Room) -> Layout fails DoesNotFit | InvalidFiel
   route = search.cheapest_route(choices.graph_of(fields), room)
     else fail DoesNotFit { fields: refusal.left_over(fields, room) }
 
+  proof graph.lines_are_counted(route, room)
   graph.layout_of(route)
 }
 

@@ -68,8 +68,16 @@ pub fn Space.is_at_least(self, other: Space) -> Bool {
 
 // The route has to fit some room, or it might extend a line before it has started one.
 pub fn layout_of(route: [Move]) -> Layout {
+  claim result.lines == lines_of(route)
+  claim result.sacrifices == route.flat_map(move => move.sacrifices)
+  claim result.cost == cost_of(result.sacrifices) and result.cost == route_cost(route)
+
   var lines = List<Text>(), sacrifices = List<Sacrifice>()
-  for move in route {
+  for at, move in route {
+    invariant lines == lines_of(route[..at])
+    invariant sacrifices == route[..at].flat_map(done => done.sacrifices)
+    invariant cost_of(sacrifices) == route_cost(route[..at])
+
     match move.placement {
       :start_line(piece) => lines.push(piece.text)
       :extend_line(piece) => lines[lines.size - 1].add(piece.text)
@@ -103,8 +111,34 @@ pub spec fn space_after(route: [Move], room: Room) -> Space? {
   space.after(last.placement, room)
 }
 
+pub spec fn lines_of(route: [Move]) -> [[u8]] {
+  last = route.last() else return []
+  lines = lines_of(route[..route.size - 1])
+  match last.placement {
+    :start_line(piece) => lines + [piece.text.bytes]
+    :extend_line(piece) => {
+      line = lines.last() else return []
+      lines.with_item_at(lines.size - 1, line + piece.text.bytes)
+    }
+    :close_line | :nothing => lines
+  }
+}
+
 pub spec fn route_cost(route: [Move]) -> Int { route.sum(move => cost_of(move.sacrifices)) }
 
 pub spec fn cost_of(sacrifices: [Sacrifice]) -> Int {
   sacrifices.sum(sacrifice => Int(sacrifice.cost))
+}
+
+pub proof fn lines_are_counted(route: [Move], room: Room) {
+  claim if space_after(route, room) is some(space) {
+    lines_of(route).size == room.lines - space.lines
+  }
+}
+
+pub proof fn fits_larger_room(route: [Move], small: Room, large: Room) {
+  require small.lines <= large.lines, small.width <= large.width
+  claim if space_after(route, small) is some(less) {
+    space_after(route, large) is some(more) and more.is_at_least(less)
+  }
 }
