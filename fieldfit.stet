@@ -89,6 +89,22 @@ pub fn fit(fields: [Field], room: Room) -> Layout fails DoesNotFit | InvalidFiel
     result.cost == result.sacrifices.sum(sacrifice => Int(sacrifice.cost))
   }
 
+  // A protected field's whole text is on one of the lines.
+  claim if succeeds {
+    every field in fields {
+      if field.importance is :protected and not field.text.is_blank() {
+        any line in result.lines { choices.is_within(field.text.bytes, line.bytes) }
+      }
+    }
+  }
+
+  // Each sacrifice is one that the caller allowed.
+  claim if succeeds {
+    every made in result.sacrifices {
+      any field in fields { choices.allows(field, made) }
+    }
+  }
+
   // If any combination of the choices fits, it isn't refused, and its answer costs no more.
   claim if not fails InvalidField(_) {
     every other: List<graph.Move> {
@@ -98,10 +114,11 @@ pub fn fit(fields: [Field], room: Room) -> Layout fails DoesNotFit | InvalidFiel
     }
   }
 
-  // Its answer is one of those combinations.
+  // Its answer is one of those combinations, and takes the fields in order.
   claim if succeeds {
     any chosen: List<graph.Move> {
       graph.is_solution(choices.graph_of(fields), chosen, room)
+        and choices.follows(fields, chosen)
         and result.lines == graph.lines_of(chosen)
         and result.cost == graph.route_cost(chosen)
     }
@@ -115,6 +132,8 @@ pub fn fit(fields: [Field], room: Room) -> Layout fails DoesNotFit | InvalidFiel
     else fail DoesNotFit { fields: refusal.left_over(fields, room) }
 
   proof graph.lines_are_counted(route, room)
+  proof choices.protected_fields_are_printed(fields, route, room)
+  proof choices.sacrifices_are_allowed(fields, route)
   graph.layout_of(route)
 }
 

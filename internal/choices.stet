@@ -1,28 +1,60 @@
 // Turns fields into the graph of all that their caller allows.
 
 import unicode
-import ../fieldfit { Change, Cost, Field, Sacrifice }
-import ./graph { Move, Node, Piece, Placement }
+import ../fieldfit { Change, Cost, Field, Room, Sacrifice }
+import ./graph { Move, Node, Piece, Placement, leads_to, lines_of }
 import ./wording { Word }
 
+part choices_proofs
+
 pub fn graph_of(fields: [Field]) -> List<Node> {
+  claim every route: List<Move> {
+    if leads_to(result, route, result.size - 1) { follows(fields, route) }
+  }
+
   var nodes: List<Node> = [Node { arrivals: [] }]
-  for field in fields { add_field(edit nodes, field) }
+  for at, field in fields {
+    invariant nodes.size > 0
+    invariant every route: List<Move> {
+      if leads_to(nodes, route, nodes.size - 1) { follows(fields[..at], route) }
+    }
+
+    spec before = nodes
+    add_field(edit nodes, field)
+    prove every route: List<Move> {
+      if leads_to(nodes, route, nodes.size - 1) { follows(fields[..=at], route) }
+    } by {
+      follows_one_more(fields[..=at], before, nodes, route)
+    }
+  }
 
   nodes
 }
 
 // The field starts at what was the last node, and ends at the new last one.
 fn add_field(edit nodes: List<Node>, field: Field) {
+  require nodes.size > 0
+  claim is_added(field, old nodes, nodes)
+
   start = nodes.size - 1
   if field.text.is_blank() {
     nodes.push(Node { arrivals: [Move { from: start, placement: absence(field) }] })
     return
   }
 
-  for words in wording.wordings(field) {
+  for at, words in wording.wordings(field) {
+    invariant nodes.size == start + 1 + at and (old nodes).is_prefix_of(nodes)
+    invariant every node in nodes[start + 1..] {
+      every move in node.arrivals { move.from >= start and allows_move(field, move) }
+    }
+
     var arrivals = List<Move>()
-    for word in words { arrivals.append(word_moves(field, word, start + word.from)) }
+    for word in words {
+      invariant every move in arrivals { move.from >= start and allows_move(field, move) }
+
+      arrivals.append(word_moves(field, word, start + word.from))
+    }
+
     nodes.push(Node { arrivals })
   }
 
@@ -40,6 +72,10 @@ fn absence(field: Field) -> Placement {
 }
 
 fn word_moves(field: Field, word: Word, from: Size) -> List<Move> {
+  claim if wording.is_permitted(field, word) {
+    every move in result { move.from == from and allows_move(field, move) }
+  }
+
   var moves = if word.from == 0 {
     first_word_moves(field, word.text, from)
   } else {
@@ -78,4 +114,45 @@ fn measured(text: Str) -> Piece { Piece { text, width: unicode.grapheme_count(te
 
 fn sacrifice(field: Field, take change: Change, cost: Cost) -> Sacrifice {
   Sacrifice { field: field.name, change, cost }
+}
+
+// Whether the route is a run of allowed moves for each field in turn, with no field skipped.
+pub spec fn follows(fields: [Field], route: [Move]) -> Bool {
+  field = fields.last() else return route.is_empty()
+  any cut in 0..route.size {
+    follows(fields[..fields.size - 1], route[..cut])
+      and every move in route[cut..] { allows_move(field, move) }
+  }
+}
+
+spec fn allows_move(field: Field, move: Move) -> Bool {
+  (every each in move.sacrifices { allows(field, each) })
+    and if is_verbatim(field) { prints(move, field.text.bytes) } else { true }
+}
+
+// Whether the field's settings permit the sacrifice, at that cost.
+pub spec fn allows(field: Field, made: Sacrifice) -> Bool {
+  may_change = field.importance is not :protected
+  made.field == field.name and match made.change {
+    :joined => field.join is some(join) and made.cost == join.cost
+    :wrapped => may_change and field.wrap_cost == some(made.cost)
+    :abbreviated(used) => may_change and field.abbreviations.has(used) and made.cost == used.cost
+    :dropped => field.importance is :optional(cost) and made.cost == cost
+  }
+}
+
+spec fn is_verbatim(field: Field) -> Bool {
+  field.importance is :protected and not field.text.is_blank()
+}
+
+spec fn prints(move: Move, text: [u8]) -> Bool {
+  match move.placement {
+    :start_line(piece) | :extend_line(piece) =>
+      appears_at(piece.text.bytes, text, piece.text.size - text.size)
+    :close_line | :nothing => false
+  }
+}
+
+pub spec fn is_within(text: [u8], line: [u8]) -> Bool {
+  any at in 0..=line.size { appears_at(line, text, at) }
 }

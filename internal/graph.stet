@@ -100,7 +100,7 @@ pub spec fn is_solution(nodes: [Node], route: [Move], room: Room) -> Bool {
 
 pub spec fn leads_to(nodes: [Node], route: [Move], at: Int) -> Bool {
   last = route.last() else return at == 0
-  0 < at < nodes.size
+  last.from < at < nodes.size
     and nodes[at].arrivals.has(last)
     and leads_to(nodes, route[..route.size - 1], last.from)
 }
@@ -133,6 +133,7 @@ pub spec fn cost_of(sacrifices: [Sacrifice]) -> Int {
 pub proof fn lines_are_counted(route: [Move], room: Room) {
   claim if space_after(route, room) is some(space) {
     lines_of(route).size == room.lines - space.lines
+      and (space.characters == 0 or lines_of(route).size > 0)
   }
 }
 

@@ -15,8 +15,14 @@ data Replacement { first: Size, words: List<Text> }
 // name, as in "North-West".
 const punctuation = ",;:.!?¡¿()[]\"'“”„‘’«»"
 
-// The field can't be blank, and nor can either side of an abbreviation.
+// Neither side of an abbreviation can be blank.
 pub fn wordings(field: Field) -> List<List<Word>> {
+  require not field.text.is_blank()
+  claim result.size > 0
+  claim every point in result {
+    every each in point { is_permitted(field, each) }
+  }
+
   // A protected field counts as a single word, so that nothing can come between its parts.
   if field.importance is :protected { return [[Word { from: 0, text: field.text }]] }
 
@@ -26,12 +32,31 @@ pub fn wordings(field: Field) -> List<List<Word>> {
   relevant = field.abbreviations.filter(each => might_occur(each.long, field.text))
   var points = List<List<Word>>(), starts = List<Size>()
   for at, word in words {
+    invariant points.size >= at
+    invariant every point in points {
+      every each in point { is_permitted(field, each) }
+    }
+
     starts.push(points.size)
     var endings: List<Word> = [Word { from: points.size, text: word }]
     for abbreviation in relevant {
+      invariant points.size >= at
+      invariant every point in points {
+        every each in point { is_permitted(field, each) }
+      }
+
+      invariant every each in endings { is_permitted(field, each) }
+
       short = replace_ending(words[..=at], abbreviation) else continue
       var next = Word { from: starts[short.first], text: short.words[0], abbreviation }
       for text in short.words[1..] {
+        invariant points.size >= at
+        invariant every point in points {
+          every each in point { is_permitted(field, each) }
+        }
+
+        invariant is_permitted(field, next)
+
         points.push([next])
         next = Word { from: points.size, text }
       }
@@ -43,6 +68,14 @@ pub fn wordings(field: Field) -> List<List<Word>> {
   }
 
   points
+}
+
+pub spec fn is_permitted(field: Field, word: Word) -> Bool {
+  if field.importance is :protected {
+    return word.text == field.text and word.from == 0 and word.abbreviation is none
+  }
+
+  if word.abbreviation is some(used) { field.abbreviations.has(used) } else { true }
 }
 
 fn might_occur(phrase: Str, text: Str) -> Bool { phrase.words().all(word => text.contains(word)) }
@@ -64,4 +97,18 @@ fn replace_ending(words: [Text], abbreviation: Abbreviation) -> Replacement? {
 fn is_punctuation(text: Str) -> Bool { text.chars.all(char => punctuation.contains("{char}")) }
 
 // A no-break space doesn't end a word.
-fn words_of(text: Str) -> List<Text> { text.words().map(word => Text(word)) }
+fn words_of(text: Str) -> List<Text> {
+  claim text.is_blank() or result.size > 0
+
+  proof wordless_text_is_blank(text.bytes)
+  text.words().map(word => Text(word))
+}
+
+proof fn wordless_text_is_blank(text: [u8]) {
+  decreases text.size
+  claim if text.word_list().is_empty() {
+    every code in utf8_chars(text) { is_blank_char(code) }
+  }
+
+  if text.size > 0 { wordless_text_is_blank(text[1..]) }
+}
