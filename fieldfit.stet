@@ -2,6 +2,7 @@
 
 pub module
 
+import unicode
 import ./internal/choices
 import ./internal/graph
 import ./internal/refusal
@@ -86,6 +87,10 @@ pub fn fit(fields: [Field], room: Room) -> Layout fails DoesNotFit | InvalidFiel
   claim (fails InvalidField) == fields.any(field => field.problem() is not none)
   claim if succeeds { result.lines.size <= room.lines }
   claim if succeeds {
+    every line in result.lines { unicode.grapheme_count(line) <= room.width }
+  }
+
+  claim if succeeds {
     result.cost == result.sacrifices.sum(sacrifice => Int(sacrifice.cost))
   }
 
@@ -134,7 +139,14 @@ pub fn fit(fields: [Field], room: Room) -> Layout fails DoesNotFit | InvalidFiel
   proof graph.lines_are_counted(route, room)
   proof choices.protected_fields_are_printed(fields, route, room)
   proof choices.sacrifices_are_allowed(fields, route)
-  graph.layout_of(route)
+  layout = graph.layout_of(route)
+
+  // The search adds up the widths of pieces, which relies on joined text never being wider.
+  if layout.lines.any(line => unicode.grapheme_count(line) > room.width) {
+    panic("a line is wider than its pieces")
+  }
+
+  layout
 }
 
 fn Field.problem(self) -> Problem? {

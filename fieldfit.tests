@@ -264,3 +264,46 @@ test "a thousand words are laid out, or refused" {
   expect fit(fields, room(50, 79)).cost == 250 * 5
   expect refused(fields, room(10, 79))?.size == 200
 }
+
+// These can merge with what's beside them into one character.
+const merging: List<Text> = [
+  "e",
+  "\u{301}",
+  "\u{600}",
+  "🇫",
+  "🇫🇷",
+  "👩\u{200d}",
+  "🚀",
+  "\u{1100}",
+  "\u{1161}",
+]
+
+test "characters that merge across a join or a space don't overrun a line" {
+  for left in merging {
+    for right in merging {
+      fields = [
+        Field { ..person, text: left },
+        Field { ..city, text: "{right} {left}", join: Join { separator: "" } },
+      ]
+      for width in 1..=4 {
+        expect fit(fields, room(3, width)).lines.all(line => unicode.grapheme_count(line) <= width)
+      }
+    }
+  }
+}
+
+test "any fields are refused, or keep all their text unless a loss is listed" (
+  fields: List<Field>,
+  space: Room,
+) {
+  layout = fit(fields, space) catch _ { return }
+  if layout.sacrifices.any(made => made.change is :dropped | :abbreviated(_)) { return }
+
+  // Every word is there, in order.
+  printed = layout.lines.join("\n")
+  var rest = printed[..]
+  for field in fields {
+    if field.text.is_blank() { continue }
+    for word in field.text.words() { rest = rest.cut_text(word).1 else panic("{word} is missing") }
+  }
+}
