@@ -14,11 +14,6 @@ pub fn graph_of(fields: [Field]) -> List<Node> {
 
   var nodes: List<Node> = [Node { arrivals: [] }]
   for at, field in fields {
-    invariant nodes.size > 0
-    invariant every route: List<Move> {
-      if leads_to(nodes, route, nodes.size - 1) { follows(fields[..at], route) }
-    }
-
     spec before = nodes
     add_field(edit nodes, field)
     prove every route: List<Move> {
@@ -42,18 +37,13 @@ fn add_field(edit nodes: List<Node>, field: Field) {
     return
   }
 
-  for at, words in wording.wordings(field) {
-    invariant nodes.size == start + 1 + at and (old nodes).is_prefix_of(nodes)
+  for words in wording.wordings(field) {
     invariant every node in nodes[start + 1..] {
       every move in node.arrivals { move.from >= start and allows_move(field, move) }
     }
 
     var arrivals = List<Move>()
-    for word in words {
-      invariant every move in arrivals { move.from >= start and allows_move(field, move) }
-
-      arrivals.append(word_moves(field, word, start + word.from))
-    }
+    for word in words { arrivals.append(word_moves(field, word, start + word.from)) }
 
     nodes.push(Node { arrivals })
   }

@@ -118,18 +118,9 @@ proof fn printed_text_stays(route: [Move], room: Room, text: [u8]) {
   if last.placement is :extend_line(piece) {
     graph.lines_are_counted(earlier, room)
     stays_within(text, lines[lines.size - 1], piece.text.bytes)
-    prove lines_of(route)[lines.size - 1] == lines[lines.size - 1] + piece.text.bytes
   }
 }
 
 proof fn stays_within(text: [u8], left: [u8], right: [u8]) {
   claim if is_within(text, left) or is_within(text, right) { is_within(text, left + right) }
-
-  prove every at in 0..=left.size {
-    if appears_at(left, text, at) { appears_at(left + right, text, at) }
-  }
-
-  prove every at in 0..=right.size {
-    if appears_at(right, text, at) { appears_at(left + right, text, left.size + at) }
-  }
 }

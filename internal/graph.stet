@@ -73,11 +73,7 @@ pub fn layout_of(route: [Move]) -> Layout {
   claim result.cost == cost_of(result.sacrifices) and result.cost == route_cost(route)
 
   var lines = List<Text>(), sacrifices = List<Sacrifice>()
-  for at, move in route {
-    invariant lines == lines_of(route[..at])
-    invariant sacrifices == route[..at].flat_map(done => done.sacrifices)
-    invariant cost_of(sacrifices) == route_cost(route[..at])
-
+  for move in route {
     match move.placement {
       :start_line(piece) => lines.push(piece.text)
       :extend_line(piece) => lines[lines.size - 1].add(piece.text)

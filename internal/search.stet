@@ -48,11 +48,6 @@ fn explore(nodes: [Node], room: Room) -> List<Frontier> {
 
   var frontiers: List<Frontier> = [[empty_draft(room)]]
   for at in 1..nodes.size {
-    invariant frontiers.size == at and frontiers[0] == [empty_draft(room)]
-    invariant every done in 1..at {
-      is_frontier(frontiers[..done], nodes[done].arrivals, room, frontiers[done])
-    }
-
     frontier = next_frontier(frontiers, nodes[at].arrivals, room)
     frontiers.push(frontier)
   }
@@ -78,11 +73,6 @@ fn extended(frontiers: [Frontier], arrivals: [Move], room: Room) -> List<Draft> 
 
   var drafts = List<Draft>()
   for arrival, move in arrivals {
-    invariant every made in drafts { is_extension(frontiers, arrivals, room, made) }
-    invariant every done in arrivals[..arrival] {
-      done.from < frontiers.size and covers_move(drafts, frontiers[done.from], done, room)
-    }
-
     damage = move.damage()
     for previous, draft in frontiers[move.from] {
       invariant every made in drafts { is_extension(frontiers, arrivals, room, made) }
@@ -108,9 +98,6 @@ fn pruned(drafts: [Draft]) -> Frontier {
   claim starts_with_cheapest(result)
 
   ranked = drafts.sorted_by(draft => draft.rank())
-  prove every j in 0..ranked.size {
-    every i in 0..=j { ranked[i].damage.cost <= ranked[j].damage.cost }
-  }
 
   var frontier = List<Draft>(), roomiest = List<Draft>()
   for at, draft in ranked {

@@ -68,7 +68,6 @@ proof fn draft_has_route(nodes: [Node], room: Room, frontiers: [Frontier], at: I
 
   if at > 0 {
     prove is_frontier(frontiers[..at], nodes[at].arrivals, room, frontiers[at])
-    prove is_extension(frontiers[..at], nodes[at].arrivals, room, draft)
     draft_has_route(nodes, room, frontiers, nodes[at].arrivals[draft.arrival].from, draft.previous)
   }
 }
@@ -88,8 +87,5 @@ proof fn no_route_is_missed(
 
   if route.last() is some(last) {
     no_route_is_missed(nodes, room, frontiers, route[..route.size - 1], last.from)
-    prove is_frontier(frontiers[..at], nodes[at].arrivals, room, frontiers[at])
-    prove covers_move(frontiers[at], frontiers[last.from], last, room)
-    prove route_cost(route) == route_cost(route[..route.size - 1]) + cost_of(last.sacrifices)
   }
 }

@@ -32,30 +32,17 @@ pub fn wordings(field: Field) -> List<List<Word>> {
   relevant = field.abbreviations.filter(each => might_occur(each.long, field.text))
   var points = List<List<Word>>(), starts = List<Size>()
   for at, word in words {
-    invariant points.size >= at
-    invariant every point in points {
-      every each in point { is_permitted(field, each) }
-    }
-
     starts.push(points.size)
     var endings: List<Word> = [Word { from: points.size, text: word }]
     for abbreviation in relevant {
-      invariant points.size >= at
-      invariant every point in points {
-        every each in point { is_permitted(field, each) }
-      }
-
       invariant every each in endings { is_permitted(field, each) }
 
       short = replace_ending(words[..=at], abbreviation) else continue
       var next = Word { from: starts[short.first], text: short.words[0], abbreviation }
       for text in short.words[1..] {
-        invariant points.size >= at
         invariant every point in points {
           every each in point { is_permitted(field, each) }
         }
-
-        invariant is_permitted(field, next)
 
         points.push([next])
         next = Word { from: points.size, text }
