@@ -13,3 +13,15 @@
 5. Giving it more room never produces a more costly result, or a refusal.
 6. I'm told of everything that was lost, and the costs add up.
 7. I'm only refused when nothing fits, and the rest does fit without the fields that are named.
+
+## Other rules
+- Of layouts that cost the same, it takes the one with the fewest drops, then abbreviations, then wraps, then lines. After that it prefers to fill the earlier lines.
+- A field may join across a dropped or blank one only if that one could have joined too. It uses its own separator and cost.
+- A separator is printed only when its field shares a line, so never at a line's start or end.
+- A field may start on a shared line and then wrap, and the next may join its last line.
+- Outside protected fields, each run of spaces, tabs and line endings becomes one space, and those at the ends are removed. In a protected field or a separator, a tab or a line ending is a control character.
+- A word is never cut, even at a hyphen.
+- A long form may touch quotes, brackets and sentence punctuation, which are kept, but not a hyphen or a slash. A short form's final period isn't doubled.
+- Each occurrence of a long form is shortened or kept by itself. A short form may wrap at its spaces, and is never shortened again.
+- Names don't have to differ.
+- An invalid field is refused even if it's optional, or the fault is in a setting that wouldn't be used. The first such field is named.

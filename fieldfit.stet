@@ -119,7 +119,8 @@ pub fn fit(fields: [Field], room: Room) -> Layout fails DoesNotFit | InvalidFiel
     }
   }
 
-  // Its answer is one of those combinations, and takes the fields in order.
+  // Its answer is one of those combinations, with a run of moves for each field in turn. Which
+  // words those moves print is only tested, apart from a protected field's.
   claim if succeeds {
     any chosen: List<graph.Move> {
       graph.is_solution(choices.graph_of(fields), chosen, room)
