@@ -183,6 +183,39 @@ test "punctuation around a long form is kept" {
   expect squeezed("Main Street.", [st]) == "Main St."
 }
 
+test "a period is only taken off after a short form that ends with one, and only once" {
+  expect squeezed("North.", [north]) == "N."
+  expect squeezed("Street...", [st]) == "St..."
+  expect squeezed("(Street).", [st]) == "(St.)."
+  expect squeezed("Street.", [Abbreviation { long: "Street", short: " St.\t" }]) == "St."
+  expect squeezed("Street.", [Abbreviation { long: "Street", short: "S.t" }]) == "S.t."
+}
+
+test "a long form can't touch a slash or a hyphen" {
+  expect squeezed(each("North/", "/North", "North-", "-North", "(North)/"), [north]) is none
+}
+
+test "a long form may touch quotes, brackets and sentence punctuation, and no other character" {
+  var before = "", after = ""
+  for code in u32('!')..0x3100 {
+    char = Char.of(code) else continue
+    if char is '\u{7f}'..='\u{9f}' | '\u{2028}' | '\u{2029}' { continue }
+    fields =
+      ["{char}North", "North{char}"].map(text => Field { name: "x", text, abbreviations: [north] })
+    if refused(fields[..1], room(1, 2)) is none { before.push_char(char) }
+    if refused(fields[1..], room(1, 2)) is none { after.push_char(char) }
+  }
+
+  expect before == "!\"'(),.:;?[]¡«»¿‘’“”„" and after == before
+}
+
+test "a phrase matches across any white space, but not across punctuation" {
+  phrase = Abbreviation { long: " North\tRoad ", short: " N \n Rd " }
+  fields = [Field { name: "x", text: "(North \r\n Road)", abbreviations: [phrase] }]
+  expect fit(fields, room(1, 6)).lines == ["(N Rd)"]
+  expect squeezed(each("North, Road", "North (Road)", "North\u{a0}Road"), [phrase]) is none
+}
+
 test "a short form isn't shortened again" {
   chain = [Abbreviation { long: "Street", short: "Str" }, Abbreviation { long: "Str", short: "S" }]
   expect fit(
@@ -248,6 +281,41 @@ test "a control character never reaches a line" {
     Field { ..city, abbreviations: [Abbreviation { long: "Portland", short: "P\u{85}" }] },
   )
   expect fit([person, field], room(9, 99)) fails InvalidField {
+    name: "city",
+    problem: :control_character,
+  }
+}
+
+// Unicode's own tables say which characters are controls or separate lines, not the package's list.
+test "every control character is refused wherever it could be printed, and no other is" {
+  for code in u32(0)..0x3100 {
+    char = Char.of(code) else continue
+    text = "a{char}b"
+    is_control = unicode.category(char).label is "Cc" | "Zl" | "Zp"
+    becomes_space = char is '\t' | '\n' | '\r' | '\u{c}'
+    expect is_invalid(Field { ..postcode, text }) == is_control
+    expect is_invalid(Field { ..city, join: Join { separator: text } }) == is_control
+    expect is_invalid(Field { ..city, text }) == (is_control and not becomes_space)
+    expect is_invalid(Field { ..city, abbreviations: [Abbreviation { long: "x", short: text }] })
+      == (is_control and not becomes_space)
+  }
+}
+
+fn is_invalid(field: Field) -> Bool {
+  _ = fit([field], room(9, 99)) catch InvalidField(_) { return true }
+  false
+}
+
+test "the first invalid field is named, even if it's optional and nothing would fit" {
+  blank = Field { ..optional(street, 0), abbreviations: [Abbreviation { long: "x", short: "" }] }
+  control = Field { ..city, text: "Port\u{7f}land" }
+  space = each(room(9, 99), room(0, 0))
+  expect fit([person, blank, control], space) fails InvalidField {
+    name: "street",
+    problem: :blank_abbreviation,
+  }
+
+  expect fit([person, control, blank], space) fails InvalidField {
     name: "city",
     problem: :control_character,
   }
