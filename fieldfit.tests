@@ -21,6 +21,8 @@ test "a long field wraps at a space, and each break is paid for" {
   expect layout.sacrifices == [wrap, wrap] and layout.cost == 8
 }
 
+expect "{Sacrifice { field: "street", change: :wrapped, cost: 4 }}" == "street: wrapped (cost 4)"
+
 test "a wrapped field fills its earlier lines first" {
   expect fit([street], room(2, 21)).lines == ["12 North Harbor", "Street"]
   expect fit([street, postcode], room(3, 21)).lines == ["12 North Harbor", "Street", "SW1Y 4JH"]

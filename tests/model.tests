@@ -2,7 +2,8 @@
 // the package, and measures whole lines.
 
 import fieldfit {
-  Abbreviation, Change, Cost, DoesNotFit, Field, Importance, Join, Layout, Room, Sacrifice, fit,
+  Abbreviation, Change, Cost, DoesNotFit, Field, Importance, InvalidField, Join, Layout, Room,
+  Sacrifice, fit,
 }
 
 // The world is small, so that phrases overlap, costs tie and rooms are tight.
@@ -13,14 +14,25 @@ table Phrase | text: Str {
   repeated   | "Road Road"
   accented   | "Né 7"
   blank      | ""
+  stopped    | "North. Road."
+  enclosed   | "(North Road), 7"
+  parted     | "“Old North,” Road..."
+  attached   | "North/ -Road"
+  uneven     | " North  Road "
+  tabbed     | "Old\tNorth\r\nRoad"
+  unbroken   | "North\u{a0}Road Road"
+  spaces     | " \t\u{a0}"
 }
 
-table Pair    | long: Str    | short: Str {
-  north       | "North"      | "N"
-  road        | "Road"       | "Rd"
-  phrase      | "North Road" | "NR"
-  overlapping | "Old North"  | "O N"
-  longer      | "North"      | "Nor th"
+table Pair    | long: Str       | short: Str {
+  north       | "North"         | "N"
+  road        | "Road"          | "Rd"
+  phrase      | "North Road"    | "NR"
+  overlapping | "Old North"     | "O N"
+  longer      | "North"         | "Nor th"
+  dotted      | "Road"          | "R."
+  untidy      | " North\t Road" | " N.  R. "
+  stopped     | "Road."         | "Rd"
 }
 
 table Separator | text: Str {
@@ -106,14 +118,39 @@ fn with_word(page: Page, field: Field, word: Str, is_first: Bool) -> List<Page> 
   pages
 }
 
-fn with_words(pages: [Page], field: Field, words: [Str], is_first: Bool) -> List<Page> {
+fn words_in(text: Str) -> List<Text> {
+  spaced = text.replace("\t", " ").replace("\r", " ").replace("\n", " ")
+  spaced.split(' ').filter(word => word != "").map(word => Text(word))
+}
+
+fn is_marks(chars: [Char]) -> Bool { chars.all(char => "“”().,".char_list().has(char)) }
+
+fn text_of(chars: [Char]) -> Text { chars.map(char => "{char}").join("") }
+
+// What the words become if they're the long form. It tries each way to peel marks off their ends.
+fn short_form(words: [Text], used: Abbreviation) -> List<Text>? {
+  chars = words.join(" ").char_list()
+  for start in 0..chars.size {
+    for end in start..=chars.size {
+      if not is_marks(chars[..start]) or not is_marks(chars[end..]) { continue }
+      if words_in(text_of(chars[start..end])) != words_in(used.long) { continue }
+      short = words_in(used.short).join(" ")
+      is_doubled = short.ends_with(".") and chars.get(end) == '.'
+      rest = if is_doubled { end + 1 } else { end }
+      return words_in(text_of(chars[..start]) + short + text_of(chars[rest..]))
+    }
+  }
+
+  none
+}
+
+fn with_words(pages: [Page], field: Field, words: [Text], is_first: Bool) -> List<Page> {
   if words.is_empty() { return copy pages }
   plain = pages.flat_map(page => with_word(page, field, words[0], is_first))
   var all = with_words(plain, field, words[1..], false)
   for used in field.abbreviations {
-    long = used.long.split(' ').list()
-    if words.first_items(long.size) != long { continue }
-    short = used.short.split(' ').list()
+    long = words_in(used.long)
+    short = short_form(words.first_items(long.size), used) else continue
     var shortened = pages
       .flat_map(page => with_word(page, field, short[0], is_first))
       .map(page => page.paying(field, :abbreviated(used), used.cost))
@@ -129,9 +166,9 @@ fn with_words(pages: [Page], field: Field, words: [Str], is_first: Bool) -> List
 
 fn with_field(page: Page, field: Field) -> List<Page> {
   without = Page { ..page, is_open: page.is_open and field.join is not none }
-  if field.text.is_empty() { return [without] }
+  if field.text.is_blank() { return [without] }
   if field.importance is :protected { return with_word(page, field, field.text, true) }
-  var pages = with_words([page], field, field.text.split(' ').list(), true)
+  var pages = with_words([page], field, words_in(field.text), true)
   if field.importance is :optional(cost) { pages.push(without.paying(field, :dropped, cost)) }
   pages
 }
@@ -163,16 +200,37 @@ fn fits_without(fields: [Field], names: [Text], room: Room) -> Bool {
   not every_layout(rest, room).is_empty()
 }
 
-test "it returns the model's best layout, or names fields that have to go" (
-  samples: Samples,
-  lines: Lines,
-  width: Width,
-) {
-  fields = fields_of(samples)
-  room = Room { lines, width }
+// The room goes to protected fields and then to required ones, each in order.
+fn left_over(fields: [Field], room: Room) -> List<Text> {
+  needed = fields.filter(field => field.importance is not :optional(_))
+  var names = needed.map(field => field.name)
+  for field in needed.sorted_by(field => field.importance is :required) {
+    others = names.filter(name => name != field.name)
+    if fits_without(fields, others, room) { names = others }
+  }
+
+  names
+}
+
+// Only a protected field's white space is printed as it is, so only there is a tab invalid.
+fn first_invalid(fields: [Field]) -> Text? {
+  invalid = try fields.first_where(field => {
+    field.importance is :protected and not field.text.is_blank() and field.text.has('\t')
+  })
+
+  invalid.name
+}
+
+fn expect_model_answer(fields: [Field], room: Room) {
+  if first_invalid(fields) is some(name) {
+    expect fit(fields, room) fails InvalidField(invalid) and invalid.name == name
+    return
+  }
+
   layouts = every_layout(fields, room)
   layout = fit(fields, room) catch DoesNotFit(refusal) {
     expect layouts.is_empty()
+    expect refusal.fields == left_over(fields, room)
     expect fits_without(fields, refusal.fields, room)
     for name in refusal.fields {
       expect fields.any(field => field.name == name and field.importance is not :optional(_))
@@ -186,13 +244,38 @@ test "it returns the model's best layout, or names fields that have to go" (
   expect layouts.all(other => rank(layout) <= rank(other))
 }
 
+test "it returns the model's best layout, or names fields that have to go" (
+  samples: Samples,
+  lines: Lines,
+  width: Width,
+) {
+  expect_model_answer(fields_of(samples), Room { lines, width })
+}
+
+// Drawn samples seldom bring a phrase, its abbreviation and a room that needs it together.
+test "it agrees with the model on each phrase and abbreviation, in each small room" {
+  fields = fields_of([
+    Sample {
+      phrase: each(Phrase.all),
+      kind: :required,
+      join: none,
+      wrap_cost: 1,
+      pairs: [(each(Pair.all), 1), (:road, 2)],
+    },
+  ])
+  for lines in 1..=3 {
+    for width in 1..=20 { expect_model_answer(fields, Room { lines, width }) }
+  }
+}
+
 fn cost_in(fields: [Field], room: Room) -> Int? {
   layout = fit(fields, room) catch DoesNotFit(_) { return none }
   layout.cost
 }
 
 test "more room never costs more" (samples: List<Sample>, lines: Lines, width: Width) {
-  fields = fields_of(samples)
+  // Without the invalid fields, which no room would take.
+  fields = fields_of(samples).filter(field => first_invalid([field]) is none)
   cost = cost_in(fields, Room { lines, width }) else return
   expect cost_in(fields, Room { lines: lines + 1, width }) is some(taller) and taller <= cost
   expect cost_in(fields, Room { lines, width: width + 1 }) is some(wider) and wider <= cost
