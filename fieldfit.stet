@@ -112,17 +112,17 @@ pub fn fit(fields: [Field], room: Room) -> Layout fails DoesNotFit | InvalidFiel
 
   // If any combination of the choices fits, it isn't refused, and its answer costs no more.
   claim if not fails InvalidField(_) {
-    every other: List<graph.Move> {
+    every other: List<graph.Step> {
       if graph.is_solution(choices.graph_of(fields), other, room) {
         succeeds and result.cost <= graph.route_cost(other)
       }
     }
   }
 
-  // Its answer is one of those combinations, with a run of moves for each field in turn. Which
-  // words those moves print is only tested, apart from a protected field's.
+  // Its answer is one of those combinations, with a run of steps for each field in turn. Which
+  // words those steps print is only tested, apart from a protected field's.
   claim if succeeds {
-    any chosen: List<graph.Move> {
+    any chosen: List<graph.Step> {
       graph.is_solution(choices.graph_of(fields), chosen, room)
         and choices.follows(fields, chosen)
         and result.lines == graph.lines_of(chosen)

@@ -2,13 +2,13 @@
 
 import unicode
 import ../fieldfit { Change, Cost, Field, Room, Sacrifice }
-import ./graph { Move, Node, Piece, Placement, leads_to, lines_of }
+import ./graph { Move, Node, Piece, Placement, Step, leads_to, lines_of }
 import ./wording { Word }
 
 part choices_proofs
 
 pub fn graph_of(fields: [Field]) -> List<Node> {
-  claim every route: List<Move> {
+  claim every route: List<Step> {
     if leads_to(result, route, result.size - 1) { follows(fields, route) }
   }
 
@@ -16,7 +16,7 @@ pub fn graph_of(fields: [Field]) -> List<Node> {
   for at, field in fields {
     spec before = nodes
     add_field(edit nodes, field)
-    prove every route: List<Move> {
+    prove every route: List<Step> {
       if leads_to(nodes, route, nodes.size - 1) { follows(fields[..=at], route) }
     } by {
       follows_one_more(fields[..=at], before, nodes, route)
@@ -33,17 +33,21 @@ fn add_field(edit nodes: List<Node>, field: Field) {
 
   start = nodes.size - 1
   if field.text.is_blank() {
-    nodes.push(Node { arrivals: [Move { from: start, placement: absence(field) }] })
+    nodes.push(Node { arrivals: [Move { from: start, step: Step { placement: absence(field) } }] })
     return
   }
 
   for words in wording.wordings(field) {
     invariant every node in nodes[start + 1..] {
-      every move in node.arrivals { move.from >= start and allows_move(field, move) }
+      every move in node.arrivals { move.from >= start and allows_step(field, move.step) }
     }
 
     var arrivals = List<Move>()
-    for word in words { arrivals.append(word_moves(field, word, start + word.from)) }
+    for word in words {
+      for step in take word_steps(field, word) {
+        arrivals.push(Move { from: start + word.from, step })
+      }
+    }
 
     nodes.push(Node { arrivals })
   }
@@ -51,7 +55,10 @@ fn add_field(edit nodes: List<Node>, field: Field) {
   if field.importance is :optional(cost) {
     drop = sacrifice(field, :dropped, cost)
     edit end = nodes[nodes.size - 1]
-    end.arrivals.push(Move { from: start, placement: absence(field), sacrifices: [drop] })
+    end.arrivals.push(Move {
+      from: start,
+      step: Step { placement: absence(field), sacrifices: [drop] },
+    })
   }
 }
 
@@ -61,28 +68,28 @@ fn absence(field: Field) -> Placement {
   if field.join is none { :close_line } else { :nothing }
 }
 
-fn word_moves(field: Field, word: Word, from: Size) -> List<Move> {
+fn word_steps(field: Field, word: Word) -> List<Step> {
   claim if wording.is_permitted(field, word) {
-    every move in result { move.from == from and allows_move(field, move) }
+    every step in result { allows_step(field, step) }
   }
 
-  var moves = if word.from == 0 {
-    first_word_moves(field, word.text, from)
+  var steps = if word.from == 0 {
+    first_word_steps(field, word.text)
   } else {
-    later_word_moves(field, word.text, from)
+    later_word_steps(field, word.text)
   }
 
   if word.abbreviation is some(used) {
-    for edit move in moves {
-      move.sacrifices.push(sacrifice(field, :abbreviated(used), used.cost))
+    for edit step in steps {
+      step.sacrifices.push(sacrifice(field, :abbreviated(used), used.cost))
     }
   }
 
-  moves
+  steps
 }
 
-fn first_word_moves(field: Field, word: Str, from: Size) -> List<Move> {
-  new_line = Move { from, placement: :start_line(measured(word)) }
+fn first_word_steps(field: Field, word: Str) -> List<Step> {
+  new_line = Step { placement: :start_line(measured(word)) }
   join = field.join else return [new_line]
   sacrifices: List<Sacrifice> = if join.cost > 0 {
     [sacrifice(field, :joined, join.cost)]
@@ -90,14 +97,14 @@ fn first_word_moves(field: Field, word: Str, from: Size) -> List<Move> {
     []
   }
 
-  [new_line, Move { from, placement: :extend_line(measured(join.separator + word)), sacrifices }]
+  [new_line, Step { placement: :extend_line(measured(join.separator + word)), sacrifices }]
 }
 
-fn later_word_moves(field: Field, word: Str, from: Size) -> List<Move> {
-  same_line = Move { from, placement: :extend_line(measured(" {word}")) }
+fn later_word_steps(field: Field, word: Str) -> List<Step> {
+  same_line = Step { placement: :extend_line(measured(" {word}")) }
   cost = field.wrap_cost else return [same_line]
   wrap = sacrifice(field, :wrapped, cost)
-  [Move { from, placement: :start_line(measured(word)), sacrifices: [wrap] }, same_line]
+  [Step { placement: :start_line(measured(word)), sacrifices: [wrap] }, same_line]
 }
 
 fn measured(text: Str) -> Piece { Piece { text, width: unicode.grapheme_count(text) } }
@@ -106,18 +113,18 @@ fn sacrifice(field: Field, take change: Change, cost: Cost) -> Sacrifice {
   Sacrifice { field: field.name, change, cost }
 }
 
-// Whether the route is a run of allowed moves for each field in turn, with no field skipped.
-pub spec fn follows(fields: [Field], route: [Move]) -> Bool {
+// Whether the route is a run of allowed steps for each field in turn, with no field skipped.
+pub spec fn follows(fields: [Field], route: [Step]) -> Bool {
   field = fields.last() else return route.is_empty()
   any cut in 0..route.size {
     follows(fields[..fields.size - 1], route[..cut])
-      and every move in route[cut..] { allows_move(field, move) }
+      and every step in route[cut..] { allows_step(field, step) }
   }
 }
 
-spec fn allows_move(field: Field, move: Move) -> Bool {
-  (every each in move.sacrifices { allows(field, each) })
-    and if is_verbatim(field) { prints(move, field.text.bytes) } else { true }
+spec fn allows_step(field: Field, step: Step) -> Bool {
+  (every each in step.sacrifices { allows(field, each) })
+    and if is_verbatim(field) { prints(step, field.text.bytes) } else { true }
 }
 
 // Whether the field's settings permit the sacrifice, at that cost.
@@ -135,8 +142,8 @@ spec fn is_verbatim(field: Field) -> Bool {
   field.importance is :protected and not field.text.is_blank()
 }
 
-spec fn prints(move: Move, text: [u8]) -> Bool {
-  match move.placement {
+spec fn prints(step: Step, text: [u8]) -> Bool {
+  match step.placement {
     :start_line(piece) | :extend_line(piece) =>
       appears_at(piece.text.bytes, text, piece.text.size - text.size)
     :close_line | :nothing => false

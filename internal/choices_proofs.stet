@@ -8,11 +8,13 @@ spec fn is_added(field: Field, before: [Node], after: [Node]) -> Bool {
   0 < before.size < after.size
     and before.is_prefix_of(after)
     and every at in before.size..after.size {
-      every move in after[at].arrivals { move.from >= before.size - 1 and allows_move(field, move) }
+      every move in after[at].arrivals {
+        move.from >= before.size - 1 and allows_step(field, move.step)
+      }
     }
 }
 
-proof fn follows_one_more(fields: [Field], before: [Node], after: [Node], route: [Move]) {
+proof fn follows_one_more(fields: [Field], before: [Node], after: [Node], route: [Step]) {
   require fields.size > 0, is_added(fields[fields.size - 1], before, after)
   require leads_to(after, route, after.size - 1)
   require every cut in 0..route.size {
@@ -26,16 +28,16 @@ proof fn follows_one_more(fields: [Field], before: [Node], after: [Node], route:
   passes_field_start(fields[fields.size - 1], before, after, route, after.size - 1)
 }
 
-proof fn passes_field_start(field: Field, before: [Node], after: [Node], route: [Move], at: Int) {
+proof fn passes_field_start(field: Field, before: [Node], after: [Node], route: [Step], at: Int) {
   require is_added(field, before, after), at >= before.size, leads_to(after, route, at)
   decreases route.size
   claim any cut in 0..route.size {
     leads_to(before, route[..cut], before.size - 1)
-      and every move in route[cut..] { allows_move(field, move) }
+      and every step in route[cut..] { allows_step(field, step) }
   }
 
   spec earlier = route[..route.size - 1]
-  spec from = route[route.size - 1].from
+  spec from = graph.last_move(after, route, at).from
   if from < before.size {
     later_nodes_are_ignored(before, after, earlier, from)
   } else {
@@ -43,28 +45,33 @@ proof fn passes_field_start(field: Field, before: [Node], after: [Node], route: 
   }
 }
 
-proof fn later_nodes_are_ignored(before: [Node], after: [Node], route: [Move], at: Int) {
+proof fn later_nodes_are_ignored(before: [Node], after: [Node], route: [Step], at: Int) {
   require before.is_prefix_of(after), at < before.size, leads_to(after, route, at)
   claim leads_to(before, route, at)
 
-  if route.last() is some(last) {
-    later_nodes_are_ignored(before, after, route[..route.size - 1], last.from)
+  if route.size > 0 {
+    later_nodes_are_ignored(
+      before,
+      after,
+      route[..route.size - 1],
+      graph.last_move(after, route, at).from,
+    )
   }
 }
 
-pub proof fn sacrifices_are_allowed(fields: [Field], route: [Move]) {
+pub proof fn sacrifices_are_allowed(fields: [Field], route: [Step]) {
   require follows(fields, route)
   decreases fields.size
-  claim every move in route {
-    any field in fields { allows_move(field, move) }
+  claim every step in route {
+    any field in fields { allows_step(field, step) }
   }
 
   if fields.size > 0 {
     spec earlier = fields[..fields.size - 1]
     prove every cut in 0..route.size {
       if follows(earlier, route[..cut]) {
-        every move in route[..cut] {
-          any field in earlier { allows_move(field, move) }
+        every step in route[..cut] {
+          any field in earlier { allows_step(field, step) }
         }
       }
     } by {
@@ -73,11 +80,11 @@ pub proof fn sacrifices_are_allowed(fields: [Field], route: [Move]) {
   }
 }
 
-proof fn no_field_is_skipped(fields: [Field], route: [Move]) {
+proof fn no_field_is_skipped(fields: [Field], route: [Step]) {
   require follows(fields, route)
   decreases fields.size
   claim every field in fields {
-    any move in route { allows_move(field, move) }
+    any step in route { allows_step(field, step) }
   }
 
   if fields.size > 0 {
@@ -85,7 +92,7 @@ proof fn no_field_is_skipped(fields: [Field], route: [Move]) {
     prove every cut in 0..route.size {
       if follows(earlier, route[..cut]) {
         every field in earlier {
-          any move in route[..cut] { allows_move(field, move) }
+          any step in route[..cut] { allows_step(field, step) }
         }
       }
     } by {
@@ -94,7 +101,7 @@ proof fn no_field_is_skipped(fields: [Field], route: [Move]) {
   }
 }
 
-pub proof fn protected_fields_are_printed(fields: [Field], route: [Move], room: Room) {
+pub proof fn protected_fields_are_printed(fields: [Field], route: [Step], room: Room) {
   require follows(fields, route), graph.space_after(route, room) is not none
   claim every field in fields {
     if is_verbatim(field) {
@@ -106,8 +113,8 @@ pub proof fn protected_fields_are_printed(fields: [Field], route: [Move], room: 
   }
 }
 
-proof fn printed_text_stays(route: [Move], room: Room, text: [u8]) {
-  require graph.space_after(route, room) is not none, any move in route { prints(move, text) }
+proof fn printed_text_stays(route: [Step], room: Room, text: [u8]) {
+  require graph.space_after(route, room) is not none, any step in route { prints(step, text) }
   decreases route.size
   claim any line in lines_of(route) { is_within(text, line) }
 

@@ -7,9 +7,12 @@ import ../fieldfit { Count, Layout, Room, Sacrifice }
 // A node lists the moves that end at it, each of which comes from an earlier node.
 pub data Node { arrivals: List<Move> }
 
-pub data Move { from: Size, placement: Placement, sacrifices: List<Sacrifice> = [] }
+pub data Move { from: Size, step: Step }
 
-// What a move does on the label. After `close_line`, nothing more may go on the current line.
+// A route is a list of steps, which mean the same whatever graph they came from.
+pub data Step { placement: Placement, sacrifices: List<Sacrifice> = [] }
+
+// What a step does on the label. After `close_line`, nothing more may go on the current line.
 pub type Placement = start_line(Piece) | extend_line(Piece) | close_line | nothing
 
 // Text that stays together on one line.
@@ -18,7 +21,7 @@ pub data Piece { text: Text, width: Int } where width >= 1
 // What some sacrifices cost, and how many there are of each kind that breaks a tie.
 pub data Damage { cost: Int = 0, drops: Int = 0, abbreviations: Int = 0, wraps: Int = 0 }
 
-pub fn Move.damage(self) -> Damage {
+pub fn Step.damage(self) -> Damage {
   claim result.cost == cost_of(@sacrifices)
 
   Damage {
@@ -67,20 +70,20 @@ pub fn Space.is_at_least(self, other: Space) -> Bool {
 }
 
 // The route has to fit some room, or it might extend a line before it has started one.
-pub fn layout_of(route: [Move]) -> Layout {
+pub fn layout_of(route: [Step]) -> Layout {
   claim result.lines == lines_of(route)
-  claim result.sacrifices == route.flat_map(move => move.sacrifices)
+  claim result.sacrifices == route.flat_map(step => step.sacrifices)
   claim result.cost == cost_of(result.sacrifices) and result.cost == route_cost(route)
 
   var lines = List<Text>(), sacrifices = List<Sacrifice>()
-  for move in route {
-    match move.placement {
+  for step in route {
+    match step.placement {
       :start_line(piece) => lines.push(piece.text)
       :extend_line(piece) => lines[lines.size - 1].add(piece.text)
       :close_line | :nothing => {}
     }
 
-    sacrifices.extend(move.sacrifices)
+    sacrifices.extend(step.sacrifices)
   }
 
   cost = total_cost(sacrifices)
@@ -90,24 +93,37 @@ pub fn layout_of(route: [Move]) -> Layout {
 // Claims are written in these terms.
 
 // Whether the route goes from the first node to the last, within the room.
-pub spec fn is_solution(nodes: [Node], route: [Move], room: Room) -> Bool {
+pub spec fn is_solution(nodes: [Node], route: [Step], room: Room) -> Bool {
   leads_to(nodes, route, nodes.size - 1) and space_after(route, room) is not none
 }
 
-pub spec fn leads_to(nodes: [Node], route: [Move], at: Int) -> Bool {
+pub spec fn leads_to(nodes: [Node], route: [Step], at: Int) -> Bool {
   last = route.last() else return at == 0
-  last.from < at < nodes.size
-    and nodes[at].arrivals.has(last)
-    and leads_to(nodes, route[..route.size - 1], last.from)
+  0 < at < nodes.size and any move in nodes[at].arrivals {
+    move.from < at and move.step == last and leads_to(nodes, route[..route.size - 1], move.from)
+  }
 }
 
-pub spec fn space_after(route: [Move], room: Room) -> Space? {
+// The move by which the route arrives.
+pub spec fn last_move(nodes: [Node], route: [Step], at: Int) -> Move {
+  require route.size > 0, leads_to(nodes, route, at)
+  claim nodes[at].arrivals.has(result) and result.step == route[route.size - 1]
+  claim result.from < at and leads_to(nodes, route[..route.size - 1], result.from)
+
+  nodes[at].arrivals.first_where(move => {
+    move.from < at
+      and move.step == route[route.size - 1]
+      and leads_to(nodes, route[..route.size - 1], move.from)
+  }) else never
+}
+
+pub spec fn space_after(route: [Step], room: Room) -> Space? {
   last = route.last() else return Space.at_start(room)
   space = try space_after(route[..route.size - 1], room)
   space.after(last.placement, room)
 }
 
-pub spec fn lines_of(route: [Move]) -> [[u8]] {
+pub spec fn lines_of(route: [Step]) -> [[u8]] {
   last = route.last() else return []
   lines = lines_of(route[..route.size - 1])
   match last.placement {
@@ -120,20 +136,20 @@ pub spec fn lines_of(route: [Move]) -> [[u8]] {
   }
 }
 
-pub spec fn route_cost(route: [Move]) -> Int { route.sum(move => cost_of(move.sacrifices)) }
+pub spec fn route_cost(route: [Step]) -> Int { route.sum(step => cost_of(step.sacrifices)) }
 
 pub spec fn cost_of(sacrifices: [Sacrifice]) -> Int {
   sacrifices.sum(sacrifice => Int(sacrifice.cost))
 }
 
-pub proof fn lines_are_counted(route: [Move], room: Room) {
+pub proof fn lines_are_counted(route: [Step], room: Room) {
   claim if space_after(route, room) is some(space) {
     lines_of(route).size == room.lines - space.lines
       and (space.characters == 0 or lines_of(route).size > 0)
   }
 }
 
-pub proof fn fits_larger_room(route: [Move], small: Room, large: Room) {
+pub proof fn fits_larger_room(route: [Step], small: Room, large: Room) {
   require small.lines <= large.lines, small.width <= large.width
   claim if space_after(route, small) is some(less) {
     space_after(route, large) is some(more) and more.is_at_least(less)

@@ -31,7 +31,7 @@ fn can_fit(fields: [Field], room: Room) -> Bool {
   // Any route will do, and the search keeps far fewer drafts when all moves are free.
   var nodes = choices.graph_of(fields)
   for edit node in nodes {
-    for edit move in node.arrivals { move.sacrifices.clear() }
+    for edit move in node.arrivals { move.step.sacrifices.clear() }
   }
 
   search.cheapest_route(nodes, room) is not none

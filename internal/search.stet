@@ -6,7 +6,7 @@
 
 import ../fieldfit { Room }
 import ./graph {
-  Damage, Move, Node, Space, cost_of, is_solution, leads_to, route_cost, space_after,
+  Damage, Move, Node, Space, Step, cost_of, is_solution, leads_to, route_cost, space_after,
 }
 
 part search_proofs
@@ -19,9 +19,9 @@ data Draft { space: Space, damage: Damage, arrival: Size, previous: Size }
 type Frontier = List<Draft>
 
 // Returns none if no route fits.
-pub fn cheapest_route(nodes: [Node], room: Room) -> List<Move>? {
+pub fn cheapest_route(nodes: [Node], room: Room) -> List<Step>? {
   claim if result is some(route) { is_solution(nodes, route, room) }
-  claim every other: List<Move> {
+  claim every other: List<Step> {
     if is_solution(nodes, other, room) {
       result is some(route) and route_cost(route) <= route_cost(other)
     }
@@ -29,7 +29,7 @@ pub fn cheapest_route(nodes: [Node], room: Room) -> List<Move>? {
 
   frontiers = explore(nodes, room)
   spec last = frontiers[nodes.size - 1]
-  prove every other: List<Move> {
+  prove every other: List<Step> {
     if is_solution(nodes, other, room) {
       last.size > 0 and last[0].damage.cost <= route_cost(other)
     }
@@ -73,7 +73,7 @@ fn extended(frontiers: [Frontier], arrivals: [Move], room: Room) -> List<Draft> 
 
   var drafts = List<Draft>()
   for arrival, move in arrivals {
-    damage = move.damage()
+    damage = move.step.damage()
     for previous, draft in frontiers[move.from] {
       invariant every made in drafts { is_extension(frontiers, arrivals, room, made) }
       invariant every done in arrivals[..arrival] {
@@ -82,7 +82,7 @@ fn extended(frontiers: [Frontier], arrivals: [Move], room: Room) -> List<Draft> 
 
       invariant covers_move(drafts, frontiers[move.from][..previous], move, room)
 
-      space = draft.space.after(move.placement, room) else continue
+      space = draft.space.after(move.step.placement, room) else continue
       drafts.push(Draft { space, damage: draft.damage.plus(damage), arrival, previous })
     }
   }
@@ -123,14 +123,14 @@ fn Draft.rank(self) -> (Int, Int, Int, Int, Int, Int) {
 }
 
 // Returns the route of the best draft at the last node.
-fn trace_back(nodes: [Node], frontiers: [Frontier]) -> List<Move> {
+fn trace_back(nodes: [Node], frontiers: [Frontier]) -> List<Step> {
   proved require every at in 1..nodes.size {
     every move in nodes[at].arrivals { move.from < at }
   }
 
   claim result == route_of(nodes, frontiers, nodes.size - 1, 0)
 
-  var backwards = List<Move>(), at = nodes.size - 1, index = 0
+  var backwards = List<Step>(), at = nodes.size - 1, index = 0
   while at > 0 {
     invariant route_of(nodes, frontiers, nodes.size - 1, 0)
       == route_of(nodes, frontiers, at, index) + backwards.reversed()
@@ -138,7 +138,7 @@ fn trace_back(nodes: [Node], frontiers: [Frontier]) -> List<Move> {
 
     draft = frontiers[at][index]
     move = nodes[at].arrivals[draft.arrival]
-    backwards.push(move)
+    backwards.push(move.step)
     at = move.from
     index = draft.previous
   }

@@ -10,15 +10,14 @@ fn chosen(stages: [List<(Placement, Cost)>], room: Room) -> List<Placement>? {
   for from, stage in stages {
     arrivals = stage.map(((placement, cost)) => Move {
       from,
-      placement,
-      sacrifices: [Sacrifice { field: "x", change: :wrapped, cost }],
+      step: Step { placement, sacrifices: [Sacrifice { field: "x", change: :wrapped, cost }] },
     })
 
     nodes.push(Node { arrivals })
   }
 
   route = try cheapest_route(nodes, room)
-  route.map(move => move.placement)
+  route.map(step => step.placement)
 }
 
 test "an empty route needs no room" { expect chosen([], Room { lines: 0, width: 0 }) is some([]) }

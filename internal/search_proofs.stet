@@ -30,8 +30,8 @@ spec fn is_extension(earlier: [Frontier], arrivals: [Move], room: Room, draft: D
   move = arrivals.get(draft.arrival) else return false
   frontier = earlier.get(move.from) else return false
   previous = frontier.get(draft.previous) else return false
-  previous.space.after(move.placement, room) == some(draft.space)
-    and draft.damage.cost == previous.damage.cost + cost_of(move.sacrifices)
+  previous.space.after(move.step.placement, room) == some(draft.space)
+    and draft.damage.cost == previous.damage.cost + cost_of(move.step.sacrifices)
 }
 
 spec fn covers(drafts: [Draft], space: Space, cost: Int) -> Bool {
@@ -40,20 +40,20 @@ spec fn covers(drafts: [Draft], space: Space, cost: Int) -> Bool {
 
 spec fn covers_move(drafts: [Draft], sources: [Draft], move: Move, room: Room) -> Bool {
   every source in sources {
-    if source.space.after(move.placement, room) is some(space) {
-      covers(drafts, space, source.damage.cost + cost_of(move.sacrifices))
+    if source.space.after(move.step.placement, room) is some(space) {
+      covers(drafts, space, source.damage.cost + cost_of(move.step.sacrifices))
     }
   }
 }
 
-spec fn route_of(nodes: [Node], frontiers: [Frontier], at: Int, index: Int) -> [Move] {
+spec fn route_of(nodes: [Node], frontiers: [Frontier], at: Int, index: Int) -> [Step] {
   decreases max(at, 0)
 
   if not (0 < at < min(nodes.size, frontiers.size)) { return [] }
   draft = frontiers[at].get(index) else return []
   move = nodes[at].arrivals.get(draft.arrival) else return []
   if move.from >= at { return [] }
-  route_of(nodes, frontiers, move.from, draft.previous) + [move]
+  route_of(nodes, frontiers, move.from, draft.previous) + [move.step]
 }
 
 proof fn draft_has_route(nodes: [Node], room: Room, frontiers: [Frontier], at: Int, index: Int) {
@@ -76,7 +76,7 @@ proof fn no_route_is_missed(
   nodes: [Node],
   room: Room,
   frontiers: [Frontier],
-  route: [Move],
+  route: [Step],
   at: Int,
 ) {
   require is_explored(nodes, room, frontiers), leads_to(nodes, route, at)
@@ -85,7 +85,13 @@ proof fn no_route_is_missed(
     covers(frontiers[at], space, route_cost(route))
   }
 
-  if route.last() is some(last) {
-    no_route_is_missed(nodes, room, frontiers, route[..route.size - 1], last.from)
+  if route.size > 0 {
+    no_route_is_missed(
+      nodes,
+      room,
+      frontiers,
+      route[..route.size - 1],
+      graph.last_move(nodes, route, at).from,
+    )
   }
 }
