@@ -6,6 +6,7 @@ import unicode
 import ./internal/choices
 import ./internal/graph
 import ./internal/refusal
+import ./internal/rules
 import ./internal/search
 
 // The space on a label. The width counts characters as a reader sees them, so a letter with its
@@ -142,7 +143,13 @@ pub fn fit(fields: [Field], room: Room) -> Layout fails DoesNotFit | InvalidFiel
   proof choices.sacrifices_are_allowed(fields, route)
   layout = graph.layout_of(route)
 
-  // The search adds up the widths of pieces, which relies on joined text never being wider.
+  // The search adds up the widths of pieces. That's proved to be enough if joined text is never
+  // wider than its parts, so only a change to Unicode's rules could set off this check.
+  proof graph.space_is_exact(route, room)
+  prove if rules.joining_never_widens() {
+    every line in layout.lines { unicode.grapheme_count(line) <= room.width }
+  }
+
   if layout.lines.any(line => unicode.grapheme_count(line) > room.width) {
     panic("a line is wider than its pieces")
   }

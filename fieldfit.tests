@@ -362,6 +362,42 @@ test "characters that merge across a join or a space don't overrun a line" {
   }
 }
 
+// One character of each kind that Unicode's rules for grapheme clusters tell apart.
+const kinds = "a\r\n\u{200b}\u{301}\u{200c}\u{200d}\u{600}\u{903}\u{915}\u{94d}\u{1100}\u{1161}\u{11a8}\u{ac00}\u{ac01}🇫🚀"
+
+// Tries each text that begins with `start` and has up to `more` other characters, at each cut.
+fn is_never_wider(start: Str, more: Size) -> Bool {
+  max_depth 9
+
+  width = unicode.grapheme_count(start)
+  for cut in 1..start.size {
+    if not start.is_boundary(cut) { continue }
+    if width > unicode.grapheme_count(start[..cut]) + unicode.grapheme_count(start[cut..]) {
+      return false
+    }
+  }
+
+  more == 0 or kinds.chars.all(char => is_never_wider("{start}{char}", more - 1))
+}
+
+// The proof that no line is too wide rests on these two.
+test "joined text is never wider than its parts" { expect is_never_wider("", 4) }
+
+test "nor is longer text, such as a run of flags or a family" (left: List<u8>, right: List<u8>) {
+  chars = kinds.char_list()
+  parts = [left, right].map(picks => picks.map(pick => "{chars[Int(pick) % chars.size]}").join(""))
+  expect is_never_wider(parts.join(each("", "🇫🇫🇫🇫🇫", "🚀\u{301}\u{200d}🚀\u{200d}")), 0)
+}
+
+test "characters that would merge across a join are counted apart" {
+  fields = [
+    Field { ..person, text: "e" },
+    Field { ..city, text: "\u{301}", join: Join { separator: "" } },
+  ]
+  expect fit(fields, room(1, 2)).lines == ["e\u{301}"]
+  expect refused(fields, room(1, 1)) is some(["city"])
+}
+
 test "any fields are refused, or keep all their text unless a loss is listed" (
   fields: List<Field>,
   space: Room,

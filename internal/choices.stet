@@ -1,6 +1,5 @@
 // Turns fields into the graph of all that their caller allows.
 
-import unicode
 import ../fieldfit { Change, Cost, Field, Room, Sacrifice }
 import ./graph { Move, Node, Piece, Placement, Step, leads_to, lines_of }
 import ./wording { Word }
@@ -89,7 +88,7 @@ fn word_steps(field: Field, word: Word) -> List<Step> {
 }
 
 fn first_word_steps(field: Field, word: Str) -> List<Step> {
-  new_line = Step { placement: :start_line(measured(word)) }
+  new_line = Step { placement: :start_line(Piece(word)) }
   join = field.join else return [new_line]
   sacrifices: List<Sacrifice> = if join.cost > 0 {
     [sacrifice(field, :joined, join.cost)]
@@ -97,17 +96,15 @@ fn first_word_steps(field: Field, word: Str) -> List<Step> {
     []
   }
 
-  [new_line, Step { placement: :extend_line(measured(join.separator + word)), sacrifices }]
+  [new_line, Step { placement: :extend_line(Piece(join.separator + word)), sacrifices }]
 }
 
 fn later_word_steps(field: Field, word: Str) -> List<Step> {
-  same_line = Step { placement: :extend_line(measured(" {word}")) }
+  same_line = Step { placement: :extend_line(Piece(" {word}")) }
   cost = field.wrap_cost else return [same_line]
   wrap = sacrifice(field, :wrapped, cost)
-  [Step { placement: :start_line(measured(word)), sacrifices: [wrap] }, same_line]
+  [Step { placement: :start_line(Piece(word)), sacrifices: [wrap] }, same_line]
 }
-
-fn measured(text: Str) -> Piece { Piece { text, width: unicode.grapheme_count(text) } }
 
 fn sacrifice(field: Field, take change: Change, cost: Cost) -> Sacrifice {
   Sacrifice { field: field.name, change, cost }

@@ -2,7 +2,9 @@
 // each route from the first node to the last is one layout. The graph doesn't depend on the room,
 // which only decides which of its routes fit.
 
+import unicode
 import ../fieldfit { Count, Layout, Room, Sacrifice }
+import ./rules { fits, is_connected, is_open, joining_never_widens, widths_of }
 
 // A node lists the moves that end at it, each of which comes from an earlier node.
 pub data Node { arrivals: List<Move> }
@@ -16,7 +18,14 @@ pub data Step { placement: Placement, sacrifices: List<Sacrifice> = [] }
 pub type Placement = start_line(Piece) | extend_line(Piece) | close_line | nothing
 
 // Text that stays together on one line.
-pub data Piece { text: Text, width: Int } where width >= 1
+pub type Piece { pub readonly text: Text, pub readonly width: Int } where width >= 1
+  claim @width == unicode.grapheme_count(@text)
+
+pub fn Piece.new(text: Str) -> Piece {
+  claim result.text == text
+
+  Piece { text, width: unicode.grapheme_count(text) }
+}
 
 // What some sacrifices cost, and how many there are of each kind that breaks a tie.
 pub data Damage { cost: Int = 0, drops: Int = 0, abbreviations: Int = 0, wraps: Int = 0 }
@@ -74,9 +83,12 @@ pub fn layout_of(route: [Step]) -> Layout {
   claim result.lines == lines_of(route)
   claim result.sacrifices == route.flat_map(step => step.sacrifices)
   claim result.cost == cost_of(result.sacrifices) and result.cost == route_cost(route)
+  claim if joining_never_widens() { is_no_wider(result.lines, widths_of(route)) }
 
   var lines = List<Text>(), sacrifices = List<Sacrifice>()
-  for step in route {
+  for at, step in route {
+    invariant if joining_never_widens() { is_no_wider(lines, widths_of(route[..at])) }
+
     match step.placement {
       :start_line(piece) => lines.push(piece.text)
       :extend_line(piece) => lines[lines.size - 1].add(piece.text)
@@ -140,6 +152,29 @@ pub spec fn route_cost(route: [Step]) -> Int { route.sum(step => cost_of(step.sa
 
 pub spec fn cost_of(sacrifices: [Sacrifice]) -> Int {
   sacrifices.sum(sacrifice => Int(sacrifice.cost))
+}
+
+pub spec fn is_no_wider(lines: [Text], widths: [Int]) -> Bool {
+  lines.size == widths.size
+    and every at, line in lines { unicode.grapheme_count(line) <= widths[at] }
+}
+
+// Counting down the space that's left lets through just the routes that fit.
+pub proof fn space_is_exact(route: [Step], room: Room) {
+  decreases route.size
+
+  spec widths = widths_of(route)
+  claim (space_after(route, room) is not none) == fits(route, room)
+  claim if space_after(route, room) is some(space) {
+    space.lines == room.lines - widths.size
+      and if is_open(route) {
+        widths.size > 0 and space.characters == room.width - widths[widths.size - 1]
+      } else {
+        space.characters == 0
+      }
+  }
+
+  if route.size > 0 { space_is_exact(route[..route.size - 1], room) }
 }
 
 pub proof fn lines_are_counted(route: [Step], room: Room) {

@@ -1,0 +1,57 @@
+// What a layout is, in the caller's terms. The claims of `fit` are written in these, and none of
+// them mentions the graph or calls the package's code, so a slip there can't change them too.
+
+import unicode
+import ../fieldfit { Room }
+import ./graph { Step }
+
+// Whether the steps make few enough lines, each narrow enough, and only add to a line that's open.
+pub spec fn fits(steps: [Step], room: Room) -> Bool {
+  is_connected(steps)
+    and widths_of(steps).size <= room.lines
+    and every width in widths_of(steps) { width <= room.width }
+}
+
+// The width of each line is the total of its pieces' widths.
+pub spec fn widths_of(steps: [Step]) -> [Int] {
+  last = steps.last() else return []
+  widths = widths_of(steps[..steps.size - 1])
+  match last.placement {
+    :start_line(piece) => widths + [piece.width]
+    :extend_line(piece) => {
+      width = widths.last() else return []
+      widths.with_item_at(widths.size - 1, width + piece.width)
+    }
+    :close_line | :nothing => widths
+  }
+}
+
+pub spec fn is_connected(steps: [Step]) -> Bool {
+  last = steps.last() else return true
+  earlier = steps[..steps.size - 1]
+  is_connected(earlier) and (last.placement is not :extend_line(_) or is_open(earlier))
+}
+
+pub spec fn is_open(steps: [Step]) -> Bool {
+  last = steps.last() else return false
+  match last.placement {
+    :start_line(_) | :extend_line(_) => true
+    :close_line => false
+    :nothing => is_open(steps[..steps.size - 1])
+  }
+}
+
+// A fact about Unicode's rules for characters, which is tested and not proved.
+pub spec fn joining_never_widens() -> Bool {
+  opaque
+  every left: Text {
+    every right: Text {
+      every whole: Text {
+        if whole == left + right {
+          unicode.grapheme_count(whole)
+            <= unicode.grapheme_count(left) + unicode.grapheme_count(right)
+        }
+      }
+    }
+  }
+}
