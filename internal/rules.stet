@@ -2,8 +2,37 @@
 // them mentions the graph or calls the package's code, so a slip there can't change them too.
 
 import unicode
-import ../fieldfit { Room }
+import ../fieldfit { Abbreviation, Room }
 import ./graph { Step }
+
+// The words that replace the last few of `words`, or none unless those are the long form with only
+// punctuation around it.
+pub spec fn short_form(words: [[u8]], used: Abbreviation) -> [[u8]]? {
+  opaque
+
+  claim result is none or 0 < used.long.word_list().size <= words.size
+
+  long_words = used.long.word_list()
+  if not (0 < long_words.size <= words.size) { return none }
+  phrase = words[words.size - long_words.size..].join(" ")
+  long = long_words.join(" ")
+  at = first_split_index(phrase, long, 0)
+  if at < 0 { return none }
+  before = phrase[..at]
+  after = phrase[at + long.size..]
+  if not all_punctuation(before) or not all_punctuation(after) { return none }
+  short = used.short.bytes.trim()
+  is_doubled = short.ends_with(".") and after.starts_with(".")
+  (before + short + if is_doubled { after[1..] } else { after }).word_list()
+}
+
+pub spec fn all_punctuation(text: [u8]) -> Bool {
+  every code in utf8_chars(text) {
+    code is ',' | ';' | ':' | '.' | '!' | '?' | 0xa1 | 0xbf
+      or code is '(' | ')' | '[' | ']'
+      or code is '"' | '\'' | 0xab | 0xbb | 0x2018 | 0x2019 | 0x201c | 0x201d | 0x201e
+  }
+}
 
 // Whether the steps make few enough lines, each narrow enough, and only add to a line that's open.
 pub spec fn fits(steps: [Step], room: Room) -> Bool {

@@ -4,16 +4,15 @@
 // start, and item n of the list has the words that end at point n + 1.
 
 import ../fieldfit { Abbreviation, Field }
+import ./rules { all_punctuation, short_form }
+
+part wording_proofs
 
 // Only the first word of a short form carries its abbreviation, so that it's paid for once.
 pub data Word { from: Size, text: Text, abbreviation: Abbreviation? = none }
 
 // A short form, with the index of the first word that it replaces.
 data Replacement { first: Size, words: List<Text> }
-
-// What may touch a phrase. Hyphens and slashes aren't here, since they make it part of a longer
-// name, as in "North-West".
-const punctuation = ",;:.!?¡¿()[]\"'“”„‘’«»"
 
 // Neither side of an abbreviation can be blank.
 pub fn wordings(field: Field) -> List<List<Word>> {
@@ -28,8 +27,7 @@ pub fn wordings(field: Field) -> List<List<Word>> {
 
   words = words_of(field.text)
 
-  // Callers often pass a whole postal table, of which little applies to one field.
-  relevant = field.abbreviations.filter(each => might_occur(each.long, field.text))
+  relevant = relevant_abbreviations(field)
   var points = List<List<Word>>(), starts = List<Size>()
   for at, word in words {
     starts.push(points.size)
@@ -65,10 +63,48 @@ pub spec fn is_permitted(field: Field, word: Word) -> Bool {
   if word.abbreviation is some(used) { field.abbreviations.has(used) } else { true }
 }
 
-fn might_occur(phrase: Str, text: Str) -> Bool { phrase.words().all(word => text.contains(word)) }
+// Callers often pass a whole postal table, of which little applies to one field.
+fn relevant_abbreviations(field: Field) -> List<Abbreviation> {
+  spec words = field.text.word_list()
+  claim every used in result { field.abbreviations.has(used) }
+  claim every used in field.abbreviations {
+    every count in 0..=words.size {
+      if short_form(words[..count], used) is not none { result.has(used) }
+    }
+  }
+
+  prove every used in field.abbreviations {
+    every count in 0..=words.size {
+      if short_form(words[..count], used) is not none {
+        every word in used.long.word_list() { field.text.bytes.contains(word) }
+      }
+    }
+  } by {
+    match_might_occur(field.text, count, used)
+  }
+
+  field.abbreviations.filter(each => might_occur(each.long, field.text))
+}
+
+fn might_occur(phrase: Str, text: Str) -> Bool {
+  claim result == every word in phrase.word_list() { text.bytes.contains(word) }
+
+  phrase.words().all(word => text.contains(word))
+}
 
 // Returns none unless the words end with the long form. Punctuation around that is kept.
 fn replace_ending(words: [Text], abbreviation: Abbreviation) -> Replacement? {
+  spec long_size = abbreviation.long.word_list().size
+  claim if long_size > 0 {
+    if result is some(short) {
+      short.first == words.size - long_size
+        and short_form(words, abbreviation) is some(expected)
+        and short.words == expected
+    } else {
+      short_form(words, abbreviation) is none
+    }
+  }
+
   long = words_of(abbreviation.long)
   first = try Size.of(words.size - long.size)
   ending = words[first..].join(" ")
@@ -81,10 +117,25 @@ fn replace_ending(words: [Text], abbreviation: Abbreviation) -> Replacement? {
   Replacement { first, words: words_of("{before}{abbreviation.short.trim()}{tail}") }
 }
 
-fn is_punctuation(text: Str) -> Bool { text.chars.all(char => punctuation.contains("{char}")) }
+// What may touch a phrase. Hyphens and slashes aren't here, since they make it part of a longer
+// name, as in "North-West".
+fn is_punctuation(text: Str) -> Bool {
+  claim result == all_punctuation(text)
+
+  for char in text.chars {
+    is_quote = char is '"' | '\'' | '“' | '”' | '„' | '‘' | '’' | '«' | '»'
+    if not is_quote
+        and char is not ',' | ';' | ':' | '.' | '!' | '?' | '¡' | '¿' | '(' | ')' | '[' | ']' {
+      return false
+    }
+  }
+
+  true
+}
 
 // A no-break space doesn't end a word.
 fn words_of(text: Str) -> List<Text> {
+  claim result == text.word_list()
   claim text.is_blank() or result.size > 0
 
   proof wordless_text_is_blank(text.bytes)
