@@ -2,8 +2,49 @@
 // them mentions the graph or calls the package's code, so a slip there can't change them too.
 
 import unicode
-import ../fieldfit { Abbreviation, Room }
+import ../fieldfit { Abbreviation, Field, Room }
 import ./graph { Step }
+
+// A word to print. The first word of a short form carries its abbreviation.
+pub spec data Term { text: List<u8>, abbreviation: Abbreviation? }
+
+pub spec data Wording { terms: List<Term> }
+
+// Whether the terms are one of the ways to word the field.
+pub spec fn is_wording(field: Field, terms: [Term]) -> Bool {
+  if field.importance is :protected {
+    return terms == [Term { text: field.text.bytes, abbreviation: none }]
+  }
+
+  spells(field.text.word_list(), field.abbreviations, terms)
+}
+
+// Whether the terms are all of the words in order, with only short forms in place of any.
+pub spec fn spells(words: [[u8]], abbreviations: [Abbreviation], terms: [Term]) -> Bool {
+  decreases words.size
+
+  word = words.last() else return terms.is_empty()
+  is_kept = ends_in(terms, [word], none)
+    and spells(words[..words.size - 1], abbreviations, terms[..terms.size - 1])
+  is_kept or any used in abbreviations {
+    short_form(words, used) is some(short)
+      and ends_in(terms, short, used)
+      and spells(
+        words[..words.size - used.long.word_list().size],
+        abbreviations,
+        terms[..terms.size - short.size],
+      )
+  }
+}
+
+// Whether the last terms are these words, with the abbreviation on the first of them.
+pub spec fn ends_in(terms: [Term], words: [[u8]], used: Abbreviation?) -> Bool {
+  start = terms.size - words.size
+  start >= 0 and every at, word in words {
+    terms[start + at].text == word
+      and terms[start + at].abbreviation == if at == 0 { used } else { none }
+  }
+}
 
 // The words that replace the last few of `words`, or none unless those are the long form with only
 // punctuation around it.

@@ -4,7 +4,7 @@
 // start, and item n of the list has the words that end at point n + 1.
 
 import ../fieldfit { Abbreviation, Field }
-import ./rules { all_punctuation, short_form }
+import ./rules { Term, Wording, all_punctuation, ends_in, is_wording, short_form, spells }
 
 part wording_proofs
 
@@ -22,37 +22,167 @@ pub fn wordings(field: Field) -> List<List<Word>> {
     every each in point { is_permitted(field, each) }
   }
 
+  claim every at, point in result {
+    every word in point { word.from <= at }
+  }
+
+  claim every wording: Wording {
+    reads(result, wording.terms, result.size) == is_wording(field, wording.terms)
+  }
+
   // A protected field counts as a single word, so that nothing can come between its parts.
   if field.importance is :protected { return [[Word { from: 0, text: field.text }]] }
 
   words = words_of(field.text)
-
   relevant = relevant_abbreviations(field)
-  var points = List<List<Word>>(), starts = List<Size>()
-  for at, word in words {
+
+  // Item n of `starts` is the point after the first n words.
+  var points = List<List<Word>>(), starts: List<Size> = [0]
+  for at in 0..words.size {
+    invariant is_indexed(points, starts, words[..at], relevant)
+    invariant all_use(points, relevant)
+
+    spec before = points
+    add_word(edit points, starts, words[..=at], relevant)
+    proof stays_indexed(before, points, starts, words[..=at], relevant)
     starts.push(points.size)
-    var endings: List<Word> = [Word { from: points.size, text: word }]
-    for abbreviation in relevant {
-      invariant every each in endings { is_permitted(field, each) }
+  }
 
-      short = replace_ending(words[..=at], abbreviation) else continue
-      var next = Word { from: starts[short.first], text: short.words[0], abbreviation }
-      for text in short.words[1..] {
-        invariant every point in points {
-          every each in point { is_permitted(field, each) }
-        }
-
-        points.push([next])
-        next = Word { from: points.size, text }
-      }
-
-      endings.push(next)
-    }
-
-    points.push(endings)
+  prove every wording: Wording {
+    spells(words, relevant, wording.terms) == spells(words, field.abbreviations, wording.terms)
+  } by {
+    only_matches_matter(words, words.size, relevant, field.abbreviations, wording.terms)
   }
 
   points
+}
+
+// Adds the point after the last of the words, which that word and each short form of it lead to.
+fn add_word(
+  edit points: List<List<Word>>,
+  starts: [Size],
+  words: [Text],
+  abbreviations: [Abbreviation],
+) {
+  proved require words.size > 0
+    and is_indexed(points, starts, words[..words.size - 1], abbreviations)
+  claim is_extended(old points, points) and points.size > old points.size
+  claim every wording: Wording {
+    reads(points, wording.terms, points.size) == spells(words, abbreviations, wording.terms)
+  }
+
+  claim if all_use(old points, abbreviations) { all_use(points, abbreviations) }
+
+  spec before = points
+  var endings: List<Word> = [Word { from: points.size, text: words[words.size - 1] }]
+  for at, abbreviation in abbreviations {
+    invariant is_extended(before, points)
+    invariant every word in endings { word.from <= points.size and uses_only(word, abbreviations) }
+    invariant if all_use(before, abbreviations) { all_use(points, abbreviations) }
+    invariant every wording: Wording {
+      arrives(points, wording.terms, endings)
+        == ends_well(before, starts, words, abbreviations[..at], wording.terms)
+    }
+
+    proof one_more_abbreviation(before, starts, words, abbreviations[..=at])
+    short = replace_ending(words, abbreviation) else continue
+    spec shorter = points
+    ending = add_short_form(edit points, starts[short.first], short.words, abbreviation)
+    proof paths_are_kept(before, shorter)
+    proof one_more_ending(shorter, points, endings, ending)
+    endings.push(ending)
+  }
+
+  proof new_point_is_read(points, endings)
+  prove every wording: Wording {
+    ends_well(before, starts, words, abbreviations, wording.terms)
+      == spells(words, abbreviations, wording.terms)
+  } by {
+    ending_well_spells(before, starts, words, abbreviations, wording.terms)
+  }
+
+  points.push(endings)
+}
+
+spec fn uses_only(word: Word, abbreviations: [Abbreviation]) -> Bool {
+  if word.abbreviation is some(used) { abbreviations.has(used) } else { true }
+}
+
+spec fn all_use(points: [List<Word>], abbreviations: [Abbreviation]) -> Bool {
+  every point in points {
+    every word in point { uses_only(word, abbreviations) }
+  }
+}
+
+// Adds a point after each of the words but the last, and returns that one.
+fn add_short_form(
+  edit points: List<List<Word>>,
+  from: Size,
+  words: [Text],
+  abbreviation: Abbreviation,
+) -> Word {
+  proved require from <= points.size
+  claim is_extended(old points, points) and result.from <= points.size
+  claim uses_only(result, [abbreviation]) and all_use(points[old points.size..], [abbreviation])
+  claim every wording: Wording {
+    arrives(points, wording.terms, [result])
+      == continues(old points, wording.terms, from, words, abbreviation)
+  }
+
+  spec before = points
+  var next = Word { from, text: words[0], abbreviation }
+  for at in 1..words.size {
+    invariant is_extended(before, points) and next.from <= points.size
+    invariant uses_only(next, [abbreviation]) and all_use(points[before.size..], [abbreviation])
+    invariant every wording: Wording {
+      arrives(points, wording.terms, [next])
+        == continues(before, wording.terms, from, words[..at], abbreviation)
+    }
+
+    proof new_point_is_read(points, [next])
+    prove every wording: Wording {
+      continues(before, wording.terms, from, words[..=at], abbreviation)
+        == (ends_in(wording.terms, [words[at]], none)
+          and continues(
+            before,
+            wording.terms[..wording.terms.size - 1],
+            from,
+            words[..at],
+            abbreviation,
+          ))
+    } by {
+      one_more_word(before, wording.terms, from, words[..=at], abbreviation)
+    }
+
+    prove every wording: Wording {
+      if wording.terms.size > 0 {
+        arrives(points, wording.terms[..wording.terms.size - 1], [next]) == continues(
+          before,
+          wording.terms[..wording.terms.size - 1],
+          from,
+          words[..at],
+          abbreviation,
+        )
+      }
+    }
+
+    points.push([next])
+    next = Word { from: points.size, text: words[at] }
+  }
+
+  next
+}
+
+// Whether the terms are the words along a path from the field's start to that point.
+pub spec fn reads(points: [List<Word>], terms: [Term], at: Int) -> Bool {
+  last = terms.last() else return at == 0
+  0 < at <= points.size and any word in points[at - 1] {
+    word.from < at and is_term(word, last) and reads(points, terms[..terms.size - 1], word.from)
+  }
+}
+
+pub spec fn is_term(word: Word, term: Term) -> Bool {
+  word.text == term.text and word.abbreviation == term.abbreviation
 }
 
 pub spec fn is_permitted(field: Field, word: Word) -> Bool {

@@ -2,6 +2,216 @@
 
 part of wording
 
+// Whether `after` is `before` with more points, whose words all come from earlier points.
+spec fn is_extended(before: [List<Word>], after: [List<Word>]) -> Bool {
+  before.is_prefix_of(after) and every at in before.size..after.size {
+    every word in after[at] { word.from <= at }
+  }
+}
+
+// Whether the paths to each start are just the ways to spell the words before it.
+spec fn is_indexed(
+  points: [List<Word>],
+  starts: [Size],
+  words: [[u8]],
+  abbreviations: [Abbreviation],
+) -> Bool {
+  starts.size == words.size + 1
+    and starts[words.size] == points.size
+    and every count, start in starts {
+      start <= points.size and every wording: Wording {
+        reads(points, wording.terms, start) == spells(words[..count], abbreviations, wording.terms)
+      }
+    }
+}
+
+// Whether the terms are a path that ends with one of the words.
+spec fn arrives(points: [List<Word>], terms: [Term], words: [Word]) -> Bool {
+  terms.size > 0 and any word in words {
+    is_term(word, terms[terms.size - 1]) and reads(points, terms[..terms.size - 1], word.from)
+  }
+}
+
+// Whether the terms are a path to `from`, and then the words.
+spec fn continues(
+  points: [List<Word>],
+  terms: [Term],
+  from: Int,
+  words: [[u8]],
+  used: Abbreviation?,
+) -> Bool {
+  ends_in(terms, words, used) and reads(points, terms[..terms.size - words.size], from)
+}
+
+// Whether the terms are a path, and then the last of the words or a short form that replaces it.
+spec fn ends_well(
+  points: [List<Word>],
+  starts: [Size],
+  words: [[u8]],
+  abbreviations: [Abbreviation],
+  terms: [Term],
+) -> Bool {
+  require starts.size == words.size > 0
+
+  continues(points, terms, points.size, [words[words.size - 1]], none)
+    or any used in abbreviations {
+      short_form(words, used) is some(short)
+        and continues(points, terms, starts[words.size - used.long.word_list().size], short, used)
+    }
+}
+
+proof fn later_points_are_ignored(
+  before: [List<Word>],
+  after: [List<Word>],
+  terms: [Term],
+  at: Int,
+) {
+  require before.is_prefix_of(after), at <= before.size
+  decreases terms.size
+  claim reads(after, terms, at) == reads(before, terms, at)
+
+  if terms.size > 0 and at > 0 {
+    prove every word in before[at - 1] {
+      if word.from < at {
+        reads(after, terms[..terms.size - 1], word.from)
+          == reads(before, terms[..terms.size - 1], word.from)
+      }
+    } by {
+      later_points_are_ignored(before, after, terms[..terms.size - 1], word.from)
+    }
+  }
+}
+
+proof fn paths_are_kept(before: [List<Word>], after: [List<Word>]) {
+  require before.is_prefix_of(after)
+  claim every wording: Wording {
+    every at in 0..=before.size {
+      reads(after, wording.terms, at) == reads(before, wording.terms, at)
+    }
+  } by {
+    later_points_are_ignored(before, after, wording.terms, at)
+  }
+}
+
+proof fn new_point_is_read(points: [List<Word>], words: [Word]) {
+  require every word in words { word.from <= points.size }
+  claim every wording: Wording {
+    reads(points + [words], wording.terms, points.size + 1) == arrives(points, wording.terms, words)
+  }
+
+  paths_are_kept(points, points + [words])
+}
+
+proof fn one_more_ending(before: [List<Word>], after: [List<Word>], endings: [Word], ending: Word) {
+  require before.is_prefix_of(after), every word in endings { word.from <= before.size }
+  claim every wording: Wording {
+    arrives(after, wording.terms, endings + [ending])
+      == (arrives(before, wording.terms, endings) or arrives(after, wording.terms, [ending]))
+  }
+
+  paths_are_kept(before, after)
+}
+
+proof fn one_more_word(
+  points: [List<Word>],
+  terms: [Term],
+  from: Int,
+  words: [[u8]],
+  used: Abbreviation?,
+) {
+  require words.size > 1
+  claim continues(points, terms, from, words, used)
+    == (ends_in(terms, [words[words.size - 1]], none)
+      and continues(points, terms[..terms.size - 1], from, words[..words.size - 1], used))
+}
+
+proof fn one_more_abbreviation(
+  points: [List<Word>],
+  starts: [Size],
+  words: [[u8]],
+  abbreviations: [Abbreviation],
+) {
+  require starts.size == words.size > 0, abbreviations.size > 0
+
+  spec used = abbreviations[abbreviations.size - 1]
+  claim every wording: Wording {
+    ends_well(points, starts, words, abbreviations, wording.terms)
+      == (ends_well(points, starts, words, abbreviations[..abbreviations.size - 1], wording.terms)
+        or short_form(words, used) is some(short)
+          and continues(
+            points,
+            wording.terms,
+            starts[words.size - used.long.word_list().size],
+            short,
+            used,
+          ))
+  }
+}
+
+proof fn ending_well_spells(
+  points: [List<Word>],
+  starts: [Size],
+  words: [[u8]],
+  abbreviations: [Abbreviation],
+  terms: [Term],
+) {
+  require words.size > 0, is_indexed(points, starts, words[..words.size - 1], abbreviations)
+  claim ends_well(points, starts, words, abbreviations, terms)
+    == spells(words, abbreviations, terms)
+
+  prove every count, start in starts {
+    every cut in 0..=terms.size {
+      reads(points, Wording { terms: terms[..cut] }.terms, start)
+        == spells(words[..count], abbreviations, terms[..cut])
+    }
+  }
+}
+
+proof fn stays_indexed(
+  before: [List<Word>],
+  after: [List<Word>],
+  starts: [Size],
+  words: [[u8]],
+  abbreviations: [Abbreviation],
+) {
+  require words.size > 0, before.is_prefix_of(after)
+  require is_indexed(before, starts, words[..words.size - 1], abbreviations)
+  claim every count, start in starts {
+    every wording: Wording {
+      reads(after, wording.terms, start) == spells(words[..count], abbreviations, wording.terms)
+    }
+  } by {
+    later_points_are_ignored(before, after, wording.terms, start)
+  }
+}
+
+proof fn only_matches_matter(
+  words: [[u8]],
+  count: Int,
+  few: [Abbreviation],
+  all: [Abbreviation],
+  terms: [Term],
+) {
+  require 0 <= count <= words.size
+  require every used in few { all.has(used) }
+  require every used in all {
+    every n in 0..=words.size {
+      if short_form(words[..n], used) is not none { few.has(used) }
+    }
+  }
+
+  decreases count
+  claim spells(words[..count], few, terms) == spells(words[..count], all, terms)
+
+  prove every n in 0..count {
+    every cut in 0..=terms.size {
+      spells(words[..n], few, terms[..cut]) == spells(words[..n], all, terms[..cut])
+    }
+  } by {
+    only_matches_matter(words, n, few, all, terms[..cut])
+  }
+}
+
 // An abbreviation that matches anywhere has each word of its long form somewhere in the text.
 proof fn match_might_occur(text: [u8], count: Int, used: Abbreviation) {
   require 0 <= count <= text.word_list().size
