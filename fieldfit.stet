@@ -5,6 +5,7 @@ pub module
 import unicode
 import ./internal/choices
 import ./internal/graph
+import ./internal/harms
 import ./internal/refusal
 import ./internal/rules
 import ./internal/search
@@ -99,7 +100,7 @@ pub fn fit(fields: [Field], room: Room) -> Layout fails DoesNotFit | InvalidFiel
   claim if succeeds {
     every field in fields {
       if field.importance is :protected and not field.text.is_blank() {
-        any line in result.lines { choices.is_within(field.text.bytes, line.bytes) }
+        any line in result.lines { harms.is_within(field.text.bytes, line.bytes) }
       }
     }
   }
@@ -107,27 +108,25 @@ pub fn fit(fields: [Field], room: Room) -> Layout fails DoesNotFit | InvalidFiel
   // Each sacrifice is one that the caller allowed.
   claim if succeeds {
     every made in result.sacrifices {
-      any field in fields { choices.allows(field, made) }
+      any field in fields { harms.allows(field, made) }
     }
   }
 
-  // If any combination of the choices fits, it isn't refused, and its answer costs no more.
+  // Its lines and sacrifices are those of a layout that the rules allow.
+  claim if succeeds {
+    any steps: List<graph.Step> {
+      rules.is_layout(fields, steps, room)
+        and result.lines == rules.lines_of(steps)
+        and result.sacrifices == steps.flat_map(step => step.sacrifices)
+    }
+  }
+
+  // If the rules allow any layout, it isn't refused, and its answer costs no more.
   claim if not fails InvalidField(_) {
     every other: List<graph.Step> {
-      if graph.is_solution(choices.graph_of(fields), other, room) {
-        succeeds and result.cost <= graph.route_cost(other)
+      if rules.is_layout(fields, other, room) {
+        succeeds and result.cost <= rules.route_cost(other)
       }
-    }
-  }
-
-  // Its answer is one of those combinations, with a run of steps for each field in turn. Which
-  // words those steps print is only tested, apart from a protected field's.
-  claim if succeeds {
-    any chosen: List<graph.Step> {
-      graph.is_solution(choices.graph_of(fields), chosen, room)
-        and choices.follows(fields, chosen)
-        and result.lines == graph.lines_of(chosen)
-        and result.cost == graph.route_cost(chosen)
     }
   }
 
@@ -135,17 +134,17 @@ pub fn fit(fields: [Field], room: Room) -> Layout fails DoesNotFit | InvalidFiel
     if field.problem() is some(problem) { fail InvalidField { name: field.name, problem } }
   }
 
-  route = search.cheapest_route(choices.graph_of(fields), room)
+  route = cheapest_steps(fields, room)
     else fail DoesNotFit { fields: refusal.left_over(fields, room) }
 
+  proof graph.space_is_exact(route, room)
   proof graph.lines_are_counted(route, room)
-  proof choices.protected_fields_are_printed(fields, route, room)
-  proof choices.sacrifices_are_allowed(fields, route)
+  proof harms.protected_fields_are_printed(fields, route, room)
+  proof harms.sacrifices_are_allowed(fields, route)
   layout = graph.layout_of(route)
 
   // The search adds up the widths of pieces. That's proved to be enough if joined text is never
   // wider than its parts, so only a change to Unicode's rules could set off this check.
-  proof graph.space_is_exact(route, room)
   prove if rules.joining_never_widens() {
     every line in layout.lines { unicode.grapheme_count(line) <= room.width }
   }
@@ -155,6 +154,23 @@ pub fn fit(fields: [Field], room: Room) -> Layout fails DoesNotFit | InvalidFiel
   }
 
   layout
+}
+
+fn cheapest_steps(fields: [Field], room: Room) -> List<graph.Step>? {
+  claim if result is some(route) { rules.is_layout(fields, route, room) }
+  claim every other: List<graph.Step> {
+    if rules.is_layout(fields, other, room) {
+      result is some(route) and rules.route_cost(route) <= rules.route_cost(other)
+    }
+  }
+
+  prove every route: List<graph.Step> {
+    (graph.space_after(route, room) is not none) == rules.fits(route, room)
+  } by {
+    graph.space_is_exact(route, room)
+  }
+
+  search.cheapest_route(choices.graph_of(fields), room)
 }
 
 fn Field.problem(self) -> Problem? {

@@ -1,24 +1,31 @@
 // Turns fields into the graph of all that their caller allows.
 
-import ../fieldfit { Change, Cost, Field, Room, Sacrifice }
-import ./graph { Move, Node, Piece, Placement, Step, leads_to, lines_of }
-import ./wording { Word }
+import ../fieldfit { Change, Cost, Field, Sacrifice }
+import ./graph { Move, Node, Piece, Placement, Step, leads_to }
+import ./rules { Term, Wording, arranges, is_wording, leaves_out, places, prints, prints_term }
+import ./wording { Word, reads }
 
 part choices_proofs
 
 pub fn graph_of(fields: [Field]) -> List<Node> {
+  claim result.size > 0
   claim every route: List<Step> {
-    if leads_to(result, route, result.size - 1) { follows(fields, route) }
+    leads_to(result, route, result.size - 1) == arranges(fields, route)
   }
 
   var nodes: List<Node> = [Node { arrivals: [] }]
   for at, field in fields {
+    invariant nodes.size > 0
+    invariant every route: List<Step> {
+      leads_to(nodes, route, nodes.size - 1) == arranges(fields[..at], route)
+    }
+
     spec before = nodes
     add_field(edit nodes, field)
     prove every route: List<Step> {
-      if leads_to(nodes, route, nodes.size - 1) { follows(fields[..=at], route) }
+      leads_to(nodes, route, nodes.size - 1) == arranges(fields[..=at], route)
     } by {
-      follows_one_more(fields[..=at], before, nodes, route)
+      passes_field_start(before, nodes, route, nodes.size - 1)
     }
   }
 
@@ -28,36 +35,46 @@ pub fn graph_of(fields: [Field]) -> List<Node> {
 // The field starts at what was the last node, and ends at the new last one.
 fn add_field(edit nodes: List<Node>, field: Field) {
   require nodes.size > 0
-  claim is_added(field, old nodes, nodes)
+  claim is_added(old nodes, nodes)
+  claim every route: List<Step> {
+    walks(nodes, route, old nodes.size - 1, nodes.size - 1) == places(field, route)
+  }
 
+  spec before = nodes
   start = nodes.size - 1
   if field.text.is_blank() {
     nodes.push(Node { arrivals: [Move { from: start, step: Step { placement: absence(field) } }] })
     return
   }
 
-  for words in wording.wordings(field) {
-    invariant every node in nodes[start + 1..] {
-      every move in node.arrivals { move.from >= start and allows_step(field, move.step) }
+  points = wording.wordings(field)
+  for at, words in points {
+    invariant before.is_prefix_of(nodes) and nodes.size == before.size + at
+    invariant every done in 0..at {
+      has_words(field, points[done], start, nodes[start + 1 + done].arrivals)
     }
 
-    var arrivals = List<Move>()
-    for word in words {
-      for step in take word_steps(field, word) {
-        arrivals.push(Move { from: start + word.from, step })
-      }
-    }
+    nodes.push(Node { arrivals: word_moves(field, words, start) })
+  }
 
-    nodes.push(Node { arrivals })
+  spec printed = nodes
+  prove is_added(before, printed)
+  prove every route: List<Step> {
+    walks(printed, route, start, printed.size - 1) == is_read(field, points, route, points.size)
+  } by {
+    walks_are_readings(field, points, printed, start, route, points.size)
   }
 
   if field.importance is :optional(cost) {
-    drop = sacrifice(field, :dropped, cost)
-    edit end = nodes[nodes.size - 1]
-    end.arrivals.push(Move {
-      from: start,
-      step: Step { placement: absence(field), sacrifices: [drop] },
-    })
+    drop = Step { placement: absence(field), sacrifices: [sacrifice(field, :dropped, cost)] }
+    spec shortcut = drop
+    nodes[nodes.size - 1].arrivals.push(Move { from: start, step: drop })
+    prove every route: List<Step> {
+      walks(nodes, route, start, nodes.size - 1)
+        == (route == [shortcut] or walks(printed, route, start, nodes.size - 1))
+    } by {
+      shortcut_adds_one_walk(printed, nodes, start, shortcut, route, nodes.size - 1)
+    }
   }
 }
 
@@ -67,9 +84,34 @@ fn absence(field: Field) -> Placement {
   if field.join is none { :close_line } else { :nothing }
 }
 
+fn word_moves(field: Field, words: [Word], start: Size) -> List<Move> {
+  claim has_words(field, words, start, result)
+
+  var moves = List<Move>()
+  moves.reserve(2 * words.size)
+  for at, word in words {
+    invariant has_words(field, words[..at], start, moves)
+
+    steps = word_steps(field, word)
+    spec earlier = moves
+    spec added = steps
+    for done, step in take steps {
+      invariant earlier.is_prefix_of(moves) and moves.size == earlier.size + done
+      invariant every n in 0..done { moves[earlier.size + n].step == added[n] }
+      invariant every n in earlier.size..moves.size {
+        moves[n].from == start + word.from and moves[n].step == added[n - earlier.size]
+      }
+
+      moves.push(Move { from: start + word.from, step })
+    }
+  }
+
+  moves
+}
+
 fn word_steps(field: Field, word: Word) -> List<Step> {
-  claim if wording.is_permitted(field, word) {
-    every step in result { allows_step(field, step) }
+  claim every step: Step {
+    result.has(step) == prints_term(field, word.term(), word.from == 0, step)
   }
 
   var steps = if word.from == 0 {
@@ -108,45 +150,4 @@ fn later_word_steps(field: Field, word: Str) -> List<Step> {
 
 fn sacrifice(field: Field, take change: Change, cost: Cost) -> Sacrifice {
   Sacrifice { field: field.name, change, cost }
-}
-
-// Whether the route is a run of allowed steps for each field in turn, with no field skipped.
-pub spec fn follows(fields: [Field], route: [Step]) -> Bool {
-  field = fields.last() else return route.is_empty()
-  any cut in 0..route.size {
-    follows(fields[..fields.size - 1], route[..cut])
-      and every step in route[cut..] { allows_step(field, step) }
-  }
-}
-
-spec fn allows_step(field: Field, step: Step) -> Bool {
-  (every each in step.sacrifices { allows(field, each) })
-    and if is_verbatim(field) { prints(step, field.text.bytes) } else { true }
-}
-
-// Whether the field's settings permit the sacrifice, at that cost.
-pub spec fn allows(field: Field, made: Sacrifice) -> Bool {
-  may_change = field.importance is not :protected
-  made.field == field.name and match made.change {
-    :joined => field.join is some(join) and made.cost == join.cost
-    :wrapped => may_change and field.wrap_cost == some(made.cost)
-    :abbreviated(used) => may_change and field.abbreviations.has(used) and made.cost == used.cost
-    :dropped => field.importance is :optional(cost) and made.cost == cost
-  }
-}
-
-spec fn is_verbatim(field: Field) -> Bool {
-  field.importance is :protected and not field.text.is_blank()
-}
-
-spec fn prints(step: Step, text: [u8]) -> Bool {
-  match step.placement {
-    :start_line(piece) | :extend_line(piece) =>
-      appears_at(piece.text.bytes, text, piece.text.size - text.size)
-    :close_line | :nothing => false
-  }
-}
-
-pub spec fn is_within(text: [u8], line: [u8]) -> Bool {
-  any at in 0..=line.size { appears_at(line, text, at) }
 }

@@ -1,133 +1,194 @@
-// Why every route takes the fields in order, and what follows from that.
+// Why the graph's routes are all of the ways to arrange the fields, and no others.
 
 part of choices
 
 // Whether `after` is `before` with nodes for one more field, whose moves reach no further back than
 // the field's start.
-spec fn is_added(field: Field, before: [Node], after: [Node]) -> Bool {
+spec fn is_added(before: [Node], after: [Node]) -> Bool {
   0 < before.size < after.size
     and before.is_prefix_of(after)
     and every at in before.size..after.size {
-      every move in after[at].arrivals {
-        move.from >= before.size - 1 and allows_step(field, move.step)
+      every move in after[at].arrivals { move.from >= before.size - 1 }
+    }
+}
+
+// Whether the route goes from one node to another.
+spec fn walks(nodes: [Node], route: [Step], start: Int, at: Int) -> Bool {
+  last = route.last() else return at == start
+  0 <= start < at < nodes.size and any move in nodes[at].arrivals {
+    move.from < at and move.step == last and walks(nodes, route[..route.size - 1], start, move.from)
+  }
+}
+
+// Whether the moves are all of the ways to print one of the words, and no others.
+spec fn has_words(field: Field, words: [Word], start: Int, moves: [Move]) -> Bool {
+  (every move in moves {
+    any word in words {
+      move.from == start + word.from and prints_term(field, word.term(), word.from == 0, move.step)
+    }
+  })
+    and every word in words {
+      every step: Step {
+        if prints_term(field, word.term(), word.from == 0, step) {
+          any move in moves { move.from == start + word.from and move.step == step }
+        }
       }
     }
 }
 
-proof fn follows_one_more(fields: [Field], before: [Node], after: [Node], route: [Step]) {
-  require fields.size > 0, is_added(fields[fields.size - 1], before, after)
-  require leads_to(after, route, after.size - 1)
-  require every cut in 0..route.size {
-    if leads_to(before, route[..cut], before.size - 1) {
-      follows(fields[..fields.size - 1], route[..cut])
-    }
+// Whether the route prints the words along a path to that point.
+spec fn is_read(field: Field, points: [List<Word>], route: [Step], point: Int) -> Bool {
+  any wording: Wording {
+    reads(points, wording.terms, point) and prints(field, wording.terms, route)
   }
-
-  claim follows(fields, route)
-
-  passes_field_start(fields[fields.size - 1], before, after, route, after.size - 1)
 }
 
-proof fn passes_field_start(field: Field, before: [Node], after: [Node], route: [Step], at: Int) {
-  require is_added(field, before, after), at >= before.size, leads_to(after, route, at)
-  decreases route.size
-  claim any cut in 0..route.size {
-    leads_to(before, route[..cut], before.size - 1)
-      and every step in route[cut..] { allows_step(field, step) }
+proof fn walks_are_readings(
+  field: Field,
+  points: [List<Word>],
+  nodes: [Node],
+  start: Int,
+  route: [Step],
+  point: Int,
+) {
+  require start >= 0, nodes.size == start + 1 + points.size, 0 <= point <= points.size
+  require every at, words in points {
+    has_words(field, words, start, nodes[start + 1 + at].arrivals)
   }
 
-  spec earlier = route[..route.size - 1]
-  spec from = graph.last_move(after, route, at).from
-  if from < before.size {
-    later_nodes_are_ignored(before, after, earlier, from)
+  decreases route.size
+  claim walks(nodes, route, start, start + point) == is_read(field, points, route, point)
+
+  if route.size == 0 {
+    prove prints(field, Wording { terms: [] }.terms, route)
   } else {
-    passes_field_start(field, before, after, earlier, from)
+    spec earlier = route[..route.size - 1]
+    prove every from in 0..point {
+      walks(nodes, earlier, start, start + from) == is_read(field, points, earlier, from)
+    } by {
+      walks_are_readings(field, points, nodes, start, earlier, from)
+    }
+
+    one_more_step(field, points, route, point)
+  }
+}
+
+proof fn one_more_step(field: Field, points: [List<Word>], route: [Step], point: Int) {
+  require route.size > 0, 0 <= point <= points.size
+
+  spec earlier = route[..route.size - 1]
+  spec last = route[route.size - 1]
+  claim is_read(field, points, route, point)
+    == (point > 0 and any word in points[point - 1] {
+      word.from < point
+        and prints_term(field, word.term(), word.from == 0, last)
+        and is_read(field, points, earlier, word.from)
+    })
+
+  prove every wording: Wording {
+    if reads(points, wording.terms, point) and prints(field, wording.terms, route) {
+      any word in points[point - 1] {
+        word.from < point
+          and prints_term(field, word.term(), word.from == 0, last)
+          and is_read(field, points, earlier, word.from)
+      }
+    }
+  } by {
+    spec shorter = Wording { terms: wording.terms[..earlier.size] }
+    prove prints(field, shorter.terms, earlier)
+  }
+
+  if point > 0 {
+    prove every word in points[point - 1] {
+      every wording: Wording {
+        if word.from < point
+            and prints_term(field, word.term(), word.from == 0, last)
+            and reads(points, wording.terms, word.from)
+            and prints(field, wording.terms, earlier) {
+          is_read(field, points, route, point)
+        }
+      }
+    } by {
+      spec longer = Wording { terms: wording.terms + [word.term()] }
+      prove longer.terms[..earlier.size] == wording.terms
+      prove reads(points, longer.terms, point) and prints(field, longer.terms, route)
+    }
+  }
+}
+
+proof fn shortcut_adds_one_walk(
+  before: [Node],
+  after: [Node],
+  start: Size,
+  step: Step,
+  route: [Step],
+  at: Int,
+) {
+  spec end = before.size - 1
+
+  require start < end, after.size == before.size, every n in 0..end { after[n] == before[n] }
+  require after[end].arrivals == before[end].arrivals + [Move { from: start, step }]
+  decreases route.size
+
+  claim walks(after, route, start, at)
+    == (at == end and route == [step] or walks(before, route, start, at))
+
+  if route.size > 0 {
+    spec earlier = route[..route.size - 1]
+    prove every from in 0..end {
+      walks(after, earlier, start, from) == walks(before, earlier, start, from)
+    } by {
+      shortcut_adds_one_walk(before, after, start, step, earlier, from)
+    }
+  }
+}
+
+// Whether the route gets to the last of the earlier nodes at `cut`, and goes on from there.
+spec fn crosses(before: [Node], after: [Node], route: [Step], at: Int, cut: Int) -> Bool {
+  0 <= cut <= route.size
+    and leads_to(before, route[..cut], before.size - 1)
+    and walks(after, route[cut..], before.size - 1, at)
+}
+
+proof fn passes_field_start(before: [Node], after: [Node], route: [Step], at: Int) {
+  require is_added(before, after), before.size - 1 <= at < after.size
+  decreases route.size
+  claim leads_to(after, route, at)
+    == any cut in 0..=route.size { crosses(before, after, route, at, cut) }
+
+  if at < before.size {
+    later_nodes_are_ignored(before, after, route, at)
+    prove leads_to(before, route, at) == crosses(before, after, route, at, route.size)
+  } else if route.size > 0 {
+    spec earlier = route[..route.size - 1]
+    prove every from in before.size - 1..at {
+      leads_to(after, earlier, from)
+        == any cut in 0..=earlier.size { crosses(before, after, earlier, from, cut) }
+    } by {
+      passes_field_start(before, after, earlier, from)
+    }
+
+    prove every cut in 0..route.size {
+      crosses(before, after, route, at, cut) == any move in after[at].arrivals {
+        move.from < at
+          and move.step == route[route.size - 1]
+          and crosses(before, after, earlier, move.from, cut)
+      }
+    }
   }
 }
 
 proof fn later_nodes_are_ignored(before: [Node], after: [Node], route: [Step], at: Int) {
-  require before.is_prefix_of(after), at < before.size, leads_to(after, route, at)
-  claim leads_to(before, route, at)
+  require before.is_prefix_of(after), at < before.size
+  decreases route.size
+  claim leads_to(after, route, at) == leads_to(before, route, at)
 
   if route.size > 0 {
-    later_nodes_are_ignored(
-      before,
-      after,
-      route[..route.size - 1],
-      graph.last_move(after, route, at).from,
-    )
-  }
-}
-
-pub proof fn sacrifices_are_allowed(fields: [Field], route: [Step]) {
-  require follows(fields, route)
-  decreases fields.size
-  claim every step in route {
-    any field in fields { allows_step(field, step) }
-  }
-
-  if fields.size > 0 {
-    spec earlier = fields[..fields.size - 1]
-    prove every cut in 0..route.size {
-      if follows(earlier, route[..cut]) {
-        every step in route[..cut] {
-          any field in earlier { allows_step(field, step) }
-        }
-      }
+    spec earlier = route[..route.size - 1]
+    prove every from in 0..at {
+      leads_to(after, earlier, from) == leads_to(before, earlier, from)
     } by {
-      sacrifices_are_allowed(earlier, route[..cut])
+      later_nodes_are_ignored(before, after, earlier, from)
     }
   }
-}
-
-proof fn no_field_is_skipped(fields: [Field], route: [Step]) {
-  require follows(fields, route)
-  decreases fields.size
-  claim every field in fields {
-    any step in route { allows_step(field, step) }
-  }
-
-  if fields.size > 0 {
-    spec earlier = fields[..fields.size - 1]
-    prove every cut in 0..route.size {
-      if follows(earlier, route[..cut]) {
-        every field in earlier {
-          any step in route[..cut] { allows_step(field, step) }
-        }
-      }
-    } by {
-      no_field_is_skipped(earlier, route[..cut])
-    }
-  }
-}
-
-pub proof fn protected_fields_are_printed(fields: [Field], route: [Step], room: Room) {
-  require follows(fields, route), graph.space_after(route, room) is not none
-  claim every field in fields {
-    if is_verbatim(field) {
-      any line in lines_of(route) { is_within(field.text.bytes, line) }
-    }
-  } by {
-    no_field_is_skipped(fields, route)
-    printed_text_stays(route, room, field.text.bytes)
-  }
-}
-
-proof fn printed_text_stays(route: [Step], room: Room, text: [u8]) {
-  require graph.space_after(route, room) is not none, any step in route { prints(step, text) }
-  decreases route.size
-  claim any line in lines_of(route) { is_within(text, line) }
-
-  spec earlier = route[..route.size - 1]
-  spec last = route[route.size - 1]
-  spec lines = lines_of(earlier)
-  if not prints(last, text) { printed_text_stays(earlier, room, text) }
-  if last.placement is :extend_line(piece) {
-    graph.lines_are_counted(earlier, room)
-    stays_within(text, lines[lines.size - 1], piece.text.bytes)
-  }
-}
-
-proof fn stays_within(text: [u8], left: [u8], right: [u8]) {
-  claim if is_within(text, left) or is_within(text, right) { is_within(text, left + right) }
 }

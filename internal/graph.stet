@@ -4,7 +4,7 @@
 
 import unicode
 import ../fieldfit { Count, Layout, Room, Sacrifice }
-import ./rules { fits, is_connected, is_open, joining_never_widens, widths_of }
+import ./rules { cost_of, fits, is_open, joining_never_widens, lines_of, route_cost, widths_of }
 
 // A node lists the moves that end at it, each of which comes from an earlier node.
 pub data Node { arrivals: List<Move> }
@@ -135,25 +135,6 @@ pub spec fn space_after(route: [Step], room: Room) -> Space? {
   space.after(last.placement, room)
 }
 
-pub spec fn lines_of(route: [Step]) -> [[u8]] {
-  last = route.last() else return []
-  lines = lines_of(route[..route.size - 1])
-  match last.placement {
-    :start_line(piece) => lines + [piece.text.bytes]
-    :extend_line(piece) => {
-      line = lines.last() else return []
-      lines.with_item_at(lines.size - 1, line + piece.text.bytes)
-    }
-    :close_line | :nothing => lines
-  }
-}
-
-pub spec fn route_cost(route: [Step]) -> Int { route.sum(step => cost_of(step.sacrifices)) }
-
-pub spec fn cost_of(sacrifices: [Sacrifice]) -> Int {
-  sacrifices.sum(sacrifice => Int(sacrifice.cost))
-}
-
 pub spec fn is_no_wider(lines: [Text], widths: [Int]) -> Bool {
   lines.size == widths.size
     and every at, line in lines { unicode.grapheme_count(line) <= widths[at] }
@@ -181,12 +162,5 @@ pub proof fn lines_are_counted(route: [Step], room: Room) {
   claim if space_after(route, room) is some(space) {
     lines_of(route).size == room.lines - space.lines
       and (space.characters == 0 or lines_of(route).size > 0)
-  }
-}
-
-pub proof fn fits_larger_room(route: [Step], small: Room, large: Room) {
-  require small.lines <= large.lines, small.width <= large.width
-  claim if space_after(route, small) is some(less) {
-    space_after(route, large) is some(more) and more.is_at_least(less)
   }
 }

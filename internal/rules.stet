@@ -2,8 +2,72 @@
 // them mentions the graph or calls the package's code, so a slip there can't change them too.
 
 import unicode
-import ../fieldfit { Abbreviation, Field, Room }
+import ../fieldfit { Abbreviation, Change, Cost, Field, Room, Sacrifice }
 import ./graph { Step }
+
+// Whether the steps are a way to lay the fields out in the room.
+pub spec fn is_layout(fields: [Field], steps: [Step], room: Room) -> Bool {
+  arranges(fields, steps) and fits(steps, room)
+}
+
+// Whether the steps place each field in turn, and do nothing else.
+pub spec fn arranges(fields: [Field], steps: [Step]) -> Bool {
+  field = fields.last() else return steps.is_empty()
+  any cut in 0..steps.size {
+    arranges(fields[..fields.size - 1], steps[..cut]) and places(field, steps[cut..])
+  }
+}
+
+pub spec fn places(field: Field, steps: [Step]) -> Bool {
+  opaque
+
+  if steps.size == 1 and leaves_out(field, steps[0]) { return true }
+  not field.text.is_blank() and any wording: Wording {
+    is_wording(field, wording.terms) and prints(field, wording.terms, steps)
+  }
+}
+
+// A blank field is left out for nothing, and an optional one at its cost.
+pub spec fn leaves_out(field: Field, step: Step) -> Bool {
+  if step.placement != (if field.join is none { :close_line } else { :nothing }) { return false }
+  if field.text.is_blank() { return step.sacrifices.is_empty() }
+  field.importance is :optional(cost) and step.sacrifices == listed(field, :dropped, cost)
+}
+
+pub spec fn prints(field: Field, terms: [Term], steps: [Step]) -> Bool {
+  steps.size == terms.size
+    and every at, step in steps { prints_term(field, terms[at], at == 0, step) }
+}
+
+// Whether the step prints just the term and what goes before it, and lists just what that gives up.
+pub spec fn prints_term(field: Field, term: Term, is_first: Bool, step: Step) -> Bool {
+  opaque
+
+  shortening = if term.abbreviation is some(used) {
+    listed(field, :abbreviated(used), used.cost)
+  } else {
+    []
+  }
+
+  match step.placement {
+    :start_line(piece) if is_first => piece.text == term.text and step.sacrifices == shortening
+    :start_line(piece) => {
+      cost = field.wrap_cost else return false
+      piece.text == term.text and step.sacrifices == listed(field, :wrapped, cost) + shortening
+    }
+    :extend_line(piece) if is_first => {
+      join = field.join else return false
+      joining = if join.cost > 0 { listed(field, :joined, join.cost) } else { [] }
+      piece.text == join.separator.bytes + term.text and step.sacrifices == joining + shortening
+    }
+    :extend_line(piece) => piece.text == " ".bytes + term.text and step.sacrifices == shortening
+    :close_line | :nothing => false
+  }
+}
+
+spec fn listed(field: Field, change: Change, cost: Cost) -> [Sacrifice] {
+  [Sacrifice { field: field.name, change, cost }]
+}
 
 // A word to print. The first word of a short form carries its abbreviation.
 pub spec data Term { text: List<u8>, abbreviation: Abbreviation? }
@@ -109,6 +173,25 @@ pub spec fn is_open(steps: [Step]) -> Bool {
     :close_line => false
     :nothing => is_open(steps[..steps.size - 1])
   }
+}
+
+pub spec fn lines_of(steps: [Step]) -> [[u8]] {
+  last = steps.last() else return []
+  lines = lines_of(steps[..steps.size - 1])
+  match last.placement {
+    :start_line(piece) => lines + [piece.text.bytes]
+    :extend_line(piece) => {
+      line = lines.last() else return []
+      lines.with_item_at(lines.size - 1, line + piece.text.bytes)
+    }
+    :close_line | :nothing => lines
+  }
+}
+
+pub spec fn route_cost(steps: [Step]) -> Int { steps.sum(step => cost_of(step.sacrifices)) }
+
+pub spec fn cost_of(sacrifices: [Sacrifice]) -> Int {
+  sacrifices.sum(sacrifice => Int(sacrifice.cost))
 }
 
 // A fact about Unicode's rules for characters, which is tested and not proved.

@@ -5,9 +5,8 @@
 // for each amount of space, however many routes there are.
 
 import ../fieldfit { Room }
-import ./graph {
-  Damage, Move, Node, Space, Step, cost_of, is_solution, leads_to, route_cost, space_after,
-}
+import ./graph { Damage, Move, Node, Space, Step, is_solution, leads_to, space_after }
+import ./rules { cost_of, route_cost }
 
 part search_proofs
 

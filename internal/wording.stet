@@ -18,10 +18,6 @@ data Replacement { first: Size, words: List<Text> }
 pub fn wordings(field: Field) -> List<List<Word>> {
   require not field.text.is_blank()
   claim result.size > 0
-  claim every point in result {
-    every each in point { is_permitted(field, each) }
-  }
-
   claim every at, point in result {
     every word in point { word.from <= at }
   }
@@ -40,7 +36,6 @@ pub fn wordings(field: Field) -> List<List<Word>> {
   var points = List<List<Word>>(), starts: List<Size> = [0]
   for at in 0..words.size {
     invariant is_indexed(points, starts, words[..at], relevant)
-    invariant all_use(points, relevant)
 
     spec before = points
     add_word(edit points, starts, words[..=at], relevant)
@@ -71,14 +66,11 @@ fn add_word(
     reads(points, wording.terms, points.size) == spells(words, abbreviations, wording.terms)
   }
 
-  claim if all_use(old points, abbreviations) { all_use(points, abbreviations) }
-
   spec before = points
   var endings: List<Word> = [Word { from: points.size, text: words[words.size - 1] }]
   for at, abbreviation in abbreviations {
     invariant is_extended(before, points)
-    invariant every word in endings { word.from <= points.size and uses_only(word, abbreviations) }
-    invariant if all_use(before, abbreviations) { all_use(points, abbreviations) }
+    invariant every word in endings { word.from <= points.size }
     invariant every wording: Wording {
       arrives(points, wording.terms, endings)
         == ends_well(before, starts, words, abbreviations[..at], wording.terms)
@@ -104,16 +96,6 @@ fn add_word(
   points.push(endings)
 }
 
-spec fn uses_only(word: Word, abbreviations: [Abbreviation]) -> Bool {
-  if word.abbreviation is some(used) { abbreviations.has(used) } else { true }
-}
-
-spec fn all_use(points: [List<Word>], abbreviations: [Abbreviation]) -> Bool {
-  every point in points {
-    every word in point { uses_only(word, abbreviations) }
-  }
-}
-
 // Adds a point after each of the words but the last, and returns that one.
 fn add_short_form(
   edit points: List<List<Word>>,
@@ -123,7 +105,6 @@ fn add_short_form(
 ) -> Word {
   proved require from <= points.size
   claim is_extended(old points, points) and result.from <= points.size
-  claim uses_only(result, [abbreviation]) and all_use(points[old points.size..], [abbreviation])
   claim every wording: Wording {
     arrives(points, wording.terms, [result])
       == continues(old points, wording.terms, from, words, abbreviation)
@@ -133,7 +114,6 @@ fn add_short_form(
   var next = Word { from, text: words[0], abbreviation }
   for at in 1..words.size {
     invariant is_extended(before, points) and next.from <= points.size
-    invariant uses_only(next, [abbreviation]) and all_use(points[before.size..], [abbreviation])
     invariant every wording: Wording {
       arrives(points, wording.terms, [next])
         == continues(before, wording.terms, from, words[..at], abbreviation)
@@ -177,21 +157,11 @@ fn add_short_form(
 pub spec fn reads(points: [List<Word>], terms: [Term], at: Int) -> Bool {
   last = terms.last() else return at == 0
   0 < at <= points.size and any word in points[at - 1] {
-    word.from < at and is_term(word, last) and reads(points, terms[..terms.size - 1], word.from)
+    word.from < at and word.term() == last and reads(points, terms[..terms.size - 1], word.from)
   }
 }
 
-pub spec fn is_term(word: Word, term: Term) -> Bool {
-  word.text == term.text and word.abbreviation == term.abbreviation
-}
-
-pub spec fn is_permitted(field: Field, word: Word) -> Bool {
-  if field.importance is :protected {
-    return word.text == field.text and word.from == 0 and word.abbreviation is none
-  }
-
-  if word.abbreviation is some(used) { field.abbreviations.has(used) } else { true }
-}
+pub spec fn Word.term(self) -> Term { Term { text: @text.bytes, abbreviation: @abbreviation } }
 
 // Callers often pass a whole postal table, of which little applies to one field.
 fn relevant_abbreviations(field: Field) -> List<Abbreviation> {

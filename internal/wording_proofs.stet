@@ -28,7 +28,7 @@ spec fn is_indexed(
 // Whether the terms are a path that ends with one of the words.
 spec fn arrives(points: [List<Word>], terms: [Term], words: [Word]) -> Bool {
   terms.size > 0 and any word in words {
-    is_term(word, terms[terms.size - 1]) and reads(points, terms[..terms.size - 1], word.from)
+    word.term() == terms[terms.size - 1] and reads(points, terms[..terms.size - 1], word.from)
   }
 }
 

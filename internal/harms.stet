@@ -1,0 +1,147 @@
+// Harms that no layout can do. These are worded without the rules, and then proved from them, so
+// that a mistake in the rules would show.
+
+import ../fieldfit { Abbreviation, Field, Room, Sacrifice }
+import ./graph { Step }
+import ./rules { Term, Wording, arranges, is_wording, lines_of, places, prints, spells }
+
+// Whether the field's settings permit the sacrifice, at that cost.
+pub spec fn allows(field: Field, made: Sacrifice) -> Bool {
+  may_change = field.importance is not :protected
+  made.field == field.name and match made.change {
+    :joined => field.join is some(join) and made.cost == join.cost
+    :wrapped => may_change and field.wrap_cost == some(made.cost)
+    :abbreviated(used) => may_change and field.abbreviations.has(used) and made.cost == used.cost
+    :dropped => field.importance is :optional(cost) and made.cost == cost
+  }
+}
+
+spec fn is_verbatim(field: Field) -> Bool {
+  field.importance is :protected and not field.text.is_blank()
+}
+
+spec fn shows(step: Step, text: [u8]) -> Bool {
+  match step.placement {
+    :start_line(piece) | :extend_line(piece) =>
+      appears_at(piece.text.bytes, text, piece.text.size - text.size)
+    :close_line | :nothing => false
+  }
+}
+
+pub spec fn is_within(text: [u8], line: [u8]) -> Bool {
+  any at in 0..=line.size { appears_at(line, text, at) }
+}
+
+spec fn allows_step(field: Field, step: Step) -> Bool {
+  (every each in step.sacrifices { allows(field, each) })
+    and if is_verbatim(field) { shows(step, field.text.bytes) } else { true }
+}
+
+proof fn placing_is_allowed(field: Field, steps: [Step]) {
+  require places(field, steps)
+  claim every step in steps { allows_step(field, step) }
+
+  prove every wording: Wording {
+    if not field.text.is_blank()
+        and is_wording(field, wording.terms)
+        and prints(field, wording.terms, steps) {
+      every step in steps { allows_step(field, step) }
+    }
+  } by {
+    if field.importance is not :protected {
+      only_given_abbreviations(field.text.word_list(), field.abbreviations, wording.terms)
+    }
+  }
+}
+
+proof fn only_given_abbreviations(words: [[u8]], abbreviations: [Abbreviation], terms: [Term]) {
+  require spells(words, abbreviations, terms)
+  decreases words.size
+  claim every term in terms {
+    if term.abbreviation is some(used) { abbreviations.has(used) }
+  }
+
+  prove every count in 0..words.size {
+    every cut in 0..=terms.size {
+      if spells(words[..count], abbreviations, terms[..cut]) {
+        every term in terms[..cut] {
+          if term.abbreviation is some(used) { abbreviations.has(used) }
+        }
+      }
+    }
+  } by {
+    only_given_abbreviations(words[..count], abbreviations, terms[..cut])
+  }
+}
+
+// Where the last field's steps begin.
+pub spec fn last_cut(fields: [Field], steps: [Step]) -> Int {
+  require fields.size > 0, arranges(fields, steps)
+  claim 0 <= result < steps.size and arranges(fields[..fields.size - 1], steps[..result])
+  claim places(fields[fields.size - 1], steps[result..])
+
+  range_list(0, steps.size).first_where(cut => {
+    0 <= cut < steps.size
+      and arranges(fields[..fields.size - 1], steps[..cut])
+      and places(fields[fields.size - 1], steps[cut..])
+  }) else never
+}
+
+pub proof fn sacrifices_are_allowed(fields: [Field], route: [Step]) {
+  require arranges(fields, route)
+  decreases fields.size
+  claim every step in route {
+    any field in fields { allows_step(field, step) }
+  }
+
+  if fields.size > 0 {
+    spec cut = last_cut(fields, route)
+    sacrifices_are_allowed(fields[..fields.size - 1], route[..cut])
+    placing_is_allowed(fields[fields.size - 1], route[cut..])
+  }
+}
+
+proof fn no_field_is_skipped(fields: [Field], route: [Step]) {
+  require arranges(fields, route)
+  decreases fields.size
+  claim every field in fields {
+    any step in route { allows_step(field, step) }
+  }
+
+  if fields.size > 0 {
+    spec cut = last_cut(fields, route)
+    no_field_is_skipped(fields[..fields.size - 1], route[..cut])
+    placing_is_allowed(fields[fields.size - 1], route[cut..])
+  }
+}
+
+pub proof fn protected_fields_are_printed(fields: [Field], route: [Step], room: Room) {
+  require arranges(fields, route), graph.space_after(route, room) is not none
+  claim every field in fields {
+    if is_verbatim(field) {
+      any line in lines_of(route) { is_within(field.text.bytes, line) }
+    }
+  } by {
+    no_field_is_skipped(fields, route)
+    printed_text_stays(route, room, field.text.bytes)
+  }
+}
+
+proof fn printed_text_stays(route: [Step], room: Room, text: [u8]) {
+  require graph.space_after(route, room) is not none, any step in route { shows(step, text) }
+  decreases route.size
+  claim any line in lines_of(route) { is_within(text, line) }
+
+  spec earlier = route[..route.size - 1]
+  spec last = route[route.size - 1]
+  spec lines = lines_of(earlier)
+  if not shows(last, text) { printed_text_stays(earlier, room, text) }
+  if last.placement is :extend_line(piece) {
+    graph.lines_are_counted(earlier, room)
+    stays_within(text, lines[lines.size - 1], piece.text.bytes)
+  }
+}
+
+proof fn stays_within(text: [u8], left: [u8], right: [u8]) {
+  claim if is_within(text, left) or is_within(text, right) { is_within(text, left + right) }
+}
