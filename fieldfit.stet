@@ -130,6 +130,22 @@ pub fn fit(fields: [Field], room: Room) -> Layout fails DoesNotFit | InvalidFiel
     }
   }
 
+  // It names just the fields that the rules leave over, and the rest fit once those are blank.
+  claim if fails DoesNotFit(failure) {
+    any is_named: List<Bool> {
+      rules.is_left_over(fields, is_named, room)
+        and failure.fields == rules.names_of(fields, is_named)
+        and rules.has_layout(rules.without(fields, is_named), room)
+    }
+  }
+
+  // A refusal always names something, and never a field that's optional or blank.
+  claim if fails DoesNotFit(failure) {
+    failure.fields.size > 0 and every name in failure.fields {
+      any field in fields { field.name == name and harms.is_needed(field) }
+    }
+  }
+
   for field in fields {
     if field.problem() is some(problem) { fail InvalidField { name: field.name, problem } }
   }
@@ -164,12 +180,7 @@ fn cheapest_steps(fields: [Field], room: Room) -> List<graph.Step>? {
     }
   }
 
-  prove every route: List<graph.Step> {
-    (graph.space_after(route, room) is not none) == rules.fits(route, room)
-  } by {
-    graph.space_is_exact(route, room)
-  }
-
+  proof graph.space_is_always_exact(room)
   search.cheapest_route(choices.graph_of(fields), room)
 }
 

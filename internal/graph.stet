@@ -158,6 +158,12 @@ pub proof fn space_is_exact(route: [Step], room: Room) {
   if route.size > 0 { space_is_exact(route[..route.size - 1], room) }
 }
 
+pub proof fn space_is_always_exact(room: Room) {
+  claim every route: List<Step> { (space_after(route, room) is not none) == fits(route, room) } by {
+    space_is_exact(route, room)
+  }
+}
+
 pub proof fn lines_are_counted(route: [Step], room: Room) {
   claim if space_after(route, room) is some(space) {
     lines_of(route).size == room.lines - space.lines

@@ -3,7 +3,7 @@
 
 import ../fieldfit { Abbreviation, Field, Room, Sacrifice }
 import ./graph { Step }
-import ./rules { Term, Wording, arranges, is_wording, lines_of, places, prints, spells }
+import ./rules { Term, Wording, arranges, is_wording, last_cut, lines_of, places, prints, spells }
 
 // Whether the field's settings permit the sacrifice, at that cost.
 pub spec fn allows(field: Field, made: Sacrifice) -> Bool {
@@ -14,6 +14,10 @@ pub spec fn allows(field: Field, made: Sacrifice) -> Bool {
     :abbreviated(used) => may_change and field.abbreviations.has(used) and made.cost == used.cost
     :dropped => field.importance is :optional(cost) and made.cost == cost
   }
+}
+
+pub spec fn is_needed(field: Field) -> Bool {
+  field.importance is not :optional(_) and not field.text.is_blank()
 }
 
 spec fn is_verbatim(field: Field) -> Bool {
@@ -72,19 +76,6 @@ proof fn only_given_abbreviations(words: [[u8]], abbreviations: [Abbreviation], 
   } by {
     only_given_abbreviations(words[..count], abbreviations, terms[..cut])
   }
-}
-
-// Where the last field's steps begin.
-pub spec fn last_cut(fields: [Field], steps: [Step]) -> Int {
-  require fields.size > 0, arranges(fields, steps)
-  claim 0 <= result < steps.size and arranges(fields[..fields.size - 1], steps[..result])
-  claim places(fields[fields.size - 1], steps[result..])
-
-  range_list(0, steps.size).first_where(cut => {
-    0 <= cut < steps.size
-      and arranges(fields[..fields.size - 1], steps[..cut])
-      and places(fields[fields.size - 1], steps[cut..])
-  }) else never
 }
 
 pub proof fn sacrifices_are_allowed(fields: [Field], route: [Step]) {

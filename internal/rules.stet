@@ -10,12 +10,31 @@ pub spec fn is_layout(fields: [Field], steps: [Step], room: Room) -> Bool {
   arranges(fields, steps) and fits(steps, room)
 }
 
+pub spec fn has_layout(fields: [Field], room: Room) -> Bool {
+  opaque
+
+  any steps: List<Step> { is_layout(fields, steps, room) }
+}
+
 // Whether the steps place each field in turn, and do nothing else.
 pub spec fn arranges(fields: [Field], steps: [Step]) -> Bool {
   field = fields.last() else return steps.is_empty()
   any cut in 0..steps.size {
     arranges(fields[..fields.size - 1], steps[..cut]) and places(field, steps[cut..])
   }
+}
+
+// Where the last field's steps begin.
+pub spec fn last_cut(fields: [Field], steps: [Step]) -> Int {
+  require fields.size > 0, arranges(fields, steps)
+  claim 0 <= result < steps.size and arranges(fields[..fields.size - 1], steps[..result])
+  claim places(fields[fields.size - 1], steps[result..])
+
+  range_list(0, steps.size).first_where(cut => {
+    0 <= cut < steps.size
+      and arranges(fields[..fields.size - 1], steps[..cut])
+      and places(fields[fields.size - 1], steps[cut..])
+  }) else never
 }
 
 pub spec fn places(field: Field, steps: [Step]) -> Bool {
@@ -192,6 +211,51 @@ pub spec fn route_cost(steps: [Step]) -> Int { steps.sum(step => cost_of(step.sa
 
 pub spec fn cost_of(sacrifices: [Sacrifice]) -> Int {
   sacrifices.sum(sacrifice => Int(sacrifice.cost))
+}
+
+// Whether these are just the fields that aren't optional, and don't fit when their turn comes.
+pub spec fn is_left_over(fields: [Field], is_named: [Bool], room: Room) -> Bool {
+  is_named.size == fields.size and every at, field in fields {
+    is_named[at]
+      == (field.importance is not :optional(_)
+        and not has_layout(contenders(fields, is_named, at), room))
+  }
+}
+
+// The field at that index, and those that got room before its turn. The others are blank.
+pub spec fn contenders(fields: [Field], is_named: [Bool], at: Int) -> [Field] {
+  require is_named.size == fields.size, 0 <= at < fields.size
+
+  range_list(0, fields.size).map(other => {
+    got_room = turn_of(fields, other) < turn_of(fields, at) and not is_named[other]
+    if other == at or got_room { fields[other] } else { blanked(fields[other]) }
+  })
+}
+
+pub spec fn turn_of(fields: [Field], at: Int) -> Int {
+  require 0 <= at < fields.size
+
+  match fields[at].importance {
+    :protected => at
+    :required => fields.size + at
+    :optional(_) => 2 * fields.size + at
+  }
+}
+
+pub spec fn without(fields: [Field], is_named: [Bool]) -> [Field] {
+  require is_named.size == fields.size
+
+  range_list(0, fields.size).map(at => if is_named[at] { blanked(fields[at]) } else { fields[at] })
+}
+
+pub spec fn blanked(field: Field) -> Field { Field { ..field, text: "" } }
+
+pub spec fn names_of(fields: [Field], is_named: [Bool]) -> [Text] {
+  require is_named.size == fields.size
+
+  field = fields.last() else return []
+  last = fields.size - 1
+  names_of(fields[..last], is_named[..last]) + if is_named[last] { [field.name] } else { [] }
 }
 
 // A fact about Unicode's rules for characters, which is tested and not proved.
