@@ -3,6 +3,7 @@
 pub module
 
 import unicode
+import ./internal/characters
 import ./internal/choices
 import ./internal/graph
 import ./internal/harms
@@ -86,7 +87,17 @@ InvalidField is Shown {
 
 // Returns the least costly layout of the fields that fits the room.
 pub fn fit(fields: [Field], room: Room) -> Layout fails DoesNotFit | InvalidField {
-  claim (fails InvalidField) == fields.any(field => field.problem() is not none)
+  claim (fails InvalidField) == any field in fields { not rules.is_valid(field) }
+
+  // It names the first invalid field, and a problem that it has.
+  claim if fails InvalidField(failure) {
+    any at, field in fields {
+      failure.name == field.name
+        and rules.has_problem(field, failure.problem)
+        and every earlier in fields[..at] { rules.is_valid(earlier) }
+    }
+  }
+
   claim if succeeds { result.lines.size <= room.lines }
   claim if succeeds {
     every line in result.lines { unicode.grapheme_count(line) <= room.width }
@@ -185,10 +196,16 @@ fn cheapest_steps(fields: [Field], room: Room) -> List<graph.Step>? {
 }
 
 fn Field.problem(self) -> Problem? {
+  claim if result is some(problem) {
+    rules.has_problem(self, problem)
+  } else {
+    rules.is_valid(self)
+  }
+
   for abbreviation in @abbreviations {
     // A blank short form would let a required field vanish.
     if abbreviation.long.is_blank() or abbreviation.short.is_blank() { return :blank_abbreviation }
-    if abbreviation.short.words().any(has_control) { return :control_character }
+    if has_control_in_word(abbreviation.short) { return :control_character }
   }
 
   if @join is some(join) and has_control(join.separator) { return :control_character }
@@ -196,10 +213,31 @@ fn Field.problem(self) -> Problem? {
   // Tabs and line endings between words become spaces, unless the text has to stay as it is.
   is_verbatim = @importance is :protected and not @text.is_blank()
   if is_verbatim and has_control(@text) { return :control_character }
-  if @text.words().any(has_control) { :control_character } else { none }
+  if has_control_in_word(@text) { :control_character } else { none }
+}
+
+fn has_control_in_word(text: Str) -> Bool {
+  claim result == rules.has_stray_control(text)
+
+  proof characters.words_keep_stray_controls(text)
+  spec words = text.word_list()
+  for at, word in text.words() {
+    invariant at <= words.size and _rest.remaining() == words[at..]
+    invariant every done in words[..at] { not rules.has_control(done) }
+
+    if has_control(word) { return true }
+  }
+
+  false
 }
 
 // A printer may take any of these as a new line or a command, and so overrun the label.
 fn has_control(text: Str) -> Bool {
-  text.chars.any(char => char is '\u{0}'..='\u{1f}' | '\u{7f}'..='\u{9f}' | '\u{2028}' | '\u{2029}')
+  claim result == rules.has_control(text)
+
+  for char in text.chars {
+    if char is '\u{0}'..='\u{1f}' | '\u{7f}'..='\u{9f}' | '\u{2028}' | '\u{2029}' { return true }
+  }
+
+  false
 }

@@ -2,7 +2,7 @@
 // them mentions the graph or calls the package's code, so a slip there can't change them too.
 
 import unicode
-import ../fieldfit { Abbreviation, Change, Cost, Field, Room, Sacrifice }
+import ../fieldfit { Abbreviation, Change, Cost, Field, Problem, Room, Sacrifice }
 import ./graph { Step }
 
 // Whether the steps are a way to lay the fields out in the room.
@@ -257,6 +257,36 @@ pub spec fn names_of(fields: [Field], is_named: [Bool]) -> [Text] {
   last = fields.size - 1
   names_of(fields[..last], is_named[..last]) + if is_named[last] { [field.name] } else { [] }
 }
+
+pub spec fn is_valid(field: Field) -> Bool {
+  not has_problem(field, :blank_abbreviation) and not has_problem(field, :control_character)
+}
+
+pub spec fn has_problem(field: Field, problem: Problem) -> Bool {
+  match problem {
+    :blank_abbreviation => any used in field.abbreviations {
+      used.long.is_blank() or used.short.is_blank()
+    }
+    :control_character => has_stray_control(field.text)
+      or field.importance is :protected and not field.text.is_blank() and has_control(field.text)
+      or field.join is some(join) and has_control(join.separator)
+      or any used in field.abbreviations { has_stray_control(used.short) }
+  }
+}
+
+pub spec fn has_control(text: [u8]) -> Bool {
+  any code in utf8_chars(text) { is_control(code) }
+}
+
+// Leaves out the tabs and line endings that become spaces.
+pub spec fn has_stray_control(text: [u8]) -> Bool {
+  any code in utf8_chars(text) { is_stray(code) }
+}
+
+pub spec fn is_stray(code: Int) -> Bool { is_control(code) and code is not '\t' | '\n' | '\r' | 12 }
+
+// Unicode's controls, and its line and paragraph separators.
+spec fn is_control(code: Int) -> Bool { code < 32 or 127 <= code < 160 or code is 0x2028 | 0x2029 }
 
 // A fact about Unicode's rules for characters, which is tested and not proved.
 pub spec fn joining_never_widens() -> Bool {
