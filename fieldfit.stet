@@ -116,6 +116,18 @@ pub fn fit(fields: [Field], room: Room) -> Layout fails DoesNotFit | InvalidFiel
     }
   }
 
+  // Each word of any other field is on a line, unless a drop or an abbreviation is listed for it.
+  claim if succeeds {
+    every field in fields {
+      if harms.is_changeable(field)
+          and not any made in result.sacrifices { harms.is_loss(field, made) } {
+        every word in field.text.word_list() {
+          any line in result.lines { harms.is_within(word, line.bytes) }
+        }
+      }
+    }
+  }
+
   // Each sacrifice is one that the caller allowed.
   claim if succeeds {
     every made in result.sacrifices {
@@ -167,6 +179,7 @@ pub fn fit(fields: [Field], room: Room) -> Layout fails DoesNotFit | InvalidFiel
   proof graph.space_is_exact(route, room)
   proof graph.lines_are_counted(route, room)
   proof harms.protected_fields_are_printed(fields, route, room)
+  proof harms.no_word_vanishes(fields, route, room)
   proof harms.sacrifices_are_allowed(fields, route)
   layout = graph.layout_of(route)
 

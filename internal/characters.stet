@@ -41,3 +41,12 @@ proof fn word_has_no_space(word: [u8]) {
 
   if word.size > 0 and utf8_whole(word, 0) { word_has_no_space(word[utf8_width(word[0])..]) }
 }
+
+pub proof fn wordless_text_is_blank(text: [u8]) {
+  decreases text.size
+  claim if text.word_list().is_empty() {
+    every code in utf8_chars(text) { is_blank_char(code) }
+  }
+
+  if text.size > 0 { wordless_text_is_blank(text[1..]) }
+}

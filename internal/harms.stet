@@ -2,8 +2,11 @@
 // that a mistake in the rules would show.
 
 import ../fieldfit { Abbreviation, Field, Room, Sacrifice }
+import ./characters
 import ./graph { Step }
-import ./rules { Term, Wording, arranges, is_wording, last_cut, lines_of, places, prints, spells }
+import ./rules {
+  Term, Wording, arranges, is_valid, is_wording, last_cut, lines_of, places, prints, spells,
+}
 
 // Whether the field's settings permit the sacrifice, at that cost.
 pub spec fn allows(field: Field, made: Sacrifice) -> Bool {
@@ -18,6 +21,11 @@ pub spec fn allows(field: Field, made: Sacrifice) -> Bool {
 
 pub spec fn is_needed(field: Field) -> Bool {
   field.importance is not :optional(_) and not field.text.is_blank()
+}
+
+// Whether it's the field being dropped or abbreviated.
+pub spec fn is_loss(field: Field, made: Sacrifice) -> Bool {
+  made.field == field.name and made.change is :dropped | :abbreviated(_)
 }
 
 spec fn is_verbatim(field: Field) -> Bool {
@@ -116,6 +124,114 @@ pub proof fn protected_fields_are_printed(fields: [Field], route: [Step], room: 
     no_field_is_skipped(fields, route)
     printed_text_stays(route, room, field.text.bytes)
   }
+}
+
+pub proof fn no_word_vanishes(fields: [Field], route: [Step], room: Room) {
+  require every field in fields { is_valid(field) }
+  require arranges(fields, route), graph.space_after(route, room) is not none
+  claim every field in fields {
+    if is_changeable(field) and not lists_loss(field, route) {
+      every word in field.text.word_list() {
+        any line in lines_of(route) { is_within(word, line) }
+      }
+    }
+  } by {
+    words_have_steps(fields, route)
+    prove every word in field.text.word_list() {
+      any line in lines_of(route) { is_within(word, line) }
+    } by {
+      printed_text_stays(route, room, word)
+    }
+  }
+
+  claim every field in fields {
+    if lists_loss(field, route) {
+      any made in route.flat_map(step => step.sacrifices) { is_loss(field, made) }
+    }
+  }
+}
+
+pub spec fn is_changeable(field: Field) -> Bool {
+  field.importance is not :protected and not field.text.is_blank()
+}
+
+spec fn lists_loss(field: Field, steps: [Step]) -> Bool {
+  any step in steps {
+    any made in step.sacrifices { is_loss(field, made) }
+  }
+}
+
+spec fn shows_words(field: Field, steps: [Step]) -> Bool {
+  every word in field.text.word_list() {
+    any step in steps { shows(step, word) }
+  }
+}
+
+proof fn words_have_steps(fields: [Field], route: [Step]) {
+  require arranges(fields, route), every field in fields { is_valid(field) }
+  decreases fields.size
+  claim every field in fields {
+    if is_changeable(field) { lists_loss(field, route) or shows_words(field, route) }
+  }
+
+  if fields.size > 0 {
+    spec cut = last_cut(fields, route)
+    words_have_steps(fields[..fields.size - 1], route[..cut])
+    placing_shows_words(fields[fields.size - 1], route[cut..])
+  }
+}
+
+proof fn placing_shows_words(field: Field, steps: [Step]) {
+  require places(field, steps), is_valid(field)
+  claim if is_changeable(field) { lists_loss(field, steps) or shows_words(field, steps) }
+
+  prove every wording: Wording {
+    if is_changeable(field)
+        and is_wording(field, wording.terms)
+        and prints(field, wording.terms, steps)
+        and not lists_loss(field, steps) {
+      shows_words(field, steps)
+    }
+  } by {
+    prove every at, term in wording.terms {
+      term.abbreviation is none and shows(steps[at], term.text)
+    } by {
+      term_is_shown(field, term, at == 0, steps[at])
+    }
+
+    unshortened_terms_are_words(field.text.word_list(), field.abbreviations, wording.terms)
+  }
+}
+
+proof fn term_is_shown(field: Field, term: Term, is_first: Bool, step: Step) {
+  require rules.prints_term(field, term, is_first, step)
+  claim shows(step, term.text)
+  claim term.abbreviation is none or step.sacrifices.last() is some(made) and is_loss(field, made)
+}
+
+proof fn unshortened_terms_are_words(words: [[u8]], abbreviations: [Abbreviation], terms: [Term]) {
+  require spells(words, abbreviations, terms), every term in terms { term.abbreviation is none }
+  require every used in abbreviations { not used.short.is_blank() }
+  decreases words.size
+  claim terms.size == words.size and every at, term in terms { term.text == words[at] }
+
+  prove every used in abbreviations {
+    if rules.short_form(words, used) is some(short) { short.size > 0 }
+  } by {
+    short_form_has_a_word(words, used)
+  }
+
+  if words.size > 0 {
+    unshortened_terms_are_words(words[..words.size - 1], abbreviations, terms[..terms.size - 1])
+  }
+}
+
+proof fn short_form_has_a_word(words: [[u8]], used: Abbreviation) {
+  require not used.short.is_blank()
+  claim if rules.short_form(words, used) is some(short) { short.size > 0 }
+
+  characters.wordless_text_is_blank(used.short)
+  prove used.short.bytes.trim().size > 0
 }
 
 proof fn printed_text_stays(route: [Step], room: Room, text: [u8]) {

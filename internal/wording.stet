@@ -4,6 +4,7 @@
 // start, and item n of the list has the words that end at point n + 1.
 
 import ../fieldfit { Abbreviation, Field }
+import ./characters
 import ./rules { Term, Wording, all_punctuation, ends_in, is_wording, short_form, spells }
 
 part wording_proofs
@@ -238,15 +239,6 @@ fn words_of(text: Str) -> List<Text> {
   claim result == text.word_list()
   claim text.is_blank() or result.size > 0
 
-  proof wordless_text_is_blank(text.bytes)
+  proof characters.wordless_text_is_blank(text.bytes)
   text.words().map(word => Text(word))
-}
-
-proof fn wordless_text_is_blank(text: [u8]) {
-  decreases text.size
-  claim if text.word_list().is_empty() {
-    every code in utf8_chars(text) { is_blank_char(code) }
-  }
-
-  if text.size > 0 { wordless_text_is_blank(text[1..]) }
 }
