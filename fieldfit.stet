@@ -107,6 +107,10 @@ pub fn fit(fields: [Field], room: Room) -> Layout fails DoesNotFit | InvalidFiel
     result.cost == result.sacrifices.sum(sacrifice => Int(sacrifice.cost))
   }
 
+  claim if succeeds {
+    every line in result.lines { not rules.has_control(line) }
+  }
+
   // A protected field's whole text is on one of the lines.
   claim if succeeds {
     every field in fields {
@@ -180,6 +184,7 @@ pub fn fit(fields: [Field], room: Room) -> Layout fails DoesNotFit | InvalidFiel
   proof graph.lines_are_counted(route, room)
   proof harms.protected_fields_are_printed(fields, route, room)
   proof harms.no_word_vanishes(fields, route, room)
+  proof characters.no_control_is_printed(fields, route)
   proof harms.sacrifices_are_allowed(fields, route)
   layout = graph.layout_of(route)
 
