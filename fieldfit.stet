@@ -87,6 +87,7 @@ InvalidField is Shown {
 
 // Returns the least costly layout of the fields that fits the room.
 pub fn fit(fields: [Field], room: Room) -> Layout fails DoesNotFit | InvalidField {
+  claim terminates
   claim (fails InvalidField) == any field in fields { not rules.is_valid(field) }
 
   // It names the first invalid field, and a problem that it has.
