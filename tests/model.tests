@@ -1,6 +1,7 @@
 // Compares the package with a model that writes out every layout. The model shares no code with
 // the package, and measures whole lines.
 
+import arrays
 import fieldfit {
   Abbreviation, Change, Cost, DoesNotFit, Field, Importance, InvalidField, Join, Layout, Room,
   Sacrifice, fit,
@@ -194,6 +195,8 @@ fn rank(layout: Layout) -> (Int, Int, Int, Int, Int) {
   (layout.cost, drops, abbreviations, wraps, layout.lines.size)
 }
 
+fn widths(layout: Layout) -> List<Int> { layout.lines.map(line => line.char_count()) }
+
 fn fits_without(fields: [Field], names: [Text], room: Room) -> Bool {
   rest =
     fields.map(field => if names.has(field.name) { Field { ..field, text: "" } } else { field })
@@ -242,6 +245,12 @@ fn expect_model_answer(fields: [Field], room: Room) {
 
   expect layouts.has(layout)
   expect layouts.all(other => rank(layout) <= rank(other))
+
+  // Where only the line breaks differ, it fills the earlier lines.
+  if layout.sacrifices.any(made => made.change is :abbreviated(_) | :dropped) { return }
+  ties =
+    layouts.filter(other => other.sacrifices == layout.sacrifices and rank(other) == rank(layout))
+  expect ties.all(other => widths(layout) >= widths(other))
 }
 
 test "it returns the model's best layout, or names fields that have to go" (
@@ -266,6 +275,39 @@ test "it agrees with the model on each phrase and abbreviation, in each small ro
   for lines in 1..=3 {
     for width in 1..=20 { expect_model_answer(fields, Room { lines, width }) }
   }
+}
+
+table Scrap | text: Str {
+  letter    | "a"
+  period    | "."
+  bracket   | "("
+  slash     | "/"
+  space     | " "
+  tab       | "\t"
+  no_break  | "\u{a0}"
+}
+
+type Scraps = List<Scrap> where it.size <= 4
+
+// The text has the long form twice, so it matches whenever what's beside it allows.
+test "it agrees with the model on odd abbreviations, such as one that's all punctuation" (
+  parts: [Scraps; 5],
+  lines: Lines,
+) {
+  [long, short, before, between, after] =
+    arrays.map(parts, scraps => scraps.map(scrap => scrap.text).join(""))
+  field = Field {
+    name: "x",
+    text: "{before}{long}{between}{long}{after}",
+    abbreviations: [Abbreviation { long, short }],
+  }
+
+  if long.is_blank() or short.is_blank() {
+    expect fit([field], Room { lines, width: 20 }) fails InvalidField { .. }
+    return
+  }
+
+  for width in 1..=12 { expect_model_answer([field], Room { lines, width }) }
 }
 
 fn cost_in(fields: [Field], room: Room) -> Int? {
