@@ -181,7 +181,6 @@ pub fn fit(fields: [Field], room: Room) -> Layout fails DoesNotFit | InvalidFiel
   route = cheapest_steps(fields, room)
     else fail DoesNotFit { fields: refusal.left_over(fields, room) }
 
-  proof graph.space_is_exact(route, room)
   proof graph.lines_are_counted(route, room)
   proof harms.protected_fields_are_printed(fields, route, room)
   proof harms.no_word_vanishes(fields, route, room)

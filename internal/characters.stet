@@ -3,8 +3,8 @@
 import ../fieldfit { Abbreviation, Field }
 import ./graph { Step }
 import ./rules {
-  Term, Wording, arranges, has_control, has_stray_control, is_stray, is_valid, is_wording, last_cut,
-  lines_of, places, prints, short_form, spells,
+  Term, Wording, arranges, has_control, has_stray_control, is_valid, is_wording, last_cut, lines_of,
+  places, prints, short_form, spells,
 }
 
 // Splitting a text into words takes out the control characters that are white space, and no others.
@@ -21,13 +21,11 @@ pub proof fn words_keep_stray_controls(text: [u8]) {
   if start < text.size {
     spec end = text.word_end(start + 1)
     utf8_chars_cut(text[start..], end - start)
-    prove text[start..][..end - start] == text[start..end]
-      and text[start..][end - start..] == text[end..]
     word_has_no_space(text[start..end])
     words_keep_stray_controls(text[end..])
+
+    // The text is white space, its first word, and the rest.
     prove text.word_list() == [text[start..end]] + text[end..].word_list()
-    prove has_stray_control(text)
-      == (has_control(text[start..end]) or has_stray_control(text[end..]))
   }
 }
 
@@ -118,19 +116,7 @@ proof fn placing_is_clean(field: Field, steps: [Step]) {
     if field.importance is not :protected {
       terms_are_clean(field.text.word_list(), field.abbreviations, wording.terms)
     }
-
-    prove every at, step in steps { is_clean_step(step) } by {
-      term_is_printed_clean(field, wording.terms[at], at == 0, step)
-    }
   }
-}
-
-proof fn term_is_printed_clean(field: Field, term: Term, is_first: Bool, step: Step) {
-  require rules.prints_term(field, term, is_first, step), is_valid(field), is_clean(term.text)
-  claim is_clean_step(step)
-
-  joining_keeps_clean(" ", term.text)
-  if field.join is some(join) { joining_keeps_clean(join.separator, term.text) }
 }
 
 proof fn terms_are_clean(words: [[u8]], abbreviations: [Abbreviation], terms: [Term]) {
@@ -170,34 +156,16 @@ proof fn short_form_is_clean(words: [[u8]], used: Abbreviation) {
     spec phrase = ending.join(" ")
     spec at = first_split_index(phrase, long, 0)
     phrase_is_clean(ending)
-    cutting_keeps_clean(phrase, at)
-    cutting_keeps_clean(phrase, at + long.size)
     spec after = phrase[at + long.size..]
-    trimming_adds_no_control(used.short)
     wrapped_words_are_clean(phrase[..at], used.short.bytes.trim(), after)
-    if after.starts_with(".") {
-      cutting_keeps_clean(after, 1)
-      wrapped_words_are_clean(phrase[..at], used.short.bytes.trim(), after[1..])
-    }
+    if after.starts_with(".") { cutting_keeps_clean(after, 1) }
   }
-}
-
-proof fn trimming_adds_no_control(text: [u8]) {
-  require is_utf8(text), not has_stray_control(text)
-  claim not has_stray_control(text.trim())
-
-  utf8_chars_trimmed(text, code => is_stray(code))
-  prove utf8_chars(text).filter(code => is_stray(code)).is_empty()
 }
 
 proof fn wrapped_words_are_clean(before: [u8], middle: [u8], after: [u8]) {
   require is_clean(before), is_utf8(middle), not has_stray_control(middle), is_clean(after)
   claim every word in (before + middle + after).word_list() { is_clean(word) }
 
-  utf8_join(before, middle)
-  utf8_join(before + middle, after)
-  utf8_chars_join(before, middle)
-  utf8_chars_join(before + middle, after)
   words_keep_stray_controls(before + middle + after)
 }
 
@@ -210,16 +178,12 @@ proof fn phrase_is_clean(words: [[u8]]) {
     spec earlier = words[..words.size - 1]
     phrase_is_clean(earlier)
     joining_keeps_clean(earlier.join(" "), " ")
-    joining_keeps_clean(earlier.join(" ") + " ", words[words.size - 1])
   }
 }
 
 proof fn joining_keeps_clean(left: [u8], right: [u8]) {
   require is_clean(left), is_clean(right)
   claim is_clean(left + right)
-
-  utf8_join(left, right)
-  utf8_chars_join(left, right)
 }
 
 proof fn cutting_keeps_clean(text: [u8], at: Int) {

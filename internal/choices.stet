@@ -2,7 +2,7 @@
 
 import ../fieldfit { Change, Cost, Field, Sacrifice }
 import ./graph { Move, Node, Piece, Placement, Step, leads_to }
-import ./rules { Term, Wording, arranges, is_wording, leaves_out, places, prints, prints_term }
+import ./rules { Wording, arranges, places, prints, prints_term }
 import ./wording { Word, reads }
 
 part choices_proofs
@@ -15,7 +15,6 @@ pub fn graph_of(fields: [Field]) -> List<Node> {
 
   var nodes: List<Node> = [Node { arrivals: [] }]
   for at, field in fields {
-    invariant nodes.size > 0
     invariant every route: List<Step> {
       leads_to(nodes, route, nodes.size - 1) == arranges(fields[..at], route)
     }
@@ -89,15 +88,12 @@ fn word_moves(field: Field, words: [Word], start: Size) -> List<Move> {
 
   var moves = List<Move>()
   moves.reserve(2 * words.size)
-  for at, word in words {
-    invariant has_words(field, words[..at], start, moves)
-
+  for word in words {
     steps = word_steps(field, word)
     spec earlier = moves
     spec added = steps
     for done, step in take steps {
       invariant earlier.is_prefix_of(moves) and moves.size == earlier.size + done
-      invariant every n in 0..done { moves[earlier.size + n].step == added[n] }
       invariant every n in earlier.size..moves.size {
         moves[n].from == start + word.from and moves[n].step == added[n - earlier.size]
       }

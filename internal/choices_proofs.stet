@@ -59,9 +59,7 @@ proof fn walks_are_readings(
   decreases route.size
   claim walks(nodes, route, start, start + point) == is_read(field, points, route, point)
 
-  if route.size == 0 {
-    prove prints(field, Wording { terms: [] }.terms, route)
-  } else {
+  if route.size > 0 {
     spec earlier = route[..route.size - 1]
     prove every from in 0..point {
       walks(nodes, earlier, start, start + from) == is_read(field, points, earlier, from)
@@ -158,7 +156,6 @@ proof fn passes_field_start(before: [Node], after: [Node], route: [Step], at: In
 
   if at < before.size {
     later_nodes_are_ignored(before, after, route, at)
-    prove leads_to(before, route, at) == crosses(before, after, route, at, route.size)
   } else if route.size > 0 {
     spec earlier = route[..route.size - 1]
     prove every from in before.size - 1..at {
@@ -166,14 +163,6 @@ proof fn passes_field_start(before: [Node], after: [Node], route: [Step], at: In
         == any cut in 0..=earlier.size { crosses(before, after, earlier, from, cut) }
     } by {
       passes_field_start(before, after, earlier, from)
-    }
-
-    prove every cut in 0..route.size {
-      crosses(before, after, route, at, cut) == any move in after[at].arrivals {
-        move.from < at
-          and move.step == route[route.size - 1]
-          and crosses(before, after, earlier, move.from, cut)
-      }
     }
   }
 }

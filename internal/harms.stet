@@ -2,7 +2,6 @@
 // that a mistake in the rules would show.
 
 import ../fieldfit { Abbreviation, Field, Room, Sacrifice }
-import ./characters
 import ./graph { Step }
 import ./rules {
   Term, Wording, arranges, is_valid, is_wording, last_cut, lines_of, places, prints, spells,
@@ -195,18 +194,10 @@ proof fn placing_shows_words(field: Field, steps: [Step]) {
   } by {
     prove every at, term in wording.terms {
       term.abbreviation is none and shows(steps[at], term.text)
-    } by {
-      term_is_shown(field, term, at == 0, steps[at])
     }
 
     unshortened_terms_are_words(field.text.word_list(), field.abbreviations, wording.terms)
   }
-}
-
-proof fn term_is_shown(field: Field, term: Term, is_first: Bool, step: Step) {
-  require rules.prints_term(field, term, is_first, step)
-  claim shows(step, term.text)
-  claim term.abbreviation is none or step.sacrifices.last() is some(made) and is_loss(field, made)
 }
 
 proof fn unshortened_terms_are_words(words: [[u8]], abbreviations: [Abbreviation], terms: [Term]) {
@@ -229,9 +220,6 @@ proof fn unshortened_terms_are_words(words: [[u8]], abbreviations: [Abbreviation
 proof fn short_form_has_a_word(words: [[u8]], used: Abbreviation) {
   require not used.short.is_blank()
   claim if rules.short_form(words, used) is some(short) { short.size > 0 }
-
-  characters.wordless_text_is_blank(used.short)
-  prove used.short.bytes.trim().size > 0
 }
 
 proof fn printed_text_stays(route: [Step], room: Room, text: [u8]) {

@@ -5,8 +5,8 @@ import ./choices
 import ./graph { Node, Step, leads_to, space_after }
 import ./harms
 import ./rules {
-  arranges, blanked, contenders, has_layout, is_layout, is_left_over, leaves_out, names_of, places,
-  turn_of, without,
+  arranges, blanked, contenders, has_layout, is_layout, is_left_over, names_of, places, turn_of,
+  without,
 }
 import ./search
 
@@ -38,9 +38,6 @@ pub fn left_over(fields: [Field], room: Room) -> List<Text> {
   for at, field in fields {
     invariant names == names_of(fields[..at], is_named[..at])
     invariant names.is_empty() == not is_named[..at].has(true)
-    invariant every name in names {
-      any field in fields { field.name == name and harms.is_needed(field) }
-    }
 
     if is_named[at] { names.push(field.name) }
   }
@@ -96,6 +93,7 @@ fn can_fit(fields: [Field], room: Room) -> Bool {
     for edit move in node.arrivals { move.step.sacrifices.clear() }
   }
 
+  // Only the costs have changed, so each route of either graph has a twin in the other.
   prove have_same_shape(priced, nodes)
   proof costs_are_beside_the_point(priced, nodes, room)
   proof costs_are_beside_the_point(nodes, priced, room)

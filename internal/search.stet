@@ -79,8 +79,6 @@ fn extended(frontiers: [Frontier], arrivals: [Move], room: Room) -> List<Draft> 
         done.from < frontiers.size and covers_move(drafts, frontiers[done.from], done, room)
       }
 
-      invariant covers_move(drafts, frontiers[move.from][..previous], move, room)
-
       space = draft.space.after(move.step.placement, room) else continue
       drafts.push(Draft { space, damage: draft.damage.plus(damage), arrival, previous })
     }

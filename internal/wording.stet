@@ -70,8 +70,6 @@ fn add_word(
   spec before = points
   var endings: List<Word> = [Word { from: points.size, text: words[words.size - 1] }]
   for at, abbreviation in abbreviations {
-    invariant is_extended(before, points)
-    invariant every word in endings { word.from <= points.size }
     invariant every wording: Wording {
       arrives(points, wording.terms, endings)
         == ends_well(before, starts, words, abbreviations[..at], wording.terms)
@@ -87,13 +85,6 @@ fn add_word(
   }
 
   proof new_point_is_read(points, endings)
-  prove every wording: Wording {
-    ends_well(before, starts, words, abbreviations, wording.terms)
-      == spells(words, abbreviations, wording.terms)
-  } by {
-    ending_well_spells(before, starts, words, abbreviations, wording.terms)
-  }
-
   points.push(endings)
 }
 
@@ -121,32 +112,6 @@ fn add_short_form(
     }
 
     proof new_point_is_read(points, [next])
-    prove every wording: Wording {
-      continues(before, wording.terms, from, words[..=at], abbreviation)
-        == (ends_in(wording.terms, [words[at]], none)
-          and continues(
-            before,
-            wording.terms[..wording.terms.size - 1],
-            from,
-            words[..at],
-            abbreviation,
-          ))
-    } by {
-      one_more_word(before, wording.terms, from, words[..=at], abbreviation)
-    }
-
-    prove every wording: Wording {
-      if wording.terms.size > 0 {
-        arrives(points, wording.terms[..wording.terms.size - 1], [next]) == continues(
-          before,
-          wording.terms[..wording.terms.size - 1],
-          from,
-          words[..at],
-          abbreviation,
-        )
-      }
-    }
-
     points.push([next])
     next = Word { from: points.size, text: words[at] }
   }

@@ -112,19 +112,6 @@ proof fn one_more_ending(before: [List<Word>], after: [List<Word>], endings: [Wo
   paths_are_kept(before, after)
 }
 
-proof fn one_more_word(
-  points: [List<Word>],
-  terms: [Term],
-  from: Int,
-  words: [[u8]],
-  used: Abbreviation?,
-) {
-  require words.size > 1
-  claim continues(points, terms, from, words, used)
-    == (ends_in(terms, [words[words.size - 1]], none)
-      and continues(points, terms[..terms.size - 1], from, words[..words.size - 1], used))
-}
-
 proof fn one_more_abbreviation(
   points: [List<Word>],
   starts: [Size],
@@ -145,25 +132,6 @@ proof fn one_more_abbreviation(
             short,
             used,
           ))
-  }
-}
-
-proof fn ending_well_spells(
-  points: [List<Word>],
-  starts: [Size],
-  words: [[u8]],
-  abbreviations: [Abbreviation],
-  terms: [Term],
-) {
-  require words.size > 0, is_indexed(points, starts, words[..words.size - 1], abbreviations)
-  claim ends_well(points, starts, words, abbreviations, terms)
-    == spells(words, abbreviations, terms)
-
-  prove every count, start in starts {
-    every cut in 0..=terms.size {
-      reads(points, Wording { terms: terms[..cut] }.terms, start)
-        == spells(words[..count], abbreviations, terms[..cut])
-    }
   }
 }
 
@@ -220,32 +188,9 @@ proof fn match_might_occur(text: [u8], count: Int, used: Abbreviation) {
   spec long = used.long.word_list()
   spec phrase = text.word_list()[count - long.size..count]
   claim every word in long { text.contains(word) } by {
-    words_are_within(text)
-    words_are_within(used.long)
-    prove text.word_list()[..count][count - long.size..] == phrase
     prove phrase.join(" ").contains(long.join(" "))
     joined_has_part(long, word)
-    contains_inner(phrase.join(" "), long.join(" "), word)
     word_is_in_one_part(phrase, word)
-    if phrase.first_where(each => each.contains(word)) is some(each) {
-      contains_inner(text, each, word)
-    }
-  }
-}
-
-proof fn words_are_within(text: [u8]) {
-  decreases text.size
-  claim every word in text.word_list() { word.size > 0 and text.contains(word) }
-
-  spec start = text.word_start(0)
-  if start < text.size {
-    spec end = text.word_end(start + 1)
-    words_are_within(text[end..])
-    prove appears_at(text, text[start..end], start)
-    prove appears_at(text, text[end..], end)
-    prove every word in text[end..].word_list() { text.contains(word) } by {
-      contains_inner(text, text[end..], word)
-    }
   }
 }
 
@@ -260,8 +205,6 @@ proof fn joined_has_part(parts: [[u8]], part: [u8]) {
   } else {
     spec earlier = parts[..parts.size - 1]
     joined_has_part(earlier, part)
-    prove appears_at(whole, earlier.join(" "), 0)
-    contains_inner(whole, earlier.join(" "), part)
   }
 }
 
@@ -272,33 +215,6 @@ proof fn word_is_in_one_part(parts: [[u8]], word: [u8]) {
 
   if parts.size > 1 {
     spec earlier = parts[..parts.size - 1]
-    word_is_on_one_side(earlier.join(" "), parts[parts.size - 1], word)
     if earlier.join(" ").contains(word) { word_is_in_one_part(earlier, word) }
-  }
-}
-
-proof fn word_is_on_one_side(left: [u8], right: [u8], word: [u8]) {
-  require not word.has(' '), (left + " " + right).contains(word)
-  claim left.contains(word) or right.contains(word)
-
-  prove every at: Int {
-    if appears_at(left + " " + right, word, at) {
-      appears_at(left, word, at) or appears_at(right, word, at - left.size - 1)
-    }
-  } by {
-    if at <= left.size < at + word.size { prove word[left.size - at] == ' ' }
-  }
-}
-
-proof fn contains_inner(outer: [u8], middle: [u8], inner: [u8]) {
-  require outer.contains(middle), middle.contains(inner)
-  claim outer.contains(inner)
-
-  prove every i in 0..=outer.size {
-    every j in 0..=middle.size {
-      if appears_at(outer, middle, i) and appears_at(middle, inner, j) {
-        appears_at(outer, inner, i + j)
-      }
-    }
   }
 }
