@@ -1,7 +1,6 @@
 // Compares the package with a model that writes out every layout. The model shares no code with
 // the package, and measures whole lines.
 
-import arrays
 import fieldfit {
   Abbreviation, Change, Cost, DoesNotFit, Field, Importance, InvalidField, Join, Layout, Room,
   Sacrifice, fit,
@@ -295,7 +294,7 @@ test "it agrees with the model on odd abbreviations, such as one that's all punc
   lines: Lines,
 ) {
   [long, short, before, between, after] =
-    arrays.map(parts, scraps => scraps.map(scrap => scrap.text).join(""))
+    parts.map(scraps => scraps.map(scrap => scrap.text).join("")) else never
   field = Field {
     name: "x",
     text: "{before}{long}{between}{long}{after}",
