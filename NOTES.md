@@ -2,6 +2,7 @@
 
 ## Open questions
 - **What is a character?** Here it's what a reader sees as one (a grapheme cluster). A printer that counts bytes, or draws some characters twice as wide, needs a narrower room.
+- **What if two characters merge where words meet?** An accent that starts a field can join the letter before it, if the separator is empty. Here each word is measured by itself, with the space or separator before it, so they count as two. Such a line never overruns, but it may be refused, or cost more, in a room that it would just have fitted. Rules 4 and 7 use this measure.
 - **Which fields does a refusal name, when each would fit alone?** Here the room goes to protected fields first and then to required ones, each in order, and those left over are named.
 - **Is a blank required field an error?** Here it isn't, since many addresses have no region or postal code. It takes no room and costs nothing.
 
@@ -19,9 +20,10 @@
 - A field may join across a dropped or blank one only if that one could have joined too. It uses its own separator and cost.
 - A separator is printed only when its field shares a line, so never at a line's start or end.
 - A field may start on a shared line and then wrap, and the next may join its last line.
-- Outside protected fields, each run of spaces, tabs and line endings becomes one space, and those at the ends are removed. In a protected field or a separator, a tab or a line ending is a control character.
+- Outside protected fields, each run of spaces, tabs, form feeds and line endings becomes one space, and those at the ends are removed. In a protected field or a separator, a tab or a line ending is a control character.
 - A word is never cut, even at a hyphen.
-- A long form may touch quotes, brackets and sentence punctuation, which are kept, but not a hyphen or a slash. A short form's final period isn't doubled.
+- A long form may touch any of `,;:.!?¡¿()[]"'“”„‘’«»`, which are kept, but nothing else, such as a hyphen or a slash. A short form's final period isn't doubled.
 - Each occurrence of a long form is shortened or kept by itself. A short form may wrap at its spaces, and is never shortened again.
 - Names don't have to differ.
-- An invalid field is refused even if it's optional, or the fault is in a setting that wouldn't be used. The first such field is named.
+- The control characters are Unicode's, with U+2028 and U+2029.
+- An invalid field is refused even if it's optional or blank, or the fault is in a setting that wouldn't be used. The first such field is named.

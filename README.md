@@ -55,24 +55,30 @@ A room's width counts characters as a reader sees them, so a letter with its acc
 ## Results
 `fit` returns a `Layout { lines, sacrifices, cost }`. Each `Sacrifice { field, change, cost }` is `:joined`, `:wrapped`, `:abbreviated(abbreviation)` or `:dropped`. A free join isn't listed. Or it fails with one of these:
 
-- `DoesNotFit { fields }` names required and protected fields. The rest fit without them, but not with any one of them.
+- `DoesNotFit { fields }` names required and protected fields. The rest fit once those are blank, but not with any one of them put back.
 - `InvalidField { name, problem }` is for a control character that would be printed, or an abbreviation with a blank side.
 
 An address takes under a millisecond. There's no limit on size, but it's meant for labels: a thousand words, half of which can be abbreviated, took up to 0.4 seconds and 230 MB.
 
 ## What's proved
-- A layout never has more lines than the room.
-- The whole text of each protected field that isn't blank is on one line, unchanged.
-- Each listed sacrifice is one that you allowed for a field of that name, at your cost: only your abbreviations, and only drops of optional fields. The layout's cost is their total.
-- Fields that fit a room also fit any larger one, and cost no more there.
-- Of all the combinations of the choices that it draws from your fields, it returns the cheapest that fits, and refuses only if none does. That it draws every choice is only tested.
+These hold for every call that doesn't panic. internal/rules.stet defines a layout from your fields alone, apart from the code that searches for one.
 
-## What's checked on every call
-- No line is wider than the room.
+- The lines are your fields' words in order, with their spaces and separators, changed just as the sacrifices say. That includes where an abbreviation matches, what punctuation it keeps, and which fields may share a line.
+- No layout that fits costs less, and you're only told that the fields don't fit when none does. Here a line is measured word by word, each with the space or separator before it (see NOTES.md).
+- A layout never has more lines than the room, and measured that way, none is too wide.
+- Fields that fit a room also fit any larger one, and cost no more there.
+- The whole text of each protected field that isn't blank is on one line, unchanged. Each word of any other field that isn't blank is printed, unless a drop or an abbreviation is listed under its name.
+- Each listed sacrifice is one that you allowed for a field of that name, at your cost. The layout's cost is their total.
+- A refusal names, in order, just the protected and required fields that don't fit beside those that got room before them. It names at least one, and none that's blank. The rest fit once those are blank.
+- Fields are refused as invalid just when one has a blank abbreviation or a control character, and the first such field is named. No control character reaches a line.
+- Every call ends.
+
+## Where the proof of width stops
+That a whole line is no wider than the room is proved from one fact about Unicode: joined text never has more characters than its parts. That fact is only tested, on every run of up to four characters of 18 kinds, and on longer random ones. So each line is also checked on every call, which would panic rather than overrun the label. Counting the characters is left to Stet's `unicode` package.
 
 ## What's only tested
-These are tested by examples, and most also against a model that writes out every layout (tests/model.tests).
-- The lines have the fields' words in order, changed just as the sacrifices say.
-- Where an abbreviation matches, which fields share a line, and how ties are broken.
-- Which fields a refusal names, and which fields are invalid.
-- That a call ends, and doesn't panic.
+The first two are tested against a model that writes out every layout (tests/model.tests).
+- How ties are broken, and so that nothing free is dropped or abbreviated without need.
+- That a named field doesn't fit beside all of the rest, including those that got room after it.
+- The wording of a sacrifice or a refusal when it's printed.
+- That a call doesn't panic.

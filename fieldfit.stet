@@ -65,8 +65,8 @@ Sacrifice is Shown {
   }
 }
 
-// Names the required and protected fields that won't fit, in their order. The rest fit without
-// them, but not with any one of them. Protected fields get the room first, and then earlier ones.
+// Names the required and protected fields that won't fit, in their order. The rest fit once those
+// are blank, but not with any one of them. Protected fields get the room first, then earlier ones.
 pub data DoesNotFit { fields: List<Text> }
 
 DoesNotFit is Shown {

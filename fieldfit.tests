@@ -308,6 +308,11 @@ fn is_invalid(field: Field) -> Bool {
   false
 }
 
+test "a control character is refused even in a blank field" {
+  expect is_invalid(Field { ..city, text: each("\u{b}", "\u{85}", "\u{2028}") })
+  expect not is_invalid(Field { ..postcode, text: "\t\n" })
+}
+
 test "the first invalid field is named, even if it's optional and nothing would fit" {
   blank = Field { ..optional(street, 0), abbreviations: [Abbreviation { long: "x", short: "" }] }
   control = Field { ..city, text: "Port\u{7f}land" }
