@@ -22,6 +22,7 @@ pub type Piece { pub readonly text: Text, pub readonly width: Int } where width 
   claim @width == unicode.grapheme_count(@text)
 
 pub fn Piece.new(text: Str) -> Piece {
+  require not text.is_empty()
   claim result.text == text
 
   Piece { text, width: unicode.grapheme_count(text) }

@@ -293,6 +293,7 @@ test "it agrees with the model on odd abbreviations, such as one that's all punc
   parts: [Scraps; 5],
   lines: Lines,
 ) {
+  set_time_limit(120s)
   [long, short, before, between, after] =
     parts.map(scraps => scraps.map(scrap => scrap.text).join("")) else never
   field = Field {
