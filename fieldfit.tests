@@ -78,6 +78,12 @@ test "a join that costs something is only made when it's needed" {
   }
 }
 
+test "a free wrap isn't made without need, even to save a line" {
+  fields = [city, Field { ..person, join: Join {}, wrap_cost: 0 }, region]
+  expect fit(fields, room(3, 15)).lines == ["Portland", "Ada Lovelace", "Maine"]
+  expect fit(fields, room(2, 15)).lines == ["Portland Ada", "Lovelace, Maine"]
+}
+
 test "fields don't share a line without a join" {
   expect fit([person, city], room(1, 99)) fails DoesNotFit { .. }
 }

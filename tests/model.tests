@@ -196,6 +196,17 @@ fn rank(layout: Layout) -> (Int, Int, Int, Int, Int) {
 
 fn widths(layout: Layout) -> List<Int> { layout.lines.map(line => line.char_count()) }
 
+fn losses(layout: Layout) -> List<Sacrifice> {
+  layout.sacrifices.filter(made => made.change is :abbreviated(_) | :dropped)
+}
+
+// Leaves out what a separator is made of, since a line break takes its place.
+fn letters(layout: Layout) -> Text { layout.lines.join("").replace(" ", "").replace(",", "") }
+
+fn has_same_words(first: Layout, second: Layout) -> Bool {
+  losses(first) == losses(second) and letters(first) == letters(second)
+}
+
 fn fits_without(fields: [Field], names: [Text], room: Room) -> Bool {
   rest =
     fields.map(field => if names.has(field.name) { Field { ..field, text: "" } } else { field })
@@ -246,9 +257,7 @@ fn expect_model_answer(fields: [Field], room: Room) {
   expect layouts.all(other => rank(layout) <= rank(other))
 
   // Where only the line breaks differ, it fills the earlier lines.
-  if layout.sacrifices.any(made => made.change is :abbreviated(_) | :dropped) { return }
-  ties =
-    layouts.filter(other => other.sacrifices == layout.sacrifices and rank(other) == rank(layout))
+  ties = layouts.filter(other => rank(other) == rank(layout) and has_same_words(other, layout))
   expect ties.all(other => widths(layout) >= widths(other))
 }
 
@@ -273,6 +282,22 @@ test "it agrees with the model on each phrase and abbreviation, in each small ro
   ])
   for lines in 1..=3 {
     for width in 1..=20 { expect_model_answer(fields, Room { lines, width }) }
+  }
+}
+
+// Drawn samples seldom have free joins and free wraps side by side.
+test "it agrees with the model when everything is free, so that every layout ties" {
+  set_time_limit(120s)
+  fields = fields_of(List.filled_by(3, at => Sample {
+    phrase: each(Phrase.one, Phrase.repeated, Phrase.three),
+    kind: if at == 1 { each(Kind.required, Kind.optional(0)) } else { :required },
+    join: (:space, 0),
+    wrap_cost: 0,
+    pairs: [(:phrase, 0), (:overlapping, 0)],
+  }))
+
+  for lines in 2..=4 {
+    for width in 8..=15 { expect_model_answer(fields, Room { lines, width }) }
   }
 }
 
