@@ -1,8 +1,13 @@
 # Notes
 
 ## Open questions
-- **What is a character?** Here it's what a reader sees as one (a grapheme cluster). A printer that counts bytes, or draws some characters twice as wide, needs a narrower room.
-- **What if two characters merge where words meet?** An accent that starts a field can join the letter before it, if the separator is empty. Here each word is measured by itself, with the space or separator before it, so they count as two. Such a line never overruns, but it may be refused, or cost more, in a room that it would just have fitted. Rules 4 and 7 use this measure.
+- **Should a mark that changes the text's direction be refused?** Here it's printed. So a U+202E at the end of a city can make a printer draw the protected postal code beside it backward. Refusing such marks would also refuse Hebrew or Arabic text that uses them properly.
+- **Which spaces part words?** Here only ASCII white space does. So a Japanese name with an ideographic space (U+3000) is refused where wrapping would fit it. A stray no-break or zero-width space isn't trimmed either, and can be wrapped onto a line that looks empty. It could wrap at every space that Unicode allows, and trim them all.
+- **Which of two losses is taken, when they cost the same?** Here nothing favors the one that keeps more text. So the longer of two fields may be dropped, and "Boulevard" becomes "Bl" although "Blvd" fits, unless "Bl" costs more. Keeping the most text instead would change those answers, and give the search more to weigh.
+- **What is a character?** Here it's what a reader sees as one (a grapheme cluster). A printer that counts bytes, or draws some characters twice as wide, needs a narrower room. An invisible one, such as a byte order mark, may count too.
+- **What if two characters merge where words meet?** An accent that starts a field can join the letter before it, if the separator is empty, even if that letter ends a protected field. Here each word is measured by itself, with the space or separator before it, so they count as two. Such a line never overruns, but it may be refused, or cost more, in a room that it would just have fitted. Rules 4 and 7 use this measure.
+- **Should an accent match however it's encoded?** Here a long form is compared byte by byte, so "Allée" with a combining accent isn't shortened by one that's written with "é".
+- **Should a rare line ending become a space?** Here U+000B, U+0085, U+2028 and U+2029 make a field invalid, even an optional one that holds nothing else. They could be tidied as a line feed is.
 - **Which fields does a refusal name, when each would fit alone?** Here the room goes to protected fields first and then to required ones, each in order, and those left over are named.
 - **Is a blank required field an error?** Here it isn't, since many addresses have no region or postal code. It takes no room and costs nothing.
 
@@ -16,11 +21,11 @@
 7. I'm only refused when nothing fits, and the rest does fit without the fields that are named.
 
 ## Other rules
-- Of layouts that cost the same, it takes the one with the fewest drops, then abbreviations, then wraps, then lines. After that it prefers to fill the earlier lines.
+- Of layouts that cost the same, it takes the one with the fewest drops, then abbreviations, then wraps, then lines. Of those that print the same words, it takes the one that fills the earlier lines.
 - A field may join across a dropped or blank one only if that one could have joined too. It uses its own separator and cost.
 - A separator is printed only when its field shares a line, so never at a line's start or end.
 - A field may start on a shared line and then wrap, and the next may join its last line.
-- Outside protected fields, each run of spaces, tabs, form feeds and line endings becomes one space, and those at the ends are removed. In a protected field or a separator, a tab or a line ending is a control character.
+- Outside protected fields, each run of ordinary spaces, tabs, form feeds, line feeds and carriage returns becomes one space, and those at the ends are removed. In a protected field or a separator, a tab or a line ending is a control character.
 - A word is never cut, even at a hyphen.
 - A long form may touch any of `,;:.!?¡¿()[]"'“”„‘’«»`, which are kept, but nothing else, such as a hyphen or a slash. A short form's final period isn't doubled.
 - Each occurrence of a long form is shortened or kept by itself. A short form may wrap at its spaces, and is never shortened again.

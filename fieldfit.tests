@@ -43,6 +43,12 @@ test "white space is tidied, except in a protected field" {
   expect fit([Field { ..postcode, text: "N1  9GU" }], room(1, 8)).lines == ["N1  9GU"]
 }
 
+test "another kind of space isn't a place to wrap, and isn't trimmed" {
+  space = each("\u{3000}", "\u{2003}", "\u{200b}")
+  expect refused([Field { ..person, text: "Ada{space}King" }], room(2, 7)) is some(["person"])
+  expect fit([Field { ..person, text: "Ada {space}" }], room(2, 3)).lines == ["Ada", space]
+}
+
 test "a no-break space holds its words together" {
   expect fit([Field { ..street, text: "PO Box\u{a0}7" }], room(2, 6)).lines == ["PO", "Box\u{a0}7"]
 }
@@ -116,6 +122,11 @@ test "a field that's free to drop is kept if it fits" {
   expect fit([optional(person, 0), city], room(2, 20)).lines == ["Ada Lovelace", "Portland"]
 }
 
+test "of two drops that cost the same, it needn't keep the longer field" {
+  fields = [optional(person, 5), optional(city, 5), postcode]
+  expect fit(fields, room(2, 20)).lines == ["Portland", "SW1Y 4JH"]
+}
+
 test "a dropped field takes its separator with it" {
   fields = [city, optional(region, 1), Field { ..postcode, join: Join {} }]
   expect fit(fields, room(1, 17)).lines == ["Portland SW1Y 4JH"]
@@ -157,6 +168,13 @@ test "a free abbreviation isn't used without need, even to save a line" {
   expect fit(fields, room(1, 12)).lines == ["Portland, ME"]
 }
 
+test "of two short forms that cost the same, it needn't take the longer" {
+  forms = ["Blvd", "Bl"].map(short => Abbreviation { long: "Boulevard", short })
+  abbreviations = each(forms, forms.reversed())
+  fields = [Field { ..street, text: "12 Harbor Boulevard", abbreviations }]
+  expect fit(fields, room(1, 16)).lines == ["12 Harbor Bl"]
+}
+
 test "an abbreviation doesn't apply to a protected field, or to any other field" {
   expect fit(
     [Field { ..postcode, text: "North 1", abbreviations: [north] }],
@@ -183,6 +201,14 @@ fn squeezed(text: Str, abbreviations: [Abbreviation]) -> Text? {
 
 test "a long form has to be whole words in the same case" {
   expect squeezed(each("Northam", "TrueNorth", "North-West", "North's", "NORTH"), [north]) is none
+}
+
+test "a long form's accents have to be encoded as the field's are" {
+  avenue = Abbreviation { long: "All\u{e9}e", short: "All" }
+  expect fit([Field { ..street, text: "All\u{e9}e", abbreviations: [avenue] }], room(1, 3)).cost
+    == 1
+  expect refused([Field { ..street, text: "Alle\u{301}e", abbreviations: [avenue] }], room(1, 3))
+    is some(["street"])
 }
 
 test "punctuation around a long form is kept" {
@@ -319,6 +345,12 @@ test "a control character is refused even in a blank field" {
   expect not is_invalid(Field { ..postcode, text: "\t\n" })
 }
 
+test "a mark that changes the text's direction is printed, and takes room" {
+  fields = [Field { ..city, text: "Portland\u{202e}" }, Field { ..postcode, join: Join {} }]
+  expect fit(fields, room(1, 18)).lines == ["Portland\u{202e} SW1Y 4JH"]
+  expect refused(fields, room(1, 17)) is some(["city"])
+}
+
 test "the first invalid field is named, even if it's optional and nothing would fit" {
   blank = Field { ..optional(street, 0), abbreviations: [Abbreviation { long: "x", short: "" }] }
   control = Field { ..city, text: "Port\u{7f}land" }
@@ -336,6 +368,9 @@ test "the first invalid field is named, even if it's optional and nothing would 
 
 expect "{InvalidField { name: "city", problem: :blank_abbreviation }}"
   == "the field city has an abbreviation with a blank side"
+
+expect "{InvalidField { name: "city", problem: :control_character }}"
+  == "the field city has a control character that would be printed"
 
 test "a thousand words are laid out, or refused" {
   fields =
