@@ -50,15 +50,15 @@ Costs are whole numbers (`u32`), on a scale of your choosing.
 | `wrap_cost` | `1` | The cost of each line break between its words. With `none` it stays on one line. |
 | `abbreviations` | `[]` | Each `Abbreviation { long, short, cost }` replaces whole words in the same case, and costs 1 a use by default. They're given per field, so that Mr. North isn't shortened along with North Street. |
 
-A room's width counts characters as a reader sees them, so a letter with its accents is one. Lines only break at spaces, and a no-break space holds two words together. Nothing is dropped or abbreviated without need, even if it's free. NOTES.md has the finer rules.
+A room's width counts characters as a reader sees them, so a letter with its accents is one. Lines only break at ordinary spaces. Any other kind, such as a no-break or an ideographic space, holds two words together. Nothing is dropped or abbreviated without need, even if it's free. If you prefer one loss to another, make it cheaper, since a tie doesn't go to the one that keeps more text. NOTES.md has the finer rules.
 
 ## Results
 `fit` returns a `Layout { lines, sacrifices, cost }`. Each `Sacrifice { field, change, cost }` is `:joined`, `:wrapped`, `:abbreviated(abbreviation)` or `:dropped`. A free join isn't listed. Or it fails with one of these:
 
 - `DoesNotFit { fields }` names required and protected fields. The rest fit once those are blank, but not with any one of them put back.
-- `InvalidField { name, problem }` is for a control character that would be printed, or an abbreviation with a blank side.
+- `InvalidField { name, problem }` is for a control character in a text, a separator or a short form, or an abbreviation with a blank side. Outside protected fields and separators, tabs and ordinary line endings just become spaces.
 
-An address takes under a millisecond. There's no limit on size, but it's meant for labels: a thousand words, half of which can be abbreviated, took up to 0.4 seconds and 230 MB.
+An address takes under a millisecond. There's no limit on size, but it's meant for labels: a thousand words, half of which can be abbreviated, took 0.3 seconds and 180 MB as one field, and 1.7 seconds and 650 MB as a thousand optional ones. Refusing ten thousand fields took 7 seconds.
 
 ## What's proved
 These hold for every call that doesn't panic. internal/rules.stet defines a layout from your fields alone, apart from the code that searches for one.
@@ -70,7 +70,7 @@ These hold for every call that doesn't panic. internal/rules.stet defines a layo
 - The whole text of each protected field that isn't blank is on one line, unchanged. Each word of any other field that isn't blank is printed, unless a drop or an abbreviation is listed under its name.
 - Each listed sacrifice is one that you allowed for a field of that name, at your cost. The layout's cost is their total.
 - A refusal names, in order, just the protected and required fields that don't fit beside those that got room before them. It names at least one, and none that's blank. The rest fit once those are blank.
-- Fields are refused as invalid just when one has a blank abbreviation or a control character, and the first such field is named. No control character reaches a line.
+- Fields are refused as invalid just when one has a blank abbreviation or a control character, and the first such field is named. No control character reaches a line. Marks that change the text's direction, such as U+202E, don't count as control characters, and are printed.
 - Every call ends.
 
 ## Where the proof of width stops
