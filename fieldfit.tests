@@ -345,10 +345,24 @@ test "a control character is refused even in a blank field" {
   expect not is_invalid(Field { ..postcode, text: "\t\n" })
 }
 
-test "a mark that changes the text's direction is printed, and takes room" {
-  fields = [Field { ..city, text: "Portland\u{202e}" }, Field { ..postcode, join: Join {} }]
-  expect fit(fields, room(1, 18)).lines == ["Portland\u{202e} SW1Y 4JH"]
-  expect refused(fields, room(1, 17)) is some(["city"])
+fn city_and_postcode(text: Str) -> List<Field> {
+  [Field { ..city, text }, Field { ..postcode, join: Join {} }]
+}
+
+test "a field that could turn the next one backward is refused, even if its marks are balanced" {
+  text =
+    each("London\u{202e}", "London\u{2067}", "\u{202b}London\u{202c}", "\u{2066}London\u{2069}")
+  expect fit(city_and_postcode(text), room(1, 20)) fails InvalidField {
+    name: "city",
+    problem: :control_character,
+  }
+}
+
+test "a right-to-left letter, or a mark that acts as a letter does, is printed and takes room" {
+  text = "London{each("\u{200e}", "\u{200f}", "\u{61c}", "\u{5d0}", "\u{627}")}"
+  expect fit(city_and_postcode(text), room(1, each(16, 20)))
+    == Layout { lines: ["{text} SW1Y 4JH"], sacrifices: [], cost: 0 }
+  expect refused(city_and_postcode(text), room(1, 15)) is some(["city"])
 }
 
 test "the first invalid field is named, even if it's optional and nothing would fit" {
