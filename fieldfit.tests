@@ -320,12 +320,26 @@ test "a control character never reaches a line" {
   }
 }
 
-// Unicode's own tables say which characters are controls or separate lines, not the package's list.
+fn chars_with(property: Str) -> List<Char> {
+  ranges = unicode.property_ranges(property) else panic("Unicode has no {property}")
+  var chars = List<Char>()
+  for range in ranges.chunks(2) {
+    for code in range[0]..=range[1] { chars.push(Char.of(u32(code)) else never) }
+  }
+
+  chars
+}
+
+// Unicode's own tables say which characters are controls, separate lines or set the direction, not
+// the package's list. Three marks only act as a letter of their direction would.
 test "every control character is refused wherever it could be printed, and no other is" {
+  directions =
+    chars_with("Bidi_Control").filter(char => char is not '\u{200e}' | '\u{200f}' | '\u{61c}')
+  expect directions.size == 9
   for code in u32(0)..0x3100 {
     char = Char.of(code) else continue
     text = "a{char}b"
-    is_control = unicode.category(char).label is "Cc" | "Zl" | "Zp"
+    is_control = unicode.category(char).label is "Cc" | "Zl" | "Zp" or directions.has(char)
     becomes_space = char is '\t' | '\n' | '\r' | '\u{c}'
     expect is_invalid(Field { ..postcode, text }) == is_control
     expect is_invalid(Field { ..city, join: Join { separator: text } }) == is_control

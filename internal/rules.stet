@@ -285,8 +285,11 @@ pub spec fn has_stray_control(text: [u8]) -> Bool {
 
 pub spec fn is_stray(code: Int) -> Bool { is_control(code) and code is not '\t' | '\n' | '\r' | 12 }
 
-// Unicode's controls, and its line and paragraph separators.
-spec fn is_control(code: Int) -> Bool { code < 32 or 127 <= code < 160 or code is 0x2028 | 0x2029 }
+// Unicode's controls, its line and paragraph separators, and the characters that start or end an
+// embedding, an override or an isolate, which set the direction of the text after them.
+spec fn is_control(code: Int) -> Bool {
+  code < 32 or code is 127..=159 | 0x2028 | 0x2029 | 0x202a..=0x202e | 0x2066..=0x2069
+}
 
 // A fact about Unicode's rules for characters, which is tested and not proved.
 pub spec fn joining_never_widens() -> Bool {
