@@ -1,7 +1,6 @@
 # Notes
 
 ## Open questions
-- **Should a mark that changes the text's direction be refused?** Here it's printed. So a U+202E at the end of a city can make a printer draw the protected postal code beside it backward. Refusing such marks would also refuse Hebrew or Arabic text that uses them properly.
 - **Which spaces part words?** Here only ASCII white space does. So a Japanese name with an ideographic space (U+3000) is refused where wrapping would fit it. A stray no-break or zero-width space isn't trimmed either, and can be wrapped onto a line that looks empty. It could wrap at every space that Unicode allows, and trim them all.
 - **Which of two losses is taken, when they cost the same?** Here nothing favors the one that keeps more text. So the longer of two fields may be dropped, and "Boulevard" becomes "Bl" although "Blvd" fits, unless "Bl" costs more. Keeping the most text instead would change those answers, and give the search more to weigh.
 - **What is a character?** Here it's what a reader sees as one (a grapheme cluster). A printer that counts bytes, or draws some characters twice as wide, needs a narrower room. An invisible one, such as a byte order mark, may count too.
@@ -19,6 +18,7 @@
 5. Giving it more room never produces a more costly result, or a refusal.
 6. I'm told of everything that was lost, and the costs add up.
 7. I'm only refused when nothing fits, and the rest does fit without the fields that are named.
+8. No control character, including those that override direction, ever reaches my label.
 
 ## Other rules
 - Of layouts that cost the same, it takes the one with the fewest drops, then abbreviations, then wraps, then lines. Of those that print the same words, it takes the one that fills the earlier lines.
@@ -30,5 +30,5 @@
 - A long form may touch any of `,;:.!?¡¿()[]"'“”„‘’«»`, which are kept, but nothing else, such as a hyphen or a slash. A short form's final period isn't doubled.
 - Each occurrence of a long form is shortened or kept by itself. A short form may wrap at its spaces, and is never shortened again.
 - Names don't have to differ.
-- The control characters are Unicode's, with U+2028 and U+2029.
+- The control characters are Unicode's, with U+2028, U+2029, U+202A to U+202E and U+2066 to U+2069.
 - An invalid field is refused even if it's optional or blank, or the fault is in a setting that wouldn't be used. The first such field is named.

@@ -58,6 +58,8 @@ A room's width counts characters as a reader sees them, so a letter with its acc
 - `DoesNotFit { fields }` names required and protected fields. The rest fit once those are blank, but not with any one of them put back.
 - `InvalidField { name, problem }` is for a control character in a text, a separator or a short form, or an abbreviation with a blank side. Outside protected fields and separators, tabs and ordinary line endings just become spaces.
 
+The characters that override the text's direction, U+202A to U+202E and U+2066 to U+2069, count as control characters, even in balanced pairs. Right-to-left letters and the marks U+200E, U+200F and U+061C are printed. The order in which right-to-left text is drawn is left to the printer.
+
 An address takes under a millisecond. There's no limit on size, but it's meant for labels: a thousand words, half of which can be abbreviated, took 0.3 seconds and 180 MB as one field, and 1.7 seconds and 650 MB as a thousand optional ones. Refusing ten thousand fields took 7 seconds.
 
 ## What's proved
@@ -70,7 +72,7 @@ These hold for every call that doesn't panic. internal/rules.stet defines a layo
 - The whole text of each protected field that isn't blank is on one line, unchanged. Each word of any other field that isn't blank is printed, unless a drop or an abbreviation is listed under its name.
 - Each listed sacrifice is one that you allowed for a field of that name, at your cost. The layout's cost is their total.
 - A refusal names, in order, just the protected and required fields that don't fit beside those that got room before them. It names at least one, and none that's blank. The rest fit once those are blank.
-- Fields are refused as invalid just when one has a blank abbreviation or a control character, and the first such field is named. No control character reaches a line. Marks that change the text's direction, such as U+202E, don't count as control characters, and are printed.
+- Fields are refused as invalid just when one has a blank abbreviation or a control character, and the first such field is named. No control character reaches a line. That includes those that override the text's direction.
 - Every call ends.
 
 ## Where the proof of width stops

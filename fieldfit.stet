@@ -249,12 +249,14 @@ fn has_control_in_word(text: Str) -> Bool {
   false
 }
 
-// A printer may take any of these as a new line or a command, and so overrun the label.
+// A printer may take any of these as a new line or a command, and so overrun the label or draw the
+// next field backward.
 fn has_control(text: Str) -> Bool {
   claim result == rules.has_control(text)
 
   for char in text.chars {
     if char is '\u{0}'..='\u{1f}' | '\u{7f}'..='\u{9f}' | '\u{2028}' | '\u{2029}' { return true }
+    if char is '\u{202a}'..='\u{202e}' | '\u{2066}'..='\u{2069}' { return true }
   }
 
   false

@@ -234,6 +234,7 @@ test "a long form may touch quotes, brackets and sentence punctuation, and no ot
   for code in u32('!')..0x3100 {
     char = Char.of(code) else continue
     if char is '\u{7f}'..='\u{9f}' | '\u{2028}' | '\u{2029}' { continue }
+    if char is '\u{202a}'..='\u{202e}' | '\u{2066}'..='\u{2069}' { continue }
     fields =
       ["{char}North", "North{char}"].map(text => Field { name: "x", text, abbreviations: [north] })
     if refused(fields[..1], room(1, 2)) is none { before.push_char(char) }
