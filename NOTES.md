@@ -3,12 +3,7 @@
 ## Open questions
 - **Which spaces part words?** Here only ASCII white space does. So a Japanese name with an ideographic space (U+3000) is refused where wrapping would fit it. A stray no-break or zero-width space isn't trimmed either, and can be wrapped onto a line that looks empty. It could wrap at every space that Unicode allows, and trim them all.
 - **Which of two losses is taken, when they cost the same?** Here nothing favors the one that keeps more text. So the longer of two fields may be dropped, and "Boulevard" becomes "Bl" although "Blvd" fits, unless "Bl" costs more. Keeping the most text instead would change those answers, and give the search more to weigh.
-- **What is a character?** Here it's what a reader sees as one (a grapheme cluster). A printer that counts bytes, or draws some characters twice as wide, needs a narrower room. An invisible one, such as a byte order mark, may count too.
-- **What if two characters merge where words meet?** An accent that starts a field can join the letter before it, if the separator is empty, even if that letter ends a protected field. Here each word is measured by itself, with the space or separator before it, so they count as two. Such a line never overruns, but it may be refused, or cost more, in a room that it would just have fitted. Rules 4 and 7 use this measure.
-- **Should an accent match however it's encoded?** Here a long form is compared byte by byte, so "Allée" with a combining accent isn't shortened by one that's written with "é".
 - **Should a rare line ending become a space?** Here U+000B, U+0085, U+2028 and U+2029 make a field invalid, even an optional one that holds nothing else. They could be tidied as a line feed is.
-- **Which fields does a refusal name, when each would fit alone?** Here the room goes to protected fields first and then to required ones, each in order, and those left over are named.
-- **Is a blank required field an error?** Here it isn't, since many addresses have no region or postal code. It takes no room and costs nothing.
 
 ## Rules that must always hold
 1. My text never runs off the label: there are never too many lines, and none is too long.
@@ -29,6 +24,11 @@
 - A word is never cut, even at a hyphen.
 - A long form may touch any of `,;:.!?¡¿()[]"'“”„‘’«»`, which are kept, but nothing else, such as a hyphen or a slash. A short form's final period isn't doubled.
 - Each occurrence of a long form is shortened or kept by itself. A short form may wrap at its spaces, and is never shortened again.
+- A character is what a reader sees as one (a grapheme cluster).
+- Each word is measured by itself, with the space or separator before it. So characters that merge across an empty separator count as two. Rules 4 and 7 use this measure.
+- A long form's accents have to be encoded as the field's are.
+- A refusal gives room to protected fields first and then to required ones, each in order, and names those left over.
+- A blank required field isn't an error. It takes no room and costs nothing.
 - Names don't have to differ.
 - The control characters are Unicode's, with U+2028, U+2029, U+202A to U+202E and U+2066 to U+2069.
 - An invalid field is refused even if it's optional or blank, or the fault is in a setting that wouldn't be used. The first such field is named.

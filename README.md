@@ -58,7 +58,15 @@ A room's width counts characters as a reader sees them, so a letter with its acc
 - `DoesNotFit { fields }` names required and protected fields. The rest fit once those are blank, but not with any one of them put back.
 - `InvalidField { name, problem }` is for a control character in a text, a separator or a short form, or an abbreviation with a blank side. Outside protected fields and separators, tabs and ordinary line endings just become spaces.
 
-The characters that override the text's direction, U+202A to U+202E and U+2066 to U+2069, count as control characters, even in balanced pairs. Right-to-left letters and the marks U+200E, U+200F and U+061C are printed. The order in which right-to-left text is drawn is left to the printer.
+The characters that override the text's direction, U+202A to U+202E and U+2066 to U+2069, count as control characters, even in balanced pairs. Right-to-left letters and the marks U+200E, U+200F and U+061C are printed.
+
+## Limits
+- The order in which right-to-left text is drawn is left to the printer.
+- A printer that counts bytes, or draws some characters twice as wide, needs a narrower room. An invisible character, such as a byte order mark, may count toward the width.
+- An accent that starts a field can merge with the letter before it if the separator is empty, even if that letter ends a protected field. They still count as two, so the line never overruns, but it may be refused, or cost more, in a room that it would just have fitted.
+- A long form is compared byte by byte, so "Allée" with a combining accent isn't shortened by one that's written with "é".
+- When fields would each fit alone, a refusal gives the room to protected ones first and then to earlier ones, which may not name the fewest.
+- A blank required field isn't an error, since many addresses have no region or postal code. Check for a missing one yourself.
 
 An address takes under a millisecond. There's no limit on size, but it's meant for labels: a thousand words, half of which can be abbreviated, took 0.3 seconds and 180 MB as one field, and 1.7 seconds and 650 MB as a thousand optional ones. Refusing ten thousand fields took 7 seconds.
 
@@ -66,7 +74,7 @@ An address takes under a millisecond. There's no limit on size, but it's meant f
 These hold for every call that doesn't panic. internal/rules.stet defines a layout from your fields alone, apart from the code that searches for one.
 
 - The lines are your fields' words in order, with their spaces and separators, changed just as the sacrifices say. That includes where an abbreviation matches, what punctuation it keeps, and which fields may share a line.
-- No layout that fits costs less, and you're only told that the fields don't fit when none does. Here a line is measured word by word, each with the space or separator before it (see NOTES.md).
+- No layout that fits costs less, and you're only told that the fields don't fit when none does. Here a line is measured word by word, each with the space or separator before it (see Limits).
 - A layout never has more lines than the room, and measured that way, none is too wide.
 - Fields that fit a room also fit any larger one, and cost no more there.
 - The whole text of each protected field that isn't blank is on one line, unchanged. Each word of any other field that isn't blank is printed, unless a drop or an abbreviation is listed under its name.
