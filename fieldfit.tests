@@ -122,9 +122,36 @@ test "a field that's free to drop is kept if it fits" {
   expect fit([optional(person, 0), city], room(2, 20)).lines == ["Ada Lovelace", "Portland"]
 }
 
-test "of two drops that cost the same, it needn't keep the longer field" {
-  fields = [optional(person, 5), optional(city, 5), postcode]
-  expect fit(fields, room(2, 20)).lines == ["Portland", "SW1Y 4JH"]
+test "of two drops that cost the same, it keeps the field with more text" {
+  company = optional(Field { name: "company", text: "Analytical Engines" }, 5)
+  floor = optional(Field { name: "floor", text: "Floor 2" }, 5)
+  london = Field { ..city, text: "London" }
+  expect fit(each([company, floor, london], [floor, company, london]), room(2, 20)) == Layout {
+    lines: ["Analytical Engines", "London"],
+    sacrifices: [Sacrifice { field: "floor", change: :dropped, cost: 5 }],
+    cost: 5,
+  }
+}
+
+// Only one of the two fits after the city, and each costs the same to drop.
+fn kept_line(first: Field, second: Field) -> Text {
+  pair = [first, second].map(field => optional(field, 1))
+  fit([city] + each(pair, pair.reversed()), room(1, 17)).lines[0]
+}
+
+test "spaces and separators don't count as text, and a letter with its accents counts once" {
+  four = Field { name: "four", text: "wxyz", join: Join {} }
+  three = each(
+    Field { ..four, text: "a b c" },
+    Field { ..four, text: "abc", join: Join { separator: " and " } },
+    Field { ..four, text: "e\u{301}e\u{301} \u{e9}" },
+  )
+  expect kept_line(three, four) == "Portland wxyz"
+}
+
+test "an accent that starts a word counts as text, though it merges with the space before it" {
+  four = Field { name: "four", text: "\u{301}w \u{301}x", join: Join {} }
+  expect kept_line(Field { ..four, text: "a b c" }, four) == "Portland \u{301}w \u{301}x"
 }
 
 test "a dropped field takes its separator with it" {
@@ -168,11 +195,39 @@ test "a free abbreviation isn't used without need, even to save a line" {
   expect fit(fields, room(1, 12)).lines == ["Portland, ME"]
 }
 
-test "of two short forms that cost the same, it needn't take the longer" {
+// The street's lines and their cost, with its abbreviations given in either order.
+fn shortened(text: Str, forms: [Abbreviation], space: Room) -> (List<Text>, Int) {
+  abbreviations = each(copy forms, forms.reversed())
+  layout = fit([Field { ..street, text, abbreviations }], space)
+  (layout.lines, layout.cost)
+}
+
+const king_road = "12 Martin Luther King Road"
+const mlk = Abbreviation { long: "Martin Luther King", short: "MLK" }
+const rd = Abbreviation { long: "Road", short: "Rd" }
+
+test "of two abbreviations that cost the same, it takes the one that keeps more text" {
+  expect shortened(king_road, [mlk, rd], room(1, 24)) == (["12 Martin Luther King Rd"], 1)
+  expect shortened(king_road, [mlk, rd], room(1, 23)) == (["12 MLK Road"], 1)
+}
+
+test "of two short forms that cost the same, it takes the longer if that fits" {
   forms = ["Blvd", "Bl"].map(short => Abbreviation { long: "Boulevard", short })
-  abbreviations = each(forms, forms.reversed())
-  fields = [Field { ..street, text: "12 Harbor Boulevard", abbreviations }]
-  expect fit(fields, room(1, 16)).lines == ["12 Harbor Bl"]
+  expect shortened("12 Harbor Boulevard", forms, room(1, 16)) == (["12 Harbor Blvd"], 1)
+  expect shortened("12 Harbor Boulevard", forms, room(1, 13)) == (["12 Harbor Bl"], 1)
+}
+
+test "keeping text never justifies a higher cost, or another abbreviation" {
+  dear = Abbreviation { ..rd, cost: 2 }
+  expect shortened(king_road, [mlk, dear], room(1, 24)) == (["12 MLK Road"], 1)
+  forms = [Abbreviation { ..mlk, cost: 2 }, rd, Abbreviation { long: "King", short: "K" }]
+  expect shortened(king_road, forms, room(1, 21)) == (["12 MLK Road"], 2)
+}
+
+test "keeping text justifies a free wrap" {
+  forms = ["Blvd", "B"].map(short => Abbreviation { long: "Boulevard", short })
+  fields = [Field { ..street, text: "Bay Boulevard", wrap_cost: 0, abbreviations: forms }]
+  expect fit(fields, room(2, 5)).lines == ["Bay", "Blvd"]
 }
 
 test "an abbreviation doesn't apply to a protected field, or to any other field" {
