@@ -140,12 +140,16 @@ pub fn fit(fields: [Field], room: Room) -> Layout fails DoesNotFit | InvalidFiel
     }
   }
 
-  // Its lines and sacrifices are those of a layout that the rules allow.
+  // Its lines and sacrifices are those of a layout that the rules allow, and none ranks above it.
+  // So none has more text at the same cost, with as many drops and abbreviations.
   claim if succeeds {
     any steps: List<graph.Step> {
       rules.is_layout(fields, steps, room)
         and result.lines == rules.lines_of(steps)
         and result.sacrifices == steps.flat_map(step => step.sacrifices)
+        and every other: List<graph.Step> {
+          if rules.is_layout(fields, other, room) { rules.is_as_good(steps, other) }
+        }
     }
   }
 
@@ -205,7 +209,7 @@ fn cheapest_steps(fields: [Field], room: Room) -> List<graph.Step>? {
   claim if result is some(route) { rules.is_layout(fields, route, room) }
   claim every other: List<graph.Step> {
     if rules.is_layout(fields, other, room) {
-      result is some(route) and rules.route_cost(route) <= rules.route_cost(other)
+      result is some(route) and rules.is_as_good(route, other)
     }
   }
 

@@ -1,5 +1,6 @@
 // Turns fields into the graph of all that their caller allows.
 
+import unicode
 import ../fieldfit { Change, Cost, Field, Sacrifice }
 import ./graph { Move, Node, Piece, Placement, Step, leads_to }
 import ./rules { Wording, arranges, places, prints, prints_term }
@@ -116,8 +117,10 @@ fn word_steps(field: Field, word: Word) -> List<Step> {
     later_word_steps(field, word.text)
   }
 
-  if word.abbreviation is some(used) {
-    for edit step in steps {
+  kept = unicode.grapheme_count(word.text)
+  for edit step in steps {
+    step.kept = kept
+    if word.abbreviation is some(used) {
       step.sacrifices.push(sacrifice(field, :abbreviated(used), used.cost))
     }
   }

@@ -11,8 +11,9 @@ pub data Node { arrivals: List<Move> }
 
 pub data Move { from: Size, step: Step }
 
-// A route is a list of steps, which mean the same whatever graph they came from.
-pub data Step { placement: Placement, sacrifices: List<Sacrifice> = [] }
+// A route is a list of steps, which mean the same whatever graph they came from. `kept` counts the
+// characters in the word that a step prints, without the space or separator before it.
+pub data Step { placement: Placement, sacrifices: List<Sacrifice> = [], kept: Size = 0 }
 
 // What a step does on the label. After `close_line`, nothing more may go on the current line.
 pub type Placement = start_line(Piece) | extend_line(Piece) | close_line | nothing

@@ -49,6 +49,7 @@ pub spec fn places(field: Field, steps: [Step]) -> Bool {
 // A blank field is left out for nothing, and an optional one at its cost.
 pub spec fn leaves_out(field: Field, step: Step) -> Bool {
   if step.placement != (if field.join is none { :close_line } else { :nothing }) { return false }
+  if step.kept != 0 { return false }
   if field.text.is_blank() { return step.sacrifices.is_empty() }
   field.importance is :optional(cost) and step.sacrifices == listed(field, :dropped, cost)
 }
@@ -62,6 +63,7 @@ pub spec fn prints(field: Field, terms: [Term], steps: [Step]) -> Bool {
 pub spec fn prints_term(field: Field, term: Term, is_first: Bool, step: Step) -> Bool {
   opaque
 
+  if step.kept != characters_in(term.text) { return false }
   shortening = if term.abbreviation is some(used) {
     listed(field, :abbreviated(used), used.cost)
   } else {
@@ -82,6 +84,11 @@ pub spec fn prints_term(field: Field, term: Term, is_first: Bool, step: Step) ->
     :extend_line(piece) => piece.text == " ".bytes + term.text and step.sacrifices == shortening
     :close_line | :nothing => false
   }
+}
+
+// Counts them as a reader sees them. Any word of a Text passes the test.
+spec fn characters_in(word: [u8]) -> Int {
+  if is_utf8(word) and word.size <= 1 << 48 { unicode.grapheme_count(word) } else { 0 }
 }
 
 spec fn listed(field: Field, change: Change, cost: Cost) -> [Sacrifice] {
@@ -211,6 +218,30 @@ pub spec fn route_cost(steps: [Step]) -> Int { steps.sum(step => cost_of(step.sa
 
 pub spec fn cost_of(sacrifices: [Sacrifice]) -> Int {
   sacrifices.sum(sacrifice => Int(sacrifice.cost))
+}
+
+// What layouts are ranked by, apart from their lines. `kept` counts the characters in the words.
+pub spec data Score { cost: Int, drops: Int, abbreviations: Int, kept: Int, wraps: Int }
+
+pub spec fn score_of(steps: [Step]) -> Score {
+  Score {
+    cost: route_cost(steps),
+    drops: steps.sum(step => step.sacrifices.count(made => made.change is :dropped)),
+    abbreviations: steps.sum(step => step.sacrifices.count(made => made.change is :abbreviated(_))),
+    kept: steps.sum(step => step.kept),
+    wraps: steps.sum(step => step.sacrifices.count(made => made.change is :wrapped)),
+  }
+}
+
+pub spec fn Score.is_as_good_as(self, other: Score) -> Bool {
+  (@cost, @drops, @abbreviations, -@kept, @wraps)
+    <= (other.cost, other.drops, other.abbreviations, -other.kept, other.wraps)
+}
+
+// Of two layouts with the same score, the one with fewer lines is better.
+pub spec fn is_as_good(steps: [Step], other: [Step]) -> Bool {
+  score_of(steps).is_as_good_as(score_of(other))
+    and (score_of(steps) != score_of(other) or widths_of(steps).size <= widths_of(other).size)
 }
 
 // Whether these are just the fields that aren't optional, and don't fit when their turn comes.

@@ -81,7 +81,12 @@ fn fields_of(samples: [Sample]) -> List<Field> {
 }
 
 // A layout so far. `is_open` says whether the next field could join its last line.
-data Page { lines: List<Text> = [], sacrifices: List<Sacrifice> = [], is_open: Bool = false }
+data Page {
+  lines: List<Text> = [],
+  words: List<Text> = [],
+  sacrifices: List<Sacrifice> = [],
+  is_open: Bool = false,
+}
 
 fn Page.paying(self, field: Field, change: Change, cost: Cost) -> Page {
   if change is :joined and cost == 0 { return self }
@@ -115,6 +120,7 @@ fn with_word(page: Page, field: Field, word: Str, is_first: Bool) -> List<Page> 
     }
   }
 
+  for edit next in pages { next.words.push(word) }
   pages
 }
 
@@ -173,39 +179,31 @@ fn with_field(page: Page, field: Field) -> List<Page> {
   pages
 }
 
-fn every_layout(fields: [Field], room: Room) -> List<Layout> {
+fn every_layout(fields: [Field], room: Room) -> List<Page> {
   var pages: List<Page> = [Page {}]
   for field in fields {
     pages = pages.flat_map(page => with_field(page, field).filter(next => next.fits(room)))
   }
 
-  pages.map(page => Layout {
-    lines: page.lines,
-    sacrifices: page.sacrifices,
-    cost: page.sacrifices.sum(each => Int(each.cost)),
-  })
+  pages
 }
 
-fn rank(layout: Layout) -> (Int, Int, Int, Int, Int) {
-  changes = layout.sacrifices.map(sacrifice => sacrifice.change)
+fn Page.cost(self) -> Int { @sacrifices.sum(each => Int(each.cost)) }
+
+fn Page.layout(self) -> Layout {
+  Layout { lines: @lines, sacrifices: @sacrifices, cost: @cost() }
+}
+
+fn Page.rank(self) -> (Int, Int, Int, Int, Int, Int) {
+  changes = @sacrifices.map(sacrifice => sacrifice.change)
   drops = changes.count(change => change is :dropped)
   abbreviations = changes.count(change => change is :abbreviated(_))
+  text = @words.sum(word => word.char_count())
   wraps = changes.count(change => change is :wrapped)
-  (layout.cost, drops, abbreviations, wraps, layout.lines.size)
+  (@cost(), drops, abbreviations, -text, wraps, @lines.size)
 }
 
-fn widths(layout: Layout) -> List<Int> { layout.lines.map(line => line.char_count()) }
-
-fn losses(layout: Layout) -> List<Sacrifice> {
-  layout.sacrifices.filter(made => made.change is :abbreviated(_) | :dropped)
-}
-
-// Leaves out what a separator is made of, since a line break takes its place.
-fn letters(layout: Layout) -> Text { layout.lines.join("").replace(" ", "").replace(",", "") }
-
-fn has_same_words(first: Layout, second: Layout) -> Bool {
-  losses(first) == losses(second) and letters(first) == letters(second)
-}
+fn Page.widths(self) -> List<Int> { @lines.map(line => line.char_count()) }
 
 fn fits_without(fields: [Field], names: [Text], room: Room) -> Bool {
   rest =
@@ -253,12 +251,13 @@ fn expect_model_answer(fields: [Field], room: Room) {
     return
   }
 
-  expect layouts.has(layout)
-  expect layouts.all(other => rank(layout) <= rank(other))
+  page = layouts.filter(each => each.layout() == layout).min_by(each => each.rank())
+    else panic("the model has no such layout")
+  expect layouts.all(other => page.rank() <= other.rank())
 
-  // Where only the line breaks differ, it fills the earlier lines.
-  ties = layouts.filter(other => rank(other) == rank(layout) and has_same_words(other, layout))
-  expect ties.all(other => widths(layout) >= widths(other))
+  // Of those that print the same words, it fills the earlier lines.
+  ties = layouts.filter(other => other.rank() == page.rank() and other.words == page.words)
+  expect ties.all(other => page.widths() >= other.widths())
 }
 
 test "it returns the model's best layout, or names fields that have to go" (
