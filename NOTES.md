@@ -2,7 +2,6 @@
 
 ## Open questions
 - **Which spaces part words?** Here only ASCII white space does. So a Japanese name with an ideographic space (U+3000) is refused where wrapping would fit it. A stray no-break or zero-width space isn't trimmed either, and can be wrapped onto a line that looks empty. It could wrap at every space that Unicode allows, and trim them all.
-- **Which of two losses is taken, when they cost the same?** Here nothing favors the one that keeps more text. So the longer of two fields may be dropped, and "Boulevard" becomes "Bl" although "Blvd" fits, unless "Bl" costs more. Keeping the most text instead would change those answers, and give the search more to weigh.
 - **Should a rare line ending become a space?** Here U+000B, U+0085, U+2028 and U+2029 make a field invalid, even an optional one that holds nothing else. They could be tidied as a line feed is.
 
 ## Rules that must always hold
@@ -14,9 +13,11 @@
 6. I'm told of everything that was lost, and the costs add up.
 7. I'm only refused when nothing fits, and the rest does fit without the fields that are named.
 8. No control character, including those that override direction, ever reaches my label.
+9. I never lose more text than another layout would with the same cost and as many drops and abbreviations.
 
 ## Other rules
-- Of layouts that cost the same, it takes the one with the fewest drops, then abbreviations, then wraps, then lines. Of those that print the same words, it takes the one that fills the earlier lines.
+- Of layouts that cost the same, it takes the one with the fewest drops, then the fewest abbreviations, then the most text, then the fewest wraps, then the fewest lines. Of those that print the same words, it takes the one that fills the earlier lines.
+- The most text is the most characters in the printed words, not counting the spaces between them or any separator.
 - A field may join across a dropped or blank one only if that one could have joined too. It uses its own separator and cost.
 - A separator is printed only when its field shares a line, so never at a line's start or end.
 - A field may start on a shared line and then wrap, and the next may join its last line.

@@ -50,7 +50,7 @@ Costs are whole numbers (`u32`), on a scale of your choosing.
 | `wrap_cost` | `1` | The cost of each line break between its words. With `none` it stays on one line. |
 | `abbreviations` | `[]` | Each `Abbreviation { long, short, cost }` replaces whole words in the same case, and costs 1 a use by default. They're given per field, so that Mr. North isn't shortened along with North Street. |
 
-A room's width counts characters as a reader sees them, so a letter with its accents is one. Lines only break at ordinary spaces. Any other kind, such as a no-break or an ideographic space, holds two words together. Nothing is dropped or abbreviated without need, even if it's free. If you prefer one loss to another, make it cheaper, since a tie doesn't go to the one that keeps more text. NOTES.md has the finer rules.
+A room's width counts characters as a reader sees them, so a letter with its accents is one. Lines only break at ordinary spaces. Any other kind, such as a no-break or an ideographic space, holds two words together. Nothing is dropped or abbreviated without need, even if it's free. Of layouts that cost the same, it takes the one with the fewest drops, then the fewest abbreviations, then the most text. Keeping text never justifies a higher cost. NOTES.md has the finer rules.
 
 ## Results
 `fit` returns a `Layout { lines, sacrifices, cost }`. Each `Sacrifice { field, change, cost }` is `:joined`, `:wrapped`, `:abbreviated(abbreviation)` or `:dropped`. A free join isn't listed. Or it fails with one of these:
@@ -75,6 +75,7 @@ These hold for every call that doesn't panic. internal/rules.stet defines a layo
 
 - The lines are your fields' words in order, with their spaces and separators, changed just as the sacrifices say. That includes where an abbreviation matches, what punctuation it keeps, and which fields may share a line.
 - No layout that fits costs less, and you're only told that the fields don't fit when none does. Here a line is measured word by word, each with the space or separator before it (see Limits).
+- Of those that cost the same, none ranks higher by the fewest drops, then the fewest abbreviations, then the most characters in its words, then the fewest wraps, then the fewest lines.
 - A layout never has more lines than the room, and measured that way, none is too wide.
 - Fields that fit a room also fit any larger one, and cost no more there.
 - The whole text of each protected field that isn't blank is on one line, unchanged. Each word of any other field that isn't blank is printed, unless a drop or an abbreviation is listed under its name.
@@ -88,7 +89,7 @@ That a whole line is no wider than the room is proved from one fact about Unicod
 
 ## What's only tested
 The first two are tested against a model that writes out every layout (tests/model.tests).
-- How ties are broken, and so that nothing free is dropped or abbreviated without need.
+- That of equally good layouts with the same words, it takes the one that fills the earlier lines.
 - That a named field doesn't fit beside all of the rest, including those that got room after it.
 - The wording of a sacrifice or a refusal when it's printed.
 - That a call doesn't panic.

@@ -85,7 +85,8 @@ InvalidField is Shown {
   fn text(self) -> Text { "the field {@name} has {@problem.description}" }
 }
 
-// Returns the least costly layout of the fields that fits the room.
+// Returns the least costly layout of the fields that fits the room. A tie goes to the fewest drops,
+// then the fewest abbreviations, the most text, the fewest wraps and the fewest lines.
 pub fn fit(fields: [Field], room: Room) -> Layout fails DoesNotFit | InvalidField {
   claim terminates
   claim (fails InvalidField) == any field in fields { not rules.is_valid(field) }

@@ -4,7 +4,9 @@
 
 import unicode
 import ../fieldfit { Count, Layout, Room, Sacrifice }
-import ./rules { cost_of, fits, is_open, joining_never_widens, lines_of, route_cost, widths_of }
+import ./rules {
+  Score, cost_of, fits, is_open, joining_never_widens, lines_of, route_cost, score_of, widths_of,
+}
 
 // A node lists the moves that end at it, each of which comes from an earlier node.
 pub data Node { arrivals: List<Move> }
@@ -29,16 +31,23 @@ pub fn Piece.new(text: Str) -> Piece {
   Piece { text, width: unicode.grapheme_count(text) }
 }
 
-// What some sacrifices cost, and how many there are of each kind that breaks a tie.
-pub data Damage { cost: Int = 0, drops: Int = 0, abbreviations: Int = 0, wraps: Int = 0 }
+// What some steps cost, and the counts that break a tie.
+pub data Damage {
+  cost: Int = 0,
+  drops: Int = 0,
+  abbreviations: Int = 0,
+  kept: Int = 0,
+  wraps: Int = 0,
+}
 
 pub fn Step.damage(self) -> Damage {
-  claim result.cost == cost_of(@sacrifices)
+  claim result.score() == score_of([self])
 
   Damage {
     cost: total_cost(@sacrifices),
     drops: @sacrifices.count(sacrifice => sacrifice.change is :dropped),
     abbreviations: @sacrifices.count(sacrifice => sacrifice.change is :abbreviated(_)),
+    kept: @kept,
     wraps: @sacrifices.count(sacrifice => sacrifice.change is :wrapped),
   }
 }
@@ -50,6 +59,7 @@ pub fn Damage.plus(self, other: Damage) -> Damage {
     cost: @cost + other.cost,
     drops: @drops + other.drops,
     abbreviations: @abbreviations + other.abbreviations,
+    kept: @kept + other.kept,
     wraps: @wraps + other.wraps,
   }
 }
@@ -105,6 +115,10 @@ pub fn layout_of(route: [Step]) -> Layout {
 }
 
 // Claims are written in these terms.
+
+pub spec fn Damage.score(self) -> Score {
+  Score { cost: @cost, drops: @drops, abbreviations: @abbreviations, kept: @kept, wraps: @wraps }
+}
 
 // Whether the route goes from the first node to the last, within the room.
 pub spec fn is_solution(nodes: [Node], route: [Step], room: Room) -> Bool {

@@ -86,14 +86,17 @@ fn offer_room(
 fn can_fit(fields: [Field], room: Room) -> Bool {
   claim result == has_layout(fields, room)
 
-  // Any route will do, and the search keeps far fewer drafts when all moves are free.
+  // Any route will do, and the search keeps far fewer drafts when all moves score the same.
   var nodes = choices.graph_of(fields)
   spec priced = nodes
   for edit node in nodes {
-    for edit move in node.arrivals { move.step.sacrifices.clear() }
+    for edit move in node.arrivals {
+      move.step.sacrifices.clear()
+      move.step.kept = 0
+    }
   }
 
-  // Only the costs have changed, so each route of either graph has a twin in the other.
+  // Only the scores have changed, so each route of either graph has a twin in the other.
   prove have_same_shape(priced, nodes)
   proof costs_are_beside_the_point(priced, nodes, room)
   proof costs_are_beside_the_point(nodes, priced, room)

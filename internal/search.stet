@@ -6,7 +6,7 @@
 
 import ../fieldfit { Room }
 import ./graph { Damage, Move, Node, Space, Step, is_solution, leads_to, space_after }
-import ./rules { cost_of, route_cost }
+import ./rules { Score, is_as_good, score_of }
 
 part search_proofs
 
@@ -21,19 +21,27 @@ type Frontier = List<Draft>
 pub fn cheapest_route(nodes: [Node], room: Room) -> List<Step>? {
   claim if result is some(route) { is_solution(nodes, route, room) }
   claim every other: List<Step> {
-    if is_solution(nodes, other, room) {
-      result is some(route) and route_cost(route) <= route_cost(other)
-    }
+    if is_solution(nodes, other, room) { result is some(route) and is_as_good(route, other) }
   }
 
   frontiers = explore(nodes, room)
   spec last = frontiers[nodes.size - 1]
   prove every other: List<Step> {
     if is_solution(nodes, other, room) {
-      last.size > 0 and last[0].damage.cost <= route_cost(other)
+      space_after(other, room) is some(space)
+        and last.size > 0
+        and last[0].is_as_good_as(space, score_of(other))
     }
   } by {
     no_route_is_missed(nodes, room, frontiers, other, nodes.size - 1)
+  }
+
+  prove every route: List<Step> {
+    if space_after(route, room) is some(space) {
+      space.lines == room.lines - rules.widths_of(route).size
+    }
+  } by {
+    graph.space_is_exact(route, room)
   }
 
   if frontiers[nodes.size - 1].is_empty() { return none }
@@ -91,8 +99,8 @@ fn extended(frontiers: [Frontier], arrivals: [Move], room: Room) -> List<Draft> 
 // it with the few roomiest so far, and not with the whole frontier.
 fn pruned(drafts: [Draft]) -> Frontier {
   claim every kept in result { drafts.has(kept) }
-  claim every draft in drafts { covers(result, draft.space, draft.damage.cost) }
-  claim starts_with_cheapest(result)
+  claim every draft in drafts { covers(result, draft.space, draft.damage.score()) }
+  claim starts_with_best(result)
 
   ranked = drafts.sorted_by(draft => draft.rank())
 
@@ -100,8 +108,8 @@ fn pruned(drafts: [Draft]) -> Frontier {
   for at, draft in ranked {
     invariant every kept in frontier { ranked[..at].has(kept) }
     invariant every kept in roomiest { frontier.has(kept) }
-    invariant every done in ranked[..at] { covers(frontier, done.space, done.damage.cost) }
-    invariant starts_with_cheapest(frontier)
+    invariant every done in ranked[..at] { covers(frontier, done.space, done.damage.score()) }
+    invariant starts_with_best(frontier)
 
     if roomiest.any(kept => kept.space.is_at_least(draft.space)) { continue }
     roomiest.retain(kept => not draft.space.is_at_least(kept.space))
@@ -114,9 +122,9 @@ fn pruned(drafts: [Draft]) -> Frontier {
 
 // Lower is better. The counts come before the space so that nothing is given up without need, even
 // if it's free.
-fn Draft.rank(self) -> (Int, Int, Int, Int, Int, Int) {
-  Damage { cost, drops, abbreviations, wraps } = @damage
-  (cost, drops, abbreviations, wraps, -@space.lines, -@space.characters)
+fn Draft.rank(self) -> (Int, Int, Int, Int, Int, Int, Int) {
+  Damage { cost, drops, abbreviations, kept, wraps } = @damage
+  (cost, drops, abbreviations, -kept, wraps, -@space.lines, -@space.characters)
 }
 
 // Returns the route of the best draft at the last node.

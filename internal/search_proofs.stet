@@ -14,15 +14,38 @@ spec fn is_explored(nodes: [Node], room: Room, frontiers: [Frontier]) -> Bool {
 
 spec fn is_frontier(earlier: [Frontier], arrivals: [Move], room: Room, drafts: [Draft]) -> Bool {
   opaque
-  starts_with_cheapest(drafts)
+  starts_with_best(drafts)
     and (every draft in drafts { is_extension(earlier, arrivals, room, draft) })
     and every move in arrivals {
       move.from < earlier.size and covers_move(drafts, earlier[move.from], move, room)
     }
 }
 
-spec fn starts_with_cheapest(drafts: [Draft]) -> Bool {
-  every draft in drafts { drafts[0].damage.cost <= draft.damage.cost }
+spec fn starts_with_best(drafts: [Draft]) -> Bool {
+  every draft in drafts { drafts[0].is_as_good_as(draft.space, draft.damage.score()) }
+}
+
+// Whether it makes as good a layout as a route with that space and score, if both end here.
+spec fn Draft.is_as_good_as(self, space: Space, score: Score) -> Bool {
+  @damage.score().is_as_good_as(score) and (@damage.score() != score or @space.lines >= space.lines)
+}
+
+spec fn Draft.score_after(self, step: Step) -> Score { added(@damage.score(), score_of([step])) }
+
+spec fn added(first: Score, second: Score) -> Score {
+  Score {
+    cost: first.cost + second.cost,
+    drops: first.drops + second.drops,
+    abbreviations: first.abbreviations + second.abbreviations,
+    kept: first.kept + second.kept,
+    wraps: first.wraps + second.wraps,
+  }
+}
+
+proof fn last_step_adds_its_score(route: [Step]) {
+  require route.size > 0
+  claim score_of(route)
+    == added(score_of(route[..route.size - 1]), score_of([route[route.size - 1]]))
 }
 
 // Whether the draft is what comes of the move and the earlier draft that it names.
@@ -31,17 +54,19 @@ spec fn is_extension(earlier: [Frontier], arrivals: [Move], room: Room, draft: D
   frontier = earlier.get(move.from) else return false
   previous = frontier.get(draft.previous) else return false
   previous.space.after(move.step.placement, room) == some(draft.space)
-    and draft.damage.cost == previous.damage.cost + cost_of(move.step.sacrifices)
+    and draft.damage.score() == previous.score_after(move.step)
 }
 
-spec fn covers(drafts: [Draft], space: Space, cost: Int) -> Bool {
-  any draft in drafts { draft.space.is_at_least(space) and draft.damage.cost <= cost }
+spec fn covers(drafts: [Draft], space: Space, score: Score) -> Bool {
+  any draft in drafts {
+    draft.space.is_at_least(space) and draft.damage.score().is_as_good_as(score)
+  }
 }
 
 spec fn covers_move(drafts: [Draft], sources: [Draft], move: Move, room: Room) -> Bool {
   every source in sources {
     if source.space.after(move.step.placement, room) is some(space) {
-      covers(drafts, space, source.damage.cost + cost_of(move.step.sacrifices))
+      covers(drafts, space, source.score_after(move.step))
     }
   }
 }
@@ -64,11 +89,12 @@ proof fn draft_has_route(nodes: [Node], room: Room, frontiers: [Frontier], at: I
   spec draft = frontiers[at][index]
   claim leads_to(nodes, route, at)
   claim space_after(route, room) == some(draft.space)
-  claim route_cost(route) == draft.damage.cost
+  claim score_of(route) == draft.damage.score()
 
   if at > 0 {
     prove is_frontier(frontiers[..at], nodes[at].arrivals, room, frontiers[at])
     draft_has_route(nodes, room, frontiers, nodes[at].arrivals[draft.arrival].from, draft.previous)
+    last_step_adds_its_score(route)
   }
 }
 
@@ -81,11 +107,10 @@ proof fn no_route_is_missed(
 ) {
   require is_explored(nodes, room, frontiers), leads_to(nodes, route, at)
   decreases route.size
-  claim if space_after(route, room) is some(space) {
-    covers(frontiers[at], space, route_cost(route))
-  }
+  claim if space_after(route, room) is some(space) { covers(frontiers[at], space, score_of(route)) }
 
   if route.size > 0 {
+    last_step_adds_its_score(route)
     no_route_is_missed(
       nodes,
       room,
