@@ -43,14 +43,58 @@ test "white space is tidied, except in a protected field" {
   expect fit([Field { ..postcode, text: "N1  9GU" }], room(1, 8)).lines == ["N1  9GU"]
 }
 
-test "another kind of space isn't a place to wrap, and isn't trimmed" {
-  space = each("\u{3000}", "\u{2003}", "\u{200b}")
-  expect refused([Field { ..person, text: "Ada{space}King" }], room(2, 7)) is some(["person"])
-  expect fit([Field { ..person, text: "Ada {space}" }], room(2, 3)).lines == ["Ada", space]
+test "an ideographic space parts words, except in a protected field" {
+  name = Field { ..person, text: "長谷川\u{3000}健太郎" }
+  expect fit([name], room(2, 4)) == Layout {
+    lines: ["長谷川", "健太郎"],
+    sacrifices: [Sacrifice { field: "person", change: :wrapped, cost: 1 }],
+    cost: 1,
+  }
+
+  expect fit([name], room(1, 7)) == Layout { lines: ["長谷川 健太郎"], sacrifices: [], cost: 0 }
+  expect fit([Field { ..name, importance: :protected }], room(1, 7)).lines == [name.text]
 }
 
-test "a no-break space holds its words together" {
-  expect fit([Field { ..street, text: "PO Box\u{a0}7" }], room(2, 6)).lines == ["PO", "Box\u{a0}7"]
+test "a word processor's line break becomes a space, except in a protected field" {
+  fields = [
+    Field { ..street, text: "Flat 2\u{b}12 Harbor Road" },
+    Field { name: "company", text: "\u{2028}", importance: :optional(5) },
+  ]
+  expect fit(fields, room(1, 30))
+    == Layout { lines: ["Flat 2 12 Harbor Road"], sacrifices: [], cost: 0 }
+  expect fit([Field { ..postcode, text: "SW1Y\u{2028}4JH" }], room(1, 30)) fails InvalidField {
+    name: "postcode",
+    problem: :control_character,
+  }
+}
+
+test "a trailing no-break space doesn't stop a word from being shortened" {
+  forms = [Abbreviation { long: "Street", short: "St" }]
+  expect shortened("12 Harbor Street\u{a0}", forms, room(1, 12)) == (["12 Harbor St"], 1)
+}
+
+test "a blank word doesn't get a line to itself" {
+  blank = each("\u{a0}", "\u{200b}", "\u{3000}", "\u{2003}", "\u{feff}\u{a0}\u{2060}")
+  expect fit([Field { ..person, text: each("Ada {blank}", "{blank} Ada") }], room(2, 3))
+    == Layout { lines: ["Ada"], sacrifices: [], cost: 0 }
+}
+
+test "a no-break space holds its words together, unless its run has another kind of space" {
+  expect shortened("PO Box\u{a0}7", [], room(2, 6)) == (["PO", "Box\u{a0}7"], 1)
+  expect shortened("PO Box\u{a0} 7", [], room(2, 6)) == (["PO Box", "7"], 1)
+  expect shortened("Box\u{2007}\u{202f}7", [], room(2, 6)) == (["Box\u{2007}\u{202f}7"], 0)
+  expect shortened("Box\u{a0}\u{3000}\u{202f}7", [], room(2, 6)) == (["Box 7"], 0)
+}
+
+test "a zero-width space in a word is kept, and isn't a place to wrap" {
+  name = Field { ..person, text: "Ada\u{200b}King" }
+  expect fit([name], room(2, 8)).lines == [name.text]
+  expect refused([name], room(2, 7)) is some(["person"])
+}
+
+test "a separator keeps its white space" {
+  fields = [city, Field { ..region, join: Join { separator: "\u{a0}\u{3000}" } }]
+  expect fit(fields, room(1, 15)).lines == ["Portland\u{a0}\u{3000}Maine"]
 }
 
 test "a letter with a combining accent is one character" {
@@ -306,6 +350,20 @@ test "a phrase matches across any white space, but not across punctuation" {
   expect squeezed(each("North, Road", "North (Road)", "North\u{a0}Road"), [phrase]) is none
 }
 
+test "an abbreviation is tidied as a field is, and listed as it was written" {
+  phrase = Abbreviation {
+    long: "\u{a0}North\u{3000}\u{200b} Road\u{85}",
+    short: "\u{200b} N\u{2028}Rd.\u{a0} \u{feff}",
+  }
+
+  expect fit([Field { ..street, text: "(North Road.)", abbreviations: [phrase] }], room(1, 7))
+    == Layout {
+      lines: ["(N Rd.)"],
+      sacrifices: [Sacrifice { field: "street", change: :abbreviated(phrase), cost: 1 }],
+      cost: 1,
+    }
+}
+
 test "a short form isn't shortened again" {
   chain = [Abbreviation { long: "Street", short: "Str" }, Abbreviation { long: "Str", short: "S" }]
   expect fit(
@@ -410,9 +468,10 @@ fn is_invalid(field: Field) -> Bool {
   false
 }
 
-test "a control character is refused even in a blank field" {
-  expect is_invalid(Field { ..city, text: each("\u{b}", "\u{85}", "\u{2028}") })
-  expect not is_invalid(Field { ..postcode, text: "\t\n" })
+test "a blank field is never invalid for its text, but may be for its separator" {
+  blank = Field { ..each(city, postcode), text: each("\u{b}", "\u{85}", "\u{2028}", "\t\n") }
+  expect fit([blank], room(0, 0)) == Layout { lines: [], sacrifices: [], cost: 0 }
+  expect is_invalid(Field { ..blank, join: Join { separator: blank.text } })
 }
 
 fn city_and_postcode(text: Str) -> List<Field> {
