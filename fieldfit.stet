@@ -113,6 +113,10 @@ pub fn fit(fields: [Field], room: Room) -> Layout fails DoesNotFit | InvalidFiel
     every line in result.lines { not rules.has_control(line) }
   }
 
+  claim if succeeds {
+    every line in result.lines { not line.is_blank() }
+  }
+
   // A protected field's whole text is on one of the lines.
   claim if succeeds {
     every field in fields {
@@ -127,7 +131,7 @@ pub fn fit(fields: [Field], room: Room) -> Layout fails DoesNotFit | InvalidFiel
     every field in fields {
       if harms.is_changeable(field)
           and not any made in result.sacrifices { harms.is_loss(field, made) } {
-        every word in field.text.word_list() {
+        every word in rules.words_in(field.text) {
           any line in result.lines { harms.is_within(word, line.bytes) }
         }
       }
@@ -189,7 +193,7 @@ pub fn fit(fields: [Field], room: Room) -> Layout fails DoesNotFit | InvalidFiel
   proof graph.lines_are_counted(route, room)
   proof harms.protected_fields_are_printed(fields, route, room)
   proof harms.no_word_vanishes(fields, route, room)
-  proof characters.no_control_is_printed(fields, route)
+  proof characters.lines_are_printable(fields, route)
   proof harms.sacrifices_are_allowed(fields, route)
   layout = graph.layout_of(route)
 
@@ -242,7 +246,6 @@ fn Field.problem(self) -> Problem? {
 fn has_control_in_word(text: Str) -> Bool {
   claim result == rules.has_stray_control(text)
 
-  proof characters.words_keep_stray_controls(text)
   spec words = text.word_list()
   for at, word in text.words() {
     invariant at <= words.size and _rest.remaining() == words[at..]

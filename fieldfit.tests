@@ -450,16 +450,26 @@ test "every control character is refused wherever it could be printed, and no ot
   directions =
     chars_with("Bidi_Control").filter(char => char is not '\u{200e}' | '\u{200f}' | '\u{61c}')
   expect directions.size == 9
+  spaces = chars_with("White_Space")
   for code in u32(0)..0x3100 {
     char = Char.of(code) else continue
     text = "a{char}b"
     is_control = unicode.category(char).label is "Cc" | "Zl" | "Zp" or directions.has(char)
-    becomes_space = char is '\t' | '\n' | '\r' | '\u{c}'
+    becomes_space = spaces.has(char)
     expect is_invalid(Field { ..postcode, text }) == is_control
     expect is_invalid(Field { ..city, join: Join { separator: text } }) == is_control
     expect is_invalid(Field { ..city, text }) == (is_control and not becomes_space)
     expect is_invalid(Field { ..city, abbreviations: [Abbreviation { long: "x", short: text }] })
       == (is_control and not becomes_space)
+  }
+}
+
+test "each of Unicode's spaces is tidied, and only the no-break ones hold words together" {
+  for space in chars_with("White_Space") {
+    is_no_break = space is '\u{a0}' | '\u{2007}' | '\u{202f}'
+    text = "{space}a{space}{space}b{space} c{space}"
+    expect fit([Field { ..city, text }], room(1, 6)).lines
+      == [if is_no_break { "a{space}{space}b c" } else { "a b c" }]
   }
 }
 
@@ -594,11 +604,13 @@ test "any fields are refused, or keep all their text unless a loss is listed" (
   layout = fit(fields, space) catch _ { return }
   if layout.sacrifices.any(made => made.change is :dropped | :abbreviated(_)) { return }
 
-  // Every word is there, in order.
+  // Every word that isn't blank is there, in order.
   printed = layout.lines.join("\n")
   var rest = printed[..]
   for field in fields {
-    if field.text.is_blank() { continue }
-    for word in field.text.words() { rest = rest.cut_text(word).1 else panic("{word} is missing") }
+    for word in unicode.words(field.text) {
+      if word.is_blank() { continue }
+      rest = rest.cut_text(word).1 else panic("{word} is missing")
+    }
   }
 }

@@ -3,55 +3,111 @@
 import ../fieldfit { Abbreviation, Field }
 import ./graph { Step }
 import ./rules {
-  Term, Wording, arranges, has_control, has_stray_control, is_valid, is_wording, last_cut, lines_of,
-  places, prints, short_form, spells,
+  Term, Wording, after_first, arranges, first_code, has_control, has_stray_control, is_blank,
+  is_valid, is_white_space, is_wording, last_cut, lines_of, places, prints, short_form, spells,
+  word_size, words_in,
 }
 
-// Splitting a text into words takes out the control characters that are white space, and no others.
-pub proof fn words_keep_stray_controls(text: [u8]) {
+// Splitting a text into words loses only blank characters, and keeps the rest in order.
+pub proof fn words_keep_all_that_shows(text: [u8]) {
   require is_utf8(text)
   decreases text.size
-  claim every word in text.word_list() { is_utf8(word) }
-  claim has_stray_control(text) == any word in text.word_list() { has_control(word) }
+  claim words_in(text).flat_map(word => shown_in(word)) == shown_in(text)
 
-  spec start = text.word_start(0)
-  prove start == 0 or text[start - 1] < 128
-  utf8_chars_cut(text, start)
-  spaces_are_not_stray(text[..start])
-  if start < text.size {
-    spec end = text.word_end(start + 1)
-    utf8_chars_cut(text[start..], end - start)
-    word_has_no_space(text[start..end])
-    words_keep_stray_controls(text[end..])
-
-    // The text is white space, its first word, and the rest.
-    prove text.word_list() == [text[start..end]] + text[end..].word_list()
+  if text.size > 0 {
+    spec cut = first_cut(text)
+    words_keep_all_that_shows(text[cut..])
+    prove shown_in(text) == shown_in(text[..cut]) + shown_in(text[cut..])
+    prove if is_blank(text[..cut]) { shown_in(text[..cut]).is_empty() }
   }
 }
 
-proof fn spaces_are_not_stray(text: [u8]) {
-  require every byte in text { byte is ' ' | '\t' | '\n' | '\r' | 12 }
-  decreases text.size
-  claim not has_stray_control(text)
+spec fn shown_in(text: [u8]) -> [Int] { utf8_chars(text).filter(code => not is_blank_char(code)) }
 
-  if text.size > 0 { spaces_are_not_stray(text[1..]) }
+pub proof fn only_blank_text_has_no_words(text: [u8]) {
+  require is_utf8(text)
+  decreases text.size
+  claim words_in(text).is_empty() == is_blank(text)
+
+  if text.size > 0 { only_blank_text_has_no_words(text[first_cut(text)..]) }
 }
 
-proof fn word_has_no_space(word: [u8]) {
-  require every byte in word { byte is not ' ' | '\t' | '\n' | '\r' | 12 }
-  decreases word.size
-  claim every code in utf8_chars(word) { code is not ' ' | '\t' | '\n' | '\r' | 12 }
-
-  if word.size > 0 and utf8_whole(word, 0) { word_has_no_space(word[utf8_width(word[0])..]) }
-}
-
-pub proof fn wordless_text_is_blank(text: [u8]) {
+// Splitting a text into words takes out the control characters that are white space.
+pub proof fn words_are_printable(text: [u8]) {
+  require is_utf8(text)
   decreases text.size
-  claim if text.word_list().is_empty() {
-    every code in utf8_chars(text) { is_blank_char(code) }
+  claim every word in words_in(text) { is_utf8(word) and not is_blank(word) }
+  claim if not has_stray_control(text) {
+    every word in words_in(text) { is_printable(word) }
   }
 
-  if text.size > 0 { wordless_text_is_blank(text[1..]) }
+  if text.size > 0 {
+    words_are_printable(text[first_cut(text)..])
+    word_has_no_break(text)
+  }
+}
+
+pub proof fn words_are_parts(text: [u8]) {
+  decreases text.size
+  claim every word in words_in(text) { word.size > 0 and not word.has(' ') and text.contains(word) }
+
+  if first_code(text) is some(code) {
+    spec cut = if is_white_space(code) { utf8_width(text[0]) } else { word_size(text) }
+    words_are_parts(text[cut..])
+    word_has_no_space(text)
+    prove appears_at(text, text[..cut], 0)
+  }
+}
+
+// Where the text's first word ends, or its first character if that's white space.
+spec fn first_cut(text: [u8]) -> Int {
+  opaque
+
+  require is_utf8(text), text.size > 0
+  claim 0 < result <= text.size and is_utf8(text[..result]) and is_utf8(text[result..])
+  claim utf8_chars(text) == utf8_chars(text[..result]) + utf8_chars(text[result..])
+  claim words_in(text)
+    == (if is_blank(text[..result]) { [] } else { [text[..result]] }) + words_in(text[result..])
+  claim is_blank(text[..result]) or result == word_size(text)
+
+  proof utf8_rest(text)
+  proof word_ends_between_characters(text)
+
+  cut = if is_white_space(utf8_point(text, 0)) { utf8_width(text[0]) } else { word_size(text) }
+  proof utf8_chars_cut(text, cut)
+  cut
+}
+
+pub proof fn word_ends_between_characters(text: [u8]) {
+  require is_utf8(text)
+  decreases text.size
+  claim text.is_boundary(word_size(text))
+
+  if text.size > 0 {
+    utf8_rest(text)
+    word_ends_between_characters(after_first(text))
+  }
+}
+
+proof fn word_has_no_break(text: [u8]) {
+  decreases text.size
+  claim every code in utf8_chars(text[..word_size(text)]) {
+    not is_white_space(code) or code is 0xa0 | 0x2007 | 0x202f
+  }
+
+  if word_size(text) > 0 {
+    spec rest = after_first(text)
+    word_has_no_break(rest)
+    prove first_code(text[..word_size(text)]) == first_code(text)
+    prove after_first(text[..word_size(text)]) == rest[..word_size(rest)]
+  }
+}
+
+proof fn word_has_no_space(text: [u8]) {
+  decreases text.size
+  claim every at in 0..word_size(text) { text[at] != ' ' }
+
+  if word_size(text) > 0 { word_has_no_space(after_first(text)) }
 }
 
 spec fn is_clean(text: [u8]) -> Bool {
@@ -60,130 +116,163 @@ spec fn is_clean(text: [u8]) -> Bool {
   is_utf8(text) and not has_control(text)
 }
 
-spec fn is_clean_step(step: Step) -> Bool {
+pub spec fn is_printable(text: [u8]) -> Bool {
+  opaque
+
+  is_clean(text) and not is_blank(text)
+}
+
+spec fn is_printable_step(step: Step) -> Bool {
   match step.placement {
-    :start_line(piece) | :extend_line(piece) => is_clean(piece.text)
+    :start_line(piece) | :extend_line(piece) => is_printable(piece.text)
     :close_line | :nothing => true
   }
 }
 
-pub proof fn no_control_is_printed(fields: [Field], steps: [Step]) {
+pub proof fn lines_are_printable(fields: [Field], steps: [Step]) {
   require arranges(fields, steps), every field in fields { is_valid(field) }
-  claim every line in lines_of(steps) { not has_control(line) }
+  claim every line in lines_of(steps) { not has_control(line) and not is_blank(line) }
 
-  steps_are_clean(fields, steps)
-  lines_are_clean(steps)
+  steps_are_printable(fields, steps)
+  printable_steps_make_printable_lines(steps)
 }
 
-proof fn lines_are_clean(steps: [Step]) {
-  require every step in steps { is_clean_step(step) }
+proof fn printable_steps_make_printable_lines(steps: [Step]) {
+  require every step in steps { is_printable_step(step) }
   decreases steps.size
-  claim every line in lines_of(steps) { is_clean(line) }
+  claim every line in lines_of(steps) { is_printable(line) }
 
   if steps.last() is some(last) {
     spec earlier = steps[..steps.size - 1]
-    lines_are_clean(earlier)
+    printable_steps_make_printable_lines(earlier)
     if last.placement is :extend_line(piece) and lines_of(earlier).last() is some(line) {
-      joining_keeps_clean(line, piece.text)
+      joining_keeps_printable(line, piece.text)
     }
   }
 }
 
-proof fn steps_are_clean(fields: [Field], steps: [Step]) {
+proof fn steps_are_printable(fields: [Field], steps: [Step]) {
   require arranges(fields, steps), every field in fields { is_valid(field) }
   decreases fields.size
-  claim every step in steps { is_clean_step(step) }
+  claim every step in steps { is_printable_step(step) }
 
   if fields.size > 0 {
     spec cut = last_cut(fields, steps)
-    steps_are_clean(fields[..fields.size - 1], steps[..cut])
-    placing_is_clean(fields[fields.size - 1], steps[cut..])
+    steps_are_printable(fields[..fields.size - 1], steps[..cut])
+    placing_is_printable(fields[fields.size - 1], steps[cut..])
   }
 }
 
-proof fn placing_is_clean(field: Field, steps: [Step]) {
+proof fn placing_is_printable(field: Field, steps: [Step]) {
   require places(field, steps), is_valid(field)
-  claim every step in steps { is_clean_step(step) }
+  claim every step in steps { is_printable_step(step) }
 
   prove every wording: Wording {
     if not field.text.is_blank()
         and is_wording(field, wording.terms)
         and prints(field, wording.terms, steps) {
-      every step in steps { is_clean_step(step) }
+      every step in steps { is_printable_step(step) }
     }
   } by {
-    words_keep_stray_controls(field.text)
+    words_are_printable(field.text)
     if field.importance is not :protected {
-      terms_are_clean(field.text.word_list(), field.abbreviations, wording.terms)
+      terms_are_printable(words_in(field.text), field.abbreviations, wording.terms)
+    }
+
+    prove every term in wording.terms { is_printable(term.text) }
+    prove every at, step in steps { is_printable_step(step) } by {
+      joining_keeps_printable(" ", wording.terms[at].text)
+      if field.join is some(join) {
+        joining_keeps_printable(join.separator, wording.terms[at].text)
+      }
     }
   }
 }
 
-proof fn terms_are_clean(words: [[u8]], abbreviations: [Abbreviation], terms: [Term]) {
-  require spells(words, abbreviations, terms), every word in words { is_clean(word) }
+proof fn terms_are_printable(words: [[u8]], abbreviations: [Abbreviation], terms: [Term]) {
+  require spells(words, abbreviations, terms), every word in words { is_printable(word) }
   require every used in abbreviations { not has_stray_control(used.short) }
   decreases words.size
-  claim every term in terms { is_clean(term.text) }
+  claim every term in terms { is_printable(term.text) }
 
   prove every count in 0..words.size {
     every cut in 0..=terms.size {
       if spells(words[..count], abbreviations, terms[..cut]) {
-        every term in terms[..cut] { is_clean(term.text) }
+        every term in terms[..cut] { is_printable(term.text) }
       }
     }
   } by {
-    terms_are_clean(words[..count], abbreviations, terms[..cut])
+    terms_are_printable(words[..count], abbreviations, terms[..cut])
   }
 
   prove every used in abbreviations {
     if short_form(words, used) is some(short) {
-      every word in short { is_clean(word) }
+      every word in short { is_printable(word) }
     }
   } by {
-    short_form_is_clean(words, used)
+    short_form_is_printable(words, used)
   }
 }
 
-proof fn short_form_is_clean(words: [[u8]], used: Abbreviation) {
-  require every word in words { is_clean(word) }, not has_stray_control(used.short)
+pub proof fn short_form_is_printable(words: [[u8]], used: Abbreviation) {
+  require every word in words { is_printable(word) }, not has_stray_control(used.short)
   claim if short_form(words, used) is some(short) {
-    every word in short { is_clean(word) }
+    (used.short.is_blank() or short.size > 0) and every word in short { is_printable(word) }
   }
 
   if short_form(words, used) is not none {
-    spec long = used.long.word_list().join(" ")
-    spec ending = words[words.size - used.long.word_list().size..]
+    spec long = words_in(used.long).join(" ")
+    spec ending = words[words.size - words_in(used.long).size..]
     spec phrase = ending.join(" ")
     spec at = first_split_index(phrase, long, 0)
-    phrase_is_clean(ending)
+    phrase_is_printable(ending)
+    words_are_printable(used.short)
+    only_blank_text_has_no_words(used.short)
+    phrase_is_printable(words_in(used.short))
+    spec short = words_in(used.short).join(" ")
     spec after = phrase[at + long.size..]
-    wrapped_words_are_clean(phrase[..at], used.short.bytes.trim(), after)
-    if after.starts_with(".") { cutting_keeps_clean(after, 1) }
+    cutting_keeps_clean(phrase, at)
+    cutting_keeps_clean(phrase, at + long.size)
+    wrapped_words_are_printable(phrase[..at], short, after)
+    if after.starts_with(".") {
+      cutting_keeps_clean(after, 1)
+      wrapped_words_are_printable(phrase[..at], short, after[1..])
+    }
   }
 }
 
-proof fn wrapped_words_are_clean(before: [u8], middle: [u8], after: [u8]) {
-  require is_clean(before), is_utf8(middle), not has_stray_control(middle), is_clean(after)
-  claim every word in (before + middle + after).word_list() { is_clean(word) }
+proof fn wrapped_words_are_printable(before: [u8], middle: [u8], after: [u8]) {
+  require is_clean(before), is_clean(middle), is_clean(after)
 
-  words_keep_stray_controls(before + middle + after)
+  spec whole = before + middle + after
+  claim every word in words_in(whole) { is_printable(word) }
+  claim is_blank(middle) or words_in(whole).size > 0
+
+  joining_keeps_printable(before, middle)
+  joining_keeps_printable(before + middle, after)
+  words_are_printable(whole)
+  only_blank_text_has_no_words(whole)
 }
 
-proof fn phrase_is_clean(words: [[u8]]) {
-  require every word in words { is_clean(word) }
+proof fn phrase_is_printable(words: [[u8]]) {
+  require every word in words { is_printable(word) }
   decreases words.size
-  claim is_clean(words.join(" "))
+  claim is_clean(words.join(" ")) and (words.is_empty() or not is_blank(words.join(" ")))
 
   if words.size > 1 {
     spec earlier = words[..words.size - 1]
-    phrase_is_clean(earlier)
-    joining_keeps_clean(earlier.join(" "), " ")
+    phrase_is_printable(earlier)
+    joining_keeps_printable(earlier.join(" "), " ")
+    joining_keeps_printable(earlier.join(" ") + " ", words[words.size - 1])
   }
 }
 
-proof fn joining_keeps_clean(left: [u8], right: [u8]) {
+proof fn joining_keeps_printable(left: [u8], right: [u8]) {
   require is_clean(left), is_clean(right)
   claim is_clean(left + right)
+  claim is_blank(left + right) == (is_blank(left) and is_blank(right))
+
+  utf8_chars_join(left, right)
 }
 
 proof fn cutting_keeps_clean(text: [u8], at: Int) {

@@ -2,9 +2,11 @@
 // that a mistake in the rules would show.
 
 import ../fieldfit { Abbreviation, Field, Room, Sacrifice }
+import ./characters
 import ./graph { Step }
 import ./rules {
   Term, Wording, arranges, is_valid, is_wording, last_cut, lines_of, places, prints, spells,
+  words_in,
 }
 
 // Whether the field's settings permit the sacrifice, at that cost.
@@ -60,7 +62,7 @@ proof fn placing_is_allowed(field: Field, steps: [Step]) {
     }
   } by {
     if field.importance is not :protected {
-      only_given_abbreviations(field.text.word_list(), field.abbreviations, wording.terms)
+      only_given_abbreviations(words_in(field.text), field.abbreviations, wording.terms)
     }
   }
 }
@@ -130,13 +132,13 @@ pub proof fn no_word_vanishes(fields: [Field], route: [Step], room: Room) {
   require arranges(fields, route), graph.space_after(route, room) is not none
   claim every field in fields {
     if is_changeable(field) and not lists_loss(field, route) {
-      every word in field.text.word_list() {
+      every word in words_in(field.text) {
         any line in lines_of(route) { is_within(word, line) }
       }
     }
   } by {
     words_have_steps(fields, route)
-    prove every word in field.text.word_list() {
+    prove every word in words_in(field.text) {
       any line in lines_of(route) { is_within(word, line) }
     } by {
       printed_text_stays(route, room, word)
@@ -161,7 +163,7 @@ spec fn lists_loss(field: Field, steps: [Step]) -> Bool {
 }
 
 spec fn shows_words(field: Field, steps: [Step]) -> Bool {
-  every word in field.text.word_list() {
+  every word in words_in(field.text) {
     any step in steps { shows(step, word) }
   }
 }
@@ -196,30 +198,30 @@ proof fn placing_shows_words(field: Field, steps: [Step]) {
       term.abbreviation is none and shows(steps[at], term.text)
     }
 
-    unshortened_terms_are_words(field.text.word_list(), field.abbreviations, wording.terms)
+    characters.words_are_printable(field.text)
+    unshortened_terms_are_words(words_in(field.text), field.abbreviations, wording.terms)
   }
 }
 
 proof fn unshortened_terms_are_words(words: [[u8]], abbreviations: [Abbreviation], terms: [Term]) {
   require spells(words, abbreviations, terms), every term in terms { term.abbreviation is none }
-  require every used in abbreviations { not used.short.is_blank() }
+  require every word in words { characters.is_printable(word) }
+  require every used in abbreviations {
+    not used.short.is_blank() and not rules.has_stray_control(used.short)
+  }
+
   decreases words.size
   claim terms.size == words.size and every at, term in terms { term.text == words[at] }
 
   prove every used in abbreviations {
     if rules.short_form(words, used) is some(short) { short.size > 0 }
   } by {
-    short_form_has_a_word(words, used)
+    characters.short_form_is_printable(words, used)
   }
 
   if words.size > 0 {
     unshortened_terms_are_words(words[..words.size - 1], abbreviations, terms[..terms.size - 1])
   }
-}
-
-proof fn short_form_has_a_word(words: [[u8]], used: Abbreviation) {
-  require not used.short.is_blank()
-  claim if rules.short_form(words, used) is some(short) { short.size > 0 }
 }
 
 proof fn printed_text_stays(route: [Step], room: Room, text: [u8]) {

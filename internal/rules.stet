@@ -106,7 +106,51 @@ pub spec fn is_wording(field: Field, terms: [Term]) -> Bool {
     return terms == [Term { text: field.text.bytes, abbreviation: none }]
   }
 
-  spells(field.text.word_list(), field.abbreviations, terms)
+  spells(words_in(field.text), field.abbreviations, terms)
+}
+
+// What's between the text's white space, without the words that would be blank as a field.
+pub spec fn words_in(text: [u8]) -> [[u8]] {
+  decreases text.size
+
+  code = first_code(text) else return []
+  if is_white_space(code) { return words_in(after_first(text)) }
+  word = text[..word_size(text)]
+  (if is_blank(word) { [] } else { [word] }) + words_in(text[word.size..])
+}
+
+// The bytes in the word that starts the text. No-break spaces are part of it only if more of it
+// comes after them.
+pub spec fn word_size(text: [u8]) -> Int {
+  decreases text.size
+  claim 0 <= result <= text.size
+  claim if first_code(text) is some(code) and not is_white_space(code) { result > 0 }
+
+  code = first_code(text) else return 0
+  if is_white_space(code) and code is not 0xa0 | 0x2007 | 0x202f { return 0 }
+  rest = word_size(after_first(text))
+  if is_white_space(code) and rest == 0 { 0 } else { utf8_width(text[0]) + rest }
+}
+
+pub spec fn first_code(text: [u8]) -> Int? {
+  if text.size > 0 and utf8_whole(text, 0) { utf8_point(text, 0) } else { none }
+}
+
+pub spec fn after_first(text: [u8]) -> [u8] {
+  require first_code(text) is not none
+
+  text[utf8_width(text[0])..]
+}
+
+// Unicode's White_Space property.
+pub spec fn is_white_space(code: Int) -> Bool {
+  code is 9..=13 | 32 | 0x85 | 0xa0 | 0x1680 | 0x2000..=0x200a
+    or code is 0x2028 | 0x2029 | 0x202f | 0x205f | 0x3000
+}
+
+// `Str.is_blank`, for bytes.
+pub spec fn is_blank(text: [u8]) -> Bool {
+  every code in utf8_chars(text) { is_blank_char(code) }
 }
 
 // Whether the terms are all of the words in order, with only short forms in place of any.
@@ -120,7 +164,7 @@ pub spec fn spells(words: [[u8]], abbreviations: [Abbreviation], terms: [Term]) 
     short_form(words, used) is some(short)
       and ends_in(terms, short, used)
       and spells(
-        words[..words.size - used.long.word_list().size],
+        words[..words.size - words_in(used.long).size],
         abbreviations,
         terms[..terms.size - short.size],
       )
@@ -141,9 +185,9 @@ pub spec fn ends_in(terms: [Term], words: [[u8]], used: Abbreviation?) -> Bool {
 pub spec fn short_form(words: [[u8]], used: Abbreviation) -> [[u8]]? {
   opaque
 
-  claim result is none or 0 < used.long.word_list().size <= words.size
+  claim result is none or 0 < words_in(used.long).size <= words.size
 
-  long_words = used.long.word_list()
+  long_words = words_in(used.long)
   if not (0 < long_words.size <= words.size) { return none }
   phrase = words[words.size - long_words.size..].join(" ")
   long = long_words.join(" ")
@@ -152,9 +196,9 @@ pub spec fn short_form(words: [[u8]], used: Abbreviation) -> [[u8]]? {
   before = phrase[..at]
   after = phrase[at + long.size..]
   if not all_punctuation(before) or not all_punctuation(after) { return none }
-  short = used.short.bytes.trim()
+  short = words_in(used.short).join(" ")
   is_doubled = short.ends_with(".") and after.starts_with(".")
-  (before + short + if is_doubled { after[1..] } else { after }).word_list()
+  words_in(before + short + if is_doubled { after[1..] } else { after })
 }
 
 pub spec fn all_punctuation(text: [u8]) -> Bool {
@@ -314,7 +358,7 @@ pub spec fn has_stray_control(text: [u8]) -> Bool {
   any code in utf8_chars(text) { is_stray(code) }
 }
 
-pub spec fn is_stray(code: Int) -> Bool { is_control(code) and code is not '\t' | '\n' | '\r' | 12 }
+pub spec fn is_stray(code: Int) -> Bool { is_control(code) and not is_white_space(code) }
 
 // Unicode's controls, its line and paragraph separators, and the characters that start or end an
 // embedding, an override or an isolate, which set the direction of the text after them.

@@ -5,7 +5,7 @@
 
 import ../fieldfit { Abbreviation, Field }
 import ./characters
-import ./rules { Term, Wording, all_punctuation, ends_in, is_wording, short_form, spells }
+import ./rules { Term, Wording, all_punctuation, ends_in, is_wording, short_form, spells, words_in }
 
 part wording_proofs
 
@@ -131,7 +131,7 @@ pub spec fn Word.term(self) -> Term { Term { text: @text.bytes, abbreviation: @a
 
 // Callers often pass a whole postal table, of which little applies to one field.
 fn relevant_abbreviations(field: Field) -> List<Abbreviation> {
-  spec words = field.text.word_list()
+  spec words = words_in(field.text)
   claim every used in result { field.abbreviations.has(used) }
   claim every used in field.abbreviations {
     every count in 0..=words.size {
@@ -142,7 +142,7 @@ fn relevant_abbreviations(field: Field) -> List<Abbreviation> {
   prove every used in field.abbreviations {
     every count in 0..=words.size {
       if short_form(words[..count], used) is not none {
-        every word in used.long.word_list() { field.text.bytes.contains(word) }
+        every word in words_in(used.long) { field.text.bytes.contains(word) }
       }
     }
   } by {
@@ -153,14 +153,14 @@ fn relevant_abbreviations(field: Field) -> List<Abbreviation> {
 }
 
 fn might_occur(phrase: Str, text: Str) -> Bool {
-  claim result == every word in phrase.word_list() { text.bytes.contains(word) }
+  claim result == every word in words_in(phrase) { text.bytes.contains(word) }
 
   phrase.words().all(word => text.contains(word))
 }
 
 // Returns none unless the words end with the long form. Punctuation around that is kept.
 fn replace_ending(words: [Text], abbreviation: Abbreviation) -> Replacement? {
-  spec long_size = abbreviation.long.word_list().size
+  spec long_size = words_in(abbreviation.long).size
   claim if long_size > 0 {
     if result is some(short) {
       short.first == words.size - long_size
@@ -201,9 +201,9 @@ fn is_punctuation(text: Str) -> Bool {
 
 // A no-break space doesn't end a word.
 fn words_of(text: Str) -> List<Text> {
-  claim result == text.word_list()
+  claim result == words_in(text)
   claim text.is_blank() or result.size > 0
 
-  proof characters.wordless_text_is_blank(text.bytes)
+  proof characters.only_blank_text_has_no_words(text.bytes)
   text.words().map(word => Text(word))
 }

@@ -56,7 +56,7 @@ spec fn ends_well(
   continues(points, terms, points.size, [words[words.size - 1]], none)
     or any used in abbreviations {
       short_form(words, used) is some(short)
-        and continues(points, terms, starts[words.size - used.long.word_list().size], short, used)
+        and continues(points, terms, starts[words.size - words_in(used.long).size], short, used)
     }
 }
 
@@ -128,7 +128,7 @@ proof fn one_more_abbreviation(
           and continues(
             points,
             wording.terms,
-            starts[words.size - used.long.word_list().size],
+            starts[words.size - words_in(used.long).size],
             short,
             used,
           ))
@@ -182,12 +182,14 @@ proof fn only_matches_matter(
 
 // An abbreviation that matches anywhere has each word of its long form somewhere in the text.
 proof fn match_might_occur(text: [u8], count: Int, used: Abbreviation) {
-  require 0 <= count <= text.word_list().size
-  require short_form(text.word_list()[..count], used) is not none
+  require 0 <= count <= words_in(text).size
+  require short_form(words_in(text)[..count], used) is not none
 
-  spec long = used.long.word_list()
-  spec phrase = text.word_list()[count - long.size..count]
+  spec long = words_in(used.long)
+  spec phrase = words_in(text)[count - long.size..count]
   claim every word in long { text.contains(word) } by {
+    characters.words_are_parts(text)
+    characters.words_are_parts(used.long)
     prove phrase.join(" ").contains(long.join(" "))
     joined_has_part(long, word)
     word_is_in_one_part(phrase, word)

@@ -22,6 +22,7 @@ table Phrase | text: Str {
   tabbed     | "Old\tNorth\r\nRoad"
   unbroken   | "North\u{a0}Road Road"
   spaces     | " \t\u{a0}"
+  pasted     | "\u{feff} North\u{3000}\u{200b} Road\u{a0}"
 }
 
 table Pair    | long: Str       | short: Str {
@@ -124,9 +125,17 @@ fn with_word(page: Page, field: Field, word: Str, is_first: Bool) -> List<Page> 
   pages
 }
 
+// Turns each run of white space into one space, unless it's all no-break spaces inside the text.
 fn words_in(text: Str) -> List<Text> {
-  spaced = text.replace("\t", " ").replace("\r", " ").replace("\n", " ")
-  spaced.split(' ').filter(word => word != "").map(word => Text(word))
+  chars = text.char_list()
+  runs = chars.chunks_by(char => char.is_space())
+  var spaced = ""
+  for at, run in runs {
+    is_held = 0 < at < runs.size - 1 and run.all(char => char is '\u{a0}' | '\u{2007}' | '\u{202f}')
+    spaced.add(if run[0].is_space() and not is_held { " " } else { text_of(run) })
+  }
+
+  spaced.split(' ').filter(word => not word.is_blank()).map(word => Text(word))
 }
 
 fn is_marks(chars: [Char]) -> Bool { chars.all(char => "“”().,".char_list().has(char)) }
@@ -253,6 +262,7 @@ fn expect_model_answer(fields: [Field], room: Room) {
 
   page = layouts.filter(each => each.layout() == layout).min_by(each => each.rank())
     else panic("the model has no such layout")
+  expect layout.lines.all(line => not line.is_blank())
   expect layouts.all(other => page.rank() <= other.rank())
 
   // Of those that print the same words, it fills the earlier lines.
@@ -300,14 +310,16 @@ test "it agrees with the model when everything is free, so that every layout tie
   }
 }
 
-table Scrap | text: Str {
-  letter    | "a"
-  period    | "."
-  bracket   | "("
-  slash     | "/"
-  space     | " "
-  tab       | "\t"
-  no_break  | "\u{a0}"
+table Scrap  | text: Str {
+  letter     | "a"
+  period     | "."
+  bracket    | "("
+  slash      | "/"
+  space      | " "
+  tab        | "\t"
+  no_break   | "\u{a0}"
+  line_break | "\u{2028}"
+  zero_width | "\u{200b}"
 }
 
 type Scraps = List<Scrap> where it.size <= 4
@@ -332,6 +344,20 @@ test "it agrees with the model on odd abbreviations, such as one that's all punc
   }
 
   for width in 1..=12 { expect_model_answer([field], Room { lines, width }) }
+}
+
+// A letter, and one of each kind of blank character.
+const spacing = "a \u{b}\u{3000}\u{a0}\u{202f}\u{200b}"
+
+test "it finds the model's words in each short run of letters and blank characters" {
+  var texts: List<Text> = [""]
+  for _ in 0..5 {
+    texts = texts.flat_map(text => spacing.char_list().map(char => "{text}{char}"))
+    for text in texts {
+      layout = fit([Field { name: "x", text }], Room { lines: 1, width: 5 })
+      expect layout.lines.join("") == words_in(text).join(" ") and layout.cost == 0
+    }
+  }
 }
 
 fn cost_in(fields: [Field], room: Room) -> Int? {
