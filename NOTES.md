@@ -1,8 +1,8 @@
 # Notes
 
 ## Open questions
-- **Which spaces part words?** Here only ASCII white space does. So a Japanese name with an ideographic space (U+3000) is refused where wrapping would fit it. A stray no-break or zero-width space isn't trimmed either, and can be wrapped onto a line that looks empty. It could wrap at every space that Unicode allows, and trim them all.
-- **Should a rare line ending become a space?** Here U+000B, U+0085, U+2028 and U+2029 make a field invalid, even an optional one that holds nothing else. They could be tidied as a line feed is.
+- **Should a word of other invisible characters count as blank?** Here "blank" is what it was for a whole field: white space, U+200B to U+200D, U+2060 and U+FEFF. So a lone U+200F or soft hyphen is printed, and can be wrapped onto a line that looks empty.
+- **Does a no-break space that's kept count toward the most text?** Here it does, since what it holds together is one word. It only matters in a tie.
 
 ## Rules that must always hold
 1. My text never runs off the label: there are never too many lines, and none is too long.
@@ -14,6 +14,7 @@
 7. I'm only refused when nothing fits, and the rest does fit without the fields that are named.
 8. No control character, including those that override direction, ever reaches my label.
 9. I never lose more text than another layout would with the same cost and as many drops and abbreviations.
+10. No line of my label is blank.
 
 ## Other rules
 - Of layouts that cost the same, it takes the one with the fewest drops, then the fewest abbreviations, then the most text, then the fewest wraps, then the fewest lines. Of those that print the same words, it takes the one that fills the earlier lines.
@@ -21,7 +22,10 @@
 - A field may join across a dropped or blank one only if that one could have joined too. It uses its own separator and cost.
 - A separator is printed only when its field shares a line, so never at a line's start or end.
 - A field may start on a shared line and then wrap, and the next may join its last line.
-- Outside protected fields, each run of ordinary spaces, tabs, form feeds, line feeds and carriage returns becomes one space, and those at the ends are removed. In a protected field or a separator, a tab or a line ending is a control character.
+- Outside protected fields and separators, each run of Unicode's White_Space characters becomes one ordinary space, and those at the ends are removed. So is a word that would be blank as a whole field, such as a lone U+200B. This costs nothing and isn't listed.
+- A run made only of no-break spaces (U+00A0, U+2007, U+202F), with other text on both sides, is kept, and holds its words together.
+- An abbreviation's long and short forms are tidied in the same way. A sacrifice gives it as the caller wrote it.
+- In a protected field or a separator, a tab or any line ending is a control character. But a field whose text is blank, even a protected one, is never invalid for that text.
 - A word is never cut, even at a hyphen.
 - A long form may touch any of `,;:.!?¡¿()[]"'“”„‘’«»`, which are kept, but nothing else, such as a hyphen or a slash. A short form's final period isn't doubled.
 - Each occurrence of a long form is shortened or kept by itself. A short form may wrap at its spaces, and is never shortened again.

@@ -50,13 +50,17 @@ Costs are whole numbers (`u32`), on a scale of your choosing.
 | `wrap_cost` | `1` | The cost of each line break between its words. With `none` it stays on one line. |
 | `abbreviations` | `[]` | Each `Abbreviation { long, short, cost }` replaces whole words in the same case, and costs 1 a use by default. They're given per field, so that Mr. North isn't shortened along with North Street. |
 
-A room's width counts characters as a reader sees them, so a letter with its accents is one. Lines only break at ordinary spaces. Any other kind, such as a no-break or an ideographic space, holds two words together. Nothing is dropped or abbreviated without need, even if it's free. Of layouts that cost the same, it takes the one with the fewest drops, then the fewest abbreviations, then the most text. Keeping text never justifies a higher cost. NOTES.md has the finer rules.
+A room's width counts characters as a reader sees them, so a letter with its accents is one.
+
+Outside protected fields and separators, white space is tidied for free. Each run of it, including tabs, line endings and ideographic spaces, becomes one ordinary space, where a line may break. White space at the ends is removed, and so is a blank word, such as a lone zero-width space. Only a run of no-break spaces with other text on both sides is kept, and it holds its words together. Abbreviations are read in the same way.
+
+Nothing is dropped or abbreviated without need, even if it's free. Of layouts that cost the same, it takes the one with the fewest drops, then the fewest abbreviations, then the most text. Keeping text never justifies a higher cost. NOTES.md has the finer rules.
 
 ## Results
 `fit` returns a `Layout { lines, sacrifices, cost }`. Each `Sacrifice { field, change, cost }` is `:joined`, `:wrapped`, `:abbreviated(abbreviation)` or `:dropped`. A free join isn't listed. Or it fails with one of these:
 
 - `DoesNotFit { fields }` names required and protected fields. The rest fit once those are blank, but not with any one of them put back.
-- `InvalidField { name, problem }` is for a control character in a text, a separator or a short form, or an abbreviation with a blank side. Outside protected fields and separators, tabs and ordinary line endings just become spaces.
+- `InvalidField { name, problem }` is for a control character in a text, a separator or a short form, or an abbreviation with a blank side. Tabs and line endings only count in a separator, or in a protected field that isn't blank.
 
 The characters that override the text's direction, U+202A to U+202E and U+2066 to U+2069, count as control characters, even in balanced pairs. Right-to-left letters and the marks U+200E, U+200F and U+061C are printed.
 
@@ -66,6 +70,7 @@ The characters that override the text's direction, U+202A to U+202E and U+2066 t
 - An accent that starts a field can merge with the letter before it if the separator is empty, even if that letter ends a protected field. They still count as two, so the line never overruns, but it may be refused, or cost more, in a room that it would just have fitted.
 - A long form is compared byte by byte, so "Allée" with a combining accent isn't shortened by one that's written with "é".
 - When fields would each fit alone, a refusal gives the room to protected ones first and then to earlier ones, which may not name the fewest.
+- Blank means white space and the zero-width characters U+200B to U+200D, U+2060 and U+FEFF. A word made of other invisible characters, such as a lone U+200F, is printed, and may get a line that looks empty.
 - A blank required field isn't an error, since many addresses have no region or postal code. Check for a missing one yourself.
 
 An address takes under a millisecond. There's no limit on size, but it's meant for labels: a thousand words, half of which can be abbreviated, took 0.3 seconds and 180 MB as one field, and 1.7 seconds and 650 MB as a thousand optional ones. Refusing ten thousand fields took 7 seconds.
@@ -82,6 +87,7 @@ These hold for every call that doesn't panic. internal/rules.stet defines a layo
 - Each listed sacrifice is one that you allowed for a field of that name, at your cost. The layout's cost is their total.
 - A refusal names, in order, just the protected and required fields that don't fit beside those that got room before them. It names at least one, and none that's blank. The rest fit once those are blank.
 - Fields are refused as invalid just when one has a blank abbreviation or a control character, and the first such field is named. No control character reaches a line. That includes those that override the text's direction.
+- No line is blank, and tidying removes only blank characters.
 - Every call ends.
 
 ## Where the proof of width stops

@@ -23,7 +23,7 @@ pub type Cost = u32
 pub data Field {
   // What sacrifices and refusals call this field.
   name: Text,
-  // A blank text takes no room and costs nothing.
+  // A blank text takes no room and costs nothing. White space is tidied, unless it's protected.
   text: Text,
   importance: Importance = :required,
   // Lets it share a line with the field before it. With none, it always starts a line.
@@ -243,15 +243,22 @@ fn Field.problem(self) -> Problem? {
   if has_control_in_word(@text) { :control_character } else { none }
 }
 
+// Leaves out the control characters that are white space, since those are never part of a word.
 fn has_control_in_word(text: Str) -> Bool {
   claim result == rules.has_stray_control(text)
 
-  spec words = text.word_list()
-  for at, word in text.words() {
-    invariant at <= words.size and _rest.remaining() == words[at..]
-    invariant every done in words[..at] { not rules.has_control(done) }
+  for char in text.chars {
+    if is_control(char) and not char.is_space() { return true }
+  }
 
-    if has_control(word) { return true }
+  false
+}
+
+fn has_control(text: Str) -> Bool {
+  claim result == rules.has_control(text)
+
+  for char in text.chars {
+    if is_control(char) { return true }
   }
 
   false
@@ -259,13 +266,7 @@ fn has_control_in_word(text: Str) -> Bool {
 
 // A printer may take any of these as a new line or a command, and so overrun the label or draw the
 // next field backward.
-fn has_control(text: Str) -> Bool {
-  claim result == rules.has_control(text)
-
-  for char in text.chars {
-    if char is '\u{0}'..='\u{1f}' | '\u{7f}'..='\u{9f}' | '\u{2028}' | '\u{2029}' { return true }
-    if char is '\u{202a}'..='\u{202e}' | '\u{2066}'..='\u{2069}' { return true }
-  }
-
-  false
+fn is_control(char: Char) -> Bool {
+  char is '\u{0}'..='\u{1f}' | '\u{7f}'..='\u{9f}' | '\u{2028}' | '\u{2029}'
+    or char is '\u{202a}'..='\u{202e}' | '\u{2066}'..='\u{2069}'
 }

@@ -332,7 +332,7 @@ test "a long form may touch quotes, brackets and sentence punctuation, and no ot
   var before = "", after = ""
   for code in u32('!')..0x3100 {
     char = Char.of(code) else continue
-    if char is '\u{7f}'..='\u{9f}' | '\u{2028}' | '\u{2029}' { continue }
+    if char.is_space() or char is '\u{7f}'..='\u{9f}' { continue }
     if char is '\u{202a}'..='\u{202e}' | '\u{2066}'..='\u{2069}' { continue }
     fields =
       ["{char}North", "North{char}"].map(text => Field { name: "x", text, abbreviations: [north] })
@@ -423,10 +423,10 @@ expect "{DoesNotFit { fields: ["street", "city"] }}" == "there's no room for str
 test "a control character never reaches a line" {
   field = each(
     Field { ..city, text: "Port\u{1b}land" },
-    Field { ..city, text: "Port\u{2028}land" },
+    Field { ..city, text: "Port\u{2028}land", importance: :protected },
     Field { ..city, text: "Port\nland", importance: :protected },
     Field { ..city, join: Join { separator: "\t" } },
-    Field { ..city, abbreviations: [Abbreviation { long: "Portland", short: "P\u{85}" }] },
+    Field { ..city, abbreviations: [Abbreviation { long: "Portland", short: "P\u{86}" }] },
   )
   expect fit([person, field], room(9, 99)) fails InvalidField {
     name: "city",

@@ -60,7 +60,7 @@ pub proof fn words_are_parts(text: [u8]) {
 }
 
 // Where the text's first word ends, or its first character if that's white space.
-spec fn first_cut(text: [u8]) -> Int {
+pub spec fn first_cut(text: [u8]) -> Int {
   opaque
 
   require is_utf8(text), text.size > 0

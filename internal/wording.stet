@@ -6,6 +6,7 @@
 import ../fieldfit { Abbreviation, Field }
 import ./characters
 import ./rules { Term, Wording, all_punctuation, ends_in, is_wording, short_form, spells, words_in }
+import ./spacing { Words }
 
 part wording_proofs
 
@@ -155,17 +156,17 @@ fn relevant_abbreviations(field: Field) -> List<Abbreviation> {
 fn might_occur(phrase: Str, text: Str) -> Bool {
   claim result == every word in words_in(phrase) { text.bytes.contains(word) }
 
-  phrase.words().all(word => text.contains(word))
+  Words { rest: phrase }.all(word => text.contains(word))
 }
 
 // Returns none unless the words end with the long form. Punctuation around that is kept.
 fn replace_ending(words: [Text], abbreviation: Abbreviation) -> Replacement? {
   spec long_size = words_in(abbreviation.long).size
   claim if long_size > 0 {
-    if result is some(short) {
-      short.first == words.size - long_size
+    if result is some(found) {
+      found.first == words.size - long_size
         and short_form(words, abbreviation) is some(expected)
-        and short.words == expected
+        and found.words == expected
     } else {
       short_form(words, abbreviation) is none
     }
@@ -178,9 +179,11 @@ fn replace_ending(words: [Text], abbreviation: Abbreviation) -> Replacement? {
   after = try rest
   if not is_punctuation(before) or not is_punctuation(after) { return none }
 
+  short = words_of(abbreviation.short).join(" ")
+
   // "Street." becomes "St." and not "St..".
-  tail = if abbreviation.short.trim().ends_with(".") { after.trim_prefix(".") } else { after }
-  Replacement { first, words: words_of("{before}{abbreviation.short.trim()}{tail}") }
+  tail = if short.ends_with(".") { after.trim_prefix(".") } else { after }
+  Replacement { first, words: words_of("{before}{short}{tail}") }
 }
 
 // What may touch a phrase. Hyphens and slashes aren't here, since they make it part of a longer
@@ -199,11 +202,10 @@ fn is_punctuation(text: Str) -> Bool {
   true
 }
 
-// A no-break space doesn't end a word.
 fn words_of(text: Str) -> List<Text> {
   claim result == words_in(text)
   claim text.is_blank() or result.size > 0
 
   proof characters.only_blank_text_has_no_words(text.bytes)
-  text.words().map(word => Text(word))
+  Words { rest: text }.map(word => Text(word))
 }

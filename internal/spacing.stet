@@ -1,0 +1,57 @@
+// Finds the words in a text, whatever white space it was typed or pasted with.
+
+import ./characters
+import ./rules { word_size, words_in }
+
+// Yields the words of `rest`, apart from those that are blank.
+pub data Words { rest: Str }
+
+pub Words is Iterator {
+  fn next(edit self) -> Str? {
+    claim if result is some(word) {
+      (old self).remaining() == [word.bytes] + @remaining()
+    } else {
+      (old self).remaining().is_empty() and @remaining().is_empty()
+    }
+
+    while not @rest.is_empty() {
+      invariant @remaining() == (old self).remaining()
+      decreases @rest.size
+
+      size = first_part_size(@rest)
+      part = @rest[..size]
+      @rest = @rest[size..]
+      if not part.is_blank() { return part }
+    }
+
+    none
+  }
+}
+
+pub spec fn Words.remaining(self) -> [[u8]] { words_in(@rest) }
+
+// The bytes in the word that starts the text, or in its first character if that's white space.
+fn first_part_size(text: Str) -> Size {
+  require not text.is_empty()
+  claim result == characters.first_cut(text)
+
+  var size: Size = 0, at: Size = 0
+  for char in text.chars {
+    invariant at == text.size - _rest.size and size <= at and (at == 0) == (size == 0)
+    invariant at == 0 or not rules.is_white_space(utf8_point(text, 0))
+    invariant word_size(text) == if word_size(_rest) > 0 { at + word_size(_rest) } else { size }
+
+    at += char.utf8_size()
+    if not char.is_space() {
+      size = at
+      continue
+    }
+
+    if size == 0 { return at }
+
+    // A no-break space only joins the word once more of the word follows.
+    if char is not '\u{a0}' | '\u{2007}' | '\u{202f}' { break }
+  }
+
+  size
+}
