@@ -3,6 +3,7 @@
 ## Open questions
 - **Should a word of other invisible characters count as blank?** Here "blank" is what it was for a whole field: white space, U+200B to U+200D, U+2060 and U+FEFF. So a lone U+200F or soft hyphen is printed, and can be wrapped onto a line that looks empty.
 - **Does a no-break space that's kept count toward the most text?** Here it does, since what it holds together is one word. It only matters in a tie.
+- **Do two layouts print "the same words" if different losses happen to leave them?** Here they don't, so the one that's taken may not fill the earlier lines. Comparing them would have the search remember the width of every line.
 
 ## Rules that must always hold
 1. My text never runs off the label: there are never too many lines, and none is too long.

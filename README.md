@@ -95,7 +95,7 @@ That a whole line is no wider than the room is proved from one fact about Unicod
 
 ## What's only tested
 The first two are tested against a model that writes out every layout (tests/model.tests).
-- That of equally good layouts with the same words, it takes the one that fills the earlier lines.
+- That of equally good layouts with the same losses and words, it takes the one that fills the earlier lines.
 - That a named field doesn't fit beside all of the rest, including those that got room after it.
 - The wording of a sacrifice or a refusal when it's printed.
 - That a call doesn't panic.

@@ -177,6 +177,18 @@ test "of two drops that cost the same, it keeps the field with more text" {
   }
 }
 
+test "line breaks aren't compared between two drops that happen to leave the same words" {
+  texts = ["a", "a bb", "a", "bb a"]
+  fields = List.filled_by(4, at => Field {
+    name: "{at}",
+    text: texts[at],
+    importance: if at % 2 == 0 { :required } else { :optional(0) },
+  })
+
+  // Dropping the last field would give "a", "a bb" and "a".
+  expect fit(fields, room(3, 5)).lines == ["a", "a", "bb a"]
+}
+
 // Only one of the two fits after the city, and each costs the same to drop.
 fn kept_line(first: Field, second: Field) -> Text {
   pair = [first, second].map(field => optional(field, 1))

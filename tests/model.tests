@@ -214,6 +214,14 @@ fn Page.rank(self) -> (Int, Int, Int, Int, Int, Int) {
 
 fn Page.widths(self) -> List<Int> { @lines.map(line => line.char_count()) }
 
+fn Page.losses(self) -> List<Sacrifice> {
+  @sacrifices.filter(made => made.change is :abbreviated(_) | :dropped)
+}
+
+fn Page.has_same_words(self, other: Page) -> Bool {
+  @losses() == other.losses() and @words == other.words
+}
+
 fn fits_without(fields: [Field], names: [Text], room: Room) -> Bool {
   rest =
     fields.map(field => if names.has(field.name) { Field { ..field, text: "" } } else { field })
@@ -265,8 +273,8 @@ fn expect_model_answer(fields: [Field], room: Room) {
   expect layout.lines.all(line => not line.is_blank())
   expect layouts.all(other => page.rank() <= other.rank())
 
-  // Of those that print the same words, it fills the earlier lines.
-  ties = layouts.filter(other => other.rank() == page.rank() and other.words == page.words)
+  // Where only the line breaks differ, it fills the earlier lines.
+  ties = layouts.filter(other => other.rank() == page.rank() and other.has_same_words(page))
   expect ties.all(other => page.widths() >= other.widths())
 }
 
