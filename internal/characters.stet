@@ -17,7 +17,6 @@ pub proof fn words_keep_all_that_shows(text: [u8]) {
   if text.size > 0 {
     spec cut = first_cut(text)
     words_keep_all_that_shows(text[cut..])
-    prove shown_in(text) == shown_in(text[..cut]) + shown_in(text[cut..])
     prove if is_blank(text[..cut]) { shown_in(text[..cut]).is_empty() }
   }
 }
@@ -55,7 +54,6 @@ pub proof fn words_are_parts(text: [u8]) {
     spec cut = if is_white_space(code) { utf8_width(text[0]) } else { word_size(text) }
     words_are_parts(text[cut..])
     word_has_no_space(text)
-    prove appears_at(text, text[..cut], 0)
   }
 }
 
@@ -83,10 +81,7 @@ pub proof fn word_ends_between_characters(text: [u8]) {
   decreases text.size
   claim text.is_boundary(word_size(text))
 
-  if text.size > 0 {
-    utf8_rest(text)
-    word_ends_between_characters(after_first(text))
-  }
+  if text.size > 0 { word_ends_between_characters(after_first(text)) }
 }
 
 proof fn word_has_no_break(text: [u8]) {
@@ -95,12 +90,7 @@ proof fn word_has_no_break(text: [u8]) {
     not is_white_space(code) or code is 0xa0 | 0x2007 | 0x202f
   }
 
-  if word_size(text) > 0 {
-    spec rest = after_first(text)
-    word_has_no_break(rest)
-    prove first_code(text[..word_size(text)]) == first_code(text)
-    prove after_first(text[..word_size(text)]) == rest[..word_size(rest)]
-  }
+  if word_size(text) > 0 { word_has_no_break(after_first(text)) }
 }
 
 proof fn word_has_no_space(text: [u8]) {
@@ -179,7 +169,6 @@ proof fn placing_is_printable(field: Field, steps: [Step]) {
       terms_are_printable(words_in(field.text), field.abbreviations, wording.terms)
     }
 
-    prove every term in wording.terms { is_printable(term.text) }
     prove every at, step in steps { is_printable_step(step) } by {
       joining_keeps_printable(" ", wording.terms[at].text)
       if field.join is some(join) {
@@ -228,11 +217,8 @@ pub proof fn short_form_is_printable(words: [[u8]], used: Abbreviation) {
     phrase_is_printable(ending)
     words_are_printable(used.short)
     only_blank_text_has_no_words(used.short)
-    phrase_is_printable(words_in(used.short))
     spec short = words_in(used.short).join(" ")
     spec after = phrase[at + long.size..]
-    cutting_keeps_clean(phrase, at)
-    cutting_keeps_clean(phrase, at + long.size)
     wrapped_words_are_printable(phrase[..at], short, after)
     if after.starts_with(".") {
       cutting_keeps_clean(after, 1)
@@ -248,8 +234,6 @@ proof fn wrapped_words_are_printable(before: [u8], middle: [u8], after: [u8]) {
   claim every word in words_in(whole) { is_printable(word) }
   claim is_blank(middle) or words_in(whole).size > 0
 
-  joining_keeps_printable(before, middle)
-  joining_keeps_printable(before + middle, after)
   words_are_printable(whole)
   only_blank_text_has_no_words(whole)
 }
@@ -262,7 +246,6 @@ proof fn phrase_is_printable(words: [[u8]]) {
   if words.size > 1 {
     spec earlier = words[..words.size - 1]
     phrase_is_printable(earlier)
-    joining_keeps_printable(earlier.join(" "), " ")
     joining_keeps_printable(earlier.join(" ") + " ", words[words.size - 1])
   }
 }
@@ -271,8 +254,6 @@ proof fn joining_keeps_printable(left: [u8], right: [u8]) {
   require is_clean(left), is_clean(right)
   claim is_clean(left + right)
   claim is_blank(left + right) == (is_blank(left) and is_blank(right))
-
-  utf8_chars_join(left, right)
 }
 
 proof fn cutting_keeps_clean(text: [u8], at: Int) {

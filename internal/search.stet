@@ -82,6 +82,7 @@ fn extended(frontiers: [Frontier], arrivals: [Move], room: Room) -> List<Draft> 
   for arrival, move in arrivals {
     damage = move.step.damage()
     for previous, draft in frontiers[move.from] {
+      // Each draft comes of a real move, and each earlier move has been tried from every draft.
       invariant every made in drafts { is_extension(frontiers, arrivals, room, made) }
       invariant every done in arrivals[..arrival] {
         done.from < frontiers.size and covers_move(drafts, frontiers[done.from], done, room)

@@ -41,6 +41,8 @@ fn first_part_size(text: Str) -> Size {
     invariant at == 0 or not rules.is_white_space(utf8_point(text, 0))
     invariant word_size(text) == if word_size(_rest) > 0 { at + word_size(_rest) } else { size }
 
+    // Without this, the second invariant takes a long search.
+    prove at > 0 or Int(char) == utf8_point(text, 0)
     at += char.utf8_size()
     if not char.is_space() {
       size = at

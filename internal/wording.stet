@@ -85,7 +85,6 @@ fn add_word(
     endings.push(ending)
   }
 
-  proof new_point_is_read(points, endings)
   points.push(endings)
 }
 

@@ -189,8 +189,6 @@ proof fn match_might_occur(text: [u8], count: Int, used: Abbreviation) {
   spec phrase = words_in(text)[count - long.size..count]
   claim every word in long { text.contains(word) } by {
     characters.words_are_parts(text)
-    characters.words_are_parts(used.long)
-    prove phrase.join(" ").contains(long.join(" "))
     joined_has_part(long, word)
     word_is_in_one_part(phrase, word)
   }
