@@ -73,7 +73,7 @@ The characters that override the text's direction, U+202A to U+202E and U+2066 t
 - Blank means white space and the zero-width characters U+200B to U+200D, U+2060 and U+FEFF. A word made of other invisible characters, such as a lone U+200F, is printed, and may get a line that looks empty.
 - A blank required field isn't an error, since many addresses have no region or postal code. Check for a missing one yourself.
 
-An address takes under a millisecond. There's no limit on size, but it's meant for labels: a thousand words, half of which can be abbreviated, took 0.3 seconds and 180 MB as one field, and 1.7 seconds and 650 MB as a thousand optional ones. Refusing ten thousand fields took 7 seconds.
+An address takes under a millisecond. There's no limit on size, but it's meant for labels: a thousand words, half of which can be abbreviated, took 0.6 seconds and 200 MB as one field, and 2 seconds and 460 MB as a thousand optional ones, and other words may take a few times that. Refusing ten thousand fields took 10 seconds.
 
 ## What's proved
 These hold for every call that doesn't panic. internal/rules.stet defines a layout from your fields alone, apart from the code that searches for one.

@@ -79,6 +79,11 @@ test "a blank word doesn't get a line to itself" {
     == Layout { lines: ["Ada"], sacrifices: [], cost: 0 }
 }
 
+test "a word of invisible characters that aren't blank is printed" {
+  mark = each("\u{200f}", "\u{ad}")
+  expect fit([Field { ..person, text: "Ada {mark}" }], room(2, 3)).lines == ["Ada", mark]
+}
+
 test "a no-break space holds its words together, unless its run has another kind of space" {
   expect shortened("PO Box\u{a0}7", [], room(2, 6)) == (["PO", "Box\u{a0}7"], 1)
   expect shortened("PO Box\u{a0} 7", [], room(2, 6)) == (["PO Box", "7"], 1)
@@ -203,6 +208,11 @@ test "spaces and separators don't count as text, and a letter with its accents c
     Field { ..four, text: "e\u{301}e\u{301} \u{e9}" },
   )
   expect kept_line(three, four) == "Portland wxyz"
+}
+
+test "a no-break space that's kept counts as text" {
+  five = Field { name: "five", text: "a\u{a0}b\u{a0}c", join: Join {} }
+  expect kept_line(Field { ..five, text: "wxyz" }, five) == "Portland {five.text}"
 }
 
 test "an accent that starts a word counts as text, though it merges with the space before it" {
