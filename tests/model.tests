@@ -148,7 +148,7 @@ fn short_form(words: [Text], used: Abbreviation) -> List<Text>? {
   for start in 0..chars.size {
     for end in start..=chars.size {
       if not is_marks(chars[..start]) or not is_marks(chars[end..]) { continue }
-      if words_in(text_of(chars[start..end])) != words_in(used.long) { continue }
+      if text_of(chars[start..end]) != words_in(used.long).join(" ") { continue }
       short = words_in(used.short).join(" ")
       is_doubled = short.ends_with(".") and chars.get(end) == '.'
       rest = if is_doubled { end + 1 } else { end }
@@ -352,6 +352,13 @@ test "it agrees with the model on odd abbreviations, such as one that's all punc
   }
 
   for width in 1..=12 { expect_model_answer([field], Room { lines, width }) }
+}
+
+test "it agrees with the model that a long form can't touch a no-break space that's kept" {
+  (text, long) = each((".\u{a0}.", "."), ("North\u{a0},", "North"))
+  fields = [Field { name: "x", text, abbreviations: [Abbreviation { long, short: "." }] }]
+  for width in 1..=7 { expect_model_answer(fields, Room { lines: 1, width }) }
+  expect fit(fields, Room { lines: 1, width: 2 }) fails DoesNotFit { .. }
 }
 
 // A letter, and one of each kind of blank character.
