@@ -1,9 +1,9 @@
 # Notes
 
 ## Open questions
-- **Should a word of other invisible characters count as blank?** Here "blank" is what it was for a whole field: white space, U+200B to U+200D, U+2060 and U+FEFF. So a lone U+200F or soft hyphen is printed, and can be wrapped onto a line that looks empty.
-- **Does a no-break space that's kept count toward the most text?** Here it does, since what it holds together is one word. It only matters in a tie.
-- **Do two layouts print "the same words" if different losses happen to leave them?** Here they don't, so the one that's taken may not fill the earlier lines. Comparing them would have the search remember the width of every line.
+- **May a soft hyphen split two Chinese or Japanese letters before ー, 々 or a small kana?** Here it may not, since the ticket says "never". After any other letter it may, and adds its hyphen.
+- **Are 〇 and the radicals, such as ⼭, Chinese letters?** Here every character of the Han script is, though Unicode files those two as a number and a symbol. So "二〇三" may be split.
+- **Is a separator part of its field, when soft hyphens are hidden?** Here it isn't, so it's still printed exactly as given.
 
 ## Rules that must always hold
 1. My text never runs off the label: there are never too many lines, and none is too long.
@@ -16,18 +16,30 @@
 8. No control character, including those that override direction, ever reaches my label.
 9. I never lose more text than another layout would with the same cost and as many drops and abbreviations.
 10. No line of my label is blank.
+11. A split never loses or changes anything: the pieces, without any added hyphen, make up my word.
+12. A word is only split where I allowed it, never between two digits, and I'm told of each split.
 
 ## Other rules
-- Of layouts that cost the same, it takes the one with the fewest drops, then the fewest abbreviations, then the most text, then the fewest wraps, then the fewest lines. Of those that print the same words, it takes the one that fills the earlier lines.
-- The most text is the most characters in the printed words, not counting the spaces between them or any separator.
+- Of layouts that cost the same, it takes the one with the fewest drops, then the fewest abbreviations, then the most text, then the fewest splits, then the fewest wraps, then the fewest lines.
+- Of those with the same words, drops and abbreviations, it takes the one that fills the earlier lines. If they split a word, that's only among those with the same list of sacrifices. An added hyphen doesn't make a line fuller.
+- The most text is the most characters in the printed words, not counting the spaces between them, any separator or an added hyphen. A no-break space that's kept does count.
 - A field may join across a dropped or blank one only if that one could have joined too. It uses its own separator and cost.
 - A separator is printed only when its field shares a line, so never at a line's start or end.
 - A field may start on a shared line and then wrap, and the next may join its last line.
+- The blank characters are Unicode's White_Space, U+200B to U+200F, U+2060, U+FEFF, U+061C and the soft hyphen. A field, or a side of an abbreviation, is blank if it has no others.
 - Outside protected fields and separators, each run of Unicode's White_Space characters becomes one ordinary space, and those at the ends are removed. So is a word that would be blank as a whole field, such as a lone U+200B. This costs nothing and isn't listed.
 - A run made only of no-break spaces (U+00A0, U+2007, U+202F), with other text on both sides, is kept, and holds its words together.
 - An abbreviation's long and short forms are tidied in the same way. A sacrifice gives it as the caller wrote it.
 - In a protected field or a separator, a tab or any line ending is a control character. But a field whose text is blank, even a protected one, is never invalid for that text.
-- A word is never cut, even at a hyphen.
+- A word may only be split in a field that has a split cost and a wrap cost, and isn't protected. The places are:
+  1. After U+002D or U+2010, with a letter on each side.
+  2. After a Chinese or Japanese letter (the Han script, U+3041 to U+3096, U+30A1 to U+30FA and ー), before another or a decimal digit, but never before ー, 々 or a small kana.
+  3. At any other place where soft hyphens have a letter on each side. One "-" is added, and counts toward the line's width.
+- A letter is a character, as a reader sees it, that starts with a letter of any alphabet. So a split never parts one from its accents, or cuts a conjunct.
+- Apart from marking those places, soft hyphens in such a field and its abbreviations are read as if they weren't there. That comes before white space is tidied.
+- Each split costs the split cost, in place of a wrap. It's listed even if it's free, with the whole word as it would be printed unsplit.
+- A word may be split several times. Its first piece may be on a shared line, and the next field may join its last.
+- A long form never matches a piece of a word, and a short form is never split.
 - A long form may touch any of `,;:.!?¡¿()[]"'“”„‘’«»`, which are kept, but nothing else, such as a hyphen or a slash. A short form's final period isn't doubled.
 - Each occurrence of a long form is shortened or kept by itself. A short form may wrap at its spaces, and is never shortened again.
 - A character is what a reader sees as one (a grapheme cluster).
