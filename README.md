@@ -62,7 +62,7 @@ Nothing is dropped or abbreviated without need, even if it's free. Of layouts th
 - `DoesNotFit { fields }` names required and protected fields. The rest fit once those are blank, but not with any one of them put back.
 - `InvalidField { name, problem }` is for a control character in a text, a separator or a short form, or an abbreviation with a blank side. Tabs and line endings only count in a separator, or in a protected field that isn't blank.
 
-The characters that override the text's direction, U+202A to U+202E and U+2066 to U+2069, count as control characters, even in balanced pairs. Right-to-left letters and the marks U+200E, U+200F and U+061C are printed.
+The characters that override the text's direction, U+202A to U+202E and U+2066 to U+2069, count as control characters, even in balanced pairs. Right-to-left letters are printed, and so are the marks U+200E, U+200F and U+061C in a word that isn't blank.
 
 ## Limits
 - The order in which right-to-left text is drawn is left to the printer.
@@ -70,7 +70,7 @@ The characters that override the text's direction, U+202A to U+202E and U+2066 t
 - An accent that starts a field can merge with the letter before it if the separator is empty, even if that letter ends a protected field. They still count as two, so the line never overruns, but it may be refused, or cost more, in a room that it would just have fitted.
 - A long form is compared byte by byte, so "Allée" with a combining accent isn't shortened by one that's written with "é".
 - When fields would each fit alone, a refusal gives the room to protected ones first and then to earlier ones, which may not name the fewest.
-- Blank means white space and the zero-width characters U+200B to U+200D, U+2060 and U+FEFF. A word made of other invisible characters, such as a lone U+200F, is printed, and may get a line that looks empty.
+- Blank means white space, the zero-width characters U+200B to U+200D, U+2060 and U+FEFF, the soft hyphen and the three direction marks. A word made of other invisible characters, such as a lone U+2063, is printed, and may get a line that looks empty.
 - A blank required field isn't an error, since many addresses have no region or postal code. Check for a missing one yourself.
 
 An address takes under a millisecond. There's no limit on size, but it's meant for labels: a thousand words, half of which can be abbreviated, took 0.6 seconds and 200 MB as one field, and 2 seconds and 460 MB as a thousand optional ones, and other words may take a few times that. Refusing ten thousand fields took 10 seconds.

@@ -10,6 +10,7 @@ import ./internal/harms
 import ./internal/refusal
 import ./internal/rules
 import ./internal/search
+import ./internal/spacing
 
 // The space on a label. The width counts characters as a reader sees them, so a letter with its
 // accents is one.
@@ -114,13 +115,13 @@ pub fn fit(fields: [Field], room: Room) -> Layout fails DoesNotFit | InvalidFiel
   }
 
   claim if succeeds {
-    every line in result.lines { not line.is_blank() }
+    every line in result.lines { not rules.is_blank(line) }
   }
 
   // A protected field's whole text is on one of the lines.
   claim if succeeds {
     every field in fields {
-      if field.importance is :protected and not field.text.is_blank() {
+      if field.importance is :protected and not rules.is_blank(field.text) {
         any line in result.lines { harms.is_within(field.text.bytes, line.bytes) }
       }
     }
@@ -231,14 +232,17 @@ fn Field.problem(self) -> Problem? {
 
   for abbreviation in @abbreviations {
     // A blank short form would let a required field vanish.
-    if abbreviation.long.is_blank() or abbreviation.short.is_blank() { return :blank_abbreviation }
+    if spacing.is_blank(abbreviation.long) or spacing.is_blank(abbreviation.short) {
+      return :blank_abbreviation
+    }
+
     if has_control_in_word(abbreviation.short) { return :control_character }
   }
 
   if @join is some(join) and has_control(join.separator) { return :control_character }
 
   // Tabs and line endings between words become spaces, unless the text has to stay as it is.
-  is_verbatim = @importance is :protected and not @text.is_blank()
+  is_verbatim = @importance is :protected and not spacing.is_blank(@text)
   if is_verbatim and has_control(@text) { return :control_character }
   if has_control_in_word(@text) { :control_character } else { none }
 }

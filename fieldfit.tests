@@ -79,9 +79,22 @@ test "a blank word doesn't get a line to itself" {
     == Layout { lines: ["Ada"], sacrifices: [], cost: 0 }
 }
 
-test "a word of invisible characters that aren't blank is printed" {
-  mark = each("\u{200f}", "\u{ad}")
-  expect fit([Field { ..person, text: "Ada {mark}" }], room(2, 3)).lines == ["Ada", mark]
+test "nor does a soft hyphen or a direction mark, as a word or as a field" {
+  mark = each("\u{200e}", "\u{200f}", "\u{61c}", "\u{ad}")
+  ada = Layout { lines: ["Ada"], sacrifices: [], cost: 0 }
+  expect fit([Field { ..person, text: "Ada {mark}" }], room(2, 3)) == ada
+  blank = Field { ..each(street, postcode, optional(street, 1)), text: each(mark, "{mark}\t") }
+  expect fit([Field { ..person, text: "Ada" }, blank], room(each(1, 2), 3)) == ada
+}
+
+test "a direction mark is still printed in a word that has something else" {
+  fields = [
+    Field { ..person, text: "Ada" },
+    Field { ..street, text: "\u{200e}\u{ad}" },
+    Field { ..city, text: "London\u{200f}" },
+  ]
+  expect fit(fields, room(2, 7))
+    == Layout { lines: ["Ada", "London\u{200f}"], sacrifices: [], cost: 0 }
 }
 
 test "a no-break space holds its words together, unless its run has another kind of space" {
@@ -412,7 +425,9 @@ test "a short form of several words can wrap, and is paid for once" {
 }
 
 test "a blank abbreviation is refused" {
-  blank = each(Abbreviation { long: "Portland", short: " " }, Abbreviation { long: "", short: "P" })
+  side = each("", " ", "\u{ad}", "\u{200e} \u{200f}\u{61c}")
+  blank =
+    each(Abbreviation { long: "Portland", short: side }, Abbreviation { long: side, short: "P" })
   expect fit([Field { ..city, abbreviations: [blank] }], room(9, 99)) fails InvalidField {
     name: "city",
     problem: :blank_abbreviation,
@@ -628,10 +643,11 @@ test "any fields are refused, or keep all their text unless a loss is listed" (
 
   // Every word that isn't blank is there, in order.
   printed = layout.lines.join("\n")
+  marks = "\u{ad}\u{200e}\u{200f}\u{61c}".char_list()
   var rest = printed[..]
   for field in fields {
     for word in unicode.words(field.text) {
-      if word.is_blank() { continue }
+      if word.chars.all(char => "{char}".is_blank() or marks.has(char)) { continue }
       rest = rest.cut_text(word).1 else panic("{word} is missing")
     }
   }

@@ -4,8 +4,8 @@ import ../fieldfit { Abbreviation, Field }
 import ./graph { Step }
 import ./rules {
   Term, Wording, after_first, arranges, first_code, has_control, has_stray_control, is_blank,
-  is_valid, is_white_space, is_wording, last_cut, lines_of, places, prints, short_form, spells,
-  word_size, words_in,
+  is_blank_code, is_valid, is_white_space, is_wording, last_cut, lines_of, places, prints,
+  short_form, spells, word_size, words_in,
 }
 
 // Splitting a text into words loses only blank characters, and keeps the rest in order.
@@ -21,7 +21,7 @@ pub proof fn words_keep_all_that_shows(text: [u8]) {
   }
 }
 
-spec fn shown_in(text: [u8]) -> [Int] { utf8_chars(text).filter(code => not is_blank_char(code)) }
+spec fn shown_in(text: [u8]) -> [Int] { utf8_chars(text).filter(code => not is_blank_code(code)) }
 
 pub proof fn only_blank_text_has_no_words(text: [u8]) {
   require is_utf8(text)
@@ -158,7 +158,7 @@ proof fn placing_is_printable(field: Field, steps: [Step]) {
   claim every step in steps { is_printable_step(step) }
 
   prove every wording: Wording {
-    if not field.text.is_blank()
+    if not is_blank(field.text)
         and is_wording(field, wording.terms)
         and prints(field, wording.terms, steps) {
       every step in steps { is_printable_step(step) }
@@ -206,7 +206,7 @@ proof fn terms_are_printable(words: [[u8]], abbreviations: [Abbreviation], terms
 pub proof fn short_form_is_printable(words: [[u8]], used: Abbreviation) {
   require every word in words { is_printable(word) }, not has_stray_control(used.short)
   claim if short_form(words, used) is some(short) {
-    (used.short.is_blank() or short.size > 0) and every word in short { is_printable(word) }
+    (is_blank(used.short) or short.size > 0) and every word in short { is_printable(word) }
   }
 
   if short_form(words, used) is not none {

@@ -4,6 +4,7 @@ import unicode
 import ../fieldfit { Change, Cost, Field, Sacrifice }
 import ./graph { Move, Node, Piece, Placement, Step, leads_to }
 import ./rules { Wording, arranges, places, prints, prints_term }
+import ./spacing
 import ./wording { Word, reads }
 
 part choices_proofs
@@ -42,7 +43,7 @@ fn add_field(edit nodes: List<Node>, field: Field) {
 
   spec before = nodes
   start = nodes.size - 1
-  if field.text.is_blank() {
+  if spacing.is_blank(field.text) {
     nodes.push(Node { arrivals: [Move { from: start, step: Step { placement: absence(field) } }] })
     return
   }

@@ -5,8 +5,8 @@ import ../fieldfit { Abbreviation, Field, Room, Sacrifice }
 import ./characters
 import ./graph { Step }
 import ./rules {
-  Term, Wording, arranges, is_valid, is_wording, last_cut, lines_of, places, prints, spells,
-  words_in,
+  Term, Wording, arranges, is_blank, is_valid, is_wording, last_cut, lines_of, places, prints,
+  spells, words_in,
 }
 
 // Whether the field's settings permit the sacrifice, at that cost.
@@ -21,7 +21,7 @@ pub spec fn allows(field: Field, made: Sacrifice) -> Bool {
 }
 
 pub spec fn is_needed(field: Field) -> Bool {
-  field.importance is not :optional(_) and not field.text.is_blank()
+  field.importance is not :optional(_) and not is_blank(field.text)
 }
 
 // Whether it's the field being dropped or abbreviated.
@@ -30,7 +30,7 @@ pub spec fn is_loss(field: Field, made: Sacrifice) -> Bool {
 }
 
 spec fn is_verbatim(field: Field) -> Bool {
-  field.importance is :protected and not field.text.is_blank()
+  field.importance is :protected and not is_blank(field.text)
 }
 
 spec fn shows(step: Step, text: [u8]) -> Bool {
@@ -55,7 +55,7 @@ proof fn placing_is_allowed(field: Field, steps: [Step]) {
   claim every step in steps { allows_step(field, step) }
 
   prove every wording: Wording {
-    if not field.text.is_blank()
+    if not is_blank(field.text)
         and is_wording(field, wording.terms)
         and prints(field, wording.terms, steps) {
       every step in steps { allows_step(field, step) }
@@ -153,7 +153,7 @@ pub proof fn no_word_vanishes(fields: [Field], route: [Step], room: Room) {
 }
 
 pub spec fn is_changeable(field: Field) -> Bool {
-  field.importance is not :protected and not field.text.is_blank()
+  field.importance is not :protected and not is_blank(field.text)
 }
 
 spec fn lists_loss(field: Field, steps: [Step]) -> Bool {
@@ -207,7 +207,7 @@ proof fn unshortened_terms_are_words(words: [[u8]], abbreviations: [Abbreviation
   require spells(words, abbreviations, terms), every term in terms { term.abbreviation is none }
   require every word in words { characters.is_printable(word) }
   require every used in abbreviations {
-    not used.short.is_blank() and not rules.has_stray_control(used.short)
+    not is_blank(used.short) and not rules.has_stray_control(used.short)
   }
 
   decreases words.size

@@ -5,8 +5,8 @@ import ./choices
 import ./graph { Node, Step, leads_to, space_after }
 import ./harms
 import ./rules {
-  arranges, blanked, contenders, has_layout, is_layout, is_left_over, names_of, places, turn_of,
-  without,
+  arranges, blanked, contenders, has_layout, is_blank, is_layout, is_left_over, names_of, places,
+  turn_of, without,
 }
 import ./search
 
@@ -65,7 +65,7 @@ fn offer_room(
     spec named_before = is_named
     spec trial_before = trial
     trial[at].text = field.text
-    prove if field.text.is_blank() { has_layout(trial, room) } by {
+    prove if is_blank(field.text) { has_layout(trial, room) } by {
       optional_fields_can_go(trial_before, trial, room)
     }
 

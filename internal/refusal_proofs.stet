@@ -76,10 +76,10 @@ proof fn costs_are_beside_the_point(first: [Node], second: [Node], room: Room) {
 
 // The step that leaves out a field that's blank or optional.
 spec fn omission(field: Field) -> Step {
-  claim if field.text.is_blank() or field.importance is :optional(_) { places(field, [result]) }
+  claim if is_blank(field.text) or field.importance is :optional(_) { places(field, [result]) }
 
   placement: graph.Placement = if field.join is none { :close_line } else { :nothing }
-  if not field.text.is_blank() and field.importance is :optional(cost) {
+  if not is_blank(field.text) and field.importance is :optional(cost) {
     return Step { placement, sacrifices: [Sacrifice { field: field.name, change: :dropped, cost }] }
   }
 
@@ -87,7 +87,7 @@ spec fn omission(field: Field) -> Step {
 }
 
 proof fn blanks_fit(fields: [Field], room: Room) {
-  require fields.size <= 1 << 48, every field in fields { field.text.is_blank() }
+  require fields.size <= 1 << 48, every field in fields { is_blank(field.text) }
   claim has_layout(fields, room)
 
   spec steps = fields.map(field => omission(field))
@@ -97,7 +97,7 @@ proof fn blanks_fit(fields: [Field], room: Room) {
 
 proof fn omissions_fit(fields: [Field], steps: [Step], room: Room) {
   require steps.size == fields.size,
-    every at, field in fields { field.text.is_blank() and steps[at] == omission(field) }
+    every at, field in fields { is_blank(field.text) and steps[at] == omission(field) }
   decreases fields.size
   claim arranges(fields, steps) and space_after(steps, room) is not none
 
@@ -111,7 +111,7 @@ proof fn omissions_fit(fields: [Field], steps: [Step], room: Room) {
 spec fn adds_nothing_needed(fewer: [Field], more: [Field]) -> Bool {
   fewer.size == more.size and every at, field in more {
     fewer[at] == field
-      or fewer[at] == blanked(field) and (field.text.is_blank() or field.importance is :optional(_))
+      or fewer[at] == blanked(field) and (is_blank(field.text) or field.importance is :optional(_))
   }
 }
 

@@ -41,7 +41,7 @@ pub spec fn places(field: Field, steps: [Step]) -> Bool {
   opaque
 
   if steps.size == 1 and leaves_out(field, steps[0]) { return true }
-  not field.text.is_blank() and any wording: Wording {
+  not is_blank(field.text) and any wording: Wording {
     is_wording(field, wording.terms) and prints(field, wording.terms, steps)
   }
 }
@@ -50,7 +50,7 @@ pub spec fn places(field: Field, steps: [Step]) -> Bool {
 pub spec fn leaves_out(field: Field, step: Step) -> Bool {
   if step.placement != (if field.join is none { :close_line } else { :nothing }) { return false }
   if step.kept != 0 { return false }
-  if field.text.is_blank() { return step.sacrifices.is_empty() }
+  if is_blank(field.text) { return step.sacrifices.is_empty() }
   field.importance is :optional(cost) and step.sacrifices == listed(field, :dropped, cost)
 }
 
@@ -148,9 +148,13 @@ pub spec fn is_white_space(code: Int) -> Bool {
     or code is 0x2028 | 0x2029 | 0x202f | 0x205f | 0x3000
 }
 
-// `Str.is_blank`, for bytes.
 pub spec fn is_blank(text: [u8]) -> Bool {
-  every code in utf8_chars(text) { is_blank_char(code) }
+  every code in utf8_chars(text) { is_blank_code(code) }
+}
+
+// White space, the zero-width characters, the soft hyphen and the three direction marks.
+pub spec fn is_blank_code(code: Int) -> Bool {
+  is_blank_char(code) or code is 0xad | 0x200e | 0x200f | 0x61c
 }
 
 // Whether the terms are all of the words in order, with only short forms in place of any.
@@ -340,10 +344,10 @@ pub spec fn is_valid(field: Field) -> Bool {
 pub spec fn has_problem(field: Field, problem: Problem) -> Bool {
   match problem {
     :blank_abbreviation => any used in field.abbreviations {
-      used.long.is_blank() or used.short.is_blank()
+      is_blank(used.long) or is_blank(used.short)
     }
     :control_character => has_stray_control(field.text)
-      or field.importance is :protected and not field.text.is_blank() and has_control(field.text)
+      or field.importance is :protected and not is_blank(field.text) and has_control(field.text)
       or field.join is some(join) and has_control(join.separator)
       or any used in field.abbreviations { has_stray_control(used.short) }
   }

@@ -21,7 +21,7 @@ pub Words is Iterator {
       size = first_part_size(@rest)
       part = @rest[..size]
       @rest = @rest[size..]
-      if not part.is_blank() { return part }
+      if not is_blank(part) { return part }
     }
 
     none
@@ -56,4 +56,21 @@ fn first_part_size(text: Str) -> Size {
   }
 
   size
+}
+
+// Whether nothing in the text would show. `Str.is_blank` leaves out the soft hyphen and the
+// direction marks.
+pub fn is_blank(text: Str) -> Bool {
+  claim result == rules.is_blank(text)
+
+  for char in text.chars {
+    if not is_blank_character(char) { return false }
+  }
+
+  true
+}
+
+fn is_blank_character(char: Char) -> Bool {
+  char.is_space()
+    or char is '\u{200b}'..='\u{200f}' | '\u{2060}' | '\u{feff}' | '\u{ad}' | '\u{61c}'
 }

@@ -18,7 +18,7 @@ data Replacement { first: Size, words: List<Text> }
 
 // Neither side of an abbreviation can be blank.
 pub fn wordings(field: Field) -> List<List<Word>> {
-  require not field.text.is_blank()
+  require not spacing.is_blank(field.text)
   claim result.size > 0
   claim every at, point in result {
     every word in point { word.from <= at }
@@ -203,7 +203,7 @@ fn is_punctuation(text: Str) -> Bool {
 
 fn words_of(text: Str) -> List<Text> {
   claim result == words_in(text)
-  claim text.is_blank() or result.size > 0
+  claim rules.is_blank(text) or result.size > 0
 
   proof characters.only_blank_text_has_no_words(text.bytes)
   Words { rest: text }.map(word => Text(word))

@@ -23,6 +23,8 @@ table Phrase | text: Str {
   unbroken   | "North\u{a0}Road Road"
   spaces     | " \t\u{a0}"
   pasted     | "\u{feff} North\u{3000}\u{200b} Road\u{a0}"
+  marked     | "North \u{200f} Road\u{200e} \u{ad}"
+  unseen     | "\u{61c}\t\u{ad}"
 }
 
 table Pair    | long: Str       | short: Str {
@@ -125,6 +127,12 @@ fn with_word(page: Page, field: Field, word: Str, is_first: Bool) -> List<Page> 
   pages
 }
 
+fn is_blank(text: Str) -> Bool {
+  text.chars.all(
+    char => "{char}".is_blank() or char is '\u{ad}' | '\u{200e}' | '\u{200f}' | '\u{61c}'
+  )
+}
+
 // Turns each run of white space into one space, unless it's all no-break spaces inside the text.
 fn words_in(text: Str) -> List<Text> {
   chars = text.char_list()
@@ -135,7 +143,7 @@ fn words_in(text: Str) -> List<Text> {
     spaced.add(if run[0].is_space() and not is_held { " " } else { text_of(run) })
   }
 
-  spaced.split(' ').filter(word => not word.is_blank()).map(word => Text(word))
+  spaced.split(' ').filter(word => not is_blank(word)).map(word => Text(word))
 }
 
 fn is_marks(chars: [Char]) -> Bool { chars.all(char => "“”().,".char_list().has(char)) }
@@ -181,7 +189,7 @@ fn with_words(pages: [Page], field: Field, words: [Text], is_first: Bool) -> Lis
 
 fn with_field(page: Page, field: Field) -> List<Page> {
   without = Page { ..page, is_open: page.is_open and field.join is not none }
-  if field.text.is_blank() { return [without] }
+  if is_blank(field.text) { return [without] }
   if field.importance is :protected { return with_word(page, field, field.text, true) }
   var pages = with_words([page], field, words_in(field.text), true)
   if field.importance is :optional(cost) { pages.push(without.paying(field, :dropped, cost)) }
@@ -243,7 +251,7 @@ fn left_over(fields: [Field], room: Room) -> List<Text> {
 // Only a protected field's white space is printed as it is, so only there is a tab invalid.
 fn first_invalid(fields: [Field]) -> Text? {
   invalid = try fields.first_where(field => {
-    field.importance is :protected and not field.text.is_blank() and field.text.has('\t')
+    field.importance is :protected and not is_blank(field.text) and field.text.has('\t')
   })
 
   invalid.name
@@ -270,7 +278,7 @@ fn expect_model_answer(fields: [Field], room: Room) {
 
   page = layouts.filter(each => each.layout() == layout).min_by(each => each.rank())
     else panic("the model has no such layout")
-  expect layout.lines.all(line => not line.is_blank())
+  expect layout.lines.all(line => not is_blank(line))
   expect layouts.all(other => page.rank() <= other.rank())
 
   // Where only the line breaks differ, it fills the earlier lines.
@@ -346,7 +354,7 @@ test "it agrees with the model on odd abbreviations, such as one that's all punc
     abbreviations: [Abbreviation { long, short }],
   }
 
-  if long.is_blank() or short.is_blank() {
+  if is_blank(long) or is_blank(short) {
     expect fit([field], Room { lines, width: 20 }) fails InvalidField { .. }
     return
   }
@@ -362,7 +370,7 @@ test "it agrees with the model that a long form can't touch a no-break space tha
 }
 
 // A letter, and one of each kind of blank character.
-const spacing = "a \u{b}\u{3000}\u{a0}\u{202f}\u{200b}"
+const spacing = "a \u{b}\u{3000}\u{a0}\u{202f}\u{200b}\u{200f}"
 
 test "it finds the model's words in each short run of letters and blank characters" {
   var texts: List<Text> = [""]
