@@ -31,6 +31,9 @@ pub data Field {
   join: Join? = none,
   // The cost of each line break between its words, or none to keep it on one line.
   wrap_cost: Cost? = 1,
+  // The cost of each line break inside a word, or none to keep its words whole. It's ignored
+  // without a wrap cost. README.md lists the places where a word may be split.
+  split_cost: Cost? = none,
   // The only ways in which it may be shortened.
   abbreviations: List<Abbreviation> = [],
 }
@@ -51,13 +54,15 @@ pub data Layout { lines: List<Text>, sacrifices: List<Sacrifice>, cost: Int }
 
 pub data Sacrifice { field: Text, change: Change, cost: Cost }
 
-pub type Change = joined | wrapped | abbreviated(Abbreviation) | dropped
+// A split gives the whole word, as it would be printed in one piece.
+pub type Change = joined | wrapped | split(Text) | abbreviated(Abbreviation) | dropped
 
 Sacrifice is Shown {
   fn text(self) -> Text {
     what = match @change {
       :joined => "shares a line"
       :wrapped => "wrapped"
+      :split(word) => "{word} was split"
       :abbreviated(used) => "{used.long} became {used.short}"
       :dropped => "dropped"
     }
@@ -87,7 +92,7 @@ InvalidField is Shown {
 }
 
 // Returns the least costly layout of the fields that fits the room. A tie goes to the fewest drops,
-// then the fewest abbreviations, the most text, the fewest wraps and the fewest lines.
+// then the fewest abbreviations, the most text, and the fewest splits, wraps and lines.
 pub fn fit(fields: [Field], room: Room) -> Layout fails DoesNotFit | InvalidField {
   claim terminates
   claim (fails InvalidField) == any field in fields { not rules.is_valid(field) }

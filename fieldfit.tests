@@ -28,7 +28,7 @@ test "a wrapped field fills its earlier lines first" {
   expect fit([street, postcode], room(3, 21)).lines == ["12 North Harbor", "Street", "SW1Y 4JH"]
 }
 
-test "a word is never cut, and a field with no wrap cost is never wrapped" {
+test "by default a word is never cut, and a field with no wrap cost is never wrapped" {
   expect fit([street], room(9, 5)) fails DoesNotFit { .. }
   expect fit([Field { ..street, wrap_cost: none }], room(9, 21)) fails DoesNotFit { .. }
 }

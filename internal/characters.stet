@@ -166,7 +166,7 @@ proof fn placing_is_printable(field: Field, steps: [Step]) {
   } by {
     words_are_printable(field.text)
     if field.importance is not :protected {
-      terms_are_printable(words_in(field.text), field.abbreviations, wording.terms)
+      terms_are_printable(field, words_in(field.text).size, wording.terms)
     }
 
     prove every at, step in steps { is_printable_step(step) } by {
@@ -178,28 +178,31 @@ proof fn placing_is_printable(field: Field, steps: [Step]) {
   }
 }
 
-proof fn terms_are_printable(words: [[u8]], abbreviations: [Abbreviation], terms: [Term]) {
-  require spells(words, abbreviations, terms), every word in words { is_printable(word) }
-  require every used in abbreviations { not has_stray_control(used.short) }
-  decreases words.size
+proof fn terms_are_printable(field: Field, count: Int, terms: [Term]) {
+  spec words = words_in(field.text)
+
+  require 0 <= count <= words.size, spells(field, count, field.abbreviations, terms)
+  require is_valid(field), every word in words { is_printable(word) }
+  decreases count
+
   claim every term in terms { is_printable(term.text) }
 
-  prove every count in 0..words.size {
+  prove every done in 0..count {
     every cut in 0..=terms.size {
-      if spells(words[..count], abbreviations, terms[..cut]) {
+      if spells(field, done, field.abbreviations, terms[..cut]) {
         every term in terms[..cut] { is_printable(term.text) }
       }
     }
   } by {
-    terms_are_printable(words[..count], abbreviations, terms[..cut])
+    terms_are_printable(field, done, terms[..cut])
   }
 
-  prove every used in abbreviations {
-    if short_form(words, used) is some(short) {
+  prove every used in field.abbreviations {
+    if short_form(words[..count], used) is some(short) {
       every word in short { is_printable(word) }
     }
   } by {
-    short_form_is_printable(words, used)
+    short_form_is_printable(words[..count], used)
   }
 }
 

@@ -5,6 +5,7 @@ import ../fieldfit { Change, Cost, Field, Sacrifice }
 import ./graph { Move, Node, Piece, Placement, Step, leads_to }
 import ./rules { Wording, arranges, places, prints, prints_term }
 import ./spacing
+import ./splitting { Seam }
 import ./wording { Word, reads }
 
 part choices_proofs
@@ -112,16 +113,19 @@ fn word_steps(field: Field, word: Word) -> List<Step> {
     result.has(step) == prints_term(field, word.term(), word.from == 0, step)
   }
 
-  var steps = if word.from == 0 {
-    first_word_steps(field, word.text)
+  text = word.fragment.text
+  var steps = if word.fragment.seam is some(seam) {
+    later_piece_steps(field, text, seam)
+  } else if word.from == 0 {
+    first_word_steps(field, text)
   } else {
-    later_word_steps(field, word.text)
+    later_word_steps(field, text)
   }
 
-  kept = unicode.grapheme_count(word.text)
+  kept = unicode.grapheme_count(text)
   for edit step in steps {
     step.kept = kept
-    if word.abbreviation is some(used) {
+    if word.fragment.abbreviation is some(used) {
       step.sacrifices.push(sacrifice(field, :abbreviated(used), used.cost))
     }
   }
@@ -146,6 +150,13 @@ fn later_word_steps(field: Field, word: Str) -> List<Step> {
   cost = field.wrap_cost else return [same_line]
   wrap = sacrifice(field, :wrapped, cost)
   [Step { placement: :start_line(Piece(word)), sacrifices: [wrap] }, same_line]
+}
+
+fn later_piece_steps(field: Field, piece: Str, seam: Seam) -> List<Step> {
+  same_line = Step { placement: :extend_line(Piece(piece)) }
+  cost = field.split_cost else return [same_line]
+  split = sacrifice(field, :split(seam.word), cost)
+  [Step { placement: :start_line(Piece(piece)), sacrifices: [split] }, same_line]
 }
 
 fn sacrifice(field: Field, take change: Change, cost: Cost) -> Sacrifice {

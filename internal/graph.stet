@@ -14,7 +14,7 @@ pub data Node { arrivals: List<Move> }
 pub data Move { from: Size, step: Step }
 
 // A route is a list of steps, which mean the same whatever graph they came from. `kept` counts the
-// characters in the word that a step prints, without the space or separator before it.
+// characters of a word that the step prints, without the space or separator before it.
 pub data Step { placement: Placement, sacrifices: List<Sacrifice> = [], kept: Size = 0 }
 
 // What a step does on the label. After `close_line`, nothing more may go on the current line.
@@ -37,6 +37,7 @@ pub data Damage {
   drops: Int = 0,
   abbreviations: Int = 0,
   kept: Int = 0,
+  splits: Int = 0,
   wraps: Int = 0,
 }
 
@@ -48,6 +49,7 @@ pub fn Step.damage(self) -> Damage {
     drops: @sacrifices.count(sacrifice => sacrifice.change is :dropped),
     abbreviations: @sacrifices.count(sacrifice => sacrifice.change is :abbreviated(_)),
     kept: @kept,
+    splits: @sacrifices.count(sacrifice => sacrifice.change is :split(_)),
     wraps: @sacrifices.count(sacrifice => sacrifice.change is :wrapped),
   }
 }
@@ -60,6 +62,7 @@ pub fn Damage.plus(self, other: Damage) -> Damage {
     drops: @drops + other.drops,
     abbreviations: @abbreviations + other.abbreviations,
     kept: @kept + other.kept,
+    splits: @splits + other.splits,
     wraps: @wraps + other.wraps,
   }
 }
@@ -117,7 +120,14 @@ pub fn layout_of(route: [Step]) -> Layout {
 // Claims are written in these terms.
 
 pub spec fn Damage.score(self) -> Score {
-  Score { cost: @cost, drops: @drops, abbreviations: @abbreviations, kept: @kept, wraps: @wraps }
+  Score {
+    cost: @cost,
+    drops: @drops,
+    abbreviations: @abbreviations,
+    kept: @kept,
+    splits: @splits,
+    wraps: @wraps,
+  }
 }
 
 // Whether the route goes from the first node to the last, within the room.

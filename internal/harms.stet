@@ -15,6 +15,10 @@ pub spec fn allows(field: Field, made: Sacrifice) -> Bool {
   made.field == field.name and match made.change {
     :joined => field.join is some(join) and made.cost == join.cost
     :wrapped => may_change and field.wrap_cost == some(made.cost)
+    :split(word) => may_change
+      and field.wrap_cost is not none
+      and field.split_cost == some(made.cost)
+      and words_in(field.text).has(word.bytes)
     :abbreviated(used) => may_change and field.abbreviations.has(used) and made.cost == used.cost
     :dropped => field.importance is :optional(cost) and made.cost == cost
   }
@@ -62,28 +66,30 @@ proof fn placing_is_allowed(field: Field, steps: [Step]) {
     }
   } by {
     if field.importance is not :protected {
-      only_given_abbreviations(words_in(field.text), field.abbreviations, wording.terms)
+      only_given_changes(field, words_in(field.text).size, wording.terms)
     }
   }
 }
 
-proof fn only_given_abbreviations(words: [[u8]], abbreviations: [Abbreviation], terms: [Term]) {
-  require spells(words, abbreviations, terms)
-  decreases words.size
-  claim every term in terms {
-    if term.abbreviation is some(used) { abbreviations.has(used) }
-  }
+spec fn allows_term(field: Field, term: Term) -> Bool {
+  if term.abbreviation is some(used) and not field.abbreviations.has(used) { return false }
+  seam = term.seam else return true
+  rules.may_split(field) and words_in(field.text).has(seam.word)
+}
 
-  prove every count in 0..words.size {
+proof fn only_given_changes(field: Field, count: Int, terms: [Term]) {
+  require 0 <= count <= words_in(field.text).size, spells(field, count, field.abbreviations, terms)
+  decreases count
+  claim every term in terms { allows_term(field, term) }
+
+  prove every done in 0..count {
     every cut in 0..=terms.size {
-      if spells(words[..count], abbreviations, terms[..cut]) {
-        every term in terms[..cut] {
-          if term.abbreviation is some(used) { abbreviations.has(used) }
-        }
+      if spells(field, done, field.abbreviations, terms[..cut]) {
+        every term in terms[..cut] { allows_term(field, term) }
       }
     }
   } by {
-    only_given_abbreviations(words[..count], abbreviations, terms[..cut])
+    only_given_changes(field, done, terms[..cut])
   }
 }
 
@@ -199,28 +205,29 @@ proof fn placing_shows_words(field: Field, steps: [Step]) {
     }
 
     characters.words_are_printable(field.text)
-    unshortened_terms_are_words(words_in(field.text), field.abbreviations, wording.terms)
+    unshortened_terms_are_words(field, words_in(field.text).size, wording.terms)
   }
 }
 
-proof fn unshortened_terms_are_words(words: [[u8]], abbreviations: [Abbreviation], terms: [Term]) {
-  require spells(words, abbreviations, terms), every term in terms { term.abbreviation is none }
+proof fn unshortened_terms_are_words(field: Field, count: Int, terms: [Term]) {
+  spec words = words_in(field.text)
+
+  require 0 <= count <= words.size, spells(field, count, field.abbreviations, terms)
+  require is_valid(field), every term in terms { term.abbreviation is none }
   require every word in words { characters.is_printable(word) }
-  require every used in abbreviations {
-    not is_blank(used.short) and not rules.has_stray_control(used.short)
-  }
+  decreases count
 
-  decreases words.size
-  claim terms.size == words.size and every at, term in terms { term.text == words[at] }
+  claim terms == range_list(0, count).flat_map(index => rules.pieces_of(field, index))
 
-  prove every used in abbreviations {
-    if rules.short_form(words, used) is some(short) { short.size > 0 }
-  } by {
-    characters.short_form_is_printable(words, used)
-  }
+  if count > 0 {
+    prove every used in field.abbreviations {
+      if rules.short_form(words[..count], used) is some(short) { short.size > 0 }
+    } by {
+      characters.short_form_is_printable(words[..count], used)
+    }
 
-  if words.size > 0 {
-    unshortened_terms_are_words(words[..words.size - 1], abbreviations, terms[..terms.size - 1])
+    spec cut = terms.size - rules.pieces_of(field, count - 1).size
+    unshortened_terms_are_words(field, count - 1, terms[..cut])
   }
 }
 

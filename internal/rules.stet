@@ -64,6 +64,7 @@ pub spec fn prints_term(field: Field, term: Term, is_first: Bool, step: Step) ->
   opaque
 
   if step.kept != characters_in(term.text) { return false }
+  if term.seam is some(seam) { return continues_word(field, seam, term.text, step) }
   shortening = if term.abbreviation is some(used) {
     listed(field, :abbreviated(used), used.cost)
   } else {
@@ -86,6 +87,23 @@ pub spec fn prints_term(field: Field, term: Term, is_first: Bool, step: Step) ->
   }
 }
 
+// A later piece of a word follows the one before with nothing between, or is split from it.
+spec fn continues_word(field: Field, seam: Seam, text: [u8], step: Step) -> Bool {
+  match step.placement {
+    :extend_line(piece) => piece.text == text and step.sacrifices.is_empty()
+    :start_line(piece) => piece.text == text and lists_split(field, seam.word, step.sacrifices)
+    :close_line | :nothing => false
+  }
+}
+
+spec fn lists_split(field: Field, word: [u8], sacrifices: [Sacrifice]) -> Bool {
+  sacrifices is [made]
+    and made.field == field.name
+    and field.split_cost == some(made.cost)
+    and made.change is :split(whole)
+    and whole == word
+}
+
 // Counts them as a reader sees them. Any word of a Text passes the test.
 spec fn characters_in(word: [u8]) -> Int {
   if is_utf8(word) and word.size <= 1 << 48 { unicode.grapheme_count(word) } else { 0 }
@@ -95,18 +113,20 @@ spec fn listed(field: Field, change: Change, cost: Cost) -> [Sacrifice] {
   [Sacrifice { field: field.name, change, cost }]
 }
 
-// A word to print. The first word of a short form carries its abbreviation.
-pub spec data Term { text: List<u8>, abbreviation: Abbreviation? }
+// A word to print, or a piece of one. The first word of a short form carries its abbreviation, and
+// each piece but the first carries the seam before it.
+pub spec data Term { text: List<u8>, abbreviation: Abbreviation? = none, seam: Seam? = none }
+
+// A place where the word may be split.
+pub spec data Seam { word: List<u8> }
 
 pub spec data Wording { terms: List<Term> }
 
 // Whether the terms are one of the ways to word the field.
 pub spec fn is_wording(field: Field, terms: [Term]) -> Bool {
-  if field.importance is :protected {
-    return terms == [Term { text: field.text.bytes, abbreviation: none }]
-  }
+  if field.importance is :protected { return terms == [Term { text: field.text.bytes }] }
 
-  spells(words_in(field.text), field.abbreviations, terms)
+  spells(field, words_in(field.text).size, field.abbreviations, terms)
 }
 
 // What's between the text's white space, without the words that would be blank as a field.
@@ -157,32 +177,96 @@ pub spec fn is_blank_code(code: Int) -> Bool {
   is_blank_char(code) or code is 0xad | 0x200e | 0x200f | 0x61c
 }
 
-// Whether the terms are all of the words in order, with only short forms in place of any.
-pub spec fn spells(words: [[u8]], abbreviations: [Abbreviation], terms: [Term]) -> Bool {
-  decreases words.size
+// Whether the terms are the field's first few words in order, with only short forms in place of
+// any.
+pub spec fn spells(field: Field, count: Int, abbreviations: [Abbreviation], terms: [Term]) -> Bool {
+  require 0 <= count <= words_in(field.text).size
+  decreases count
 
-  word = words.last() else return terms.is_empty()
-  is_kept = ends_in(terms, [word], none)
-    and spells(words[..words.size - 1], abbreviations, terms[..terms.size - 1])
+  if count == 0 { return terms.is_empty() }
+  pieces = pieces_of(field, count - 1)
+  is_kept = ends_in(terms, pieces)
+    and spells(field, count - 1, abbreviations, terms[..terms.size - pieces.size])
   is_kept or any used in abbreviations {
-    short_form(words, used) is some(short)
-      and ends_in(terms, short, used)
+    short_form(words_in(field.text)[..count], used) is some(short)
+      and ends_in(terms, short_terms(short, used))
       and spells(
-        words[..words.size - words_in(used.long).size],
+        field,
+        count - words_in(used.long).size,
         abbreviations,
         terms[..terms.size - short.size],
       )
   }
 }
 
-// Whether the last terms are these words, with the abbreviation on the first of them.
-pub spec fn ends_in(terms: [Term], words: [[u8]], used: Abbreviation?) -> Bool {
-  start = terms.size - words.size
-  start >= 0 and every at, word in words {
-    terms[start + at].text == word
-      and terms[start + at].abbreviation == if at == 0 { used } else { none }
+pub spec fn ends_in(terms: [Term], ending: [Term]) -> Bool {
+  start = terms.size - ending.size
+  start >= 0 and every at, term in ending { terms[start + at] == term }
+}
+
+// A short form's words are whole, and the first of them has the abbreviation.
+pub spec fn short_terms(words: [[u8]], used: Abbreviation) -> [Term] {
+  range_list(0, words.size)
+    .map(at => Term { text: words[at], abbreviation: if at == 0 { used } else { none } })
+}
+
+pub spec fn may_split(field: Field) -> Bool {
+  field.importance is not :protected
+    and field.wrap_cost is not none
+    and field.split_cost is not none
+}
+
+// The field's word at that index, cut at each place where it may be split.
+pub spec fn pieces_of(field: Field, index: Int) -> [Term] {
+  require 0 <= index < words_in(field.text).size
+
+  word = words_in(field.text)[index]
+  if may_split(field) { pieces_before(word, word.size) } else { [Term { text: word }] }
+}
+
+pub spec fn pieces_before(word: [u8], end: Int) -> [Term] {
+  require 0 <= end <= word.size
+  decreases end
+
+  if end == 0 { return [] }
+  start = piece_start(word, end)
+  pieces_before(word, start) + [Term { text: word[start..end], seam: seam_at(word, start) }]
+}
+
+// The last seam before `end`, or else the word's start.
+pub spec fn piece_start(word: [u8], end: Int) -> Int {
+  require end > 0
+  decreases end
+  claim 0 <= result < end and (result == 0 or seam_at(word, result) is not none)
+
+  if end == 1 or seam_at(word, end - 1) is not none { end - 1 } else { piece_start(word, end - 1) }
+}
+
+// The places where a word may be split. Each is between two characters, as a reader sees them.
+pub spec fn seam_at(word: [u8], at: Int) -> Seam? {
+  opaque
+
+  if not (is_utf8(word) and word.size <= 1 << 48 and 0 < at < word.size) { return none }
+  if unicode.grapheme_start(word, at) != at { return none }
+  previous = unicode.grapheme_start(word, at - 1)
+  is_hyphen = word[previous..at] == "-".bytes or word[previous..at] == "\u{2010}".bytes
+  if is_hyphen and is_letter(base_at(word, previous - 1)) and is_letter(base_at(word, at)) {
+    return Seam { word }
+  }
+
+  none
+}
+
+// The first code point of the character that has the byte at that index. Any others are accents.
+pub spec fn base_at(word: Str, at: Int) -> Char? {
+  if 0 <= at < word.size {
+    word[unicode.grapheme_start(word, at)..].char_list().first()
+  } else {
+    none
   }
 }
+
+spec fn is_letter(base: Char?) -> Bool { base is some(char) and unicode.is_letter(char) }
 
 // The words that replace the last few of `words`, or none unless those are the long form with only
 // punctuation around it.
@@ -269,7 +353,14 @@ pub spec fn cost_of(sacrifices: [Sacrifice]) -> Int {
 }
 
 // What layouts are ranked by, apart from their lines. `kept` counts the characters in the words.
-pub spec data Score { cost: Int, drops: Int, abbreviations: Int, kept: Int, wraps: Int }
+pub spec data Score {
+  cost: Int,
+  drops: Int,
+  abbreviations: Int,
+  kept: Int,
+  splits: Int,
+  wraps: Int,
+}
 
 pub spec fn score_of(steps: [Step]) -> Score {
   Score {
@@ -277,13 +368,14 @@ pub spec fn score_of(steps: [Step]) -> Score {
     drops: steps.sum(step => step.sacrifices.count(made => made.change is :dropped)),
     abbreviations: steps.sum(step => step.sacrifices.count(made => made.change is :abbreviated(_))),
     kept: steps.sum(step => step.kept),
+    splits: steps.sum(step => step.sacrifices.count(made => made.change is :split(_))),
     wraps: steps.sum(step => step.sacrifices.count(made => made.change is :wrapped)),
   }
 }
 
 pub spec fn Score.is_as_good_as(self, other: Score) -> Bool {
-  (@cost, @drops, @abbreviations, -@kept, @wraps)
-    <= (other.cost, other.drops, other.abbreviations, -other.kept, other.wraps)
+  (@cost, @drops, @abbreviations, -@kept, @splits, @wraps)
+    <= (other.cost, other.drops, other.abbreviations, -other.kept, other.splits, other.wraps)
 }
 
 // Of two layouts with the same score, the one with fewer lines is better.

@@ -123,9 +123,9 @@ fn pruned(drafts: [Draft]) -> Frontier {
 
 // Lower is better. The counts come before the space so that nothing is given up without need, even
 // if it's free.
-fn Draft.rank(self) -> (Int, Int, Int, Int, Int, Int, Int) {
-  Damage { cost, drops, abbreviations, kept, wraps } = @damage
-  (cost, drops, abbreviations, -kept, wraps, -@space.lines, -@space.characters)
+fn Draft.rank(self) -> (Int, Int, Int, Int, Int, Int, Int, Int) {
+  Damage { cost, drops, abbreviations, kept, splits, wraps } = @damage
+  (cost, drops, abbreviations, -kept, splits, wraps, -@space.lines, -@space.characters)
 }
 
 // Returns the route of the best draft at the last node.

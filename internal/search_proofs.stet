@@ -38,6 +38,7 @@ spec fn added(first: Score, second: Score) -> Score {
     drops: first.drops + second.drops,
     abbreviations: first.abbreviations + second.abbreviations,
     kept: first.kept + second.kept,
+    splits: first.splits + second.splits,
     wraps: first.wraps + second.wraps,
   }
 }

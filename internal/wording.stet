@@ -5,13 +5,17 @@
 
 import ../fieldfit { Abbreviation, Field }
 import ./characters
-import ./rules { Term, Wording, all_punctuation, ends_in, is_wording, short_form, spells, words_in }
+import ./rules {
+  Term, Wording, all_punctuation, ends_in, is_wording, pieces_of, short_form, short_terms, spells,
+  words_in,
+}
 import ./spacing { Words }
+import ./splitting { Fragment, terms_of }
 
 part wording_proofs
 
-// Only the first word of a short form carries its abbreviation, so that it's paid for once.
-pub data Word { from: Size, text: Text, abbreviation: Abbreviation? = none }
+// A word that may be split has a Word for each piece, with a point at each seam.
+pub data Word { from: Size, fragment: Fragment }
 
 // A short form, with the index of the first word that it replaces.
 data Replacement { first: Size, words: List<Text> }
@@ -29,7 +33,9 @@ pub fn wordings(field: Field) -> List<List<Word>> {
   }
 
   // A protected field counts as a single word, so that nothing can come between its parts.
-  if field.importance is :protected { return [[Word { from: 0, text: field.text }]] }
+  if field.importance is :protected {
+    return [[Word { from: 0, fragment: Fragment { text: field.text } }]]
+  }
 
   words = words_of(field.text)
   relevant = relevant_abbreviations(field)
@@ -37,49 +43,61 @@ pub fn wordings(field: Field) -> List<List<Word>> {
   // Item n of `starts` is the point after the first n words.
   var points = List<List<Word>>(), starts: List<Size> = [0]
   for at in 0..words.size {
-    invariant is_indexed(points, starts, words[..at], relevant)
+    invariant is_indexed(points, starts, field, at, relevant)
 
     spec before = points
-    add_word(edit points, starts, words[..=at], relevant)
-    proof stays_indexed(before, points, starts, words[..=at], relevant)
+    pieces: List<Fragment> = if splitting.may_split(field) {
+      splitting.pieces_of(words[at])
+    } else {
+      [Fragment { text: words[at] }]
+    }
+
+    add_word(edit points, starts, field, words[..=at], pieces, relevant)
+    proof stays_indexed(before, points, starts, field, at, relevant)
     starts.push(points.size)
   }
 
   prove every wording: Wording {
-    spells(words, relevant, wording.terms) == spells(words, field.abbreviations, wording.terms)
+    spells(field, words.size, relevant, wording.terms)
+      == spells(field, words.size, field.abbreviations, wording.terms)
   } by {
-    only_matches_matter(words, words.size, relevant, field.abbreviations, wording.terms)
+    only_matches_matter(field, words.size, relevant, field.abbreviations, wording.terms)
   }
 
   points
 }
 
-// Adds the point after the last of the words, which that word and each short form of it lead to.
+// Adds the point after the last of the words, which its pieces and each short form of it lead to.
 fn add_word(
   edit points: List<List<Word>>,
   starts: [Size],
+  field: Field,
   words: [Text],
+  take pieces: List<Fragment>,
   abbreviations: [Abbreviation],
 ) {
-  proved require words.size > 0
-    and is_indexed(points, starts, words[..words.size - 1], abbreviations)
+  proved require 0 < words.size <= words_in(field.text).size
+    and words == words_in(field.text)[..words.size]
+    and terms_of(pieces) == pieces_of(field, words.size - 1)
+    and is_indexed(points, starts, field, words.size - 1, abbreviations)
   claim is_extended(old points, points) and points.size > old points.size
   claim every wording: Wording {
-    reads(points, wording.terms, points.size) == spells(words, abbreviations, wording.terms)
+    reads(points, wording.terms, points.size)
+      == spells(field, words.size, abbreviations, wording.terms)
   }
 
   spec before = points
-  var endings: List<Word> = [Word { from: points.size, text: words[words.size - 1] }]
+  var endings: List<Word> = [add_path(edit points, starts[words.size - 1], pieces)]
   for at, abbreviation in abbreviations {
     invariant every wording: Wording {
       arrives(points, wording.terms, endings)
-        == ends_well(before, starts, words, abbreviations[..at], wording.terms)
+        == ends_well(before, starts, field, abbreviations[..at], wording.terms)
     }
 
-    proof one_more_abbreviation(before, starts, words, abbreviations[..=at])
+    proof one_more_abbreviation(before, starts, field, abbreviations[..=at])
     short = replace_ending(words, abbreviation) else continue
     spec shorter = points
-    ending = add_short_form(edit points, starts[short.first], short.words, abbreviation)
+    ending = add_path(edit points, starts[short.first], fragments_of(short.words, abbreviation))
     proof paths_are_kept(before, shorter)
     proof one_more_ending(shorter, points, endings, ending)
     endings.push(ending)
@@ -88,35 +106,32 @@ fn add_word(
   points.push(endings)
 }
 
-// Adds a point after each of the words but the last, and returns that one.
-fn add_short_form(
-  edit points: List<List<Word>>,
-  from: Size,
-  words: [Text],
-  abbreviation: Abbreviation,
-) -> Word {
+// A short form is never split.
+fn fragments_of(short: [Text], abbreviation: Abbreviation) -> List<Fragment> {
+  claim terms_of(result) == short_terms(short, abbreviation)
+
+  var fragments = short.map(text => Fragment { text })
+  fragments[0].abbreviation = abbreviation
+  fragments
+}
+
+// Adds a point after each of the fragments but the last, and returns that one.
+fn add_path(edit points: List<List<Word>>, from: Size, take fragments: List<Fragment>) -> Word {
   proved require from <= points.size
   claim is_extended(old points, points) and result.from <= points.size
   claim every wording: Wording {
     arrives(points, wording.terms, [result])
-      == continues(old points, wording.terms, from, words, abbreviation)
+      == continues(old points, wording.terms, from, terms_of(old fragments))
   }
 
-  spec before = points
-  var next = Word { from, text: words[0], abbreviation }
-  for at in 1..words.size {
-    invariant is_extended(before, points) and next.from <= points.size
-    invariant every wording: Wording {
-      arrives(points, wording.terms, [next])
-        == continues(before, wording.terms, from, words[..at], abbreviation)
-    }
-
-    proof new_point_is_read(points, [next])
-    points.push([next])
-    next = Word { from: points.size, text: words[at] }
+  last = fragments.pop() else panic("a word has no pieces")
+  var point = from
+  for fragment in take fragments {
+    points.push([Word { from: point, fragment }])
+    point = points.size
   }
 
-  next
+  Word { from: point, fragment: last }
 }
 
 // Whether the terms are the words along a path from the field's start to that point.
@@ -127,7 +142,7 @@ pub spec fn reads(points: [List<Word>], terms: [Term], at: Int) -> Bool {
   }
 }
 
-pub spec fn Word.term(self) -> Term { Term { text: @text.bytes, abbreviation: @abbreviation } }
+pub spec fn Word.term(self) -> Term { @fragment.term() }
 
 // Callers often pass a whole postal table, of which little applies to one field.
 fn relevant_abbreviations(field: Field) -> List<Abbreviation> {

@@ -13,14 +13,16 @@ spec fn is_extended(before: [List<Word>], after: [List<Word>]) -> Bool {
 spec fn is_indexed(
   points: [List<Word>],
   starts: [Size],
-  words: [[u8]],
+  field: Field,
+  count: Int,
   abbreviations: [Abbreviation],
 ) -> Bool {
-  starts.size == words.size + 1
-    and starts[words.size] == points.size
-    and every count, start in starts {
+  0 <= count <= words_in(field.text).size
+    and starts.size == count + 1
+    and starts[count] == points.size
+    and every done, start in starts {
       start <= points.size and every wording: Wording {
-        reads(points, wording.terms, start) == spells(words[..count], abbreviations, wording.terms)
+        reads(points, wording.terms, start) == spells(field, done, abbreviations, wording.terms)
       }
     }
 }
@@ -32,32 +34,37 @@ spec fn arrives(points: [List<Word>], terms: [Term], words: [Word]) -> Bool {
   }
 }
 
-// Whether the terms are a path to `from`, and then the words.
-spec fn continues(
-  points: [List<Word>],
-  terms: [Term],
-  from: Int,
-  words: [[u8]],
-  used: Abbreviation?,
-) -> Bool {
-  ends_in(terms, words, used) and reads(points, terms[..terms.size - words.size], from)
+// Whether the terms are a path to `from`, and then the ending.
+spec fn continues(points: [List<Word>], terms: [Term], from: Int, ending: [Term]) -> Bool {
+  ends_in(terms, ending) and reads(points, terms[..terms.size - ending.size], from)
 }
 
-// Whether the terms are a path, and then the last of the words or a short form that replaces it.
+// Whether the terms are a path, and then the word at the last start or a short form that replaces
+// it.
 spec fn ends_well(
   points: [List<Word>],
   starts: [Size],
-  words: [[u8]],
+  field: Field,
   abbreviations: [Abbreviation],
   terms: [Term],
 ) -> Bool {
-  require starts.size == words.size > 0
+  require 0 < starts.size <= words_in(field.text).size
 
-  continues(points, terms, points.size, [words[words.size - 1]], none)
-    or any used in abbreviations {
-      short_form(words, used) is some(short)
-        and continues(points, terms, starts[words.size - words_in(used.long).size], short, used)
-    }
+  continues(points, terms, points.size, pieces_of(field, starts.size - 1))
+    or any used in abbreviations { ends_short(points, starts, field, used, terms) }
+}
+
+spec fn ends_short(
+  points: [List<Word>],
+  starts: [Size],
+  field: Field,
+  used: Abbreviation,
+  terms: [Term],
+) -> Bool {
+  require starts.size <= words_in(field.text).size
+
+  short = short_form(words_in(field.text)[..starts.size], used) else return false
+  continues(points, terms, starts[starts.size - words_in(used.long).size], short_terms(short, used))
 }
 
 proof fn later_points_are_ignored(
@@ -115,23 +122,16 @@ proof fn one_more_ending(before: [List<Word>], after: [List<Word>], endings: [Wo
 proof fn one_more_abbreviation(
   points: [List<Word>],
   starts: [Size],
-  words: [[u8]],
+  field: Field,
   abbreviations: [Abbreviation],
 ) {
-  require starts.size == words.size > 0, abbreviations.size > 0
+  require 0 < starts.size <= words_in(field.text).size, abbreviations.size > 0
 
   spec used = abbreviations[abbreviations.size - 1]
   claim every wording: Wording {
-    ends_well(points, starts, words, abbreviations, wording.terms)
-      == (ends_well(points, starts, words, abbreviations[..abbreviations.size - 1], wording.terms)
-        or short_form(words, used) is some(short)
-          and continues(
-            points,
-            wording.terms,
-            starts[words.size - words_in(used.long).size],
-            short,
-            used,
-          ))
+    ends_well(points, starts, field, abbreviations, wording.terms)
+      == (ends_well(points, starts, field, abbreviations[..abbreviations.size - 1], wording.terms)
+        or ends_short(points, starts, field, used, wording.terms))
   }
 }
 
@@ -139,14 +139,14 @@ proof fn stays_indexed(
   before: [List<Word>],
   after: [List<Word>],
   starts: [Size],
-  words: [[u8]],
+  field: Field,
+  count: Int,
   abbreviations: [Abbreviation],
 ) {
-  require words.size > 0, before.is_prefix_of(after)
-  require is_indexed(before, starts, words[..words.size - 1], abbreviations)
-  claim every count, start in starts {
+  require before.is_prefix_of(after), is_indexed(before, starts, field, count, abbreviations)
+  claim every done, start in starts {
     every wording: Wording {
-      reads(after, wording.terms, start) == spells(words[..count], abbreviations, wording.terms)
+      reads(after, wording.terms, start) == spells(field, done, abbreviations, wording.terms)
     }
   } by {
     later_points_are_ignored(before, after, wording.terms, start)
@@ -154,12 +154,14 @@ proof fn stays_indexed(
 }
 
 proof fn only_matches_matter(
-  words: [[u8]],
+  field: Field,
   count: Int,
   few: [Abbreviation],
   all: [Abbreviation],
   terms: [Term],
 ) {
+  spec words = words_in(field.text)
+
   require 0 <= count <= words.size
   require every used in few { all.has(used) }
   require every used in all {
@@ -169,14 +171,15 @@ proof fn only_matches_matter(
   }
 
   decreases count
-  claim spells(words[..count], few, terms) == spells(words[..count], all, terms)
+
+  claim spells(field, count, few, terms) == spells(field, count, all, terms)
 
   prove every n in 0..count {
     every cut in 0..=terms.size {
-      spells(words[..n], few, terms[..cut]) == spells(words[..n], all, terms[..cut])
+      spells(field, n, few, terms[..cut]) == spells(field, n, all, terms[..cut])
     }
   } by {
-    only_matches_matter(words, n, few, all, terms[..cut])
+    only_matches_matter(field, n, few, all, terms[..cut])
   }
 }
 

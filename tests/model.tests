@@ -5,6 +5,7 @@ import fieldfit {
   Abbreviation, Change, Cost, DoesNotFit, Field, Importance, InvalidField, Join, Layout, Room,
   Sacrifice, fit,
 }
+import unicode
 
 // The world is small, so that phrases overlap, costs tie and rooms are tight.
 table Phrase | text: Str {
@@ -25,6 +26,8 @@ table Phrase | text: Str {
   pasted     | "\u{feff} North\u{3000}\u{200b} Road\u{a0}"
   marked     | "North \u{200f} Road\u{200e} \u{ad}"
   unseen     | "\u{61c}\t\u{ad}"
+  hyphenated | "Old-North Road"
+  chained    | "Né-a-Road-7"
 }
 
 table Pair    | long: Str       | short: Str {
@@ -36,6 +39,7 @@ table Pair    | long: Str       | short: Str {
   dotted      | "Road"          | "R."
   untidy      | " North\t Road" | " N.  R. "
   stopped     | "Road."         | "Rd"
+  hyphenated  | "Old-North"     | "O-No"
 }
 
 table Separator | text: Str {
@@ -52,6 +56,7 @@ data Sample {
   kind: Kind,
   join: (Separator, Price)?,
   wrap_cost: Price?,
+  split_cost: Price?,
   pairs: [(Pair, Price); 2],
 }
 
@@ -74,6 +79,7 @@ fn fields_of(samples: [Sample]) -> List<Field> {
       importance,
       join: sample.join.map(((separator, cost)) => Join { separator: separator.text, cost }),
       wrap_cost: sample.wrap_cost.map(cost => u32(cost)),
+      split_cost: sample.split_cost.map(cost => u32(cost)),
       abbreviations: sample.pairs.map(((pair, cost)) => Abbreviation {
         long: pair.long,
         short: pair.short,
@@ -106,7 +112,7 @@ fn Page.with_more(take self, text: Str) -> Page {
 }
 
 fn Page.fits(self, room: Room) -> Bool {
-  @lines.size <= room.lines and @lines.all(line => line.char_count() <= room.width)
+  @lines.size <= room.lines and @lines.all(line => unicode.grapheme_count(line) <= room.width)
 }
 
 fn with_word(page: Page, field: Field, word: Str, is_first: Bool) -> List<Page> {
@@ -125,6 +131,49 @@ fn with_word(page: Page, field: Field, word: Str, is_first: Bool) -> List<Page> 
 
   for edit next in pages { next.words.push(word) }
   pages
+}
+
+fn is_letter(character: Str) -> Bool { unicode.is_letter(character.char_list()[0]) }
+
+fn may_split(field: Field) -> Bool {
+  field.split_cost is not none
+    and field.wrap_cost is not none
+    and field.importance is not :protected
+}
+
+// Each way to write the word over one or more lines.
+fn splittings(word: Str) -> List<List<Text>> {
+  characters = unicode.graphemes(word).list()
+  var ways: List<List<Text>> = [[""]]
+  for at, character in characters {
+    for edit way in ways { way[way.size - 1].add(character) }
+    next = characters.get(at + 1) else break
+    if character is "-" | "\u{2010}"
+        and at > 0
+        and is_letter(characters[at - 1])
+        and is_letter(next) {
+      ways.append(ways.map(way => way + [Text("")]))
+    }
+  }
+
+  ways
+}
+
+// Adds one of the field's own words, whole or split.
+fn with_own_word(page: Page, field: Field, word: Str, is_first: Bool) -> List<Page> {
+  if not may_split(field) { return with_word(page, field, word, is_first) }
+  cost = field.split_cost else never
+  splittings(word).flat_map(pieces => {
+    var pages = with_word(page, field, pieces[0], is_first)
+    for edit next in pages {
+      next.words[next.words.size - 1] = word
+      for piece in pieces[1..] {
+        next = next.with_line(piece).paying(field, :split(word), cost)
+      }
+    }
+
+    pages
+  })
 }
 
 fn is_blank(text: Str) -> Bool {
@@ -169,7 +218,7 @@ fn short_form(words: [Text], used: Abbreviation) -> List<Text>? {
 
 fn with_words(pages: [Page], field: Field, words: [Text], is_first: Bool) -> List<Page> {
   if words.is_empty() { return copy pages }
-  plain = pages.flat_map(page => with_word(page, field, words[0], is_first))
+  plain = pages.flat_map(page => with_own_word(page, field, words[0], is_first))
   var all = with_words(plain, field, words[1..], false)
   for used in field.abbreviations {
     long = words_in(used.long)
@@ -211,23 +260,27 @@ fn Page.layout(self) -> Layout {
   Layout { lines: @lines, sacrifices: @sacrifices, cost: @cost() }
 }
 
-fn Page.rank(self) -> (Int, Int, Int, Int, Int, Int) {
+fn Page.rank(self) -> (Int, Int, Int, Int, Int, Int, Int) {
   changes = @sacrifices.map(sacrifice => sacrifice.change)
   drops = changes.count(change => change is :dropped)
   abbreviations = changes.count(change => change is :abbreviated(_))
-  text = @words.sum(word => word.char_count())
+  text = @words.sum(word => unicode.grapheme_count(word))
+  splits = changes.count(change => change is :split(_))
   wraps = changes.count(change => change is :wrapped)
-  (@cost(), drops, abbreviations, -text, wraps, @lines.size)
+  (@cost(), drops, abbreviations, -text, splits, wraps, @lines.size)
 }
 
-fn Page.widths(self) -> List<Int> { @lines.map(line => line.char_count()) }
+fn Page.widths(self) -> List<Int> { @lines.map(line => unicode.grapheme_count(line)) }
 
 fn Page.losses(self) -> List<Sacrifice> {
   @sacrifices.filter(made => made.change is :abbreviated(_) | :dropped)
 }
 
 fn Page.has_same_words(self, other: Page) -> Bool {
-  @losses() == other.losses() and @words == other.words
+  is_split = @sacrifices.any(made => made.change is :split(_))
+  @losses() == other.losses()
+    and @words == other.words
+    and (not is_split or @sacrifices == other.sacrifices)
 }
 
 fn fits_without(fields: [Field], names: [Text], room: Room) -> Bool {
@@ -302,6 +355,7 @@ test "it agrees with the model on each phrase and abbreviation, in each small ro
       kind: :required,
       join: none,
       wrap_cost: 1,
+      split_cost: each(none, 1),
       pairs: [(each(Pair.all), 1), (:road, 2)],
     },
   ])
@@ -318,11 +372,28 @@ test "it agrees with the model when everything is free, so that every layout tie
     kind: if at == 1 { each(Kind.required, Kind.optional(0)) } else { :required },
     join: (:space, 0),
     wrap_cost: 0,
+    split_cost: none,
     pairs: [(:phrase, 0), (:overlapping, 0)],
   }))
 
   for lines in 2..=4 {
     for width in 8..=15 { expect_model_answer(fields, Room { lines, width }) }
+  }
+}
+
+test "it agrees with the model when splits are free too" {
+  set_time_limit(120s)
+  fields = fields_of(List.filled_by(2, _ => Sample {
+    phrase: each(Phrase.repeated, Phrase.hyphenated, Phrase.chained),
+    kind: :required,
+    join: (:space, 0),
+    wrap_cost: 0,
+    split_cost: 0,
+    pairs: [(:road, 0), (:hyphenated, 0)],
+  }))
+
+  for lines in 2..=5 {
+    for width in 4..=15 { expect_model_answer(fields, Room { lines, width }) }
   }
 }
 

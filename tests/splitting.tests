@@ -1,0 +1,106 @@
+// Words that are split where their field allows it.
+
+import fieldfit { Abbreviation, Cost, Count, DoesNotFit, Field, Join, Layout, Room, Sacrifice, fit }
+
+// The lines with " / " between them, and their cost. Returns none for a refusal.
+fn fitted(fields: [Field], lines: Count, width: Count) -> (Text, Int)? {
+  layout = fit(fields, Room { lines, width }) catch DoesNotFit(_) { return none }
+  (layout.lines.join(" / "), layout.cost)
+}
+
+fn sacrifices(fields: [Field], lines: Count, width: Count) -> List<Text> {
+  fit(fields, Room { lines, width }).sacrifices.map(made => "{made}")
+}
+
+fn street(text: Str, split_cost: Cost = 1) -> Field { Field { name: "street", text, split_cost } }
+
+const maria = Field { name: "name", text: "Maria Gonzalez-Rodriguez", split_cost: 2 }
+
+test "a word is split after its hyphen, and the split is listed with the whole word" {
+  expect fit([maria], Room { lines: 2, width: 17 }) == Layout {
+    lines: ["Maria Gonzalez-", "Rodriguez"],
+    sacrifices: [Sacrifice { field: "name", change: :split("Gonzalez-Rodriguez"), cost: 2 }],
+    cost: 2,
+  }
+
+  split = "name: Gonzalez-Rodriguez was split (cost 2)"
+  expect sacrifices([maria], 2, 17) == [split]
+  expect fitted([maria], 3, 9) is some(("Maria / Gonzalez- / Rodriguez", 3))
+  expect sacrifices([maria], 3, 9) == ["name: wrapped (cost 1)", split]
+}
+
+test "a wrap is taken in place of a split that costs as much or more" {
+  expect fitted([Field { ..maria, split_cost: each(1, 2) }], 2, 18)
+    is some(("Maria / Gonzalez-Rodriguez", 1))
+  expect fitted([Field { ..maria, wrap_cost: 3 }], 2, 18)
+    is some(("Maria Gonzalez- / Rodriguez", 2))
+}
+
+test "a word stays whole with no split cost, with no wrap cost or in a protected field" {
+  field = each(
+    Field { ..maria, split_cost: none },
+    Field { ..maria, wrap_cost: none },
+    Field { ..maria, importance: :protected },
+  )
+  expect fit([field], Room { lines: 2, width: 17 }) fails DoesNotFit { fields: ["name"] }
+}
+
+test "a word may be split several times" {
+  fields = [street("Friedrich-Ebert-Straße 123")]
+  expect fitted(fields, 2, 20) is some(("Friedrich-Ebert- / Straße 123", 1))
+  expect fitted(fields, 3, 10) is some(("Friedrich- / Ebert- / Straße 123", 2))
+  expect sacrifices(fields, 3, 10)
+    == List.filled(2, "street: Friedrich-Ebert-Straße was split (cost 1)")
+}
+
+test "a free split is only made when it's needed, and is still listed" {
+  fields = [street("Friedrich-Ebert-Straße 123", 0)]
+  expect fit(fields, Room { lines: 2, width: 26 })
+    == Layout { lines: [fields[0].text], sacrifices: [], cost: 0 }
+  expect sacrifices(fields, 2, 25) == ["street: Friedrich-Ebert-Straße was split (cost 0)"]
+}
+
+test "a hyphen needs a letter on each side, which may have accents" {
+  text = each(
+    "12-14",
+    "104-B",
+    "B-104",
+    "Jo\u{2011}An",
+    "Jo--An",
+    "Jo\u{2013}An",
+    "-Joan",
+    "Jo-\u{301}An",
+  )
+  expect fitted([street(text)], 2, 4) is none
+  expect fitted([street("Jose\u{301}-Luis")], 2, 5) is some(("Jose\u{301}- / Luis", 1))
+  expect fitted([street("Усть\u{2010}Кут")], 2, 5) is some(("Усть\u{2010} / Кут", 1))
+}
+
+test "a short form is never split" {
+  short = Abbreviation { long: "Sainte-Geneviève", short: "Ste-Gen" }
+  fields = [Field { name: "city", text: short.long, split_cost: 1, abbreviations: [short] }]
+  expect fitted(fields, 2, 7) is some(("Ste-Gen", 1))
+  expect fitted(fields, 2, 6) is none
+}
+
+test "splits are weighed with drops, and a split word's ends may share their lines" {
+  fields = [
+    Field { name: "company", text: "Globe Ltd", importance: :optional(5) },
+    Field {
+      name: "city",
+      text: "Stratford-upon-Avon",
+      split_cost: 2,
+      join: Join { separator: ", " },
+    },
+    Field { name: "postcode", text: "CV37 6BB", importance: :protected, join: Join {} },
+  ]
+  expect fitted(fields, 2, 21) is some(("Globe Ltd, Stratford- / upon-Avon CV37 6BB", 2))
+  expect fitted(fields, 2, 20) is some(("Stratford-upon-Avon / CV37 6BB", 5))
+  expect fitted(fields, 2, 15) is some(("Stratford-upon- / Avon CV37 6BB", 7))
+}
+
+test "in a tie, a split is better than losing text" {
+  forms = ["Road", "R"].map(short => Abbreviation { long: "Roadway", short })
+  expect fitted([Field { ..street("ab-c Roadway", 0), abbreviations: forms }], 2, 6)
+    is some(("ab- / c Road", 1))
+}
