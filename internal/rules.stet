@@ -249,9 +249,15 @@ pub spec fn seam_at(word: [u8], at: Int) -> Seam? {
   if not (is_utf8(word) and word.size <= 1 << 48 and 0 < at < word.size) { return none }
   if unicode.grapheme_start(word, at) != at { return none }
   previous = unicode.grapheme_start(word, at - 1)
+  before = base_at(word, previous)
+  after = base_at(word, at)
   is_hyphen = word[previous..at] == "-".bytes or word[previous..at] == "\u{2010}".bytes
-  if is_hyphen and is_letter(base_at(word, previous - 1)) and is_letter(base_at(word, at)) {
+  if is_hyphen and is_letter(base_at(word, previous - 1)) and is_letter(after) {
     return Seam { word }
+  }
+
+  if is_chinese_or_japanese(before) and (is_chinese_or_japanese(after) or is_digit(after)) {
+    return if never_starts_a_line(after) { none } else { Seam { word } }
   }
 
   none
@@ -266,7 +272,25 @@ pub spec fn base_at(word: Str, at: Int) -> Char? {
   }
 }
 
-spec fn is_letter(base: Char?) -> Bool { base is some(char) and unicode.is_letter(char) }
+spec fn is_letter(base: Char?) -> Bool {
+  base is some(char) and unicode.is_letter(char) or is_chinese_or_japanese(base)
+}
+
+spec fn is_digit(base: Char?) -> Bool { base is some(char) and unicode.is_digit(char) }
+
+spec fn is_chinese_or_japanese(base: Char?) -> Bool {
+  char = base else return false
+  unicode.script(char) is :han or Int(char) is 0x3041..=0x3096 | 0x30a1..=0x30fa | 0x30fc
+}
+
+// The long vowel mark, the repeat mark and the small kana. Katakana are 0x60 after their hiragana.
+spec fn never_starts_a_line(base: Char?) -> Bool {
+  char = base else return false
+  hiragana = if Int(char) >= 0x30a1 { Int(char) - 0x60 } else { Int(char) }
+  Int(char) is 0x30fc | 0x3005
+    or hiragana is 0x3041 | 0x3043 | 0x3045 | 0x3047 | 0x3049 | 0x3063
+    or hiragana is 0x3083 | 0x3085 | 0x3087 | 0x308e | 0x3095 | 0x3096
+}
 
 // The words that replace the last few of `words`, or none unless those are the long form with only
 // punctuation around it.

@@ -49,19 +49,42 @@ fn seam_at(word: Str, at: Size) -> Seam? {
 
   if not word.is_boundary(at) or unicode.grapheme_start(word, at) != at { return none }
   previous = unicode.grapheme_start(word, at - 1)
-  is_after_hyphen = word[previous..at] is "-" | "\u{2010}"
-    and previous > 0
-    and kind_at(word, previous - 1) is :letter
-  if is_after_hyphen and kind_at(word, at) is :letter { Seam { word } } else { none }
+  before = kind_at(word, previous)
+  after = kind_at(word, at)
+  if word[previous..at] is "-" | "\u{2010}" {
+    is_between_letters = previous > 0 and kind_at(word, previous - 1).is_letter and after.is_letter
+    return if is_between_letters { Seam { word } } else { none }
+  }
+
+  if before.is_spaceless and after is :spaceless | :digit { Seam { word } } else { none }
 }
 
-type Kind = letter | other
+// Chinese and Japanese letters are spaceless. Those that cling can't be parted from the one before.
+table Kind  | is_letter: Bool | is_spaceless: Bool {
+  spaceless | true            | true
+  clinging  | true            | true
+  letter    | true            | false
+  digit     | false           | false
+  other     | false           | false
+}
 
 // A character as a reader sees it goes by its first code point, so a letter includes its accents.
 fn kind_at(word: Str, at: Size) -> Kind {
   require at < word.size
 
   var rest = word[unicode.grapheme_start(word, at)..]
-  char = rest.next_char() else never
-  if unicode.is_letter(char) { :letter } else { :other }
+  kind_of(rest.next_char() else never)
+}
+
+fn kind_of(char: Char) -> Kind {
+  match char {
+    'ー' | '々' => :clinging
+    'ぁ' | 'ぃ' | 'ぅ' | 'ぇ' | 'ぉ' | 'っ' | 'ゃ' | 'ゅ' | 'ょ' | 'ゎ' | 'ゕ' | 'ゖ' => :clinging
+    'ァ' | 'ィ' | 'ゥ' | 'ェ' | 'ォ' | 'ッ' | 'ャ' | 'ュ' | 'ョ' | 'ヮ' | 'ヵ' | 'ヶ' => :clinging
+    '\u{3041}'..='\u{3096}' | '\u{30a1}'..='\u{30fa}' => :spaceless
+    _ if unicode.script(char) is :han => :spaceless
+    _ if unicode.is_letter(char) => :letter
+    _ if unicode.is_digit(char) => :digit
+    else => :other
+  }
 }

@@ -28,6 +28,7 @@ table Phrase | text: Str {
   unseen     | "\u{61c}\t\u{ad}"
   hyphenated | "Old-North Road"
   chained    | "Né-a-Road-7"
+  japanese   | "丸のショ1-9"
 }
 
 table Pair    | long: Str       | short: Str {
@@ -133,7 +134,36 @@ fn with_word(page: Page, field: Field, word: Str, is_first: Bool) -> List<Page> 
   pages
 }
 
-fn is_letter(character: Str) -> Bool { unicode.is_letter(character.char_list()[0]) }
+fn is_letter(character: Str) -> Bool {
+  unicode.is_letter(character.char_list()[0]) or is_chinese_or_japanese(character)
+}
+
+fn is_chinese_or_japanese(character: Str) -> Bool {
+  char = character.char_list()[0]
+  unicode.script(char).label == "Hani" or char is 'ぁ'..='ゖ' | 'ァ'..='ヺ' | 'ー'
+}
+
+// What ends the line if the word is split between these characters, or none if it can't be.
+fn line_ending(before: [Str], next: Str) -> Text? {
+  last = try before.last()
+  if last is "-" | "\u{2010}"
+      and before.size > 1
+      and is_letter(before[before.size - 2])
+      and is_letter(next) {
+    return ""
+  }
+
+  first = next.char_list()[0]
+  if is_chinese_or_japanese(last) and (is_chinese_or_japanese(next) or unicode.is_digit(first)) {
+    return if "ー々ぁぃぅぇぉっゃゅょゎゕゖァィゥェォッャュョヮヵヶ".char_list().has(first) {
+      none
+    } else {
+      ""
+    }
+  }
+
+  none
+}
 
 fn may_split(field: Field) -> Bool {
   field.split_cost is not none
@@ -141,19 +171,21 @@ fn may_split(field: Field) -> Bool {
     and field.importance is not :protected
 }
 
+fn adding(take pieces: List<Text>, text: Str) -> List<Text> {
+  pieces[pieces.size - 1].add(text)
+  pieces
+}
+
 // Each way to write the word over one or more lines.
 fn splittings(word: Str) -> List<List<Text>> {
   characters = unicode.graphemes(word).list()
   var ways: List<List<Text>> = [[""]]
   for at, character in characters {
-    for edit way in ways { way[way.size - 1].add(character) }
-    next = characters.get(at + 1) else break
-    if character is "-" | "\u{2010}"
-        and at > 0
-        and is_letter(characters[at - 1])
-        and is_letter(next) {
-      ways.append(ways.map(way => way + [Text("")]))
+    if line_ending(characters[..at], character) is some(ending) {
+      ways.append(ways.map(way => adding(way, ending) + [Text("")]))
     }
+
+    ways = ways.map(way => adding(way, character))
   }
 
   ways
@@ -384,7 +416,7 @@ test "it agrees with the model when everything is free, so that every layout tie
 test "it agrees with the model when splits are free too" {
   set_time_limit(120s)
   fields = fields_of(List.filled_by(2, _ => Sample {
-    phrase: each(Phrase.repeated, Phrase.hyphenated, Phrase.chained),
+    phrase: each(Phrase.repeated, Phrase.hyphenated, Phrase.chained, Phrase.japanese),
     kind: :required,
     join: (:space, 0),
     wrap_cost: 0,

@@ -104,3 +104,39 @@ test "in a tie, a split is better than losing text" {
   expect fitted([Field { ..street("ab-c Roadway", 0), abbreviations: forms }], 2, 6)
     is some(("ab- / c Road", 1))
 }
+
+test "Japanese is split between its letters, but not before a small kana or a long vowel" {
+  building = Field { name: "building", text: "グラントウキョウサウスタワー", split_cost: 1 }
+  expect fitted([building], 3, 6) is some(("グラントウ / キョウサウス / タワー", 2))
+  expect fitted([street("佐々木")], 2, 2) is some(("佐々 / 木", 1))
+  expect fitted([street("代佐々")], 2, 2) is some(("代 / 佐々", 1))
+}
+
+test "a number may be split from the Japanese letter before it, but is never split itself" {
+  expect fitted([street("丸の内1-9-2")], 2, 6) is some(("丸の内 / 1-9-2", 1))
+  expect fitted([street("丸の内1-9-2")], 3, 4) is none
+  expect fitted([street("町１２")], 2, 2) is some(("町 / １２", 1))
+  expect fitted([street(each("1丁", "１２", "丁A", "A丁", "서울", "ｶﾅ", "丁・"))], 2, 1) is none
+}
+
+test "a Japanese letter keeps its voicing mark or its variation selector" {
+  expect fitted([street("か\u{3099}葛\u{e0100}城")], 3, 1)
+    is some(("か\u{3099} / 葛\u{e0100} / 城", 2))
+}
+
+test "all of the Han script counts as letters, including its zero and its radicals" {
+  expect fitted([street("二〇⼭𠮷")], 4, 1) is some(("二 / 〇 / ⼭ / 𠮷", 3))
+}
+
+test "every kana may end a line, and only the small ones and ー may not start one" {
+  var kana = "", clinging = ""
+  for code in u32(0x3040)..0x3100 {
+    char = Char.of(code) else never
+    if fitted([street("{char}山")], 2, 1) is none { continue }
+    kana.push_char(char)
+    if fitted([street("山{char}")], 2, 1) is none { clinging.push_char(char) }
+  }
+
+  expect kana.char_count() == 86 + 90 + 1
+  expect clinging == "ぁぃぅぇぉっゃゅょゎゕゖァィゥェォッャュョヮヵヶー"
+}
