@@ -137,7 +137,7 @@ pub fn fit(fields: [Field], room: Room) -> Layout fails DoesNotFit | InvalidFiel
     every field in fields {
       if harms.is_changeable(field)
           and not any made in result.sacrifices { harms.is_loss(field, made) } {
-        every word in rules.words_in(field.text) {
+        every word in rules.words_of(field) {
           any line in result.lines { harms.is_within(word, line.bytes) }
         }
       }

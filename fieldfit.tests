@@ -641,14 +641,23 @@ test "any fields are refused, or keep all their text unless a loss is listed" (
   layout = fit(fields, space) catch _ { return }
   if layout.sacrifices.any(made => made.change is :dropped | :abbreviated(_)) { return }
 
-  // Every word that isn't blank is there, in order.
+  // Every word that isn't blank is there, in order, and in one piece unless its split is listed.
   printed = layout.lines.join("\n")
   marks = "\u{ad}\u{200e}\u{200f}\u{61c}".char_list()
   var rest = printed[..]
   for field in fields {
-    for word in unicode.words(field.text) {
+    may_split = field.split_cost is not none
+      and field.wrap_cost is not none
+      and field.importance is not :protected
+    text = if may_split { field.text.replace("\u{ad}", "") } else { field.text }
+    for word in unicode.words(text) {
       if word.chars.all(char => "{char}".is_blank() or marks.has(char)) { continue }
-      rest = rest.cut_text(word).1 else panic("{word} is missing")
+      is_split =
+        layout.sacrifices.any(made => made.change is :split(whole) and whole.contains(word))
+      pieces: List<Str> = if is_split { unicode.graphemes(word).list() } else { [word] }
+      for piece in pieces {
+        rest = rest.cut_text(piece).1 else panic("{word} is missing")
+      }
     }
   }
 }

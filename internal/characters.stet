@@ -3,9 +3,9 @@
 import ../fieldfit { Abbreviation, Field }
 import ./graph { Step }
 import ./rules {
-  Term, Wording, after_first, arranges, first_code, has_control, has_stray_control, is_blank,
-  is_blank_code, is_valid, is_white_space, is_wording, last_cut, lines_of, places, prints,
-  short_form, spells, word_size, words_in,
+  Term, Wording, after_first, arranges, as_read, first_code, has_control, has_stray_control,
+  is_blank, is_blank_code, is_valid, is_white_space, is_wording, last_cut, lines_of, places, prints,
+  short_form, spells, word_size, words_in, words_of,
 }
 
 // Splitting a text into words loses only blank characters, and keeps the rest in order.
@@ -166,7 +166,7 @@ proof fn placing_is_printable(field: Field, steps: [Step]) {
   } by {
     words_are_printable(field.text)
     if field.importance is not :protected {
-      terms_are_printable(field, words_in(field.text).size, wording.terms)
+      terms_are_printable(field, words_of(field).size, wording.terms)
     }
 
     prove every at, step in steps { is_printable_step(step) } by {
@@ -179,7 +179,7 @@ proof fn placing_is_printable(field: Field, steps: [Step]) {
 }
 
 proof fn terms_are_printable(field: Field, count: Int, terms: [Term]) {
-  spec words = words_in(field.text)
+  spec words = words_of(field)
 
   require 0 <= count <= words.size, spells(field, count, field.abbreviations, terms)
   require is_valid(field), every word in words { is_printable(word) }
@@ -198,29 +198,29 @@ proof fn terms_are_printable(field: Field, count: Int, terms: [Term]) {
   }
 
   prove every used in field.abbreviations {
-    if short_form(words[..count], used) is some(short) {
+    if short_form(field, words[..count], used) is some(short) {
       every word in short { is_printable(word) }
     }
   } by {
-    short_form_is_printable(words[..count], used)
+    short_form_is_printable(field, words[..count], used)
   }
 }
 
-pub proof fn short_form_is_printable(words: [[u8]], used: Abbreviation) {
+pub proof fn short_form_is_printable(field: Field, words: [[u8]], used: Abbreviation) {
   require every word in words { is_printable(word) }, not has_stray_control(used.short)
-  claim if short_form(words, used) is some(short) {
+  claim if short_form(field, words, used) is some(short) {
     (is_blank(used.short) or short.size > 0) and every word in short { is_printable(word) }
   }
 
-  if short_form(words, used) is not none {
-    spec long = words_in(used.long).join(" ")
-    spec ending = words[words.size - words_in(used.long).size..]
+  if short_form(field, words, used) is not none {
+    spec long = words_in(as_read(field, used.long)).join(" ")
+    spec ending = words[words.size - words_in(as_read(field, used.long)).size..]
     spec phrase = ending.join(" ")
     spec at = first_split_index(phrase, long, 0)
     phrase_is_printable(ending)
     words_are_printable(used.short)
     only_blank_text_has_no_words(used.short)
-    spec short = words_in(used.short).join(" ")
+    spec short = words_in(as_read(field, used.short)).join(" ")
     spec after = phrase[at + long.size..]
     wrapped_words_are_printable(phrase[..at], short, after)
     if after.starts_with(".") {

@@ -6,7 +6,7 @@ import ./characters
 import ./graph { Step }
 import ./rules {
   Term, Wording, arranges, is_blank, is_valid, is_wording, last_cut, lines_of, places, prints,
-  spells, words_in,
+  spells, words_of,
 }
 
 // Whether the field's settings permit the sacrifice, at that cost.
@@ -18,7 +18,7 @@ pub spec fn allows(field: Field, made: Sacrifice) -> Bool {
     :split(word) => may_change
       and field.wrap_cost is not none
       and field.split_cost == some(made.cost)
-      and words_in(field.text).has(word.bytes)
+      and words_of(field).has(word.bytes)
     :abbreviated(used) => may_change and field.abbreviations.has(used) and made.cost == used.cost
     :dropped => field.importance is :optional(cost) and made.cost == cost
   }
@@ -66,7 +66,7 @@ proof fn placing_is_allowed(field: Field, steps: [Step]) {
     }
   } by {
     if field.importance is not :protected {
-      only_given_changes(field, words_in(field.text).size, wording.terms)
+      only_given_changes(field, words_of(field).size, wording.terms)
     }
   }
 }
@@ -74,11 +74,11 @@ proof fn placing_is_allowed(field: Field, steps: [Step]) {
 spec fn allows_term(field: Field, term: Term) -> Bool {
   if term.abbreviation is some(used) and not field.abbreviations.has(used) { return false }
   seam = term.seam else return true
-  rules.may_split(field) and words_in(field.text).has(seam.word)
+  rules.may_split(field) and words_of(field).has(seam.word)
 }
 
 proof fn only_given_changes(field: Field, count: Int, terms: [Term]) {
-  require 0 <= count <= words_in(field.text).size, spells(field, count, field.abbreviations, terms)
+  require 0 <= count <= words_of(field).size, spells(field, count, field.abbreviations, terms)
   decreases count
   claim every term in terms { allows_term(field, term) }
 
@@ -138,13 +138,13 @@ pub proof fn no_word_vanishes(fields: [Field], route: [Step], room: Room) {
   require arranges(fields, route), graph.space_after(route, room) is not none
   claim every field in fields {
     if is_changeable(field) and not lists_loss(field, route) {
-      every word in words_in(field.text) {
+      every word in words_of(field) {
         any line in lines_of(route) { is_within(word, line) }
       }
     }
   } by {
     words_have_steps(fields, route)
-    prove every word in words_in(field.text) {
+    prove every word in words_of(field) {
       any line in lines_of(route) { is_within(word, line) }
     } by {
       printed_text_stays(route, room, word)
@@ -169,7 +169,7 @@ spec fn lists_loss(field: Field, steps: [Step]) -> Bool {
 }
 
 spec fn shows_words(field: Field, steps: [Step]) -> Bool {
-  every word in words_in(field.text) {
+  every word in words_of(field) {
     any step in steps { shows(step, word) }
   }
 }
@@ -205,12 +205,12 @@ proof fn placing_shows_words(field: Field, steps: [Step]) {
     }
 
     characters.words_are_printable(field.text)
-    unshortened_terms_are_words(field, words_in(field.text).size, wording.terms)
+    unshortened_terms_are_words(field, words_of(field).size, wording.terms)
   }
 }
 
 proof fn unshortened_terms_are_words(field: Field, count: Int, terms: [Term]) {
-  spec words = words_in(field.text)
+  spec words = words_of(field)
 
   require 0 <= count <= words.size, spells(field, count, field.abbreviations, terms)
   require is_valid(field), every term in terms { term.abbreviation is none }
@@ -221,9 +221,9 @@ proof fn unshortened_terms_are_words(field: Field, count: Int, terms: [Term]) {
 
   if count > 0 {
     prove every used in field.abbreviations {
-      if rules.short_form(words[..count], used) is some(short) { short.size > 0 }
+      if rules.short_form(field, words[..count], used) is some(short) { short.size > 0 }
     } by {
-      characters.short_form_is_printable(words[..count], used)
+      characters.short_form_is_printable(field, words[..count], used)
     }
 
     spec cut = terms.size - rules.pieces_of(field, count - 1).size

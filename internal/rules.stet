@@ -126,7 +126,14 @@ pub spec data Wording { terms: List<Term> }
 pub spec fn is_wording(field: Field, terms: [Term]) -> Bool {
   if field.importance is :protected { return terms == [Term { text: field.text.bytes }] }
 
-  spells(field, words_in(field.text).size, field.abbreviations, terms)
+  spells(field, words_of(field).size, field.abbreviations, terms)
+}
+
+pub spec fn words_of(field: Field) -> [[u8]] { words_in(as_read(field, field.text)) }
+
+// A field that may be split doesn't see the soft hyphens in its text or its abbreviations.
+pub spec fn as_read(field: Field, text: [u8]) -> [u8] {
+  if may_split(field) { text.replace("\u{ad}", "") } else { text }
 }
 
 // What's between the text's white space, without the words that would be blank as a field.
@@ -180,7 +187,7 @@ pub spec fn is_blank_code(code: Int) -> Bool {
 // Whether the terms are the field's first few words in order, with only short forms in place of
 // any.
 pub spec fn spells(field: Field, count: Int, abbreviations: [Abbreviation], terms: [Term]) -> Bool {
-  require 0 <= count <= words_in(field.text).size
+  require 0 <= count <= words_of(field).size
   decreases count
 
   if count == 0 { return terms.is_empty() }
@@ -188,11 +195,11 @@ pub spec fn spells(field: Field, count: Int, abbreviations: [Abbreviation], term
   is_kept = ends_in(terms, pieces)
     and spells(field, count - 1, abbreviations, terms[..terms.size - pieces.size])
   is_kept or any used in abbreviations {
-    short_form(words_in(field.text)[..count], used) is some(short)
+    short_form(field, words_of(field)[..count], used) is some(short)
       and ends_in(terms, short_terms(short, used))
       and spells(
         field,
-        count - words_in(used.long).size,
+        count - words_in(as_read(field, used.long)).size,
         abbreviations,
         terms[..terms.size - short.size],
       )
@@ -218,9 +225,9 @@ pub spec fn may_split(field: Field) -> Bool {
 
 // The field's word at that index, cut at each place where it may be split.
 pub spec fn pieces_of(field: Field, index: Int) -> [Term] {
-  require 0 <= index < words_in(field.text).size
+  require 0 <= index < words_of(field).size
 
-  word = words_in(field.text)[index]
+  word = words_of(field)[index]
   if may_split(field) { pieces_before(word, word.size) } else { [Term { text: word }] }
 }
 
@@ -294,12 +301,12 @@ spec fn never_starts_a_line(base: Char?) -> Bool {
 
 // The words that replace the last few of `words`, or none unless those are the long form with only
 // punctuation around it.
-pub spec fn short_form(words: [[u8]], used: Abbreviation) -> [[u8]]? {
+pub spec fn short_form(field: Field, words: [[u8]], used: Abbreviation) -> [[u8]]? {
   opaque
 
-  claim result is none or 0 < words_in(used.long).size <= words.size
+  claim result is none or 0 < words_in(as_read(field, used.long)).size <= words.size
 
-  long_words = words_in(used.long)
+  long_words = words_in(as_read(field, used.long))
   if not (0 < long_words.size <= words.size) { return none }
   phrase = words[words.size - long_words.size..].join(" ")
   long = long_words.join(" ")
@@ -308,7 +315,7 @@ pub spec fn short_form(words: [[u8]], used: Abbreviation) -> [[u8]]? {
   before = phrase[..at]
   after = phrase[at + long.size..]
   if not all_punctuation(before) or not all_punctuation(after) { return none }
-  short = words_in(used.short).join(" ")
+  short = words_in(as_read(field, used.short)).join(" ")
   is_doubled = short.ends_with(".") and after.starts_with(".")
   words_in(before + short + if is_doubled { after[1..] } else { after })
 }

@@ -4,6 +4,8 @@ import unicode
 import ../fieldfit { Abbreviation, Field }
 import ./rules { Term }
 
+const soft_hyphen = "\u{ad}"
+
 // A word, or as much of one as has to stay together. Only the first word of a short form carries
 // its abbreviation, so that it's paid for once.
 pub data Fragment { text: Text, abbreviation: Abbreviation? = none, seam: Seam? = none }
@@ -28,6 +30,8 @@ pub fn may_split(field: Field) -> Bool {
     and field.wrap_cost is not none
     and field.importance is not :protected
 }
+
+pub fn without_soft_hyphens(text: Str) -> Text { text.replace(soft_hyphen, "") }
 
 pub fn pieces_of(word: Str) -> List<Fragment> {
   claim terms_of(result) == rules.pieces_before(word, word.size)

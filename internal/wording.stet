@@ -6,11 +6,11 @@
 import ../fieldfit { Abbreviation, Field }
 import ./characters
 import ./rules {
-  Term, Wording, all_punctuation, ends_in, is_wording, pieces_of, short_form, short_terms, spells,
-  words_in,
+  Term, Wording, all_punctuation, as_read, ends_in, is_wording, pieces_of, short_form, short_terms,
+  spells, words_in,
 }
 import ./spacing { Words }
-import ./splitting { Fragment, terms_of }
+import ./splitting { Fragment, may_split, terms_of, without_soft_hyphens }
 
 part wording_proofs
 
@@ -37,7 +37,7 @@ pub fn wordings(field: Field) -> List<List<Word>> {
     return [[Word { from: 0, fragment: Fragment { text: field.text } }]]
   }
 
-  words = words_of(field.text)
+  words = read_words(field, field.text)
   relevant = relevant_abbreviations(field)
 
   // Item n of `starts` is the point after the first n words.
@@ -46,7 +46,7 @@ pub fn wordings(field: Field) -> List<List<Word>> {
     invariant is_indexed(points, starts, field, at, relevant)
 
     spec before = points
-    pieces: List<Fragment> = if splitting.may_split(field) {
+    pieces: List<Fragment> = if may_split(field) {
       splitting.pieces_of(words[at])
     } else {
       [Fragment { text: words[at] }]
@@ -76,8 +76,8 @@ fn add_word(
   take pieces: List<Fragment>,
   abbreviations: [Abbreviation],
 ) {
-  proved require 0 < words.size <= words_in(field.text).size
-    and words == words_in(field.text)[..words.size]
+  proved require 0 < words.size <= rules.words_of(field).size
+    and words == rules.words_of(field)[..words.size]
     and terms_of(pieces) == pieces_of(field, words.size - 1)
     and is_indexed(points, starts, field, words.size - 1, abbreviations)
   claim is_extended(old points, points) and points.size > old points.size
@@ -95,7 +95,7 @@ fn add_word(
     }
 
     proof one_more_abbreviation(before, starts, field, abbreviations[..=at])
-    short = replace_ending(words, abbreviation) else continue
+    short = replace_ending(field, words, abbreviation) else continue
     spec shorter = points
     ending = add_path(edit points, starts[short.first], fragments_of(short.words, abbreviation))
     proof paths_are_kept(before, shorter)
@@ -146,25 +146,32 @@ pub spec fn Word.term(self) -> Term { @fragment.term() }
 
 // Callers often pass a whole postal table, of which little applies to one field.
 fn relevant_abbreviations(field: Field) -> List<Abbreviation> {
-  spec words = words_in(field.text)
+  spec words = rules.words_of(field)
   claim every used in result { field.abbreviations.has(used) }
   claim every used in field.abbreviations {
     every count in 0..=words.size {
-      if short_form(words[..count], used) is not none { result.has(used) }
+      if short_form(field, words[..count], used) is not none { result.has(used) }
     }
   }
 
   prove every used in field.abbreviations {
     every count in 0..=words.size {
-      if short_form(words[..count], used) is not none {
-        every word in words_in(used.long) { field.text.bytes.contains(word) }
+      if short_form(field, words[..count], used) is not none {
+        every word in words_in(as_read(field, used.long)) {
+          as_read(field, field.text).contains(word)
+        }
       }
     }
   } by {
-    match_might_occur(field.text, count, used)
+    match_might_occur(field, count, used)
   }
 
-  field.abbreviations.filter(each => might_occur(each.long, field.text))
+  if not may_split(field) {
+    return field.abbreviations.filter(each => might_occur(each.long, field.text))
+  }
+
+  text = without_soft_hyphens(field.text)
+  field.abbreviations.filter(each => might_occur(without_soft_hyphens(each.long), text))
 }
 
 fn might_occur(phrase: Str, text: Str) -> Bool {
@@ -174,26 +181,26 @@ fn might_occur(phrase: Str, text: Str) -> Bool {
 }
 
 // Returns none unless the words end with the long form. Punctuation around that is kept.
-fn replace_ending(words: [Text], abbreviation: Abbreviation) -> Replacement? {
-  spec long_size = words_in(abbreviation.long).size
+fn replace_ending(field: Field, words: [Text], abbreviation: Abbreviation) -> Replacement? {
+  spec long_size = words_in(as_read(field, abbreviation.long)).size
   claim if long_size > 0 {
     if result is some(found) {
       found.first == words.size - long_size
-        and short_form(words, abbreviation) is some(expected)
+        and short_form(field, words, abbreviation) is some(expected)
         and found.words == expected
     } else {
-      short_form(words, abbreviation) is none
+      short_form(field, words, abbreviation) is none
     }
   }
 
-  long = words_of(abbreviation.long)
+  long = read_words(field, abbreviation.long)
   first = try Size.of(words.size - long.size)
   ending = words[first..].join(" ")
   (before, rest) = ending.cut_text(long.join(" "))
   after = try rest
   if not is_punctuation(before) or not is_punctuation(after) { return none }
 
-  short = words_of(abbreviation.short).join(" ")
+  short = read_words(field, abbreviation.short).join(" ")
 
   // "Street." becomes "St." and not "St..".
   tail = if short.ends_with(".") { after.trim_prefix(".") } else { after }
@@ -214,6 +221,14 @@ fn is_punctuation(text: Str) -> Bool {
   }
 
   true
+}
+
+// The words of the field's text, or of a side of one of its abbreviations.
+fn read_words(field: Field, text: Str) -> List<Text> {
+  claim result == words_in(as_read(field, text))
+  claim rules.is_blank(text) or result.size > 0
+
+  if may_split(field) { words_of(without_soft_hyphens(text)) } else { words_of(text) }
 }
 
 fn words_of(text: Str) -> List<Text> {

@@ -17,7 +17,7 @@ spec fn is_indexed(
   count: Int,
   abbreviations: [Abbreviation],
 ) -> Bool {
-  0 <= count <= words_in(field.text).size
+  0 <= count <= rules.words_of(field).size
     and starts.size == count + 1
     and starts[count] == points.size
     and every done, start in starts {
@@ -48,7 +48,7 @@ spec fn ends_well(
   abbreviations: [Abbreviation],
   terms: [Term],
 ) -> Bool {
-  require 0 < starts.size <= words_in(field.text).size
+  require 0 < starts.size <= rules.words_of(field).size
 
   continues(points, terms, points.size, pieces_of(field, starts.size - 1))
     or any used in abbreviations { ends_short(points, starts, field, used, terms) }
@@ -61,10 +61,15 @@ spec fn ends_short(
   used: Abbreviation,
   terms: [Term],
 ) -> Bool {
-  require starts.size <= words_in(field.text).size
+  require starts.size <= rules.words_of(field).size
 
-  short = short_form(words_in(field.text)[..starts.size], used) else return false
-  continues(points, terms, starts[starts.size - words_in(used.long).size], short_terms(short, used))
+  short = short_form(field, rules.words_of(field)[..starts.size], used) else return false
+  continues(
+    points,
+    terms,
+    starts[starts.size - words_in(as_read(field, used.long)).size],
+    short_terms(short, used),
+  )
 }
 
 proof fn later_points_are_ignored(
@@ -125,7 +130,7 @@ proof fn one_more_abbreviation(
   field: Field,
   abbreviations: [Abbreviation],
 ) {
-  require 0 < starts.size <= words_in(field.text).size, abbreviations.size > 0
+  require 0 < starts.size <= rules.words_of(field).size, abbreviations.size > 0
 
   spec used = abbreviations[abbreviations.size - 1]
   claim every wording: Wording {
@@ -160,13 +165,13 @@ proof fn only_matches_matter(
   all: [Abbreviation],
   terms: [Term],
 ) {
-  spec words = words_in(field.text)
+  spec words = rules.words_of(field)
 
   require 0 <= count <= words.size
   require every used in few { all.has(used) }
   require every used in all {
     every n in 0..=words.size {
-      if short_form(words[..n], used) is not none { few.has(used) }
+      if short_form(field, words[..n], used) is not none { few.has(used) }
     }
   }
 
@@ -184,11 +189,13 @@ proof fn only_matches_matter(
 }
 
 // An abbreviation that matches anywhere has each word of its long form somewhere in the text.
-proof fn match_might_occur(text: [u8], count: Int, used: Abbreviation) {
-  require 0 <= count <= words_in(text).size
-  require short_form(words_in(text)[..count], used) is not none
+proof fn match_might_occur(field: Field, count: Int, used: Abbreviation) {
+  spec text = as_read(field, field.text)
 
-  spec long = words_in(used.long)
+  require 0 <= count <= words_in(text).size
+  require short_form(field, words_in(text)[..count], used) is not none
+
+  spec long = words_in(as_read(field, used.long))
   spec phrase = words_in(text)[count - long.size..count]
   claim every word in long { text.contains(word) } by {
     characters.words_are_parts(text)

@@ -29,6 +29,7 @@ table Phrase | text: Str {
   hyphenated | "Old-North Road"
   chained    | "Né-a-Road-7"
   japanese   | "丸のショ1-9"
+  soft       | "Nor\u{ad}th R\u{ad}oad\u{a0}\u{ad}"
 }
 
 table Pair    | long: Str       | short: Str {
@@ -41,6 +42,7 @@ table Pair    | long: Str       | short: Str {
   untidy      | " North\t Road" | " N.  R. "
   stopped     | "Road."         | "Rd"
   hyphenated  | "Old-North"     | "O-No"
+  soft        | "No\u{ad}rth"   | "N\u{ad}o"
 }
 
 table Separator | text: Str {
@@ -192,8 +194,9 @@ fn splittings(word: Str) -> List<List<Text>> {
 }
 
 // Adds one of the field's own words, whole or split.
-fn with_own_word(page: Page, field: Field, word: Str, is_first: Bool) -> List<Page> {
-  if not may_split(field) { return with_word(page, field, word, is_first) }
+fn with_own_word(page: Page, field: Field, typed: Str, is_first: Bool) -> List<Page> {
+  if not may_split(field) { return with_word(page, field, typed, is_first) }
+  word = tidied(field, typed)
   cost = field.split_cost else never
   splittings(word).flat_map(pieces => {
     var pages = with_word(page, field, pieces[0], is_first)
@@ -227,18 +230,25 @@ fn words_in(text: Str) -> List<Text> {
   spaced.split(' ').filter(word => not is_blank(word)).map(word => Text(word))
 }
 
+// The text as the field would print it on one line.
+fn tidied(field: Field, text: Str) -> Text {
+  seen = text.char_list().filter(char => char != '\u{ad}' or not may_split(field))
+  words_in(text_of(seen)).join(" ")
+}
+
 fn is_marks(chars: [Char]) -> Bool { chars.all(char => "“”().,".char_list().has(char)) }
 
 fn text_of(chars: [Char]) -> Text { chars.map(char => "{char}").join("") }
 
 // What the words become if they're the long form. It tries each way to peel marks off their ends.
-fn short_form(words: [Text], used: Abbreviation) -> List<Text>? {
-  chars = words.join(" ").char_list()
+fn short_form(field: Field, words: [Text], used: Abbreviation) -> List<Text>? {
+  chars = tidied(field, words.join(" ")).char_list()
+  long = tidied(field, used.long)
   for start in 0..chars.size {
     for end in start..=chars.size {
       if not is_marks(chars[..start]) or not is_marks(chars[end..]) { continue }
-      if text_of(chars[start..end]) != words_in(used.long).join(" ") { continue }
-      short = words_in(used.short).join(" ")
+      if text_of(chars[start..end]) != long { continue }
+      short = tidied(field, used.short)
       is_doubled = short.ends_with(".") and chars.get(end) == '.'
       rest = if is_doubled { end + 1 } else { end }
       return words_in(text_of(chars[..start]) + short + text_of(chars[rest..]))
@@ -254,7 +264,7 @@ fn with_words(pages: [Page], field: Field, words: [Text], is_first: Bool) -> Lis
   var all = with_words(plain, field, words[1..], false)
   for used in field.abbreviations {
     long = words_in(used.long)
-    short = short_form(words.first_items(long.size), used) else continue
+    short = short_form(field, words.first_items(long.size), used) else continue
     var shortened = pages
       .flat_map(page => with_word(page, field, short[0], is_first))
       .map(page => page.paying(field, :abbreviated(used), used.cost))
@@ -439,6 +449,7 @@ table Scrap  | text: Str {
   no_break   | "\u{a0}"
   line_break | "\u{2028}"
   zero_width | "\u{200b}"
+  soft       | "\u{ad}"
 }
 
 type Scraps = List<Scrap> where it.size <= 4
@@ -446,6 +457,7 @@ type Scraps = List<Scrap> where it.size <= 4
 // The text has the long form twice, so it matches whenever what's beside it allows.
 test "it agrees with the model on odd abbreviations, such as one that's all punctuation" (
   parts: [Scraps; 5],
+  split_cost: Price?,
   lines: Lines,
 ) {
   set_time_limit(120s)
@@ -454,6 +466,7 @@ test "it agrees with the model on odd abbreviations, such as one that's all punc
   field = Field {
     name: "x",
     text: "{before}{long}{between}{long}{after}",
+    split_cost: split_cost.map(cost => u32(cost)),
     abbreviations: [Abbreviation { long, short }],
   }
 

@@ -140,3 +140,51 @@ test "every kana may end a line, and only the small ones and ー may not start o
   expect kana.char_count() == 86 + 90 + 1
   expect clinging == "ぁぃぅぇぉっゃゅょゎゕゖァィゥェォッャュョヮヵヶー"
 }
+
+const station = street("Haupt\u{ad}bahnhof\u{ad}straße 5", 2)
+
+test "soft hyphens aren't printed and take no room, unless the field's words stay whole" {
+  expect fitted([station], 1, 20) is some(("Hauptbahnhofstraße 5", 0))
+  whole = each(
+    Field { ..station, split_cost: none },
+    Field { ..station, wrap_cost: none },
+    Field { ..station, importance: :protected },
+  )
+  expect fitted([whole], 1, 22) == some((station.text, 0))
+  expect fitted([whole], 1, 21) is none
+}
+
+test "white space is tidied as if the soft hyphens weren't there" {
+  text = "\u{ad}\u{a0}a\u{a0}\u{ad} \u{ad} b\u{a0}\u{ad}\u{a0}c\u{a0}\u{ad}"
+  expect fitted([street(text)], 1, 6) is some(("a b\u{a0}\u{a0}c", 0))
+}
+
+test "a separator keeps its soft hyphen" {
+  fields = [street("a"), Field { ..street("b"), join: Join { separator: "\u{ad}" } }]
+  expect fitted(fields, 1, 3) is some(("a\u{ad}b", 0))
+}
+
+test "a long form matches whatever its soft hyphens, but never a piece of a word" {
+  abbreviations: List<Abbreviation> = [
+    Abbreviation { long: "North", short: "N" },
+    Abbreviation { long: "Boulevard", short: "Blvd" },
+  ]
+  fields = [Field { ..street("12 North-West Boule\u{ad}vard", 3), abbreviations }]
+  expect fitted(fields, 1, 18) is some(("12 North-West Blvd", 1))
+  expect fitted(fields, 2, 9) is some(("12 North- / West Blvd", 4))
+  expect sacrifices(fields, 2, 9)
+    == ["street: North-West was split (cost 3)", "street: Boulevard became Blvd (cost 1)"]
+  expect fitted(fields, 1, 17) is none
+}
+
+test "an abbreviation's soft hyphens are hidden too, and it's listed as it was written" {
+  used = Abbreviation { long: "Bou\u{ad}levard", short: "Bl\u{ad}vd.\u{ad}" }
+  fields = [Field { ..street("Boulevard\u{ad}."), abbreviations: [used] }]
+  expect fit(fields, Room { lines: 1, width: 5 }) == Layout {
+    lines: ["Blvd."],
+    sacrifices: [Sacrifice { field: "street", change: :abbreviated(used), cost: 1 }],
+    cost: 1,
+  }
+
+  expect fitted(fields, 2, 4) is none
+}
