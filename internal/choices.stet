@@ -156,7 +156,9 @@ fn later_piece_steps(field: Field, piece: Str, seam: Seam) -> List<Step> {
   same_line = Step { placement: :extend_line(Piece(piece)) }
   cost = field.split_cost else return [same_line]
   split = sacrifice(field, :split(seam.word), cost)
-  [Step { placement: :start_line(Piece(piece)), sacrifices: [split] }, same_line]
+  next = Piece(piece)
+  placement: Placement = if seam.adds_hyphen { :hyphenate(next) } else { :start_line(next) }
+  [Step { placement, sacrifices: [split] }, same_line]
 }
 
 fn sacrifice(field: Field, take change: Change, cost: Cost) -> Sacrifice {

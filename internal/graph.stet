@@ -18,7 +18,13 @@ pub data Move { from: Size, step: Step }
 pub data Step { placement: Placement, sacrifices: List<Sacrifice> = [], kept: Size = 0 }
 
 // What a step does on the label. After `close_line`, nothing more may go on the current line.
-pub type Placement = start_line(Piece) | extend_line(Piece) | close_line | nothing
+// `hyphenate` adds a hyphen to the current line, and then starts the next.
+pub type Placement =
+  | start_line(Piece)
+  | hyphenate(Piece)
+  | extend_line(Piece)
+  | close_line
+  | nothing
 
 // Text that stays together on one line.
 pub type Piece { pub readonly text: Text, pub readonly width: Int } where width >= 1
@@ -79,6 +85,10 @@ pub fn Space.after(self, placement: Placement, room: Room) -> Space? {
       if @lines == 0 or piece.width > room.width { return none }
       Space { lines: @lines - 1, characters: room.width - piece.width }
     }
+    :hyphenate(piece) => {
+      if @characters == 0 or @lines == 0 or piece.width > room.width { return none }
+      Space { lines: @lines - 1, characters: room.width - piece.width }
+    }
     :extend_line(piece) => {
       if piece.width > @characters { return none }
       Space { lines: @lines, characters: @characters - piece.width }
@@ -106,6 +116,10 @@ pub fn layout_of(route: [Step]) -> Layout {
 
     match step.placement {
       :start_line(piece) => lines.push(piece.text)
+      :hyphenate(piece) => {
+        lines[lines.size - 1].add("-")
+        lines.push(piece.text)
+      }
       :extend_line(piece) => lines[lines.size - 1].add(piece.text)
       :close_line | :nothing => {}
     }

@@ -39,7 +39,7 @@ spec fn is_verbatim(field: Field) -> Bool {
 
 spec fn shows(step: Step, text: [u8]) -> Bool {
   match step.placement {
-    :start_line(piece) | :extend_line(piece) =>
+    :start_line(piece) | :hyphenate(piece) | :extend_line(piece) =>
       appears_at(piece.text.bytes, text, piece.text.size - text.size)
     :close_line | :nothing => false
   }

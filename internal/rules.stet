@@ -83,7 +83,7 @@ pub spec fn prints_term(field: Field, term: Term, is_first: Bool, step: Step) ->
       piece.text == join.separator.bytes + term.text and step.sacrifices == joining + shortening
     }
     :extend_line(piece) => piece.text == " ".bytes + term.text and step.sacrifices == shortening
-    :close_line | :nothing => false
+    :hyphenate(_) | :close_line | :nothing => false
   }
 }
 
@@ -91,7 +91,9 @@ pub spec fn prints_term(field: Field, term: Term, is_first: Bool, step: Step) ->
 spec fn continues_word(field: Field, seam: Seam, text: [u8], step: Step) -> Bool {
   match step.placement {
     :extend_line(piece) => piece.text == text and step.sacrifices.is_empty()
-    :start_line(piece) => piece.text == text and lists_split(field, seam.word, step.sacrifices)
+    :start_line(piece) | :hyphenate(piece) => piece.text == text
+      and (step.placement is :hyphenate(_)) == seam.adds_hyphen
+      and lists_split(field, seam.word, step.sacrifices)
     :close_line | :nothing => false
   }
 }
@@ -118,7 +120,7 @@ spec fn listed(field: Field, change: Change, cost: Cost) -> [Sacrifice] {
 pub spec data Term { text: List<u8>, abbreviation: Abbreviation? = none, seam: Seam? = none }
 
 // A place where the word may be split.
-pub spec data Seam { word: List<u8> }
+pub spec data Seam { word: List<u8>, adds_hyphen: Bool = false }
 
 pub spec data Wording { terms: List<Term> }
 
@@ -228,29 +230,50 @@ pub spec fn pieces_of(field: Field, index: Int) -> [Term] {
   require 0 <= index < words_of(field).size
 
   word = words_of(field)[index]
-  if may_split(field) { pieces_before(word, word.size) } else { [Term { text: word }] }
+  if not may_split(field) { return [Term { text: word }] }
+  marks = marks_of(field.text).last_items(tails_in(as_read(field, field.text))[index])
+  pieces_before(word, marks, word.size)
 }
 
-pub spec fn pieces_before(word: [u8], end: Int) -> [Term] {
+// For each byte that's left without the soft hyphens, whether it starts the text or follows one.
+pub spec fn marks_of(text: [u8]) -> [Bool] {
+  text.text_parts("\u{ad}").flat_map(part => range_list(0, part.size).map(at => at == 0))
+}
+
+// For each of the text's words, the bytes from its start to the end of the text.
+pub spec fn tails_in(text: [u8]) -> [Int] {
+  decreases text.size
+  claim result.size == words_in(text).size
+
+  code = first_code(text) else return []
+  if is_white_space(code) { return tails_in(after_first(text)) }
+  word = text[..word_size(text)]
+  (if is_blank(word) { [] } else { [text.size] }) + tails_in(text[word.size..])
+}
+
+// The marks begin with that of the word's first byte.
+pub spec fn pieces_before(word: [u8], marks: [Bool], end: Int) -> [Term] {
   require 0 <= end <= word.size
   decreases end
 
   if end == 0 { return [] }
-  start = piece_start(word, end)
-  pieces_before(word, start) + [Term { text: word[start..end], seam: seam_at(word, start) }]
+  start = piece_start(word, marks, end)
+  pieces_before(word, marks, start)
+    + [Term { text: word[start..end], seam: seam_at(word, marks, start) }]
 }
 
 // The last seam before `end`, or else the word's start.
-pub spec fn piece_start(word: [u8], end: Int) -> Int {
+pub spec fn piece_start(word: [u8], marks: [Bool], end: Int) -> Int {
   require end > 0
   decreases end
-  claim 0 <= result < end and (result == 0 or seam_at(word, result) is not none)
+  claim 0 <= result < end and (result == 0 or seam_at(word, marks, result) is not none)
 
-  if end == 1 or seam_at(word, end - 1) is not none { end - 1 } else { piece_start(word, end - 1) }
+  at = end - 1
+  if at == 0 or seam_at(word, marks, at) is not none { at } else { piece_start(word, marks, at) }
 }
 
 // The places where a word may be split. Each is between two characters, as a reader sees them.
-pub spec fn seam_at(word: [u8], at: Int) -> Seam? {
+pub spec fn seam_at(word: [u8], marks: [Bool], at: Int) -> Seam? {
   opaque
 
   if not (is_utf8(word) and word.size <= 1 << 48 and 0 < at < word.size) { return none }
@@ -267,7 +290,12 @@ pub spec fn seam_at(word: [u8], at: Int) -> Seam? {
     return if never_starts_a_line(after) { none } else { Seam { word } }
   }
 
-  none
+  is_marked = marks.get(at) is some(true)
+  if is_marked and is_letter(before) and is_letter(after) {
+    Seam { word, adds_hyphen: true }
+  } else {
+    none
+  }
 }
 
 // The first code point of the character that has the byte at that index. Any others are accents.
@@ -335,12 +363,16 @@ pub spec fn fits(steps: [Step], room: Room) -> Bool {
     and every width in widths_of(steps) { width <= room.width }
 }
 
-// The width of each line is the total of its pieces' widths.
+// The width of each line is the total of its pieces' widths, and one for an added hyphen.
 pub spec fn widths_of(steps: [Step]) -> [Int] {
   last = steps.last() else return []
   widths = widths_of(steps[..steps.size - 1])
   match last.placement {
     :start_line(piece) => widths + [piece.width]
+    :hyphenate(piece) => {
+      width = widths.last() else return []
+      widths.with_item_at(widths.size - 1, width + 1) + [piece.width]
+    }
     :extend_line(piece) => {
       width = widths.last() else return []
       widths.with_item_at(widths.size - 1, width + piece.width)
@@ -352,13 +384,14 @@ pub spec fn widths_of(steps: [Step]) -> [Int] {
 pub spec fn is_connected(steps: [Step]) -> Bool {
   last = steps.last() else return true
   earlier = steps[..steps.size - 1]
-  is_connected(earlier) and (last.placement is not :extend_line(_) or is_open(earlier))
+  is_connected(earlier)
+    and (last.placement is not :extend_line(_) | :hyphenate(_) or is_open(earlier))
 }
 
 pub spec fn is_open(steps: [Step]) -> Bool {
   last = steps.last() else return false
   match last.placement {
-    :start_line(_) | :extend_line(_) => true
+    :start_line(_) | :hyphenate(_) | :extend_line(_) => true
     :close_line => false
     :nothing => is_open(steps[..steps.size - 1])
   }
@@ -369,6 +402,10 @@ pub spec fn lines_of(steps: [Step]) -> [[u8]] {
   lines = lines_of(steps[..steps.size - 1])
   match last.placement {
     :start_line(piece) => lines + [piece.text.bytes]
+    :hyphenate(piece) => {
+      line = lines.last() else return []
+      lines.with_item_at(lines.size - 1, line + "-".bytes) + [piece.text.bytes]
+    }
     :extend_line(piece) => {
       line = lines.last() else return []
       lines.with_item_at(lines.size - 1, line + piece.text.bytes)

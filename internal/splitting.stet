@@ -3,6 +3,7 @@
 import unicode
 import ../fieldfit { Abbreviation, Field }
 import ./rules { Term }
+import ./spacing { Words }
 
 const soft_hyphen = "\u{ad}"
 
@@ -11,13 +12,13 @@ const soft_hyphen = "\u{ad}"
 pub data Fragment { text: Text, abbreviation: Abbreviation? = none, seam: Seam? = none }
 
 // The place between two pieces of a word. The later piece carries it.
-pub data Seam { word: Text }
+pub data Seam { word: Text, adds_hyphen: Bool = false }
 
 pub spec fn Fragment.term(self) -> Term {
   Term {
     text: @text.bytes,
     abbreviation: @abbreviation,
-    seam: @seam.map(seam => rules.Seam { word: seam.word.bytes }),
+    seam: @seam.map(seam => rules.Seam { word: seam.word.bytes, adds_hyphen: seam.adds_hyphen }),
   }
 }
 
@@ -33,12 +34,38 @@ pub fn may_split(field: Field) -> Bool {
 
 pub fn without_soft_hyphens(text: Str) -> Text { text.replace(soft_hyphen, "") }
 
-pub fn pieces_of(word: Str) -> List<Fragment> {
-  claim terms_of(result) == rules.pieces_before(word, word.size)
+// The pieces of each of the field's words.
+pub fn pieces_by_word(field: Field) -> List<List<Fragment>> {
+  proved require rules.may_split(field)
+  claim result.size == rules.words_of(field).size
+  claim every index, pieces in result { terms_of(pieces) == rules.pieces_of(field, index) }
+
+  text = without_soft_hyphens(field.text)
+  marks = marks_of(field.text)
+  var words = Words { rest: text }, pieces = List<List<Fragment>>()
+  while words.next() is some(word) {
+    decreases words.rest.size
+
+    pieces.push(pieces_of(word, marks.last_items(word.size + words.rest.size)))
+  }
+
+  pieces
+}
+
+// For each byte that's left without the soft hyphens, whether it starts the text or follows one.
+fn marks_of(text: Str) -> List<Bool> {
+  claim result == rules.marks_of(text)
+
+  text.split_text(soft_hyphen).flat_map(part => List.filled_by(part.size, at => at == 0))
+}
+
+// The marks begin with that of the word's first byte.
+fn pieces_of(word: Str, marks: [Bool]) -> List<Fragment> {
+  claim terms_of(result) == rules.pieces_before(word, marks, word.size)
 
   var pieces = List<Fragment>(), start: Size = 0, seam: Seam? = none
   for at in 1..word.size {
-    next = seam_at(word, at) else continue
+    next = seam_at(word, marks, at) else continue
     pieces.push(Fragment { text: word[start..at], seam: replace(edit seam, next) })
     start = at
   }
@@ -48,7 +75,7 @@ pub fn pieces_of(word: Str) -> List<Fragment> {
 }
 
 // Returns none unless the word may be split before the byte at that index.
-fn seam_at(word: Str, at: Size) -> Seam? {
+fn seam_at(word: Str, marks: [Bool], at: Size) -> Seam? {
   require 0 < at < word.size
 
   if not word.is_boundary(at) or unicode.grapheme_start(word, at) != at { return none }
@@ -60,7 +87,15 @@ fn seam_at(word: Str, at: Size) -> Seam? {
     return if is_between_letters { Seam { word } } else { none }
   }
 
-  if before.is_spaceless and after is :spaceless | :digit { Seam { word } } else { none }
+  if before.is_spaceless and (after.is_spaceless or after is :digit) {
+    return if after is :clinging { none } else { Seam { word } }
+  }
+
+  if marks[at] and before.is_letter and after.is_letter {
+    Seam { word, adds_hyphen: true }
+  } else {
+    none
+  }
 }
 
 // Chinese and Japanese letters are spaceless. Those that cling can't be parted from the one before.

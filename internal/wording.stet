@@ -39,19 +39,18 @@ pub fn wordings(field: Field) -> List<List<Word>> {
 
   words = read_words(field, field.text)
   relevant = relevant_abbreviations(field)
+  pieces_by_word: List<List<Fragment>> = if may_split(field) {
+    splitting.pieces_by_word(field)
+  } else {
+    words.map(text => [Fragment { text }])
+  }
 
   // Item n of `starts` is the point after the first n words.
   var points = List<List<Word>>(), starts: List<Size> = [0]
-  for at in 0..words.size {
+  for at, pieces in take pieces_by_word {
     invariant is_indexed(points, starts, field, at, relevant)
 
     spec before = points
-    pieces: List<Fragment> = if may_split(field) {
-      splitting.pieces_of(words[at])
-    } else {
-      [Fragment { text: words[at] }]
-    }
-
     add_word(edit points, starts, field, words[..=at], pieces, relevant)
     proof stays_indexed(before, points, starts, field, at, relevant)
     starts.push(points.size)

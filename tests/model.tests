@@ -96,6 +96,8 @@ fn fields_of(samples: [Sample]) -> List<Field> {
 data Page {
   lines: List<Text> = [],
   words: List<Text> = [],
+  // The indexes of the lines that end with an added hyphen.
+  hyphenated: List<Int> = [],
   sacrifices: List<Sacrifice> = [],
   is_open: Bool = false,
 }
@@ -146,7 +148,7 @@ fn is_chinese_or_japanese(character: Str) -> Bool {
 }
 
 // What ends the line if the word is split between these characters, or none if it can't be.
-fn line_ending(before: [Str], next: Str) -> Text? {
+fn line_ending(before: [Str], next: Str, is_marked: Bool) -> Text? {
   last = try before.last()
   if last is "-" | "\u{2010}"
       and before.size > 1
@@ -164,7 +166,7 @@ fn line_ending(before: [Str], next: Str) -> Text? {
     }
   }
 
-  none
+  if is_marked and is_letter(last) and is_letter(next) { "-" } else { none }
 }
 
 fn may_split(field: Field) -> Bool {
@@ -173,21 +175,23 @@ fn may_split(field: Field) -> Bool {
     and field.importance is not :protected
 }
 
-fn adding(take pieces: List<Text>, text: Str) -> List<Text> {
-  pieces[pieces.size - 1].add(text)
-  pieces
-}
+// `ending` is what's added to the line before it.
+data Piece { ending: Text = "", text: Text = "" }
 
 // Each way to write the word over one or more lines.
-fn splittings(word: Str) -> List<List<Text>> {
+fn splittings(field: Field, typed: Str) -> List<List<Piece>> {
+  word = tidied(field, typed)
+  parts = typed.split_text("\u{ad}")
+  marked = List.filled_by(parts.size, count => tidied(field, parts[..count].join("")))
   characters = unicode.graphemes(word).list()
-  var ways: List<List<Text>> = [[""]]
+  var ways: List<List<Piece>> = [[Piece {}]]
   for at, character in characters {
-    if line_ending(characters[..at], character) is some(ending) {
-      ways.append(ways.map(way => adding(way, ending) + [Text("")]))
+    is_marked = marked.has(characters[..at].join(""))
+    if line_ending(characters[..at], character, is_marked) is some(ending) {
+      ways.append(ways.map(way => way + [Piece { ending }]))
     }
 
-    ways = ways.map(way => adding(way, character))
+    for edit way in ways { way[way.size - 1].text.add(character) }
   }
 
   ways
@@ -198,12 +202,13 @@ fn with_own_word(page: Page, field: Field, typed: Str, is_first: Bool) -> List<P
   if not may_split(field) { return with_word(page, field, typed, is_first) }
   word = tidied(field, typed)
   cost = field.split_cost else never
-  splittings(word).flat_map(pieces => {
-    var pages = with_word(page, field, pieces[0], is_first)
+  splittings(field, typed).flat_map(pieces => {
+    var pages = with_word(page, field, pieces[0].text, is_first)
     for edit next in pages {
       next.words[next.words.size - 1] = word
       for piece in pieces[1..] {
-        next = next.with_line(piece).paying(field, :split(word), cost)
+        if piece.ending == "-" { next.hyphenated.push(next.lines.size - 1) }
+        next = next.with_more(piece.ending).with_line(piece.text).paying(field, :split(word), cost)
       }
     }
 
@@ -312,7 +317,13 @@ fn Page.rank(self) -> (Int, Int, Int, Int, Int, Int, Int) {
   (@cost(), drops, abbreviations, -text, splits, wraps, @lines.size)
 }
 
-fn Page.widths(self) -> List<Int> { @lines.map(line => unicode.grapheme_count(line)) }
+// How full each line is. An added hyphen doesn't count, or it would tie with the next letter.
+fn Page.widths(self) -> List<Int> {
+  List.filled_by(
+    @lines.size,
+    at => unicode.grapheme_count(@lines[at]) - @hyphenated.count(line => line == at),
+  )
+}
 
 fn Page.losses(self) -> List<Sacrifice> {
   @sacrifices.filter(made => made.change is :abbreviated(_) | :dropped)
@@ -426,7 +437,7 @@ test "it agrees with the model when everything is free, so that every layout tie
 test "it agrees with the model when splits are free too" {
   set_time_limit(120s)
   fields = fields_of(List.filled_by(2, _ => Sample {
-    phrase: each(Phrase.repeated, Phrase.hyphenated, Phrase.chained, Phrase.japanese),
+    phrase: each(Phrase.repeated, Phrase.hyphenated, Phrase.chained, Phrase.japanese, Phrase.soft),
     kind: :required,
     join: (:space, 0),
     wrap_cost: 0,
@@ -483,6 +494,25 @@ test "it agrees with the model that a long form can't touch a no-break space tha
   fields = [Field { name: "x", text, abbreviations: [Abbreviation { long, short: "." }] }]
   for width in 1..=7 { expect_model_answer(fields, Room { lines: 1, width }) }
   expect fit(fields, Room { lines: 1, width: 2 }) fails DoesNotFit { .. }
+}
+
+// One of each kind of character that a split can depend on.
+const splitting = "a\u{301}-\u{ad}山ョ1\u{a0} "
+
+test "it splits each short run of letters, hyphens and marks just where the model does" {
+  set_time_limit(120s)
+  var texts: List<Text> = ["a", "山"]
+  for _ in 0..4 {
+    texts = texts.flat_map(text => splitting.char_list().map(char => "{text}{char}"))
+
+    // The model would merge an accent with the space before it, and the package doesn't.
+    texts.retain(text => not text.replace("\u{ad}", "").replace("\u{a0}", "").contains(" \u{301}"))
+    for text in texts {
+      for width in 1..=4 {
+        expect_model_answer([Field { name: "x", text, split_cost: 1 }], Room { lines: 5, width })
+      }
+    }
+  }
 }
 
 // A letter, and one of each kind of blank character.

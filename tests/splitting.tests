@@ -188,3 +188,53 @@ test "an abbreviation's soft hyphens are hidden too, and it's listed as it was w
 
   expect fitted(fields, 2, 4) is none
 }
+
+test "a split at a soft hyphen adds a hyphen, which takes room" {
+  expect fitted([station], 2, 13) is some(("Hauptbahnhof- / straße 5", 2))
+  expect sacrifices([station], 2, 13) == ["street: Hauptbahnhofstraße was split (cost 2)"]
+  expect fitted([station], 2, 12) is none
+  expect fitted([station], 3, 12) is some(("Haupt- / bahnhof- / straße 5", 4))
+  expect fitted([street("Hauptbahnhofstraße")], 9, 17) is none
+}
+
+test "soft hyphens need a letter on each side, and several add one hyphen" {
+  expect fitted([street("Ze\u{301}\u{ad}\u{ad}ro")], 2, 3) is some(("Ze\u{301}- / ro", 1))
+  text = each(
+    "12\u{ad}34",
+    "ab\u{ad}34",
+    "12\u{ad}cd",
+    "a.\u{ad}cd",
+    "ae\u{ad}\u{301}cd",
+    "a\u{200f}\u{ad}cd",
+  )
+  expect fitted([street(text)], 2, 3) is none
+}
+
+test "a soft hyphen only marks its own word" {
+  expect fitted([street("\u{ad} \u{200b} ab\u{ad} \u{ad}\u{a0}cd\u{ad}ef gh")], 4, 3)
+    is some(("ab / cd- / ef / gh", 3))
+}
+
+test "a soft hyphen adds nothing where the word could be split anyway" {
+  expect fitted([street(each("ab\u{ad}-cd", "ab-\u{ad}cd"))], 2, 3) is some(("ab- / cd", 1))
+  expect fitted([street("東京\u{ad}都内")], 2, 3) is some(("東京都 / 内", 1))
+  expect fitted([street("東京\u{ad}都内")], 2, 2) is some(("東京 / 都内", 1))
+}
+
+test "a soft hyphen doesn't part a small kana from a Japanese letter, but may from another" {
+  expect fitted([street("キ\u{ad}ョー")], 2, 2) is none
+  expect fitted([street("K\u{ad}ョー")], 2, 2) is some(("K- / ョー", 1))
+}
+
+test "a soft hyphen doesn't cut a conjunct" { expect fitted([street("कक्\u{ad}षमा")], 3, 2) is none }
+
+test "an added hyphen isn't text, so it doesn't win a tie or make a line fuller" {
+  expect fitted([street("a\u{ad}山川")], 2, 2) is some(("a山 / 川", 1))
+  expect fitted([street("ab c\u{ad}de")], 2, 5) is some(("ab / cde", 1))
+  expect fitted([street("ab\u{ad}cd", 0)], 2, 4) is some(("abcd", 0))
+}
+
+test "a field is only named in a refusal if no split makes it fit" {
+  fields = [station, Field { ..street("Hauptbahnhofstraße"), name: "unmarked" }, maria]
+  expect fit(fields, Room { lines: 4, width: 15 }) fails DoesNotFit { fields: ["unmarked"] }
+}
