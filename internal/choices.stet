@@ -1,6 +1,5 @@
 // Turns fields into the graph of all that their caller allows.
 
-import unicode
 import ../fieldfit { Change, Cost, Field, Sacrifice }
 import ./graph { Move, Node, Piece, Placement, Step, leads_to }
 import ./rules { Wording, arranges, places, prints, prints_term }
@@ -113,16 +112,16 @@ fn word_steps(field: Field, word: Word) -> List<Step> {
     result.has(step) == prints_term(field, word.term(), word.from == 0, step)
   }
 
-  text = word.fragment.text
+  piece = Piece(word.fragment.text)
+  kept = piece.width
   var steps = if word.fragment.seam is some(seam) {
-    later_piece_steps(field, text, seam)
+    later_piece_steps(field, piece, seam)
   } else if word.from == 0 {
-    first_word_steps(field, text)
+    first_word_steps(field, piece)
   } else {
-    later_word_steps(field, text)
+    later_word_steps(field, piece)
   }
 
-  kept = unicode.grapheme_count(text)
   for edit step in steps {
     step.kept = kept
     if word.fragment.abbreviation is some(used) {
@@ -133,31 +132,30 @@ fn word_steps(field: Field, word: Word) -> List<Step> {
   steps
 }
 
-fn first_word_steps(field: Field, word: Str) -> List<Step> {
-  new_line = Step { placement: :start_line(Piece(word)) }
-  join = field.join else return [new_line]
+fn first_word_steps(field: Field, take word: Piece) -> List<Step> {
+  join = field.join else return [Step { placement: :start_line(word) }]
   sacrifices: List<Sacrifice> = if join.cost > 0 {
     [sacrifice(field, :joined, join.cost)]
   } else {
     []
   }
 
-  [new_line, Step { placement: :extend_line(Piece(join.separator + word)), sacrifices }]
+  same_line = Step { placement: :extend_line(Piece(join.separator + word.text)), sacrifices }
+  [Step { placement: :start_line(word) }, same_line]
 }
 
-fn later_word_steps(field: Field, word: Str) -> List<Step> {
-  same_line = Step { placement: :extend_line(Piece(" {word}")) }
+fn later_word_steps(field: Field, take word: Piece) -> List<Step> {
+  same_line = Step { placement: :extend_line(Piece(" {word.text}")) }
   cost = field.wrap_cost else return [same_line]
   wrap = sacrifice(field, :wrapped, cost)
-  [Step { placement: :start_line(Piece(word)), sacrifices: [wrap] }, same_line]
+  [Step { placement: :start_line(word), sacrifices: [wrap] }, same_line]
 }
 
-fn later_piece_steps(field: Field, piece: Str, seam: Seam) -> List<Step> {
-  same_line = Step { placement: :extend_line(Piece(piece)) }
+fn later_piece_steps(field: Field, take piece: Piece, seam: Seam) -> List<Step> {
+  same_line = Step { placement: :extend_line(piece) }
   cost = field.split_cost else return [same_line]
   split = sacrifice(field, :split(seam.word), cost)
-  next = Piece(piece)
-  placement: Placement = if seam.adds_hyphen { :hyphenate(next) } else { :start_line(next) }
+  placement: Placement = if seam.adds_hyphen { :hyphenate(piece) } else { :start_line(piece) }
   [Step { placement, sacrifices: [split] }, same_line]
 }
 

@@ -30,11 +30,12 @@ pub type Placement =
 pub type Piece { pub readonly text: Text, pub readonly width: Int } where width >= 1
   claim @width == unicode.grapheme_count(@text)
 
-pub fn Piece.new(text: Str) -> Piece {
+pub fn Piece.new(take text: Text) -> Piece {
   require not text.is_empty()
-  claim result.text == text
+  claim result.text == old text
 
-  Piece { text, width: unicode.grapheme_count(text) }
+  width = unicode.grapheme_count(text)
+  Piece { text, width }
 }
 
 // What some steps cost, and the counts that break a tie.

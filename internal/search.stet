@@ -54,6 +54,7 @@ fn explore(nodes: [Node], room: Room) -> List<Frontier> {
   claim is_explored(nodes, room, result)
 
   var frontiers: List<Frontier> = [[empty_draft(room)]]
+  frontiers.reserve(nodes.size)
   for at in 1..nodes.size {
     frontier = next_frontier(frontiers, nodes[at].arrivals, room)
     frontiers.push(frontier)
@@ -79,6 +80,7 @@ fn extended(frontiers: [Frontier], arrivals: [Move], room: Room) -> List<Draft> 
   }
 
   var drafts = List<Draft>()
+  drafts.reserve(arrivals.sum(move => frontiers[move.from].size))
   for arrival, move in arrivals {
     damage = move.step.damage()
     for previous, draft in frontiers[move.from] {
@@ -98,12 +100,13 @@ fn extended(frontiers: [Frontier], arrivals: [Move], room: Room) -> List<Draft> 
 
 // Taken in order of damage, a draft is only worth keeping for its space. So it's enough to compare
 // it with the few roomiest so far, and not with the whole frontier.
-fn pruned(drafts: [Draft]) -> Frontier {
-  claim every kept in result { drafts.has(kept) }
-  claim every draft in drafts { covers(result, draft.space, draft.damage.score()) }
+fn pruned(take drafts: List<Draft>) -> Frontier {
+  claim every kept in result { (old drafts).has(kept) }
+  claim every draft in old drafts { covers(result, draft.space, draft.damage.score()) }
   claim starts_with_best(result)
 
-  ranked = drafts.sorted_by(draft => draft.rank())
+  var ranked = drafts
+  ranked.sort_by(draft => draft.rank())
 
   var frontier = List<Draft>(), roomiest = List<Draft>()
   for at, draft in ranked {
@@ -137,6 +140,7 @@ fn trace_back(nodes: [Node], frontiers: [Frontier]) -> List<Step> {
   claim result == route_of(nodes, frontiers, nodes.size - 1, 0)
 
   var backwards = List<Step>(), at = nodes.size - 1, index = 0
+  backwards.reserve(nodes.size)
   while at > 0 {
     invariant route_of(nodes, frontiers, nodes.size - 1, 0)
       == route_of(nodes, frontiers, at, index) + backwards.reversed()

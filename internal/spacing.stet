@@ -63,6 +63,8 @@ fn first_part_size(text: Str) -> Size {
 pub fn is_blank(text: Str) -> Bool {
   claim result == rules.is_blank(text)
 
+  // This settles nearly every word and abbreviation without decoding it.
+  if text.get(0) is some('!'..='~') { return false }
   for char in text.chars {
     if not is_blank_character(char) { return false }
   }
