@@ -78,12 +78,17 @@ fn pieces_of(word: Str, marks: [Bool]) -> List<Fragment> {
 fn seam_at(word: Str, marks: [Bool], at: Size) -> Seam? {
   require 0 < at < word.size
 
-  if not word.is_boundary(at) or unicode.grapheme_start(word, at) != at { return none }
+  if not word.is_boundary(at) { return none }
+
+  // This comes first, since `grapheme_start` goes back over a whole run of accents or flags.
+  after = first_kind(word[at..])
+  if after is :other or unicode.grapheme_start(word, at) != at { return none }
   previous = unicode.grapheme_start(word, at - 1)
-  before = kind_at(word, previous)
-  after = kind_at(word, at)
+  before = first_kind(word[previous..])
   if word[previous..at] is "-" | "\u{2010}" {
-    is_between_letters = previous > 0 and kind_at(word, previous - 1).is_letter and after.is_letter
+    is_between_letters = previous > 0
+      and first_kind(word[unicode.grapheme_start(word, previous - 1)..]).is_letter
+      and after.is_letter
     return if is_between_letters { Seam { word } } else { none }
   }
 
@@ -108,10 +113,8 @@ table Kind  | is_letter: Bool | is_spaceless: Bool {
 }
 
 // A character as a reader sees it goes by its first code point, so a letter includes its accents.
-fn kind_at(word: Str, at: Size) -> Kind {
-  require at < word.size
-
-  var rest = word[unicode.grapheme_start(word, at)..]
+fn first_kind(text: Str) -> Kind {
+  var rest = text
   kind_of(rest.next_char() else never)
 }
 
