@@ -132,13 +132,15 @@ pub fn fit(fields: [Field], room: Room) -> Layout fails DoesNotFit | InvalidFiel
     }
   }
 
-  // Each word of any other field is on a line, unless a drop or an abbreviation is listed for it.
+  // Each word of any other field is on a line, unless a drop or an abbreviation is listed for the
+  // field, or a split for that word.
   claim if succeeds {
     every field in fields {
       if harms.is_changeable(field)
           and not any made in result.sacrifices { harms.is_loss(field, made) } {
         every word in rules.words_of(field) {
-          any line in result.lines { harms.is_within(word, line.bytes) }
+          (any line in result.lines { harms.is_within(word, line.bytes) })
+            or any made in result.sacrifices { harms.is_split(field, word, made) }
         }
       }
     }

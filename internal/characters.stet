@@ -1,11 +1,13 @@
 // Lemmas that follow a text's characters into its words, and from there to the lines.
 
+import unicode
 import ../fieldfit { Abbreviation, Field }
 import ./graph { Step }
 import ./rules {
   Term, Wording, after_first, arranges, as_read, first_code, has_control, has_stray_control,
   is_blank, is_blank_code, is_valid, is_white_space, is_wording, last_cut, lines_of, places, prints,
-  short_form, spells, word_size, words_in, words_of,
+  short_form, spells, tails_in, seam_at, piece_start, pieces_before, base_at, word_size, words_in,
+  words_of,
 }
 
 // Splitting a text into words loses only blank characters, and keeps the rest in order.
@@ -22,6 +24,18 @@ pub proof fn words_keep_all_that_shows(text: [u8]) {
 }
 
 spec fn shown_in(text: [u8]) -> [Int] { utf8_chars(text).filter(code => not is_blank_code(code)) }
+
+// Nor does hiding the soft hyphens lose any others.
+pub proof fn reading_hides_only_blanks(field: Field, text: Str) {
+  spec seen = as_read(field, text)
+  claim is_utf8(seen) and shown_in(seen) == shown_in(text)
+  claim is_blank(seen) == is_blank(text)
+  claim has_stray_control(seen) == has_stray_control(text)
+
+  utf8_replaced(text, "\u{ad}", "")
+  utf8_chars_replaced(text, "\u{ad}", "", code => not is_blank_code(code))
+  utf8_chars_replaced(text, "\u{ad}", "", code => rules.is_stray(code))
+}
 
 pub proof fn only_blank_text_has_no_words(text: [u8]) {
   require is_utf8(text)
@@ -66,6 +80,8 @@ pub spec fn first_cut(text: [u8]) -> Int {
   claim utf8_chars(text) == utf8_chars(text[..result]) + utf8_chars(text[result..])
   claim words_in(text)
     == (if is_blank(text[..result]) { [] } else { [text[..result]] }) + words_in(text[result..])
+  claim tails_in(text)
+    == (if is_blank(text[..result]) { [] } else { [text.size] }) + tails_in(text[result..])
   claim is_blank(text[..result]) or result == word_size(text)
 
   proof utf8_rest(text)
@@ -138,6 +154,8 @@ proof fn printable_steps_make_printable_lines(steps: [Step]) {
     if last.placement is :extend_line(piece) and lines_of(earlier).last() is some(line) {
       joining_keeps_printable(line, piece.text)
     }
+
+    if lines_of(earlier).last() is some(line) { joining_keeps_printable(line, "-") }
   }
 }
 
@@ -164,7 +182,8 @@ proof fn placing_is_printable(field: Field, steps: [Step]) {
       every step in steps { is_printable_step(step) }
     }
   } by {
-    words_are_printable(field.text)
+    reading_hides_only_blanks(field, field.text)
+    words_are_printable(as_read(field, field.text))
     if field.importance is not :protected {
       terms_are_printable(field, words_of(field).size, wording.terms)
     }
@@ -197,6 +216,11 @@ proof fn terms_are_printable(field: Field, count: Int, terms: [Term]) {
     terms_are_printable(field, done, terms[..cut])
   }
 
+  if count > 0 and rules.may_split(field) {
+    spec word = words[count - 1]
+    pieces_are_printable(word, rules.word_marks(field, count - 1), word.size)
+  }
+
   prove every used in field.abbreviations {
     if short_form(field, words[..count], used) is some(short) {
       every word in short { is_printable(word) }
@@ -204,6 +228,47 @@ proof fn terms_are_printable(field: Field, count: Int, terms: [Term]) {
   } by {
     short_form_is_printable(field, words[..count], used)
   }
+}
+
+proof fn pieces_are_printable(word: [u8], marks: [Bool], end: Int) {
+  require is_printable(word), end == word.size or seam_at(word, marks, end) is not none
+  decreases end
+  claim every piece in pieces_before(word, marks, end) { is_printable(piece.text) }
+
+  spec start = piece_start(word, marks, end)
+  if start > 0 {
+    pieces_are_printable(word, marks, start)
+    seam_is_between_shown(word, marks, start)
+  }
+
+  if end < word.size { seam_is_between_shown(word, marks, end) }
+  cutting_keeps_clean(word, end)
+  cutting_keeps_clean(word[..end], start)
+  prove not is_blank(word[start..end])
+}
+
+// So no piece of a word is blank.
+proof fn seam_is_between_shown(word: [u8], marks: [Bool], at: Int) {
+  require seam_at(word, marks, at) is not none
+  claim word.is_boundary(at) and not is_blank(word[..at])
+  claim first_code(word[at..]) is some(code) and not is_blank_code(code)
+
+  spec previous = unicode.grapheme_start(word, at - 1)
+  if base_at(word, at) is some(char) { no_blank_is_a_letter(char) }
+  if base_at(word, at - 1) is some(char) { no_blank_is_a_letter(char) }
+  utf8_chars_cut(word, at)
+  utf8_chars_cut(word[..at], previous)
+  prove first_code(word[previous..]) is some(code) and not is_blank_code(code)
+  prove first_code(word[..at][previous..]) == first_code(word[previous..])
+}
+
+proof fn no_blank_is_a_letter(char: Char) {
+  claim if is_blank_code(Int(char)) { not rules.is_letter(char) and not rules.is_digit(char) }
+}
+
+pub proof fn no_digit_is_a_letter(char: Char) {
+  claim not (unicode.is_digit(char) and unicode.is_letter(char))
+  claim if Int(char) is 0x3005 | 0x3041..=0x30fc { not unicode.is_digit(char) }
 }
 
 pub proof fn short_form_is_printable(field: Field, words: [[u8]], used: Abbreviation) {
@@ -218,8 +283,9 @@ pub proof fn short_form_is_printable(field: Field, words: [[u8]], used: Abbrevia
     spec phrase = ending.join(" ")
     spec at = first_split_index(phrase, long, 0)
     phrase_is_printable(ending)
-    words_are_printable(used.short)
-    only_blank_text_has_no_words(used.short)
+    reading_hides_only_blanks(field, used.short)
+    words_are_printable(as_read(field, used.short))
+    only_blank_text_has_no_words(as_read(field, used.short))
     spec short = words_in(as_read(field, used.short)).join(" ")
     spec after = phrase[at + long.size..]
     wrapped_words_are_printable(phrase[..at], short, after)

@@ -113,10 +113,9 @@ fn word_steps(field: Field, word: Word) -> List<Step> {
   }
 
   piece = Piece(word.fragment.text)
+  if word.fragment.seam is some(seam) { return later_piece_steps(field, piece, seam) }
   kept = piece.width
-  var steps = if word.fragment.seam is some(seam) {
-    later_piece_steps(field, piece, seam)
-  } else if word.from == 0 {
+  var steps = if word.from == 0 {
     first_word_steps(field, piece)
   } else {
     later_word_steps(field, piece)
@@ -152,11 +151,12 @@ fn later_word_steps(field: Field, take word: Piece) -> List<Step> {
 }
 
 fn later_piece_steps(field: Field, take piece: Piece, seam: Seam) -> List<Step> {
-  same_line = Step { placement: :extend_line(piece) }
+  kept = piece.width
+  same_line = Step { placement: :extend_line(piece), kept }
   cost = field.split_cost else return [same_line]
   split = sacrifice(field, :split(seam.word), cost)
   placement: Placement = if seam.adds_hyphen { :hyphenate(piece) } else { :start_line(piece) }
-  [Step { placement, sacrifices: [split] }, same_line]
+  [Step { placement, sacrifices: [split], kept }, same_line]
 }
 
 fn sacrifice(field: Field, take change: Change, cost: Cost) -> Sacrifice {

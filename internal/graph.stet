@@ -118,7 +118,9 @@ pub fn layout_of(route: [Step]) -> Layout {
     match step.placement {
       :start_line(piece) => lines.push(piece.text)
       :hyphenate(piece) => {
+        spec before = lines
         lines[lines.size - 1].add("-")
+        proof hyphen_adds_one(before[lines.size - 1], lines[lines.size - 1], "-")
         lines.push(piece.text)
       }
       :extend_line(piece) => lines[lines.size - 1].add(piece.text)
@@ -179,6 +181,15 @@ pub spec fn space_after(route: [Step], room: Room) -> Space? {
 pub spec fn is_no_wider(lines: [Text], widths: [Int]) -> Bool {
   lines.size == widths.size
     and every at, line in lines { unicode.grapheme_count(line) <= widths[at] }
+}
+
+proof fn hyphen_adds_one(line: Text, longer: Text, hyphen: Text) {
+  require hyphen.size == 1, longer == line + hyphen
+  claim if joining_never_widens() {
+    unicode.grapheme_count(longer) <= unicode.grapheme_count(line) + 1
+  }
+
+  prove unicode.grapheme_count(hyphen) <= 1
 }
 
 // Counting down the space that's left lets through just the routes that fit.

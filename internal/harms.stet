@@ -5,8 +5,8 @@ import ../fieldfit { Abbreviation, Field, Room, Sacrifice }
 import ./characters
 import ./graph { Step }
 import ./rules {
-  Term, Wording, arranges, is_blank, is_valid, is_wording, last_cut, lines_of, places, prints,
-  spells, words_of,
+  Term, Wording, arranges, is_blank, is_valid, is_wording, last_cut, lines_of, piece_start,
+  pieces_before, places, prints, spells, words_of,
 }
 
 // Whether the field's settings permit the sacrifice, at that cost.
@@ -31,6 +31,10 @@ pub spec fn is_needed(field: Field) -> Bool {
 // Whether it's the field being dropped or abbreviated.
 pub spec fn is_loss(field: Field, made: Sacrifice) -> Bool {
   made.field == field.name and made.change is :dropped | :abbreviated(_)
+}
+
+pub spec fn is_split(field: Field, word: [u8], made: Sacrifice) -> Bool {
+  made.field == field.name and made.change is :split(whole) and whole == word
 }
 
 spec fn is_verbatim(field: Field) -> Bool {
@@ -74,13 +78,18 @@ proof fn placing_is_allowed(field: Field, steps: [Step]) {
 spec fn allows_term(field: Field, term: Term) -> Bool {
   if term.abbreviation is some(used) and not field.abbreviations.has(used) { return false }
   seam = term.seam else return true
-  rules.may_split(field) and words_of(field).has(seam.word)
+  rules.may_split(field) and words_of(field).has(seam.word) and term.abbreviation is none
 }
 
 proof fn only_given_changes(field: Field, count: Int, terms: [Term]) {
   require 0 <= count <= words_of(field).size, spells(field, count, field.abbreviations, terms)
   decreases count
   claim every term in terms { allows_term(field, term) }
+
+  if count > 0 and rules.may_split(field) {
+    spec word = words_of(field)[count - 1]
+    pieces_name_their_word(word, rules.word_marks(field, count - 1), word.size)
+  }
 
   prove every done in 0..count {
     every cut in 0..=terms.size {
@@ -90,6 +99,18 @@ proof fn only_given_changes(field: Field, count: Int, terms: [Term]) {
     }
   } by {
     only_given_changes(field, done, terms[..cut])
+  }
+}
+
+proof fn pieces_name_their_word(word: [u8], marks: [Bool], end: Int) {
+  require 0 <= end <= word.size
+  decreases end
+  claim every piece in pieces_before(word, marks, end) {
+    piece.abbreviation is none and if piece.seam is some(seam) { seam.word == word } else { true }
+  }
+
+  if end > 0 {
+    pieces_name_their_word(word, marks, piece_start(word, marks, end))
   }
 }
 
@@ -136,24 +157,35 @@ pub proof fn protected_fields_are_printed(fields: [Field], route: [Step], room: 
 pub proof fn no_word_vanishes(fields: [Field], route: [Step], room: Room) {
   require every field in fields { is_valid(field) }
   require arranges(fields, route), graph.space_after(route, room) is not none
+
+  spec listed = route.flat_map(step => step.sacrifices)
   claim every field in fields {
     if is_changeable(field) and not lists_loss(field, route) {
       every word in words_of(field) {
-        any line in lines_of(route) { is_within(word, line) }
+        lists_split(field, word, route) or any line in lines_of(route) { is_within(word, line) }
       }
     }
   } by {
-    words_have_steps(fields, route)
+    words_have_steps(fields, route, " ")
+    characters.words_are_parts(rules.as_read(field, field.text))
     prove every word in words_of(field) {
-      any line in lines_of(route) { is_within(word, line) }
+      lists_split(field, word, route) or any line in lines_of(route) { is_within(word, line) }
     } by {
-      printed_text_stays(route, room, word)
+      unbroken_word_is_on_one_line(route, room, word)
     }
   }
 
   claim every field in fields {
     if lists_loss(field, route) {
-      any made in route.flat_map(step => step.sacrifices) { is_loss(field, made) }
+      any made in listed { is_loss(field, made) }
+    }
+  }
+
+  claim every field in fields {
+    every word in words_of(field) {
+      if lists_split(field, word, route) {
+        any made in listed { is_split(field, word, made) }
+      }
     }
   }
 }
@@ -168,67 +200,204 @@ spec fn lists_loss(field: Field, steps: [Step]) -> Bool {
   }
 }
 
-spec fn shows_words(field: Field, steps: [Step]) -> Bool {
-  every word in words_of(field) {
-    any step in steps { shows(step, word) }
+spec fn lists_split(field: Field, word: [u8], steps: [Step]) -> Bool {
+  any step in steps {
+    any made in step.sacrifices { is_split(field, word, made) }
   }
 }
 
-proof fn words_have_steps(fields: [Field], route: [Step]) {
+// What the steps print, with the gap before each line, and without any added hyphen.
+spec fn flow(steps: [Step], gap: [u8]) -> [u8] {
+  last = steps.last() else return []
+  flow(steps[..steps.size - 1], gap) + match last.placement {
+    :start_line(piece) | :hyphenate(piece) => gap + piece.text.bytes
+    :extend_line(piece) => piece.text.bytes
+    :close_line | :nothing => []
+  }
+}
+
+proof fn flow_is_cut(steps: [Step], gap: [u8], cut: Int) {
+  require 0 <= cut <= steps.size
+  decreases steps.size
+  claim flow(steps, gap) == flow(steps[..cut], gap) + flow(steps[cut..], gap)
+
+  if cut < steps.size { flow_is_cut(steps[..steps.size - 1], gap, cut) }
+}
+
+// Only a split that's listed can put the gap inside the word.
+spec fn shows_word(field: Field, word: [u8], steps: [Step], gap: [u8]) -> Bool {
+  opaque
+
+  is_within(word, flow(steps, gap)) or gap.size > 0 and lists_split(field, word, steps)
+}
+
+proof fn word_stays_shown(field: Field, steps: [Step], gap: [u8], cut: Int) {
+  require 0 <= cut <= steps.size
+  claim every word in words_of(field) {
+    if shows_word(field, word, steps[..cut], gap) or shows_word(field, word, steps[cut..], gap) {
+      shows_word(field, word, steps, gap)
+    }
+  } by {
+    flow_is_cut(steps, gap, cut)
+    stays_within(word, flow(steps[..cut], gap), flow(steps[cut..], gap))
+  }
+}
+
+spec fn shows_words(field: Field, steps: [Step], gap: [u8]) -> Bool {
+  every word in words_of(field) { shows_word(field, word, steps, gap) }
+}
+
+proof fn words_have_steps(fields: [Field], route: [Step], gap: [u8]) {
   require arranges(fields, route), every field in fields { is_valid(field) }
   decreases fields.size
   claim every field in fields {
-    if is_changeable(field) { lists_loss(field, route) or shows_words(field, route) }
-  }
-
-  if fields.size > 0 {
+    if is_changeable(field) { lists_loss(field, route) or shows_words(field, route, gap) }
+  } by {
     spec cut = last_cut(fields, route)
-    words_have_steps(fields[..fields.size - 1], route[..cut])
-    placing_shows_words(fields[fields.size - 1], route[cut..])
+    words_have_steps(fields[..fields.size - 1], route[..cut], gap)
+    placing_shows_words(fields[fields.size - 1], route[cut..], gap)
+    word_stays_shown(field, route, gap, cut)
   }
 }
 
-proof fn placing_shows_words(field: Field, steps: [Step]) {
+proof fn placing_shows_words(field: Field, steps: [Step], gap: [u8]) {
   require places(field, steps), is_valid(field)
-  claim if is_changeable(field) { lists_loss(field, steps) or shows_words(field, steps) }
+  claim if is_changeable(field) { lists_loss(field, steps) or shows_words(field, steps, gap) }
 
   prove every wording: Wording {
     if is_changeable(field)
         and is_wording(field, wording.terms)
         and prints(field, wording.terms, steps)
         and not lists_loss(field, steps) {
-      shows_words(field, steps)
+      shows_words(field, steps, gap)
     }
   } by {
+    only_given_changes(field, words_of(field).size, wording.terms)
     prove every at, term in wording.terms {
       term.abbreviation is none and shows(steps[at], term.text)
     }
 
-    characters.words_are_printable(field.text)
-    unshortened_terms_are_words(field, words_of(field).size, wording.terms)
+    characters.reading_hides_only_blanks(field, field.text)
+    characters.words_are_printable(rules.as_read(field, field.text))
+    unshortened_words_are_shown(field, words_of(field).size, wording.terms, steps, gap)
   }
 }
 
-proof fn unshortened_terms_are_words(field: Field, count: Int, terms: [Term]) {
+proof fn unshortened_words_are_shown(
+  field: Field,
+  count: Int,
+  terms: [Term],
+  steps: [Step],
+  gap: [u8],
+) {
   spec words = words_of(field)
 
   require 0 <= count <= words.size, spells(field, count, field.abbreviations, terms)
-  require is_valid(field), every term in terms { term.abbreviation is none }
-  require every word in words { characters.is_printable(word) }
+  require prints(field, terms, steps), every term in terms { term.abbreviation is none }
+  require is_valid(field), every word in words { characters.is_printable(word) }
   decreases count
 
-  claim terms == range_list(0, count).flat_map(index => rules.pieces_of(field, index))
+  claim every word in words[..count] { shows_word(field, word, steps, gap) }
 
   if count > 0 {
     prove every used in field.abbreviations {
-      if rules.short_form(field, words[..count], used) is some(short) { short.size > 0 }
+      if rules.short_form(field, words[..count], used) is some(short) {
+        not rules.ends_in(terms, rules.short_terms(short, used))
+      }
     } by {
       characters.short_form_is_printable(field, words[..count], used)
     }
 
+    spec word = words[count - 1]
     spec cut = terms.size - rules.pieces_of(field, count - 1).size
-    unshortened_terms_are_words(field, count - 1, terms[..cut])
+    unshortened_words_are_shown(field, count - 1, terms[..cut], steps[..cut], gap)
+    word_stays_shown(field, steps, gap, cut)
+    if gap.is_empty() or not lists_split(field, word, steps) {
+      if rules.may_split(field) {
+        pieces_make_word(
+          field,
+          word,
+          rules.word_marks(field, count - 1),
+          word.size,
+          terms,
+          steps,
+          gap,
+        )
+      } else {
+        prove shows(steps[steps.size - 1], word)
+      }
+
+      prove appears_at(flow(steps, gap), word, flow(steps, gap).size - word.size)
+    }
+
+    prove shows_word(field, word, steps, gap)
   }
+}
+
+proof fn pieces_make_word(
+  field: Field,
+  word: [u8],
+  marks: [Bool],
+  end: Int,
+  terms: [Term],
+  steps: [Step],
+  gap: [u8],
+) {
+  require 0 < end <= word.size, rules.ends_in(terms, pieces_before(word, marks, end))
+  require prints(field, terms, steps), gap.is_empty() or not lists_split(field, word, steps)
+  decreases end
+  claim appears_at(flow(steps, gap), word[..end], flow(steps, gap).size - end)
+
+  spec start = piece_start(word, marks, end)
+  spec last = steps.size - 1
+  prove terms[last] == pieces_before(word, marks, end)[pieces_before(word, marks, start).size]
+  prove terms[last].text == word[start..end] and shows(steps[last], word[start..end])
+  if start > 0 {
+    pieces_make_word(field, word, marks, start, terms[..last], steps[..last], gap)
+    prove flow(steps, gap) == flow(steps[..last], gap) + word[start..end]
+  }
+}
+
+proof fn unbroken_word_is_on_one_line(route: [Step], room: Room, word: [u8]) {
+  require graph.space_after(route, room) is not none, word.size > 0, not word.has(' ')
+  decreases route.size
+
+  spec text = flow(route, " ")
+  claim if is_within(word, text) {
+    any line in lines_of(route) { is_within(word, line) }
+  }
+
+  claim if lines_of(route).last() is some(line) {
+    line.size < text.size and text == text[..text.size - line.size - 1] + " " + line
+  }
+
+  if route.last() is some(last) {
+    spec earlier = route[..route.size - 1]
+    spec before = flow(earlier, " ")
+    unbroken_word_is_on_one_line(earlier, room, word)
+    graph.lines_are_counted(earlier, room)
+    match last.placement {
+      :start_line(piece) => is_on_one_side(word, before, piece.text)
+      :hyphenate(piece) => {
+        is_on_one_side(word, before, piece.text)
+        stays_within(word, lines_of(earlier)[lines_of(earlier).size - 1], "-")
+      }
+      :extend_line(piece) => {
+        spec line = lines_of(earlier)[lines_of(earlier).size - 1]
+        spec head = before[..before.size - line.size - 1]
+        prove text == head + " " + (line + piece.text.bytes)
+        is_on_one_side(word, head, line + piece.text.bytes)
+        stays_within(word, head, " " + line)
+        stays_within(word, line, piece.text)
+      }
+      :close_line | :nothing => {}
+    }
+  }
+}
+
+proof fn is_on_one_side(word: [u8], left: [u8], right: [u8]) {
+  require not word.has(' ')
+  claim if is_within(word, left + " " + right) { is_within(word, left) or is_within(word, right) }
 }
 
 proof fn printed_text_stays(route: [Step], room: Room, text: [u8]) {
@@ -243,6 +412,11 @@ proof fn printed_text_stays(route: [Step], room: Room, text: [u8]) {
   if last.placement is :extend_line(piece) {
     graph.lines_are_counted(earlier, room)
     stays_within(text, lines[lines.size - 1], piece.text.bytes)
+  }
+
+  if last.placement is :hyphenate(_) {
+    graph.lines_are_counted(earlier, room)
+    stays_within(text, lines[lines.size - 1], "-")
   }
 }
 

@@ -231,8 +231,14 @@ pub spec fn pieces_of(field: Field, index: Int) -> [Term] {
 
   word = words_of(field)[index]
   if not may_split(field) { return [Term { text: word }] }
-  marks = marks_of(field.text).last_items(tails_in(as_read(field, field.text))[index])
-  pieces_before(word, marks, word.size)
+  pieces_before(word, word_marks(field, index), word.size)
+}
+
+// The field's marks, from the first byte of its word at that index.
+pub spec fn word_marks(field: Field, index: Int) -> [Bool] {
+  require 0 <= index < words_of(field).size
+
+  marks_of(field.text).last_items(tails_in(as_read(field, field.text))[index])
 }
 
 // For each byte that's left without the soft hyphens, whether it starts the text or follows one.
@@ -243,7 +249,7 @@ pub spec fn marks_of(text: [u8]) -> [Bool] {
 // For each of the text's words, the bytes from its start to the end of the text.
 pub spec fn tails_in(text: [u8]) -> [Int] {
   decreases text.size
-  claim result.size == words_in(text).size
+  claim result.size == words_in(text).size and every tail in result { tail > 0 }
 
   code = first_code(text) else return []
   if is_white_space(code) { return tails_in(after_first(text)) }
@@ -255,6 +261,7 @@ pub spec fn tails_in(text: [u8]) -> [Int] {
 pub spec fn pieces_before(word: [u8], marks: [Bool], end: Int) -> [Term] {
   require 0 <= end <= word.size
   decreases end
+  claim result.is_empty() == (end == 0)
 
   if end == 0 { return [] }
   start = piece_start(word, marks, end)
@@ -276,10 +283,12 @@ pub spec fn piece_start(word: [u8], marks: [Bool], end: Int) -> Int {
 pub spec fn seam_at(word: [u8], marks: [Bool], at: Int) -> Seam? {
   opaque
 
+  claim if result is some(seam) { 0 < at < word.size and seam.word == word }
+
   if not (is_utf8(word) and word.size <= 1 << 48 and 0 < at < word.size) { return none }
   if unicode.grapheme_start(word, at) != at { return none }
   previous = unicode.grapheme_start(word, at - 1)
-  before = base_at(word, previous)
+  before = base_at(word, at - 1)
   after = base_at(word, at)
   is_hyphen = word[previous..at] == "-".bytes or word[previous..at] == "\u{2010}".bytes
   if is_hyphen and is_letter(base_at(word, previous - 1)) and is_letter(after) {
@@ -307,19 +316,20 @@ pub spec fn base_at(word: Str, at: Int) -> Char? {
   }
 }
 
-spec fn is_letter(base: Char?) -> Bool {
+pub spec fn is_letter(base: Char?) -> Bool {
   base is some(char) and unicode.is_letter(char) or is_chinese_or_japanese(base)
 }
 
-spec fn is_digit(base: Char?) -> Bool { base is some(char) and unicode.is_digit(char) }
+pub spec fn is_digit(base: Char?) -> Bool { base is some(char) and unicode.is_digit(char) }
 
-spec fn is_chinese_or_japanese(base: Char?) -> Bool {
+pub spec fn is_chinese_or_japanese(base: Char?) -> Bool {
   char = base else return false
+  if unicode.is_digit(char) { return false }
   unicode.script(char) is :han or Int(char) is 0x3041..=0x3096 | 0x30a1..=0x30fa | 0x30fc
 }
 
 // The long vowel mark, the repeat mark and the small kana. Katakana are 0x60 after their hiragana.
-spec fn never_starts_a_line(base: Char?) -> Bool {
+pub spec fn never_starts_a_line(base: Char?) -> Bool {
   char = base else return false
   hiragana = if Int(char) >= 0x30a1 { Int(char) - 0x60 } else { Int(char) }
   Int(char) is 0x30fc | 0x3005

@@ -1,7 +1,7 @@
 // Finds the words in a text, whatever white space it was typed or pasted with.
 
 import ./characters
-import ./rules { word_size, words_in }
+import ./rules { tails_in, word_size, words_in }
 
 // Yields the words of `rest`, apart from those that are blank.
 pub data Words { rest: Str }
@@ -14,8 +14,12 @@ pub Words is Iterator {
       (old self).remaining().is_empty() and @remaining().is_empty()
     }
 
+    claim if result is some(word) {
+      word.size > 0 and tails_in(old @rest) == [word.size + @rest.size] + tails_in(@rest)
+    }
+
     while not @rest.is_empty() {
-      invariant @remaining() == (old self).remaining()
+      invariant @remaining() == (old self).remaining() and tails_in(@rest) == tails_in(old @rest)
       decreases @rest.size
 
       size = first_part_size(@rest)

@@ -2,7 +2,8 @@
 
 import unicode
 import ../fieldfit { Abbreviation, Field }
-import ./rules { Term }
+import ./characters
+import ./rules { Term, base_at, pieces_before, tails_in }
 import ./spacing { Words }
 
 const soft_hyphen = "\u{ad}"
@@ -15,11 +16,12 @@ pub data Fragment { text: Text, abbreviation: Abbreviation? = none, seam: Seam? 
 pub data Seam { word: Text, adds_hyphen: Bool = false }
 
 pub spec fn Fragment.term(self) -> Term {
-  Term {
-    text: @text.bytes,
-    abbreviation: @abbreviation,
-    seam: @seam.map(seam => rules.Seam { word: seam.word.bytes, adds_hyphen: seam.adds_hyphen }),
-  }
+  Term { text: @text.bytes, abbreviation: @abbreviation, seam: seam_term(@seam) }
+}
+
+spec fn seam_term(place: Seam?) -> rules.Seam? {
+  seam = try place
+  rules.Seam { word: seam.word.bytes, adds_hyphen: seam.adds_hyphen }
 }
 
 pub spec fn terms_of(fragments: [Fragment]) -> [Term] { fragments.map(each => each.term()) }
@@ -44,7 +46,11 @@ pub fn pieces_by_word(field: Field) -> List<List<Fragment>> {
   marks = marks_of(field.text)
   var words = Words { rest: text }, pieces = List<List<Fragment>>()
   while words.next() is some(word) {
-    decreases words.rest.size
+    invariant pieces.size <= rules.words_of(field).size
+    invariant words.remaining() == rules.words_of(field)[pieces.size..]
+    invariant tails_in(words.rest) == tails_in(text)[pieces.size..]
+    invariant every index, done in pieces { terms_of(done) == rules.pieces_of(field, index) }
+    decreases words.remaining().size
 
     pieces.push(pieces_of(word, marks.last_items(word.size + words.rest.size)))
   }
@@ -61,10 +67,15 @@ fn marks_of(text: Str) -> List<Bool> {
 
 // The marks begin with that of the word's first byte.
 fn pieces_of(word: Str, marks: [Bool]) -> List<Fragment> {
-  claim terms_of(result) == rules.pieces_before(word, marks, word.size)
+  proved require word.size > 0
+  claim terms_of(result) == pieces_before(word, marks, word.size)
 
   var pieces = List<Fragment>(), start: Size = 0, seam: Seam? = none
   for at in 1..word.size {
+    invariant start == rules.piece_start(word, marks, at)
+    invariant seam_term(seam) == rules.seam_at(word, marks, start)
+    invariant terms_of(pieces) == pieces_before(word, marks, start)
+
     next = seam_at(word, marks, at) else continue
     pieces.push(Fragment { text: word[start..at], seam: replace(edit seam, next) })
     start = at
@@ -77,6 +88,7 @@ fn pieces_of(word: Str, marks: [Bool]) -> List<Fragment> {
 // Returns none unless the word may be split before the byte at that index.
 fn seam_at(word: Str, marks: [Bool], at: Size) -> Seam? {
   require 0 < at < word.size
+  claim seam_term(result) == rules.seam_at(word, marks, at)
 
   if not word.is_boundary(at) { return none }
 
@@ -85,13 +97,12 @@ fn seam_at(word: Str, marks: [Bool], at: Size) -> Seam? {
   if after is :other or unicode.grapheme_start(word, at) != at { return none }
   previous = unicode.grapheme_start(word, at - 1)
   before = first_kind(word[previous..])
-  if word[previous..at] is "-" | "\u{2010}" {
-    is_between_letters = previous > 0
-      and first_kind(word[unicode.grapheme_start(word, previous - 1)..]).is_letter
-      and after.is_letter
-    return if is_between_letters { Seam { word } } else { none }
-  }
-
+  prove base_at(word, at) is some(char) and is_kind_of(after, char)
+  prove base_at(word, at - 1) is some(char) and is_kind_of(before, char)
+  is_after_hyphen = word[previous..at] is "-" | "\u{2010}"
+    and previous > 0
+    and first_kind(word[unicode.grapheme_start(word, previous - 1)..]).is_letter
+  if is_after_hyphen and after.is_letter { return Seam { word } }
   if before.is_spaceless and (after.is_spaceless or after is :digit) {
     return if after is :clinging { none } else { Seam { word } }
   }
@@ -114,19 +125,31 @@ table Kind  | is_letter: Bool | is_spaceless: Bool {
 
 // A character as a reader sees it goes by its first code point, so a letter includes its accents.
 fn first_kind(text: Str) -> Kind {
+  claim text.char_list().first() is some(char) and is_kind_of(result, char)
+
   var rest = text
   kind_of(rest.next_char() else never)
 }
 
+spec fn is_kind_of(kind: Kind, char: Char) -> Bool {
+  kind.is_letter == rules.is_letter(char)
+    and kind.is_spaceless == rules.is_chinese_or_japanese(char)
+    and (kind is :clinging) == rules.never_starts_a_line(char)
+    and (kind is :digit) == rules.is_digit(char)
+}
+
 fn kind_of(char: Char) -> Kind {
+  claim is_kind_of(result, char)
+
+  proof characters.no_digit_is_a_letter(char)
   match char {
     'ー' | '々' => :clinging
     'ぁ' | 'ぃ' | 'ぅ' | 'ぇ' | 'ぉ' | 'っ' | 'ゃ' | 'ゅ' | 'ょ' | 'ゎ' | 'ゕ' | 'ゖ' => :clinging
     'ァ' | 'ィ' | 'ゥ' | 'ェ' | 'ォ' | 'ッ' | 'ャ' | 'ュ' | 'ョ' | 'ヮ' | 'ヵ' | 'ヶ' => :clinging
     '\u{3041}'..='\u{3096}' | '\u{30a1}'..='\u{30fa}' => :spaceless
+    _ if unicode.is_digit(char) => :digit
     _ if unicode.script(char) is :han => :spaceless
     _ if unicode.is_letter(char) => :letter
-    _ if unicode.is_digit(char) => :digit
     else => :other
   }
 }

@@ -123,13 +123,24 @@ fn add_path(edit points: List<List<Word>>, from: Size, take fragments: List<Frag
       == continues(old points, wording.terms, from, terms_of(old fragments))
   }
 
+  spec before = points
+  spec path = terms_of(fragments)
   last = fragments.pop() else panic("a word has no pieces")
   var point = from
-  for fragment in take fragments {
-    points.push([Word { from: point, fragment }])
+  for at, fragment in take fragments {
+    invariant is_extended(before, points) and point <= points.size
+    invariant every wording: Wording {
+      reads(points, wording.terms, point) == continues(before, wording.terms, from, path[..at])
+    }
+
+    word = Word { from: point, fragment }
+    proof new_point_is_read(points, [word])
+    proof one_more_term(before, from, path[..=at])
+    points.push([word])
     point = points.size
   }
 
+  proof one_more_term(before, from, path)
   Word { from: point, fragment: last }
 }
 
@@ -227,6 +238,7 @@ fn read_words(field: Field, text: Str) -> List<Text> {
   claim result == words_in(as_read(field, text))
   claim rules.is_blank(text) or result.size > 0
 
+  proof characters.reading_hides_only_blanks(field, text)
   if may_split(field) { words_of(without_soft_hyphens(text)) } else { words_of(text) }
 }
 

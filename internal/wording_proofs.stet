@@ -114,6 +114,15 @@ proof fn new_point_is_read(points: [List<Word>], words: [Word]) {
   paths_are_kept(points, points + [words])
 }
 
+proof fn one_more_term(points: [List<Word>], from: Int, path: [Term]) {
+  require path.size > 0
+  claim every wording: Wording {
+    continues(points, wording.terms, from, path)
+      == (wording.terms.last() == some(path[path.size - 1])
+        and continues(points, wording.terms[..wording.terms.size - 1], from, path[..path.size - 1]))
+  }
+}
+
 proof fn one_more_ending(before: [List<Word>], after: [List<Word>], endings: [Word], ending: Word) {
   require before.is_prefix_of(after), every word in endings { word.from <= before.size }
   claim every wording: Wording {
