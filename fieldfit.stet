@@ -146,6 +146,18 @@ pub fn fit(fields: [Field], room: Room) -> Layout fails DoesNotFit | InvalidFiel
     }
   }
 
+  // Even a word that's split is all there, once the lines are run together without added hyphens.
+  claim if succeeds {
+    any whole: harms.Rejoined {
+      harms.run_together(result.lines, whole.text) and every field in fields {
+        if harms.is_changeable(field)
+            and not any made in result.sacrifices { harms.is_loss(field, made) } {
+          every word in rules.words_of(field) { harms.is_within(word, whole.text) }
+        }
+      }
+    }
+  }
+
   // Each sacrifice is one that the caller allowed.
   claim if succeeds {
     every made in result.sacrifices {
@@ -201,6 +213,7 @@ pub fn fit(fields: [Field], room: Room) -> Layout fails DoesNotFit | InvalidFiel
   proof graph.lines_are_counted(route, room)
   proof harms.protected_fields_are_printed(fields, route, room)
   proof harms.no_word_vanishes(fields, route, room)
+  proof harms.pieces_make_up_words(fields, route, room)
   proof characters.lines_are_printable(fields, route)
   proof harms.sacrifices_are_allowed(fields, route)
   layout = graph.layout_of(route)

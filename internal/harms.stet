@@ -1,6 +1,7 @@
 // Harms that no layout can do. These are worded without the rules, and then proved from them, so
 // that a mistake in the rules would show.
 
+import unicode
 import ../fieldfit { Abbreviation, Field, Room, Sacrifice }
 import ./characters
 import ./graph { Step }
@@ -188,6 +189,93 @@ pub proof fn no_word_vanishes(fields: [Field], route: [Step], room: Room) {
       }
     }
   }
+}
+
+pub spec data Rejoined { text: List<u8> }
+
+// Whether the text is the lines with nothing between them, less the hyphen that ends some of those
+// before the last.
+pub spec fn run_together(lines: [[u8]], text: [u8]) -> Bool {
+  decreases lines.size
+
+  line = lines.last() else return text.is_empty()
+  cut = text.size - line.size
+  if cut < 0 or text[cut..] != line { return false }
+  earlier = lines[..lines.size - 1]
+  run_together(earlier, text[..cut]) or run_together(earlier, text[..cut] + "-")
+}
+
+pub proof fn pieces_make_up_words(fields: [Field], route: [Step], room: Room) {
+  require every field in fields { is_valid(field) }
+  require arranges(fields, route), graph.space_after(route, room) is not none
+  claim any whole: Rejoined {
+    run_together(lines_of(route), whole.text) and every field in fields {
+      if is_changeable(field) and not lists_loss(field, route) {
+        every word in words_of(field) { is_within(word, whole.text) }
+      }
+    }
+  }
+
+  spec rejoined = Rejoined { text: flow(route, "") }
+  words_have_steps(fields, route, "")
+  lines_run_together(route, room)
+  prove run_together(lines_of(route), rejoined.text)
+}
+
+proof fn lines_run_together(route: [Step], room: Room) {
+  require graph.space_after(route, room) is not none
+  decreases route.size
+  claim run_together(lines_of(route), flow(route, ""))
+
+  if route.last() is some(last) {
+    spec earlier = route[..route.size - 1]
+    lines_run_together(earlier, room)
+    graph.lines_are_counted(earlier, room)
+    match last.placement {
+      :start_line(piece) => one_more_line(lines_of(earlier), flow(earlier, ""), piece.text)
+      :hyphenate(piece) => {
+        spec lines = lines_of(earlier)
+        spec hyphenated = lines.with_item_at(lines.size - 1, lines[lines.size - 1] + "-".bytes)
+        last_line_grows(lines, flow(earlier, ""), "-")
+        one_more_line(hyphenated, flow(earlier, ""), piece.text)
+      }
+      :extend_line(piece) => last_line_grows(lines_of(earlier), flow(earlier, ""), piece.text)
+      :close_line | :nothing => {}
+    }
+  }
+}
+
+proof fn one_more_line(lines: [[u8]], text: [u8], line: [u8]) {
+  require run_together(lines, text) or run_together(lines, text + "-")
+  claim run_together(lines + [line], text + line)
+
+  prove (lines + [line])[..lines.size] == lines and (text + line)[..text.size] == text
+}
+
+proof fn last_line_grows(lines: [[u8]], text: [u8], more: [u8]) {
+  require lines.size > 0, run_together(lines, text)
+
+  spec last = lines.size - 1
+  claim run_together(lines.with_item_at(last, lines[last] + more), text + more)
+
+  spec cut = text.size - lines[last].size
+  one_more_line(lines[..last], text[..cut], lines[last] + more)
+  prove lines.with_item_at(last, lines[last] + more) == lines[..last] + [lines[last] + more]
+  prove text + more == text[..cut] + (lines[last] + more)
+}
+
+// A word has no seam inside a character as a reader sees it, or between two digits.
+pub proof fn numbers_stay_whole(word: Str, marks: [Bool], at: Size) {
+  require rules.seam_at(word, marks, at) is not none
+  claim unicode.grapheme_start(word, at) == at
+  claim not (starts_with_digit(word[unicode.grapheme_start(word, at - 1)..])
+    and starts_with_digit(word[at..]))
+
+  if rules.base_at(word, at) is some(char) { characters.no_digit_is_a_letter(char) }
+}
+
+spec fn starts_with_digit(text: Str) -> Bool {
+  text.char_list().first() is some(char) and unicode.is_digit(char)
 }
 
 pub spec fn is_changeable(field: Field) -> Bool {
