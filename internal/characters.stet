@@ -32,9 +32,7 @@ pub proof fn reading_hides_only_blanks(field: Field, text: Str) {
   claim is_blank(seen) == is_blank(text)
   claim has_stray_control(seen) == has_stray_control(text)
 
-  utf8_replaced(text, "\u{ad}", "")
   utf8_chars_replaced(text, "\u{ad}", "", code => not is_blank_code(code))
-  utf8_chars_replaced(text, "\u{ad}", "", code => rules.is_stray(code))
 }
 
 pub proof fn only_blank_text_has_no_words(text: [u8]) {
@@ -242,7 +240,6 @@ proof fn pieces_are_printable(word: [u8], marks: [Bool], end: Int) {
   }
 
   if end < word.size { seam_is_between_shown(word, marks, end) }
-  cutting_keeps_clean(word, end)
   cutting_keeps_clean(word[..end], start)
   prove not is_blank(word[start..end])
 }

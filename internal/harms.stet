@@ -216,10 +216,8 @@ pub proof fn pieces_make_up_words(fields: [Field], route: [Step], room: Room) {
     }
   }
 
-  spec rejoined = Rejoined { text: flow(route, "") }
   words_have_steps(fields, route, "")
   lines_run_together(route, room)
-  prove run_together(lines_of(route), rejoined.text)
 }
 
 proof fn lines_run_together(route: [Step], room: Room) {
@@ -233,6 +231,7 @@ proof fn lines_run_together(route: [Step], room: Room) {
     graph.lines_are_counted(earlier, room)
     match last.placement {
       :start_line(piece) => one_more_line(lines_of(earlier), flow(earlier, ""), piece.text)
+      // The hyphen goes on the last line, and is left out again when the next one follows.
       :hyphenate(piece) => {
         spec lines = lines_of(earlier)
         spec hyphenated = lines.with_item_at(lines.size - 1, lines[lines.size - 1] + "-".bytes)
@@ -248,8 +247,6 @@ proof fn lines_run_together(route: [Step], room: Room) {
 proof fn one_more_line(lines: [[u8]], text: [u8], line: [u8]) {
   require run_together(lines, text) or run_together(lines, text + "-")
   claim run_together(lines + [line], text + line)
-
-  prove (lines + [line])[..lines.size] == lines and (text + line)[..text.size] == text
 }
 
 proof fn last_line_grows(lines: [[u8]], text: [u8], more: [u8]) {
@@ -257,11 +254,6 @@ proof fn last_line_grows(lines: [[u8]], text: [u8], more: [u8]) {
 
   spec last = lines.size - 1
   claim run_together(lines.with_item_at(last, lines[last] + more), text + more)
-
-  spec cut = text.size - lines[last].size
-  one_more_line(lines[..last], text[..cut], lines[last] + more)
-  prove lines.with_item_at(last, lines[last] + more) == lines[..last] + [lines[last] + more]
-  prove text + more == text[..cut] + (lines[last] + more)
 }
 
 // A word has no seam inside a character as a reader sees it, or between two digits.
@@ -327,7 +319,6 @@ proof fn word_stays_shown(field: Field, steps: [Step], gap: [u8], cut: Int) {
     }
   } by {
     flow_is_cut(steps, gap, cut)
-    stays_within(word, flow(steps[..cut], gap), flow(steps[cut..], gap))
   }
 }
 
@@ -411,14 +402,10 @@ proof fn unshortened_words_are_shown(
           steps,
           gap,
         )
-      } else {
-        prove shows(steps[steps.size - 1], word)
       }
 
       prove appears_at(flow(steps, gap), word, flow(steps, gap).size - word.size)
     }
-
-    prove shows_word(field, word, steps, gap)
   }
 }
 
@@ -467,16 +454,12 @@ proof fn unbroken_word_is_on_one_line(route: [Step], room: Room, word: [u8]) {
     match last.placement {
       :start_line(piece) => is_on_one_side(word, before, piece.text)
       :hyphenate(piece) => {
-        is_on_one_side(word, before, piece.text)
         stays_within(word, lines_of(earlier)[lines_of(earlier).size - 1], "-")
       }
       :extend_line(piece) => {
         spec line = lines_of(earlier)[lines_of(earlier).size - 1]
         spec head = before[..before.size - line.size - 1]
-        prove text == head + " " + (line + piece.text.bytes)
         is_on_one_side(word, head, line + piece.text.bytes)
-        stays_within(word, head, " " + line)
-        stays_within(word, line, piece.text)
       }
       :close_line | :nothing => {}
     }
@@ -502,10 +485,7 @@ proof fn printed_text_stays(route: [Step], room: Room, text: [u8]) {
     stays_within(text, lines[lines.size - 1], piece.text.bytes)
   }
 
-  if last.placement is :hyphenate(_) {
-    graph.lines_are_counted(earlier, room)
-    stays_within(text, lines[lines.size - 1], "-")
-  }
+  if last.placement is :hyphenate(_) { graph.lines_are_counted(earlier, room) }
 }
 
 proof fn stays_within(text: [u8], left: [u8], right: [u8]) {

@@ -19,6 +19,7 @@ pub Words is Iterator {
     }
 
     while not @rest.is_empty() {
+      // Skipping a blank part leaves the same words, in the same places.
       invariant @remaining() == (old self).remaining() and tails_in(@rest) == tails_in(old @rest)
       decreases @rest.size
 

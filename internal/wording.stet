@@ -128,7 +128,6 @@ fn add_path(edit points: List<List<Word>>, from: Size, take fragments: List<Frag
   last = fragments.pop() else panic("a word has no pieces")
   var point = from
   for at, fragment in take fragments {
-    invariant is_extended(before, points) and point <= points.size
     invariant every wording: Wording {
       reads(points, wording.terms, point) == continues(before, wording.terms, from, path[..at])
     }
