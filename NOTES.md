@@ -43,7 +43,7 @@
 - A long form may touch any of `,;:.!?¡¿()[]"'“”„‘’«»`, which are kept, but nothing else, such as a hyphen or a slash. A short form's final period isn't doubled.
 - Each occurrence of a long form is shortened or kept by itself. A short form may wrap at its spaces, and is never shortened again.
 - A character is what a reader sees as one (a grapheme cluster).
-- Each word is measured by itself, with the space or separator before it. So characters that merge across an empty separator count as two. Rules 4 and 7 use this measure.
+- Each word, or each piece of one that may be split, is measured by itself, with the space or separator before it. So characters that merge across an empty separator count as two. Rules 4 and 7 use this measure.
 - A long form's accents have to be encoded as the field's are.
 - A refusal gives room to protected fields first and then to required ones, each in order, and names those left over.
 - A blank required field isn't an error. It takes no room and costs nothing.

@@ -1,6 +1,6 @@
 # fieldfit
 
-A Stet package that fits ordered fields, such as an address, into a few short lines. It weighs every combination of joins, line breaks, abbreviations and drops that you allow, and returns the cheapest with a list of what it gave up. If nothing fits, it names the fields that won't.
+A Stet package that fits ordered fields, such as an address, into a few short lines. It weighs every combination of joins, line breaks, splits, abbreviations and drops that you allow, and returns the cheapest with a list of what it gave up. If nothing fits, it names the fields that won't.
 
 Add it to your program with `stet add DIR labels/fieldfit`, where DIR is this folder.
 
@@ -45,19 +45,38 @@ Costs are whole numbers (`u32`), on a scale of your choosing.
 |-|-|-|
 | `name` | | What sacrifices and refusals call the field. |
 | `text` | | What to print. A blank text takes no room and costs nothing. |
-| `importance` | `:required` | `:protected` is printed exactly as given, on one line, whatever its wrap cost and abbreviations. `:required` may be wrapped and abbreviated. `:optional(cost)` may also be dropped whole. |
+| `importance` | `:required` | `:protected` is printed exactly as given, on one line, whatever its other settings. `:required` may be wrapped, split and abbreviated. `:optional(cost)` may also be dropped whole. |
 | `join` | `none` | `Join { separator, cost }` lets it share a line with the field before it. `Join {}` uses a space, and is free. |
 | `wrap_cost` | `1` | The cost of each line break between its words. With `none` it stays on one line. |
+| `split_cost` | `none` | The cost of each line break inside a word, in place of a wrap. With `none`, or with no wrap cost, its words stay whole. |
 | `abbreviations` | `[]` | Each `Abbreviation { long, short, cost }` replaces whole words in the same case, and costs 1 a use by default. They're given per field, so that Mr. North isn't shortened along with North Street. |
 
 A room's width counts characters as a reader sees them, so a letter with its accents is one.
 
 Outside protected fields and separators, white space is tidied for free. Each run of it, including tabs, line endings and ideographic spaces, becomes one ordinary space, where a line may break. White space at the ends is removed, and so is a blank word, such as a lone zero-width space. Only a run of no-break spaces with other text on both sides is kept, and it holds its words together. Abbreviations are read in the same way.
 
-Nothing is dropped or abbreviated without need, even if it's free. Of layouts that cost the same, it takes the one with the fewest drops, then the fewest abbreviations, then the most text. Keeping text never justifies a higher cost. NOTES.md has the finer rules.
+Nothing is dropped or abbreviated without need, even if it's free. Of layouts that cost the same, it takes the one with the fewest drops, then the fewest abbreviations, then the most text, then the fewest splits. Keeping text never justifies a higher cost. NOTES.md has the finer rules.
+
+## Splitting words
+```stet
+name = Field { name: "name", text: "Maria Gonzalez-Rodriguez", split_cost: 2 }
+layout = fieldfit.fit([name], Room { lines: 2, width: 17 })
+```
+```text
+Maria Gonzalez-
+Rodriguez
+- name: Gonzalez-Rodriguez was split (cost 2)
+```
+With a split cost, a line may also break inside a word, at just these places. A letter is one of any alphabet, with its accents.
+
+1. After a hyphen (U+002D or U+2010) with a letter on each side.
+2. After a Chinese or Japanese letter, if another or a decimal digit follows, but never before ー, 々 or a small kana. Nothing is added.
+3. At any other place where soft hyphens (U+00AD) have a letter on each side. One "-" is added to the line, and counts toward its width.
+
+Otherwise the soft hyphens in such a field and its abbreviations are read as if they weren't there, so they're never printed. In a field whose words stay whole, they're printed like any other part of a word. A long form never matches a piece of a word, and a short form is never split.
 
 ## Results
-`fit` returns a `Layout { lines, sacrifices, cost }`. Each `Sacrifice { field, change, cost }` is `:joined`, `:wrapped`, `:abbreviated(abbreviation)` or `:dropped`. A free join isn't listed. Or it fails with one of these:
+`fit` returns a `Layout { lines, sacrifices, cost }`. Each `Sacrifice { field, change, cost }` is `:joined`, `:wrapped`, `:split(word)`, `:abbreviated(abbreviation)` or `:dropped`. A split gives the whole word, as it would be printed unsplit. A free join isn't listed, but a free split is. Or it fails with one of these:
 
 - `DoesNotFit { fields }` names required and protected fields. The rest fit once those are blank, but not with any one of them put back.
 - `InvalidField { name, problem }` is for a control character in a text, a separator or a short form, or an abbreviation with a blank side. Tabs and line endings only count in a separator, or in a protected field that isn't blank.
@@ -65,6 +84,7 @@ Nothing is dropped or abbreviated without need, even if it's free. Of layouts th
 The characters that override the text's direction, U+202A to U+202E and U+2066 to U+2069, count as control characters, even in balanced pairs. Right-to-left letters are printed, and so are the marks U+200E, U+200F and U+061C in a word that isn't blank.
 
 ## Limits
+- There's no dictionary, so a Japanese name may be split in its middle, and "Hauptbahnhofstraße" only where it has soft hyphens.
 - The order in which right-to-left text is drawn is left to the printer.
 - A printer that counts bytes, or draws some characters twice as wide, needs a narrower room. An invisible character, such as a byte order mark, may count toward the width.
 - An accent that starts a field can merge with the letter before it if the separator is empty, even if that letter ends a protected field. They still count as two, so the line never overruns, but it may be refused, or cost more, in a room that it would just have fitted.
@@ -73,29 +93,32 @@ The characters that override the text's direction, U+202A to U+202E and U+2066 t
 - Blank means white space, the zero-width characters U+200B to U+200D, U+2060 and U+FEFF, the soft hyphen and the three direction marks. A word made of other invisible characters, such as a lone U+2063, is printed, and may get a line that looks empty.
 - A blank required field isn't an error, since many addresses have no region or postal code. Check for a missing one yourself.
 
-An address takes under a millisecond. There's no limit on size, but it's meant for labels: a thousand words, half of which can be abbreviated, took 0.6 seconds and 200 MB as one field, and 2 seconds and 460 MB as a thousand optional ones, and other words may take a few times that. Refusing ten thousand fields took 10 seconds.
+An address takes under a millisecond. There's no limit on size, but it's meant for labels: a thousand words, half of which can be abbreviated, took 0.6 seconds and 200 MB as one field, and 2 seconds and 460 MB as a thousand optional ones, and other words may take a few times that. Refusing ten thousand fields took 10 seconds. Each place where a word may be split keeps a copy of that word, so a run of a thousand Japanese letters took 0.01 seconds and under 15 MB, and one of ten thousand took 0.4 seconds and 580 MB.
 
 ## What's proved
 These hold for every call that doesn't panic. internal/rules.stet defines a layout from your fields alone, apart from the code that searches for one.
 
-- The lines are your fields' words in order, with their spaces and separators, changed just as the sacrifices say. That includes where an abbreviation matches, what punctuation it keeps, and which fields may share a line.
-- No layout that fits costs less, and you're only told that the fields don't fit when none does. Here a line is measured word by word, each with the space or separator before it (see Limits).
-- Of those that cost the same, none ranks higher by the fewest drops, then the fewest abbreviations, then the most characters in its words, then the fewest wraps, then the fewest lines.
+- The lines are your fields' words in order, with their spaces and separators, changed just as the sacrifices say. That includes where an abbreviation matches, what punctuation it keeps, where a word may be split, which splits add a hyphen, and which fields may share a line.
+- No layout that fits costs less, and you're only told that the fields don't fit when none does. Here a line is measured word by word, each with the space or separator before it (see Limits). A word that may be split is measured and counted piece by piece.
+- Of those that cost the same, none ranks higher by the fewest drops, then the fewest abbreviations, then the most characters in its words, then the fewest splits, then the fewest wraps, then the fewest lines.
 - A layout never has more lines than the room, and measured that way, none is too wide.
 - Fields that fit a room also fit any larger one, and cost no more there.
-- The whole text of each protected field that isn't blank is on one line, unchanged. Each word of any other field that isn't blank is printed, unless a drop or an abbreviation is listed under its name.
-- Each listed sacrifice is one that you allowed for a field of that name, at your cost. The layout's cost is their total.
+- The whole text of each protected field that isn't blank is on one line, unchanged. Each word of any other field that isn't blank is on one line, unless a drop, an abbreviation or a split of that word is listed under its name.
+- Unless a drop or an abbreviation is listed under a field's name, even its split words are all there, once the lines are run together without the added hyphens.
+- No split is inside a character as a reader sees it, or between two digits.
+- Each listed sacrifice is one that you allowed for a field of that name, at your cost, and a split names one of its words. The layout's cost is their total.
 - A refusal names, in order, just the protected and required fields that don't fit beside those that got room before them. It names at least one, and none that's blank. The rest fit once those are blank.
 - Fields are refused as invalid just when one has a blank abbreviation or a control character, and the first such field is named. No control character reaches a line. That includes those that override the text's direction.
-- No line is blank, and tidying removes only blank characters.
+- No line is blank, and tidying and hiding soft hyphens remove only blank characters.
 - Every call ends.
 
 ## Where the proof of width stops
-That a whole line is no wider than the room is proved from one fact about Unicode: joined text never has more characters than its parts. That fact is only tested, on every run of up to four characters of 18 kinds, and on longer random ones. So each line is also checked on every call, which would panic rather than overrun the label. Counting the characters is left to Stet's `unicode` package.
+That a whole line is no wider than the room is proved from one fact about Unicode: joined text never has more characters than its parts. That fact is only tested, on every run of up to four characters of 18 kinds, and on longer random ones. So each line is also checked on every call, which would panic rather than overrun the label. Counting the characters, and saying which are letters, digits or Han, is left to Stet's `unicode` package.
 
 ## What's only tested
-The first two are tested against a model that writes out every layout (tests/model.tests).
-- That of equally good layouts with the same losses and words, it takes the one that fills the earlier lines.
+The first three are tested against a model that writes out every layout (tests/model.tests).
+- That of equally good layouts with the same losses and words, it takes the one that fills the earlier lines. If they split a word, that's among those with the same sacrifices.
+- That each soft hyphen marks the right place in the right word, since the rules find those places as the code does, and that a word's pieces have as many characters in all as the word.
 - That a named field doesn't fit beside all of the rest, including those that got room after it.
 - The wording of a sacrifice or a refusal when it's printed.
 - That a call doesn't panic.
