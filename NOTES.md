@@ -1,9 +1,7 @@
 # Notes
 
 ## Open questions
-- **May a soft hyphen split two Chinese or Japanese letters before ー, 々 or a small kana?** Here it may not, since the ticket says "never". After any other letter it may, and adds its hyphen.
-- **Are 〇 and the radicals, such as ⼭, Chinese letters?** Here every character of the Han script is, though Unicode files those two as a number and a symbol. So "二〇三" may be split.
-- **Is a separator part of its field, when soft hyphens are hidden?** Here it isn't, so it's still printed exactly as given.
+None.
 
 ## Rules that must always hold
 1. My text never runs off the label: there are never too many lines, and none is too long.
@@ -18,6 +16,8 @@
 10. No line of my label is blank.
 11. A split never loses or changes anything: the pieces, without any added hyphen, make up my word.
 12. A word is only split where I allowed it, never between two digits, and I'm told of each split.
+13. Every word of a field that I put in capitals is printed in capitals, unless the field is protected.
+14. No other field's letters ever change their case.
 
 ## Other rules
 - Of layouts that cost the same, it takes the one with the fewest drops, then the fewest abbreviations, then the most text, then the fewest splits, then the fewest wraps, then the fewest lines.
@@ -33,15 +33,17 @@
 - In a protected field or a separator, a tab or any line ending is a control character. But a field whose text is blank, even a protected one, is never invalid for that text.
 - A word may only be split in a field that has a split cost and a wrap cost, and isn't protected. The places are:
   1. After U+002D or U+2010, with a letter on each side.
-  2. After a Chinese or Japanese letter (the Han script, U+3041 to U+3096, U+30A1 to U+30FA and ー), before another or a decimal digit, but never before ー, 々 or a small kana.
+  2. After a Chinese or Japanese letter (all of the Han script, even 〇 and the radicals, U+3041 to U+3096, U+30A1 to U+30FA and ー), before another or a decimal digit, but never before ー, 々 or a small kana, even at a soft hyphen.
   3. At any other place where soft hyphens have a letter on each side. One "-" is added, and counts toward the line's width.
 - A letter is a character, as a reader sees it, that starts with a letter of any alphabet. So a split never parts one from its accents, or cuts a conjunct.
-- Apart from marking those places, soft hyphens in such a field and its abbreviations are read as if they weren't there. That comes before white space is tidied.
+- Apart from marking those places, soft hyphens in such a field and its abbreviations are read as if they weren't there. That comes before white space is tidied. A separator keeps its soft hyphens.
 - Each split costs the split cost, in place of a wrap. It's listed even if it's free, with the whole word as it would be printed unsplit.
 - A word may be split several times. Its first piece may be on a shared line, and the next field may join its last.
 - A long form never matches a piece of a word, and a short form is never split.
 - A long form may touch any of `,;:.!?¡¿()[]"'“”„‘’«»`, which are kept, but nothing else, such as a hyphen or a slash. A short form's final period isn't doubled.
 - Each occurrence of a long form is shortened or kept by itself. A short form may wrap at its spaces, and is never shortened again.
+- In a field that's in capitals and isn't protected, the words and short forms are printed in Unicode's full upper case, whatever the language. It's free and isn't listed. The separator is printed as given.
+- There a long form still matches the text as it was written, and is listed as it was written. Widths, the most text, the places to split and the word that a split lists all go by the capitals, so "ß" counts as two.
 - A character is what a reader sees as one (a grapheme cluster).
 - Each word, or each piece of one that may be split, is measured by itself, with the space or separator before it. So characters that merge across an empty separator count as two. Rules 4 and 7 use this measure.
 - A long form's accents have to be encoded as the field's are.
