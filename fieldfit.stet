@@ -36,6 +36,9 @@ pub data Field {
   split_cost: Cost? = none,
   // The only ways in which it may be shortened.
   abbreviations: List<Abbreviation> = [],
+  // Prints its words and short forms in capitals, for free, unless it's protected. Long forms still
+  // match the text as it's written, and the separator is printed as given.
+  in_capitals: Bool = false,
 }
 
 // A protected field is printed exactly as given, on one line, whatever its other settings say. A

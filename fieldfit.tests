@@ -649,7 +649,9 @@ test "any fields are refused, or keep all their text unless a loss is listed" (
     may_split = field.split_cost is not none
       and field.wrap_cost is not none
       and field.importance is not :protected
-    text = if may_split { field.text.replace("\u{ad}", "") } else { field.text }
+    seen = if may_split { field.text.replace("\u{ad}", "") } else { field.text }
+    is_raised = field.in_capitals and field.importance is not :protected
+    text = if is_raised { unicode.upper(seen) } else { seen }
     for word in unicode.words(text) {
       if word.chars.all(char => "{char}".is_blank() or marks.has(char)) { continue }
       is_split =

@@ -2,6 +2,7 @@
 
 import unicode
 import ../fieldfit { Abbreviation, Field }
+import ./casing { cased, prints_capitals }
 import ./characters
 import ./rules { Term, base_at, pieces_before, tails_in }
 import ./spacing { Words }
@@ -36,14 +37,16 @@ pub fn may_split(field: Field) -> Bool {
 
 pub fn without_soft_hyphens(text: Str) -> Text { text.replace(soft_hyphen, "") }
 
-// The pieces of each of the field's words.
+// The pieces of each of the field's words, as they're printed.
 pub fn pieces_by_word(field: Field) -> List<List<Fragment>> {
   proved require rules.may_split(field)
   claim result.size == rules.words_of(field).size
   claim every index, pieces in result { terms_of(pieces) == rules.pieces_of(field, index) }
 
-  text = without_soft_hyphens(field.text)
-  marks = marks_of(field.text)
+  text = cased(field, without_soft_hyphens(field.text))
+
+  // A capital may not have as many bytes as its letter, so the marks are found among the capitals.
+  marks = marks_of(if prints_capitals(field) { unicode.upper(field.text) } else { field.text })
   var words = Words { rest: text }, pieces = List<List<Fragment>>()
   while words.next() is some(word) {
     invariant pieces.size <= rules.words_of(field).size

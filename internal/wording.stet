@@ -4,6 +4,7 @@
 // start, and item n of the list has the words that end at point n + 1.
 
 import ../fieldfit { Abbreviation, Field }
+import ./casing { cased }
 import ./characters
 import ./rules {
   Term, Wording, all_punctuation, as_read, ends_in, is_wording, pieces_of, short_form, short_terms,
@@ -42,7 +43,7 @@ pub fn wordings(field: Field) -> List<List<Word>> {
   pieces_by_word: List<List<Fragment>> = if may_split(field) {
     splitting.pieces_by_word(field)
   } else {
-    words.map(text => [Fragment { text }])
+    words.map(word => [Fragment { text: cased(field, word) }])
   }
 
   // Item n of `starts` is the point after the first n words.
@@ -213,7 +214,7 @@ fn replace_ending(field: Field, words: [Text], abbreviation: Abbreviation) -> Re
 
   // "Street." becomes "St." and not "St..".
   tail = if short.ends_with(".") { after.trim_prefix(".") } else { after }
-  Replacement { first, words: words_of("{before}{short}{tail}") }
+  Replacement { first, words: words_of(cased(field, "{before}{short}{tail}")) }
 }
 
 // What may touch a phrase. Hyphens and slashes aren't here, since they make it part of a longer

@@ -1,0 +1,125 @@
+// Fields that are printed in capitals.
+
+import fieldfit { Abbreviation, Count, DoesNotFit, Field, Join, Layout, Room, Sacrifice, fit }
+
+// The lines with " / " between them, and their cost. Returns none for a refusal.
+fn fitted(fields: [Field], lines: Count, width: Count) -> (Text, Int)? {
+  layout = fit(fields, Room { lines, width }) catch DoesNotFit(_) { return none }
+  (layout.lines.join(" / "), layout.cost)
+}
+
+fn sacrifices(fields: [Field], lines: Count, width: Count) -> List<Text> {
+  fit(fields, Room { lines, width }).sacrifices.map(made => "{made}")
+}
+
+fn capitals(name: Str, text: Str) -> Field { Field { name, text, in_capitals: true } }
+
+test "only the field that asks is printed in capitals, and that's free" {
+  fields = [
+    Field { name: "name", text: "Ada Lovelace" },
+    capitals("city", "London"),
+    Field { name: "postcode", text: "SW1Y 4JH", importance: :protected, join: Join {} },
+  ]
+  expect fit(fields, Room { lines: 2, width: 20 })
+    == Layout { lines: ["Ada Lovelace", "LONDON SW1Y 4JH"], sacrifices: [], cost: 0 }
+}
+
+const harbor = Field {
+  ..capitals("street", "12 North Harbor Street"),
+  abbreviations: [Abbreviation { long: "Street", short: "St", cost: 2 }],
+}
+
+test "it's wrapped and shortened like any other, and its abbreviation is listed as written" {
+  expect fitted([harbor], 1, 22) is some(("12 NORTH HARBOR STREET", 0))
+  expect fitted([harbor], 2, 15) is some(("12 NORTH HARBOR / STREET", 1))
+  expect fitted([harbor], 1, 19) is some(("12 NORTH HARBOR ST", 2))
+  expect sacrifices([harbor], 1, 19) == ["street: Street became St (cost 2)"]
+}
+
+test "a long form has to match the text as it was written" {
+  expect fitted([Field { ..harbor, text: "12 north harbor street" }], 1, 19) is none
+  shouted = Abbreviation { long: "STREET", short: "ST" }
+  expect fitted([Field { ..harbor, abbreviations: [shouted] }], 1, 19) is none
+}
+
+test "each word of a short form is in capitals, with the punctuation that it keeps" {
+  short = Abbreviation { long: "Große Straße", short: "gr. Straß." }
+  fields = [Field { ..capitals("street", "(Große Straße.)"), abbreviations: [short] }]
+  expect fitted(fields, 1, 13) is some(("(GR. STRASS.)", 1))
+  expect fitted(fields, 1, 12) is none
+}
+
+test "it uses Unicode's full upper case, in every language alike" {
+  (text, printed) = each(
+    ("Besançon", "BESANÇON"),
+    ("Orle\u{301}ans", "ORLE\u{301}ANS"),
+    ("Gießen", "GIESSEN"),
+    ("Москва", "МОСКВА"),
+    ("Izmir", "IZMIR"),
+    ("丸の内 2f", "丸の内 2F"),
+  )
+  expect fitted([capitals("city", text)], 1, 20) == some((Text(printed), 0))
+}
+
+test "the capitals are what's measured" {
+  expect fitted([capitals("city", "Gießen")], 1, 7) is some(("GIESSEN", 0))
+  expect fit([capitals("city", "Gießen")], Room { lines: 1, width: 6 }) fails DoesNotFit {
+    fields: ["city"],
+  }
+}
+
+test "the capitals are what's counted in a tie" {
+  pair = [capitals("longer", "ßß"), capitals("shorter", "abc")].map(field => Field {
+    ..field,
+    importance: :optional(1),
+  })
+
+  expect fitted(each(pair, pair.reversed()), 1, 4) is some(("SSSS", 1))
+}
+
+test "a separator is printed as given" {
+  fields = [
+    capitals("town", "Garching"),
+    Field { ..capitals("city", "München"), join: Join { separator: " bei " } },
+  ]
+  expect fitted(fields, 1, 20) is some(("GARCHING bei MÜNCHEN", 0))
+  expect fitted(fields, 2, 19) is some(("GARCHING / MÜNCHEN", 0))
+}
+
+test "a protected field ignores the setting" {
+  code = Field { ..capitals("code", "aB3x-9k"), importance: :protected }
+  expect fitted([code], 1, 20) is some(("aB3x-9k", 0))
+}
+
+test "it's dropped like any other, under its name as written" {
+  fields = [
+    Field { name: "name", text: "Ada" },
+    Field { ..capitals("company", "Globe Ltd"), importance: :optional(5) },
+    capitals("city", "London"),
+  ]
+  expect fitted(fields, 2, 10) is some(("Ada / LONDON", 5))
+  expect sacrifices(fields, 2, 10) == ["company: dropped (cost 5)"]
+}
+
+fn splittable(name: Str, text: Str) -> Field { Field { ..capitals(name, text), split_cost: 2 } }
+
+test "a split gives its word in capitals" {
+  fields = [splittable("name", "Maria Gonzalez-Rodriguez")]
+  expect fitted(fields, 2, 17) is some(("MARIA GONZALEZ- / RODRIGUEZ", 2))
+  expect sacrifices(fields, 2, 17) == ["name: GONZALEZ-RODRIGUEZ was split (cost 2)"]
+  expect fitted([splittable("street", "Haupt\u{ad}bahnhof 5")], 2, 9)
+    is some(("HAUPT- / BAHNHOF 5", 2))
+}
+
+test "a soft hyphen keeps its place among letters whose capitals are longer or shorter" {
+  expect fitted([splittable("city", "Diyar\u{ad}bakır ılı\u{ad}ca ŉß\u{ad}ﬃ")], 6, 6)
+    is some(("DIYAR- / BAKIR / ILICA / ʼNSS- / FFI", 6))
+  expect fitted([splittable("city", "ılı\u{ad}ca ılı\u{ad}ca")], 4, 4)
+    is some(("ILI- / CA / ILI- / CA", 5))
+}
+
+// U+0345 is an accent, and its capital is the letter iota.
+test "the places to split are those of the word as it's printed" {
+  expect fitted([splittable("x", "α\u{ad}\u{345}β")], 2, 2) is some(("Α- / ΙΒ", 2))
+  expect fitted([splittable("x", "山\u{345}川")], 2, 2) is none
+}
