@@ -1,6 +1,7 @@
 // Fields that are printed in capitals.
 
-import fieldfit { Abbreviation, Count, DoesNotFit, Field, Join, Layout, Room, Sacrifice, fit }
+import fieldfit { Abbreviation, Count, DoesNotFit, Field, Join, Layout, Room, fit }
+import unicode
 
 // The lines with " / " between them, and their cost. Returns none for a refusal.
 fn fitted(fields: [Field], lines: Count, width: Count) -> (Text, Int)? {
@@ -122,4 +123,25 @@ test "a soft hyphen keeps its place among letters whose capitals are longer or s
 test "the places to split are those of the word as it's printed" {
   expect fitted([splittable("x", "α\u{ad}\u{345}β")], 2, 2) is some(("Α- / ΙΒ", 2))
   expect fitted([splittable("x", "山\u{345}川")], 2, 2) is none
+}
+
+type Fields = List<Field> where it.size <= 8
+
+test "with no abbreviations, it's as if the text had been written in capitals" (
+  given: Fields,
+  room: Room,
+) {
+  fields = given.map(field => Field { ..field, abbreviations: [] })
+  written = fields.map(field => {
+    is_raised = field.in_capitals and field.importance is not :protected
+    text = if is_raised { unicode.upper(field.text) } else { field.text }
+    Field { ..field, text, in_capitals: false }
+  })
+
+  expect answer(fields, room) == answer(written, room)
+}
+
+fn answer(fields: [Field], room: Room) -> (Layout?, Text) {
+  layout = fit(fields, room) catch failure { return (none, "{failure}") }
+  (layout, "")
 }

@@ -30,6 +30,7 @@ table Phrase | text: Str {
   chained    | "Né-a-Road-7"
   japanese   | "丸のショ1-9"
   soft       | "Nor\u{ad}th R\u{ad}oad\u{a0}\u{ad}"
+  resized    | "Ilı\u{ad}ca Gieß-ﬂ Road"
 }
 
 table Pair    | long: Str       | short: Str {
@@ -43,12 +44,15 @@ table Pair    | long: Str       | short: Str {
   stopped     | "Road."         | "Rd"
   hyphenated  | "Old-North"     | "O-No"
   soft        | "No\u{ad}rth"   | "N\u{ad}o"
+  widened     | "Road"          | "ßß"
+  shouted     | "ROAD"          | "r"
 }
 
 table Separator | text: Str {
   space         | " "
   comma         | ", "
   empty         | ""
+  word          | " in "
 }
 
 type Price = u8 where it <= 4
@@ -61,6 +65,7 @@ data Sample {
   wrap_cost: Price?,
   split_cost: Price?,
   pairs: [(Pair, Price); 2],
+  in_capitals: Bool = false,
 }
 
 type Samples = List<Sample> where it.size <= 4
@@ -88,6 +93,7 @@ fn fields_of(samples: [Sample]) -> List<Field> {
         short: pair.short,
         cost,
       }),
+      in_capitals: sample.in_capitals,
     }
   })
 }
@@ -197,6 +203,11 @@ fn splittings(field: Field, typed: Str) -> List<List<Piece>> {
   ways
 }
 
+// Only for a field that isn't protected.
+fn in_its_case(field: Field, word: Str) -> Text {
+  if field.in_capitals { unicode.upper(word) } else { word }
+}
+
 // Adds one of the field's own words, whole or split.
 fn with_own_word(page: Page, field: Field, typed: Str, is_first: Bool) -> List<Page> {
   if not may_split(field) { return with_word(page, field, typed, is_first) }
@@ -265,11 +276,12 @@ fn short_form(field: Field, words: [Text], used: Abbreviation) -> List<Text>? {
 
 fn with_words(pages: [Page], field: Field, words: [Text], is_first: Bool) -> List<Page> {
   if words.is_empty() { return copy pages }
-  plain = pages.flat_map(page => with_own_word(page, field, words[0], is_first))
+  plain = pages.flat_map(page => with_own_word(page, field, in_its_case(field, words[0]), is_first))
   var all = with_words(plain, field, words[1..], false)
   for used in field.abbreviations {
     long = words_in(used.long)
-    short = short_form(field, words.first_items(long.size), used) else continue
+    written = short_form(field, words.first_items(long.size), used) else continue
+    short = written.map(word => in_its_case(field, word))
     var shortened = pages
       .flat_map(page => with_word(page, field, short[0], is_first))
       .map(page => page.paying(field, :abbreviated(used), used.cost))
@@ -410,6 +422,7 @@ test "it agrees with the model on each phrase and abbreviation, in each small ro
       wrap_cost: 1,
       split_cost: each(none, 1),
       pairs: [(each(Pair.all), 1), (:road, 2)],
+      in_capitals: each(false, true),
     },
   ])
   for lines in 1..=3 {
@@ -469,6 +482,7 @@ type Scraps = List<Scrap> where it.size <= 4
 test "it agrees with the model on odd abbreviations, such as one that's all punctuation" (
   parts: [Scraps; 5],
   split_cost: Price?,
+  in_capitals: Bool,
   lines: Lines,
 ) {
   set_time_limit(120s)
@@ -479,6 +493,7 @@ test "it agrees with the model on odd abbreviations, such as one that's all punc
     text: "{before}{long}{between}{long}{after}",
     split_cost: split_cost.map(cost => u32(cost)),
     abbreviations: [Abbreviation { long, short }],
+    in_capitals,
   }
 
   if is_blank(long) or is_blank(short) {
@@ -511,6 +526,21 @@ test "it splits each short run of letters, hyphens and marks just where the mode
       for width in 1..=4 {
         expect_model_answer([Field { name: "x", text, split_cost: 1 }], Room { lines: 5, width })
       }
+    }
+  }
+}
+
+// Capitals that have fewer bytes, more bytes or more characters, and what a split depends on.
+const resizing = "ıɐß\u{345}\u{ad}-山 "
+
+test "it splits each short run in capitals just where the model does" {
+  set_time_limit(120s)
+  var texts: List<Text> = ["ı", "ß"]
+  for _ in 0..4 {
+    texts = texts.flat_map(text => resizing.char_list().map(char => "{text}{char}"))
+    for text in texts {
+      field = Field { name: "x", text, split_cost: 1, in_capitals: true }
+      for width in 1..=4 { expect_model_answer([field], Room { lines: 5, width }) }
     }
   }
 }
