@@ -141,7 +141,7 @@ pub fn fit(fields: [Field], room: Room) -> Layout fails DoesNotFit | InvalidFiel
     every field in fields {
       if harms.is_changeable(field)
           and not any made in result.sacrifices { harms.is_loss(field, made) } {
-        every word in rules.words_of(field) {
+        every word in rules.printed_words(field) {
           (any line in result.lines { harms.is_within(word, line.bytes) })
             or any made in result.sacrifices { harms.is_split(field, word, made) }
         }
@@ -155,7 +155,7 @@ pub fn fit(fields: [Field], room: Room) -> Layout fails DoesNotFit | InvalidFiel
       harms.run_together(result.lines, whole.text) and every field in fields {
         if harms.is_changeable(field)
             and not any made in result.sacrifices { harms.is_loss(field, made) } {
-          every word in rules.words_of(field) { harms.is_within(word, whole.text) }
+          every word in rules.printed_words(field) { harms.is_within(word, whole.text) }
         }
       }
     }

@@ -2,12 +2,13 @@
 
 import unicode
 import ../fieldfit { Abbreviation, Field }
+import ./casing
 import ./graph { Step }
 import ./rules {
-  Term, Wording, after_first, arranges, as_read, first_code, has_control, has_stray_control,
-  is_blank, is_blank_code, is_valid, is_white_space, is_wording, last_cut, lines_of, places, prints,
-  short_form, spells, tails_in, seam_at, piece_start, pieces_before, base_at, word_size, words_in,
-  words_of,
+  Term, Wording, after_first, arranges, as_read, cased, printed_words, first_code, has_control,
+  has_stray_control, is_blank, is_blank_code, is_valid, is_white_space, is_wording, last_cut,
+  lines_of, places, prints, short_form, spells, tails_in, seam_at, piece_start, pieces_before,
+  base_at, word_size, words_in, words_of,
 }
 
 // Splitting a text into words loses only blank characters, and keeps the rest in order.
@@ -182,6 +183,8 @@ proof fn placing_is_printable(field: Field, steps: [Step]) {
   } by {
     reading_hides_only_blanks(field, field.text)
     words_are_printable(as_read(field, field.text))
+    casing.keeps_words(field, as_read(field, field.text))
+    words_are_printable(cased(field, as_read(field, field.text)))
     if field.importance is not :protected {
       terms_are_printable(field, words_of(field).size, wording.terms)
     }
@@ -200,6 +203,7 @@ proof fn terms_are_printable(field: Field, count: Int, terms: [Term]) {
 
   require 0 <= count <= words.size, spells(field, count, field.abbreviations, terms)
   require is_valid(field), every word in words { is_printable(word) }
+  require every word in printed_words(field) { is_printable(word) }
   decreases count
 
   claim every term in terms { is_printable(term.text) }
@@ -215,7 +219,7 @@ proof fn terms_are_printable(field: Field, count: Int, terms: [Term]) {
   }
 
   if count > 0 and rules.may_split(field) {
-    spec word = words[count - 1]
+    spec word = printed_words(field)[count - 1]
     pieces_are_printable(word, rules.word_marks(field, count - 1), word.size)
   }
 
@@ -285,21 +289,22 @@ pub proof fn short_form_is_printable(field: Field, words: [[u8]], used: Abbrevia
     only_blank_text_has_no_words(as_read(field, used.short))
     spec short = words_in(as_read(field, used.short)).join(" ")
     spec after = phrase[at + long.size..]
-    wrapped_words_are_printable(phrase[..at], short, after)
+    wrapped_words_are_printable(field, phrase[..at], short, after)
     if after.starts_with(".") {
       cutting_keeps_clean(after, 1)
-      wrapped_words_are_printable(phrase[..at], short, after[1..])
+      wrapped_words_are_printable(field, phrase[..at], short, after[1..])
     }
   }
 }
 
-proof fn wrapped_words_are_printable(before: [u8], middle: [u8], after: [u8]) {
+proof fn wrapped_words_are_printable(field: Field, before: [u8], middle: [u8], after: [u8]) {
   require is_clean(before), is_clean(middle), is_clean(after)
 
-  spec whole = before + middle + after
+  spec whole = cased(field, before + middle + after)
   claim every word in words_in(whole) { is_printable(word) }
   claim is_blank(middle) or words_in(whole).size > 0
 
+  casing.keeps_words(field, before + middle + after)
   words_are_printable(whole)
   only_blank_text_has_no_words(whole)
 }

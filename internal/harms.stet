@@ -3,11 +3,12 @@
 
 import unicode
 import ../fieldfit { Abbreviation, Field, Room, Sacrifice }
+import ./casing
 import ./characters
 import ./graph { Step }
 import ./rules {
   Term, Wording, arranges, is_blank, is_valid, is_wording, last_cut, lines_of, piece_start,
-  pieces_before, places, prints, spells, words_of,
+  pieces_before, places, printed_words, prints, spells, words_of,
 }
 
 // Whether the field's settings permit the sacrifice, at that cost.
@@ -19,7 +20,7 @@ pub spec fn allows(field: Field, made: Sacrifice) -> Bool {
     :split(word) => may_change
       and field.wrap_cost is not none
       and field.split_cost == some(made.cost)
-      and words_of(field).has(word.bytes)
+      and printed_words(field).has(word.bytes)
     :abbreviated(used) => may_change and field.abbreviations.has(used) and made.cost == used.cost
     :dropped => field.importance is :optional(cost) and made.cost == cost
   }
@@ -79,7 +80,7 @@ proof fn placing_is_allowed(field: Field, steps: [Step]) {
 spec fn allows_term(field: Field, term: Term) -> Bool {
   if term.abbreviation is some(used) and not field.abbreviations.has(used) { return false }
   seam = term.seam else return true
-  rules.may_split(field) and words_of(field).has(seam.word) and term.abbreviation is none
+  rules.may_split(field) and printed_words(field).has(seam.word) and term.abbreviation is none
 }
 
 proof fn only_given_changes(field: Field, count: Int, terms: [Term]) {
@@ -88,7 +89,7 @@ proof fn only_given_changes(field: Field, count: Int, terms: [Term]) {
   claim every term in terms { allows_term(field, term) }
 
   if count > 0 and rules.may_split(field) {
-    spec word = words_of(field)[count - 1]
+    spec word = printed_words(field)[count - 1]
     pieces_name_their_word(word, rules.word_marks(field, count - 1), word.size)
   }
 
@@ -162,14 +163,15 @@ pub proof fn no_word_vanishes(fields: [Field], route: [Step], room: Room) {
   spec listed = route.flat_map(step => step.sacrifices)
   claim every field in fields {
     if is_changeable(field) and not lists_loss(field, route) {
-      every word in words_of(field) {
+      every word in printed_words(field) {
         lists_split(field, word, route) or any line in lines_of(route) { is_within(word, line) }
       }
     }
   } by {
     words_have_steps(fields, route, " ")
-    characters.words_are_parts(rules.as_read(field, field.text))
-    prove every word in words_of(field) {
+    casing.keeps_words(field, rules.as_read(field, field.text))
+    characters.words_are_parts(rules.cased(field, rules.as_read(field, field.text)))
+    prove every word in printed_words(field) {
       lists_split(field, word, route) or any line in lines_of(route) { is_within(word, line) }
     } by {
       unbroken_word_is_on_one_line(route, room, word)
@@ -183,7 +185,7 @@ pub proof fn no_word_vanishes(fields: [Field], route: [Step], room: Room) {
   }
 
   claim every field in fields {
-    every word in words_of(field) {
+    every word in printed_words(field) {
       if lists_split(field, word, route) {
         any made in listed { is_split(field, word, made) }
       }
@@ -211,7 +213,7 @@ pub proof fn pieces_make_up_words(fields: [Field], route: [Step], room: Room) {
   claim any whole: Rejoined {
     run_together(lines_of(route), whole.text) and every field in fields {
       if is_changeable(field) and not lists_loss(field, route) {
-        every word in words_of(field) { is_within(word, whole.text) }
+        every word in printed_words(field) { is_within(word, whole.text) }
       }
     }
   }
@@ -313,7 +315,7 @@ spec fn shows_word(field: Field, word: [u8], steps: [Step], gap: [u8]) -> Bool {
 
 proof fn word_stays_shown(field: Field, steps: [Step], gap: [u8], cut: Int) {
   require 0 <= cut <= steps.size
-  claim every word in words_of(field) {
+  claim every word in printed_words(field) {
     if shows_word(field, word, steps[..cut], gap) or shows_word(field, word, steps[cut..], gap) {
       shows_word(field, word, steps, gap)
     }
@@ -323,7 +325,7 @@ proof fn word_stays_shown(field: Field, steps: [Step], gap: [u8], cut: Int) {
 }
 
 spec fn shows_words(field: Field, steps: [Step], gap: [u8]) -> Bool {
-  every word in words_of(field) { shows_word(field, word, steps, gap) }
+  every word in printed_words(field) { shows_word(field, word, steps, gap) }
 }
 
 proof fn words_have_steps(fields: [Field], route: [Step], gap: [u8]) {
@@ -376,7 +378,7 @@ proof fn unshortened_words_are_shown(
   require is_valid(field), every word in words { characters.is_printable(word) }
   decreases count
 
-  claim every word in words[..count] { shows_word(field, word, steps, gap) }
+  claim every word in printed_words(field)[..count] { shows_word(field, word, steps, gap) }
 
   if count > 0 {
     prove every used in field.abbreviations {
@@ -387,7 +389,7 @@ proof fn unshortened_words_are_shown(
       characters.short_form_is_printable(field, words[..count], used)
     }
 
-    spec word = words[count - 1]
+    spec word = printed_words(field)[count - 1]
     spec cut = terms.size - rules.pieces_of(field, count - 1).size
     unshortened_words_are_shown(field, count - 1, terms[..cut], steps[..cut], gap)
     word_stays_shown(field, steps, gap, cut)

@@ -2,7 +2,9 @@
 // them mentions the graph or calls the package's code, so a slip there can't change them too.
 
 import unicode
+import unicode/forms
 import ../fieldfit { Abbreviation, Change, Cost, Field, Problem, Room, Sacrifice }
+import ./casing
 import ./graph { Step }
 
 // Whether the steps are a way to lay the fields out in the room.
@@ -133,6 +135,27 @@ pub spec fn is_wording(field: Field, terms: [Term]) -> Bool {
 
 pub spec fn words_of(field: Field) -> [[u8]] { words_in(as_read(field, field.text)) }
 
+pub spec fn printed_words(field: Field) -> [[u8]] {
+  words_of(field).map(word => cased(field, word))
+}
+
+pub spec fn prints_capitals(field: Field) -> Bool {
+  field.importance is not :protected and field.in_capitals
+}
+
+pub spec fn cased(field: Field, text: [u8]) -> [u8] {
+  if prints_capitals(field) { capitals_of(text) } else { text }
+}
+
+pub spec fn capitals_of(text: [u8]) -> [u8] {
+  opaque
+
+  unicode.utf8_of_chars(capital_codes(utf8_chars(text)))
+}
+
+// Unicode's full upper case, which takes no notice of the language.
+pub spec fn capital_codes(codes: [Int]) -> [Int] { forms.apply_mapping(:upper, codes) }
+
 // A field that may be split doesn't see the soft hyphens in its text or its abbreviations.
 pub spec fn as_read(field: Field, text: [u8]) -> [u8] {
   if may_split(field) { text.replace("\u{ad}", "") } else { text }
@@ -225,11 +248,11 @@ pub spec fn may_split(field: Field) -> Bool {
     and field.split_cost is not none
 }
 
-// The field's word at that index, cut at each place where it may be split.
+// The field's word at that index as it's printed, cut at each place where it may be split.
 pub spec fn pieces_of(field: Field, index: Int) -> [Term] {
   require 0 <= index < words_of(field).size
 
-  word = words_of(field)[index]
+  word = printed_words(field)[index]
   if not may_split(field) { return [Term { text: word }] }
   pieces_before(word, word_marks(field, index), word.size)
 }
@@ -238,7 +261,9 @@ pub spec fn pieces_of(field: Field, index: Int) -> [Term] {
 pub spec fn word_marks(field: Field, index: Int) -> [Bool] {
   require 0 <= index < words_of(field).size
 
-  marks_of(field.text).last_items(tails_in(as_read(field, field.text))[index])
+  text = as_read(field, field.text)
+  proof casing.keeps_words(field, text)
+  marks_of(cased(field, field.text)).last_items(tails_in(cased(field, text))[index])
 }
 
 // For each byte that's left without the soft hyphens, whether it starts the text or follows one.
@@ -338,7 +363,7 @@ pub spec fn never_starts_a_line(base: Char?) -> Bool {
 }
 
 // The words that replace the last few of `words`, or none unless those are the long form with only
-// punctuation around it.
+// punctuation around it. They're matched as they were written, and returned as they're printed.
 pub spec fn short_form(field: Field, words: [[u8]], used: Abbreviation) -> [[u8]]? {
   opaque
 
@@ -355,7 +380,7 @@ pub spec fn short_form(field: Field, words: [[u8]], used: Abbreviation) -> [[u8]
   if not all_punctuation(before) or not all_punctuation(after) { return none }
   short = words_in(as_read(field, used.short)).join(" ")
   is_doubled = short.ends_with(".") and after.starts_with(".")
-  words_in(before + short + if is_doubled { after[1..] } else { after })
+  words_in(cased(field, before + short + if is_doubled { after[1..] } else { after }))
 }
 
 pub spec fn all_punctuation(text: [u8]) -> Bool {

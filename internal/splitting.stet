@@ -2,7 +2,7 @@
 
 import unicode
 import ../fieldfit { Abbreviation, Field }
-import ./casing { cased, prints_capitals }
+import ./casing { capitals, cased, prints_capitals }
 import ./characters
 import ./rules { Term, base_at, pieces_before, tails_in }
 import ./spacing { Words }
@@ -46,11 +46,12 @@ pub fn pieces_by_word(field: Field) -> List<List<Fragment>> {
   text = cased(field, without_soft_hyphens(field.text))
 
   // A capital may not have as many bytes as its letter, so the marks are found among the capitals.
-  marks = marks_of(if prints_capitals(field) { unicode.upper(field.text) } else { field.text })
+  marks = marks_of(if prints_capitals(field) { capitals(field.text) } else { field.text })
+  proof casing.keeps_words(field, rules.as_read(field, field.text))
   var words = Words { rest: text }, pieces = List<List<Fragment>>()
   while words.next() is some(word) {
     invariant pieces.size <= rules.words_of(field).size
-    invariant words.remaining() == rules.words_of(field)[pieces.size..]
+    invariant words.remaining() == rules.printed_words(field)[pieces.size..]
     invariant tails_in(words.rest) == tails_in(text)[pieces.size..]
     invariant every index, done in pieces { terms_of(done) == rules.pieces_of(field, index) }
     decreases words.remaining().size
