@@ -136,7 +136,7 @@ proof fn codes_are_joined(left: [Int], right: [Int]) {
   }
 }
 
-pub proof fn capitals_are_decoded(text: [u8]) {
+proof fn capitals_are_decoded(text: [u8]) {
   require is_utf8(text)
   claim is_utf8(capitals_of(text))
   claim utf8_chars(capitals_of(text)) == capital_codes(utf8_chars(text))
@@ -145,13 +145,14 @@ pub proof fn capitals_are_decoded(text: [u8]) {
   unicode.utf8_round_trips_chars(capital_codes(utf8_chars(text)))
 }
 
-proof fn capitals_keep_kinds(text: [u8]) {
+pub proof fn capitals_keep_kinds(text: [u8]) {
   require is_utf8(text)
 
   spec capitals = capitals_of(text)
   claim is_utf8(capitals) and utf8_chars(capitals) == capital_codes(utf8_chars(text))
   claim capitals.is_empty() == text.is_empty() and is_blank(capitals) == is_blank(text)
   claim has_stray_control(capitals) == has_stray_control(text)
+  claim every code in utf8_chars(capitals) { capital_codes([code]) == [code] }
 
   capitals_are_decoded(text)
   unicode.utf8_decodes_to_scalars(text)
@@ -167,6 +168,7 @@ proof fn codes_keep_kinds(codes: [Int]) {
   claim (every code in capitals { is_blank_code(code) })
     == every code in codes { is_blank_code(code) }
   claim (any code in capitals { is_stray(code) }) == any code in codes { is_stray(code) }
+  claim every code in capitals { capital_codes([code]) == [code] }
 
   if codes.size > 0 {
     codes_keep_kinds(codes[1..])
@@ -178,30 +180,40 @@ proof fn codes_keep_kinds(codes: [Int]) {
 
 spec fn is_ordinary(code: Int) -> Bool { not is_blank_code(code) and not is_stray(code) }
 
-// No blank or control character has a capital, or is part of another's.
+// No blank or control character has a capital, or is part of another's, and no capital has one.
 spec fn is_harmless(code: Int) -> Bool {
   capital = capital_codes([code])
   capital == [code]
-    or is_ordinary(code) and capital.size > 0 and every part in capital { is_ordinary(part) }
+    or is_ordinary(code)
+      and capital.size > 0
+      and every part in capital { is_ordinary(part) and capital_codes([part]) == [part] }
 }
 
 proof fn every_capital_is_harmless(code: Int) {
   require unicode.is_scalar_value(code)
   claim is_harmless(code)
 
-  // The prover can try 4,096 characters at a time, and can see that the longer ranges have no case.
-  prove every other in 0..0x1000 { is_harmless(other) }
-  prove every other in 0x1000..0x2000 { is_harmless(other) }
-  prove every other in 0x2000..0x3000 { is_harmless(other) }
-  prove every other in 0x3000..0xa000 { is_harmless(other) }
-  prove every other in 0xa000..0xb000 { is_harmless(other) }
-  prove every other in 0xb000..0xf000 { is_harmless(other) }
-  prove every other in 0xf000..0x1_0000 { is_harmless(other) }
-  prove every other in 0x1_0000..0x1_1000 { is_harmless(other) }
-  prove every other in 0x1_1000..0x1_2000 { is_harmless(other) }
-  prove every other in 0x1_2000..0x1_6000 { is_harmless(other) }
-  prove every other in 0x1_6000..0x1_7000 { is_harmless(other) }
-  prove every other in 0x1_7000..0x1_e000 { is_harmless(other) }
-  prove every other in 0x1_e000..0x1_f000 { is_harmless(other) }
-  prove every other in 0x1_f000..0x11_0000 { is_harmless(other) }
+  ranges_with_case_are_harmless()
+  other_ranges_have_no_case()
+}
+
+// The prover tries each character of a range, and can't do many more than these at once.
+proof fn ranges_with_case_are_harmless() {
+  claim every code in 0..0x1000 { is_harmless(code) }
+  claim every code in 0x1000..0x2000 { is_harmless(code) }
+  claim every code in 0x2000..0x3000 { is_harmless(code) }
+  claim every code in 0xa000..0xb000 { is_harmless(code) }
+  claim every code in 0xf000..0x1_0000 { is_harmless(code) }
+  claim every code in 0x1_0000..0x1_1000 { is_harmless(code) }
+  claim every code in 0x1_1000..0x1_2000 { is_harmless(code) }
+  claim every code in 0x1_6000..0x1_7000 { is_harmless(code) }
+  claim every code in 0x1_e000..0x1_f000 { is_harmless(code) }
+}
+
+proof fn other_ranges_have_no_case() {
+  claim every code in 0x3000..0xa000 { capital_codes([code]) == [code] }
+  claim every code in 0xb000..0xf000 { capital_codes([code]) == [code] }
+  claim every code in 0x1_2000..0x1_6000 { capital_codes([code]) == [code] }
+  claim every code in 0x1_7000..0x1_e000 { capital_codes([code]) == [code] }
+  claim every code in 0x1_f000..0x11_0000 { capital_codes([code]) == [code] }
 }

@@ -2,6 +2,7 @@
 // that a mistake in the rules would show.
 
 import unicode
+import unicode/forms
 import ../fieldfit { Abbreviation, Field, Room, Sacrifice }
 import ./casing
 import ./characters
@@ -10,6 +11,8 @@ import ./rules {
   Term, Wording, arranges, is_blank, is_valid, is_wording, last_cut, lines_of, piece_start,
   pieces_before, places, printed_words, prints, spells, words_of,
 }
+
+part case_harms
 
 // Whether the field's settings permit the sacrifice, at that cost.
 pub spec fn allows(field: Field, made: Sacrifice) -> Bool {
