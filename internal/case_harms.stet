@@ -11,7 +11,6 @@ pub proof fn case_is_as_asked(field: Field, terms: [Term]) {
     spec text = rules.as_read(field, field.text)
     characters.reading_hides_only_blanks(field, field.text)
     characters.words_are_printable(text)
-    if not field.in_capitals { reading_keeps_case(field, field.text) }
     cased_words_have_case(field, text)
     casing.keeps_words(field, text)
     spelling_keeps_case(field, words_of(field).size, terms)
@@ -76,9 +75,7 @@ proof fn pieces_keep_case(field: Field, word: [u8], marks: [Bool], end: Int) {
 
   if end > 0 {
     spec start = piece_start(word, marks, end)
-    prove word.is_boundary(start)
     pieces_keep_case(field, word, marks, start)
-    cutting_keeps_case(field, word, end)
     cutting_keeps_case(field, word[..end], start)
   }
 }
@@ -102,16 +99,12 @@ proof fn short_form_has_case(field: Field, words: [[u8]], used: Abbreviation) {
     spec short_words = rules.words_in(rules.as_read(field, used.short))
     spec short = short_words.join(" ")
     spec after = phrase[at + long.size..]
-    characters.reading_hides_only_blanks(field, used.long)
     characters.reading_hides_only_blanks(field, used.short)
-    characters.words_are_printable(rules.as_read(field, used.long))
     characters.words_are_printable(rules.as_read(field, used.short))
-    phrase_keeps_case(field, long_words)
     phrase_keeps_case(field, ending)
     phrase_keeps_case(field, short_words)
     prove phrase.is_boundary(at) and phrase.is_boundary(at + long.size)
     if not rules.prints_capitals(field) {
-      reading_keeps_case(field, used.short)
       words_keep_case(field, rules.as_read(field, used.short))
       cutting_keeps_case(field, phrase, at)
       cutting_keeps_case(field, phrase, at + long.size)
@@ -131,13 +124,6 @@ proof fn cased_words_have_case(field: Field, text: [u8]) {
 
   casing.capitals_keep_kinds(text)
   words_keep_case(field, rules.cased(field, text))
-}
-
-proof fn reading_keeps_case(field: Field, text: Str) {
-  require not rules.prints_capitals(field), has_right_case(field, text)
-  claim has_right_case(field, rules.as_read(field, text))
-
-  utf8_chars_replaced(text, "\u{ad}", "", code => not rules.is_blank_code(code))
 }
 
 proof fn words_keep_case(field: Field, text: [u8]) {

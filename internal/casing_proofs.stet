@@ -40,24 +40,16 @@ proof fn capitals_keep_word_size(text: [u8]) {
   decreases text.size
   claim word_size(capitals_of(text)) == capitals_of(text[..word_size(text)]).size
 
-  capitals_keep_kinds(text)
-  capitals_keep_kinds(text[..0])
   if text.size > 0 {
     spec width = utf8_width(text[0])
     spec rest = text[width..]
-    utf8_rest(text)
     first_capital(text)
     capitals_keep_word_size(rest)
     characters.word_ends_between_characters(rest)
-    utf8_chars_cut(rest, word_size(rest))
     capitals_keep_kinds(rest[..word_size(rest)])
     capitals_are_joined(text[..width], rest[..word_size(rest)])
-    prove text[..width + word_size(rest)] == text[..width] + rest[..word_size(rest)]
     if not is_white_space(utf8_point(text, 0)) {
       word_goes_on(capitals_of(text[..width]), capitals_of(rest))
-    } else {
-      prove first_code(capitals_of(text)) == first_code(text)
-      prove after_first(capitals_of(text)) == capitals_of(rest)
     }
   }
 }
@@ -67,12 +59,7 @@ proof fn word_goes_on(start: [u8], rest: [u8]) {
   decreases start.size
   claim word_size(start + rest) == start.size + word_size(rest)
 
-  if start.size > 0 {
-    utf8_rest(start)
-    word_goes_on(after_first(start), rest)
-    prove first_code(start + rest) == first_code(start)
-    prove after_first(start + rest) == after_first(start) + rest
-  }
+  if start.size > 0 { word_goes_on(after_first(start), rest) }
 }
 
 // White space is its own capital, and nothing else has any in its capital.
@@ -91,12 +78,9 @@ proof fn first_capital(text: [u8]) {
       and not is_white_space(code)
   }
 
-  utf8_rest(text)
   utf8_chars_cut(text, width)
   capitals_are_cut(text, width)
   capitals_keep_kinds(text[..width])
-  prove utf8_chars(text[..width]) == [utf8_point(text, 0)]
-  unicode.utf8_decodes_to_scalars(text[..width])
   every_capital_is_harmless(utf8_point(text, 0))
   utf8_back(capital, text[..width])
   utf8_rest(capital)
@@ -108,21 +92,16 @@ proof fn capitals_are_cut(text: [u8], at: Int) {
   claim capitals_of(text) == capitals_of(text[..at]) + capitals_of(text[at..])
 
   capitals_are_joined(text[..at], text[at..])
-  prove text[..at] + text[at..] == text
 }
 
 proof fn capitals_are_joined(left: [u8], right: [u8]) {
   require is_utf8(left), is_utf8(right)
   claim capitals_of(left + right) == capitals_of(left) + capitals_of(right)
 
-  utf8_join(left, right)
-  utf8_chars_join(left, right)
   capitals_are_decoded(left)
   capitals_are_decoded(right)
   capitals_are_decoded(left + right)
   codes_are_joined(utf8_chars(left), utf8_chars(right))
-  utf8_join(capitals_of(left), capitals_of(right))
-  utf8_chars_join(capitals_of(left), capitals_of(right))
   utf8_back(capitals_of(left + right), capitals_of(left) + capitals_of(right))
 }
 
@@ -130,10 +109,7 @@ proof fn codes_are_joined(left: [Int], right: [Int]) {
   decreases left.size
   claim capital_codes(left + right) == capital_codes(left) + capital_codes(right)
 
-  if left.size > 0 {
-    codes_are_joined(left[1..], right)
-    prove (left + right)[1..] == left[1..] + right
-  }
+  if left.size > 0 { codes_are_joined(left[1..], right) }
 }
 
 proof fn capitals_are_decoded(text: [u8]) {
@@ -173,8 +149,6 @@ proof fn codes_keep_kinds(codes: [Int]) {
   if codes.size > 0 {
     codes_keep_kinds(codes[1..])
     every_capital_is_harmless(codes[0])
-    codes_are_joined([codes[0]], codes[1..])
-    prove [codes[0]] + codes[1..] == codes
   }
 }
 
