@@ -50,6 +50,7 @@ Costs are whole numbers (`u32`), on a scale of your choosing.
 | `wrap_cost` | `1` | The cost of each line break between its words. With `none` it stays on one line. |
 | `split_cost` | `none` | The cost of each line break inside a word, in place of a wrap. With `none`, or with no wrap cost, its words stay whole. |
 | `abbreviations` | `[]` | Each `Abbreviation { long, short, cost }` replaces whole words in the same case, and costs 1 a use by default. They're given per field, so that Mr. North isn't shortened along with North Street. |
+| `in_capitals` | `false` | Prints its words and short forms in capitals. It's free, and isn't listed. |
 
 A room's width counts characters as a reader sees them, so a letter with its accents is one.
 
@@ -75,6 +76,23 @@ With a split cost, a line may also break inside a word, at just these places. A 
 
 Otherwise the soft hyphens in such a field and its abbreviations are read as if they weren't there, so they're never printed. In a field whose words stay whole, they're printed like any other part of a word. A long form never matches a piece of a word, and a short form is never split.
 
+## Capitals
+```stet
+street = Field {
+  name: "street",
+  text: "12 North Harbor Street",
+  abbreviations: [Abbreviation { long: "Street", short: "St", cost: 2 }],
+  in_capitals: true,
+}
+
+layout = fieldfit.fit([street], Room { lines: 1, width: 19 })
+```
+```text
+12 NORTH HARBOR ST
+- street: Street became St (cost 2)
+```
+It uses Unicode's full upper case, and measures what's printed, so "Gießen" is "GIESSEN" and takes seven characters. A long form still has to match the text as you wrote it, and is listed as you wrote it. A split gives its word in capitals. The separator is printed as given, and a protected field ignores the setting.
+
 ## Results
 `fit` returns a `Layout { lines, sacrifices, cost }`. Each `Sacrifice { field, change, cost }` is `:joined`, `:wrapped`, `:split(word)`, `:abbreviated(abbreviation)` or `:dropped`. A split gives the whole word, as it would be printed unsplit. A free join isn't listed, but a free split is. Or it fails with one of these:
 
@@ -85,6 +103,7 @@ The characters that override the text's direction, U+202A to U+202E and U+2066 t
 
 ## Limits
 - There's no dictionary, so a Japanese name may be split in its middle, and "Hauptbahnhofstraße" only where it has soft hyphens.
+- Capitals are the same in every language, so a Turkish "i" becomes "I" and not "İ", and a Greek capital keeps its accent.
 - The order in which right-to-left text is drawn is left to the printer.
 - A printer that counts bytes, or draws some characters twice as wide, needs a narrower room. An invisible character, such as a byte order mark, may count toward the width.
 - An accent that starts a field can merge with the letter before it if the separator is empty, even if that letter ends a protected field. They still count as two, so the line never overruns, but it may be refused, or cost more, in a room that it would just have fitted.
@@ -96,7 +115,7 @@ The characters that override the text's direction, U+202A to U+202E and U+2066 t
 An address takes under a millisecond. There's no limit on size, but it's meant for labels: a thousand words, half of which can be abbreviated, took 0.6 seconds and 200 MB as one field, and 2 seconds and 460 MB as a thousand optional ones, and other words may take a few times that. Refusing ten thousand fields took 10 seconds. Each place where a word may be split keeps a copy of that word, so a run of a thousand Japanese letters took 0.01 seconds and under 15 MB, and one of ten thousand took 0.4 seconds and 580 MB.
 
 ## What's proved
-These hold for every call that doesn't panic. internal/rules.stet defines a layout from your fields alone, apart from the code that searches for one.
+These hold for every call that doesn't panic. internal/rules.stet defines a layout from your fields alone, apart from the code that searches for one. A field's words are in capitals here if you asked for that, and it isn't protected.
 
 - The lines are your fields' words in order, with their spaces and separators, changed just as the sacrifices say. That includes where an abbreviation matches, what punctuation it keeps, where a word may be split, which splits add a hyphen, and which fields may share a line.
 - No layout that fits costs less, and you're only told that the fields don't fit when none does. Here a line is measured word by word, each with the space or separator before it (see Limits). A word that may be split is measured and counted piece by piece.
@@ -105,6 +124,7 @@ These hold for every call that doesn't panic. internal/rules.stet defines a layo
 - Fields that fit a room also fit any larger one, and cost no more there.
 - The whole text of each protected field that isn't blank is on one line, unchanged. Each word of any other field that isn't blank is on one line, unless a drop, an abbreviation or a split of that word is listed under its name.
 - Unless a drop or an abbreviation is listed under a field's name, even its split words are all there, once the lines are run together without the added hyphens.
+- In a field that's in capitals and isn't protected, no word or short form is printed with a letter that has a capital, and capitals add, lose or merge no word. In any other field, each character that shows in a word or a short form is one that you wrote there.
 - No split is inside a character as a reader sees it, or between two digits.
 - Each listed sacrifice is one that you allowed for a field of that name, at your cost, and a split names one of its words. The layout's cost is their total.
 - A refusal names, in order, just the protected and required fields that don't fit beside those that got room before them. It names at least one, and none that's blank. The rest fit once those are blank.
@@ -113,7 +133,7 @@ These hold for every call that doesn't panic. internal/rules.stet defines a layo
 - Every call ends.
 
 ## Where the proof of width stops
-That a whole line is no wider than the room is proved from one fact about Unicode: joined text never has more characters than its parts. That fact is only tested, on every run of up to four characters of 18 kinds, and on longer random ones. So each line is also checked on every call, which would panic rather than overrun the label. Counting the characters, and saying which are letters, digits or Han, is left to Stet's `unicode` package.
+That a whole line is no wider than the room is proved from one fact about Unicode: joined text never has more characters than its parts. That fact is only tested, on every run of up to four characters of 18 kinds, and on longer random ones. So each line is also checked on every call, which would panic rather than overrun the label. Counting the characters, saying which are letters, digits or Han, and finding their capitals, is left to Stet's `unicode` package.
 
 ## What's only tested
 The first three are tested against a model that writes out every layout (tests/model.tests).
