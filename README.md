@@ -115,22 +115,29 @@ The characters that override the text's direction, U+202A to U+202E and U+2066 t
 An address takes under a millisecond. There's no limit on size, but it's meant for labels: a thousand words, half of which can be abbreviated, took 0.6 seconds and 200 MB as one field, and 2 seconds and 460 MB as a thousand optional ones, and other words may take a few times that. Refusing ten thousand fields took 10 seconds. Each place where a word may be split keeps a copy of that word, so a run of a thousand Japanese letters took 0.01 seconds and under 15 MB, and one of ten thousand took 0.4 seconds and 580 MB.
 
 ## What's proved
-These hold for every call that doesn't panic. internal/rules.stet defines a layout from your fields alone, apart from the code that searches for one. A field's words are in capitals here if you asked for that, and it isn't protected.
+These hold for every call that doesn't panic. internal/rules.stet defines a layout from your fields alone, apart from the code that searches for one. Below, a field's words are tidied, and in capitals if it's printed that way. "Blank" has the meaning given in Limits, so a line that isn't blank could still look empty.
 
-- The lines are your fields' words in order, with their spaces and separators, changed just as the sacrifices say. That includes where an abbreviation matches, what punctuation it keeps, where a word may be split, which splits add a hyphen, and which fields may share a line.
-- No layout that fits costs less, and you're only told that the fields don't fit when none does. Here a line is measured word by word, each with the space or separator before it (see Limits). A word that may be split is measured and counted piece by piece.
-- Of those that cost the same, none ranks higher by the fewest drops, then the fewest abbreviations, then the most characters in its words, then the fewest splits, then the fewest wraps, then the fewest lines.
-- A layout never has more lines than the room, and measured that way, none is too wide.
+What's printed:
+- The lines are your fields' words in order, changed just as the sacrifices say. A field's separator is printed only if it shares a line with the field before it. Otherwise it's left out, and that isn't listed.
+- Abbreviations, splits and joins follow the rules above and in NOTES.md. Finding where the soft hyphens were is only tested, here and wherever a rule depends on it.
+- The whole text of each protected field that isn't blank is on one line, unchanged.
+- Any other field keeps all its words, unless a drop or an abbreviation is listed under its name. Each of them is whole on one line, or else its split is listed and its pieces make it up, without any added hyphen.
+- No split is inside a character as a reader sees it, or between two decimal digits. Han numerals count as letters, so "一〇五" may be split.
+- In a field that's in capitals and isn't protected, no letter that has a capital is left in a word or a short form. Capitals add, lose or merge no word.
+- In any other field, the words and short forms show only characters that you wrote in its text or its short forms.
+- No line is blank or has a control character, including those that override the text's direction. Tidying and hiding soft hyphens remove only blank characters.
+
+Room and cost:
+- A layout never has more lines than the room, and none is too wide. Here a line's width is the total of its words, or of their pieces if they may be split, each with the space or separator before it. The next section covers the whole line.
+- No layout that fits costs less, and you're only told that the fields don't fit when no layout does.
+- Of layouts that cost the same, it takes the one with the fewest drops, then the fewest abbreviations, then the most characters in its words, then the fewest splits, then the fewest wraps, then the fewest lines.
 - Fields that fit a room also fit any larger one, and cost no more there.
-- The whole text of each protected field that isn't blank is on one line, unchanged. Each word of any other field that isn't blank is on one line, unless a drop, an abbreviation or a split of that word is listed under its name.
-- Unless a drop or an abbreviation is listed under a field's name, even its split words are all there, once the lines are run together without the added hyphens.
-- In a field that's in capitals and isn't protected, no word or short form is printed with a letter that has a capital, and capitals add, lose or merge no word. In any other field, each character that shows in a word or a short form is one that you wrote there.
-- No split is inside a character as a reader sees it, or between two digits.
 - Each listed sacrifice is one that you allowed for a field of that name, at your cost, and a split names one of its words. The layout's cost is their total.
-- A refusal names, in order, just the protected and required fields that don't fit beside those that got room before them. It names at least one, and none that's blank. The rest fit once those are blank.
-- Fields are refused as invalid just when one has a blank abbreviation or a control character, and the first such field is named. No control character reaches a line. That includes those that override the text's direction.
-- No line is blank, and tidying and hiding soft hyphens remove only blank characters.
-- Every call ends.
+
+Failures:
+- A refusal gives the room to protected fields and then to required ones, each in order, and names just those left over, in your order. It names at least one, and none that's blank. The rest fit once those are blank.
+- You get `InvalidField` just when a field has one of the problems listed under Results, and the first such field is named.
+- Every call ends, though no limit on its time or memory is proved.
 
 ## Where the proof of width stops
 That a whole line is no wider than the room is proved from one fact about Unicode: joined text never has more characters than its parts. That fact is only tested, on every run of up to four characters of 18 kinds, and on longer random ones. So each line is also checked on every call, which would panic rather than overrun the label. Counting the characters, saying which are letters, digits or Han, and finding their capitals, is left to Stet's `unicode` package.
