@@ -18,6 +18,7 @@ None.
 12. A word is only split where I allowed it, never between two digits, and I'm told of each split.
 13. Every word of a field that I put in capitals is printed in capitals, unless the field is protected.
 14. No other field's letters ever change their case.
+15. A program that only adds the package and calls it can be released.
 
 ## Other rules
 - Of layouts that cost the same, it takes the one with the fewest drops, then the fewest abbreviations, then the most text, then the fewest splits, then the fewest wraps, then the fewest lines.

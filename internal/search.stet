@@ -75,24 +75,28 @@ fn next_frontier(frontiers: [Frontier], arrivals: [Move], room: Room) -> Frontie
 
 fn extended(frontiers: [Frontier], arrivals: [Move], room: Room) -> List<Draft> {
   claim every draft in result { is_extension(frontiers, arrivals, room, draft) }
-  claim every move in arrivals {
-    move.from < frontiers.size and covers_move(result, frontiers[move.from], move, room)
-  }
+  claim covers_moves(result, frontiers, arrivals, room)
 
   var drafts = List<Draft>()
   drafts.reserve(arrivals.sum(move => frontiers[move.from].size))
   for arrival, move in arrivals {
+    // Each draft comes of a real move, and each earlier move has been tried from every draft.
+    invariant every made in drafts { is_extension(frontiers, arrivals, room, made) }
+    invariant covers_moves(drafts, frontiers, arrivals[..arrival], room)
+
+    spec before = drafts
     damage = move.step.damage()
     for previous, draft in frontiers[move.from] {
-      // Each draft comes of a real move, and each earlier move has been tried from every draft.
       invariant every made in drafts { is_extension(frontiers, arrivals, room, made) }
-      invariant every done in arrivals[..arrival] {
-        done.from < frontiers.size and covers_move(drafts, frontiers[done.from], done, room)
-      }
+      invariant before.is_prefix_of(drafts)
+      invariant covers_move(drafts, frontiers[move.from][..previous], move, room)
 
       space = draft.space.after(move.step.placement, room) else continue
       drafts.push(Draft { space, damage: draft.damage.plus(damage), arrival, previous })
     }
+
+    // Without this the proof takes a search so long that a caller's release may not find it.
+    proof moves_stay_covered(before, drafts, frontiers, arrivals[..arrival], room)
   }
 
   drafts

@@ -16,9 +16,7 @@ spec fn is_frontier(earlier: [Frontier], arrivals: [Move], room: Room, drafts: [
   opaque
   starts_with_best(drafts)
     and (every draft in drafts { is_extension(earlier, arrivals, room, draft) })
-    and every move in arrivals {
-      move.from < earlier.size and covers_move(drafts, earlier[move.from], move, room)
-    }
+    and covers_moves(drafts, earlier, arrivals, room)
 }
 
 spec fn starts_with_best(drafts: [Draft]) -> Bool {
@@ -70,6 +68,23 @@ spec fn covers_move(drafts: [Draft], sources: [Draft], move: Move, room: Room) -
       covers(drafts, space, source.score_after(move.step))
     }
   }
+}
+
+spec fn covers_moves(drafts: [Draft], earlier: [Frontier], moves: [Move], room: Room) -> Bool {
+  every move in moves {
+    move.from < earlier.size and covers_move(drafts, earlier[move.from], move, room)
+  }
+}
+
+proof fn moves_stay_covered(
+  fewer: [Draft],
+  more: [Draft],
+  earlier: [Frontier],
+  moves: [Move],
+  room: Room,
+) {
+  require fewer.is_prefix_of(more), covers_moves(fewer, earlier, moves, room)
+  claim covers_moves(more, earlier, moves, room)
 }
 
 spec fn route_of(nodes: [Node], frontiers: [Frontier], at: Int, index: Int) -> [Step] {
