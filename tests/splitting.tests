@@ -119,6 +119,18 @@ test "a number may be split from the Japanese letter before it, but is never spl
   expect fitted([street(each("1丁", "１２", "丁A", "A丁", "서울", "ｶﾅ", "丁・"))], 2, 1) is none
 }
 
+test "nor is a number in Han numerals, even at a soft hyphen" {
+  expect fitted([street("大字山田一〇五番地")], 2, 6) is some(("大字山田 / 一〇五番地", 1))
+  expect fitted([street("大字山田二十\u{ad}三番地")], 2, 6) is some(("大字山田 / 二十三番地", 1))
+  expect fitted([street("一〇五番地")], 2, 3) is some(("一〇五 / 番地", 1))
+  expect fitted([street(each("一〇五番地", "九十九里", "一万5"))], 3, 2) is none
+}
+
+test "beside anything but a numeral, a Han numeral is a letter" {
+  expect fitted([street("一-二")], 2, 2) is some(("一- / 二", 1))
+  expect fitted([street("一\u{ad}ab")], 2, 2) is some(("一- / ab", 1))
+}
+
 test "a Japanese letter keeps its voicing mark or its variation selector" {
   expect fitted([street("か\u{3099}葛\u{e0100}城")], 3, 1)
     is some(("か\u{3099} / 葛\u{e0100} / 城", 2))
