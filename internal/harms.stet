@@ -261,18 +261,21 @@ proof fn last_line_grows(lines: [[u8]], text: [u8], more: [u8]) {
   claim run_together(lines.with_item_at(last, lines[last] + more), text + more)
 }
 
-// A word has no seam inside a character as a reader sees it, or between two digits.
+// A word has no seam inside a character as a reader sees it, or between two numerals.
 pub proof fn numbers_stay_whole(word: Str, marks: [Bool], at: Size) {
   require rules.seam_at(word, marks, at) is not none
   claim unicode.grapheme_start(word, at) == at
-  claim not (starts_with_digit(word[unicode.grapheme_start(word, at - 1)..])
-    and starts_with_digit(word[at..]))
+  claim not (starts_with_numeral(word[unicode.grapheme_start(word, at - 1)..])
+    and starts_with_numeral(word[at..]))
 
   if rules.base_at(word, at) is some(char) { characters.no_digit_is_a_letter(char) }
 }
 
-spec fn starts_with_digit(text: Str) -> Bool {
-  text.char_list().first() is some(char) and unicode.is_digit(char)
+spec fn starts_with_numeral(text: Str) -> Bool {
+  char = text.char_list().first() else return false
+  unicode.is_digit(char)
+    or char is '〇' | '一' | '二' | '三' | '四' | '五' | '六' | '七' | '八' | '九' | '十' | '百'
+      | '千' | '万'
 }
 
 pub spec fn is_changeable(field: Field) -> Bool {

@@ -153,9 +153,15 @@ fn is_chinese_or_japanese(character: Str) -> Bool {
   unicode.script(char).label == "Hani" or char is 'ぁ'..='ゖ' | 'ァ'..='ヺ' | 'ー'
 }
 
+fn is_numeral(character: Str) -> Bool {
+  char = character.char_list()[0]
+  unicode.is_digit(char) or "〇一二三四五六七八九十百千万".char_list().has(char)
+}
+
 // What ends the line if the word is split between these characters, or none if it can't be.
 fn line_ending(before: [Str], next: Str, is_marked: Bool) -> Text? {
   last = try before.last()
+  if is_numeral(last) and is_numeral(next) { return none }
   if last is "-" | "\u{2010}"
       and before.size > 1
       and is_letter(before[before.size - 2])
@@ -512,7 +518,7 @@ test "it agrees with the model that a long form can't touch a no-break space tha
 }
 
 // One of each kind of character that a split can depend on.
-const splitting = "a\u{301}-\u{ad}山ョ1\u{a0} "
+const splitting = "a\u{301}-\u{ad}山ョ十1\u{a0} "
 
 test "it splits each short run of letters, hyphens and marks just where the model does" {
   set_time_limit(120s)
