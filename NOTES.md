@@ -15,7 +15,7 @@ None.
 9. I never lose more text than another layout would with the same cost and as many drops and abbreviations.
 10. No line of my label is blank.
 11. A split never loses or changes anything: the pieces, without any added hyphen, make up my word.
-12. A word is only split where I allowed it, never between two digits, and I'm told of each split.
+12. A word is only split where I allowed it, never between two numerals, and I'm told of each split.
 13. Every word of a field that I put in capitals is printed in capitals, unless the field is protected.
 14. No other field's letters ever change their case.
 15. A program that only adds the package and calls it can be released.
@@ -37,6 +37,7 @@ None.
   2. After a Chinese or Japanese letter (all of the Han script, even 〇 and the radicals, U+3041 to U+3096, U+30A1 to U+30FA and ー), before another or a decimal digit, but never before ー, 々 or a small kana, even at a soft hyphen.
   3. At any other place where soft hyphens have a letter on each side. One "-" is added, and counts toward the line's width.
 - A letter is a character, as a reader sees it, that starts with a letter of any alphabet. So a split never parts one from its accents, or cuts a conjunct.
+- A numeral is a character, as a reader sees it, that starts with a decimal digit or one of 〇一二三四五六七八九十百千万. None of those places is between two numerals. Otherwise the Han ones are letters.
 - Apart from marking those places, soft hyphens in such a field and its abbreviations are read as if they weren't there. That comes before white space is tidied. A separator keeps its soft hyphens.
 - Each split costs the split cost, in place of a wrap. It's listed even if it's free, with the whole word as it would be printed unsplit.
 - A word may be split several times. Its first piece may be on a shared line, and the next field may join its last.

@@ -74,7 +74,9 @@ With a split cost, a line may also break inside a word, at just these places. A 
 2. After a Chinese or Japanese letter, if another or a decimal digit follows, but never before ー, 々 or a small kana. Nothing is added.
 3. At any other place where soft hyphens (U+00AD) have a letter on each side. One "-" is added to the line, and counts toward its width.
 
-Otherwise the soft hyphens in such a field and its abbreviations are read as if they weren't there, so they're never printed. In a field whose words stay whole, they're printed like any other part of a word. A long form never matches a piece of a word, and a short form is never split.
+It never breaks between two numerals, even at a soft hyphen. A numeral is a decimal digit or one of 〇一二三四五六七八九十百千万, with its accents.
+
+Apart from marking those places, the soft hyphens in such a field and its abbreviations are read as if they weren't there, so they're never printed. In a field whose words stay whole, they're printed like any other part of a word. A long form never matches a piece of a word, and a short form is never split.
 
 ## Capitals
 ```stet
@@ -103,6 +105,7 @@ The characters that override the text's direction, U+202A to U+202E and U+2066 t
 
 ## Limits
 - There's no dictionary, so a Japanese name may be split in its middle, and "Hauptbahnhofstraße" only where it has soft hyphens.
+- Numerals in a name stay together as those in a number do, so "九十九里" is only split before "里".
 - Capitals are the same in every language, so a Turkish "i" becomes "I" and not "İ", and a Greek capital keeps its accent.
 - The order in which right-to-left text is drawn is left to the printer.
 - A printer that counts bytes, or draws some characters twice as wide, needs a narrower room. An invisible character, such as a byte order mark, may count toward the width.
@@ -122,7 +125,7 @@ What's printed:
 - Abbreviations, splits and joins follow the rules above and in NOTES.md. Finding where the soft hyphens were is only tested, here and wherever a rule depends on it.
 - The whole text of each protected field that isn't blank is on one line, unchanged.
 - Any other field keeps all its words, unless a drop or an abbreviation is listed under its name. Each of them is whole on one line, or else its split is listed and its pieces make it up, without any added hyphen.
-- No split is inside a character as a reader sees it, or between two decimal digits. Han numerals count as letters, so "一〇五" may be split.
+- No split is inside a character as a reader sees it, or between two numerals.
 - In a field that's in capitals and isn't protected, no letter that has a capital is left in a word or a short form. Capitals add, lose or merge no word.
 - In any other field, the words and short forms show only characters that you wrote in its text or its short forms.
 - No line is blank or has a control character, including those that override the text's direction. Tidying and hiding soft hyphens remove only blank characters.

@@ -267,15 +267,13 @@ pub proof fn numbers_stay_whole(word: Str, marks: [Bool], at: Size) {
   claim unicode.grapheme_start(word, at) == at
   claim not (starts_with_numeral(word[unicode.grapheme_start(word, at - 1)..])
     and starts_with_numeral(word[at..]))
-
-  if rules.base_at(word, at) is some(char) { characters.no_digit_is_a_letter(char) }
 }
 
 spec fn starts_with_numeral(text: Str) -> Bool {
   char = text.char_list().first() else return false
   unicode.is_digit(char)
-    or char is '〇' | '一' | '二' | '三' | '四' | '五' | '六' | '七' | '八' | '九' | '十' | '百'
-      | '千' | '万'
+    or char is '〇' | '一' | '二' | '三' | '四' | '五' | '六' | '七' | '八' | '九'
+    or char is '十' | '百' | '千' | '万'
 }
 
 pub spec fn is_changeable(field: Field) -> Bool {

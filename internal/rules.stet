@@ -315,6 +315,7 @@ pub spec fn seam_at(word: [u8], marks: [Bool], at: Int) -> Seam? {
   previous = unicode.grapheme_start(word, at - 1)
   before = base_at(word, at - 1)
   after = base_at(word, at)
+  if is_numeral(before) and is_numeral(after) { return none }
   is_hyphen = word[previous..at] == "-".bytes or word[previous..at] == "\u{2010}".bytes
   if is_hyphen and is_letter(base_at(word, previous - 1)) and is_letter(after) {
     return Seam { word }
@@ -346,6 +347,14 @@ pub spec fn is_letter(base: Char?) -> Bool {
 }
 
 pub spec fn is_digit(base: Char?) -> Bool { base is some(char) and unicode.is_digit(char) }
+
+// A decimal digit, or the Han for 0 to 10, 100, 1,000 or 10,000.
+pub spec fn is_numeral(base: Char?) -> Bool {
+  char = base else return false
+  unicode.is_digit(char)
+    or Int(char) is 0x3007 | 0x4e00 | 0x4e8c | 0x4e09 | 0x56db | 0x4e94 | 0x516d
+    or Int(char) is 0x4e03 | 0x516b | 0x4e5d | 0x5341 | 0x767e | 0x5343 | 0x4e07
+}
 
 pub spec fn is_chinese_or_japanese(base: Char?) -> Bool {
   char = base else return false

@@ -4,6 +4,7 @@ import unicode
 import ../fieldfit { Abbreviation, Field }
 import ./casing { capitals, cased, prints_capitals }
 import ./characters
+import ./numerals { starts_with_numeral }
 import ./rules { Term, base_at, pieces_before, tails_in }
 import ./spacing { Words }
 
@@ -100,6 +101,7 @@ fn seam_at(word: Str, marks: [Bool], at: Size) -> Seam? {
   after = first_kind(word[at..])
   if after is :other or unicode.grapheme_start(word, at) != at { return none }
   previous = unicode.grapheme_start(word, at - 1)
+  if starts_with_numeral(word[at..]) and starts_with_numeral(word[previous..]) { return none }
   before = first_kind(word[previous..])
   prove base_at(word, at) is some(char) and is_kind_of(after, char)
   prove base_at(word, at - 1) is some(char) and is_kind_of(before, char)

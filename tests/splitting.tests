@@ -137,7 +137,7 @@ test "a Japanese letter keeps its voicing mark or its variation selector" {
 }
 
 test "all of the Han script counts as letters, including its zero and its radicals" {
-  expect fitted([street("二〇⼭𠮷")], 4, 1) is some(("二 / 〇 / ⼭ / 𠮷", 3))
+  expect fitted([street("二⼭〇𠮷")], 4, 1) is some(("二 / ⼭ / 〇 / 𠮷", 3))
 }
 
 test "every kana may end a line, and only the small ones and ー may not start one" {
