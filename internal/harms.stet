@@ -12,7 +12,7 @@ import ./rules {
   pieces_before, places, printed_words, prints, spells, words_of,
 }
 
-part case_harms
+part case_harms, number_harms
 
 // Whether the field's settings permit the sacrifice, at that cost.
 pub spec fn allows(field: Field, made: Sacrifice) -> Bool {

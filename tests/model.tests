@@ -29,6 +29,7 @@ table Phrase | text: Str {
   hyphenated | "Old-North Road"
   chained    | "Né-a-Road-7"
   japanese   | "丸のショ1-9"
+  numbered   | "十5 Road 7"
   soft       | "Nor\u{ad}th R\u{ad}oad\u{a0}\u{ad}"
   resized    | "Ilı\u{ad}ca Gieß-ﬂ Road"
 }
@@ -46,6 +47,7 @@ table Pair    | long: Str       | short: Str {
   soft        | "No\u{ad}rth"   | "N\u{ad}o"
   widened     | "Road"          | "ßß"
   shouted     | "ROAD"          | "r"
+  numbered    | "North"         | "9"
 }
 
 table Separator | text: Str {
@@ -106,6 +108,7 @@ data Page {
   hyphenated: List<Int> = [],
   sacrifices: List<Sacrifice> = [],
   is_open: Bool = false,
+  is_after_missing: Bool = false,
 }
 
 fn Page.paying(self, field: Field, change: Change, cost: Cost) -> Page {
@@ -126,12 +129,19 @@ fn Page.fits(self, room: Room) -> Bool {
   @lines.size <= room.lines and @lines.all(line => unicode.grapheme_count(line) <= room.width)
 }
 
+fn Page.separator_before(self, word: Str, join: Join) -> Text {
+  if not @is_after_missing or join.separator != "" { return join.separator }
+  last = unicode.graphemes(@lines[@lines.size - 1]).last() else never
+  if is_numeral(last) and is_numeral(word) { " " } else { "" }
+}
+
 fn with_word(page: Page, field: Field, word: Str, is_first: Bool) -> List<Page> {
   var pages = List<Page>()
   if is_first {
     pages.push(page.with_line(word))
     if page.is_open and field.join is some(join) {
-      pages.push(page.with_more(join.separator + word).paying(field, :joined, join.cost))
+      separator = page.separator_before(word, join)
+      pages.push(page.with_more(separator + word).paying(field, :joined, join.cost))
     }
   } else {
     pages.push(page.with_more(" {word}"))
@@ -140,7 +150,11 @@ fn with_word(page: Page, field: Field, word: Str, is_first: Bool) -> List<Page> 
     }
   }
 
-  for edit next in pages { next.words.push(word) }
+  for edit next in pages {
+    next.words.push(word)
+    next.is_after_missing = false
+  }
+
   pages
 }
 
@@ -302,7 +316,12 @@ fn with_words(pages: [Page], field: Field, words: [Text], is_first: Bool) -> Lis
 }
 
 fn with_field(page: Page, field: Field) -> List<Page> {
-  without = Page { ..page, is_open: page.is_open and field.join is not none }
+  without = Page {
+    ..page,
+    is_open: page.is_open and field.join is not none,
+    is_after_missing: true,
+  }
+
   if is_blank(field.text) { return [without] }
   if field.importance is :protected { return with_word(page, field, field.text, true) }
   var pages = with_words([page], field, words_in(field.text), true)
@@ -466,6 +485,34 @@ test "it agrees with the model when splits are free too" {
 
   for lines in 2..=5 {
     for width in 4..=15 { expect_model_answer(fields, Room { lines, width }) }
+  }
+}
+
+table Bit     | text: Str {
+  digit       | "1"
+  han         | "十山二"
+  letter      | "a"
+  two_numbers | "2 3\u{301}"
+  blank       | ""
+}
+
+// Drawn samples seldom have two numerals with only a missing field between them.
+test "it agrees with the model on numbers that are joined by empty separators" {
+  set_time_limit(120s)
+  fields = List.filled_by(4, at => Field {
+    name: "{at}",
+    text: each(Bit.all).text,
+    importance: if at == 1 { :optional(each(0, 3)) } else { :required },
+    join: Join { separator: "" },
+    split_cost: 1,
+    abbreviations: [
+      Abbreviation { long: "1", short: "i" },
+      Abbreviation { long: "十山二", short: "5" },
+    ],
+  })
+
+  for lines in 1..=2 {
+    for width in 2..=7 { expect_model_answer(fields, Room { lines, width }) }
   }
 }
 
