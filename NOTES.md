@@ -1,7 +1,8 @@
 # Notes
 
 ## Open questions
-None.
+- Should an invisible character keep two numbers apart? "12" and U+200B, a missing field and then "3" get no space, since the numerals don't touch, but they look like "123". Nor does a separator of just U+200B, since it isn't empty.
+- A separator that starts with a numeral is printed as given, even across a missing field. Rule 16 is taken to be about the fields' own numerals.
 
 ## Rules that must always hold
 1. My text never runs off the label: there are never too many lines, and none is too long.
@@ -19,12 +20,14 @@ None.
 13. Every word of a field that I put in capitals is printed in capitals, unless the field is protected.
 14. No other field's letters ever change their case.
 15. A program that only adds the package and calls it can be released.
+16. A missing field never puts a numeral straight after another.
 
 ## Other rules
 - Of layouts that cost the same, it takes the one with the fewest drops, then the fewest abbreviations, then the most text, then the fewest splits, then the fewest wraps, then the fewest lines.
 - Of those with the same words, drops and abbreviations, it takes the one that fills the earlier lines. If they split a word, that's only among those with the same list of sacrifices. An added hyphen doesn't make a line fuller.
 - The most text is the most characters in the printed words, not counting the spaces between them, any separator or an added hyphen. A no-break space that's kept does count.
 - A field may join across a dropped or blank one only if that one could have joined too. It uses its own separator and cost.
+- If that separator is empty, and a numeral would then be printed straight after a numeral, one ordinary space goes between them. It counts as a separator, and is free and isn't listed. Other joins are never changed.
 - A separator is printed only when its field shares a line, so never at a line's start or end.
 - A field may start on a shared line and then wrap, and the next may join its last line.
 - The blank characters are Unicode's White_Space, U+200B to U+200F, U+2060, U+FEFF, U+061C and the soft hyphen. A field, or a side of an abbreviation, is blank if it has no others.

@@ -56,6 +56,8 @@ A room's width counts characters as a reader sees them, so a letter with its acc
 
 Outside protected fields and separators, white space is tidied for free. Each run of it, including tabs, line endings and ideographic spaces, becomes one ordinary space, where a line may break. White space at the ends is removed, and so is a blank word, such as a lone zero-width space. Only a run of no-break spaces with other text on both sides is kept, and it holds its words together. Abbreviations are read in the same way.
 
+A missing field doesn't run two numbers together. If a field joins across dropped or blank ones by an empty separator, and that would print a numeral straight after a numeral, one space goes between them, as in "丸の内1-9-2 15F". It takes room as a separator does, and is free. A numeral is a decimal digit or one of 〇一二三四五六七八九十百千万, with its accents.
+
 Nothing is dropped or abbreviated without need, even if it's free. Of layouts that cost the same, it takes the one with the fewest drops, then the fewest abbreviations, then the most text, then the fewest splits. Keeping text never justifies a higher cost. NOTES.md has the finer rules.
 
 ## Splitting words
@@ -74,7 +76,7 @@ With a split cost, a line may also break inside a word, at just these places. A 
 2. After a Chinese or Japanese letter, if another or a decimal digit follows, but never before ー, 々 or a small kana. Nothing is added.
 3. At any other place where soft hyphens (U+00AD) have a letter on each side. One "-" is added to the line, and counts toward its width.
 
-It never breaks between two numerals, even at a soft hyphen. A numeral is a decimal digit or one of 〇一二三四五六七八九十百千万, with its accents.
+It never breaks between two numerals, even at a soft hyphen.
 
 Apart from marking those places, the soft hyphens in such a field and its abbreviations are read as if they weren't there, so they're never printed. In a field whose words stay whole, they're printed like any other part of a word. A long form never matches a piece of a word, and a short form is never split.
 
@@ -106,6 +108,7 @@ The characters that override the text's direction, U+202A to U+202E and U+2066 t
 ## Limits
 - There's no dictionary, so a Japanese name may be split in its middle, and "Hauptbahnhofstraße" only where it has soft hyphens.
 - Numerals in a name stay together as those in a number do, so "九十九里" is only split before "里".
+- Numbers are only kept apart across a missing field, and only if the separator is empty. Fields that you give side by side are joined as you asked, so "100" and "0005" can be "1000005", and every other separator is printed as given.
 - Capitals are the same in every language, so a Turkish "i" becomes "I" and not "İ", and a Greek capital keeps its accent.
 - The order in which right-to-left text is drawn is left to the printer.
 - A printer that counts bytes, or draws some characters twice as wide, needs a narrower room. An invisible character, such as a byte order mark, may count toward the width.
@@ -126,6 +129,7 @@ What's printed:
 - The whole text of each protected field that isn't blank is on one line, unchanged.
 - Any other field keeps all its words, unless a drop or an abbreviation is listed under its name. Each of them is whole on one line, or else its split is listed and its pieces make it up, without any added hyphen.
 - No split is inside a character as a reader sees it, or between two numerals.
+- Across missing fields, a word or a protected text that ends in a numeral is never followed straight away by another numeral, unless one of your separators starts with one.
 - In a field that's in capitals and isn't protected, no letter that has a capital is left in a word or a short form. Capitals add, lose or merge no word.
 - In any other field, the words and short forms show only characters that you wrote in its text or its short forms.
 - No line is blank or has a control character, including those that override the text's direction. Tidying and hiding soft hyphens remove only blank characters.

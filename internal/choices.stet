@@ -2,6 +2,7 @@
 
 import ../fieldfit { Change, Cost, Field, Sacrifice }
 import ./graph { Move, Node, Piece, Placement, Step, leads_to }
+import ./numerals { starts_with_numeral }
 import ./rules { Wording, arranges, places, prints, prints_term }
 import ./spacing
 import ./splitting { Seam }
@@ -137,6 +138,13 @@ fn first_word_steps(field: Field, take word: Piece) -> List<Step> {
     [sacrifice(field, :joined, join.cost)]
   } else {
     []
+  }
+
+  // A missing field mustn't run two numbers together. Only the search knows what came before.
+  if join.separator.is_empty() and starts_with_numeral(word.text) {
+    touching = Step { placement: :extend_line(word), condition: :not_at_gap, sacrifices }
+    apart = Step { placement: :extend_line(Piece(" {word.text}")), condition: :at_gap, sacrifices }
+    return [Step { placement: :start_line(word) }, touching, apart]
   }
 
   same_line = Step { placement: :extend_line(Piece(join.separator + word.text)), sacrifices }

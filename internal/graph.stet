@@ -4,6 +4,7 @@
 
 import unicode
 import ../fieldfit { Count, Layout, Room, Sacrifice }
+import ./numerals
 import ./rules {
   Score, cost_of, fits, is_open, joining_never_widens, lines_of, route_cost, score_of, widths_of,
 }
@@ -15,7 +16,15 @@ pub data Move { from: Size, step: Step }
 
 // A route is a list of steps, which mean the same whatever graph they came from. `kept` counts the
 // characters of a word that the step prints, without the space or separator before it.
-pub data Step { placement: Placement, sacrifices: List<Sacrifice> = [], kept: Size = 0 }
+pub data Step {
+  placement: Placement,
+  condition: Condition = :always,
+  sacrifices: List<Sacrifice> = [],
+  kept: Size = 0,
+}
+
+// Where a step may be taken. A gap is where a numeral ends the line, and the next field is missing.
+pub type Condition = always | at_gap | not_at_gap
 
 // What a step does on the label. After `close_line`, nothing more may go on the current line.
 // `hyphenate` adds a hyphen to the current line, and then starts the next.
@@ -27,15 +36,24 @@ pub type Placement =
   | nothing
 
 // Text that stays together on one line.
-pub type Piece { pub readonly text: Text, pub readonly width: Int } where width >= 1
+pub type Piece {
+  pub readonly text: Text,
+  pub readonly width: Int,
+  pub readonly ends_with_numeral: Bool,
+  pub readonly is_accents: Bool,
+} where width >= 1
   claim @width == unicode.grapheme_count(@text)
+  claim @ends_with_numeral == rules.ends_with_numeral(@text)
+  claim @is_accents == (@width == 1 and rules.is_accents(@text))
 
 pub fn Piece.new(take text: Text) -> Piece {
   require not text.is_empty()
   claim result.text == old text
 
   width = unicode.grapheme_count(text)
-  Piece { text, width }
+  ends_with_numeral = numerals.ends_with_numeral(text)
+  is_accents = width == 1 and numerals.is_accents(text)
+  Piece { text, width, ends_with_numeral, is_accents }
 }
 
 // What some steps cost, and the counts that break a tie.
@@ -75,33 +93,46 @@ pub fn Damage.plus(self, other: Damage) -> Damage {
 }
 
 // The room that's left: the lines not yet started, and the characters free on the current one.
-pub data Space { lines: Count, characters: Count }
+pub data Space { lines: Count, characters: Count, ending: Ending = :plain }
+
+// How the current line ends, which decides the conditions that hold there.
+pub type Ending = plain | numeral | gap
+
+fn Ending.after(self, piece: Piece) -> Ending {
+  if piece.ends_with_numeral or piece.is_accents and self is not :plain { :numeral } else { :plain }
+}
 
 pub fn Space.at_start(room: Room) -> Space { Space { lines: room.lines, characters: 0 } }
 
-// Returns none if the placement doesn't fit.
-pub fn Space.after(self, placement: Placement, room: Room) -> Space? {
-  match placement {
-    :start_line(piece) => {
-      if @lines == 0 or piece.width > room.width { return none }
-      Space { lines: @lines - 1, characters: room.width - piece.width }
-    }
-    :hyphenate(piece) => {
-      if @characters == 0 or @lines == 0 or piece.width > room.width { return none }
-      Space { lines: @lines - 1, characters: room.width - piece.width }
-    }
+fn Space.on_next_line(self, piece: Piece, room: Room) -> Space? {
+  if @lines == 0 or piece.width > room.width { return none }
+  Space {
+    lines: @lines - 1,
+    characters: room.width - piece.width,
+    ending: Ending.plain.after(piece),
+  }
+}
+
+// Returns none if the step doesn't fit, or can't be taken here.
+pub fn Space.after(self, step: Step, room: Room) -> Space? {
+  if step.condition == (if @ending is :gap { :not_at_gap } else { :at_gap }) { return none }
+  match step.placement {
+    :start_line(piece) => @on_next_line(piece, room)
+    :hyphenate(piece) => if @characters == 0 { none } else { @on_next_line(piece, room) }
     :extend_line(piece) => {
       if piece.width > @characters { return none }
-      Space { lines: @lines, characters: @characters - piece.width }
+      Space { lines: @lines, characters: @characters - piece.width, ending: @ending.after(piece) }
     }
     :close_line => Space { lines: @lines, characters: 0 }
-    :nothing => self
+    :nothing => if @ending is :numeral { Space { ..self, ending: :gap } } else { self }
   }
 }
 
 // A spare line doesn't make up for fewer characters, since moving to it may cost a wrap.
-pub fn Space.is_at_least(self, other: Space) -> Bool {
-  @lines >= other.lines and @characters >= other.characters
+pub fn Space.is_at_least(self, other: Space, gaps_matter: Bool) -> Bool {
+  @lines >= other.lines
+    and @characters >= other.characters
+    and (not gaps_matter or @ending == other.ending)
 }
 
 // The route has to fit some room, or it might extend a line before it has started one.
@@ -175,7 +206,7 @@ pub spec fn last_move(nodes: [Node], route: [Step], at: Int) -> Move {
 pub spec fn space_after(route: [Step], room: Room) -> Space? {
   last = route.last() else return Space.at_start(room)
   space = try space_after(route[..route.size - 1], room)
-  space.after(last.placement, room)
+  space.after(last, room)
 }
 
 pub spec fn is_no_wider(lines: [Text], widths: [Int]) -> Bool {
@@ -200,6 +231,8 @@ pub proof fn space_is_exact(route: [Step], room: Room) {
   claim (space_after(route, room) is not none) == fits(route, room)
   claim if space_after(route, room) is some(space) {
     space.lines == room.lines - widths.size
+      and (space.ending is not :plain) == rules.is_after_numeral(route)
+      and (space.ending is :gap) == rules.is_at_gap(route)
       and if is_open(route) {
         widths.size > 0 and space.characters == room.width - widths[widths.size - 1]
       } else {

@@ -4,11 +4,24 @@ import unicode
 import ./rules
 
 pub fn starts_with_numeral(text: Str) -> Bool {
-  claim result == rules.is_numeral(text.char_list().first())
+  claim result == rules.starts_with_numeral(text)
 
   var rest = text
   char = rest.next_char() else return false
   unicode.is_digit(char)
     or char is '〇' | '一' | '二' | '三' | '四' | '五' | '六' | '七' | '八' | '九'
     or char is '十' | '百' | '千' | '万'
+}
+
+pub fn ends_with_numeral(text: Str) -> Bool {
+  claim result == rules.ends_with_numeral(text)
+
+  starts_with_numeral(text[unicode.grapheme_start(text, text.size - 1)..])
+}
+
+// Whether all of the text would become part of a numeral that came before it.
+pub fn is_accents(text: Str) -> Bool {
+  claim result == rules.is_accents(text)
+
+  unicode.grapheme_count("0" + text) == 1
 }

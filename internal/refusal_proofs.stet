@@ -25,9 +25,13 @@ spec fn is_settled(
     }
 }
 
-// Whether the routes do the same on the label, whatever they cost.
+// Whether the steps do the same on the label, whatever they cost.
+spec fn do_the_same(first: Step, second: Step) -> Bool {
+  first.placement == second.placement and first.condition == second.condition
+}
+
 spec fn are_alike(first: [Step], second: [Step]) -> Bool {
-  first.size == second.size and every at, step in first { step.placement == second[at].placement }
+  first.size == second.size and every at, step in first { do_the_same(step, second[at]) }
 }
 
 proof fn alike_routes_leave_same_space(first: [Step], second: [Step], room: Room) {
@@ -44,7 +48,7 @@ spec fn have_same_shape(first: [Node], second: [Node]) -> Bool {
   first.size == second.size and every at, node in first {
     node.arrivals.size == second[at].arrivals.size and every n, move in node.arrivals {
       move.from == second[at].arrivals[n].from
-        and move.step.placement == second[at].arrivals[n].step.placement
+        and do_the_same(move.step, second[at].arrivals[n].step)
     }
   }
 }

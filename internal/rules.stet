@@ -3,7 +3,7 @@
 
 import unicode
 import unicode/forms
-import ../fieldfit { Abbreviation, Change, Cost, Field, Problem, Room, Sacrifice }
+import ../fieldfit { Abbreviation, Change, Cost, Field, Join, Problem, Room, Sacrifice }
 import ./casing
 import ./graph { Step }
 
@@ -51,7 +51,7 @@ pub spec fn places(field: Field, steps: [Step]) -> Bool {
 // A blank field is left out for nothing, and an optional one at its cost.
 pub spec fn leaves_out(field: Field, step: Step) -> Bool {
   if step.placement != (if field.join is none { :close_line } else { :nothing }) { return false }
-  if step.kept != 0 { return false }
+  if step.kept != 0 or step.condition is not :always { return false }
   if is_blank(field.text) { return step.sacrifices.is_empty() }
   field.importance is :optional(cost) and step.sacrifices == listed(field, :dropped, cost)
 }
@@ -66,7 +66,16 @@ pub spec fn prints_term(field: Field, term: Term, is_first: Bool, step: Step) ->
   opaque
 
   if step.kept != characters_in(term.text) { return false }
-  if term.seam is some(seam) { return continues_word(field, seam, term.text, step) }
+  if term.seam is some(seam) {
+    return step.condition is :always and continues_word(field, seam, term.text, step)
+  }
+
+  // A numeral that joins by an empty separator has one step for a gap, and one for anywhere else.
+  may_touch = is_first
+    and step.placement is :extend_line(_)
+    and field.join is some(Join { separator: "", .. })
+    and starts_with_numeral(term.text)
+  if may_touch == (step.condition is :always) { return false }
   shortening = if term.abbreviation is some(used) {
     listed(field, :abbreviated(used), used.cost)
   } else {
@@ -82,7 +91,8 @@ pub spec fn prints_term(field: Field, term: Term, is_first: Bool, step: Step) ->
     :extend_line(piece) if is_first => {
       join = field.join else return false
       joining = if join.cost > 0 { listed(field, :joined, join.cost) } else { [] }
-      piece.text == join.separator.bytes + term.text and step.sacrifices == joining + shortening
+      separator = if step.condition is :at_gap { " ".bytes } else { join.separator.bytes }
+      piece.text == separator + term.text and step.sacrifices == joining + shortening
     }
     :extend_line(piece) => piece.text == " ".bytes + term.text and step.sacrifices == shortening
     :hyphenate(_) | :close_line | :nothing => false
@@ -108,9 +118,14 @@ spec fn lists_split(field: Field, word: [u8], sacrifices: [Sacrifice]) -> Bool {
     and whole == word
 }
 
-// Counts them as a reader sees them. Any word of a Text passes the test.
+// Whether the bytes can be used as a Str, as any word of a Text can.
+spec fn is_text(bytes: [u8]) -> Bool { is_utf8(bytes) and bytes.size <= 1 << 48 }
+
+spec fn first_char(text: Str) -> Char? { text.char_list().first() }
+
+// Counts them as a reader sees them.
 spec fn characters_in(word: [u8]) -> Int {
-  if is_utf8(word) and word.size <= 1 << 48 { unicode.grapheme_count(word) } else { 0 }
+  if is_text(word) { unicode.grapheme_count(word) } else { 0 }
 }
 
 spec fn listed(field: Field, change: Change, cost: Cost) -> [Sacrifice] {
@@ -310,7 +325,7 @@ pub spec fn seam_at(word: [u8], marks: [Bool], at: Int) -> Seam? {
 
   claim if result is some(seam) { 0 < at < word.size and seam.word == word }
 
-  if not (is_utf8(word) and word.size <= 1 << 48 and 0 < at < word.size) { return none }
+  if not (is_text(word) and 0 < at < word.size) { return none }
   if unicode.grapheme_start(word, at) != at { return none }
   previous = unicode.grapheme_start(word, at - 1)
   before = base_at(word, at - 1)
@@ -354,6 +369,25 @@ pub spec fn is_numeral(base: Char?) -> Bool {
   unicode.is_digit(char)
     or Int(char) is 0x3007 | 0x4e00 | 0x4e8c | 0x4e09 | 0x56db | 0x4e94 | 0x516d
     or Int(char) is 0x4e03 | 0x516b | 0x4e5d | 0x5341 | 0x767e | 0x5343 | 0x4e07
+}
+
+pub spec fn starts_with_numeral(text: [u8]) -> Bool {
+  opaque
+
+  is_text(text) and is_numeral(first_char(text))
+}
+
+pub spec fn ends_with_numeral(text: Str) -> Bool {
+  opaque
+
+  starts_with_numeral(text[unicode.grapheme_start(text, text.size - 1)..])
+}
+
+// Whether a numeral and then the text are one character.
+pub spec fn is_accents(text: [u8]) -> Bool {
+  opaque
+
+  characters_in("0".bytes + text) == 1
 }
 
 pub spec fn is_chinese_or_japanese(base: Char?) -> Bool {
@@ -400,7 +434,7 @@ pub spec fn all_punctuation(text: [u8]) -> Bool {
   }
 }
 
-// Whether the steps make few enough lines, each narrow enough, and only add to a line that's open.
+// Whether the steps make few enough lines, each narrow enough, and each can follow those before it.
 pub spec fn fits(steps: [Step], room: Room) -> Bool {
   is_connected(steps)
     and widths_of(steps).size <= room.lines
@@ -430,6 +464,24 @@ pub spec fn is_connected(steps: [Step]) -> Bool {
   earlier = steps[..steps.size - 1]
   is_connected(earlier)
     and (last.placement is not :extend_line(_) | :hyphenate(_) or is_open(earlier))
+    and (last.condition is :always or (last.condition is :at_gap) == is_at_gap(earlier))
+}
+
+// Whether a numeral ends the open line, and a field has been left out since it was printed.
+pub spec fn is_at_gap(steps: [Step]) -> Bool {
+  steps.last() is some(last) and last.placement is :nothing and is_after_numeral(steps)
+}
+
+pub spec fn is_after_numeral(steps: [Step]) -> Bool {
+  last = steps.last() else return false
+  was_after_numeral = is_after_numeral(steps[..steps.size - 1])
+  match last.placement {
+    :start_line(piece) | :hyphenate(piece) => ends_with_numeral(piece.text)
+    :extend_line(piece) => ends_with_numeral(piece.text)
+      or was_after_numeral and piece.width == 1 and is_accents(piece.text)
+    :close_line => false
+    :nothing => was_after_numeral
+  }
 }
 
 pub spec fn is_open(steps: [Step]) -> Bool {

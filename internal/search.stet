@@ -53,45 +53,56 @@ fn explore(nodes: [Node], room: Room) -> List<Frontier> {
   require nodes.size > 0
   claim is_explored(nodes, room, result)
 
+  gaps_matter = has_conditions(nodes)
   var frontiers: List<Frontier> = [[empty_draft(room)]]
   frontiers.reserve(nodes.size)
   for at in 1..nodes.size {
-    frontier = next_frontier(frontiers, nodes[at].arrivals, room)
+    frontier = next_frontier(frontiers, nodes[at].arrivals, room, gaps_matter)
     frontiers.push(frontier)
   }
 
   frontiers
 }
 
+// In most graphs no step depends on how a line ends, and then no draft is worth keeping for that.
+fn has_conditions(nodes: [Node]) -> Bool {
+  nodes.any(node => node.arrivals.any(move => move.step.condition is not :always))
+}
+
 fn empty_draft(room: Room) -> Draft {
   Draft { space: Space.at_start(room), damage: Damage {}, arrival: 0, previous: 0 }
 }
 
-fn next_frontier(frontiers: [Frontier], arrivals: [Move], room: Room) -> Frontier {
-  claim is_frontier(frontiers, arrivals, room, result)
+fn next_frontier(
+  frontiers: [Frontier],
+  arrivals: [Move],
+  room: Room,
+  gaps_matter: Bool,
+) -> Frontier {
+  claim is_frontier(frontiers, arrivals, room, gaps_matter, result)
 
-  pruned(extended(frontiers, arrivals, room))
+  pruned(extended(frontiers, arrivals, room), gaps_matter)
 }
 
 fn extended(frontiers: [Frontier], arrivals: [Move], room: Room) -> List<Draft> {
   claim every draft in result { is_extension(frontiers, arrivals, room, draft) }
-  claim covers_moves(result, frontiers, arrivals, room)
+  claim covers_moves(result, frontiers, arrivals, room, gaps_matter: true)
 
   var drafts = List<Draft>()
   drafts.reserve(arrivals.sum(move => frontiers[move.from].size))
   for arrival, move in arrivals {
     // Each draft comes of a real move, and each earlier move has been tried from every draft.
     invariant every made in drafts { is_extension(frontiers, arrivals, room, made) }
-    invariant covers_moves(drafts, frontiers, arrivals[..arrival], room)
+    invariant covers_moves(drafts, frontiers, arrivals[..arrival], room, gaps_matter: true)
 
     spec before = drafts
     damage = move.step.damage()
     for previous, draft in frontiers[move.from] {
       invariant every made in drafts { is_extension(frontiers, arrivals, room, made) }
       invariant before.is_prefix_of(drafts)
-      invariant covers_move(drafts, frontiers[move.from][..previous], move, room)
+      invariant covers_move(drafts, frontiers[move.from][..previous], move, room, gaps_matter: true)
 
-      space = draft.space.after(move.step.placement, room) else continue
+      space = draft.space.after(move.step, room) else continue
       drafts.push(Draft { space, damage: draft.damage.plus(damage), arrival, previous })
     }
 
@@ -104,9 +115,12 @@ fn extended(frontiers: [Frontier], arrivals: [Move], room: Room) -> List<Draft> 
 
 // Taken in order of damage, a draft is only worth keeping for its space. So it's enough to compare
 // it with the few roomiest so far, and not with the whole frontier.
-fn pruned(take drafts: List<Draft>) -> Frontier {
+fn pruned(take drafts: List<Draft>, gaps_matter: Bool) -> Frontier {
   claim every kept in result { (old drafts).has(kept) }
-  claim every draft in old drafts { covers(result, draft.space, draft.damage.score()) }
+  claim every draft in old drafts {
+    covers(result, draft.space, draft.damage.score(), gaps_matter)
+  }
+
   claim starts_with_best(result)
 
   var ranked = drafts
@@ -116,11 +130,14 @@ fn pruned(take drafts: List<Draft>) -> Frontier {
   for at, draft in ranked {
     invariant every kept in frontier { ranked[..at].has(kept) }
     invariant every kept in roomiest { frontier.has(kept) }
-    invariant every done in ranked[..at] { covers(frontier, done.space, done.damage.score()) }
+    invariant every done in ranked[..at] {
+      covers(frontier, done.space, done.damage.score(), gaps_matter)
+    }
+
     invariant starts_with_best(frontier)
 
-    if roomiest.any(kept => kept.space.is_at_least(draft.space)) { continue }
-    roomiest.retain(kept => not draft.space.is_at_least(kept.space))
+    if roomiest.any(kept => kept.space.is_at_least(draft.space, gaps_matter)) { continue }
+    roomiest.retain(kept => not draft.space.is_at_least(kept.space, gaps_matter))
     roomiest.push(draft)
     frontier.push(draft)
   }

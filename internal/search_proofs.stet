@@ -8,15 +8,21 @@ spec fn is_explored(nodes: [Node], room: Room, frontiers: [Frontier]) -> Bool {
     and nodes.size > 0
     and frontiers[0] == [empty_draft(room)]
     and every at in 1..nodes.size {
-      is_frontier(frontiers[..at], nodes[at].arrivals, room, frontiers[at])
+      is_frontier(frontiers[..at], nodes[at].arrivals, room, has_conditions(nodes), frontiers[at])
     }
 }
 
-spec fn is_frontier(earlier: [Frontier], arrivals: [Move], room: Room, drafts: [Draft]) -> Bool {
+spec fn is_frontier(
+  earlier: [Frontier],
+  arrivals: [Move],
+  room: Room,
+  gaps_matter: Bool,
+  drafts: [Draft],
+) -> Bool {
   opaque
   starts_with_best(drafts)
     and (every draft in drafts { is_extension(earlier, arrivals, room, draft) })
-    and covers_moves(drafts, earlier, arrivals, room)
+    and covers_moves(drafts, earlier, arrivals, room, gaps_matter)
 }
 
 spec fn starts_with_best(drafts: [Draft]) -> Bool {
@@ -52,27 +58,39 @@ spec fn is_extension(earlier: [Frontier], arrivals: [Move], room: Room, draft: D
   move = arrivals.get(draft.arrival) else return false
   frontier = earlier.get(move.from) else return false
   previous = frontier.get(draft.previous) else return false
-  previous.space.after(move.step.placement, room) == some(draft.space)
+  previous.space.after(move.step, room) == some(draft.space)
     and draft.damage.score() == previous.score_after(move.step)
 }
 
-spec fn covers(drafts: [Draft], space: Space, score: Score) -> Bool {
+spec fn covers(drafts: [Draft], space: Space, score: Score, gaps_matter: Bool) -> Bool {
   any draft in drafts {
-    draft.space.is_at_least(space) and draft.damage.score().is_as_good_as(score)
+    draft.space.is_at_least(space, gaps_matter) and draft.damage.score().is_as_good_as(score)
   }
 }
 
-spec fn covers_move(drafts: [Draft], sources: [Draft], move: Move, room: Room) -> Bool {
+spec fn covers_move(
+  drafts: [Draft],
+  sources: [Draft],
+  move: Move,
+  room: Room,
+  gaps_matter: Bool,
+) -> Bool {
   every source in sources {
-    if source.space.after(move.step.placement, room) is some(space) {
-      covers(drafts, space, source.score_after(move.step))
+    if source.space.after(move.step, room) is some(space) {
+      covers(drafts, space, source.score_after(move.step), gaps_matter)
     }
   }
 }
 
-spec fn covers_moves(drafts: [Draft], earlier: [Frontier], moves: [Move], room: Room) -> Bool {
+spec fn covers_moves(
+  drafts: [Draft],
+  earlier: [Frontier],
+  moves: [Move],
+  room: Room,
+  gaps_matter: Bool,
+) -> Bool {
   every move in moves {
-    move.from < earlier.size and covers_move(drafts, earlier[move.from], move, room)
+    move.from < earlier.size and covers_move(drafts, earlier[move.from], move, room, gaps_matter)
   }
 }
 
@@ -83,8 +101,8 @@ proof fn moves_stay_covered(
   moves: [Move],
   room: Room,
 ) {
-  require fewer.is_prefix_of(more), covers_moves(fewer, earlier, moves, room)
-  claim covers_moves(more, earlier, moves, room)
+  require fewer.is_prefix_of(more), covers_moves(fewer, earlier, moves, room, gaps_matter: true)
+  claim covers_moves(more, earlier, moves, room, gaps_matter: true)
 }
 
 spec fn route_of(nodes: [Node], frontiers: [Frontier], at: Int, index: Int) -> [Step] {
@@ -108,7 +126,13 @@ proof fn draft_has_route(nodes: [Node], room: Room, frontiers: [Frontier], at: I
   claim score_of(route) == draft.damage.score()
 
   if at > 0 {
-    prove is_frontier(frontiers[..at], nodes[at].arrivals, room, frontiers[at])
+    prove is_frontier(
+      frontiers[..at],
+      nodes[at].arrivals,
+      room,
+      has_conditions(nodes),
+      frontiers[at],
+    )
     draft_has_route(nodes, room, frontiers, nodes[at].arrivals[draft.arrival].from, draft.previous)
     last_step_adds_its_score(route)
   }
@@ -123,16 +147,18 @@ proof fn no_route_is_missed(
 ) {
   require is_explored(nodes, room, frontiers), leads_to(nodes, route, at)
   decreases route.size
-  claim if space_after(route, room) is some(space) { covers(frontiers[at], space, score_of(route)) }
+  claim if space_after(route, room) is some(space) {
+    covers(frontiers[at], space, score_of(route), has_conditions(nodes))
+  }
 
   if route.size > 0 {
+    spec earlier = route[..route.size - 1]
+    spec move = graph.last_move(nodes, route, at)
+    spec gaps_matter = has_conditions(nodes)
     last_step_adds_its_score(route)
-    no_route_is_missed(
-      nodes,
-      room,
-      frontiers,
-      route[..route.size - 1],
-      graph.last_move(nodes, route, at).from,
-    )
+    no_route_is_missed(nodes, room, frontiers, earlier, move.from)
+    prove is_frontier(frontiers[..at], nodes[at].arrivals, room, gaps_matter, frontiers[at])
+    prove covers_move(frontiers[at], frontiers[move.from], move, room, gaps_matter)
+    prove gaps_matter or move.step.condition is :always
   }
 }
