@@ -1,0 +1,36 @@
+// Words that are far longer than a label, as anyone could paste into a form.
+
+import fieldfit { DoesNotFit, Field, Layout, Room, fit }
+import sim
+
+const label = Room { lines: 4, width: 20 }
+
+fn pasted(text: Str) -> Field { Field { name: "pasted", text, split_cost: 1 } }
+
+// All that the call allocates, which is more than it holds at any one time.
+fn bytes_to_fit(fields: [Field]) -> Int {
+  sim.bytes_allocated(() => {
+    _ = fit(fields, label) catch DoesNotFit(_) {}
+  })
+}
+
+test "a word with 30,000 places to split is refused, in under 100 MB" {
+  fields = [pasted(each("山", "a-").repeat(30_000))]
+  expect fit(fields, label) fails DoesNotFit { fields: ["pasted"] }
+  expect bytes_to_fit(fields) < 100_000_000
+}
+
+test "or dropped, if it's optional" {
+  fields = [
+    Field { name: "name", text: "Ada" },
+    Field { ..pasted("山".repeat(30_000)), importance: :optional(5) },
+    Field { name: "city", text: "London" },
+  ]
+  layout = fit(fields, label)
+  expect layout.lines == ["Ada", "London"] and layout.cost == 5
+}
+
+test "a conjunct of 40,000 letters is one character" {
+  text = "\u{915}\u{94d}".repeat(40_000)
+  expect fit([pasted(text)], label) == Layout { lines: [text], sacrifices: [], cost: 0 }
+}
