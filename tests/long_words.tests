@@ -2,6 +2,7 @@
 
 import fieldfit { DoesNotFit, Field, Layout, Room, fit }
 import sim
+import unicode
 
 const label = Room { lines: 4, width: 20 }
 
@@ -33,4 +34,21 @@ test "or dropped, if it's optional" {
 test "a conjunct of 40,000 letters is one character" {
   text = "\u{915}\u{94d}".repeat(40_000)
   expect fit([pasted(text)], label) == Layout { lines: [text], sacrifices: [], cost: 0 }
+}
+
+// One of each kind of code point that a seam, or the end of a character, can depend on.
+const kinds = "aß-\u{ad}山十ー1\u{a0}\u{301}\u{200d}\u{915}\u{94d}\u{93f}\u{1100}\u{d4e}\u{2139}🇫"
+
+fn repeated(unit: Str, count: Size) -> List<Field> { [pasted("a{unit.repeat(count)}")] }
+
+test "memory grows in step with a word's length, whatever pair of code points it repeats" {
+  unit = "{each(kinds.char_list())}{each(kinds.char_list())}"
+  expect bytes_to_fit(repeated(unit, 1024)) <= 5 * bytes_to_fit(repeated(unit, 256))
+}
+
+// If the time grew with the square of the length, this would pass a test's limit on its steps.
+test "a character isn't read again at each of its code points, whatever pair it repeats" {
+  unit = "{each(kinds.char_list())}{each(kinds.char_list())}"
+  if unicode.grapheme_count(unit.repeat(3)) > 2 { return }
+  expect fit(repeated(unit, 100_000), label).lines.size == 1
 }
