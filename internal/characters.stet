@@ -254,7 +254,7 @@ proof fn seam_is_between_shown(word: [u8], marks: [Bool], at: Int) {
   claim word.is_boundary(at) and not is_blank(word[..at])
   claim first_code(word[at..]) is some(code) and not is_blank_code(code)
 
-  spec previous = unicode.grapheme_start(word, at - 1)
+  spec previous = rules.character_start(word, at - 1)
   if base_at(word, at) is some(char) { no_blank_is_a_letter(char) }
   if base_at(word, at - 1) is some(char) { no_blank_is_a_letter(char) }
   utf8_chars_cut(word, at)

@@ -326,8 +326,8 @@ pub spec fn seam_at(word: [u8], marks: [Bool], at: Int) -> Seam? {
   claim if result is some(seam) { 0 < at < word.size and seam.word == word }
 
   if not (is_text(word) and 0 < at < word.size) { return none }
-  if unicode.grapheme_start(word, at) != at { return none }
-  previous = unicode.grapheme_start(word, at - 1)
+  if character_start(word, at) != at { return none }
+  previous = character_start(word, at - 1)
   before = base_at(word, at - 1)
   after = base_at(word, at)
   if is_numeral(before) and is_numeral(after) { return none }
@@ -350,11 +350,17 @@ pub spec fn seam_at(word: [u8], marks: [Bool], at: Int) -> Seam? {
 
 // The first code point of the character that has the byte at that index. Any others are accents.
 pub spec fn base_at(word: Str, at: Int) -> Char? {
-  if 0 <= at < word.size {
-    word[unicode.grapheme_start(word, at)..].char_list().first()
-  } else {
-    none
-  }
+  if 0 <= at < word.size { first_char(word[character_start(word, at)..]) } else { none }
+}
+
+// Where the character, as a reader sees it, that has the byte at that index starts.
+pub spec fn character_start(word: Str, at: Int) -> Int {
+  decreases max(at, 0)
+  claim 0 <= result <= max(at, 0) and word.is_boundary(result)
+
+  if at <= 0 { return 0 }
+  start = character_start(word, at - 1)
+  if start + unicode.first_grapheme_size(word[start..]) == at { at } else { start }
 }
 
 pub spec fn is_letter(base: Char?) -> Bool {

@@ -5,7 +5,7 @@ import ../fieldfit { Abbreviation, Field }
 import ./casing { capitals, cased, prints_capitals }
 import ./characters
 import ./numerals { starts_with_numeral }
-import ./rules { Term, base_at, pieces_before, tails_in }
+import ./rules { Term, base_at, character_start, pieces_before, tails_in }
 import ./spacing { Words }
 
 const soft_hyphen = "\u{ad}"
@@ -76,38 +76,55 @@ fn pieces_of(word: Str, marks: [Bool]) -> List<Fragment> {
   claim terms_of(result) == pieces_before(word, marks, word.size)
 
   var pieces = List<Fragment>(), start: Size = 0, seam: Seam? = none
+
+  // Each character is read once, going forward, since one can be any number of bytes long.
+  var earlier: Size = 0, previous: Size = 0, end = character_end(word, 0)
   for at in 1..word.size {
+    invariant previous == character_start(word, at - 1)
+    invariant earlier == character_start(word, previous - 1)
+    invariant end == previous + unicode.first_grapheme_size(word[previous..])
     invariant start == rules.piece_start(word, marks, at)
     invariant seam_term(seam) == rules.seam_at(word, marks, start)
     invariant terms_of(pieces) == pieces_before(word, marks, start)
 
-    next = seam_at(word, marks, at) else continue
-    pieces.push(Fragment { text: word[start..at], seam: replace(edit seam, next) })
-    start = at
+    if at != end { continue }
+    if seam_at(word, marks, earlier, previous, at) is some(next) {
+      pieces.push(Fragment { text: word[start..at], seam: replace(edit seam, next) })
+      start = at
+    }
+
+    earlier = previous
+    previous = at
+    end = character_end(word, at)
   }
 
   pieces.push(Fragment { text: word[start..], seam })
   pieces
 }
 
-// Returns none unless the word may be split before the byte at that index.
-fn seam_at(word: Str, marks: [Bool], at: Size) -> Seam? {
+fn character_end(word: Str, start: Size) -> Size {
+  claim result == start + unicode.first_grapheme_size(word[start..])
+
+  start + unicode.first_graphemes(word[start..], 1).size
+}
+
+// Given where three characters in a row start, returns none unless the word may be split before the
+// last. If it's only the word's second character, both of the others are 0.
+fn seam_at(word: Str, marks: [Bool], earlier: Size, previous: Size, at: Size) -> Seam? {
   require 0 < at < word.size
+  proved require at == character_start(word, at)
+    and previous == character_start(word, at - 1)
+    and earlier == character_start(word, previous - 1)
   claim seam_term(result) == rules.seam_at(word, marks, at)
 
-  if not word.is_boundary(at) { return none }
-
-  // This comes first, since `grapheme_start` goes back over a whole run of accents or flags.
-  after = first_kind(word[at..])
-  if after is :other or unicode.grapheme_start(word, at) != at { return none }
-  previous = unicode.grapheme_start(word, at - 1)
   if starts_with_numeral(word[at..]) and starts_with_numeral(word[previous..]) { return none }
+  after = first_kind(word[at..])
   before = first_kind(word[previous..])
   prove base_at(word, at) is some(char) and is_kind_of(after, char)
   prove base_at(word, at - 1) is some(char) and is_kind_of(before, char)
   is_after_hyphen = word[previous..at] is "-" | "\u{2010}"
     and previous > 0
-    and first_kind(word[unicode.grapheme_start(word, previous - 1)..]).is_letter
+    and first_kind(word[earlier..]).is_letter
   if is_after_hyphen and after.is_letter { return Seam { word } }
   if before.is_spaceless and (after.is_spaceless or after is :digit) {
     return if after is :clinging { none } else { Seam { word } }
