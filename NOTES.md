@@ -21,6 +21,7 @@
 14. No other field's letters ever change their case.
 15. A program that only adds the package and calls it can be released.
 16. A missing field never puts a numeral straight after another.
+17. In a room of a label's size, time and memory grow only in step with a word's length.
 
 ## Other rules
 - Of layouts that cost the same, it takes the one with the fewest drops, then the fewest abbreviations, then the most text, then the fewest splits, then the fewest wraps, then the fewest lines.

@@ -118,7 +118,7 @@ The characters that override the text's direction, U+202A to U+202E and U+2066 t
 - Blank means white space, the zero-width characters U+200B to U+200D, U+2060 and U+FEFF, the soft hyphen and the three direction marks. A word made of other invisible characters, such as a lone U+2063, is printed, and may get a line that looks empty.
 - A blank required field isn't an error, since many addresses have no region or postal code. Check for a missing one yourself.
 
-An address takes under a millisecond. There's no limit on size, but it's meant for labels: a thousand words, half of which can be abbreviated, took 0.6 seconds and 200 MB as one field, and 2 seconds and 460 MB as a thousand optional ones, and other words may take a few times that. Refusing ten thousand fields took 10 seconds. Each place where a word may be split keeps a copy of that word, so a run of a thousand Japanese letters took 0.01 seconds and under 15 MB, and one of ten thousand took 0.4 seconds and 580 MB.
+An address takes under a millisecond. There's no limit on size, but it's meant for labels: a thousand words, half of which can be abbreviated, took 0.6 seconds and 200 MB as one field, and 2 seconds and 460 MB as a thousand optional ones, and other words may take a few times that. Refusing ten thousand fields took 10 seconds. In a room of a label's size, time and memory grow in step with a word's length. With a split cost, a word of 30,000 Japanese letters was refused in 0.02 seconds and under 20 MB, and one of 300,000 in 0.25 seconds and 160 MB.
 
 ## What's proved
 These hold for every call that doesn't panic. internal/rules.stet defines a layout from your fields alone, apart from the code that searches for one. Below, a field's words are tidied, and in capitals if it's printed that way. "Blank" has the meaning given in Limits, so a line that isn't blank could still look empty.
@@ -155,4 +155,6 @@ The first three are tested against a model that writes out every layout (tests/m
 - That each soft hyphen marks the right place in the right word, since the rules find those places as the code does, and that a word's pieces have as many characters in all as the word.
 - That a named field doesn't fit beside all of the rest, including those that got room after it.
 - The wording of a sacrifice or a refusal when it's printed.
+- That time and memory grow only in step with a word's length.
+- That a program that imports the package can be released. Its first release proves some of the package's claims again, which takes about a minute.
 - That a call doesn't panic.

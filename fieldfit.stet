@@ -174,7 +174,7 @@ pub fn fit(fields: [Field], room: Room) -> Layout fails DoesNotFit | InvalidFiel
     any steps: List<graph.Step> {
       rules.is_layout(fields, steps, room)
         and result.lines == rules.lines_of(steps)
-        and result.sacrifices == steps.flat_map(step => step.sacrifices)
+        and result.sacrifices == steps.flat_map(step => rules.sacrifices_of(step))
         and every other: List<graph.Step> {
           if rules.is_layout(fields, other, room) { rules.is_as_good(steps, other) }
         }

@@ -1,7 +1,7 @@
 // Turns fields into the graph of all that their caller allows.
 
-import ../fieldfit { Change, Cost, Field, Sacrifice }
-import ./graph { Move, Node, Piece, Placement, Step, leads_to }
+import ../fieldfit { Cost, Field }
+import ./graph { Charge, Move, Node, Piece, Placement, SharedChange, Step, leads_to }
 import ./numerals { starts_with_numeral }
 import ./rules { Wording, arranges, places, prints, prints_term }
 import ./spacing
@@ -68,7 +68,7 @@ fn add_field(edit nodes: List<Node>, field: Field) {
   }
 
   if field.importance is :optional(cost) {
-    drop = Step { placement: absence(field), sacrifices: [sacrifice(field, :dropped, cost)] }
+    drop = Step { placement: absence(field), charges: [charge(field, :dropped, cost)] }
     spec shortcut = drop
     nodes[nodes.size - 1].arrivals.push(Move { from: start, step: drop })
     prove every route: List<Step> {
@@ -125,7 +125,7 @@ fn word_steps(field: Field, word: Word) -> List<Step> {
   for edit step in steps {
     step.kept = kept
     if word.fragment.abbreviation is some(used) {
-      step.sacrifices.push(sacrifice(field, :abbreviated(used), used.cost))
+      step.charges.push(charge(field, :abbreviated(used), used.cost))
     }
   }
 
@@ -134,39 +134,35 @@ fn word_steps(field: Field, word: Word) -> List<Step> {
 
 fn first_word_steps(field: Field, take word: Piece) -> List<Step> {
   join = field.join else return [Step { placement: :start_line(word) }]
-  sacrifices: List<Sacrifice> = if join.cost > 0 {
-    [sacrifice(field, :joined, join.cost)]
-  } else {
-    []
-  }
+  charges: List<Charge> = if join.cost > 0 { [charge(field, :joined, join.cost)] } else { [] }
 
   // A missing field mustn't run two numbers together. Only the search knows what came before.
   if join.separator.is_empty() and starts_with_numeral(word.text) {
-    touching = Step { placement: :extend_line(word), condition: :not_at_gap, sacrifices }
-    apart = Step { placement: :extend_line(Piece(" {word.text}")), condition: :at_gap, sacrifices }
+    touching = Step { placement: :extend_line(word), condition: :not_at_gap, charges }
+    apart = Step { placement: :extend_line(Piece(" {word.text}")), condition: :at_gap, charges }
     return [Step { placement: :start_line(word) }, touching, apart]
   }
 
-  same_line = Step { placement: :extend_line(Piece(join.separator + word.text)), sacrifices }
+  same_line = Step { placement: :extend_line(Piece(join.separator + word.text)), charges }
   [Step { placement: :start_line(word) }, same_line]
 }
 
 fn later_word_steps(field: Field, take word: Piece) -> List<Step> {
   same_line = Step { placement: :extend_line(Piece(" {word.text}")) }
   cost = field.wrap_cost else return [same_line]
-  wrap = sacrifice(field, :wrapped, cost)
-  [Step { placement: :start_line(word), sacrifices: [wrap] }, same_line]
+  wrap = charge(field, :wrapped, cost)
+  [Step { placement: :start_line(word), charges: [wrap] }, same_line]
 }
 
 fn later_piece_steps(field: Field, take piece: Piece, seam: Seam) -> List<Step> {
   kept = piece.width
   same_line = Step { placement: :extend_line(piece), kept }
   cost = field.split_cost else return [same_line]
-  split = sacrifice(field, :split(seam.word), cost)
+  split = charge(field, :split(seam.word), cost)
   placement: Placement = if seam.adds_hyphen { :hyphenate(piece) } else { :start_line(piece) }
-  [Step { placement, sacrifices: [split], kept }, same_line]
+  [Step { placement, charges: [split], kept }, same_line]
 }
 
-fn sacrifice(field: Field, take change: Change, cost: Cost) -> Sacrifice {
-  Sacrifice { field: field.name, change, cost }
+fn charge(field: Field, take change: SharedChange, cost: Cost) -> Charge {
+  Charge { field: field.name, change, cost }
 }

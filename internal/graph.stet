@@ -3,7 +3,7 @@
 // which only decides which of its routes fit.
 
 import unicode
-import ../fieldfit { Count, Layout, Room, Sacrifice }
+import ../fieldfit { Abbreviation, Change, Cost, Count, Layout, Room, Sacrifice }
 import ./numerals
 import ./rules {
   Score, cost_of, fits, is_open, joining_never_widens, lines_of, route_cost, score_of, widths_of,
@@ -19,8 +19,28 @@ pub data Move { from: Size, step: Step }
 pub data Step {
   placement: Placement,
   condition: Condition = :always,
-  sacrifices: List<Sacrifice> = [],
+  charges: List<Charge> = [],
   kept: Size = 0,
+}
+
+// The Sacrifice that a step makes if it's taken. A word may have as many splits as letters, so here
+// they share one copy of it.
+pub data Charge { field: Text, change: SharedChange, cost: Cost }
+
+pub type SharedChange = joined | wrapped | split(Frozen<Text>) | abbreviated(Abbreviation) | dropped
+
+fn Charge.sacrifice(self) -> Sacrifice {
+  claim result == rules.sacrifice_for(self)
+
+  change: Change = match @change {
+    :joined => :joined
+    :wrapped => :wrapped
+    :split(word) => :split(word.value)
+    :abbreviated(used) => :abbreviated(used)
+    :dropped => :dropped
+  }
+
+  Sacrifice { field: @field, change, cost: @cost }
 }
 
 // Where a step may be taken. A gap is where a numeral ends the line, and the next field is missing.
@@ -70,16 +90,14 @@ pub fn Step.damage(self) -> Damage {
   claim result.score() == score_of([self])
 
   Damage {
-    cost: total_cost(@sacrifices),
-    drops: @sacrifices.count(sacrifice => sacrifice.change is :dropped),
-    abbreviations: @sacrifices.count(sacrifice => sacrifice.change is :abbreviated(_)),
+    cost: @charges.sum(charge => Int(charge.cost)),
+    drops: @charges.count(charge => charge.change is :dropped),
+    abbreviations: @charges.count(charge => charge.change is :abbreviated(_)),
     kept: @kept,
-    splits: @sacrifices.count(sacrifice => sacrifice.change is :split(_)),
-    wraps: @sacrifices.count(sacrifice => sacrifice.change is :wrapped),
+    splits: @charges.count(charge => charge.change is :split(_)),
+    wraps: @charges.count(charge => charge.change is :wrapped),
   }
 }
-
-fn total_cost(sacrifices: [Sacrifice]) -> Int { sacrifices.sum(sacrifice => Int(sacrifice.cost)) }
 
 pub fn Damage.plus(self, other: Damage) -> Damage {
   Damage {
@@ -138,7 +156,7 @@ pub fn Space.is_at_least(self, other: Space, gaps_matter: Bool) -> Bool {
 // The route has to fit some room, or it might extend a line before it has started one.
 pub fn layout_of(route: [Step]) -> Layout {
   claim result.lines == lines_of(route)
-  claim result.sacrifices == route.flat_map(step => step.sacrifices)
+  claim result.sacrifices == route.flat_map(step => rules.sacrifices_of(step))
   claim result.cost == cost_of(result.sacrifices) and result.cost == route_cost(route)
   claim if joining_never_widens() { is_no_wider(result.lines, widths_of(route)) }
 
@@ -158,10 +176,10 @@ pub fn layout_of(route: [Step]) -> Layout {
       :close_line | :nothing => {}
     }
 
-    sacrifices.extend(step.sacrifices)
+    sacrifices.append(step.charges.map(charge => charge.sacrifice()))
   }
 
-  cost = total_cost(sacrifices)
+  cost = sacrifices.sum(sacrifice => Int(sacrifice.cost))
   Layout { lines, sacrifices, cost }
 }
 

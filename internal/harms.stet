@@ -9,7 +9,7 @@ import ./characters
 import ./graph { Step }
 import ./rules {
   Term, Wording, arranges, is_blank, is_valid, is_wording, last_cut, lines_of, piece_start,
-  pieces_before, places, printed_words, prints, spells, words_of,
+  pieces_before, places, printed_words, prints, sacrifices_of, spells, words_of,
 }
 
 part case_harms, number_harms
@@ -59,7 +59,7 @@ pub spec fn is_within(text: [u8], line: [u8]) -> Bool {
 }
 
 spec fn allows_step(field: Field, step: Step) -> Bool {
-  (every each in step.sacrifices { allows(field, each) })
+  (every each in sacrifices_of(step) { allows(field, each) })
     and if is_verbatim(field) { shows(step, field.text.bytes) } else { true }
 }
 
@@ -163,7 +163,7 @@ pub proof fn no_word_vanishes(fields: [Field], route: [Step], room: Room) {
   require every field in fields { is_valid(field) }
   require arranges(fields, route), graph.space_after(route, room) is not none
 
-  spec listed = route.flat_map(step => step.sacrifices)
+  spec listed = route.flat_map(step => sacrifices_of(step))
   claim every field in fields {
     if is_changeable(field) and not lists_loss(field, route) {
       every word in printed_words(field) {
@@ -282,13 +282,13 @@ pub spec fn is_changeable(field: Field) -> Bool {
 
 spec fn lists_loss(field: Field, steps: [Step]) -> Bool {
   any step in steps {
-    any made in step.sacrifices { is_loss(field, made) }
+    any made in sacrifices_of(step) { is_loss(field, made) }
   }
 }
 
 spec fn lists_split(field: Field, word: [u8], steps: [Step]) -> Bool {
   any step in steps {
-    any made in step.sacrifices { is_split(field, word, made) }
+    any made in sacrifices_of(step) { is_split(field, word, made) }
   }
 }
 

@@ -1,8 +1,8 @@
 // Works out which fields to name when no layout fits.
 
-import ../fieldfit { Field, Importance, Room, Sacrifice }
+import ../fieldfit { Field, Importance, Room }
 import ./choices
-import ./graph { Node, Step, leads_to, space_after }
+import ./graph { Charge, Node, Step, leads_to, space_after }
 import ./harms
 import ./rules {
   arranges, blanked, contenders, has_layout, is_blank, is_layout, is_left_over, names_of, places,
@@ -91,7 +91,7 @@ fn can_fit(fields: [Field], room: Room) -> Bool {
   spec priced = nodes
   for edit node in nodes {
     for edit move in node.arrivals {
-      move.step.sacrifices.clear()
+      move.step.charges.clear()
       move.step.kept = 0
     }
   }

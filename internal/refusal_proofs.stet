@@ -84,7 +84,7 @@ spec fn omission(field: Field) -> Step {
 
   placement: graph.Placement = if field.join is none { :close_line } else { :nothing }
   if not is_blank(field.text) and field.importance is :optional(cost) {
-    return Step { placement, sacrifices: [Sacrifice { field: field.name, change: :dropped, cost }] }
+    return Step { placement, charges: [Charge { field: field.name, change: :dropped, cost }] }
   }
 
   Step { placement }

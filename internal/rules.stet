@@ -5,7 +5,7 @@ import unicode
 import unicode/forms
 import ../fieldfit { Abbreviation, Change, Cost, Field, Join, Problem, Room, Sacrifice }
 import ./casing
-import ./graph { Step }
+import ./graph { Charge, SharedChange, Step }
 
 // Whether the steps are a way to lay the fields out in the room.
 pub spec fn is_layout(fields: [Field], steps: [Step], room: Room) -> Bool {
@@ -52,8 +52,8 @@ pub spec fn places(field: Field, steps: [Step]) -> Bool {
 pub spec fn leaves_out(field: Field, step: Step) -> Bool {
   if step.placement != (if field.join is none { :close_line } else { :nothing }) { return false }
   if step.kept != 0 or step.condition is not :always { return false }
-  if is_blank(field.text) { return step.sacrifices.is_empty() }
-  field.importance is :optional(cost) and step.sacrifices == listed(field, :dropped, cost)
+  if is_blank(field.text) { return step.charges.is_empty() }
+  field.importance is :optional(cost) and step.charges == listed(field, :dropped, cost)
 }
 
 pub spec fn prints(field: Field, terms: [Term], steps: [Step]) -> Bool {
@@ -83,18 +83,18 @@ pub spec fn prints_term(field: Field, term: Term, is_first: Bool, step: Step) ->
   }
 
   match step.placement {
-    :start_line(piece) if is_first => piece.text == term.text and step.sacrifices == shortening
+    :start_line(piece) if is_first => piece.text == term.text and step.charges == shortening
     :start_line(piece) => {
       cost = field.wrap_cost else return false
-      piece.text == term.text and step.sacrifices == listed(field, :wrapped, cost) + shortening
+      piece.text == term.text and step.charges == listed(field, :wrapped, cost) + shortening
     }
     :extend_line(piece) if is_first => {
       join = field.join else return false
       joining = if join.cost > 0 { listed(field, :joined, join.cost) } else { [] }
       separator = if step.condition is :at_gap { " ".bytes } else { join.separator.bytes }
-      piece.text == separator + term.text and step.sacrifices == joining + shortening
+      piece.text == separator + term.text and step.charges == joining + shortening
     }
-    :extend_line(piece) => piece.text == " ".bytes + term.text and step.sacrifices == shortening
+    :extend_line(piece) => piece.text == " ".bytes + term.text and step.charges == shortening
     :hyphenate(_) | :close_line | :nothing => false
   }
 }
@@ -102,20 +102,20 @@ pub spec fn prints_term(field: Field, term: Term, is_first: Bool, step: Step) ->
 // A later piece of a word follows the one before with nothing between, or is split from it.
 spec fn continues_word(field: Field, seam: Seam, text: [u8], step: Step) -> Bool {
   match step.placement {
-    :extend_line(piece) => piece.text == text and step.sacrifices.is_empty()
+    :extend_line(piece) => piece.text == text and step.charges.is_empty()
     :start_line(piece) | :hyphenate(piece) => piece.text == text
       and (step.placement is :hyphenate(_)) == seam.adds_hyphen
-      and lists_split(field, seam.word, step.sacrifices)
+      and lists_split(field, seam.word, step.charges)
     :close_line | :nothing => false
   }
 }
 
-spec fn lists_split(field: Field, word: [u8], sacrifices: [Sacrifice]) -> Bool {
-  sacrifices is [made]
+spec fn lists_split(field: Field, word: [u8], charges: [Charge]) -> Bool {
+  charges is [made]
     and made.field == field.name
     and field.split_cost == some(made.cost)
     and made.change is :split(whole)
-    and whole == word
+    and whole.value == word
 }
 
 // Whether the bytes can be used as a Str, as any word of a Text can.
@@ -128,8 +128,8 @@ spec fn characters_in(word: [u8]) -> Int {
   if is_text(word) { unicode.grapheme_count(word) } else { 0 }
 }
 
-spec fn listed(field: Field, change: Change, cost: Cost) -> [Sacrifice] {
-  [Sacrifice { field: field.name, change, cost }]
+spec fn listed(field: Field, change: SharedChange, cost: Cost) -> [Charge] {
+  [Charge { field: field.name, change, cost }]
 }
 
 // A word to print, or a piece of one. The first word of a short form carries its abbreviation, and
@@ -516,7 +516,24 @@ pub spec fn lines_of(steps: [Step]) -> [[u8]] {
   }
 }
 
-pub spec fn route_cost(steps: [Step]) -> Int { steps.sum(step => cost_of(step.sacrifices)) }
+pub spec fn sacrifices_of(step: Step) -> [Sacrifice] {
+  step.charges.map(charge => sacrifice_for(charge))
+}
+
+// What the caller is told of a charge.
+pub spec fn sacrifice_for(charge: Charge) -> Sacrifice {
+  change: Change = match charge.change {
+    :joined => :joined
+    :wrapped => :wrapped
+    :split(word) => :split(word.value)
+    :abbreviated(used) => :abbreviated(used)
+    :dropped => :dropped
+  }
+
+  Sacrifice { field: charge.field, change, cost: charge.cost }
+}
+
+pub spec fn route_cost(steps: [Step]) -> Int { steps.sum(step => cost_of(sacrifices_of(step))) }
 
 pub spec fn cost_of(sacrifices: [Sacrifice]) -> Int {
   sacrifices.sum(sacrifice => Int(sacrifice.cost))
@@ -535,11 +552,11 @@ pub spec data Score {
 pub spec fn score_of(steps: [Step]) -> Score {
   Score {
     cost: route_cost(steps),
-    drops: steps.sum(step => step.sacrifices.count(made => made.change is :dropped)),
-    abbreviations: steps.sum(step => step.sacrifices.count(made => made.change is :abbreviated(_))),
+    drops: steps.sum(step => step.charges.count(made => made.change is :dropped)),
+    abbreviations: steps.sum(step => step.charges.count(made => made.change is :abbreviated(_))),
     kept: steps.sum(step => step.kept),
-    splits: steps.sum(step => step.sacrifices.count(made => made.change is :split(_))),
-    wraps: steps.sum(step => step.sacrifices.count(made => made.change is :wrapped)),
+    splits: steps.sum(step => step.charges.count(made => made.change is :split(_))),
+    wraps: steps.sum(step => step.charges.count(made => made.change is :wrapped)),
   }
 }
 

@@ -1,5 +1,5 @@
-import ../fieldfit { Cost, Sacrifice }
-import ./graph { Piece, Placement }
+import ../fieldfit { Cost }
+import ./graph { Charge, Piece, Placement }
 
 fn start(width: Int) -> Placement { :start_line(Piece("x".repeat(width))) }
 fn extend(width: Int) -> Placement { :extend_line(Piece("x".repeat(width))) }
@@ -10,7 +10,7 @@ fn chosen(stages: [List<(Placement, Cost)>], room: Room) -> List<Placement>? {
   for from, stage in stages {
     arrivals = stage.map(((placement, cost)) => Move {
       from,
-      step: Step { placement, sacrifices: [Sacrifice { field: "x", change: :wrapped, cost }] },
+      step: Step { placement, charges: [Charge { field: "x", change: :wrapped, cost }] },
     })
 
     nodes.push(Node { arrivals })

@@ -14,8 +14,8 @@ const soft_hyphen = "\u{ad}"
 // its abbreviation, so that it's paid for once.
 pub data Fragment { text: Text, abbreviation: Abbreviation? = none, seam: Seam? = none }
 
-// The place between two pieces of a word. The later piece carries it.
-pub data Seam { word: Text, adds_hyphen: Bool = false }
+// The place between two pieces of a word. The later piece carries it, and all share the word.
+pub data Seam { word: Frozen<Text>, adds_hyphen: Bool = false }
 
 pub spec fn Fragment.term(self) -> Term {
   Term { text: @text.bytes, abbreviation: @abbreviation, seam: seam_term(@seam) }
@@ -23,7 +23,7 @@ pub spec fn Fragment.term(self) -> Term {
 
 spec fn seam_term(place: Seam?) -> rules.Seam? {
   seam = try place
-  rules.Seam { word: seam.word.bytes, adds_hyphen: seam.adds_hyphen }
+  rules.Seam { word: seam.word.value.bytes, adds_hyphen: seam.adds_hyphen }
 }
 
 pub spec fn terms_of(fragments: [Fragment]) -> [Term] { fragments.map(each => each.term()) }
@@ -75,6 +75,7 @@ fn pieces_of(word: Str, marks: [Bool]) -> List<Fragment> {
   proved require word.size > 0
   claim terms_of(result) == pieces_before(word, marks, word.size)
 
+  whole = Frozen.of(Text(word))
   var pieces = List<Fragment>(), start: Size = 0, seam: Seam? = none
 
   // Each character is read once, going forward, since one can be any number of bytes long.
@@ -88,7 +89,7 @@ fn pieces_of(word: Str, marks: [Bool]) -> List<Fragment> {
     invariant terms_of(pieces) == pieces_before(word, marks, start)
 
     if at != end { continue }
-    if seam_at(word, marks, earlier, previous, at) is some(next) {
+    if seam_at(whole, marks, earlier, previous, at) is some(next) {
       pieces.push(Fragment { text: word[start..at], seam: replace(edit seam, next) })
       start = at
     }
@@ -110,7 +111,7 @@ fn character_end(word: Str, start: Size) -> Size {
 
 // Given where three characters in a row start, returns none unless the word may be split before the
 // last. If it's only the word's second character, both of the others are 0.
-fn seam_at(word: Str, marks: [Bool], earlier: Size, previous: Size, at: Size) -> Seam? {
+fn seam_at(word: Frozen<Text>, marks: [Bool], earlier: Size, previous: Size, at: Size) -> Seam? {
   require 0 < at < word.size
   proved require at == character_start(word, at)
     and previous == character_start(word, at - 1)
