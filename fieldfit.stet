@@ -126,6 +126,11 @@ pub fn fit(fields: [Field], room: Room) -> Layout fails DoesNotFit | InvalidFiel
     every line in result.lines { not rules.is_blank(line) }
   }
 
+  // No line is only white space and default ignorable characters, whatever the rules call blank.
+  claim if succeeds {
+    every line in result.lines { harms.is_visible(line) }
+  }
+
   // A protected field's whole text is on one of the lines.
   claim if succeeds {
     every field in fields {

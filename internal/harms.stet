@@ -33,6 +33,12 @@ pub spec fn is_needed(field: Field) -> Bool {
   field.importance is not :optional(_) and not is_blank(field.text)
 }
 
+pub spec fn is_visible(text: [u8]) -> Bool {
+  any code in utf8_chars(text) {
+    not rules.is_white_space(code) and not unicode.is_default_ignorable_spec(code)
+  }
+}
+
 // Whether it's the field being dropped or abbreviated.
 pub spec fn is_loss(field: Field, made: Sacrifice) -> Bool {
   made.field == field.name and made.change is :dropped | :abbreviated(_)
