@@ -14,7 +14,7 @@
 7. I'm only refused when nothing fits, and the rest does fit without the fields that are named.
 8. No control character, including those that override direction, ever reaches my label.
 9. I never lose more text than another layout would with the same cost and as many drops and abbreviations.
-10. No line of my label is blank.
+10. No line of my label is only white space and default ignorable characters.
 11. A split never loses or changes anything: the pieces, without any added hyphen, make up my word.
 12. A word is only split where I allowed it, never between two numerals, and I'm told of each split.
 13. Every word of a field that I put in capitals is printed in capitals, unless the field is protected.
@@ -31,7 +31,7 @@
 - If that separator is empty, and a numeral would then be printed straight after a numeral, one ordinary space goes between them. It counts as a separator, and is free and isn't listed. Other joins are never changed.
 - A separator is printed only when its field shares a line, so never at a line's start or end.
 - A field may start on a shared line and then wrap, and the next may join its last line.
-- The blank characters are Unicode's White_Space, U+200B to U+200F, U+2060, U+FEFF, U+061C and the soft hyphen. A field, or a side of an abbreviation, is blank if it has no others.
+- The blank characters are Unicode's White_Space, and its default ignorable characters that aren't control characters. A field, or a side of an abbreviation, is blank if it has no others.
 - Outside protected fields and separators, each run of Unicode's White_Space characters becomes one ordinary space, and those at the ends are removed. So is a word that would be blank as a whole field, such as a lone U+200B. This costs nothing and isn't listed.
 - A run made only of no-break spaces (U+00A0, U+2007, U+202F), with other text on both sides, is kept, and holds its words together.
 - An abbreviation's long and short forms are tidied in the same way. A sacrifice gives it as the caller wrote it.
@@ -40,7 +40,7 @@
   1. After U+002D or U+2010, with a letter on each side.
   2. After a Chinese or Japanese letter (all of the Han script, even 〇 and the radicals, U+3041 to U+3096, U+30A1 to U+30FA and ー), before another or a decimal digit, but never before ー, 々 or a small kana, even at a soft hyphen.
   3. At any other place where soft hyphens have a letter on each side. One "-" is added, and counts toward the line's width.
-- A letter is a character, as a reader sees it, that starts with a letter of any alphabet. So a split never parts one from its accents, or cuts a conjunct.
+- A letter is a character, as a reader sees it, that starts with a letter of any alphabet, other than a blank one such as U+3164. So a split never parts one from its accents, or cuts a conjunct.
 - A numeral is a character, as a reader sees it, that starts with a decimal digit or one of 〇一二三四五六七八九十百千万. None of those places is between two numerals. Otherwise the Han ones are letters.
 - Apart from marking those places, soft hyphens in such a field and its abbreviations are read as if they weren't there. That comes before white space is tidied. A separator keeps its soft hyphens.
 - Each split costs the split cost, in place of a wrap. It's listed even if it's free, with the whole word as it would be printed unsplit.

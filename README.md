@@ -70,7 +70,7 @@ Maria Gonzalez-
 Rodriguez
 - name: Gonzalez-Rodriguez was split (cost 2)
 ```
-With a split cost, a line may also break inside a word, at just these places. A letter is one of any alphabet, with its accents.
+With a split cost, a line may also break inside a word, at just these places. A letter is one of any alphabet, with its accents. No blank character is a letter.
 
 1. After a hyphen (U+002D or U+2010) with a letter on each side.
 2. After a Chinese or Japanese letter, if another or a decimal digit follows, but never before ー, 々 or a small kana. Nothing is added.
@@ -115,7 +115,7 @@ The characters that override the text's direction, U+202A to U+202E and U+2066 t
 - An accent that starts a field can merge with the letter before it if the separator is empty, even if that letter ends a protected field. They still count as two, so the line never overruns, but it may be refused, or cost more, in a room that it would just have fitted.
 - A long form is compared byte by byte, so "Allée" with a combining accent isn't shortened by one that's written with "é".
 - When fields would each fit alone, a refusal gives the room to protected ones first and then to earlier ones, which may not name the fewest.
-- Blank means white space, the zero-width characters U+200B to U+200D, U+2060 and U+FEFF, the soft hyphen and the three direction marks. A word made of other invisible characters, such as a lone U+2063, is printed, and may get a line that looks empty.
+- Blank means white space and Unicode's default ignorable characters, such as a zero-width space, a soft hyphen, a variation selector or a Hangul filler, apart from the control characters above. Inside a word that isn't blank, they're kept. Other characters, such as the empty braille cell U+2800, are printed, and may still look empty.
 - A blank required field isn't an error, since many addresses have no region or postal code. Check for a missing one yourself.
 
 An address takes under a millisecond. There's no limit on size, but it's meant for labels: a thousand words, half of which can be abbreviated, took 0.6 seconds and 200 MB as one field, and 2 seconds and 460 MB as a thousand optional ones, and other words may take a few times that. Refusing ten thousand fields took 10 seconds. In a room of a label's size, time and memory grow in step with a word's length. With a split cost, a word of 30,000 Japanese letters was refused in 0.02 seconds and under 20 MB, and one of 300,000 in 0.25 seconds and 160 MB.
@@ -132,7 +132,7 @@ What's printed:
 - Across missing fields, a word or a protected text that ends in a numeral is never followed straight away by another numeral, unless one of your separators starts with one.
 - In a field that's in capitals and isn't protected, no letter that has a capital is left in a word or a short form. Capitals add, lose or merge no word.
 - In any other field, the words and short forms show only characters that you wrote in its text or its short forms.
-- No line is blank or has a control character, including those that override the text's direction. Tidying and hiding soft hyphens remove only blank characters.
+- No line is only white space and default ignorable characters, or has a control character, including those that override the text's direction. Tidying and hiding soft hyphens remove only blank characters.
 
 Room and cost:
 - A layout never has more lines than the room, and none is too wide. Here a line's width is the total of its words, or of their pieces if they may be split, each with the space or separator before it. The next section covers the whole line.

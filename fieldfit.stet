@@ -10,7 +10,7 @@ import ./internal/harms
 import ./internal/refusal
 import ./internal/rules
 import ./internal/search
-import ./internal/spacing
+import ./internal/spacing { is_control }
 
 // The space on a label. The width counts characters as a reader sees them, so a letter with its
 // accents is one.
@@ -294,11 +294,4 @@ fn has_control(text: Str) -> Bool {
   }
 
   false
-}
-
-// A printer may take any of these as a new line or a command, and so overrun the label or draw the
-// next field backward.
-fn is_control(char: Char) -> Bool {
-  char is '\u{0}'..='\u{1f}' | '\u{7f}'..='\u{9f}' | '\u{2028}' | '\u{2029}'
-    or char is '\u{202a}'..='\u{202e}' | '\u{2066}'..='\u{2069}'
 }

@@ -1,3 +1,5 @@
+import ./tests/helpers { is_invisible }
+
 fn room(lines: Count, width: Count) -> Room { Room { lines, width } }
 
 const person = Field { name: "person", text: "Ada Lovelace" }
@@ -643,7 +645,6 @@ test "any fields are refused, or keep all their text unless a loss is listed" (
 
   // Every word that isn't blank is there, in order, and in one piece unless its split is listed.
   printed = layout.lines.join("\n")
-  marks = "\u{ad}\u{200e}\u{200f}\u{61c}".char_list()
   var rest = printed[..]
   for field in fields {
     may_split = field.split_cost is not none
@@ -653,7 +654,7 @@ test "any fields are refused, or keep all their text unless a loss is listed" (
     is_raised = field.in_capitals and field.importance is not :protected
     text = if is_raised { unicode.upper(seen) } else { seen }
     for word in unicode.words(text) {
-      if word.chars.all(char => "{char}".is_blank() or marks.has(char)) { continue }
+      if word.chars.all(char => char.is_space() or is_invisible(char)) { continue }
       is_split =
         layout.sacrifices.any(made => made.change is :split(whole) and whole.contains(word))
       pieces: List<Str> = if is_split { unicode.graphemes(word).list() } else { [word] }

@@ -219,9 +219,9 @@ pub spec fn is_blank(text: [u8]) -> Bool {
   every code in utf8_chars(text) { is_blank_code(code) }
 }
 
-// White space, the zero-width characters, the soft hyphen and the three direction marks.
+// White space, and the default ignorable characters that aren't refused as controls.
 pub spec fn is_blank_code(code: Int) -> Bool {
-  is_blank_char(code) or code is 0xad | 0x200e | 0x200f | 0x61c
+  is_white_space(code) or unicode.is_default_ignorable_spec(code) and not is_control(code)
 }
 
 // Whether the terms are the field's first few words in order, with only short forms in place of
@@ -363,8 +363,10 @@ pub spec fn character_start(word: Str, at: Int) -> Int {
   if start + unicode.first_grapheme_size(word[start..]) == at { at } else { start }
 }
 
+// Unicode counts the Hangul fillers as letters, but they're blank.
 pub spec fn is_letter(base: Char?) -> Bool {
-  base is some(char) and unicode.is_letter(char) or is_chinese_or_japanese(base)
+  char = base else return false
+  unicode.is_letter(char) and not is_blank_code(Int(char)) or is_chinese_or_japanese(base)
 }
 
 pub spec fn is_digit(base: Char?) -> Bool { base is some(char) and unicode.is_digit(char) }

@@ -1,5 +1,6 @@
 // Finds the words in a text, whatever white space it was typed or pasted with.
 
+import unicode
 import ./characters
 import ./rules { tails_in, word_size, words_in }
 
@@ -63,8 +64,7 @@ fn first_part_size(text: Str) -> Size {
   size
 }
 
-// Whether nothing in the text would show. `Str.is_blank` leaves out the soft hyphen and the
-// direction marks.
+// Whether nothing in the text would show. `Str.is_blank` leaves out most invisible characters.
 pub fn is_blank(text: Str) -> Bool {
   claim result == rules.is_blank(text)
 
@@ -77,7 +77,15 @@ pub fn is_blank(text: Str) -> Bool {
   true
 }
 
-fn is_blank_character(char: Char) -> Bool {
-  char.is_space()
-    or char is '\u{200b}'..='\u{200f}' | '\u{2060}' | '\u{feff}' | '\u{ad}' | '\u{61c}'
+pub fn is_blank_character(char: Char) -> Bool {
+  claim result == rules.is_blank_code(Int(char))
+
+  char.is_space() or unicode.is_default_ignorable(char) and not is_control(char)
+}
+
+// A printer may take any of these as a new line or a command, and so overrun the label or draw the
+// next field backward.
+pub fn is_control(char: Char) -> Bool {
+  char is '\u{0}'..='\u{1f}' | '\u{7f}'..='\u{9f}' | '\u{2028}' | '\u{2029}'
+    or char is '\u{202a}'..='\u{202e}' | '\u{2066}'..='\u{2069}'
 }

@@ -6,7 +6,7 @@ import ./casing { capitals, cased, prints_capitals }
 import ./characters
 import ./numerals { starts_with_numeral }
 import ./rules { Term, base_at, character_start, pieces_before, tails_in }
-import ./spacing { Words }
+import ./spacing { Words, is_blank_character }
 
 const soft_hyphen = "\u{ad}"
 
@@ -173,7 +173,7 @@ fn kind_of(char: Char) -> Kind {
     '\u{3041}'..='\u{3096}' | '\u{30a1}'..='\u{30fa}' => :spaceless
     _ if unicode.is_digit(char) => :digit
     _ if unicode.script(char) is :han => :spaceless
-    _ if unicode.is_letter(char) => :letter
+    _ if unicode.is_letter(char) and not is_blank_character(char) => :letter
     else => :other
   }
 }

@@ -1,6 +1,7 @@
 // Text that has only Unicode's default ignorable characters.
 
 import fieldfit { Abbreviation, Count, DoesNotFit, Field, InvalidField, Layout, Room, fit }
+import ./helpers { is_invisible }
 
 fn room(lines: Count, width: Count) -> Room { Room { lines, width } }
 
@@ -48,20 +49,12 @@ test "a Hangul filler isn't a letter when a word is split" {
   expect fit([Field { ..field(text), split_cost: 1 }], room(2, 4)) fails DoesNotFit { .. }
 }
 
-// Unicode's default ignorable characters, without those that override the direction.
-fn is_invisible(code: u32) -> Bool {
-  code is 0xad | 0x34f | 0x61c | 0x115f | 0x1160 | 0x17b4 | 0x17b5 | 0x180b..=0x180f
-    or code is 0x200b..=0x200f | 0x2060..=0x2065 | 0x206a..=0x206f | 0x3164
-    or code is 0xfe00..=0xfe0f | 0xfeff | 0xffa0 | 0xfff0..=0xfff8
-    or code is 0x1_bca0..=0x1_bca3 | 0x1_d173..=0x1_d17a | 0xe_0000..=0xe_0fff
-}
-
 test "of all characters, just the white space and the invisible ones need no room" {
   set_time_limit(120s)
   for code in u32(0)..0x11_0000 {
     char = Char.of(code) else continue
     optional = Field { ..field("{char}"), importance: :optional(1) }
     is_blank = (fit([optional], room(0, 0)).cost == 0) catch InvalidField(_) { false }
-    expect is_blank == (char.is_space() or is_invisible(code))
+    expect is_blank == (char.is_space() or is_invisible(char))
   }
 }

@@ -6,6 +6,7 @@ import fieldfit {
   Sacrifice, fit,
 }
 import unicode
+import ./helpers { is_invisible }
 
 // The world is small, so that phrases overlap, costs tie and rooms are tight.
 table Phrase | text: Str {
@@ -26,6 +27,7 @@ table Phrase | text: Str {
   pasted     | "\u{feff} North\u{3000}\u{200b} Road\u{a0}"
   marked     | "North \u{200f} Road\u{200e} \u{ad}"
   unseen     | "\u{61c}\t\u{ad}"
+  ignorable  | "\u{3164} a-\u{ffa0} \u{2063} Road\u{fe0f}"
   hyphenated | "Old-North Road"
   chained    | "Né-a-Road-7"
   japanese   | "丸のショ1-9"
@@ -159,7 +161,8 @@ fn with_word(page: Page, field: Field, word: Str, is_first: Bool) -> List<Page> 
 }
 
 fn is_letter(character: Str) -> Bool {
-  unicode.is_letter(character.char_list()[0]) or is_chinese_or_japanese(character)
+  char = character.char_list()[0]
+  unicode.is_letter(char) and not is_invisible(char) or is_chinese_or_japanese(character)
 }
 
 fn is_chinese_or_japanese(character: Str) -> Bool {
@@ -248,9 +251,7 @@ fn with_own_word(page: Page, field: Field, typed: Str, is_first: Bool) -> List<P
 }
 
 fn is_blank(text: Str) -> Bool {
-  text.chars.all(
-    char => "{char}".is_blank() or char is '\u{ad}' | '\u{200e}' | '\u{200f}' | '\u{61c}'
-  )
+  text.chars.all(char => char.is_space() or is_invisible(char))
 }
 
 // Turns each run of white space into one space, unless it's all no-break spaces inside the text.
