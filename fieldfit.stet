@@ -232,7 +232,9 @@ pub fn fit(fields: [Field], room: Room) -> Layout fails DoesNotFit | InvalidFiel
     every line in layout.lines { unicode.grapheme_count(line) <= room.width }
   }
 
-  if layout.lines.any(line => unicode.grapheme_count(line) > room.width) {
+  if layout.lines.any(
+    line => line.size > room.width and unicode.grapheme_count(line) > room.width
+  ) {
     panic("a line is wider than its pieces")
   }
 

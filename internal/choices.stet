@@ -139,16 +139,16 @@ fn first_word_steps(field: Field, take word: Piece) -> List<Step> {
   // A missing field mustn't run two numbers together. Only the search knows what came before.
   if join.separator.is_empty() and starts_with_numeral(word.text) {
     touching = Step { placement: :extend_line(word), condition: :not_at_gap, charges }
-    apart = Step { placement: :extend_line(Piece(" {word.text}")), condition: :at_gap, charges }
+    apart = Step { placement: :extend_line(word.led_by(" ")), condition: :at_gap, charges }
     return [Step { placement: :start_line(word) }, touching, apart]
   }
 
-  same_line = Step { placement: :extend_line(Piece(join.separator + word.text)), charges }
+  same_line = Step { placement: :extend_line(word.led_by(join.separator)), charges }
   [Step { placement: :start_line(word) }, same_line]
 }
 
 fn later_word_steps(field: Field, take word: Piece) -> List<Step> {
-  same_line = Step { placement: :extend_line(Piece(" {word.text}")) }
+  same_line = Step { placement: :extend_line(word.led_by(" ")) }
   cost = field.wrap_cost else return [same_line]
   wrap = charge(field, :wrapped, cost)
   [Step { placement: :start_line(word), charges: [wrap] }, same_line]

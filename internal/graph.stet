@@ -76,6 +76,17 @@ pub fn Piece.new(take text: Text) -> Piece {
   Piece { text, width, ends_with_numeral, is_accents }
 }
 
+pub fn Piece.led_by(self, separator: Str) -> Piece {
+  claim result.text == separator.bytes + @text.bytes
+
+  if separator.is_empty() { return self }
+  var text = ""
+  text.reserve(separator.size + @text.size)
+  text.add(separator)
+  text.add(@text)
+  Piece(text)
+}
+
 // What some steps cost, and the counts that break a tie.
 pub data Damage {
   cost: Int = 0,
@@ -122,7 +133,7 @@ fn Ending.after(self, piece: Piece) -> Ending {
 
 pub fn Space.at_start(room: Room) -> Space { Space { lines: room.lines, characters: 0 } }
 
-fn Space.on_next_line(self, piece: Piece, room: Room) -> Space? {
+inline fn Space.on_next_line(self, piece: Piece, room: Room) -> Space? {
   if @lines == 0 or piece.width > room.width { return none }
   Space {
     lines: @lines - 1,
@@ -132,7 +143,7 @@ fn Space.on_next_line(self, piece: Piece, room: Room) -> Space? {
 }
 
 // Returns none if the step doesn't fit, or can't be taken here.
-pub fn Space.after(self, step: Step, room: Room) -> Space? {
+pub inline fn Space.after(self, step: Step, room: Room) -> Space? {
   if step.condition == (if @ending is :gap { :not_at_gap } else { :at_gap }) { return none }
   match step.placement {
     :start_line(piece) => @on_next_line(piece, room)

@@ -8,14 +8,17 @@ pub fn starts_with_numeral(text: Str) -> Bool {
 
   var rest = text
   char = rest.next_char() else return false
-  unicode.is_digit(char)
-    or char is '〇' | '一' | '二' | '三' | '四' | '五' | '六' | '七' | '八' | '九'
+  if unicode.is_digit(char) { return true }
+  if char < '〇' { return false }
+  char is '〇' | '一' | '二' | '三' | '四' | '五' | '六' | '七' | '八' | '九'
     or char is '十' | '百' | '千' | '万'
 }
 
 pub fn ends_with_numeral(text: Str) -> Bool {
   claim result == rules.ends_with_numeral(text)
 
+  // This settles most words without looking for their last character.
+  if text.bytes.last_items(2) is [' '..='~', 'A'..='z'] { return false }
   starts_with_numeral(text[unicode.grapheme_start(text, text.size - 1)..])
 }
 

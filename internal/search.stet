@@ -123,22 +123,26 @@ fn pruned(take drafts: List<Draft>, gaps_matter: Bool) -> Frontier {
 
   claim starts_with_best(result)
 
+  if drafts.size <= 1 { return drafts }
   var ranked = drafts
   ranked.sort_by(draft => draft.rank())
 
-  var frontier = List<Draft>(), roomiest = List<Draft>()
+  var frontier = List<Draft>(), roomiest = List<Space>()
   for at, draft in ranked {
     invariant every kept in frontier { ranked[..at].has(kept) }
-    invariant every kept in roomiest { frontier.has(kept) }
+    invariant every space in roomiest {
+      any kept in frontier { kept.space == space }
+    }
+
     invariant every done in ranked[..at] {
       covers(frontier, done.space, done.damage.score(), gaps_matter)
     }
 
     invariant starts_with_best(frontier)
 
-    if roomiest.any(kept => kept.space.is_at_least(draft.space, gaps_matter)) { continue }
-    roomiest.retain(kept => not draft.space.is_at_least(kept.space, gaps_matter))
-    roomiest.push(draft)
+    if roomiest.any(space => space.is_at_least(draft.space, gaps_matter)) { continue }
+    roomiest.retain(space => not draft.space.is_at_least(space, gaps_matter))
+    roomiest.push(draft.space)
     frontier.push(draft)
   }
 
@@ -174,5 +178,6 @@ fn trace_back(nodes: [Node], frontiers: [Frontier]) -> List<Step> {
     index = draft.previous
   }
 
-  backwards.reversed()
+  backwards.reverse()
+  backwards
 }

@@ -47,7 +47,10 @@ pub fn wordings(field: Field) -> List<List<Word>> {
   }
 
   // Item n of `starts` is the point after the first n words.
-  var points = List<List<Word>>(), starts: List<Size> = [0]
+  var points = List<List<Word>>(), starts = List<Size>()
+  points.reserve(words.size)
+  starts.reserve(words.size + 1)
+  starts.push(0)
   for at, pieces in take pieces_by_word {
     invariant is_indexed(points, starts, field, at, relevant)
 
@@ -176,7 +179,7 @@ fn relevant_abbreviations(field: Field) -> List<Abbreviation> {
     match_might_occur(field, count, used)
   }
 
-  if not may_split(field) {
+  if field.abbreviations.is_empty() or not may_split(field) {
     return field.abbreviations.filter(each => might_occur(each.long, field.text))
   }
 
