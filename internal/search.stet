@@ -66,6 +66,8 @@ fn explore(nodes: [Node], room: Room) -> List<Frontier> {
 
 // In most graphs no step depends on how a line ends, and then no draft is worth keeping for that.
 fn has_conditions(nodes: [Node]) -> Bool {
+  claim result == is_conditional(nodes)
+
   nodes.any(node => node.arrivals.any(move => move.step.condition is not :always))
 }
 

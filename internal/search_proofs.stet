@@ -8,8 +8,16 @@ spec fn is_explored(nodes: [Node], room: Room, frontiers: [Frontier]) -> Bool {
     and nodes.size > 0
     and frontiers[0] == [empty_draft(room)]
     and every at in 1..nodes.size {
-      is_frontier(frontiers[..at], nodes[at].arrivals, room, has_conditions(nodes), frontiers[at])
+      is_frontier(frontiers[..at], nodes[at].arrivals, room, is_conditional(nodes), frontiers[at])
     }
+}
+
+spec fn is_conditional(nodes: [Node]) -> Bool {
+  opaque
+
+  any node in nodes {
+    any move in node.arrivals { move.step.condition is not :always }
+  }
 }
 
 spec fn is_frontier(
@@ -130,10 +138,17 @@ proof fn draft_has_route(nodes: [Node], room: Room, frontiers: [Frontier], at: I
       frontiers[..at],
       nodes[at].arrivals,
       room,
-      has_conditions(nodes),
+      is_conditional(nodes),
       frontiers[at],
     )
-    draft_has_route(nodes, room, frontiers, nodes[at].arrivals[draft.arrival].from, draft.previous)
+    prove is_extension(frontiers[..at], nodes[at].arrivals, room, draft)
+    spec move = nodes[at].arrivals[draft.arrival]
+    draft_has_route(nodes, room, frontiers, move.from, draft.previous)
+
+    // A caller's release may not find the proof without this.
+    prove route[..route.size - 1] == route_of(nodes, frontiers, move.from, draft.previous)
+      and route[route.size - 1] == move.step
+      and draft.damage.score() == frontiers[move.from][draft.previous].score_after(move.step)
     last_step_adds_its_score(route)
   }
 }
@@ -148,13 +163,13 @@ proof fn no_route_is_missed(
   require is_explored(nodes, room, frontiers), leads_to(nodes, route, at)
   decreases route.size
   claim if space_after(route, room) is some(space) {
-    covers(frontiers[at], space, score_of(route), has_conditions(nodes))
+    covers(frontiers[at], space, score_of(route), is_conditional(nodes))
   }
 
   if route.size > 0 {
     spec earlier = route[..route.size - 1]
     spec move = graph.last_move(nodes, route, at)
-    spec gaps_matter = has_conditions(nodes)
+    spec gaps_matter = is_conditional(nodes)
     last_step_adds_its_score(route)
     no_route_is_missed(nodes, room, frontiers, earlier, move.from)
     prove is_frontier(frontiers[..at], nodes[at].arrivals, room, gaps_matter, frontiers[at])
