@@ -103,7 +103,6 @@ proof fn short_form_has_case(field: Field, words: [[u8]], used: Abbreviation) {
     characters.words_are_printable(rules.as_read(field, used.short))
     phrase_keeps_case(field, ending)
     phrase_keeps_case(field, short_words)
-    prove phrase.is_boundary(at) and phrase.is_boundary(at + long.size)
     if not rules.prints_capitals(field) {
       words_keep_case(field, rules.as_read(field, used.short))
       cutting_keeps_case(field, phrase, at)

@@ -245,6 +245,8 @@ proof fn pieces_are_printable(word: [u8], marks: [Bool], end: Int) {
 
   if end < word.size { seam_is_between_shown(word, marks, end) }
   cutting_keeps_clean(word[..end], start)
+
+  // The piece is the whole word, or has a character that shows beside a seam.
   prove not is_blank(word[start..end])
 }
 

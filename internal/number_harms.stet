@@ -13,7 +13,6 @@ pub proof fn numbers_stay_apart(fields: [Field], steps: [Step], room: Room, left
     numeral_stays_last(steps[..right], left)
     start_is_connected(steps, right + 1)
     gaps_are_heeded(fields, steps, right)
-    prove steps[..right + 1][..right] == steps[..right]
   }
 }
 
@@ -67,7 +66,6 @@ proof fn gaps_are_heeded(fields: [Field], steps: [Step], at: Int) {
     gaps_are_heeded(fields[..fields.size - 1], steps[..cut], at)
   } else {
     placing_heeds_gap(fields[fields.size - 1], steps[cut..])
-    prove at == cut
   }
 }
 
@@ -84,8 +82,6 @@ proof fn placing_heeds_gap(field: Field, steps: [Step]) {
     if field.importance is not :protected {
       no_seam_starts_a_field(field, words_of(field).size, wording.terms)
     }
-
-    first_term_heeds_gap(field, wording.terms[0], steps[0])
   }
 }
 
@@ -116,22 +112,4 @@ proof fn no_seam_starts_a_word(word: [u8], marks: [Bool], end: Int) {
   if end > 0 {
     no_seam_starts_a_word(word, marks, piece_start(word, marks, end))
   }
-}
-
-proof fn first_term_heeds_gap(field: Field, term: Term, step: Step) {
-  require rules.prints_term(field, term, true, step), has_plain_separator(field), term.seam is none
-  claim heeds_gap(step)
-
-  if step.placement is :extend_line(piece) and field.join is some(join) {
-    if step.condition is :at_gap {
-      first_character_decides(" ", piece.text)
-    } else if not join.separator.is_empty() {
-      first_character_decides(join.separator, piece.text)
-    }
-  }
-}
-
-proof fn first_character_decides(start: Str, text: Str) {
-  require not start.is_empty(), text.starts_with(start)
-  claim text.char_list().first() == start.char_list().first()
 }

@@ -74,6 +74,8 @@ proof fn costs_are_beside_the_point(first: [Node], second: [Node], room: Room) {
   } by {
     spec twin = twin_route(first, second, route, first.size - 1)
     alike_routes_leave_same_space(route, twin, room)
+
+    // The twin is the route that the claim says there is.
     prove graph.is_solution(second, twin, room)
   }
 }

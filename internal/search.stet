@@ -93,14 +93,18 @@ fn extended(frontiers: [Frontier], arrivals: [Move], room: Room) -> List<Draft> 
   var drafts = List<Draft>()
   drafts.reserve(arrivals.sum(move => frontiers[move.from].size))
   for arrival, move in arrivals {
-    // Each draft comes of a real move, and each earlier move has been tried from every draft.
+    // Each draft comes of a real move.
     invariant every made in drafts { is_extension(frontiers, arrivals, room, made) }
+
+    // Each earlier move has been tried from every draft.
     invariant covers_moves(drafts, frontiers, arrivals[..arrival], room, gaps_matter: true)
 
     spec before = drafts
     damage = move.step.damage()
     for previous, draft in frontiers[move.from] {
       invariant every made in drafts { is_extension(frontiers, arrivals, room, made) }
+
+      // No draft of an earlier move is lost.
       invariant before.is_prefix_of(drafts)
       invariant covers_move(drafts, frontiers[move.from][..previous], move, room, gaps_matter: true)
 

@@ -141,6 +141,8 @@ proof fn draft_has_route(nodes: [Node], room: Room, frontiers: [Frontier], at: I
       is_conditional(nodes),
       frontiers[at],
     )
+
+    // So the draft comes of the move and the earlier draft that it names.
     prove is_extension(frontiers[..at], nodes[at].arrivals, room, draft)
     spec move = nodes[at].arrivals[draft.arrival]
     draft_has_route(nodes, room, frontiers, move.from, draft.previous)
@@ -172,8 +174,12 @@ proof fn no_route_is_missed(
     spec gaps_matter = is_conditional(nodes)
     last_step_adds_its_score(route)
     no_route_is_missed(nodes, room, frontiers, earlier, move.from)
+
+    // The draft that matches the earlier route was tried with this move.
     prove is_frontier(frontiers[..at], nodes[at].arrivals, room, gaps_matter, frontiers[at])
     prove covers_move(frontiers[at], frontiers[move.from], move, room, gaps_matter)
+
+    // Its line ends as the route's does, or else the move doesn't depend on that.
     prove gaps_matter or move.step.condition is :always
   }
 }
