@@ -50,10 +50,11 @@ fn add_field(edit nodes: List<Node>, field: Field) {
   }
 
   points = wording.wordings(field)
-  for at, words in points {
+  spec all = points
+  for at, words in take points {
     invariant before.is_prefix_of(nodes) and nodes.size == before.size + at
     invariant every done in 0..at {
-      has_words(field, points[done], start, nodes[start + 1 + done].arrivals)
+      has_words(field, all[done], start, nodes[start + 1 + done].arrivals)
     }
 
     nodes.push(Node { arrivals: word_moves(field, words, start) })
@@ -62,9 +63,9 @@ fn add_field(edit nodes: List<Node>, field: Field) {
   spec printed = nodes
   prove is_added(before, printed)
   prove every route: List<Step> {
-    walks(printed, route, start, printed.size - 1) == is_read(field, points, route, points.size)
+    walks(printed, route, start, printed.size - 1) == is_read(field, all, route, all.size)
   } by {
-    walks_are_readings(field, points, printed, start, route, points.size)
+    walks_are_readings(field, all, printed, start, route, all.size)
   }
 
   if field.importance is :optional(cost) {
@@ -86,31 +87,32 @@ fn absence(field: Field) -> Placement {
   if field.join is none { :close_line } else { :nothing }
 }
 
-fn word_moves(field: Field, words: [Word], start: Size) -> List<Move> {
-  claim has_words(field, words, start, result)
+fn word_moves(field: Field, take words: List<Word>, start: Size) -> List<Move> {
+  claim has_words(field, old words, start, result)
 
   var moves = List<Move>()
   moves.reserve(2 * words.size)
-  for word in words {
+  for word in take words {
+    from = start + word.from
     steps = word_steps(field, word)
     spec earlier = moves
     spec added = steps
     for done, step in take steps {
       invariant earlier.is_prefix_of(moves) and moves.size == earlier.size + done
       invariant every n in earlier.size..moves.size {
-        moves[n].from == start + word.from and moves[n].step == added[n - earlier.size]
+        moves[n].from == from and moves[n].step == added[n - earlier.size]
       }
 
-      moves.push(Move { from: start + word.from, step })
+      moves.push(Move { from, step })
     }
   }
 
   moves
 }
 
-fn word_steps(field: Field, word: Word) -> List<Step> {
+fn word_steps(field: Field, take word: Word) -> List<Step> {
   claim every step: Step {
-    result.has(step) == prints_term(field, word.term(), word.from == 0, step)
+    result.has(step) == prints_term(field, (old word).term(), old word.from == 0, step)
   }
 
   piece = Piece(word.fragment.text)

@@ -109,7 +109,11 @@ fn extended(frontiers: [Frontier], arrivals: [Move], room: Room) -> List<Draft> 
       invariant covers_move(drafts, frontiers[move.from][..previous], move, room, gaps_matter: true)
 
       space = draft.space.after(move.step, room) else continue
-      drafts.push(Draft { space, damage: draft.damage.plus(damage), arrival, previous })
+      next = Draft { space, damage: draft.damage.plus(damage), arrival, previous }
+
+      // A new line leaves many drafts with the same space, and those needn't all be sorted.
+      if drafts.last() is some(last) and last.makes_needless(next) { continue }
+      drafts.push(next)
     }
 
     // Without this the proof takes a search so long that a caller's release may not find it.
@@ -153,6 +157,14 @@ fn pruned(take drafts: List<Draft>, gaps_matter: Bool) -> Frontier {
   }
 
   frontier
+}
+
+fn Draft.makes_needless(self, other: Draft) -> Bool {
+  claim if result {
+    @space == other.space and @damage.score().is_as_good_as(other.damage.score())
+  }
+
+  @space == other.space and @rank() <= other.rank()
 }
 
 // Lower is better. The counts come before the space so that nothing is given up without need, even
