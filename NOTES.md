@@ -29,6 +29,7 @@
 - The most text is the most characters in the printed words, not counting the spaces between them, any separator or an added hyphen. A no-break space that's kept does count.
 - A field may join across a dropped or blank one only if that one could have joined too. It uses its own separator and cost.
 - If that separator is empty, and a numeral would then be printed straight after a numeral, one ordinary space goes between them. It counts as a separator, and is free and isn't listed. Other joins are never changed.
+- A line ends in a numeral if its last word does, read by itself, or if only accents have been joined to one that does.
 - A separator is printed only when its field shares a line, so never at a line's start or end.
 - A field may start on a shared line and then wrap, and the next may join its last line.
 - The blank characters are Unicode's White_Space, and its default ignorable characters that aren't control characters. A field, or a side of an abbreviation, is blank if it has no others.
