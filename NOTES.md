@@ -1,9 +1,5 @@
 # Notes
 
-## Open questions
-- Should an invisible character keep two numbers apart? "12" and U+200B, a missing field and then "3" get no space, since the numerals don't touch, but they look like "123". Nor does a separator of just U+200B, since it isn't empty.
-- A separator that starts with a numeral is printed as given, even across a missing field. Rule 16 is taken to be about the fields' own numerals.
-
 ## Rules that must always hold
 1. My text never runs off the label: there are never too many lines, and none is too long.
 2. A protected field is never shortened, split or dropped.
@@ -20,7 +16,7 @@
 13. Every word of a field that I put in capitals is printed in capitals, unless the field is protected.
 14. No other field's letters ever change their case.
 15. A program that only adds the package and calls it can be released.
-16. A missing field never puts a numeral straight after another.
+16. A missing field never puts a numeral straight after another, unless my own separator starts with one.
 17. In a room of a label's size, time and memory grow only in step with a word's length.
 
 ## Other rules

@@ -108,7 +108,9 @@ The characters that override the text's direction, U+202A to U+202E and U+2066 t
 ## Limits
 - There's no dictionary, so a Japanese name may be split in its middle, and "Hauptbahnhofstraße" only where it has soft hyphens.
 - Numerals in a name stay together as those in a number do, so "九十九里" is only split before "里".
-- Numbers are only kept apart across a missing field, and only if the separator is empty. Fields that you give side by side are joined as you asked, so "100" and "0005" can be "1000005", and every other separator is printed as given.
+- Numbers are only kept apart across a missing field, and only if the separator is empty. Fields that you give side by side are joined as you asked, so "100" and "0005" can be "1000005".
+- Any other separator is printed as given, even if it starts with a numeral. So "12", a missing field and a "3" that's joined by "0" are "1203".
+- An invisible character between two numerals gets no space, whether it's in a field or a separator. So "12" and U+200B, a missing field and "3" look like "123".
 - Capitals are the same in every language, so a Turkish "i" becomes "I" and not "İ", and a Greek capital keeps its accent.
 - The order in which right-to-left text is drawn is left to the printer.
 - A printer that counts bytes, or draws some characters twice as wide, needs a narrower room. An invisible character, such as a byte order mark, may count toward the width.
