@@ -121,6 +121,12 @@ test "a letter with a combining accent is one character" {
   expect fit([Field { ..person, text: "Zoe\u{308} Müller" }], room(1, 10)).cost == 0
 }
 
+test "half-width katakana's voicing marks aren't counted" {
+  building = Field { name: "building", text: "ｶﾞｲｴﾝﾏｴﾋﾞﾙﾃﾞｨﾝｸﾞ" }
+  expect fit([building], room(1, 12)).lines == [building.text]
+  expect refused([building], room(1, 11)) is some(["building"])
+}
+
 test "blank fields need no room" {
   expect fit([], room(0, 0)).lines.is_empty()
   blanks = [Field { ..person, text: "" }, Field { ..postcode, text: " " }]
@@ -136,6 +142,14 @@ test "a free join is made when it fits, and its separator is left out when it do
     == Layout { lines: ["Portland, Maine"], sacrifices: [], cost: 0 }
   expect fit([city, region], room(2, 14)).lines == ["Portland", "Maine"]
   expect fit([region], room(1, 15)).lines == ["Maine"]
+}
+
+test "a separator is printed even after the same punctuation" {
+  fields = [
+    Field { ..street, text: "12 Harbor Street," },
+    Field { ..city, text: "London", join: Join { separator: ", " } },
+  ]
+  expect fit(fields, room(1, 30)).lines == ["12 Harbor Street,, London"]
 }
 
 test "a join that costs something is only made when it's needed" {
@@ -184,6 +198,17 @@ test "two cheap fields are dropped to save a dear one, but not if they add up to
 
 test "a field that's free to drop is kept if it fits" {
   expect fit([optional(person, 0), city], room(2, 20)).lines == ["Ada Lovelace", "Portland"]
+}
+
+test "a field that's free to drop is dropped if keeping it would cost a wrap" {
+  company = Field { name: "company", text: "Globe Trading Company", importance: :optional(0) }
+  expect fit([company], room(9, 15)) == Layout {
+    lines: [],
+    sacrifices: [Sacrifice { field: "company", change: :dropped, cost: 0 }],
+    cost: 0,
+  }
+
+  expect fit([Field { ..company, wrap_cost: 0 }], room(9, 15)).lines == ["Globe Trading", "Company"]
 }
 
 test "of two drops that cost the same, it keeps the field with more text" {
@@ -399,6 +424,13 @@ test "an abbreviation is tidied as a field is, and listed as it was written" {
       sacrifices: [Sacrifice { field: "street", change: :abbreviated(phrase), cost: 1 }],
       cost: 1,
     }
+}
+
+test "a printed sacrifice keeps the control characters of a long form" {
+  phrase = Abbreviation { long: "North\nRoad", short: "NR" }
+  layout = fit([Field { ..street, text: "North Road", abbreviations: [phrase] }], room(1, 2))
+  expect layout.lines == ["NR"]
+  expect layout.sacrifices.map(made => "{made}") == ["street: North\nRoad became NR (cost 1)"]
 }
 
 test "a short form isn't shortened again" {

@@ -61,3 +61,43 @@ test "a numeral includes its accents, even those from another field" {
   expect fitted([glued("x", "2"), glued("x", "\u{301}"), no_building, floor]) == "2\u{301} 15F"
   expect fitted([glued("x", "e"), glued("x", "\u{301}"), no_building, floor]) == "e\u{301}15F"
 }
+
+test "an invisible character between two numerals gets no space" {
+  three = glued("x", "3")
+  fields = each(
+    [glued("x", "12\u{200b}"), no_building, three],
+    [glued("x", "12"), no_building, Field { ..three, join: Join { separator: "\u{200b}" } }],
+  )
+  expect fitted(fields, 1, 9) == "12\u{200b}3"
+}
+
+test "a separator that starts with a numeral is printed as given across a missing field" {
+  three = Field { name: "x", text: "3", join: Join { separator: "0" } }
+  expect fitted([glued("x", "12"), no_building, three], 1, 9) == "1203"
+}
+
+test "a join across a missing field is paid for once, and only if it's needed" {
+  fields = [block, no_building, Field { ..floor, join: Join { separator: "", cost: 2 } }]
+  expect fitted(fields, 1, 12) == "丸の内1-9-2 15F; floor: shares a line (cost 2)"
+  expect fitted(fields, 2, 12) == "丸の内1-9-2 / 15F"
+}
+
+test "each numeral is kept apart across a missing field, and is never split from another" {
+  numeral = each("0123456789〇一二三四五六七八九十百千万".char_list())
+  fields = [glued("x", "1{numeral}"), no_building, glued("x", "{numeral}F")]
+  expect fitted(fields, 1, 5) == "1{numeral} {numeral}F"
+  number = Field { name: "number", text: "{numeral}{numeral}", split_cost: 1 }
+  expect fit([number], Room { lines: 2, width: 1 }) fails DoesNotFit { fields: ["number"] }
+}
+
+test "the last piece of a split word is kept apart from a number after a dropped field" {
+  fields = [
+    Field { ..block, text: "東京都千代田区丸の内1-9-2", split_cost: 1 },
+    Field { ..building, split_cost: 1 },
+    floor,
+  ]
+  roomy = fit(fields, Room { lines: 3, width: 10 })
+  expect roomy.lines == ["東京都千代田区丸の内", "1-9-2グラントウ", "キョウ15F"] and roomy.cost == 2
+  tight = fit(fields, Room { lines: 2, width: 10 })
+  expect tight.lines == ["東京都千代田区丸の内", "1-9-2 15F"] and tight.cost == 6
+}
