@@ -249,7 +249,7 @@ fn cheapest_steps(fields: [Field], room: Room) -> List<graph.Step>? {
     }
   }
 
-  proof graph.space_is_always_exact(room)
+  proof graph.cursor_is_always_exact(room)
   search.cheapest_route(choices.graph_of(fields), room)
 }
 

@@ -130,7 +130,7 @@ pub spec fn is_printable(text: [u8]) -> Bool {
 spec fn is_printable_step(step: Step) -> Bool {
   match step.placement {
     :start_line(piece) | :hyphenate(piece) | :extend_line(piece) => is_printable(piece.text)
-    :close_line | :nothing => true
+    :close_line | :leave_open => true
   }
 }
 

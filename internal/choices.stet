@@ -84,7 +84,7 @@ fn add_field(edit nodes: List<Node>, field: Field) {
 // A field that can't join the line before it closes that line even when it isn't printed. Otherwise
 // a region, which may follow its city, could end up on the street's line.
 fn absence(field: Field) -> Placement {
-  if field.join is none { :close_line } else { :nothing }
+  if field.join is none { :close_line } else { :leave_open }
 }
 
 fn word_moves(field: Field, take words: List<Word>, start: Size) -> List<Move> {

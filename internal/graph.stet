@@ -43,17 +43,18 @@ fn Charge.sacrifice(self) -> Sacrifice {
   Sacrifice { field: @field, change, cost: @cost }
 }
 
-// Where a step may be taken. A gap is where a numeral ends the line, and the next field is missing.
+// Where a step may be taken. `Ending` says what a gap is.
 pub type Condition = always | at_gap | not_at_gap
 
-// What a step does on the label. After `close_line`, nothing more may go on the current line.
-// `hyphenate` adds a hyphen to the current line, and then starts the next.
+// What a step does on the label. `hyphenate` adds a hyphen to the current line, and then starts the
+// next. A missing field prints nothing: it either closes the current line, so that no more may go
+// on it, or leaves it open to the next field.
 pub type Placement =
   | start_line(Piece)
   | hyphenate(Piece)
   | extend_line(Piece)
   | close_line
-  | nothing
+  | leave_open
 
 // Text that stays together on one line.
 pub type Piece {
@@ -121,47 +122,71 @@ pub fn Damage.plus(self, other: Damage) -> Damage {
   }
 }
 
+// Where a route has got to on the label, which is all that decides the steps that can follow it.
+pub data Cursor { space: Space, ending: Ending }
+
+pub fn Cursor.at_start(room: Room) -> Cursor {
+  Cursor { space: Space { lines: room.lines, characters: 0 }, ending: :plain }
+}
+
+// Returns none if the step can't be taken here, or doesn't fit.
+pub inline fn Cursor.after(self, step: Step, room: Room) -> Cursor? {
+  if not @ending.meets(step.condition) { return none }
+  ending = @ending.after(step.placement)
+  Cursor { space: try @space.after(step.placement, room), ending }
+}
+
 // The room that's left: the lines not yet started, and the characters free on the current one.
-pub data Space { lines: Count, characters: Count, ending: Ending = :plain }
+pub data Space { lines: Count, characters: Count }
 
-// How the current line ends, which decides the conditions that hold there.
-pub type Ending = plain | numeral | gap
-
-fn Ending.after(self, piece: Piece) -> Ending {
-  if piece.ends_with_numeral or piece.is_accents and self is not :plain { :numeral } else { :plain }
-}
-
-pub fn Space.at_start(room: Room) -> Space { Space { lines: room.lines, characters: 0 } }
-
-inline fn Space.on_next_line(self, piece: Piece, room: Room) -> Space? {
-  if @lines == 0 or piece.width > room.width { return none }
-  Space {
-    lines: @lines - 1,
-    characters: room.width - piece.width,
-    ending: Ending.plain.after(piece),
-  }
-}
-
-// Returns none if the step doesn't fit, or can't be taken here.
-pub inline fn Space.after(self, step: Step, room: Room) -> Space? {
-  if step.condition == (if @ending is :gap { :not_at_gap } else { :at_gap }) { return none }
-  match step.placement {
+// Returns none if it doesn't fit.
+inline fn Space.after(self, placement: Placement, room: Room) -> Space? {
+  match placement {
     :start_line(piece) => @on_next_line(piece, room)
     :hyphenate(piece) => if @characters == 0 { none } else { @on_next_line(piece, room) }
     :extend_line(piece) => {
       if piece.width > @characters { return none }
-      Space { lines: @lines, characters: @characters - piece.width, ending: @ending.after(piece) }
+      Space { lines: @lines, characters: @characters - piece.width }
     }
     :close_line => Space { lines: @lines, characters: 0 }
-    :nothing => if @ending is :numeral { Space { ..self, ending: :gap } } else { self }
+    :leave_open => self
   }
 }
 
+inline fn Space.on_next_line(self, piece: Piece, room: Room) -> Space? {
+  if @lines == 0 or piece.width > room.width { return none }
+  Space { lines: @lines - 1, characters: room.width - piece.width }
+}
+
 // A spare line doesn't make up for fewer characters, since moving to it may cost a wrap.
-pub fn Space.is_at_least(self, other: Space, gaps_matter: Bool) -> Bool {
-  @lines >= other.lines
-    and @characters >= other.characters
-    and (not gaps_matter or @ending == other.ending)
+pub fn Space.is_at_least(self, other: Space) -> Bool {
+  @lines >= other.lines and @characters >= other.characters
+}
+
+// How the open line ends. A gap is a numeral and then a missing field, where another numeral would
+// look like part of the same number.
+pub type Ending = plain | numeral | gap
+
+inline fn Ending.meets(self, condition: Condition) -> Bool {
+  needs_gap = condition is :at_gap
+  is_gap = self is :gap
+  condition is :always or needs_gap == is_gap
+}
+
+inline fn Ending.after(self, placement: Placement) -> Ending {
+  match placement {
+    :start_line(piece) | :hyphenate(piece) => if piece.ends_with_numeral {
+      :numeral
+    } else {
+      :plain
+    }
+    :extend_line(piece) => {
+      adds_accents_to_numeral = piece.is_accents and self is :numeral | :gap
+      if piece.ends_with_numeral or adds_accents_to_numeral { :numeral } else { :plain }
+    }
+    :close_line => :plain
+    :leave_open => if self is :plain { :plain } else { :gap }
+  }
 }
 
 // The route has to fit some room, or it might extend a line before it has started one.
@@ -184,7 +209,7 @@ pub fn layout_of(route: [Step]) -> Layout {
         lines.push(piece.text)
       }
       :extend_line(piece) => lines[lines.size - 1].add(piece.text)
-      :close_line | :nothing => {}
+      :close_line | :leave_open => {}
     }
 
     sacrifices.append(step.charges.map(charge => charge.sacrifice()))
@@ -209,7 +234,7 @@ pub spec fn Damage.score(self) -> Score {
 
 // Whether the route goes from the first node to the last, within the room.
 pub spec fn is_solution(nodes: [Node], route: [Step], room: Room) -> Bool {
-  leads_to(nodes, route, nodes.size - 1) and space_after(route, room) is not none
+  leads_to(nodes, route, nodes.size - 1) and cursor_after(route, room) is not none
 }
 
 pub spec fn leads_to(nodes: [Node], route: [Step], at: Int) -> Bool {
@@ -232,10 +257,10 @@ pub spec fn last_move(nodes: [Node], route: [Step], at: Int) -> Move {
   }) else never
 }
 
-pub spec fn space_after(route: [Step], room: Room) -> Space? {
-  last = route.last() else return Space.at_start(room)
-  space = try space_after(route[..route.size - 1], room)
-  space.after(last, room)
+pub spec fn cursor_after(route: [Step], room: Room) -> Cursor? {
+  last = route.last() else return Cursor.at_start(room)
+  cursor = try cursor_after(route[..route.size - 1], room)
+  cursor.after(last, room)
 }
 
 pub spec fn is_no_wider(lines: [Text], widths: [Int]) -> Bool {
@@ -252,35 +277,37 @@ proof fn hyphen_adds_one(line: Text, longer: Text, hyphen: Text) {
   prove unicode.grapheme_count(hyphen) <= 1
 }
 
-// Counting down the space that's left lets through just the routes that fit.
-pub proof fn space_is_exact(route: [Step], room: Room) {
+// Moving the cursor a step at a time lets through just the routes that fit.
+pub proof fn cursor_is_exact(route: [Step], room: Room) {
   decreases route.size
 
   spec widths = widths_of(route)
-  claim (space_after(route, room) is not none) == fits(route, room)
-  claim if space_after(route, room) is some(space) {
-    space.lines == room.lines - widths.size
-      and (space.ending is not :plain) == rules.is_after_numeral(route)
-      and (space.ending is :gap) == rules.is_at_gap(route)
+  claim (cursor_after(route, room) is not none) == fits(route, room)
+  claim if cursor_after(route, room) is some(cursor) {
+    cursor.space.lines == room.lines - widths.size
+      and (cursor.ending is not :plain) == rules.is_after_numeral(route)
+      and (cursor.ending is :gap) == rules.is_at_gap(route)
       and if is_open(route) {
-        widths.size > 0 and space.characters == room.width - widths[widths.size - 1]
+        widths.size > 0 and cursor.space.characters == room.width - widths[widths.size - 1]
       } else {
-        space.characters == 0
+        cursor.space.characters == 0
       }
   }
 
-  if route.size > 0 { space_is_exact(route[..route.size - 1], room) }
+  if route.size > 0 { cursor_is_exact(route[..route.size - 1], room) }
 }
 
-pub proof fn space_is_always_exact(room: Room) {
-  claim every route: List<Step> { (space_after(route, room) is not none) == fits(route, room) } by {
-    space_is_exact(route, room)
+pub proof fn cursor_is_always_exact(room: Room) {
+  claim every route: List<Step> {
+    (cursor_after(route, room) is not none) == fits(route, room)
+  } by {
+    cursor_is_exact(route, room)
   }
 }
 
 pub proof fn lines_are_counted(route: [Step], room: Room) {
-  claim if space_after(route, room) is some(space) {
-    lines_of(route).size == room.lines - space.lines
-      and (space.characters == 0 or lines_of(route).size > 0)
+  claim if cursor_after(route, room) is some(cursor) {
+    lines_of(route).size == room.lines - cursor.space.lines
+      and (cursor.space.characters == 0 or lines_of(route).size > 0)
   }
 }

@@ -56,7 +56,7 @@ spec fn shows(step: Step, text: [u8]) -> Bool {
   match step.placement {
     :start_line(piece) | :hyphenate(piece) | :extend_line(piece) =>
       appears_at(piece.text.bytes, text, piece.text.size - text.size)
-    :close_line | :nothing => false
+    :close_line | :leave_open => false
   }
 }
 
@@ -154,7 +154,7 @@ proof fn no_field_is_skipped(fields: [Field], route: [Step]) {
 }
 
 pub proof fn protected_fields_are_printed(fields: [Field], route: [Step], room: Room) {
-  require arranges(fields, route), graph.space_after(route, room) is not none
+  require arranges(fields, route), graph.cursor_after(route, room) is not none
   claim every field in fields {
     if is_verbatim(field) {
       any line in lines_of(route) { is_within(field.text.bytes, line) }
@@ -167,7 +167,7 @@ pub proof fn protected_fields_are_printed(fields: [Field], route: [Step], room: 
 
 pub proof fn no_word_vanishes(fields: [Field], route: [Step], room: Room) {
   require every field in fields { is_valid(field) }
-  require arranges(fields, route), graph.space_after(route, room) is not none
+  require arranges(fields, route), graph.cursor_after(route, room) is not none
 
   spec listed = route.flat_map(step => sacrifices_of(step))
   claim every field in fields {
@@ -218,7 +218,7 @@ pub spec fn run_together(lines: [[u8]], text: [u8]) -> Bool {
 
 pub proof fn pieces_make_up_words(fields: [Field], route: [Step], room: Room) {
   require every field in fields { is_valid(field) }
-  require arranges(fields, route), graph.space_after(route, room) is not none
+  require arranges(fields, route), graph.cursor_after(route, room) is not none
   claim any whole: Rejoined {
     run_together(lines_of(route), whole.text) and every field in fields {
       if is_changeable(field) and not lists_loss(field, route) {
@@ -232,7 +232,7 @@ pub proof fn pieces_make_up_words(fields: [Field], route: [Step], room: Room) {
 }
 
 proof fn lines_run_together(route: [Step], room: Room) {
-  require graph.space_after(route, room) is not none
+  require graph.cursor_after(route, room) is not none
   decreases route.size
   claim run_together(lines_of(route), flow(route, ""))
 
@@ -250,7 +250,7 @@ proof fn lines_run_together(route: [Step], room: Room) {
         one_more_line(hyphenated, flow(earlier, ""), piece.text)
       }
       :extend_line(piece) => last_line_grows(lines_of(earlier), flow(earlier, ""), piece.text)
-      :close_line | :nothing => {}
+      :close_line | :leave_open => {}
     }
   }
 }
@@ -304,7 +304,7 @@ spec fn flow(steps: [Step], gap: [u8]) -> [u8] {
   flow(steps[..steps.size - 1], gap) + match last.placement {
     :start_line(piece) | :hyphenate(piece) => gap + piece.text.bytes
     :extend_line(piece) => piece.text.bytes
-    :close_line | :nothing => []
+    :close_line | :leave_open => []
   }
 }
 
@@ -446,7 +446,7 @@ proof fn pieces_make_word(
 }
 
 proof fn unbroken_word_is_on_one_line(route: [Step], room: Room, word: [u8]) {
-  require graph.space_after(route, room) is not none, word.size > 0, not word.has(' ')
+  require graph.cursor_after(route, room) is not none, word.size > 0, not word.has(' ')
   decreases route.size
 
   spec text = flow(route, " ")
@@ -473,7 +473,7 @@ proof fn unbroken_word_is_on_one_line(route: [Step], room: Room, word: [u8]) {
         spec head = before[..before.size - line.size - 1]
         is_on_one_side(word, head, line + piece.text.bytes)
       }
-      :close_line | :nothing => {}
+      :close_line | :leave_open => {}
     }
   }
 }
@@ -484,7 +484,7 @@ proof fn is_on_one_side(word: [u8], left: [u8], right: [u8]) {
 }
 
 proof fn printed_text_stays(route: [Step], room: Room, text: [u8]) {
-  require graph.space_after(route, room) is not none, any step in route { shows(step, text) }
+  require graph.cursor_after(route, room) is not none, any step in route { shows(step, text) }
   decreases route.size
   claim any line in lines_of(route) { is_within(text, line) }
 

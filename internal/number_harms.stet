@@ -6,7 +6,7 @@ part of harms
 pub proof fn numbers_stay_apart(fields: [Field], steps: [Step], room: Room, left: Int, right: Int) {
   require rules.is_layout(fields, steps, room), every field in fields { has_plain_separator(field) }
   require 0 <= left, left + 1 < right < steps.size
-  require every between in left + 1..right { steps[between].placement is :nothing }
+  require every between in left + 1..right { steps[between].placement is :leave_open }
   claim not (leaves_numeral(steps[left]) and adds_numeral(steps[right]))
 
   if leaves_numeral(steps[left]) {
@@ -33,7 +33,7 @@ spec fn adds_numeral(step: Step) -> Bool {
 
 proof fn numeral_stays_last(steps: [Step], left: Int) {
   require 0 <= left < steps.size, leaves_numeral(steps[left])
-  require every later in left + 1..steps.size { steps[later].placement is :nothing }
+  require every later in left + 1..steps.size { steps[later].placement is :leave_open }
   decreases steps.size
   claim rules.is_after_numeral(steps)
 
@@ -57,7 +57,7 @@ spec fn heeds_gap(step: Step) -> Bool {
 
 proof fn gaps_are_heeded(fields: [Field], steps: [Step], at: Int) {
   require arranges(fields, steps), every field in fields { has_plain_separator(field) }
-  require 0 < at < steps.size, steps[at - 1].placement is :nothing
+  require 0 < at < steps.size, steps[at - 1].placement is :leave_open
   decreases fields.size
   claim heeds_gap(steps[at])
 
@@ -72,7 +72,7 @@ proof fn gaps_are_heeded(fields: [Field], steps: [Step], at: Int) {
 proof fn placing_heeds_gap(field: Field, steps: [Step]) {
   require places(field, steps), steps.size > 0, has_plain_separator(field)
   claim heeds_gap(steps[0])
-  claim steps.size == 1 or every step in steps { step.placement is not :nothing }
+  claim steps.size == 1 or every step in steps { step.placement is not :leave_open }
 
   prove every wording: Wording {
     if is_wording(field, wording.terms) and prints(field, wording.terms, steps) {

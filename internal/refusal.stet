@@ -2,7 +2,7 @@
 
 import ../fieldfit { Field, Importance, Room }
 import ./choices
-import ./graph { Charge, Node, Step, leads_to, space_after }
+import ./graph { Charge, Node, Step, cursor_after, leads_to }
 import ./harms
 import ./rules {
   arranges, blanked, contenders, has_layout, is_blank, is_layout, is_left_over, names_of, places,
@@ -100,6 +100,6 @@ fn can_fit(fields: [Field], room: Room) -> Bool {
   prove have_same_shape(priced, nodes)
   proof costs_are_beside_the_point(priced, nodes, room)
   proof costs_are_beside_the_point(nodes, priced, room)
-  proof graph.space_is_always_exact(room)
+  proof graph.cursor_is_always_exact(room)
   search.cheapest_route(nodes, room) is not none
 }

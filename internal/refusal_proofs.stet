@@ -34,13 +34,13 @@ spec fn are_alike(first: [Step], second: [Step]) -> Bool {
   first.size == second.size and every at, step in first { do_the_same(step, second[at]) }
 }
 
-proof fn alike_routes_leave_same_space(first: [Step], second: [Step], room: Room) {
+proof fn alike_routes_leave_same_cursor(first: [Step], second: [Step], room: Room) {
   require are_alike(first, second)
   decreases first.size
-  claim space_after(first, room) == space_after(second, room)
+  claim cursor_after(first, room) == cursor_after(second, room)
 
   if first.size > 0 {
-    alike_routes_leave_same_space(first[..first.size - 1], second[..first.size - 1], room)
+    alike_routes_leave_same_cursor(first[..first.size - 1], second[..first.size - 1], room)
   }
 }
 
@@ -73,7 +73,7 @@ proof fn costs_are_beside_the_point(first: [Node], second: [Node], room: Room) {
     }
   } by {
     spec twin = twin_route(first, second, route, first.size - 1)
-    alike_routes_leave_same_space(route, twin, room)
+    alike_routes_leave_same_cursor(route, twin, room)
 
     // The twin is the route that the claim says there is.
     prove graph.is_solution(second, twin, room)
@@ -84,7 +84,7 @@ proof fn costs_are_beside_the_point(first: [Node], second: [Node], room: Room) {
 spec fn omission(field: Field) -> Step {
   claim if is_blank(field.text) or field.importance is :optional(_) { places(field, [result]) }
 
-  placement: graph.Placement = if field.join is none { :close_line } else { :nothing }
+  placement: graph.Placement = if field.join is none { :close_line } else { :leave_open }
   if not is_blank(field.text) and field.importance is :optional(cost) {
     return Step { placement, charges: [Charge { field: field.name, change: :dropped, cost }] }
   }
@@ -98,14 +98,14 @@ proof fn blanks_fit(fields: [Field], room: Room) {
 
   spec steps = fields.map(field => omission(field))
   omissions_fit(fields, steps, room)
-  graph.space_is_exact(steps, room)
+  graph.cursor_is_exact(steps, room)
 }
 
 proof fn omissions_fit(fields: [Field], steps: [Step], room: Room) {
   require steps.size == fields.size,
     every at, field in fields { is_blank(field.text) and steps[at] == omission(field) }
   decreases fields.size
-  claim arranges(fields, steps) and space_after(steps, room) is not none
+  claim arranges(fields, steps) and cursor_after(steps, room) is not none
 
   if fields.size > 0 {
     spec cut = fields.size - 1
@@ -145,8 +145,8 @@ proof fn optional_fields_can_go(fewer: [Field], more: [Field], room: Room) {
     if is_layout(fewer, steps, room) { has_layout(more, room) }
   } by {
     spec twin = with_omissions(fewer, more, steps)
-    alike_routes_leave_same_space(steps, twin, room)
-    graph.space_is_exact(steps, room)
-    graph.space_is_exact(twin, room)
+    alike_routes_leave_same_cursor(steps, twin, room)
+    graph.cursor_is_exact(steps, room)
+    graph.cursor_is_exact(twin, room)
   }
 }

@@ -50,7 +50,7 @@ pub spec fn places(field: Field, steps: [Step]) -> Bool {
 
 // A blank field is left out for nothing, and an optional one at its cost.
 pub spec fn leaves_out(field: Field, step: Step) -> Bool {
-  if step.placement != (if field.join is none { :close_line } else { :nothing }) { return false }
+  if step.placement != (if field.join is none { :close_line } else { :leave_open }) { return false }
   if step.kept != 0 or step.condition is not :always { return false }
   if is_blank(field.text) { return step.charges.is_empty() }
   field.importance is :optional(cost) and step.charges == listed(field, :dropped, cost)
@@ -95,7 +95,7 @@ pub spec fn prints_term(field: Field, term: Term, is_first: Bool, step: Step) ->
       piece.text == separator + term.text and step.charges == joining + shortening
     }
     :extend_line(piece) => piece.text == " ".bytes + term.text and step.charges == shortening
-    :hyphenate(_) | :close_line | :nothing => false
+    :hyphenate(_) | :close_line | :leave_open => false
   }
 }
 
@@ -106,7 +106,7 @@ spec fn continues_word(field: Field, seam: Seam, text: [u8], step: Step) -> Bool
     :start_line(piece) | :hyphenate(piece) => piece.text == text
       and (step.placement is :hyphenate(_)) == seam.adds_hyphen
       and lists_split(field, seam.word, step.charges)
-    :close_line | :nothing => false
+    :close_line | :leave_open => false
   }
 }
 
@@ -463,7 +463,7 @@ pub spec fn widths_of(steps: [Step]) -> [Int] {
       width = widths.last() else return []
       widths.with_item_at(widths.size - 1, width + piece.width)
     }
-    :close_line | :nothing => widths
+    :close_line | :leave_open => widths
   }
 }
 
@@ -477,7 +477,7 @@ pub spec fn is_connected(steps: [Step]) -> Bool {
 
 // Whether a numeral ends the open line, and a field has been left out since it was printed.
 pub spec fn is_at_gap(steps: [Step]) -> Bool {
-  steps.last() is some(last) and last.placement is :nothing and is_after_numeral(steps)
+  steps.last() is some(last) and last.placement is :leave_open and is_after_numeral(steps)
 }
 
 pub spec fn is_after_numeral(steps: [Step]) -> Bool {
@@ -488,7 +488,7 @@ pub spec fn is_after_numeral(steps: [Step]) -> Bool {
     :extend_line(piece) => ends_with_numeral(piece.text)
       or was_after_numeral and piece.width == 1 and is_accents(piece.text)
     :close_line => false
-    :nothing => was_after_numeral
+    :leave_open => was_after_numeral
   }
 }
 
@@ -497,7 +497,7 @@ pub spec fn is_open(steps: [Step]) -> Bool {
   match last.placement {
     :start_line(_) | :hyphenate(_) | :extend_line(_) => true
     :close_line => false
-    :nothing => is_open(steps[..steps.size - 1])
+    :leave_open => is_open(steps[..steps.size - 1])
   }
 }
 
@@ -514,7 +514,7 @@ pub spec fn lines_of(steps: [Step]) -> [[u8]] {
       line = lines.last() else return []
       lines.with_item_at(lines.size - 1, line + piece.text.bytes)
     }
-    :close_line | :nothing => lines
+    :close_line | :leave_open => lines
   }
 }
 

@@ -1,21 +1,38 @@
 // Finds the least damaging route through a graph that fits a room.
 //
 // It visits the nodes in order, and keeps a frontier for each: the drafts that reach it, without
-// those that another matches or beats in both space and damage. So a frontier has at most one draft
-// for each amount of space, however many routes there are.
+// those that another can stand in for with no more damage. That takes at least as much space, and a
+// line whose ending allows the same steps. So a frontier has at most one draft for each cursor,
+// however many routes there are.
 
 import ../fieldfit { Room }
-import ./graph { Damage, Move, Node, Space, Step, is_solution, leads_to, space_after }
+import ./graph { Cursor, Damage, Move, Node, Space, Step, cursor_after, is_solution, leads_to }
 import ./rules { Score, is_as_good, score_of }
 
 part search_proofs
 
 // A route as far as some node. `arrival` is the index of its last move among that node's arrivals,
 // and `previous` is the index of the draft that it extends, in the frontier where that move starts.
-data Draft { space: Space, damage: Damage, arrival: Size, previous: Size }
+data Draft { cursor: Cursor, damage: Damage, arrival: Size, previous: Size }
 
 // The best draft is first.
 type Frontier = List<Draft>
+
+// What two drafts are compared by, besides their damage. Telling endings apart can more than double
+// the drafts that are kept, so that's only done in a graph where some step depends on one.
+type Comparison = by_space | by_space_and_ending
+
+fn comparison_for(nodes: [Node]) -> Comparison {
+  claim result == needed_comparison(nodes)
+
+  has_conditions = nodes.any(node => node.arrivals.any(move => move.step.condition is not :always))
+  if has_conditions { :by_space_and_ending } else { :by_space }
+}
+
+// Whether whatever can follow the second cursor can also follow the first.
+fn Comparison.can_stand_in(self, first: Cursor, second: Cursor) -> Bool {
+  (first.ending == second.ending or self is :by_space) and first.space.is_at_least(second.space)
+}
 
 // Returns none if no route fits.
 pub fn cheapest_route(nodes: [Node], room: Room) -> List<Step>? {
@@ -28,20 +45,20 @@ pub fn cheapest_route(nodes: [Node], room: Room) -> List<Step>? {
   spec last = frontiers[nodes.size - 1]
   prove every other: List<Step> {
     if is_solution(nodes, other, room) {
-      space_after(other, room) is some(space)
+      cursor_after(other, room) is some(cursor)
         and last.size > 0
-        and last[0].is_as_good_as(space, score_of(other))
+        and last[0].is_as_good_as(cursor.space, score_of(other))
     }
   } by {
     no_route_is_missed(nodes, room, frontiers, other, nodes.size - 1)
   }
 
   prove every route: List<Step> {
-    if space_after(route, room) is some(space) {
-      space.lines == room.lines - rules.widths_of(route).size
+    if cursor_after(route, room) is some(cursor) {
+      cursor.space.lines == room.lines - rules.widths_of(route).size
     }
   } by {
-    graph.space_is_exact(route, room)
+    graph.cursor_is_exact(route, room)
   }
 
   if frontiers[nodes.size - 1].is_empty() { return none }
@@ -53,42 +70,35 @@ fn explore(nodes: [Node], room: Room) -> List<Frontier> {
   require nodes.size > 0
   claim is_explored(nodes, room, result)
 
-  gaps_matter = has_conditions(nodes)
+  comparison = comparison_for(nodes)
   var frontiers: List<Frontier> = [[empty_draft(room)]]
   frontiers.reserve(nodes.size)
   for at in 1..nodes.size {
-    frontier = next_frontier(frontiers, nodes[at].arrivals, room, gaps_matter)
+    frontier = next_frontier(frontiers, nodes[at].arrivals, room, comparison)
     frontiers.push(frontier)
   }
 
   frontiers
 }
 
-// In most graphs no step depends on how a line ends, and then no draft is worth keeping for that.
-fn has_conditions(nodes: [Node]) -> Bool {
-  claim result == is_conditional(nodes)
-
-  nodes.any(node => node.arrivals.any(move => move.step.condition is not :always))
-}
-
 fn empty_draft(room: Room) -> Draft {
-  Draft { space: Space.at_start(room), damage: Damage {}, arrival: 0, previous: 0 }
+  Draft { cursor: Cursor.at_start(room), damage: Damage {}, arrival: 0, previous: 0 }
 }
 
 fn next_frontier(
   frontiers: [Frontier],
   arrivals: [Move],
   room: Room,
-  gaps_matter: Bool,
+  comparison: Comparison,
 ) -> Frontier {
-  claim is_frontier(frontiers, arrivals, room, gaps_matter, result)
+  claim is_frontier(frontiers, arrivals, room, comparison, result)
 
-  pruned(extended(frontiers, arrivals, room), gaps_matter)
+  pruned(extended(frontiers, arrivals, room), comparison)
 }
 
 fn extended(frontiers: [Frontier], arrivals: [Move], room: Room) -> List<Draft> {
   claim every draft in result { is_extension(frontiers, arrivals, room, draft) }
-  claim covers_moves(result, frontiers, arrivals, room, gaps_matter: true)
+  claim tries_moves(result, frontiers, arrivals, room)
 
   var drafts = List<Draft>()
   drafts.reserve(arrivals.sum(move => frontiers[move.from].size))
@@ -97,7 +107,7 @@ fn extended(frontiers: [Frontier], arrivals: [Move], room: Room) -> List<Draft> 
     invariant every made in drafts { is_extension(frontiers, arrivals, room, made) }
 
     // Each earlier move has been tried from every draft.
-    invariant covers_moves(drafts, frontiers, arrivals[..arrival], room, gaps_matter: true)
+    invariant tries_moves(drafts, frontiers, arrivals[..arrival], room)
 
     spec before = drafts
     damage = move.step.damage()
@@ -106,29 +116,29 @@ fn extended(frontiers: [Frontier], arrivals: [Move], room: Room) -> List<Draft> 
 
       // No draft of an earlier move is lost.
       invariant before.is_prefix_of(drafts)
-      invariant covers_move(drafts, frontiers[move.from][..previous], move, room, gaps_matter: true)
+      invariant tries_move(drafts, frontiers[move.from][..previous], move, room)
 
-      space = draft.space.after(move.step, room) else continue
-      next = Draft { space, damage: draft.damage.plus(damage), arrival, previous }
+      cursor = draft.cursor.after(move.step, room) else continue
+      next = Draft { cursor, damage: draft.damage.plus(damage), arrival, previous }
 
-      // A new line leaves many drafts with the same space, and those needn't all be sorted.
+      // A new line leaves many drafts with the same cursor, and those needn't all be sorted.
       if drafts.last() is some(last) and last.makes_needless(next) { continue }
       drafts.push(next)
     }
 
     // Without this the proof takes a search so long that a caller's release may not find it.
-    proof moves_stay_covered(before, drafts, frontiers, arrivals[..arrival], room)
+    proof moves_stay_tried(before, drafts, frontiers, arrivals[..arrival], room)
   }
 
   drafts
 }
 
-// Taken in order of damage, a draft is only worth keeping for its space. So it's enough to compare
+// Taken in order of damage, a draft is only worth keeping for its cursor. So it's enough to compare
 // it with the few roomiest so far, and not with the whole frontier.
-fn pruned(take drafts: List<Draft>, gaps_matter: Bool) -> Frontier {
+fn pruned(take drafts: List<Draft>, comparison: Comparison) -> Frontier {
   claim every kept in result { (old drafts).has(kept) }
   claim every draft in old drafts {
-    covers(result, draft.space, draft.damage.score(), gaps_matter)
+    covers(result, draft.cursor, draft.damage.score(), comparison)
   }
 
   claim starts_with_best(result)
@@ -137,22 +147,22 @@ fn pruned(take drafts: List<Draft>, gaps_matter: Bool) -> Frontier {
   var ranked = drafts
   ranked.sort_by(draft => draft.rank())
 
-  var frontier = List<Draft>(), roomiest = List<Space>()
+  var frontier = List<Draft>(), roomiest = List<Cursor>()
   for at, draft in ranked {
     invariant every kept in frontier { ranked[..at].has(kept) }
-    invariant every space in roomiest {
-      any kept in frontier { kept.space == space }
+    invariant every cursor in roomiest {
+      any kept in frontier { kept.cursor == cursor }
     }
 
     invariant every done in ranked[..at] {
-      covers(frontier, done.space, done.damage.score(), gaps_matter)
+      covers(frontier, done.cursor, done.damage.score(), comparison)
     }
 
     invariant starts_with_best(frontier)
 
-    if roomiest.any(space => space.is_at_least(draft.space, gaps_matter)) { continue }
-    roomiest.retain(space => not draft.space.is_at_least(space, gaps_matter))
-    roomiest.push(draft.space)
+    if roomiest.any(cursor => comparison.can_stand_in(cursor, draft.cursor)) { continue }
+    roomiest.retain(cursor => not comparison.can_stand_in(draft.cursor, cursor))
+    roomiest.push(draft.cursor)
     frontier.push(draft)
   }
 
@@ -161,17 +171,18 @@ fn pruned(take drafts: List<Draft>, gaps_matter: Bool) -> Frontier {
 
 fn Draft.makes_needless(self, other: Draft) -> Bool {
   claim if result {
-    @space == other.space and @damage.score().is_as_good_as(other.damage.score())
+    @cursor == other.cursor and @damage.score().is_as_good_as(other.damage.score())
   }
 
-  @space == other.space and @rank() <= other.rank()
+  @cursor == other.cursor and @rank() <= other.rank()
 }
 
-// Lower is better. The counts come before the space so that nothing is given up without need, even
-// if it's free.
+// Lower is better. The counts come before the space so that, at the same cost, nothing is given up
+// just to leave more room.
 fn Draft.rank(self) -> (Int, Int, Int, Int, Int, Int, Int, Int) {
   Damage { cost, drops, abbreviations, kept, splits, wraps } = @damage
-  (cost, drops, abbreviations, -kept, splits, wraps, -@space.lines, -@space.characters)
+  (lines, characters) = (@cursor.space.lines, @cursor.space.characters)
+  (cost, drops, abbreviations, -kept, splits, wraps, -lines, -characters)
 }
 
 // Returns the route of the best draft at the last node.

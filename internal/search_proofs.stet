@@ -8,38 +8,51 @@ spec fn is_explored(nodes: [Node], room: Room, frontiers: [Frontier]) -> Bool {
     and nodes.size > 0
     and frontiers[0] == [empty_draft(room)]
     and every at in 1..nodes.size {
-      is_frontier(frontiers[..at], nodes[at].arrivals, room, is_conditional(nodes), frontiers[at])
+      is_frontier(
+        frontiers[..at],
+        nodes[at].arrivals,
+        room,
+        needed_comparison(nodes),
+        frontiers[at],
+      )
     }
 }
 
-spec fn is_conditional(nodes: [Node]) -> Bool {
+spec fn needed_comparison(nodes: [Node]) -> Comparison {
   opaque
 
-  any node in nodes {
+  has_conditions = any node in nodes {
     any move in node.arrivals { move.step.condition is not :always }
   }
+
+  if has_conditions { :by_space_and_ending } else { :by_space }
 }
 
 spec fn is_frontier(
   earlier: [Frontier],
   arrivals: [Move],
   room: Room,
-  gaps_matter: Bool,
+  comparison: Comparison,
   drafts: [Draft],
 ) -> Bool {
   opaque
   starts_with_best(drafts)
     and (every draft in drafts { is_extension(earlier, arrivals, room, draft) })
-    and covers_moves(drafts, earlier, arrivals, room, gaps_matter)
+    and every move in arrivals {
+      move.from < earlier.size and covers_move(drafts, earlier[move.from], move, room, comparison)
+    }
 }
 
 spec fn starts_with_best(drafts: [Draft]) -> Bool {
-  every draft in drafts { drafts[0].is_as_good_as(draft.space, draft.damage.score()) }
+  every draft in drafts {
+    drafts[0].is_as_good_as(draft.cursor.space, draft.damage.score())
+  }
 }
 
 // Whether it makes as good a layout as a route with that space and score, if both end here.
 spec fn Draft.is_as_good_as(self, space: Space, score: Score) -> Bool {
-  @damage.score().is_as_good_as(score) and (@damage.score() != score or @space.lines >= space.lines)
+  @damage.score().is_as_good_as(score)
+    and (@damage.score() != score or @cursor.space.lines >= space.lines)
 }
 
 spec fn Draft.score_after(self, step: Step) -> Score { added(@damage.score(), score_of([step])) }
@@ -66,13 +79,14 @@ spec fn is_extension(earlier: [Frontier], arrivals: [Move], room: Room, draft: D
   move = arrivals.get(draft.arrival) else return false
   frontier = earlier.get(move.from) else return false
   previous = frontier.get(draft.previous) else return false
-  previous.space.after(move.step, room) == some(draft.space)
+  previous.cursor.after(move.step, room) == some(draft.cursor)
     and draft.damage.score() == previous.score_after(move.step)
 }
 
-spec fn covers(drafts: [Draft], space: Space, score: Score, gaps_matter: Bool) -> Bool {
+// Whether a draft can stand in for a route with that cursor and score.
+spec fn covers(drafts: [Draft], cursor: Cursor, score: Score, comparison: Comparison) -> Bool {
   any draft in drafts {
-    draft.space.is_at_least(space, gaps_matter) and draft.damage.score().is_as_good_as(score)
+    comparison.can_stand_in(draft.cursor, cursor) and draft.damage.score().is_as_good_as(score)
   }
 }
 
@@ -81,36 +95,41 @@ spec fn covers_move(
   sources: [Draft],
   move: Move,
   room: Room,
-  gaps_matter: Bool,
+  comparison: Comparison,
 ) -> Bool {
   every source in sources {
-    if source.space.after(move.step, room) is some(space) {
-      covers(drafts, space, source.score_after(move.step), gaps_matter)
+    if source.cursor.after(move.step, room) is some(cursor) {
+      covers(drafts, cursor, source.score_after(move.step), comparison)
     }
   }
 }
 
-spec fn covers_moves(
-  drafts: [Draft],
-  earlier: [Frontier],
-  moves: [Move],
-  room: Room,
-  gaps_matter: Bool,
-) -> Bool {
-  every move in moves {
-    move.from < earlier.size and covers_move(drafts, earlier[move.from], move, room, gaps_matter)
+// Before the drafts are pruned, one of them has the very cursor that the move leads to.
+spec fn tries_move(drafts: [Draft], sources: [Draft], move: Move, room: Room) -> Bool {
+  every source in sources {
+    if source.cursor.after(move.step, room) is some(cursor) {
+      any draft in drafts {
+        draft.cursor == cursor and draft.damage.score().is_as_good_as(source.score_after(move.step))
+      }
+    }
   }
 }
 
-proof fn moves_stay_covered(
+spec fn tries_moves(drafts: [Draft], earlier: [Frontier], moves: [Move], room: Room) -> Bool {
+  every move in moves {
+    move.from < earlier.size and tries_move(drafts, earlier[move.from], move, room)
+  }
+}
+
+proof fn moves_stay_tried(
   fewer: [Draft],
   more: [Draft],
   earlier: [Frontier],
   moves: [Move],
   room: Room,
 ) {
-  require fewer.is_prefix_of(more), covers_moves(fewer, earlier, moves, room, gaps_matter: true)
-  claim covers_moves(more, earlier, moves, room, gaps_matter: true)
+  require fewer.is_prefix_of(more), tries_moves(fewer, earlier, moves, room)
+  claim tries_moves(more, earlier, moves, room)
 }
 
 spec fn route_of(nodes: [Node], frontiers: [Frontier], at: Int, index: Int) -> [Step] {
@@ -130,7 +149,7 @@ proof fn draft_has_route(nodes: [Node], room: Room, frontiers: [Frontier], at: I
   spec route = route_of(nodes, frontiers, at, index)
   spec draft = frontiers[at][index]
   claim leads_to(nodes, route, at)
-  claim space_after(route, room) == some(draft.space)
+  claim cursor_after(route, room) == some(draft.cursor)
   claim score_of(route) == draft.damage.score()
 
   if at > 0 {
@@ -138,7 +157,7 @@ proof fn draft_has_route(nodes: [Node], room: Room, frontiers: [Frontier], at: I
       frontiers[..at],
       nodes[at].arrivals,
       room,
-      is_conditional(nodes),
+      needed_comparison(nodes),
       frontiers[at],
     )
 
@@ -164,22 +183,22 @@ proof fn no_route_is_missed(
 ) {
   require is_explored(nodes, room, frontiers), leads_to(nodes, route, at)
   decreases route.size
-  claim if space_after(route, room) is some(space) {
-    covers(frontiers[at], space, score_of(route), is_conditional(nodes))
+  claim if cursor_after(route, room) is some(cursor) {
+    covers(frontiers[at], cursor, score_of(route), needed_comparison(nodes))
   }
 
   if route.size > 0 {
     spec earlier = route[..route.size - 1]
     spec move = graph.last_move(nodes, route, at)
-    spec gaps_matter = is_conditional(nodes)
+    spec comparison = needed_comparison(nodes)
     last_step_adds_its_score(route)
     no_route_is_missed(nodes, room, frontiers, earlier, move.from)
 
     // The draft that matches the earlier route was tried with this move.
-    prove is_frontier(frontiers[..at], nodes[at].arrivals, room, gaps_matter, frontiers[at])
-    prove covers_move(frontiers[at], frontiers[move.from], move, room, gaps_matter)
+    prove is_frontier(frontiers[..at], nodes[at].arrivals, room, comparison, frontiers[at])
+    prove covers_move(frontiers[at], frontiers[move.from], move, room, comparison)
 
     // Its line ends as the route's does, or else the move doesn't depend on that.
-    prove gaps_matter or move.step.condition is :always
+    prove comparison is :by_space_and_ending or move.step.condition is :always
   }
 }
