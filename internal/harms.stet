@@ -298,69 +298,75 @@ spec fn lists_split(field: Field, word: [u8], steps: [Step]) -> Bool {
   }
 }
 
-// What the steps print, with the gap before each line, and without any added hyphen.
-spec fn flow(steps: [Step], gap: [u8]) -> [u8] {
+// What the steps print, with `line_break` before each line, and without any added hyphen.
+spec fn flow(steps: [Step], line_break: [u8]) -> [u8] {
   last = steps.last() else return []
-  flow(steps[..steps.size - 1], gap) + match last.placement {
-    :start_line(piece) | :hyphenate(piece) => gap + piece.text.bytes
+  flow(steps[..steps.size - 1], line_break) + match last.placement {
+    :start_line(piece) | :hyphenate(piece) => line_break + piece.text.bytes
     :extend_line(piece) => piece.text.bytes
     :close_line | :leave_open => []
   }
 }
 
-proof fn flow_is_cut(steps: [Step], gap: [u8], cut: Int) {
+proof fn flow_is_cut(steps: [Step], line_break: [u8], cut: Int) {
   require 0 <= cut <= steps.size
   decreases steps.size
-  claim flow(steps, gap) == flow(steps[..cut], gap) + flow(steps[cut..], gap)
+  claim flow(steps, line_break) == flow(steps[..cut], line_break) + flow(steps[cut..], line_break)
 
-  if cut < steps.size { flow_is_cut(steps[..steps.size - 1], gap, cut) }
+  if cut < steps.size { flow_is_cut(steps[..steps.size - 1], line_break, cut) }
 }
 
-// Only a split that's listed can put the gap inside the word.
-spec fn shows_word(field: Field, word: [u8], steps: [Step], gap: [u8]) -> Bool {
+// Only a split that's listed can put a line break inside the word.
+spec fn shows_word(field: Field, word: [u8], steps: [Step], line_break: [u8]) -> Bool {
   opaque
 
-  is_within(word, flow(steps, gap)) or gap.size > 0 and lists_split(field, word, steps)
+  is_within(word, flow(steps, line_break))
+    or line_break.size > 0 and lists_split(field, word, steps)
 }
 
-proof fn word_stays_shown(field: Field, steps: [Step], gap: [u8], cut: Int) {
+proof fn word_stays_shown(field: Field, steps: [Step], line_break: [u8], cut: Int) {
   require 0 <= cut <= steps.size
   claim every word in printed_words(field) {
-    if shows_word(field, word, steps[..cut], gap) or shows_word(field, word, steps[cut..], gap) {
-      shows_word(field, word, steps, gap)
+    if shows_word(field, word, steps[..cut], line_break)
+        or shows_word(field, word, steps[cut..], line_break) {
+      shows_word(field, word, steps, line_break)
     }
   } by {
-    flow_is_cut(steps, gap, cut)
+    flow_is_cut(steps, line_break, cut)
   }
 }
 
-spec fn shows_words(field: Field, steps: [Step], gap: [u8]) -> Bool {
-  every word in printed_words(field) { shows_word(field, word, steps, gap) }
+spec fn shows_words(field: Field, steps: [Step], line_break: [u8]) -> Bool {
+  every word in printed_words(field) { shows_word(field, word, steps, line_break) }
 }
 
-proof fn words_have_steps(fields: [Field], route: [Step], gap: [u8]) {
+proof fn words_have_steps(fields: [Field], route: [Step], line_break: [u8]) {
   require arranges(fields, route), every field in fields { is_valid(field) }
   decreases fields.size
   claim every field in fields {
-    if is_changeable(field) { lists_loss(field, route) or shows_words(field, route, gap) }
+    if is_changeable(field) {
+      lists_loss(field, route) or shows_words(field, route, line_break)
+    }
   } by {
     spec cut = last_cut(fields, route)
-    words_have_steps(fields[..fields.size - 1], route[..cut], gap)
-    placing_shows_words(fields[fields.size - 1], route[cut..], gap)
-    word_stays_shown(field, route, gap, cut)
+    words_have_steps(fields[..fields.size - 1], route[..cut], line_break)
+    placing_shows_words(fields[fields.size - 1], route[cut..], line_break)
+    word_stays_shown(field, route, line_break, cut)
   }
 }
 
-proof fn placing_shows_words(field: Field, steps: [Step], gap: [u8]) {
+proof fn placing_shows_words(field: Field, steps: [Step], line_break: [u8]) {
   require places(field, steps), is_valid(field)
-  claim if is_changeable(field) { lists_loss(field, steps) or shows_words(field, steps, gap) }
+  claim if is_changeable(field) {
+    lists_loss(field, steps) or shows_words(field, steps, line_break)
+  }
 
   prove every wording: Wording {
     if is_changeable(field)
         and is_wording(field, wording.terms)
         and prints(field, wording.terms, steps)
         and not lists_loss(field, steps) {
-      shows_words(field, steps, gap)
+      shows_words(field, steps, line_break)
     }
   } by {
     only_given_changes(field, words_of(field).size, wording.terms)
@@ -370,7 +376,7 @@ proof fn placing_shows_words(field: Field, steps: [Step], gap: [u8]) {
 
     characters.reading_hides_only_blanks(field, field.text)
     characters.words_are_printable(rules.as_read(field, field.text))
-    unshortened_words_are_shown(field, words_of(field).size, wording.terms, steps, gap)
+    unshortened_words_are_shown(field, words_of(field).size, wording.terms, steps, line_break)
   }
 }
 
@@ -379,7 +385,7 @@ proof fn unshortened_words_are_shown(
   count: Int,
   terms: [Term],
   steps: [Step],
-  gap: [u8],
+  line_break: [u8],
 ) {
   spec words = words_of(field)
 
@@ -388,7 +394,7 @@ proof fn unshortened_words_are_shown(
   require is_valid(field), every word in words { characters.is_printable(word) }
   decreases count
 
-  claim every word in printed_words(field)[..count] { shows_word(field, word, steps, gap) }
+  claim every word in printed_words(field)[..count] { shows_word(field, word, steps, line_break) }
 
   if count > 0 {
     prove every used in field.abbreviations {
@@ -401,9 +407,9 @@ proof fn unshortened_words_are_shown(
 
     spec word = printed_words(field)[count - 1]
     spec cut = terms.size - rules.pieces_of(field, count - 1).size
-    unshortened_words_are_shown(field, count - 1, terms[..cut], steps[..cut], gap)
-    word_stays_shown(field, steps, gap, cut)
-    if gap.is_empty() or not lists_split(field, word, steps) {
+    unshortened_words_are_shown(field, count - 1, terms[..cut], steps[..cut], line_break)
+    word_stays_shown(field, steps, line_break, cut)
+    if line_break.is_empty() or not lists_split(field, word, steps) {
       if rules.may_split(field) {
         pieces_make_word(
           field,
@@ -412,11 +418,11 @@ proof fn unshortened_words_are_shown(
           word.size,
           terms,
           steps,
-          gap,
+          line_break,
         )
       }
 
-      prove appears_at(flow(steps, gap), word, flow(steps, gap).size - word.size)
+      prove appears_at(flow(steps, line_break), word, flow(steps, line_break).size - word.size)
     }
   }
 }
@@ -428,20 +434,20 @@ proof fn pieces_make_word(
   end: Int,
   terms: [Term],
   steps: [Step],
-  gap: [u8],
+  line_break: [u8],
 ) {
   require 0 < end <= word.size, rules.ends_in(terms, pieces_before(word, marks, end))
-  require prints(field, terms, steps), gap.is_empty() or not lists_split(field, word, steps)
+  require prints(field, terms, steps), line_break.is_empty() or not lists_split(field, word, steps)
   decreases end
-  claim appears_at(flow(steps, gap), word[..end], flow(steps, gap).size - end)
+  claim appears_at(flow(steps, line_break), word[..end], flow(steps, line_break).size - end)
 
   spec start = piece_start(word, marks, end)
   spec last = steps.size - 1
   prove terms[last] == pieces_before(word, marks, end)[pieces_before(word, marks, start).size]
   prove terms[last].text == word[start..end] and shows(steps[last], word[start..end])
   if start > 0 {
-    pieces_make_word(field, word, marks, start, terms[..last], steps[..last], gap)
-    prove flow(steps, gap) == flow(steps[..last], gap) + word[start..end]
+    pieces_make_word(field, word, marks, start, terms[..last], steps[..last], line_break)
+    prove flow(steps, line_break) == flow(steps[..last], line_break) + word[start..end]
   }
 }
 

@@ -5,7 +5,7 @@ import unicode
 import unicode/forms
 import ../fieldfit { Abbreviation, Change, Cost, Field, Join, Problem, Room, Sacrifice }
 import ./casing
-import ./graph { Charge, SharedChange, Step }
+import ./graph { Charge, Condition, SharedChange, Step }
 
 // Whether the steps are a way to lay the fields out in the room.
 pub spec fn is_layout(fields: [Field], steps: [Step], room: Room) -> Bool {
@@ -66,16 +66,11 @@ pub spec fn prints_term(field: Field, term: Term, is_first: Bool, step: Step) ->
   opaque
 
   if step.kept != characters_in(term.text) { return false }
-  if term.seam is some(seam) {
-    return step.condition is :always and continues_word(field, seam, term.text, step)
-  }
 
-  // A numeral that joins by an empty separator has one step for a gap, and one for anywhere else.
-  may_touch = is_first
-    and step.placement is :extend_line(_)
-    and field.join is some(Join { separator: "", .. })
-    and starts_with_numeral(term.text)
-  if may_touch == (step.condition is :always) { return false }
+  // Only a join can depend on how the line ends.
+  is_join = is_first and term.seam is none and step.placement is :extend_line(_)
+  if not is_join and step.condition is not :always { return false }
+  if term.seam is some(seam) { return continues_word(field, seam, term.text, step) }
   shortening = if term.abbreviation is some(used) {
     listed(field, :abbreviated(used), used.cost)
   } else {
@@ -91,11 +86,26 @@ pub spec fn prints_term(field: Field, term: Term, is_first: Bool, step: Step) ->
     :extend_line(piece) if is_first => {
       join = field.join else return false
       joining = if join.cost > 0 { listed(field, :joined, join.cost) } else { [] }
-      separator = if step.condition is :at_gap { " ".bytes } else { join.separator.bytes }
+      separator = separator_for(join, term.text, step.condition) else return false
       piece.text == separator + term.text and step.charges == joining + shortening
     }
     :extend_line(piece) => piece.text == " ".bytes + term.text and step.charges == shortening
     :hyphenate(_) | :close_line | :leave_open => false
+  }
+}
+
+// What a join prints before its first word, or none if it has no step with that condition. A
+// numeral that joins by an empty separator has one step for a gap, and one for anywhere else. Any
+// other join has a single step.
+spec fn separator_for(join: Join, word: [u8], condition: Condition) -> [u8]? {
+  if join.separator.is_empty() and starts_with_numeral(word) {
+    match condition {
+      :at_gap => " ".bytes
+      :not_at_gap => "".bytes
+      :always => none
+    }
+  } else {
+    if condition is :always { join.separator.bytes } else { none }
   }
 }
 
