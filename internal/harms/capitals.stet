@@ -1,4 +1,5 @@
-// Why no letter is printed in a case that its field didn't ask for.
+// Why no letter is printed in a case that its field didn't ask for. Nothing calls the first
+// proof, but README.md's promises about capitals rest on it.
 
 part of harms
 

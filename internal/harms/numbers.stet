@@ -1,6 +1,15 @@
-// Why a missing field never runs two numbers together.
+// Why a number is never split, and a missing field never runs two numbers together. Nothing calls
+// the first two proofs, but README.md's promises about numerals rest on them.
 
 part of harms
+
+// A word has no seam inside a character as a reader sees it, or between two numerals.
+pub proof fn numbers_stay_whole(word: Str, marks: [Bool], at: Size) {
+  require rules.seam_at(word, marks, at) is not none
+  claim rules.character_start(word, at) == at
+  claim not (starts_with_numeral(word[rules.character_start(word, at - 1)..])
+    and starts_with_numeral(word[at..]))
+}
 
 // Only a separator that itself starts with a numeral can put one straight after another.
 pub proof fn numbers_stay_apart(fields: [Field], steps: [Step], room: Room, left: Int, right: Int) {
@@ -14,6 +23,14 @@ pub proof fn numbers_stay_apart(fields: [Field], steps: [Step], room: Room, left
     start_is_connected(steps, right + 1)
     gaps_are_heeded(fields, steps, right)
   }
+}
+
+// This has its own list of numerals, so that a slip in the rules' list would show.
+spec fn starts_with_numeral(text: Str) -> Bool {
+  char = text.char_list().first() else return false
+  unicode.is_digit(char)
+    or char is '〇' | '一' | '二' | '三' | '四' | '五' | '六' | '七' | '八' | '九'
+    or char is '十' | '百' | '千' | '万'
 }
 
 spec fn has_plain_separator(field: Field) -> Bool {
