@@ -3,7 +3,6 @@
 pub module
 
 import unicode
-import ./internal/characters
 import ./internal/choices
 import ./internal/graph
 import ./internal/harms
@@ -222,7 +221,7 @@ pub fn fit(fields: [Field], room: Room) -> Layout fails DoesNotFit | InvalidFiel
   proof harms.protected_fields_are_printed(fields, route, room)
   proof harms.no_word_vanishes(fields, route, room)
   proof harms.pieces_make_up_words(fields, route, room)
-  proof characters.lines_are_printable(fields, route)
+  proof harms.lines_are_printable(fields, route)
   proof harms.sacrifices_are_allowed(fields, route)
   layout = graph.layout_of(route)
 

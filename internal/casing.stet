@@ -3,11 +3,11 @@
 import unicode
 import unicode/forms
 import ../fieldfit { Field }
-import ./characters
 import ./rules {
   after_first, capital_codes, capitals_of, first_code, has_stray_control, is_blank, is_blank_code,
   is_stray, is_white_space, word_size, words_in,
 }
+import ./word_lemmas
 
 part casing_proofs
 

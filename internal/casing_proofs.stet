@@ -22,14 +22,14 @@ proof fn capitals_keep_words(text: [u8]) {
 
   capitals_keep_kinds(text)
   if text.size > 0 {
-    spec cut = characters.first_cut(text)
+    spec cut = word_lemmas.first_cut(text)
     spec head = capitals_of(text[..cut])
     capitals_keep_words(text[cut..])
     capitals_are_cut(text, cut)
     capitals_keep_kinds(text[..cut])
     capitals_keep_word_size(text)
     first_capital(text)
-    prove characters.first_cut(capitals_of(text)) == head.size
+    prove word_lemmas.first_cut(capitals_of(text)) == head.size
     prove capitals_of(text)[..head.size] == head
     prove capitals_of(text)[head.size..] == capitals_of(text[cut..])
   }
@@ -45,7 +45,7 @@ proof fn capitals_keep_word_size(text: [u8]) {
     spec rest = text[width..]
     first_capital(text)
     capitals_keep_word_size(rest)
-    characters.word_ends_between_characters(rest)
+    word_lemmas.word_ends_between_characters(rest)
     capitals_keep_kinds(rest[..word_size(rest)])
     capitals_are_joined(text[..width], rest[..word_size(rest)])
     if not is_white_space(utf8_point(text, 0)) {

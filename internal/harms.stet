@@ -8,14 +8,17 @@ import unicode
 import unicode/forms
 import ../fieldfit { Abbreviation, Field, Room, Sacrifice }
 import ./casing
-import ./characters
 import ./graph { Step }
 import ./rules {
-  Term, Wording, arranges, is_blank, is_valid, is_wording, last_cut, lines_of, piece_start,
-  pieces_before, places, printed_words, prints, sacrifices_of, spells, words_of,
+  Term, Wording, after_first, arranges, as_read, base_at, cased, first_code, has_control,
+  has_stray_control, is_blank, is_blank_code, is_valid, is_white_space, is_wording, last_cut,
+  lines_of, piece_start, pieces_before, places, printed_words, prints, sacrifices_of, seam_at,
+  short_form, spells, word_size, words_in, words_of,
 }
+import ./word_lemmas
 
-part harms/capitals, harms/numbers, harms/protected_fields, harms/sacrifices, harms/words
+part harms/capitals, harms/numbers, harms/printable_lines, harms/protected_fields
+part harms/sacrifices, harms/tidying, harms/words
 
 // Whether the field's settings permit the sacrifice, at that cost.
 pub spec fn allows(field: Field, made: Sacrifice) -> Bool {
@@ -42,7 +45,7 @@ pub spec fn is_changeable(field: Field) -> Bool {
 
 pub spec fn is_visible(text: [u8]) -> Bool {
   any code in utf8_chars(text) {
-    not rules.is_white_space(code) and not unicode.is_default_ignorable_spec(code)
+    not is_white_space(code) and not unicode.is_default_ignorable_spec(code)
   }
 }
 

@@ -1,8 +1,8 @@
 // Finds the words in a text, whatever white space it was typed or pasted with.
 
 import unicode
-import ./characters
 import ./rules { tails_in, word_size, words_in }
+import ./word_lemmas
 
 // Yields the words of `rest`, apart from those that are blank.
 pub data Words { rest: Str }
@@ -39,7 +39,7 @@ pub spec fn Words.remaining(self) -> [[u8]] { words_in(@rest) }
 // The bytes in the word that starts the text, or in its first character if that's white space.
 fn first_part_size(text: Str) -> Size {
   require not text.is_empty()
-  claim result == characters.first_cut(text)
+  claim result == word_lemmas.first_cut(text)
 
   var size: Size = 0, at: Size = 0
   for char in text.chars {

@@ -3,7 +3,6 @@
 import unicode
 import ../fieldfit { Abbreviation, Field }
 import ./casing { capitals, cased, prints_capitals }
-import ./characters
 import ./numerals { starts_with_numeral }
 import ./rules { Term, base_at, character_start, pieces_before, tails_in }
 import ./spacing { Words, is_blank_character }
@@ -165,7 +164,7 @@ spec fn is_kind_of(kind: Kind, char: Char) -> Bool {
 fn kind_of(char: Char) -> Kind {
   claim is_kind_of(result, char)
 
-  proof characters.no_digit_is_a_letter(char)
+  proof no_digit_is_a_letter(char)
   match char {
     'ー' | '々' => :clinging
     'ぁ' | 'ぃ' | 'ぅ' | 'ぇ' | 'ぉ' | 'っ' | 'ゃ' | 'ゅ' | 'ょ' | 'ゎ' | 'ゕ' | 'ゖ' => :clinging
@@ -176,4 +175,9 @@ fn kind_of(char: Char) -> Kind {
     _ if unicode.is_letter(char) and not is_blank_character(char) => :letter
     else => :other
   }
+}
+
+proof fn no_digit_is_a_letter(char: Char) {
+  claim not (unicode.is_digit(char) and unicode.is_letter(char))
+  claim if Int(char) is 0x3005 | 0x3041..=0x30fc { not unicode.is_digit(char) }
 }

@@ -5,13 +5,14 @@
 
 import ../fieldfit { Abbreviation, Field }
 import ./casing { cased }
-import ./characters
+import ./harms
 import ./rules {
   Term, Wording, all_punctuation, as_read, ends_in, is_wording, pieces_of, short_form, short_terms,
   spells, words_in,
 }
 import ./spacing { Words }
 import ./splitting { Fragment, may_split, terms_of, without_soft_hyphens }
+import ./word_lemmas
 
 part wording_proofs
 
@@ -241,7 +242,7 @@ fn read_words(field: Field, text: Str) -> List<Text> {
   claim result == words_in(as_read(field, text))
   claim rules.is_blank(text) or result.size > 0
 
-  proof characters.reading_hides_only_blanks(field, text)
+  proof harms.reading_hides_only_blanks(field, text)
   if may_split(field) { words_of(without_soft_hyphens(text)) } else { words_of(text) }
 }
 
@@ -249,6 +250,6 @@ fn words_of(text: Str) -> List<Text> {
   claim result == words_in(text)
   claim rules.is_blank(text) or result.size > 0
 
-  proof characters.only_blank_text_has_no_words(text.bytes)
+  proof word_lemmas.only_blank_text_has_no_words(text.bytes)
   Words { rest: text }.map(word => Text(word))
 }

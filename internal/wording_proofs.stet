@@ -207,7 +207,7 @@ proof fn match_might_occur(field: Field, count: Int, used: Abbreviation) {
   spec long = words_in(as_read(field, used.long))
   spec phrase = words_in(text)[count - long.size..count]
   claim every word in long { text.contains(word) } by {
-    characters.words_are_parts(text)
+    word_lemmas.words_are_parts(text)
     joined_has_part(long, word)
     word_is_in_one_part(phrase, word)
   }

@@ -9,9 +9,9 @@ pub proof fn case_is_as_asked(field: Field, terms: [Term]) {
   claim every term in terms { has_right_case(field, term.text) }
 
   if field.importance is not :protected {
-    spec text = rules.as_read(field, field.text)
-    characters.reading_hides_only_blanks(field, field.text)
-    characters.words_are_printable(text)
+    spec text = as_read(field, field.text)
+    reading_hides_only_blanks(field, field.text)
+    words_are_printable(text)
     cased_words_have_case(field, text)
     casing.keeps_words(field, text)
     spelling_keeps_case(field, words_of(field).size, terms)
@@ -30,7 +30,7 @@ spec fn is_right_case(field: Field, code: Int) -> Bool {
     return forms.apply_mapping(:upper, [code]) == [code]
   }
 
-  rules.is_blank_code(code)
+  is_blank_code(code)
     or utf8_chars(field.text).has(code)
     or any used in field.abbreviations { utf8_chars(used.short).has(code) }
 }
@@ -39,7 +39,7 @@ proof fn spelling_keeps_case(field: Field, count: Int, terms: [Term]) {
   spec words = words_of(field)
 
   require 0 <= count <= words.size, spells(field, count, field.abbreviations, terms)
-  require is_valid(field), every word in words { characters.is_printable(word) }
+  require is_valid(field), every word in words { is_printable(word) }
   require every word in printed_words(field) { has_right_case(field, word) }
   decreases count
 
@@ -61,7 +61,7 @@ proof fn spelling_keeps_case(field: Field, count: Int, terms: [Term]) {
   }
 
   prove every used in field.abbreviations {
-    if rules.short_form(field, words[..count], used) is some(short) {
+    if short_form(field, words[..count], used) is some(short) {
       every word in short { has_right_case(field, word) }
     }
   } by {
@@ -87,25 +87,25 @@ proof fn short_form_has_case(field: Field, words: [[u8]], used: Abbreviation) {
     is_utf8(word) and (rules.prints_capitals(field) or has_right_case(field, word))
   }
 
-  claim if rules.short_form(field, words, used) is some(short) {
+  claim if short_form(field, words, used) is some(short) {
     every word in short { has_right_case(field, word) }
   }
 
-  if rules.short_form(field, words, used) is not none {
-    spec long_words = rules.words_in(rules.as_read(field, used.long))
+  if short_form(field, words, used) is not none {
+    spec long_words = words_in(as_read(field, used.long))
     spec long = long_words.join(" ")
     spec ending = words[words.size - long_words.size..]
     spec phrase = ending.join(" ")
     spec at = first_split_index(phrase, long, 0)
-    spec short_words = rules.words_in(rules.as_read(field, used.short))
+    spec short_words = words_in(as_read(field, used.short))
     spec short = short_words.join(" ")
     spec after = phrase[at + long.size..]
-    characters.reading_hides_only_blanks(field, used.short)
-    characters.words_are_printable(rules.as_read(field, used.short))
+    reading_hides_only_blanks(field, used.short)
+    words_are_printable(as_read(field, used.short))
     phrase_keeps_case(field, ending)
     phrase_keeps_case(field, short_words)
     if not rules.prints_capitals(field) {
-      words_keep_case(field, rules.as_read(field, used.short))
+      words_keep_case(field, as_read(field, used.short))
       cutting_keeps_case(field, phrase, at)
       cutting_keeps_case(field, phrase, at + long.size)
       if after.starts_with(".") { cutting_keeps_case(field, after, 1) }
@@ -120,18 +120,18 @@ proof fn short_form_has_case(field: Field, words: [[u8]], used: Abbreviation) {
 
 proof fn cased_words_have_case(field: Field, text: [u8]) {
   require is_utf8(text), rules.prints_capitals(field) or has_right_case(field, text)
-  claim every word in rules.words_in(rules.cased(field, text)) { has_right_case(field, word) }
+  claim every word in words_in(cased(field, text)) { has_right_case(field, word) }
 
   casing.capitals_keep_kinds(text)
-  words_keep_case(field, rules.cased(field, text))
+  words_keep_case(field, cased(field, text))
 }
 
 proof fn words_keep_case(field: Field, text: [u8]) {
   require has_right_case(field, text)
   decreases text.size
-  claim every word in rules.words_in(text) { has_right_case(field, word) }
+  claim every word in words_in(text) { has_right_case(field, word) }
 
-  if text.size > 0 { words_keep_case(field, text[characters.first_cut(text)..]) }
+  if text.size > 0 { words_keep_case(field, text[word_lemmas.first_cut(text)..]) }
 }
 
 proof fn phrase_keeps_case(field: Field, words: [[u8]]) {

@@ -5,7 +5,7 @@ part of harms
 
 // A word has no seam inside a character as a reader sees it, or between two numerals.
 pub proof fn numbers_stay_whole(word: Str, marks: [Bool], at: Size) {
-  require rules.seam_at(word, marks, at) is not none
+  require seam_at(word, marks, at) is not none
   claim rules.character_start(word, at) == at
   claim not (starts_with_numeral(word[rules.character_start(word, at - 1)..])
     and starts_with_numeral(word[at..]))

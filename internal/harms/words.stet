@@ -16,8 +16,8 @@ pub proof fn no_word_vanishes(fields: [Field], route: [Step], room: Room) {
     }
   } by {
     words_have_steps(fields, route, " ")
-    casing.keeps_words(field, rules.as_read(field, field.text))
-    characters.words_are_parts(rules.cased(field, rules.as_read(field, field.text)))
+    casing.keeps_words(field, as_read(field, field.text))
+    word_lemmas.words_are_parts(cased(field, as_read(field, field.text)))
     prove every word in printed_words(field) {
       lists_split(field, word, route) or any line in lines_of(route) { is_within(word, line) }
     } by {
@@ -144,8 +144,8 @@ proof fn placing_shows_words(field: Field, steps: [Step], line_break: [u8]) {
       term.abbreviation is none and shows(steps[at], term.text)
     }
 
-    characters.reading_hides_only_blanks(field, field.text)
-    characters.words_are_printable(rules.as_read(field, field.text))
+    reading_hides_only_blanks(field, field.text)
+    words_are_printable(as_read(field, field.text))
     unshortened_words_are_shown(field, words_of(field).size, wording.terms, steps, line_break)
   }
 }
@@ -161,18 +161,18 @@ proof fn unshortened_words_are_shown(
 
   require 0 <= count <= words.size, spells(field, count, field.abbreviations, terms)
   require prints(field, terms, steps), every term in terms { term.abbreviation is none }
-  require is_valid(field), every word in words { characters.is_printable(word) }
+  require is_valid(field), every word in words { is_printable(word) }
   decreases count
 
   claim every word in printed_words(field)[..count] { shows_word(field, word, steps, line_break) }
 
   if count > 0 {
     prove every used in field.abbreviations {
-      if rules.short_form(field, words[..count], used) is some(short) {
+      if short_form(field, words[..count], used) is some(short) {
         not rules.ends_in(terms, rules.short_terms(short, used))
       }
     } by {
-      characters.short_form_is_printable(field, words[..count], used)
+      short_form_is_printable(field, words[..count], used)
     }
 
     spec word = printed_words(field)[count - 1]

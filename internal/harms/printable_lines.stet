@@ -1,118 +1,13 @@
-// Lemmas that follow a text's characters into its words, and from there to the lines.
+// Why no line is blank, or has a control character.
 
-import unicode
-import ../fieldfit { Abbreviation, Field }
-import ./casing
-import ./graph { Step }
-import ./rules {
-  Term, Wording, after_first, arranges, as_read, cased, printed_words, first_code, has_control,
-  has_stray_control, is_blank, is_blank_code, is_valid, is_white_space, is_wording, last_cut,
-  lines_of, places, prints, short_form, spells, tails_in, seam_at, piece_start, pieces_before,
-  base_at, word_size, words_in, words_of,
-}
+part of harms
 
-// Splitting a text into words loses only blank characters, and keeps the rest in order.
-pub proof fn words_keep_all_that_shows(text: [u8]) {
-  require is_utf8(text)
-  decreases text.size
-  claim words_in(text).flat_map(word => shown_in(word)) == shown_in(text)
+pub proof fn lines_are_printable(fields: [Field], steps: [Step]) {
+  require arranges(fields, steps), every field in fields { is_valid(field) }
+  claim every line in lines_of(steps) { not has_control(line) and not is_blank(line) }
 
-  if text.size > 0 {
-    spec cut = first_cut(text)
-    words_keep_all_that_shows(text[cut..])
-    prove if is_blank(text[..cut]) { shown_in(text[..cut]).is_empty() }
-  }
-}
-
-spec fn shown_in(text: [u8]) -> [Int] { utf8_chars(text).filter(code => not is_blank_code(code)) }
-
-// Nor does hiding the soft hyphens lose any others.
-pub proof fn reading_hides_only_blanks(field: Field, text: Str) {
-  spec seen = as_read(field, text)
-  claim is_utf8(seen) and shown_in(seen) == shown_in(text)
-  claim is_blank(seen) == is_blank(text)
-  claim has_stray_control(seen) == has_stray_control(text)
-
-  utf8_chars_replaced(text, "\u{ad}", "", code => not is_blank_code(code))
-}
-
-pub proof fn only_blank_text_has_no_words(text: [u8]) {
-  require is_utf8(text)
-  decreases text.size
-  claim words_in(text).is_empty() == is_blank(text)
-
-  if text.size > 0 { only_blank_text_has_no_words(text[first_cut(text)..]) }
-}
-
-// Splitting a text into words takes out the control characters that are white space.
-pub proof fn words_are_printable(text: [u8]) {
-  require is_utf8(text)
-  decreases text.size
-  claim every word in words_in(text) { is_utf8(word) and not is_blank(word) }
-  claim if not has_stray_control(text) {
-    every word in words_in(text) { is_printable(word) }
-  }
-
-  if text.size > 0 {
-    words_are_printable(text[first_cut(text)..])
-    word_has_no_break(text)
-  }
-}
-
-pub proof fn words_are_parts(text: [u8]) {
-  decreases text.size
-  claim every word in words_in(text) { word.size > 0 and not word.has(' ') and text.contains(word) }
-
-  if first_code(text) is some(code) {
-    spec cut = if is_white_space(code) { utf8_width(text[0]) } else { word_size(text) }
-    words_are_parts(text[cut..])
-    word_has_no_space(text)
-  }
-}
-
-// Where the text's first word ends, or its first character if that's white space.
-pub spec fn first_cut(text: [u8]) -> Int {
-  opaque
-
-  require is_utf8(text), text.size > 0
-  claim 0 < result <= text.size and is_utf8(text[..result]) and is_utf8(text[result..])
-  claim utf8_chars(text) == utf8_chars(text[..result]) + utf8_chars(text[result..])
-  claim words_in(text)
-    == (if is_blank(text[..result]) { [] } else { [text[..result]] }) + words_in(text[result..])
-  claim tails_in(text)
-    == (if is_blank(text[..result]) { [] } else { [text.size] }) + tails_in(text[result..])
-  claim is_blank(text[..result]) or result == word_size(text)
-
-  proof utf8_rest(text)
-  proof word_ends_between_characters(text)
-
-  cut = if is_white_space(utf8_point(text, 0)) { utf8_width(text[0]) } else { word_size(text) }
-  proof utf8_chars_cut(text, cut)
-  cut
-}
-
-pub proof fn word_ends_between_characters(text: [u8]) {
-  require is_utf8(text)
-  decreases text.size
-  claim text.is_boundary(word_size(text))
-
-  if text.size > 0 { word_ends_between_characters(after_first(text)) }
-}
-
-proof fn word_has_no_break(text: [u8]) {
-  decreases text.size
-  claim every code in utf8_chars(text[..word_size(text)]) {
-    not is_white_space(code) or code is 0xa0 | 0x2007 | 0x202f
-  }
-
-  if word_size(text) > 0 { word_has_no_break(after_first(text)) }
-}
-
-proof fn word_has_no_space(text: [u8]) {
-  decreases text.size
-  claim every at in 0..word_size(text) { text[at] != ' ' }
-
-  if word_size(text) > 0 { word_has_no_space(after_first(text)) }
+  steps_are_printable(fields, steps)
+  printable_steps_make_printable_lines(steps)
 }
 
 spec fn is_clean(text: [u8]) -> Bool {
@@ -121,7 +16,7 @@ spec fn is_clean(text: [u8]) -> Bool {
   is_utf8(text) and not has_control(text)
 }
 
-pub spec fn is_printable(text: [u8]) -> Bool {
+spec fn is_printable(text: [u8]) -> Bool {
   opaque
 
   is_clean(text) and not is_blank(text)
@@ -132,14 +27,6 @@ spec fn is_printable_step(step: Step) -> Bool {
     :start_line(piece) | :hyphenate(piece) | :extend_line(piece) => is_printable(piece.text)
     :close_line | :leave_open => true
   }
-}
-
-pub proof fn lines_are_printable(fields: [Field], steps: [Step]) {
-  require arranges(fields, steps), every field in fields { is_valid(field) }
-  claim every line in lines_of(steps) { not has_control(line) and not is_blank(line) }
-
-  steps_are_printable(fields, steps)
-  printable_steps_make_printable_lines(steps)
 }
 
 proof fn printable_steps_make_printable_lines(steps: [Step]) {
@@ -232,6 +119,30 @@ proof fn terms_are_printable(field: Field, count: Int, terms: [Term]) {
   }
 }
 
+// Splitting a text into words takes out the control characters that are white space.
+proof fn words_are_printable(text: [u8]) {
+  require is_utf8(text)
+  decreases text.size
+  claim every word in words_in(text) { is_utf8(word) and not is_blank(word) }
+  claim if not has_stray_control(text) {
+    every word in words_in(text) { is_printable(word) }
+  }
+
+  if text.size > 0 {
+    words_are_printable(text[word_lemmas.first_cut(text)..])
+    word_has_no_break(text)
+  }
+}
+
+proof fn word_has_no_break(text: [u8]) {
+  decreases text.size
+  claim every code in utf8_chars(text[..word_size(text)]) {
+    not is_white_space(code) or code is 0xa0 | 0x2007 | 0x202f
+  }
+
+  if word_size(text) > 0 { word_has_no_break(after_first(text)) }
+}
+
 proof fn pieces_are_printable(word: [u8], marks: [Bool], end: Int) {
   require is_printable(word), end == word.size or seam_at(word, marks, end) is not none
   decreases end
@@ -269,12 +180,7 @@ proof fn no_blank_is_a_letter(char: Char) {
   claim if is_blank_code(Int(char)) { not rules.is_letter(char) and not rules.is_digit(char) }
 }
 
-pub proof fn no_digit_is_a_letter(char: Char) {
-  claim not (unicode.is_digit(char) and unicode.is_letter(char))
-  claim if Int(char) is 0x3005 | 0x3041..=0x30fc { not unicode.is_digit(char) }
-}
-
-pub proof fn short_form_is_printable(field: Field, words: [[u8]], used: Abbreviation) {
+proof fn short_form_is_printable(field: Field, words: [[u8]], used: Abbreviation) {
   require every word in words { is_printable(word) }, not has_stray_control(used.short)
   claim if short_form(field, words, used) is some(short) {
     (is_blank(used.short) or short.size > 0) and every word in short { is_printable(word) }
@@ -288,7 +194,7 @@ pub proof fn short_form_is_printable(field: Field, words: [[u8]], used: Abbrevia
     phrase_is_printable(ending)
     reading_hides_only_blanks(field, used.short)
     words_are_printable(as_read(field, used.short))
-    only_blank_text_has_no_words(as_read(field, used.short))
+    word_lemmas.only_blank_text_has_no_words(as_read(field, used.short))
     spec short = words_in(as_read(field, used.short)).join(" ")
     spec after = phrase[at + long.size..]
     wrapped_words_are_printable(field, phrase[..at], short, after)
@@ -308,7 +214,7 @@ proof fn wrapped_words_are_printable(field: Field, before: [u8], middle: [u8], a
 
   casing.keeps_words(field, before + middle + after)
   words_are_printable(whole)
-  only_blank_text_has_no_words(whole)
+  word_lemmas.only_blank_text_has_no_words(whole)
 }
 
 proof fn phrase_is_printable(words: [[u8]]) {
