@@ -1,12 +1,6 @@
-import ./tests/helpers { is_invisible }
-
-fn room(lines: Count, width: Count) -> Room { Room { lines, width } }
-
-const person = Field { name: "person", text: "Ada Lovelace" }
-const street = Field { name: "street", text: "12 North Harbor Street" }
-const city = Field { name: "city", text: "Portland" }
-const region = Field { name: "region", text: "Maine", join: Join { separator: ", " } }
-const postcode = Field { name: "postcode", text: "SW1Y 4JH", importance: :protected }
+import ./tests/helpers {
+  city, is_invisible, optional, person, postcode, refused, region, room, street,
+}
 
 test "with room to spare, each field has a line and nothing is lost" {
   expect fit([person, street, postcode], room(9, 40)) == Layout {
@@ -72,7 +66,7 @@ test "a word processor's line break becomes a space, except in a protected field
 
 test "a trailing no-break space doesn't stop a word from being shortened" {
   forms = [Abbreviation { long: "Street", short: "St" }]
-  expect shortened("12 Harbor Street\u{a0}", forms, room(1, 12)) == (["12 Harbor St"], 1)
+  expect fitted_street("12 Harbor Street\u{a0}", forms, room(1, 12)) == (["12 Harbor St"], 1)
 }
 
 test "a blank word doesn't get a line to itself" {
@@ -100,10 +94,10 @@ test "a direction mark is still printed in a word that has something else" {
 }
 
 test "a no-break space holds its words together, unless its run has another kind of space" {
-  expect shortened("PO Box\u{a0}7", [], room(2, 6)) == (["PO", "Box\u{a0}7"], 1)
-  expect shortened("PO Box\u{a0} 7", [], room(2, 6)) == (["PO Box", "7"], 1)
-  expect shortened("Box\u{2007}\u{202f}7", [], room(2, 6)) == (["Box\u{2007}\u{202f}7"], 0)
-  expect shortened("Box\u{a0}\u{3000}\u{202f}7", [], room(2, 6)) == (["Box 7"], 0)
+  expect fitted_street("PO Box\u{a0}7", [], room(2, 6)) == (["PO", "Box\u{a0}7"], 1)
+  expect fitted_street("PO Box\u{a0} 7", [], room(2, 6)) == (["PO Box", "7"], 1)
+  expect fitted_street("Box\u{2007}\u{202f}7", [], room(2, 6)) == (["Box\u{2007}\u{202f}7"], 0)
+  expect fitted_street("Box\u{a0}\u{3000}\u{202f}7", [], room(2, 6)) == (["Box 7"], 0)
 }
 
 test "a zero-width space in a word is kept, and isn't a place to wrap" {
@@ -178,8 +172,6 @@ test "a field only joins across a blank one that could have joined too" {
   joining = Field { ..blank, join: Join {} }
   expect fit([person, joining, region], room(2, 40)).lines == ["Ada Lovelace, Maine"]
 }
-
-fn optional(field: Field, cost: Cost) -> Field { Field { ..field, importance: :optional(cost) } }
 
 test "the cheapest optional field is the one that's dropped" {
   expect fit([optional(person, 9), optional(city, 5), postcode], room(2, 20)) == Layout {
@@ -302,7 +294,7 @@ test "a free abbreviation isn't used without need, even to save a line" {
 }
 
 // The street's lines and their cost, with its abbreviations given in either order.
-fn shortened(text: Str, forms: [Abbreviation], space: Room) -> (List<Text>, Int) {
+fn fitted_street(text: Str, forms: [Abbreviation], space: Room) -> (List<Text>, Int) {
   abbreviations = each(copy forms, forms.reversed())
   layout = fit([Field { ..street, text, abbreviations }], space)
   (layout.lines, layout.cost)
@@ -313,21 +305,21 @@ const mlk = Abbreviation { long: "Martin Luther King", short: "MLK" }
 const rd = Abbreviation { long: "Road", short: "Rd" }
 
 test "of two abbreviations that cost the same, it takes the one that keeps more text" {
-  expect shortened(king_road, [mlk, rd], room(1, 24)) == (["12 Martin Luther King Rd"], 1)
-  expect shortened(king_road, [mlk, rd], room(1, 23)) == (["12 MLK Road"], 1)
+  expect fitted_street(king_road, [mlk, rd], room(1, 24)) == (["12 Martin Luther King Rd"], 1)
+  expect fitted_street(king_road, [mlk, rd], room(1, 23)) == (["12 MLK Road"], 1)
 }
 
 test "of two short forms that cost the same, it takes the longer if that fits" {
   forms = ["Blvd", "Bl"].map(short => Abbreviation { long: "Boulevard", short })
-  expect shortened("12 Harbor Boulevard", forms, room(1, 16)) == (["12 Harbor Blvd"], 1)
-  expect shortened("12 Harbor Boulevard", forms, room(1, 13)) == (["12 Harbor Bl"], 1)
+  expect fitted_street("12 Harbor Boulevard", forms, room(1, 16)) == (["12 Harbor Blvd"], 1)
+  expect fitted_street("12 Harbor Boulevard", forms, room(1, 13)) == (["12 Harbor Bl"], 1)
 }
 
 test "keeping text never justifies a higher cost, or another abbreviation" {
   dear = Abbreviation { ..rd, cost: 2 }
-  expect shortened(king_road, [mlk, dear], room(1, 24)) == (["12 MLK Road"], 1)
+  expect fitted_street(king_road, [mlk, dear], room(1, 24)) == (["12 MLK Road"], 1)
   forms = [Abbreviation { ..mlk, cost: 2 }, rd, Abbreviation { long: "King", short: "K" }]
-  expect shortened(king_road, forms, room(1, 21)) == (["12 MLK Road"], 2)
+  expect fitted_street(king_road, forms, room(1, 21)) == (["12 MLK Road"], 2)
 }
 
 test "keeping text justifies a free wrap" {
@@ -466,11 +458,6 @@ test "a blank abbreviation is refused" {
     name: "city",
     problem: :blank_abbreviation,
   }
-}
-
-fn refused(fields: [Field], space: Room) -> List<Text>? {
-  _ = fit(fields, space) catch DoesNotFit(failure) { return failure.fields }
-  none
 }
 
 test "a refusal names each field that's too wide, and no optional one" {

@@ -1,17 +1,8 @@
 // Fields that are printed in capitals.
 
-import fieldfit { Abbreviation, Count, DoesNotFit, Field, Join, Layout, Room, fit }
+import fieldfit { Abbreviation, DoesNotFit, Field, Join, Layout, Room, fit }
 import unicode
-
-// The lines with " / " between them, and their cost. Returns none for a refusal.
-fn fitted(fields: [Field], lines: Count, width: Count) -> (Text, Int)? {
-  layout = fit(fields, Room { lines, width }) catch DoesNotFit(_) { return none }
-  (layout.lines.join(" / "), layout.cost)
-}
-
-fn sacrifices(fields: [Field], lines: Count, width: Count) -> List<Text> {
-  fit(fields, Room { lines, width }).sacrifices.map(made => "{made}")
-}
+import ./helpers { fitted, sacrifices }
 
 fn capitals(name: Str, text: Str) -> Field { Field { name, text, in_capitals: true } }
 
@@ -102,27 +93,29 @@ test "it's dropped like any other, under its name as written" {
   expect sacrifices(fields, 2, 10) == ["company: dropped (cost 5)"]
 }
 
-fn splittable(name: Str, text: Str) -> Field { Field { ..capitals(name, text), split_cost: 2 } }
+fn splittable_capitals(name: Str, text: Str) -> Field {
+  Field { ..capitals(name, text), split_cost: 2 }
+}
 
 test "a split gives its word in capitals" {
-  fields = [splittable("name", "Maria Gonzalez-Rodriguez")]
+  fields = [splittable_capitals("name", "Maria Gonzalez-Rodriguez")]
   expect fitted(fields, 2, 17) is some(("MARIA GONZALEZ- / RODRIGUEZ", 2))
   expect sacrifices(fields, 2, 17) == ["name: GONZALEZ-RODRIGUEZ was split (cost 2)"]
-  expect fitted([splittable("street", "Haupt\u{ad}bahnhof 5")], 2, 9)
+  expect fitted([splittable_capitals("street", "Haupt\u{ad}bahnhof 5")], 2, 9)
     is some(("HAUPT- / BAHNHOF 5", 2))
 }
 
 test "a soft hyphen keeps its place among letters whose capitals are longer or shorter" {
-  expect fitted([splittable("city", "Diyar\u{ad}bakır ılı\u{ad}ca ŉß\u{ad}ﬃ")], 6, 6)
+  expect fitted([splittable_capitals("city", "Diyar\u{ad}bakır ılı\u{ad}ca ŉß\u{ad}ﬃ")], 6, 6)
     is some(("DIYAR- / BAKIR / ILICA / ʼNSS- / FFI", 6))
-  expect fitted([splittable("city", "ılı\u{ad}ca ılı\u{ad}ca")], 4, 4)
+  expect fitted([splittable_capitals("city", "ılı\u{ad}ca ılı\u{ad}ca")], 4, 4)
     is some(("ILI- / CA / ILI- / CA", 5))
 }
 
 // U+0345 is an accent, and its capital is the letter iota.
 test "the places to split are those of the word as it's printed" {
-  expect fitted([splittable("x", "α\u{ad}\u{345}β")], 2, 2) is some(("Α- / ΙΒ", 2))
-  expect fitted([splittable("x", "山\u{345}川")], 2, 2) is none
+  expect fitted([splittable_capitals("x", "α\u{ad}\u{345}β")], 2, 2) is some(("Α- / ΙΒ", 2))
+  expect fitted([splittable_capitals("x", "山\u{345}川")], 2, 2) is none
 }
 
 type Fields = List<Field> where it.size <= 8

@@ -1,3 +1,35 @@
+// The fields and calls that several files of tests share.
+
+import fieldfit { Cost, Count, DoesNotFit, Field, Join, Room, fit }
+
+pub const person = Field { name: "person", text: "Ada Lovelace" }
+pub const street = Field { name: "street", text: "12 North Harbor Street" }
+pub const city = Field { name: "city", text: "Portland" }
+pub const region = Field { name: "region", text: "Maine", join: Join { separator: ", " } }
+pub const postcode = Field { name: "postcode", text: "SW1Y 4JH", importance: :protected }
+
+pub fn optional(field: Field, cost: Cost) -> Field {
+  Field { ..field, importance: :optional(cost) }
+}
+
+pub fn room(lines: Count, width: Count) -> Room { Room { lines, width } }
+
+// The lines with " / " between them, and their cost. Returns none for a refusal.
+pub fn fitted(fields: [Field], lines: Count, width: Count) -> (Text, Int)? {
+  layout = fit(fields, Room { lines, width }) catch DoesNotFit(_) { return none }
+  (layout.lines.join(" / "), layout.cost)
+}
+
+pub fn sacrifices(fields: [Field], lines: Count, width: Count) -> List<Text> {
+  fit(fields, Room { lines, width }).sacrifices.map(made => "{made}")
+}
+
+// The names in the refusal, or none if the fields fit.
+pub fn refused(fields: [Field], space: Room) -> List<Text>? {
+  _ = fit(fields, space) catch DoesNotFit(failure) { return failure.fields }
+  none
+}
+
 // Unicode's default ignorable characters, without those that override the direction.
 pub fn is_invisible(char: Char) -> Bool {
   code = Int(char)

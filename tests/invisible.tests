@@ -1,9 +1,7 @@
 // Text that has only Unicode's default ignorable characters.
 
-import fieldfit { Abbreviation, Count, DoesNotFit, Field, InvalidField, Layout, Room, fit }
-import ./helpers { is_invisible }
-
-fn room(lines: Count, width: Count) -> Room { Room { lines, width } }
+import fieldfit { Abbreviation, DoesNotFit, Field, InvalidField, Layout, fit }
+import ./helpers { is_invisible, room }
 
 fn field(text: Str) -> Field { Field { name: "x", text } }
 
