@@ -1,5 +1,8 @@
+// Wrapping, joining and dropping fields. Each other subject has a file in tests/.
+
 import ./tests/helpers {
-  city, is_invisible, optional, person, postcode, refused, region, room, street,
+  city, fitted_street, is_invisible, north, optional, person, postcode, refused, region, room, st,
+  street,
 }
 
 test "with room to spare, each field has a line and nothing is lost" {
@@ -34,83 +37,6 @@ test "a protected field is never split" {
   expect fit([postcode], room(9, 7)) fails DoesNotFit { .. }
 }
 
-test "white space is tidied, except in a protected field" {
-  expect fit([Field { ..person, text: " Ada\r\n\tKing " }], room(1, 8)).lines == ["Ada King"]
-  expect fit([Field { ..postcode, text: "N1  9GU" }], room(1, 8)).lines == ["N1  9GU"]
-}
-
-test "an ideographic space parts words, except in a protected field" {
-  name = Field { ..person, text: "長谷川\u{3000}健太郎" }
-  expect fit([name], room(2, 4)) == Layout {
-    lines: ["長谷川", "健太郎"],
-    sacrifices: [Sacrifice { field: "person", change: :wrapped, cost: 1 }],
-    cost: 1,
-  }
-
-  expect fit([name], room(1, 7)) == Layout { lines: ["長谷川 健太郎"], sacrifices: [], cost: 0 }
-  expect fit([Field { ..name, importance: :protected }], room(1, 7)).lines == [name.text]
-}
-
-test "a word processor's line break becomes a space, except in a protected field" {
-  fields = [
-    Field { ..street, text: "Flat 2\u{b}12 Harbor Road" },
-    Field { name: "company", text: "\u{2028}", importance: :optional(5) },
-  ]
-  expect fit(fields, room(1, 30))
-    == Layout { lines: ["Flat 2 12 Harbor Road"], sacrifices: [], cost: 0 }
-  expect fit([Field { ..postcode, text: "SW1Y\u{2028}4JH" }], room(1, 30)) fails InvalidField {
-    name: "postcode",
-    problem: :control_character,
-  }
-}
-
-test "a trailing no-break space doesn't stop a word from being shortened" {
-  forms = [Abbreviation { long: "Street", short: "St" }]
-  expect fitted_street("12 Harbor Street\u{a0}", forms, room(1, 12)) == (["12 Harbor St"], 1)
-}
-
-test "a blank word doesn't get a line to itself" {
-  blank = each("\u{a0}", "\u{200b}", "\u{3000}", "\u{2003}", "\u{feff}\u{a0}\u{2060}")
-  expect fit([Field { ..person, text: each("Ada {blank}", "{blank} Ada") }], room(2, 3))
-    == Layout { lines: ["Ada"], sacrifices: [], cost: 0 }
-}
-
-test "nor does a soft hyphen or a direction mark, as a word or as a field" {
-  mark = each("\u{200e}", "\u{200f}", "\u{61c}", "\u{ad}")
-  ada = Layout { lines: ["Ada"], sacrifices: [], cost: 0 }
-  expect fit([Field { ..person, text: "Ada {mark}" }], room(2, 3)) == ada
-  blank = Field { ..each(street, postcode, optional(street, 1)), text: each(mark, "{mark}\t") }
-  expect fit([Field { ..person, text: "Ada" }, blank], room(each(1, 2), 3)) == ada
-}
-
-test "a direction mark is still printed in a word that has something else" {
-  fields = [
-    Field { ..person, text: "Ada" },
-    Field { ..street, text: "\u{200e}\u{ad}" },
-    Field { ..city, text: "London\u{200f}" },
-  ]
-  expect fit(fields, room(2, 7))
-    == Layout { lines: ["Ada", "London\u{200f}"], sacrifices: [], cost: 0 }
-}
-
-test "a no-break space holds its words together, unless its run has another kind of space" {
-  expect fitted_street("PO Box\u{a0}7", [], room(2, 6)) == (["PO", "Box\u{a0}7"], 1)
-  expect fitted_street("PO Box\u{a0} 7", [], room(2, 6)) == (["PO Box", "7"], 1)
-  expect fitted_street("Box\u{2007}\u{202f}7", [], room(2, 6)) == (["Box\u{2007}\u{202f}7"], 0)
-  expect fitted_street("Box\u{a0}\u{3000}\u{202f}7", [], room(2, 6)) == (["Box 7"], 0)
-}
-
-test "a zero-width space in a word is kept, and isn't a place to wrap" {
-  name = Field { ..person, text: "Ada\u{200b}King" }
-  expect fit([name], room(2, 8)).lines == [name.text]
-  expect refused([name], room(2, 7)) is some(["person"])
-}
-
-test "a separator keeps its white space" {
-  fields = [city, Field { ..region, join: Join { separator: "\u{a0}\u{3000}" } }]
-  expect fit(fields, room(1, 15)).lines == ["Portland\u{a0}\u{3000}Maine"]
-}
-
 test "a letter with a combining accent is one character" {
   expect fit([Field { ..person, text: "Zoe\u{308} Müller" }], room(1, 10)).cost == 0
 }
@@ -119,12 +45,6 @@ test "half-width katakana's voicing marks aren't counted" {
   building = Field { name: "building", text: "ｶﾞｲｴﾝﾏｴﾋﾞﾙﾃﾞｨﾝｸﾞ" }
   expect fit([building], room(1, 12)).lines == [building.text]
   expect refused([building], room(1, 11)) is some(["building"])
-}
-
-test "blank fields need no room" {
-  expect fit([], room(0, 0)).lines.is_empty()
-  blanks = [Field { ..person, text: "" }, Field { ..postcode, text: " " }]
-  expect fit(blanks, room(0, 0)) == Layout { lines: [], sacrifices: [], cost: 0 }
 }
 
 test "a room can be as large as an Int" {
@@ -266,9 +186,6 @@ test "the largest costs add up" {
   expect fit([optional(person, most), optional(city, most)], room(0, 0)).cost == 8_589_934_590
 }
 
-const north = Abbreviation { long: "North", short: "N", cost: 3 }
-const st = Abbreviation { long: "Street", short: "St.", cost: 2 }
-
 test "only the cheapest abbreviations that are needed are used" {
   fields = [Field { ..street, abbreviations: [north, st] }]
   expect fit(fields, room(1, 22)).cost == 0
@@ -291,13 +208,6 @@ test "a free abbreviation isn't used without need, even to save a line" {
   ]
   expect fit(fields, room(2, 12)).lines == ["Portland", "Maine"]
   expect fit(fields, room(1, 12)).lines == ["Portland, ME"]
-}
-
-// The street's lines and their cost, with its abbreviations given in either order.
-fn fitted_street(text: Str, forms: [Abbreviation], space: Room) -> (List<Text>, Int) {
-  abbreviations = each(copy forms, forms.reversed())
-  layout = fit([Field { ..street, text, abbreviations }], space)
-  (layout.lines, layout.cost)
 }
 
 const king_road = "12 Martin Luther King Road"
@@ -450,16 +360,6 @@ test "a short form of several words can wrap, and is paid for once" {
   expect layout.lines == ["Mass. Inst.", "of Tech."] and layout.cost == 6
 }
 
-test "a blank abbreviation is refused" {
-  side = each("", " ", "\u{ad}", "\u{200e} \u{200f}\u{61c}")
-  blank =
-    each(Abbreviation { long: "Portland", short: side }, Abbreviation { long: side, short: "P" })
-  expect fit([Field { ..city, abbreviations: [blank] }], room(9, 99)) fails InvalidField {
-    name: "city",
-    problem: :blank_abbreviation,
-  }
-}
-
 test "a refusal names each field that's too wide, and no optional one" {
   expect refused([person, optional(city, 1), street, postcode], room(9, 7))
     is some(["person", "postcode"])
@@ -477,111 +377,6 @@ test "a field isn't named just because one before it is" {
 }
 
 expect "{DoesNotFit { fields: ["street", "city"] }}" == "there's no room for street, city"
-
-test "a control character never reaches a line" {
-  field = each(
-    Field { ..city, text: "Port\u{1b}land" },
-    Field { ..city, text: "Port\u{2028}land", importance: :protected },
-    Field { ..city, text: "Port\nland", importance: :protected },
-    Field { ..city, join: Join { separator: "\t" } },
-    Field { ..city, abbreviations: [Abbreviation { long: "Portland", short: "P\u{86}" }] },
-  )
-  expect fit([person, field], room(9, 99)) fails InvalidField {
-    name: "city",
-    problem: :control_character,
-  }
-}
-
-fn chars_with(property: Str) -> List<Char> {
-  ranges = unicode.property_ranges(property) else panic("Unicode has no {property}")
-  var chars = List<Char>()
-  for range in ranges.chunks(2) {
-    for code in range[0]..=range[1] { chars.push(Char.of(u32(code)) else never) }
-  }
-
-  chars
-}
-
-// Unicode's own tables say which characters are controls, separate lines or set the direction, not
-// the package's list. Three marks only act as a letter of their direction would.
-test "every control character is refused wherever it could be printed, and no other is" {
-  directions =
-    chars_with("Bidi_Control").filter(char => char is not '\u{200e}' | '\u{200f}' | '\u{61c}')
-  expect directions.size == 9
-  spaces = chars_with("White_Space")
-  for code in u32(0)..0x3100 {
-    char = Char.of(code) else continue
-    text = "a{char}b"
-    is_control = unicode.category(char).label is "Cc" | "Zl" | "Zp" or directions.has(char)
-    becomes_space = spaces.has(char)
-    expect is_invalid(Field { ..postcode, text }) == is_control
-    expect is_invalid(Field { ..city, join: Join { separator: text } }) == is_control
-    expect is_invalid(Field { ..city, text }) == (is_control and not becomes_space)
-    expect is_invalid(Field { ..city, abbreviations: [Abbreviation { long: "x", short: text }] })
-      == (is_control and not becomes_space)
-  }
-}
-
-test "each of Unicode's spaces is tidied, and only the no-break ones hold words together" {
-  for space in chars_with("White_Space") {
-    is_no_break = space is '\u{a0}' | '\u{2007}' | '\u{202f}'
-    text = "{space}a{space}{space}b{space} c{space}"
-    expect fit([Field { ..city, text }], room(1, 6)).lines
-      == [if is_no_break { "a{space}{space}b c" } else { "a b c" }]
-  }
-}
-
-fn is_invalid(field: Field) -> Bool {
-  _ = fit([field], room(9, 99)) catch InvalidField(_) { return true }
-  false
-}
-
-test "a blank field is never invalid for its text, but may be for its separator" {
-  blank = Field { ..each(city, postcode), text: each("\u{b}", "\u{85}", "\u{2028}", "\t\n") }
-  expect fit([blank], room(0, 0)) == Layout { lines: [], sacrifices: [], cost: 0 }
-  expect is_invalid(Field { ..blank, join: Join { separator: blank.text } })
-}
-
-fn city_and_postcode(text: Str) -> List<Field> {
-  [Field { ..city, text }, Field { ..postcode, join: Join {} }]
-}
-
-test "a field that could turn the next one backward is refused, even if its marks are balanced" {
-  text =
-    each("London\u{202e}", "London\u{2067}", "\u{202b}London\u{202c}", "\u{2066}London\u{2069}")
-  expect fit(city_and_postcode(text), room(1, 20)) fails InvalidField {
-    name: "city",
-    problem: :control_character,
-  }
-}
-
-test "a right-to-left letter, or a mark that acts as a letter does, is printed and takes room" {
-  text = "London{each("\u{200e}", "\u{200f}", "\u{61c}", "\u{5d0}", "\u{627}")}"
-  expect fit(city_and_postcode(text), room(1, each(16, 20)))
-    == Layout { lines: ["{text} SW1Y 4JH"], sacrifices: [], cost: 0 }
-  expect refused(city_and_postcode(text), room(1, 15)) is some(["city"])
-}
-
-test "the first invalid field is named, even if it's optional and nothing would fit" {
-  blank = Field { ..optional(street, 0), abbreviations: [Abbreviation { long: "x", short: "" }] }
-  control = Field { ..city, text: "Port\u{7f}land" }
-  space = each(room(9, 99), room(0, 0))
-  expect fit([person, blank, control], space) fails InvalidField {
-    name: "street",
-    problem: :blank_abbreviation,
-  }
-
-  expect fit([person, control, blank], space) fails InvalidField {
-    name: "city",
-    problem: :control_character,
-  }
-}
-
-expect "{InvalidField { name: "city", problem: :blank_abbreviation }}"
-  == "the field city has an abbreviation with a blank side"
-
-expect "{InvalidField { name: "city", problem: :control_character }}"
-  == "the field city has a control character that would be printed"
 
 test "a thousand words are laid out, or refused" {
   fields =

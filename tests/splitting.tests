@@ -69,6 +69,11 @@ test "a hyphen needs a letter on each side, which may have accents" {
   expect fitted([splittable("Усть\u{2010}Кут")], 2, 5) is some(("Усть\u{2010} / Кут", 1))
 }
 
+test "a Hangul filler isn't a letter when a word is split" {
+  text = each("abc-\u{3164}", "\u{3164}-abc", "abc\u{ad}\u{ffa0}\u{ffa0}", "\u{115f}\u{ad}abcd")
+  expect fit([splittable(text)], Room { lines: 2, width: 4 }) fails DoesNotFit { .. }
+}
+
 test "a short form is never split" {
   short = Abbreviation { long: "Sainte-Geneviève", short: "Ste-Gen" }
   fields = [Field { name: "city", text: short.long, split_cost: 1, abbreviations: [short] }]
