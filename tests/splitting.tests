@@ -251,14 +251,3 @@ test "a field is only named in a refusal if no split makes it fit" {
   fields = [station, Field { ..splittable("Hauptbahnhofstraße"), name: "unmarked" }, maria]
   expect fit(fields, Room { lines: 4, width: 15 }) fails DoesNotFit { fields: ["unmarked"] }
 }
-
-test "a thousand Japanese letters are laid out, or refused" {
-  fields = [splittable("東京都港区".repeat(200))]
-  expect fitted(fields, 50, 20) is some((_, 49))
-  expect fitted(fields, 49, 20) is none
-}
-
-test "a long run of accents or flags isn't searched again at each of them" {
-  text = "a" + each("\u{301}", "🇫").repeat(100_000)
-  expect fitted([splittable(text)], 1, 100_000) == some((text, 0))
-}

@@ -1,8 +1,18 @@
-// Words that are far longer than a label, as anyone could paste into a form.
+// Fields and words that are far longer than a label, as anyone could paste into a form.
 
-import fieldfit { DoesNotFit, Field, Layout, Room, fit }
+import fieldfit { DoesNotFit, Field, Join, Layout, Room, fit }
 import sim
 import unicode
+import ./helpers { fitted, north, refused, room, st, street }
+
+test "a thousand words are laid out, or refused" {
+  fields =
+    List.filled(250, Field { ..street, join: Join {}, wrap_cost: none, abbreviations: [north, st] })
+
+  // A line of 79 holds five of these, and only with both abbreviations.
+  expect fit(fields, room(50, 79)).cost == 250 * 5
+  expect refused(fields, room(10, 79))?.size == 200
+}
 
 const label = Room { lines: 4, width: 20 }
 
@@ -13,6 +23,17 @@ fn bytes_to_fit(fields: [Field]) -> Int {
   sim.bytes_allocated(() => {
     _ = fit(fields, label) catch DoesNotFit(_) {}
   })
+}
+
+test "a thousand Japanese letters are laid out, or refused" {
+  fields = [pasted("東京都港区".repeat(200))]
+  expect fitted(fields, 50, 20) is some((_, 49))
+  expect fitted(fields, 49, 20) is none
+}
+
+test "a long run of accents or flags isn't searched again at each of them" {
+  text = "a" + each("\u{301}", "🇫").repeat(100_000)
+  expect fitted([pasted(text)], 1, 100_000) == some((text, 0))
 }
 
 test "a word with 30,000 places to split is refused, in under 100 MB" {
