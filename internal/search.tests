@@ -22,7 +22,7 @@ fn chosen(stages: [List<(Placement, Cost)>], room: Room) -> List<Placement>? {
 
 test "an empty route needs no room" { expect chosen([], Room { lines: 0, width: 0 }) is some([]) }
 
-test "it pays a little early to save more later" {
+test "the search pays a little early to save more later" {
   stages: List<List<(Placement, Cost)>> = [
     [(start(6), 0), (start(3), 1)],
     [(extend(5), 0), (extend(2), 9)],
@@ -33,7 +33,7 @@ test "it pays a little early to save more later" {
   expect chosen(stages, Room { lines: 1, width: 4 }) is none
 }
 
-test "it starts a line while that's free, though there's still space on the last" {
+test "the search starts a line while that's free, though there's still space on the last" {
   stages: List<List<(Placement, Cost)>> = [
     [(start(3), 0)],
     [(extend(2), 0), (start(2), 0)],

@@ -74,7 +74,7 @@ test "a blank word doesn't get a line to itself" {
     == Layout { lines: ["Ada"], sacrifices: [], cost: 0 }
 }
 
-test "nor does a soft hyphen or a direction mark, as a word or as a field" {
+test "a soft hyphen or a direction mark gets no line to itself, as a word or as a field" {
   mark = each("\u{200e}", "\u{200f}", "\u{61c}", "\u{ad}")
   ada = Layout { lines: ["Ada"], sacrifices: [], cost: 0 }
   expect fit([Field { ..person, text: "Ada {mark}" }], room(2, 3)) == ada

@@ -21,14 +21,14 @@ const harbor = Field {
   abbreviations: [Abbreviation { long: "Street", short: "St", cost: 2 }],
 }
 
-test "it's wrapped and shortened like any other, and its abbreviation is listed as written" {
+test "a field in capitals is wrapped and shortened, and its abbreviation is listed as written" {
   expect fitted([harbor], 1, 22) is some(("12 NORTH HARBOR STREET", 0))
   expect fitted([harbor], 2, 15) is some(("12 NORTH HARBOR / STREET", 1))
   expect fitted([harbor], 1, 19) is some(("12 NORTH HARBOR ST", 2))
   expect sacrifices([harbor], 1, 19) == ["street: Street became St (cost 2)"]
 }
 
-test "a long form has to match the text as it was written" {
+test "in a field in capitals, a long form has to match the text as it was written" {
   expect fitted([Field { ..harbor, text: "12 north harbor street" }], 1, 19) is none
   shouted = Abbreviation { long: "STREET", short: "ST" }
   expect fitted([Field { ..harbor, abbreviations: [shouted] }], 1, 19) is none
@@ -41,7 +41,7 @@ test "each word of a short form is in capitals, with the punctuation that it kee
   expect fitted(fields, 1, 12) is none
 }
 
-test "it uses Unicode's full upper case, in every language alike" {
+test "capitals are Unicode's full upper case, in every language alike" {
   (text, printed) = each(
     ("Besançon", "BESANÇON"),
     ("Orle\u{301}ans", "ORLE\u{301}ANS"),
@@ -69,7 +69,7 @@ test "the capitals are what's counted in a tie" {
   expect fitted(each(pair, pair.reversed()), 1, 4) is some(("SSSS", 1))
 }
 
-test "a separator is printed as given" {
+test "a separator isn't put in capitals" {
   fields = [
     capitals("town", "Garching"),
     Field { ..capitals("city", "München"), join: Join { separator: " bei " } },
@@ -78,12 +78,12 @@ test "a separator is printed as given" {
   expect fitted(fields, 2, 19) is some(("GARCHING / MÜNCHEN", 0))
 }
 
-test "a protected field ignores the setting" {
+test "a protected field isn't put in capitals" {
   code = Field { ..capitals("code", "aB3x-9k"), importance: :protected }
   expect fitted([code], 1, 20) is some(("aB3x-9k", 0))
 }
 
-test "it's dropped like any other, under its name as written" {
+test "a field in capitals is dropped like any other, under its name as written" {
   fields = [
     Field { name: "name", text: "Ada" },
     Field { ..capitals("company", "Globe Ltd"), importance: :optional(5) },
@@ -113,14 +113,14 @@ test "a soft hyphen keeps its place among letters whose capitals are longer or s
 }
 
 // U+0345 is an accent, and its capital is the letter iota.
-test "the places to split are those of the word as it's printed" {
+test "the places to split a word in capitals are those of the word as it's printed" {
   expect fitted([splittable_capitals("x", "α\u{ad}\u{345}β")], 2, 2) is some(("Α- / ΙΒ", 2))
   expect fitted([splittable_capitals("x", "山\u{345}川")], 2, 2) is none
 }
 
 type Fields = List<Field> where it.size <= 8
 
-test "with no abbreviations, it's as if the text had been written in capitals" (
+test "with no abbreviations, asking for capitals is the same as writing in them" (
   given: Fields,
   room: Room,
 ) {

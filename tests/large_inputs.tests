@@ -42,7 +42,7 @@ test "a word with 30,000 places to split is refused, in under 100 MB" {
   expect bytes_to_fit(fields) < 100_000_000
 }
 
-test "or dropped, if it's optional" {
+test "an optional word with 30,000 places to split is dropped" {
   fields = [
     Field { name: "name", text: "Ada" },
     Field { ..pasted("山".repeat(30_000)), importance: :optional(5) },

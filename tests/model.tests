@@ -430,7 +430,7 @@ fn expect_model_answer(fields: [Field], room: Room) {
   expect ties.all(other => page.widths() >= other.widths())
 }
 
-test "it returns the model's best layout, or names fields that have to go" (
+test "fit returns the model's best layout, or names fields that have to go" (
   samples: Samples,
   lines: Lines,
   width: Width,
@@ -439,7 +439,7 @@ test "it returns the model's best layout, or names fields that have to go" (
 }
 
 // Drawn samples seldom bring a phrase, its abbreviation and a room that needs it together.
-test "it agrees with the model on each phrase and abbreviation, in each small room" {
+test "fit agrees with the model on each phrase and abbreviation, in each small room" {
   fields = fields_of([
     Sample {
       phrase: each(Phrase.all),
@@ -457,7 +457,7 @@ test "it agrees with the model on each phrase and abbreviation, in each small ro
 }
 
 // Drawn samples seldom have free joins and free wraps side by side.
-test "it agrees with the model when everything is free, so that every layout ties" {
+test "fit agrees with the model when everything is free, so that every layout ties" {
   set_time_limit(120s)
   fields = fields_of(List.filled_by(3, at => Sample {
     phrase: each(Phrase.one, Phrase.repeated, Phrase.three),
@@ -473,7 +473,7 @@ test "it agrees with the model when everything is free, so that every layout tie
   }
 }
 
-test "it agrees with the model when splits are free too" {
+test "fit agrees with the model when splits are free too" {
   set_time_limit(120s)
   fields = fields_of(List.filled_by(2, _ => Sample {
     phrase: each(Phrase.repeated, Phrase.hyphenated, Phrase.chained, Phrase.japanese, Phrase.soft),
@@ -498,7 +498,7 @@ table Bit     | text: Str {
 }
 
 // Drawn samples seldom have two numerals with only a missing field between them.
-test "it agrees with the model on numbers that are joined by empty separators" {
+test "fit agrees with the model on numbers that are joined by empty separators" {
   set_time_limit(120s)
   fields = List.filled_by(4, at => Field {
     name: "{at}",
@@ -533,7 +533,7 @@ table Scrap  | text: Str {
 type Scraps = List<Scrap> where it.size <= 4
 
 // The text has the long form twice, so it matches whenever what's beside it allows.
-test "it agrees with the model on odd abbreviations, such as one that's all punctuation" (
+test "fit agrees with the model on odd abbreviations, such as one that's all punctuation" (
   parts: [Scraps; 5],
   split_cost: Price?,
   in_capitals: Bool,
@@ -558,58 +558,57 @@ test "it agrees with the model on odd abbreviations, such as one that's all punc
   for width in 1..=12 { expect_model_answer([field], Room { lines, width }) }
 }
 
-test "it agrees with the model that a long form can't touch a no-break space that's kept" {
+test "fit agrees with the model that a long form can't touch a no-break space that's kept" {
   (text, long) = each((".\u{a0}.", "."), ("North\u{a0},", "North"))
   fields = [Field { name: "x", text, abbreviations: [Abbreviation { long, short: "." }] }]
   for width in 1..=7 { expect_model_answer(fields, Room { lines: 1, width }) }
   expect fit(fields, Room { lines: 1, width: 2 }) fails DoesNotFit { .. }
 }
 
+// Each of the starts, followed by each run of 1 to `longest` of the characters.
+fn short_runs(starts: [Text], characters: Str, longest: Size) -> List<Text> {
+  var all = List<Text>(), texts = copy starts
+  for _ in 0..longest {
+    texts = texts.flat_map(text => characters.char_list().map(char => "{text}{char}"))
+    all.extend(texts)
+  }
+
+  all
+}
+
+expect short_runs(["x"], "ab", 2) == ["xa", "xb", "xaa", "xab", "xba", "xbb"]
+
 // One of each kind of character that a split can depend on.
 const splitting = "a\u{301}-\u{ad}山ョ十1\u{a0} "
 
-test "it splits each short run of letters, hyphens and marks just where the model does" {
+test "fit splits each short run of letters, hyphens and marks just where the model does" {
   set_time_limit(120s)
-  var texts: List<Text> = ["a", "山"]
-  for _ in 0..4 {
-    texts = texts.flat_map(text => splitting.char_list().map(char => "{text}{char}"))
-
+  for text in short_runs(["a", "山"], splitting, 4) {
     // The model would merge an accent with the space before it, and the package doesn't.
-    texts.retain(text => not text.replace("\u{ad}", "").replace("\u{a0}", "").contains(" \u{301}"))
-    for text in texts {
-      for width in 1..=4 {
-        expect_model_answer([Field { name: "x", text, split_cost: 1 }], Room { lines: 5, width })
-      }
-    }
+    if text.replace("\u{ad}", "").replace("\u{a0}", "").contains(" \u{301}") { continue }
+    field = Field { name: "x", text, split_cost: 1 }
+    for width in 1..=4 { expect_model_answer([field], Room { lines: 5, width }) }
   }
 }
 
 // Capitals that have fewer bytes, more bytes or more characters, and what a split depends on.
 const resizing = "ıɐß\u{345}\u{ad}-山 "
 
-test "it splits each short run in capitals just where the model does" {
+test "fit splits each short run in capitals just where the model does" {
   set_time_limit(120s)
-  var texts: List<Text> = ["ı", "ß"]
-  for _ in 0..4 {
-    texts = texts.flat_map(text => resizing.char_list().map(char => "{text}{char}"))
-    for text in texts {
-      field = Field { name: "x", text, split_cost: 1, in_capitals: true }
-      for width in 1..=4 { expect_model_answer([field], Room { lines: 5, width }) }
-    }
+  for text in short_runs(["ı", "ß"], resizing, 4) {
+    field = Field { name: "x", text, split_cost: 1, in_capitals: true }
+    for width in 1..=4 { expect_model_answer([field], Room { lines: 5, width }) }
   }
 }
 
 // A letter, and one of each kind of blank character.
 const spacing = "a \u{b}\u{3000}\u{a0}\u{202f}\u{200b}\u{200f}"
 
-test "it finds the model's words in each short run of letters and blank characters" {
-  var texts: List<Text> = [""]
-  for _ in 0..5 {
-    texts = texts.flat_map(text => spacing.char_list().map(char => "{text}{char}"))
-    for text in texts {
-      layout = fit([Field { name: "x", text }], Room { lines: 1, width: 5 })
-      expect layout.lines.join("") == words_in(text).join(" ") and layout.cost == 0
-    }
+test "fit finds the model's words in each short run of letters and blank characters" {
+  for text in short_runs([""], spacing, 5) {
+    layout = fit([Field { name: "x", text }], Room { lines: 1, width: 5 })
+    expect layout.lines.join("") == words_in(text).join(" ") and layout.cost == 0
   }
 }
 

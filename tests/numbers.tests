@@ -22,14 +22,14 @@ test "a space keeps two numbers apart when the field between them is dropped" {
   expect fit(fields, Room { lines: 1, width: 11 }) fails DoesNotFit { fields: ["floor"] }
 }
 
-test "the space is free after blank fields, and is left out at a line break" {
+test "the space between two numbers is free after blank fields, and is left out at a line break" {
   fields = [block] + List.filled(each(1, 2), no_building) + [floor]
   expect fit(fields, Room { lines: 1, width: 30 })
     == Layout { lines: ["丸の内1-9-2 15F"], sacrifices: [], cost: 0 }
   expect described(fields, 2, 11) == "丸の内1-9-2 / 15F"
 }
 
-test "it takes a numeral on each side, an empty separator and a missing field" {
+test "a space is only added between numerals, with an empty separator and a missing field" {
   expect described([glued("block", "山田一〇五"), no_building, glued("floor", "三階")])
     == "山田一〇五 三階"
   expect described([block, no_building, glued("floor", "B1")]) == "丸の内1-9-2B1"
@@ -45,7 +45,7 @@ fn with_short_form(long: Str, short: Str) -> Field {
   Field { ..glued("x", long), abbreviations: [Abbreviation { long, short }] }
 }
 
-test "it goes by what's printed" {
+test "whether two numbers would meet goes by what's printed, and not by what was written" {
   expect described([protected("100"), no_building, protected("0005")]) == "100 0005"
   expect described([protected("100 "), no_building, protected("0005")]) == "100 0005"
   expect described([glued("x", "2 "), no_building, glued("x", " 15")]) == "2 15"

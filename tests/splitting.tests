@@ -117,7 +117,7 @@ test "a number may be split from the Japanese letter before it, but is never spl
   expect fitted([splittable(each("1丁", "１２", "丁A", "A丁", "서울", "ｶﾅ", "丁・"))], 2, 1) is none
 }
 
-test "nor is a number in Han numerals, even at a soft hyphen" {
+test "a number in Han numerals is never split, even at a soft hyphen" {
   expect fitted([splittable("大字山田一〇五番地")], 2, 6) is some(("大字山田 / 一〇五番地", 1))
   expect fitted([splittable("大字山田二十\u{ad}三番地")], 2, 6)
     is some(("大字山田 / 二十三番地", 1))

@@ -29,7 +29,7 @@ test "a field that's free to drop is dropped if keeping it would cost a wrap" {
   expect fit([Field { ..company, wrap_cost: 0 }], room(9, 15)).lines == ["Globe Trading", "Company"]
 }
 
-test "of two drops that cost the same, it keeps the field with more text" {
+test "of two fields that cost the same to drop, the one with more text is kept" {
   company = optional(Field { name: "company", text: "Analytical Engines" }, 5)
   floor = optional(Field { name: "floor", text: "Floor 2" }, 5)
   london = Field { ..city, text: "London" }
@@ -91,12 +91,12 @@ const king_road = "12 Martin Luther King Road"
 const mlk = Abbreviation { long: "Martin Luther King", short: "MLK" }
 const rd = Abbreviation { long: "Road", short: "Rd" }
 
-test "of two abbreviations that cost the same, it takes the one that keeps more text" {
+test "of two abbreviations that cost the same, the one that keeps more text is used" {
   expect fitted_street(king_road, [mlk, rd], room(1, 24)) == (["12 Martin Luther King Rd"], 1)
   expect fitted_street(king_road, [mlk, rd], room(1, 23)) == (["12 MLK Road"], 1)
 }
 
-test "of two short forms that cost the same, it takes the longer if that fits" {
+test "of two short forms that cost the same, the longer is used if it fits" {
   forms = ["Blvd", "Bl"].map(short => Abbreviation { long: "Boulevard", short })
   expect fitted_street("12 Harbor Boulevard", forms, room(1, 16)) == (["12 Harbor Blvd"], 1)
   expect fitted_street("12 Harbor Boulevard", forms, room(1, 13)) == (["12 Harbor Bl"], 1)

@@ -71,7 +71,10 @@ fn is_never_wider(start: Str, more: Size) -> Bool {
 // The proof that no line is too wide rests on these two.
 test "joined text is never wider than its parts" { expect is_never_wider("", 4) }
 
-test "nor is longer text, such as a run of flags or a family" (left: List<u8>, right: List<u8>) {
+test "long joined text, such as a run of flags or a family, is never wider than its parts" (
+  left: List<u8>,
+  right: List<u8>,
+) {
   chars = kinds.char_list()
   parts = [left, right].map(picks => picks.map(pick => "{chars[Int(pick) % chars.size]}").join(""))
   expect is_never_wider(parts.join(each("", "🇫🇫🇫🇫🇫", "🚀\u{301}\u{200d}🚀\u{200d}")), 0)
