@@ -225,7 +225,7 @@ pub fn fit(fields: [Field], room: Room) -> Layout fails DoesNotFit | InvalidFiel
   proof harms.sacrifices_are_allowed(fields, route)
   layout = graph.layout_of(route)
 
-  // The search adds up the widths of pieces. That's proved to be enough if joined text is never
+  // The search adds up the widths of spans. That's proved to be enough if joined text is never
   // wider than its parts, so only a change to Unicode's rules could set off this check.
   prove if rules.joining_never_widens() {
     every line in layout.lines { unicode.grapheme_count(line) <= room.width }

@@ -1,7 +1,7 @@
 // Turns fields into the graph of all that their caller allows.
 
 import ../fieldfit { Cost, Field }
-import ./graph { Charge, Move, Node, Piece, Placement, SharedChange, Step, leads_to }
+import ./graph { Charge, Move, Node, Span, Placement, SharedChange, Step, leads_to }
 import ./numerals { starts_with_numeral }
 import ./rules { Wording, arranges, places, prints, prints_term }
 import ./spacing
@@ -115,13 +115,13 @@ fn word_steps(field: Field, take word: Word) -> List<Step> {
     result.has(step) == prints_term(field, (old word).term(), old word.from == 0, step)
   }
 
-  piece = Piece(word.fragment.text)
-  if word.fragment.seam is some(seam) { return later_piece_steps(field, piece, seam) }
-  kept = piece.width
+  span = Span(word.fragment.text)
+  if word.fragment.seam is some(seam) { return later_piece_steps(field, span, seam) }
+  kept = span.width
   var steps = if word.from == 0 {
-    first_word_steps(field, piece)
+    first_word_steps(field, span)
   } else {
-    later_word_steps(field, piece)
+    later_word_steps(field, span)
   }
 
   for edit step in steps {
@@ -134,34 +134,34 @@ fn word_steps(field: Field, take word: Word) -> List<Step> {
   steps
 }
 
-fn first_word_steps(field: Field, take word: Piece) -> List<Step> {
-  join = field.join else return [Step { placement: :start_line(word) }]
+fn first_word_steps(field: Field, take span: Span) -> List<Step> {
+  join = field.join else return [Step { placement: :start_line(span) }]
   charges: List<Charge> = if join.cost > 0 { [charge(field, :joined, join.cost)] } else { [] }
 
   // A missing field mustn't run two numbers together. Only the search knows what came before.
-  if join.separator.is_empty() and starts_with_numeral(word.text) {
-    touching = Step { placement: :extend_line(word), condition: :not_at_gap, charges }
-    apart = Step { placement: :extend_line(word.led_by(" ")), condition: :at_gap, charges }
-    return [Step { placement: :start_line(word) }, touching, apart]
+  if join.separator.is_empty() and starts_with_numeral(span.text) {
+    touching = Step { placement: :extend_line(span), condition: :not_at_gap, charges }
+    apart = Step { placement: :extend_line(span.led_by(" ")), condition: :at_gap, charges }
+    return [Step { placement: :start_line(span) }, touching, apart]
   }
 
-  same_line = Step { placement: :extend_line(word.led_by(join.separator)), charges }
-  [Step { placement: :start_line(word) }, same_line]
+  same_line = Step { placement: :extend_line(span.led_by(join.separator)), charges }
+  [Step { placement: :start_line(span) }, same_line]
 }
 
-fn later_word_steps(field: Field, take word: Piece) -> List<Step> {
-  same_line = Step { placement: :extend_line(word.led_by(" ")) }
+fn later_word_steps(field: Field, take span: Span) -> List<Step> {
+  same_line = Step { placement: :extend_line(span.led_by(" ")) }
   cost = field.wrap_cost else return [same_line]
   wrap = charge(field, :wrapped, cost)
-  [Step { placement: :start_line(word), charges: [wrap] }, same_line]
+  [Step { placement: :start_line(span), charges: [wrap] }, same_line]
 }
 
-fn later_piece_steps(field: Field, take piece: Piece, seam: Seam) -> List<Step> {
-  kept = piece.width
-  same_line = Step { placement: :extend_line(piece), kept }
+fn later_piece_steps(field: Field, take span: Span, seam: Seam) -> List<Step> {
+  kept = span.width
+  same_line = Step { placement: :extend_line(span), kept }
   cost = field.split_cost else return [same_line]
   split = charge(field, :split(seam.word), cost)
-  placement: Placement = if seam.adds_hyphen { :hyphenate(piece) } else { :start_line(piece) }
+  placement: Placement = if seam.adds_hyphen { :hyphenate(span) } else { :start_line(span) }
   [Step { placement, charges: [split], kept }, same_line]
 }
 

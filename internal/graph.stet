@@ -50,14 +50,14 @@ pub type Condition = always | at_gap | not_at_gap
 // next. A missing field prints nothing: it either closes the current line, so that no more may go
 // on it, or leaves it open to the next field.
 pub type Placement =
-  | start_line(Piece)
-  | hyphenate(Piece)
-  | extend_line(Piece)
+  | start_line(Span)
+  | hyphenate(Span)
+  | extend_line(Span)
   | close_line
   | leave_open
 
-// Text that stays together on one line.
-pub type Piece {
+// What one step prints: a word or a piece of one, with any space or separator before it.
+pub type Span {
   pub readonly text: Text,
   pub readonly width: Int,
   pub readonly ends_with_numeral: Bool,
@@ -67,17 +67,17 @@ pub type Piece {
   claim @ends_with_numeral == rules.ends_with_numeral(@text)
   claim @is_accents == (@width == 1 and rules.is_accents(@text))
 
-pub fn Piece.new(take text: Text) -> Piece {
+pub fn Span.new(take text: Text) -> Span {
   require not text.is_empty()
   claim result.text == old text
 
   width = unicode.grapheme_count(text)
   ends_with_numeral = numerals.ends_with_numeral(text)
   is_accents = width == 1 and numerals.is_accents(text)
-  Piece { text, width, ends_with_numeral, is_accents }
+  Span { text, width, ends_with_numeral, is_accents }
 }
 
-pub fn Piece.led_by(self, separator: Str) -> Piece {
+pub fn Span.led_by(self, separator: Str) -> Span {
   claim result.text == separator.bytes + @text.bytes
 
   if separator.is_empty() { return self }
@@ -85,7 +85,7 @@ pub fn Piece.led_by(self, separator: Str) -> Piece {
   text.reserve(separator.size + @text.size)
   text.add(separator)
   text.add(@text)
-  Piece(text)
+  Span(text)
 }
 
 // What some steps cost, and the counts that break a tie.
@@ -142,20 +142,20 @@ pub data Space { lines: Count, characters: Count }
 // Returns none if it doesn't fit.
 inline fn Space.after(self, placement: Placement, room: Room) -> Space? {
   match placement {
-    :start_line(piece) => @on_next_line(piece, room)
-    :hyphenate(piece) => if @characters == 0 { none } else { @on_next_line(piece, room) }
-    :extend_line(piece) => {
-      if piece.width > @characters { return none }
-      Space { lines: @lines, characters: @characters - piece.width }
+    :start_line(span) => @on_next_line(span, room)
+    :hyphenate(span) => if @characters == 0 { none } else { @on_next_line(span, room) }
+    :extend_line(span) => {
+      if span.width > @characters { return none }
+      Space { lines: @lines, characters: @characters - span.width }
     }
     :close_line => Space { lines: @lines, characters: 0 }
     :leave_open => self
   }
 }
 
-inline fn Space.on_next_line(self, piece: Piece, room: Room) -> Space? {
-  if @lines == 0 or piece.width > room.width { return none }
-  Space { lines: @lines - 1, characters: room.width - piece.width }
+inline fn Space.on_next_line(self, span: Span, room: Room) -> Space? {
+  if @lines == 0 or span.width > room.width { return none }
+  Space { lines: @lines - 1, characters: room.width - span.width }
 }
 
 // A spare line doesn't make up for fewer characters, since moving to it may cost a wrap.
@@ -175,14 +175,10 @@ inline fn Ending.meets(self, condition: Condition) -> Bool {
 
 inline fn Ending.after(self, placement: Placement) -> Ending {
   match placement {
-    :start_line(piece) | :hyphenate(piece) => if piece.ends_with_numeral {
-      :numeral
-    } else {
-      :plain
-    }
-    :extend_line(piece) => {
-      adds_accents_to_numeral = piece.is_accents and self is :numeral | :gap
-      if piece.ends_with_numeral or adds_accents_to_numeral { :numeral } else { :plain }
+    :start_line(span) | :hyphenate(span) => if span.ends_with_numeral { :numeral } else { :plain }
+    :extend_line(span) => {
+      adds_accents_to_numeral = span.is_accents and self is :numeral | :gap
+      if span.ends_with_numeral or adds_accents_to_numeral { :numeral } else { :plain }
     }
     :close_line => :plain
     :leave_open => if self is :plain { :plain } else { :gap }
@@ -201,14 +197,14 @@ pub fn layout_of(route: [Step]) -> Layout {
     invariant if joining_never_widens() { is_no_wider(lines, widths_of(route[..at])) }
 
     match step.placement {
-      :start_line(piece) => lines.push(piece.text)
-      :hyphenate(piece) => {
+      :start_line(span) => lines.push(span.text)
+      :hyphenate(span) => {
         spec before = lines
         lines[lines.size - 1].add("-")
         proof hyphen_adds_one(before[lines.size - 1], lines[lines.size - 1], "-")
-        lines.push(piece.text)
+        lines.push(span.text)
       }
-      :extend_line(piece) => lines[lines.size - 1].add(piece.text)
+      :extend_line(span) => lines[lines.size - 1].add(span.text)
       :close_line | :leave_open => {}
     }
 

@@ -83,18 +83,18 @@ pub spec fn prints_term(field: Field, term: Term, is_first: Bool, step: Step) ->
   }
 
   match step.placement {
-    :start_line(piece) if is_first => piece.text == term.text and step.charges == shortening
-    :start_line(piece) => {
+    :start_line(span) if is_first => span.text == term.text and step.charges == shortening
+    :start_line(span) => {
       cost = field.wrap_cost else return false
-      piece.text == term.text and step.charges == listed(field, :wrapped, cost) + shortening
+      span.text == term.text and step.charges == listed(field, :wrapped, cost) + shortening
     }
-    :extend_line(piece) if is_first => {
+    :extend_line(span) if is_first => {
       join = field.join else return false
       joining = if join.cost > 0 { listed(field, :joined, join.cost) } else { [] }
       separator = separator_for(join, term.text, step.condition) else return false
-      piece.text == separator + term.text and step.charges == joining + shortening
+      span.text == separator + term.text and step.charges == joining + shortening
     }
-    :extend_line(piece) => piece.text == " ".bytes + term.text and step.charges == shortening
+    :extend_line(span) => span.text == " ".bytes + term.text and step.charges == shortening
     :hyphenate(_) | :close_line | :leave_open => false
   }
 }
@@ -102,8 +102,8 @@ pub spec fn prints_term(field: Field, term: Term, is_first: Bool, step: Step) ->
 // A later piece of a word follows the one before with nothing between, or is split from it.
 spec fn continues_word(field: Field, seam: Seam, text: [u8], step: Step) -> Bool {
   match step.placement {
-    :extend_line(piece) => piece.text == text and step.charges.is_empty()
-    :start_line(piece) | :hyphenate(piece) => piece.text == text
+    :extend_line(span) => span.text == text and step.charges.is_empty()
+    :start_line(span) | :hyphenate(span) => span.text == text
       and (step.placement is :hyphenate(_)) == seam.adds_hyphen
       and lists_split(field, seam.word, step.charges)
     :close_line | :leave_open => false

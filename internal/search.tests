@@ -1,8 +1,8 @@
 import ../fieldfit { Cost }
-import ./graph { Charge, Piece, Placement }
+import ./graph { Charge, Span, Placement }
 
-fn start(width: Int) -> Placement { :start_line(Piece("x".repeat(width))) }
-fn extend(width: Int) -> Placement { :extend_line(Piece("x".repeat(width))) }
+fn start(width: Int) -> Placement { :start_line(Span("x".repeat(width))) }
+fn extend(width: Int) -> Placement { :extend_line(Span("x".repeat(width))) }
 
 // Each stage is a choice among placements, with their costs.
 fn chosen(stages: [List<(Placement, Cost)>], room: Room) -> List<Placement>? {

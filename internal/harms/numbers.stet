@@ -39,13 +39,13 @@ spec fn has_plain_separator(field: Field) -> Bool {
 
 // Whether the last character that it prints is a numeral.
 spec fn leaves_numeral(step: Step) -> Bool {
-  step.placement is :start_line(piece) | :hyphenate(piece) | :extend_line(piece)
-    and starts_with_numeral(piece.text[unicode.grapheme_start(piece.text, piece.text.size - 1)..])
+  step.placement is :start_line(span) | :hyphenate(span) | :extend_line(span)
+    and starts_with_numeral(span.text[unicode.grapheme_start(span.text, span.text.size - 1)..])
 }
 
 // Whether it puts a numeral straight after what's on the line.
 spec fn adds_numeral(step: Step) -> Bool {
-  step.placement is :extend_line(piece) and starts_with_numeral(piece.text)
+  step.placement is :extend_line(span) and starts_with_numeral(span.text)
 }
 
 proof fn numeral_stays_last(steps: [Step], left: Int) {

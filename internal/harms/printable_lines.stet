@@ -24,7 +24,7 @@ spec fn is_printable(text: [u8]) -> Bool {
 
 spec fn is_printable_step(step: Step) -> Bool {
   match step.placement {
-    :start_line(piece) | :hyphenate(piece) | :extend_line(piece) => is_printable(piece.text)
+    :start_line(span) | :hyphenate(span) | :extend_line(span) => is_printable(span.text)
     :close_line | :leave_open => true
   }
 }
@@ -37,8 +37,8 @@ proof fn printable_steps_make_printable_lines(steps: [Step]) {
   if steps.last() is some(last) {
     spec earlier = steps[..steps.size - 1]
     printable_steps_make_printable_lines(earlier)
-    if last.placement is :extend_line(piece) and lines_of(earlier).last() is some(line) {
-      joining_keeps_printable(line, piece.text)
+    if last.placement is :extend_line(span) and lines_of(earlier).last() is some(line) {
+      joining_keeps_printable(line, span.text)
     }
 
     if lines_of(earlier).last() is some(line) { joining_keeps_printable(line, "-") }

@@ -20,8 +20,8 @@ spec fn is_verbatim(field: Field) -> Bool {
 
 spec fn shows(step: Step, text: [u8]) -> Bool {
   match step.placement {
-    :start_line(piece) | :hyphenate(piece) | :extend_line(piece) =>
-      appears_at(piece.text.bytes, text, piece.text.size - text.size)
+    :start_line(span) | :hyphenate(span) | :extend_line(span) =>
+      appears_at(span.text.bytes, text, span.text.size - text.size)
     :close_line | :leave_open => false
   }
 }
@@ -49,9 +49,9 @@ proof fn printed_text_stays(route: [Step], room: Room, text: [u8]) {
   spec last = route[route.size - 1]
   spec lines = lines_of(earlier)
   if not shows(last, text) { printed_text_stays(earlier, room, text) }
-  if last.placement is :extend_line(piece) {
+  if last.placement is :extend_line(span) {
     graph.lines_are_counted(earlier, room)
-    stays_within(text, lines[lines.size - 1], piece.text.bytes)
+    stays_within(text, lines[lines.size - 1], span.text.bytes)
   }
 
   if last.placement is :hyphenate(_) { graph.lines_are_counted(earlier, room) }

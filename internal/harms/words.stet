@@ -72,8 +72,8 @@ spec fn lists_split(field: Field, word: [u8], steps: [Step]) -> Bool {
 spec fn flow(steps: [Step], line_break: [u8]) -> [u8] {
   last = steps.last() else return []
   flow(steps[..steps.size - 1], line_break) + match last.placement {
-    :start_line(piece) | :hyphenate(piece) => line_break + piece.text.bytes
-    :extend_line(piece) => piece.text.bytes
+    :start_line(span) | :hyphenate(span) => line_break + span.text.bytes
+    :extend_line(span) => span.text.bytes
     :close_line | :leave_open => []
   }
 }
@@ -240,14 +240,14 @@ proof fn unbroken_word_is_on_one_line(route: [Step], room: Room, word: [u8]) {
     unbroken_word_is_on_one_line(earlier, room, word)
     graph.lines_are_counted(earlier, room)
     match last.placement {
-      :start_line(piece) => is_on_one_side(word, before, piece.text)
-      :hyphenate(piece) => {
+      :start_line(span) => is_on_one_side(word, before, span.text)
+      :hyphenate(span) => {
         stays_within(word, lines_of(earlier)[lines_of(earlier).size - 1], "-")
       }
-      :extend_line(piece) => {
+      :extend_line(span) => {
         spec line = lines_of(earlier)[lines_of(earlier).size - 1]
         spec head = before[..before.size - line.size - 1]
-        is_on_one_side(word, head, line + piece.text.bytes)
+        is_on_one_side(word, head, line + span.text.bytes)
       }
       :close_line | :leave_open => {}
     }
@@ -269,15 +269,15 @@ proof fn lines_run_together(route: [Step], room: Room) {
     lines_run_together(earlier, room)
     graph.lines_are_counted(earlier, room)
     match last.placement {
-      :start_line(piece) => one_more_line(lines_of(earlier), flow(earlier, ""), piece.text)
+      :start_line(span) => one_more_line(lines_of(earlier), flow(earlier, ""), span.text)
       // The hyphen goes on the last line, and is left out again when the next one follows.
-      :hyphenate(piece) => {
+      :hyphenate(span) => {
         spec lines = lines_of(earlier)
         spec hyphenated = lines.with_item_at(lines.size - 1, lines[lines.size - 1] + "-".bytes)
         last_line_grows(lines, flow(earlier, ""), "-")
-        one_more_line(hyphenated, flow(earlier, ""), piece.text)
+        one_more_line(hyphenated, flow(earlier, ""), span.text)
       }
-      :extend_line(piece) => last_line_grows(lines_of(earlier), flow(earlier, ""), piece.text)
+      :extend_line(span) => last_line_grows(lines_of(earlier), flow(earlier, ""), span.text)
       :close_line | :leave_open => {}
     }
   }

@@ -9,19 +9,19 @@ pub spec fn fits(steps: [Step], room: Room) -> Bool {
     and every width in widths_of(steps) { width <= room.width }
 }
 
-// The width of each line is the total of its pieces' widths, and one for an added hyphen.
+// The width of each line is the total of its spans' widths, and one for an added hyphen.
 pub spec fn widths_of(steps: [Step]) -> [Int] {
   last = steps.last() else return []
   widths = widths_of(steps[..steps.size - 1])
   match last.placement {
-    :start_line(piece) => widths + [piece.width]
-    :hyphenate(piece) => {
+    :start_line(span) => widths + [span.width]
+    :hyphenate(span) => {
       width = widths.last() else return []
-      widths.with_item_at(widths.size - 1, width + 1) + [piece.width]
+      widths.with_item_at(widths.size - 1, width + 1) + [span.width]
     }
-    :extend_line(piece) => {
+    :extend_line(span) => {
       width = widths.last() else return []
-      widths.with_item_at(widths.size - 1, width + piece.width)
+      widths.with_item_at(widths.size - 1, width + span.width)
     }
     :close_line | :leave_open => widths
   }
@@ -48,14 +48,14 @@ pub spec fn lines_of(steps: [Step]) -> [[u8]] {
   last = steps.last() else return []
   lines = lines_of(steps[..steps.size - 1])
   match last.placement {
-    :start_line(piece) => lines + [piece.text.bytes]
-    :hyphenate(piece) => {
+    :start_line(span) => lines + [span.text.bytes]
+    :hyphenate(span) => {
       line = lines.last() else return []
-      lines.with_item_at(lines.size - 1, line + "-".bytes) + [piece.text.bytes]
+      lines.with_item_at(lines.size - 1, line + "-".bytes) + [span.text.bytes]
     }
-    :extend_line(piece) => {
+    :extend_line(span) => {
       line = lines.last() else return []
-      lines.with_item_at(lines.size - 1, line + piece.text.bytes)
+      lines.with_item_at(lines.size - 1, line + span.text.bytes)
     }
     :close_line | :leave_open => lines
   }

@@ -38,9 +38,9 @@ pub spec fn is_after_numeral(steps: [Step]) -> Bool {
   last = steps.last() else return false
   was_after_numeral = is_after_numeral(steps[..steps.size - 1])
   match last.placement {
-    :start_line(piece) | :hyphenate(piece) => ends_with_numeral(piece.text)
-    :extend_line(piece) => ends_with_numeral(piece.text)
-      or was_after_numeral and piece.width == 1 and is_accents(piece.text)
+    :start_line(span) | :hyphenate(span) => ends_with_numeral(span.text)
+    :extend_line(span) => ends_with_numeral(span.text)
+      or was_after_numeral and span.width == 1 and is_accents(span.text)
     :close_line => false
     :leave_open => was_after_numeral
   }
