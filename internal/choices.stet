@@ -6,7 +6,7 @@ import ./numerals { starts_with_numeral }
 import ./rules { Wording, arranges, places, prints, prints_term }
 import ./spacing
 import ./splitting { Seam }
-import ./wording { Word, reads }
+import ./wording { Link, reads }
 
 part choices_proofs
 
@@ -51,13 +51,13 @@ fn add_field(edit nodes: List<Node>, field: Field) {
 
   points = wording.wordings(field)
   spec all = points
-  for at, words in take points {
+  for at, links in take points {
     invariant before.is_prefix_of(nodes) and nodes.size == before.size + at
     invariant every done in 0..at {
-      has_words(field, all[done], start, nodes[start + 1 + done].arrivals)
+      prints_links(field, all[done], start, nodes[start + 1 + done].arrivals)
     }
 
-    nodes.push(Node { arrivals: word_moves(field, words, start) })
+    nodes.push(Node { arrivals: link_moves(field, links, start) })
   }
 
   spec printed = nodes
@@ -87,14 +87,14 @@ fn absence(field: Field) -> Placement {
   if field.join is none { :close_line } else { :leave_open }
 }
 
-fn word_moves(field: Field, take words: List<Word>, start: Size) -> List<Move> {
-  claim has_words(field, old words, start, result)
+fn link_moves(field: Field, take links: List<Link>, start: Size) -> List<Move> {
+  claim prints_links(field, old links, start, result)
 
   var moves = List<Move>()
-  moves.reserve(2 * words.size)
-  for word in take words {
-    from = start + word.from
-    steps = word_steps(field, word)
+  moves.reserve(2 * links.size)
+  for link in take links {
+    from = start + link.from
+    steps = link_steps(field, link)
     spec earlier = moves
     spec added = steps
     for done, step in take steps {
@@ -110,15 +110,15 @@ fn word_moves(field: Field, take words: List<Word>, start: Size) -> List<Move> {
   moves
 }
 
-fn word_steps(field: Field, take word: Word) -> List<Step> {
+fn link_steps(field: Field, take link: Link) -> List<Step> {
   claim every step: Step {
-    result.has(step) == prints_term(field, (old word).term(), old word.from == 0, step)
+    result.has(step) == prints_term(field, (old link).term(), old link.from == 0, step)
   }
 
-  span = Span(word.fragment.text)
-  if word.fragment.seam is some(seam) { return later_piece_steps(field, span, seam) }
+  span = Span(link.piece.text)
+  if link.piece.seam is some(seam) { return later_piece_steps(field, span, seam) }
   kept = span.width
-  var steps = if word.from == 0 {
+  var steps = if link.from == 0 {
     first_word_steps(field, span)
   } else {
     later_word_steps(field, span)
@@ -126,7 +126,7 @@ fn word_steps(field: Field, take word: Word) -> List<Step> {
 
   for edit step in steps {
     step.kept = kept
-    if word.fragment.abbreviation is some(used) {
+    if link.piece.abbreviation is some(used) {
       step.charges.push(charge(field, :abbreviated(used), used.cost))
     }
   }

@@ -20,24 +20,24 @@ spec fn walks(nodes: [Node], route: [Step], start: Int, at: Int) -> Bool {
   }
 }
 
-// Whether the moves are all of the ways to print one of the words, and no others.
-spec fn has_words(field: Field, words: [Word], start: Int, moves: [Move]) -> Bool {
+// Whether the moves are all of the ways to print one of the links, and no others.
+spec fn prints_links(field: Field, links: [Link], start: Int, moves: [Move]) -> Bool {
   (every move in moves {
-    any word in words {
-      move.from == start + word.from and prints_term(field, word.term(), word.from == 0, move.step)
+    any link in links {
+      move.from == start + link.from and prints_term(field, link.term(), link.from == 0, move.step)
     }
   })
-    and every word in words {
+    and every link in links {
       every step: Step {
-        if prints_term(field, word.term(), word.from == 0, step) {
-          any move in moves { move.from == start + word.from and move.step == step }
+        if prints_term(field, link.term(), link.from == 0, step) {
+          any move in moves { move.from == start + link.from and move.step == step }
         }
       }
     }
 }
 
-// Whether the route prints the words along a path to that point.
-spec fn is_read(field: Field, points: [List<Word>], route: [Step], point: Int) -> Bool {
+// Whether the route prints the links along a path to that point.
+spec fn is_read(field: Field, points: [List<Link>], route: [Step], point: Int) -> Bool {
   any wording: Wording {
     reads(points, wording.terms, point) and prints(field, wording.terms, route)
   }
@@ -45,15 +45,15 @@ spec fn is_read(field: Field, points: [List<Word>], route: [Step], point: Int) -
 
 proof fn walks_are_readings(
   field: Field,
-  points: [List<Word>],
+  points: [List<Link>],
   nodes: [Node],
   start: Int,
   route: [Step],
   point: Int,
 ) {
   require start >= 0, nodes.size == start + 1 + points.size, 0 <= point <= points.size
-  require every at, words in points {
-    has_words(field, words, start, nodes[start + 1 + at].arrivals)
+  require every at, links in points {
+    prints_links(field, links, start, nodes[start + 1 + at].arrivals)
   }
 
   decreases route.size
@@ -71,24 +71,24 @@ proof fn walks_are_readings(
   }
 }
 
-proof fn one_more_step(field: Field, points: [List<Word>], route: [Step], point: Int) {
+proof fn one_more_step(field: Field, points: [List<Link>], route: [Step], point: Int) {
   require route.size > 0, 0 <= point <= points.size
 
   spec earlier = route[..route.size - 1]
   spec last = route[route.size - 1]
   claim is_read(field, points, route, point)
-    == (point > 0 and any word in points[point - 1] {
-      word.from < point
-        and prints_term(field, word.term(), word.from == 0, last)
-        and is_read(field, points, earlier, word.from)
+    == (point > 0 and any link in points[point - 1] {
+      link.from < point
+        and prints_term(field, link.term(), link.from == 0, last)
+        and is_read(field, points, earlier, link.from)
     })
 
   prove every wording: Wording {
     if reads(points, wording.terms, point) and prints(field, wording.terms, route) {
-      any word in points[point - 1] {
-        word.from < point
-          and prints_term(field, word.term(), word.from == 0, last)
-          and is_read(field, points, earlier, word.from)
+      any link in points[point - 1] {
+        link.from < point
+          and prints_term(field, link.term(), link.from == 0, last)
+          and is_read(field, points, earlier, link.from)
       }
     }
   } by {
@@ -97,17 +97,17 @@ proof fn one_more_step(field: Field, points: [List<Word>], route: [Step], point:
   }
 
   if point > 0 {
-    prove every word in points[point - 1] {
+    prove every link in points[point - 1] {
       every wording: Wording {
-        if word.from < point
-            and prints_term(field, word.term(), word.from == 0, last)
-            and reads(points, wording.terms, word.from)
+        if link.from < point
+            and prints_term(field, link.term(), link.from == 0, last)
+            and reads(points, wording.terms, link.from)
             and prints(field, wording.terms, earlier) {
           is_read(field, points, route, point)
         }
       }
     } by {
-      spec longer = Wording { terms: wording.terms + [word.term()] }
+      spec longer = Wording { terms: wording.terms + [link.term()] }
       prove longer.terms[..earlier.size] == wording.terms
       prove reads(points, longer.terms, point) and prints(field, longer.terms, route)
     }

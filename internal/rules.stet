@@ -105,12 +105,12 @@ spec fn continues_word(field: Field, seam: Seam, text: [u8], step: Step) -> Bool
     :extend_line(span) => span.text == text and step.charges.is_empty()
     :start_line(span) | :hyphenate(span) => span.text == text
       and (step.placement is :hyphenate(_)) == seam.adds_hyphen
-      and lists_split(field, seam.word, step.charges)
+      and charges_just_a_split(field, seam.word, step.charges)
     :close_line | :leave_open => false
   }
 }
 
-spec fn lists_split(field: Field, word: [u8], charges: [Charge]) -> Bool {
+spec fn charges_just_a_split(field: Field, word: [u8], charges: [Charge]) -> Bool {
   charges is [made]
     and made.field == field.name
     and field.split_cost == some(made.cost)

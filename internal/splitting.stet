@@ -9,14 +9,14 @@ import ./spacing { Words, is_blank_character }
 
 const soft_hyphen = "\u{ad}"
 
-// A word, or as much of one as has to stay together. Only the first word of a short form carries
-// its abbreviation, so that it's paid for once.
-pub data Fragment { text: Text, abbreviation: Abbreviation? = none, seam: Seam? = none }
+// As much of a word as has to stay together, which is all of one that can't be split. Only the
+// first word of a short form carries its abbreviation, so that it's paid for once.
+pub data Piece { text: Text, abbreviation: Abbreviation? = none, seam: Seam? = none }
 
 // The place between two pieces of a word. The later piece carries it, and all share the word.
 pub data Seam { word: Frozen<Text>, adds_hyphen: Bool = false }
 
-pub spec fn Fragment.term(self) -> Term {
+pub spec fn Piece.term(self) -> Term {
   Term { text: @text.bytes, abbreviation: @abbreviation, seam: seam_term(@seam) }
 }
 
@@ -25,7 +25,7 @@ spec fn seam_term(place: Seam?) -> rules.Seam? {
   rules.Seam { word: seam.word.value.bytes, adds_hyphen: seam.adds_hyphen }
 }
 
-pub spec fn terms_of(fragments: [Fragment]) -> [Term] { fragments.map(each => each.term()) }
+pub spec fn terms_of(pieces: [Piece]) -> [Term] { pieces.map(each => each.term()) }
 
 pub fn may_split(field: Field) -> Bool {
   claim result == rules.may_split(field)
@@ -38,7 +38,7 @@ pub fn may_split(field: Field) -> Bool {
 pub fn without_soft_hyphens(text: Str) -> Text { text.replace(soft_hyphen, "") }
 
 // The pieces of each of the field's words, as they're printed.
-pub fn pieces_by_word(field: Field) -> List<List<Fragment>> {
+pub fn pieces_by_word(field: Field) -> List<List<Piece>> {
   proved require rules.may_split(field)
   claim result.size == rules.words_of(field).size
   claim every index, pieces in result { terms_of(pieces) == rules.pieces_of(field, index) }
@@ -48,7 +48,7 @@ pub fn pieces_by_word(field: Field) -> List<List<Fragment>> {
   // A capital may not have as many bytes as its letter, so the marks are found among the capitals.
   marks = marks_of(if prints_capitals(field) { capitals(field.text) } else { field.text })
   proof casing.keeps_words(field, rules.as_read(field, field.text))
-  var words = Words { rest: text }, pieces = List<List<Fragment>>()
+  var words = Words { rest: text }, pieces = List<List<Piece>>()
   while words.next() is some(word) {
     invariant pieces.size <= rules.words_of(field).size
     invariant words.remaining() == rules.printed_words(field)[pieces.size..]
@@ -70,12 +70,12 @@ fn marks_of(text: Str) -> List<Bool> {
 }
 
 // The marks begin with that of the word's first byte.
-fn pieces_of(word: Str, marks: [Bool]) -> List<Fragment> {
+fn pieces_of(word: Str, marks: [Bool]) -> List<Piece> {
   proved require word.size > 0
   claim terms_of(result) == pieces_before(word, marks, word.size)
 
   whole = Frozen.of(Text(word))
-  var pieces = List<Fragment>(), start: Size = 0, seam: Seam? = none
+  var pieces = List<Piece>(), start: Size = 0, seam: Seam? = none
 
   // Each character is read once, going forward, since one can be any number of bytes long.
   var earlier: Size = 0, previous: Size = 0, end = character_end(word, 0)
@@ -89,7 +89,7 @@ fn pieces_of(word: Str, marks: [Bool]) -> List<Fragment> {
 
     if at != end { continue }
     if seam_at(whole, marks, earlier, previous, at) is some(next) {
-      pieces.push(Fragment { text: word[start..at], seam: replace(edit seam, next) })
+      pieces.push(Piece { text: word[start..at], seam: replace(edit seam, next) })
       start = at
     }
 
@@ -98,7 +98,7 @@ fn pieces_of(word: Str, marks: [Bool]) -> List<Fragment> {
     end = character_end(word, at)
   }
 
-  pieces.push(Fragment { text: word[start..], seam })
+  pieces.push(Piece { text: word[start..], seam })
   pieces
 }
 

@@ -1,33 +1,33 @@
 // Every way to word one field with its abbreviations, before any thought of lines.
 //
 // The wordings share their common parts. They pass through numbered points, from 0 at the field's
-// start, and item n of the list has the words that end at point n + 1.
+// start, and item n of the list has the links that end at point n + 1.
 
 import ../fieldfit { Abbreviation, Field }
 import ./casing { cased }
 import ./harms
 import ./rules {
   Term, Wording, all_punctuation, as_read, ends_in, is_wording, pieces_of, short_form, short_terms,
-  spells, words_in,
+  spells,
 }
 import ./spacing { Words }
-import ./splitting { Fragment, may_split, terms_of, without_soft_hyphens }
+import ./splitting { Piece, may_split, terms_of, without_soft_hyphens }
 import ./word_lemmas
 
 part wording_proofs
 
-// A word that may be split has a Word for each piece, with a point at each seam.
-pub data Word { from: Size, fragment: Fragment }
+// A piece that leads on from a point. A word that may be split has a point at each seam.
+pub data Link { from: Size, piece: Piece }
 
 // A short form, with the index of the first word that it replaces.
 data Replacement { first: Size, words: List<Text> }
 
 // Neither side of an abbreviation can be blank.
-pub fn wordings(field: Field) -> List<List<Word>> {
+pub fn wordings(field: Field) -> List<List<Link>> {
   require not spacing.is_blank(field.text)
   claim result.size > 0
   claim every at, point in result {
-    every word in point { word.from <= at }
+    every link in point { link.from <= at }
   }
 
   claim every wording: Wording {
@@ -36,19 +36,19 @@ pub fn wordings(field: Field) -> List<List<Word>> {
 
   // A protected field counts as a single word, so that nothing can come between its parts.
   if field.importance is :protected {
-    return [[Word { from: 0, fragment: Fragment { text: field.text } }]]
+    return [[Link { from: 0, piece: Piece { text: field.text } }]]
   }
 
   words = read_words(field, field.text)
   relevant = relevant_abbreviations(field)
-  pieces_by_word: List<List<Fragment>> = if may_split(field) {
+  pieces_by_word: List<List<Piece>> = if may_split(field) {
     splitting.pieces_by_word(field)
   } else {
-    words.map(word => [Fragment { text: cased(field, word) }])
+    words.map(word => [Piece { text: cased(field, word) }])
   }
 
   // Item n of `starts` is the point after the first n words.
-  var points = List<List<Word>>(), starts = List<Size>()
+  var points = List<List<Link>>(), starts = List<Size>()
   points.reserve(words.size)
   starts.reserve(words.size + 1)
   starts.push(0)
@@ -73,11 +73,11 @@ pub fn wordings(field: Field) -> List<List<Word>> {
 
 // Adds the point after the last of the words, which its pieces and each short form of it lead to.
 fn add_word(
-  edit points: List<List<Word>>,
+  edit points: List<List<Link>>,
   starts: [Size],
   field: Field,
   words: [Text],
-  take pieces: List<Fragment>,
+  take pieces: List<Piece>,
   abbreviations: [Abbreviation],
 ) {
   proved require 0 < words.size <= rules.words_of(field).size
@@ -91,7 +91,7 @@ fn add_word(
   }
 
   spec before = points
-  var endings: List<Word> = [add_path(edit points, starts[words.size - 1], pieces)]
+  var endings: List<Link> = [add_path(edit points, starts[words.size - 1], pieces)]
   for at, abbreviation in abbreviations {
     invariant every wording: Wording {
       arrives(points, wording.terms, endings)
@@ -101,7 +101,7 @@ fn add_word(
     proof one_more_abbreviation(before, starts, field, abbreviations[..=at])
     short = replace_ending(field, words, abbreviation) else continue
     spec shorter = points
-    ending = add_path(edit points, starts[short.first], fragments_of(short.words, abbreviation))
+    ending = add_path(edit points, starts[short.first], short_pieces(short.words, abbreviation))
     proof paths_are_kept(before, shorter)
     proof one_more_ending(shorter, points, endings, ending)
     endings.push(ending)
@@ -111,52 +111,52 @@ fn add_word(
 }
 
 // A short form is never split.
-fn fragments_of(short: [Text], abbreviation: Abbreviation) -> List<Fragment> {
+fn short_pieces(short: [Text], abbreviation: Abbreviation) -> List<Piece> {
   claim terms_of(result) == short_terms(short, abbreviation)
 
-  var fragments = short.map(text => Fragment { text })
-  fragments[0].abbreviation = abbreviation
-  fragments
+  var pieces = short.map(text => Piece { text })
+  pieces[0].abbreviation = abbreviation
+  pieces
 }
 
-// Adds a point after each of the fragments but the last, and returns that one.
-fn add_path(edit points: List<List<Word>>, from: Size, take fragments: List<Fragment>) -> Word {
+// Adds a point after each of the pieces but the last, and returns that one.
+fn add_path(edit points: List<List<Link>>, from: Size, take pieces: List<Piece>) -> Link {
   proved require from <= points.size
   claim is_extended(old points, points) and result.from <= points.size
   claim every wording: Wording {
     arrives(points, wording.terms, [result])
-      == continues(old points, wording.terms, from, terms_of(old fragments))
+      == continues(old points, wording.terms, from, terms_of(old pieces))
   }
 
   spec before = points
-  spec path = terms_of(fragments)
-  last = fragments.pop() else panic("a word has no pieces")
+  spec path = terms_of(pieces)
+  last = pieces.pop() else panic("a word has no pieces")
   var point = from
-  for at, fragment in take fragments {
+  for at, piece in take pieces {
     invariant every wording: Wording {
       reads(points, wording.terms, point) == continues(before, wording.terms, from, path[..at])
     }
 
-    word = Word { from: point, fragment }
-    proof new_point_is_read(points, [word])
+    link = Link { from: point, piece }
+    proof new_point_is_read(points, [link])
     proof one_more_term(before, from, path[..=at])
-    points.push([word])
+    points.push([link])
     point = points.size
   }
 
   proof one_more_term(before, from, path)
-  Word { from: point, fragment: last }
+  Link { from: point, piece: last }
 }
 
-// Whether the terms are the words along a path from the field's start to that point.
-pub spec fn reads(points: [List<Word>], terms: [Term], at: Int) -> Bool {
+// Whether the terms are the pieces along a path from the field's start to that point.
+pub spec fn reads(points: [List<Link>], terms: [Term], at: Int) -> Bool {
   last = terms.last() else return at == 0
-  0 < at <= points.size and any word in points[at - 1] {
-    word.from < at and word.term() == last and reads(points, terms[..terms.size - 1], word.from)
+  0 < at <= points.size and any link in points[at - 1] {
+    link.from < at and link.term() == last and reads(points, terms[..terms.size - 1], link.from)
   }
 }
 
-pub spec fn Word.term(self) -> Term { @fragment.term() }
+pub spec fn Link.term(self) -> Term { @piece.term() }
 
 // Callers often pass a whole postal table, of which little applies to one field.
 fn relevant_abbreviations(field: Field) -> List<Abbreviation> {
@@ -171,7 +171,7 @@ fn relevant_abbreviations(field: Field) -> List<Abbreviation> {
   prove every used in field.abbreviations {
     every count in 0..=words.size {
       if short_form(field, words[..count], used) is not none {
-        every word in words_in(as_read(field, used.long)) {
+        every word in rules.words_in(as_read(field, used.long)) {
           as_read(field, field.text).contains(word)
         }
       }
@@ -189,14 +189,14 @@ fn relevant_abbreviations(field: Field) -> List<Abbreviation> {
 }
 
 fn might_occur(phrase: Str, text: Str) -> Bool {
-  claim result == every word in words_in(phrase) { text.bytes.contains(word) }
+  claim result == every word in rules.words_in(phrase) { text.bytes.contains(word) }
 
   Words { rest: phrase }.all(word => text.contains(word))
 }
 
 // Returns none unless the words end with the long form. Punctuation around that is kept.
 fn replace_ending(field: Field, words: [Text], abbreviation: Abbreviation) -> Replacement? {
-  spec long_size = words_in(as_read(field, abbreviation.long)).size
+  spec long_size = rules.words_in(as_read(field, abbreviation.long)).size
   claim if long_size > 0 {
     if result is some(found) {
       found.first == words.size - long_size
@@ -218,7 +218,7 @@ fn replace_ending(field: Field, words: [Text], abbreviation: Abbreviation) -> Re
 
   // "Street." becomes "St." and not "St..".
   tail = if short.ends_with(".") { after.trim_prefix(".") } else { after }
-  Replacement { first, words: words_of(cased(field, "{before}{short}{tail}")) }
+  Replacement { first, words: words_in(cased(field, "{before}{short}{tail}")) }
 }
 
 // What may touch a phrase. Hyphens and slashes aren't here, since they make it part of a longer
@@ -239,15 +239,15 @@ fn is_punctuation(text: Str) -> Bool {
 
 // The words of the field's text, or of a side of one of its abbreviations.
 fn read_words(field: Field, text: Str) -> List<Text> {
-  claim result == words_in(as_read(field, text))
+  claim result == rules.words_in(as_read(field, text))
   claim rules.is_blank(text) or result.size > 0
 
   proof harms.reading_hides_only_blanks(field, text)
-  if may_split(field) { words_of(without_soft_hyphens(text)) } else { words_of(text) }
+  if may_split(field) { words_in(without_soft_hyphens(text)) } else { words_in(text) }
 }
 
-fn words_of(text: Str) -> List<Text> {
-  claim result == words_in(text)
+fn words_in(text: Str) -> List<Text> {
+  claim result == rules.words_in(text)
   claim rules.is_blank(text) or result.size > 0
 
   proof word_lemmas.only_blank_text_has_no_words(text.bytes)

@@ -2,16 +2,16 @@
 
 part of wording
 
-// Whether `after` is `before` with more points, whose words all come from earlier points.
-spec fn is_extended(before: [List<Word>], after: [List<Word>]) -> Bool {
+// Whether `after` is `before` with more points, whose links all come from earlier points.
+spec fn is_extended(before: [List<Link>], after: [List<Link>]) -> Bool {
   before.is_prefix_of(after) and every at in before.size..after.size {
-    every word in after[at] { word.from <= at }
+    every link in after[at] { link.from <= at }
   }
 }
 
 // Whether the paths to each start are just the ways to spell the words before it.
 spec fn is_indexed(
-  points: [List<Word>],
+  points: [List<Link>],
   starts: [Size],
   field: Field,
   count: Int,
@@ -27,22 +27,22 @@ spec fn is_indexed(
     }
 }
 
-// Whether the terms are a path that ends with one of the words.
-spec fn arrives(points: [List<Word>], terms: [Term], words: [Word]) -> Bool {
-  terms.size > 0 and any word in words {
-    word.term() == terms[terms.size - 1] and reads(points, terms[..terms.size - 1], word.from)
+// Whether the terms are a path that ends with one of the links.
+spec fn arrives(points: [List<Link>], terms: [Term], links: [Link]) -> Bool {
+  terms.size > 0 and any link in links {
+    link.term() == terms[terms.size - 1] and reads(points, terms[..terms.size - 1], link.from)
   }
 }
 
 // Whether the terms are a path to `from`, and then the ending.
-spec fn continues(points: [List<Word>], terms: [Term], from: Int, ending: [Term]) -> Bool {
+spec fn continues(points: [List<Link>], terms: [Term], from: Int, ending: [Term]) -> Bool {
   ends_in(terms, ending) and reads(points, terms[..terms.size - ending.size], from)
 }
 
 // Whether the terms are a path, and then the word at the last start or a short form that replaces
 // it.
 spec fn ends_well(
-  points: [List<Word>],
+  points: [List<Link>],
   starts: [Size],
   field: Field,
   abbreviations: [Abbreviation],
@@ -55,7 +55,7 @@ spec fn ends_well(
 }
 
 spec fn ends_short(
-  points: [List<Word>],
+  points: [List<Link>],
   starts: [Size],
   field: Field,
   used: Abbreviation,
@@ -67,14 +67,14 @@ spec fn ends_short(
   continues(
     points,
     terms,
-    starts[starts.size - words_in(as_read(field, used.long)).size],
+    starts[starts.size - rules.words_in(as_read(field, used.long)).size],
     short_terms(short, used),
   )
 }
 
 proof fn later_points_are_ignored(
-  before: [List<Word>],
-  after: [List<Word>],
+  before: [List<Link>],
+  after: [List<Link>],
   terms: [Term],
   at: Int,
 ) {
@@ -83,18 +83,18 @@ proof fn later_points_are_ignored(
   claim reads(after, terms, at) == reads(before, terms, at)
 
   if terms.size > 0 and at > 0 {
-    prove every word in before[at - 1] {
-      if word.from < at {
-        reads(after, terms[..terms.size - 1], word.from)
-          == reads(before, terms[..terms.size - 1], word.from)
+    prove every link in before[at - 1] {
+      if link.from < at {
+        reads(after, terms[..terms.size - 1], link.from)
+          == reads(before, terms[..terms.size - 1], link.from)
       }
     } by {
-      later_points_are_ignored(before, after, terms[..terms.size - 1], word.from)
+      later_points_are_ignored(before, after, terms[..terms.size - 1], link.from)
     }
   }
 }
 
-proof fn paths_are_kept(before: [List<Word>], after: [List<Word>]) {
+proof fn paths_are_kept(before: [List<Link>], after: [List<Link>]) {
   require before.is_prefix_of(after)
   claim every wording: Wording {
     every at in 0..=before.size {
@@ -105,16 +105,16 @@ proof fn paths_are_kept(before: [List<Word>], after: [List<Word>]) {
   }
 }
 
-proof fn new_point_is_read(points: [List<Word>], words: [Word]) {
-  require every word in words { word.from <= points.size }
+proof fn new_point_is_read(points: [List<Link>], links: [Link]) {
+  require every link in links { link.from <= points.size }
   claim every wording: Wording {
-    reads(points + [words], wording.terms, points.size + 1) == arrives(points, wording.terms, words)
+    reads(points + [links], wording.terms, points.size + 1) == arrives(points, wording.terms, links)
   }
 
-  paths_are_kept(points, points + [words])
+  paths_are_kept(points, points + [links])
 }
 
-proof fn one_more_term(points: [List<Word>], from: Int, path: [Term]) {
+proof fn one_more_term(points: [List<Link>], from: Int, path: [Term]) {
   require path.size > 0
   claim every wording: Wording {
     continues(points, wording.terms, from, path)
@@ -123,8 +123,8 @@ proof fn one_more_term(points: [List<Word>], from: Int, path: [Term]) {
   }
 }
 
-proof fn one_more_ending(before: [List<Word>], after: [List<Word>], endings: [Word], ending: Word) {
-  require before.is_prefix_of(after), every word in endings { word.from <= before.size }
+proof fn one_more_ending(before: [List<Link>], after: [List<Link>], endings: [Link], ending: Link) {
+  require before.is_prefix_of(after), every link in endings { link.from <= before.size }
   claim every wording: Wording {
     arrives(after, wording.terms, endings + [ending])
       == (arrives(before, wording.terms, endings) or arrives(after, wording.terms, [ending]))
@@ -134,7 +134,7 @@ proof fn one_more_ending(before: [List<Word>], after: [List<Word>], endings: [Wo
 }
 
 proof fn one_more_abbreviation(
-  points: [List<Word>],
+  points: [List<Link>],
   starts: [Size],
   field: Field,
   abbreviations: [Abbreviation],
@@ -150,8 +150,8 @@ proof fn one_more_abbreviation(
 }
 
 proof fn stays_indexed(
-  before: [List<Word>],
-  after: [List<Word>],
+  before: [List<Link>],
+  after: [List<Link>],
   starts: [Size],
   field: Field,
   count: Int,
@@ -201,11 +201,11 @@ proof fn only_matches_matter(
 proof fn match_might_occur(field: Field, count: Int, used: Abbreviation) {
   spec text = as_read(field, field.text)
 
-  require 0 <= count <= words_in(text).size
-  require short_form(field, words_in(text)[..count], used) is not none
+  require 0 <= count <= rules.words_in(text).size
+  require short_form(field, rules.words_in(text)[..count], used) is not none
 
-  spec long = words_in(as_read(field, used.long))
-  spec phrase = words_in(text)[count - long.size..count]
+  spec long = rules.words_in(as_read(field, used.long))
+  spec phrase = rules.words_in(text)[count - long.size..count]
   claim every word in long { text.contains(word) } by {
     word_lemmas.words_are_parts(text)
     joined_has_part(long, word)
