@@ -9,7 +9,7 @@ import ./internal/harms
 import ./internal/refusal
 import ./internal/rules
 import ./internal/search
-import ./internal/spacing { is_control }
+import ./internal/validation
 
 // The space on a label. The width counts characters as a reader sees them, so a letter with its
 // accents is one.
@@ -211,7 +211,9 @@ pub fn fit(fields: [Field], room: Room) -> Layout fails DoesNotFit | InvalidFiel
   }
 
   for field in fields {
-    if field.problem() is some(problem) { fail InvalidField { name: field.name, problem } }
+    if validation.problem_of(field) is some(problem) {
+      fail InvalidField { name: field.name, problem }
+    }
   }
 
   route = cheapest_steps(fields, room)
@@ -250,49 +252,4 @@ fn cheapest_steps(fields: [Field], room: Room) -> List<graph.Step>? {
 
   proof graph.cursor_is_always_exact(room)
   search.cheapest_route(choices.graph_of(fields), room)
-}
-
-fn Field.problem(self) -> Problem? {
-  claim if result is some(problem) {
-    rules.has_problem(self, problem)
-  } else {
-    rules.is_valid(self)
-  }
-
-  for abbreviation in @abbreviations {
-    // A blank short form would let a required field vanish.
-    if spacing.is_blank(abbreviation.long) or spacing.is_blank(abbreviation.short) {
-      return :blank_abbreviation
-    }
-
-    if has_control_in_word(abbreviation.short) { return :control_character }
-  }
-
-  if @join is some(join) and has_control(join.separator) { return :control_character }
-
-  // Tabs and line endings between words become spaces, unless the text has to stay as it is.
-  is_verbatim = @importance is :protected and not spacing.is_blank(@text)
-  if is_verbatim and has_control(@text) { return :control_character }
-  if has_control_in_word(@text) { :control_character } else { none }
-}
-
-// Leaves out the control characters that are white space, since those are never part of a word.
-fn has_control_in_word(text: Str) -> Bool {
-  claim result == rules.has_stray_control(text)
-
-  for char in text.chars {
-    if is_control(char) and not char.is_space() { return true }
-  }
-
-  false
-}
-
-fn has_control(text: Str) -> Bool {
-  claim result == rules.has_control(text)
-
-  for char in text.chars {
-    if is_control(char) { return true }
-  }
-
-  false
 }

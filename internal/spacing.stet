@@ -2,6 +2,7 @@
 
 import unicode
 import ./rules { tails_in, word_size, words_in }
+import ./validation { is_control }
 import ./word_lemmas
 
 // Yields the words of `rest`, apart from those that are blank.
@@ -81,11 +82,4 @@ pub fn is_blank_character(char: Char) -> Bool {
   claim result == rules.is_blank_code(Int(char))
 
   char.is_space() or unicode.is_default_ignorable(char) and not is_control(char)
-}
-
-// A printer may take any of these as a new line or a command, and so overrun the label or draw the
-// next field backward.
-pub fn is_control(char: Char) -> Bool {
-  char is '\u{0}'..='\u{1f}' | '\u{7f}'..='\u{9f}' | '\u{2028}' | '\u{2029}'
-    or char is '\u{202a}'..='\u{202e}' | '\u{2066}'..='\u{2069}'
 }
