@@ -95,39 +95,26 @@ InvalidField is Shown {
 
 // Returns the least costly layout of the fields that fits the room. A tie goes to the fewest drops,
 // then the fewest abbreviations, the most text, and the fewest splits, wraps and lines.
+//
+// Its claims are about what's printed, then what that costs, and then its failures. Their terms are
+// in internal/rules.stet and internal/harms.stet.
 pub fn fit(fields: [Field], room: Room) -> Layout fails DoesNotFit | InvalidField {
   claim terminates
-  claim (fails InvalidField) == any field in fields { not rules.is_valid(field) }
 
-  // It names the first invalid field, and a problem that it has.
-  claim if fails InvalidField(failure) {
-    any at, field in fields {
-      failure.name == field.name
-        and rules.has_problem(field, failure.problem)
-        and every earlier in fields[..at] { rules.is_valid(earlier) }
-    }
-  }
-
+  // The layout is within the room.
   claim if succeeds { result.lines.size <= room.lines }
   claim if succeeds {
     every line in result.lines { unicode.grapheme_count(line) <= room.width }
   }
 
-  claim if succeeds {
-    result.cost == result.sacrifices.sum(sacrifice => Int(sacrifice.cost))
-  }
-
-  claim if succeeds {
-    every line in result.lines { not rules.has_control(line) }
-  }
-
-  claim if succeeds {
-    every line in result.lines { not rules.is_blank(line) }
-  }
-
   // No line is only white space and default ignorable characters, whatever the rules call blank.
   claim if succeeds {
     every line in result.lines { harms.is_visible(line) }
+  }
+
+  // No line has a control character.
+  claim if succeeds {
+    every line in result.lines { not rules.has_control(line) }
   }
 
   // A protected field's whole text is on one of the lines.
@@ -172,6 +159,11 @@ pub fn fit(fields: [Field], room: Room) -> Layout fails DoesNotFit | InvalidFiel
     }
   }
 
+  // The layout's cost is their total.
+  claim if succeeds {
+    result.cost == result.sacrifices.sum(sacrifice => Int(sacrifice.cost))
+  }
+
   // Its lines and sacrifices are those of a layout that the rules allow, and none ranks above it.
   // So none has more text at the same cost, with as many drops and abbreviations.
   claim if succeeds {
@@ -210,6 +202,16 @@ pub fn fit(fields: [Field], room: Room) -> Layout fails DoesNotFit | InvalidFiel
     }
   }
 
+  // An invalid field is always refused. It names the first one, and a problem that it has.
+  claim (fails InvalidField) == any field in fields { not rules.is_valid(field) }
+  claim if fails InvalidField(failure) {
+    any at, field in fields {
+      failure.name == field.name
+        and rules.has_problem(field, failure.problem)
+        and every earlier in fields[..at] { rules.is_valid(earlier) }
+    }
+  }
+
   for field in fields {
     if validation.problem_of(field) is some(problem) {
       fail InvalidField { name: field.name, problem }
@@ -233,11 +235,7 @@ pub fn fit(fields: [Field], room: Room) -> Layout fails DoesNotFit | InvalidFiel
     every line in layout.lines { unicode.grapheme_count(line) <= room.width }
   }
 
-  if layout.lines.any(
-    line => line.size > room.width and unicode.grapheme_count(line) > room.width
-  ) {
-    panic("a line is wider than its pieces")
-  }
+  if layout.lines.any(line => is_too_wide(line, room)) { panic("a line is wider than its pieces") }
 
   layout
 }
@@ -252,4 +250,11 @@ fn cheapest_steps(fields: [Field], room: Room) -> List<graph.Step>? {
 
   proof graph.cursor_is_always_exact(room)
   search.cheapest_route(choices.graph_of(fields), room)
+}
+
+fn is_too_wide(line: Str, room: Room) -> Bool {
+  claim result == (unicode.grapheme_count(line) > room.width)
+
+  // Each character has at least one byte, so a line whose bytes fit needn't be counted.
+  line.size > room.width and unicode.grapheme_count(line) > room.width
 }
