@@ -35,7 +35,17 @@ pub fn may_split(field: Field) -> Bool {
     and field.importance is not :protected
 }
 
-pub fn without_soft_hyphens(text: Str) -> Text { text.replace(soft_hyphen, "") }
+// A field that may be split doesn't see the soft hyphens in its text or its abbreviations. The text
+// is lent, and not returned, so that any other field's needn't be copied.
+pub inline fn with_text_as_read<Result: Owned>(
+  field: Field,
+  text: Str,
+  use_text: fn(Str) -> Result,
+) -> Result {
+  if may_split(field) { use_text(without_soft_hyphens(text)) } else { use_text(text) }
+}
+
+fn without_soft_hyphens(text: Str) -> Text { text.replace(soft_hyphen, "") }
 
 // The pieces of each of the field's words, as they're printed.
 pub fn pieces_by_word(field: Field) -> List<List<Piece>> {

@@ -11,7 +11,7 @@ import ./rules {
   spells,
 }
 import ./spacing { Words }
-import ./splitting { Piece, may_split, terms_of, without_soft_hyphens }
+import ./splitting { Piece, may_split, terms_of, with_text_as_read }
 import ./word_lemmas
 
 part wording_proofs
@@ -180,12 +180,10 @@ fn relevant_abbreviations(field: Field) -> List<Abbreviation> {
     match_might_occur(field, count, used)
   }
 
-  if field.abbreviations.is_empty() or not may_split(field) {
-    return field.abbreviations.filter(each => might_occur(each.long, field.text))
-  }
-
-  text = without_soft_hyphens(field.text)
-  field.abbreviations.filter(each => might_occur(without_soft_hyphens(each.long), text))
+  if field.abbreviations.is_empty() { return [] }
+  with_text_as_read(field, field.text, text => field.abbreviations.filter(each => {
+    with_text_as_read(field, each.long, long => might_occur(long, text))
+  }))
 }
 
 fn might_occur(phrase: Str, text: Str) -> Bool {
@@ -243,7 +241,7 @@ fn read_words(field: Field, text: Str) -> List<Text> {
   claim rules.is_blank(text) or result.size > 0
 
   proof harms.reading_hides_only_blanks(field, text)
-  if may_split(field) { words_in(without_soft_hyphens(text)) } else { words_in(text) }
+  with_text_as_read(field, text, seen => words_in(seen))
 }
 
 fn words_in(text: Str) -> List<Text> {
