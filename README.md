@@ -78,7 +78,7 @@ Most callers should know these:
 - A printed sacrifice may have your own control characters, from a field's name or a long form. So may a printed failure, from a name. The label is safe, but escape them before they go to a log or a terminal.
 - A printer that counts bytes, or draws some characters twice as wide, needs a narrower room.
 
-An address takes under a millisecond. There's no limit on size, but the package is meant for labels. A thousand words, half of which can be abbreviated, took 0.6 seconds and 200 MB as one field, and 2 seconds and 460 MB as a thousand optional ones. Other words may take a few times that, and refusing ten thousand fields has taken from 10 to 30 seconds. In a room of a label's size, time and memory grow in step with a word's length. With a split cost, a word of 30,000 Japanese letters was refused in 0.02 seconds and under 20 MB, and one of 300,000 in 0.25 seconds and 160 MB.
+An address takes under a millisecond. There's no limit on size, but the package is meant for labels. A thousand words, half of which can be abbreviated, took 0.6 seconds and 200 MB as one field, and 2 seconds and 460 MB as a thousand optional ones. Other words may take a few times that, and refusing ten thousand fields has taken from 10 to 28 seconds. In a room of a label's size, time and memory grow in step with a word's length. With a split cost, a word of 30,000 Japanese letters was refused in 0.02 seconds and under 20 MB, and one of 300,000 in 0.25 seconds and 160 MB.
 
 There are more under [Limits with Unicode](#limits-with-unicode).
 
