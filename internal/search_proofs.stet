@@ -153,6 +153,7 @@ proof fn draft_has_route(nodes: [Node], room: Room, frontiers: [Frontier], at: I
   claim score_of(route) == draft.damage.score()
 
   if at > 0 {
+    // This node's drafts were made from those of the earlier nodes.
     prove is_frontier(
       frontiers[..at],
       nodes[at].arrivals,
